@@ -1,4 +1,4 @@
-fn at(x: Coordinate, y: Coordinate) -> Point { Point { x, y, z: 0 } }
+import ./samples { at }
 
 test "a turn is twice the signed area" {
   expect turn(at(0, 0), at(4, 0), at(0, 3)) == 12

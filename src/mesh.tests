@@ -1,0 +1,56 @@
+import ./samples { square }
+
+fn defects_after(damage: fn(edit List<Side>)) -> List<Text> {
+  var sides = copy square().sides
+  damage(edit sides)
+  _ = Mesh(square().points, sides) catch e { return e.messages }
+  []
+}
+
+test "triangles that share an edge are linked, and the rest is rim" {
+  mesh = square()
+  expect mesh.sides[2] == Side { from: 2, to: 0, twin: 3 }
+  expect mesh.sides[3] == Side { from: 0, to: 2, twin: 2 }
+  expect mesh.rim_from(0) == [0, 1, 4, 5]
+  expect mesh.rim_from(0).all(side => mesh.sides[side].is_bank)
+}
+
+test "a link that goes one way is reported from both ends" {
+  expect defects_after((edit sides) => sides[3].twin = none) == [
+    "triangle 0, side 2: its neighbor doesn't link back",
+    "triangle 1, side 0: it has no neighbor, but isn't marked as a bank",
+  ]
+}
+
+test "a link to nowhere is reported" {
+  expect defects_after((edit sides) => sides[0].twin = 6)
+    == ["triangle 0, side 0: its neighbor doesn't exist"]
+}
+
+test "mutual links between different edges are reported" {
+  messages = defects_after((edit sides) => {
+    sides[0].twin = 4
+    sides[4].twin = 0
+  })
+
+  expect messages == [
+    "triangle 0, side 0: its neighbor links back from a different edge",
+    "triangle 1, side 1: its neighbor links back from a different edge",
+  ]
+}
+
+test "a bank has to be marked on both sides" {
+  expect defects_after((edit sides) => sides[2].is_bank = true) == [
+    "triangle 0, side 2: its neighbor disagrees on whether it's a bank",
+    "triangle 1, side 0: its neighbor disagrees on whether it's a bank",
+  ]
+}
+
+test "bad corners are reported" {
+  expect defects_after((edit sides) => sides[1].from = 4) == [
+    "triangle 0, side 0: it doesn't end where the next side starts",
+    "triangle 0, side 1: it starts at a point that doesn't exist",
+  ]
+  expect defects_after((edit sides) => sides[0].to = 0)
+    == ["triangle 0, side 0: it starts and ends at the same point"]
+}
