@@ -1,5 +1,5 @@
 // Points, triangles and the links between them. Only this module can change a link.
-import ./geometry { Point }
+import ./geometry { Height, Point }
 
 pub type PointId = Size
 pub type SideId = Size
@@ -10,6 +10,7 @@ pub data Side { from: PointId, to: PointId, twin: SideId?, is_bank: Bool = false
 
 // Triangle t is made of sides 3t, 3t + 1 and 3t + 2.
 pub type Mesh { pub readonly points: List<Point>, pub readonly sides: List<Side> }
+  claim every side in @sides { side.from < @points.size }
   claim forms_triangles(@sides)
   claim links_are_mutual(@sides)
 
@@ -129,4 +130,116 @@ pub fn Mesh.rim_from(self, first: SideId) -> List<SideId> {
     while @sides[side].twin is some(twin) { side = next(twin) }
     if side == first { return rim }
   }
+}
+
+// Whether a bank edge runs from one point to the other.
+pub spec fn has_bank(sides: [Side], from: Int, to: Int) -> Bool {
+  any side in sides { side.is_bank and side.from == from and side.to == to }
+}
+
+// Every bank edge is still there, whole.
+pub spec fn keeps_banks(before: [Side], after: [Side]) -> Bool {
+  every side in before {
+    if side.is_bank { has_bank(after, side.from, side.to) }
+  }
+}
+
+pub fn Mesh.set_height(edit self, point: PointId, z: Height) { @points[point].z = z }
+
+pub fn Mesh.mark_bank(edit self, side: SideId) {
+  claim keeps_banks(old @sides, @sides)
+
+  @sides[side].is_bank = true
+  if @sides[side].twin is some(twin) { @sides[twin].is_bank = true }
+}
+
+// Turns the triangles abc and bad into adc and bcd.
+pub fn Mesh.flip(edit self, ab: SideId) {
+  proved require ab < @sides.size and not @sides[ab].is_bank
+  claim keeps_banks(old @sides, @sides)
+
+  ba = @sides[ab].twin else panic("only a bank is on the rim")
+  (bc, ad) = (next(ab), next(ba))
+  (c, d) = (@sides[bc].to, @sides[ad].to)
+  if c == d {
+    panic("triangles that don't overlap share at most two corners")
+  }
+
+  move_side(edit @sides, ad, ab)
+  move_side(edit @sides, bc, ba)
+  @sides[bc] = Side { from: d, to: c, twin: ad }
+  @sides[ad] = Side { from: c, to: d, twin: bc }
+}
+
+// Adds a point p, and turns the triangle abc into abp, bcp and cap.
+pub fn Mesh.split_triangle(edit self, ab: SideId, point: Point) {
+  claim keeps_banks(old @sides, @sides)
+
+  (bc, ca) = (next(ab), previous(ab))
+  (a, b, c) = (@sides[ab].from, @sides[bc].from, @sides[ca].from)
+  (p, added) = (@points.size, @sides.size)
+  @points.push(point)
+
+  append_side(edit @sides, bc)
+  @sides.push(Side { from: c, to: p, twin: added + 5 })
+  @sides.push(Side { from: p, to: b, twin: bc })
+
+  append_side(edit @sides, ca)
+  @sides.push(Side { from: a, to: p, twin: ca })
+  @sides.push(Side { from: p, to: c, twin: added + 1 })
+
+  @sides[bc] = Side { from: b, to: p, twin: added + 2 }
+  @sides[ca] = Side { from: p, to: a, twin: added + 4 }
+}
+
+// Adds a point p on the edge ab. It turns the triangle abc into apc and pbc, and any triangle bad
+// into bpd and pad. Both halves of a bank are banks.
+pub fn Mesh.divide_edge(edit self, ab: SideId, point: Point) {
+  claim every at, side in old @sides {
+    if side.is_bank {
+      if at == ab or side.twin == ab {
+        has_bank(@sides, side.from, old @points.size)
+          and has_bank(@sides, old @points.size, side.to)
+      } else {
+        has_bank(@sides, side.from, side.to)
+      }
+    }
+  }
+
+  Side { from: a, to: b, twin, is_bank } = @sides[ab]
+  bc = next(ab)
+  c = @sides[bc].to
+  (p, added) = (@points.size, @sides.size)
+  @points.push(point)
+
+  append_side(edit @sides, bc)
+  @sides.push(Side { from: c, to: p, twin: bc })
+  @sides.push(Side { from: p, to: b, twin, is_bank })
+  @sides[bc] = Side { from: p, to: c, twin: added + 1 }
+  @sides[ab].to = p
+
+  ba = twin else return
+  ad = next(ba)
+  d = @sides[ad].to
+  append_side(edit @sides, ad)
+  @sides.push(Side { from: d, to: p, twin: ad })
+  @sides.push(Side { from: p, to: a, twin: ab, is_bank })
+  @sides[ad] = Side { from: p, to: d, twin: added + 4 }
+  @sides[ba] = Side { from: b, to: p, twin: added + 2, is_bank }
+  @sides[ab].twin = added + 5
+  prove @sides[added + 2].from == p and @sides[added + 5].from == p
+  prove @sides[added].from == b and @sides[added + 3].from == a
+}
+
+// Copies a side to another place, and has its twin link to it there.
+fn move_side(edit sides: List<Side>, source: SideId, target: SideId) {
+  sides[target] = sides[source]
+  if sides[target].twin is some(twin) { sides[twin].twin = target }
+}
+
+// The same, to a new place at the end.
+fn append_side(edit sides: List<Side>, source: SideId) {
+  side = sides[source]
+  if side.twin is some(twin) { sides[twin].twin = sides.size }
+  sides.push(side)
 }

@@ -1,4 +1,4 @@
-import ./samples { square }
+import ./samples { at, square }
 
 fn defects_after(damage: fn(edit List<Side>)) -> List<Text> {
   var sides = copy square().sides
@@ -53,4 +53,40 @@ test "bad corners are reported" {
   ]
   expect defects_after((edit sides) => sides[0].to = 0)
     == ["triangle 0, side 0: it starts and ends at the same point"]
+}
+
+fn triangles(mesh: Mesh) -> List<List<Int>> {
+  mesh.sides.chunks(3).map(sides => sides.map(side => Int(side.from)))
+}
+
+fn inner_banks(mesh: Mesh) -> List<(Int, Int)> {
+  banks = mesh.sides.filter(side => side.is_bank and side.twin is not none)
+  banks.map(side => (Int(side.from), Int(side.to))).sorted()
+}
+
+test "a flip swaps the diagonal" {
+  var mesh = square()
+  mesh.flip(2)
+  expect triangles(mesh) == [[3, 1, 2], [0, 1, 3]]
+}
+
+test "a split makes three triangles of one" {
+  var mesh = square()
+  mesh.split_triangle(0, at(700, 200))
+  expect triangles(mesh) == [[0, 1, 4], [0, 2, 3], [1, 2, 4], [2, 0, 4]]
+}
+
+test "both halves of a divided bank are banks" {
+  var mesh = square()
+  mesh.mark_bank(2)
+  mesh.divide_edge(each(2, 3), at(500, 500))
+  expect mesh.triangle_count() == 4
+  expect inner_banks(mesh) == [(0, 4), (2, 4), (4, 0), (4, 2)]
+}
+
+test "dividing the rim adds one triangle" {
+  var mesh = square()
+  mesh.divide_edge(0, at(500, 0))
+  expect triangles(mesh) == [[0, 4, 2], [0, 2, 3], [1, 2, 4]]
+  expect mesh.rim_from(0).map(side => mesh.sides[side].from) == [0, 4, 1, 2, 3]
 }
