@@ -1,0 +1,56 @@
+// A mesh that's known to cover its pond exactly once.
+import ./geometry { find_contact, turn }
+import ./mesh { Defects, Mesh }
+
+pub type Surface { pub readonly mesh: Mesh }
+  claim cover_defects(@mesh).is_empty()
+
+pub fn Surface.new(take mesh: Mesh) -> Surface {
+  messages = cover_defects(mesh)
+  if not messages.is_empty() { fail Defects { messages } }
+  Surface { mesh }
+}
+
+// If every triangle runs counterclockwise and twins run opposite ways, then the number of triangles
+// over a spot is the number of times that the rim winds around it. So if the rim is one loop that
+// never meets itself, there's no gap or overlap, and no two triangles need to be compared.
+fn cover_defects(mesh: Mesh) -> List<Text> {
+  if mesh.sides.is_empty() { return ["there are no triangles"] }
+  triangle_defects(mesh) + rim_defects(mesh) + point_defects(mesh)
+}
+
+fn triangle_defects(mesh: Mesh) -> List<Text> {
+  var messages = List<Text>()
+  for triangle in 0..mesh.triangle_count() {
+    (a, b, c) = mesh.corners(3 * triangle)
+    area = turn(a, b, c)
+    if area == 0 { messages.push("triangle {triangle} has no area") }
+    if area < 0 {
+      messages.push("triangle {triangle} is folded over: its corners run clockwise")
+    }
+  }
+
+  messages
+}
+
+fn rim_defects(mesh: Mesh) -> List<Text> {
+  first = mesh.sides.find_where(side => side.twin is none) else return ["there is no rim"]
+  rim = mesh.rim_from(first)
+  if rim.size != mesh.sides.count(side => side.twin is none) {
+    return ["the rim isn't one loop: there's a hole, a slit or a separate piece"]
+  }
+
+  corners = rim.map(side => mesh.sides[side].from)
+  (one, other) = find_contact(corners.map(corner => mesh.points[corner])) else return []
+  ["the rim meets itself, on the edges that start at points {corners[one]} and {corners[other]}"]
+}
+
+fn point_defects(mesh: Mesh) -> List<Text> {
+  var is_used = List.filled(mesh.points.size, false), messages = List<Text>()
+  for side in mesh.sides { is_used[side.from] = true }
+  for point in 0..is_used.size {
+    if not is_used[point] { messages.push("point {point} is in no triangle") }
+  }
+
+  messages
+}
