@@ -11,6 +11,17 @@ pub fn Surface.new(take mesh: Mesh) -> Surface {
   Surface { mesh }
 }
 
+// Twice the pond's area, which is a whole number of square millimeters.
+pub fn Surface.double_area(self) -> i128 {
+  var total: i128 = 0
+  for triangle in 0..@mesh.triangle_count() {
+    (a, b, c) = @mesh.corners(3 * triangle)
+    total += turn(a, b, c)
+  }
+
+  total
+}
+
 // If every triangle runs counterclockwise and twins run opposite ways, then the number of triangles
 // over a spot is the number of times that the rim winds around it. So if the rim is one loop that
 // never meets itself, there's no gap or overlap, and no two triangles need to be compared.

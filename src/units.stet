@@ -1,0 +1,20 @@
+// People read and write meters. The program counts in millimeters.
+import ./geometry { Point }
+
+pub fn meters(millimeters: Int) -> Text { thousandths(millimeters) }
+
+// Rounds half up, to three places.
+pub fn square_meters(square_millimeters: i128) -> Text {
+  thousandths((square_millimeters + 500) / 1000)
+}
+
+// A point as the three cells x, y and z of a CSV row.
+pub fn point_cells(point: Point) -> Text { "{meters(point.x)},{meters(point.y)},{meters(point.z)}" }
+
+fn thousandths(count: i128) -> Text {
+  sign = if count < 0 { "-" } else { "" }
+  "{sign}{count.abs() / 1000}.{Int(count.abs() % 1000).zero_pad(3)}"
+}
+
+expect meters(2_300_050) == "2300.050" and meters(-7) == "-0.007" and meters(0) == "0.000"
+expect square_meters(1_499) == "0.001" and square_meters(1_500) == "0.002"
