@@ -153,7 +153,8 @@ pub fn Mesh.mark_bank(edit self, side: SideId) {
   if @sides[side].twin is some(twin) { @sides[twin].is_bank = true }
 }
 
-// Turns the triangles abc and bad into adc and bcd.
+// Turns the triangles abc and bad into adc and bcd. The new edge is next after `ab` and after its
+// twin.
 pub fn Mesh.flip(edit self, ab: SideId) {
   proved require ab < @sides.size and not @sides[ab].is_bank
   claim keeps_banks(old @sides, @sides)

@@ -34,3 +34,27 @@ pub fn has_overlap(mesh: Mesh) -> Bool {
 fn shuts_out(one: [Point], other: [Point]) -> Bool {
   [0, 1, 2].any(at => other.all(corner => area(one[at], one[(at + 1) % 3], corner) <= 0))
 }
+
+pub fn total_area(mesh: Mesh) -> Int { triangles(mesh).sum(corners => ring_area(corners).abs()) }
+
+// Across each edge that isn't a bank, the far corner is outside the triangle's circle, or on it.
+pub fn is_delaunay(mesh: Mesh) -> Bool {
+  all = triangles(mesh)
+  for at, side in mesh.sides {
+    if side.twin is some(twin) and not side.is_bank {
+      if all[twin / 3].any(corner => is_in_circle(corner, all[at / 3])) { return false }
+    }
+  }
+
+  true
+}
+
+fn is_in_circle(p: Point, corners: [Point]) -> Bool {
+  var determinant: i128 = 0
+  for at, a in corners {
+    lift = (a.x - p.x).pow(2) + (a.y - p.y).pow(2)
+    determinant += i128(lift) * area(p, corners[(at + 1) % 3], corners[(at + 2) % 3])
+  }
+
+  determinant > 0
+}

@@ -1,5 +1,6 @@
 // Ponds that the tests of several modules share.
-import ./geometry { Coordinate, Height, Point }
+import random
+import ./geometry { Coordinate, Height, Point, find_contact }
 import ./mesh { Mesh }
 
 pub fn at(x: Coordinate, y: Coordinate, z: Height = 0) -> Point { Point { x, y, z } }
@@ -12,4 +13,21 @@ pub fn square() -> Mesh {
   ) catch _ {
     panic("the square is sound")
   }
+}
+
+// A point in a square of `width` millimeters. In a small one, many points line up or coincide.
+pub fn random_point(edit rng: random.Rng, width: Int) -> Point {
+  at(rng.below(width), rng.below(width), rng.below(20))
+}
+
+// An outline with deep bays, made by adding corners wherever they leave it simple.
+pub fn random_outline(edit rng: random.Rng, width: Int) -> List<Point> {
+  var ring: List<Point> = [at(0, 0, 20), at(width - 1, 1, 20), at(1, width - 1, 20)]
+  for _ in 0..rng.below(80) {
+    place = rng.below(ring.size)
+    ring.insert(place, random_point(edit rng, width))
+    if find_contact(ring) is not none { _ = ring.remove(place) }
+  }
+
+  ring
 }
