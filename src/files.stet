@@ -4,18 +4,40 @@ import io
 import ./mesh { Defects }
 import ./surface { Surface }
 import ./surface_file { Contents }
+import ./survey { Survey, SurveyError }
 
-// A file was read, but what's in it can't be used.
+// Why a file can't be used.
 pub data Refusal { file: Text, reasons: List<Text> }
+
+pub fn Refusal.new(file: cli.File, take reasons: List<Text>) -> Refusal {
+  Refusal { file: file.text(), reasons }
+}
 
 pub fn load_surface(file: cli.File) -> Surface {
   surface_file.decode(io.read(file.path())) catch Defects(defects) {
-    fail Refusal { file: file.text(), reasons: defects.messages }
+    fail Refusal(file, defects.messages)
   }
 }
 
 pub fn load_unchecked(file: cli.File) -> Contents {
   surface_file.decode_unchecked(io.read(file.path())) catch Defects(defects) {
-    fail Refusal { file: file.text(), reasons: defects.messages }
+    fail Refusal(file, defects.messages)
   }
+}
+
+pub fn load_survey(file: cli.File) -> Survey {
+  survey.parse(io.read(file.path())) catch SurveyError(e) {
+    fail Refusal(file, ["line {e.line}: {e.message}"])
+  }
+}
+
+// Replaces the file all at once, so that a failure leaves the old one.
+pub fn save_surface(file: cli.File, surface: Surface, inputs: [cli.File]) {
+  for input in inputs {
+    if io.is_same_file(input.path(), file.path()) {
+      fail Refusal(file, ["it's an input, so choose another name for --out"])
+    }
+  }
+
+  io.save(file.path(), surface_file.encode(surface))
 }

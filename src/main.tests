@@ -1,6 +1,6 @@
 // These tests run the real main on a simulated machine.
 import crc
-import server/scenarios { CommandResult, run_command, write_file }
+import server/scenarios { CommandResult, read_file, read_file_bytes, run_command, write_file }
 import ./samples
 import ./surface { Surface }
 import ./surface_file
@@ -9,8 +9,20 @@ fn square_file() -> List<u8> {
   surface_file.encode(Surface(samples.square())) catch _ { panic("the square is sound") }
 }
 
+// A pond of 30 m by 10 m, whose banks are 1 m high.
+const outline_csv = "x,y,z\n0,0,1\n30,0,1\n30,10,1\n0,10,1\n"
+
+fn refused(message: Str) -> CommandResult {
+  CommandResult { exit_code: 1, stderr: "brine: {message}\n" }
+}
+
 fn with_tool(scene: fn()) {
-  scenarios.run(main, autostart: false, files: [("square.bps", square_file())], scene)
+  scenarios.run(
+    main,
+    autostart: false,
+    files: [("square.bps", square_file()), ("outline.csv", outline_csv)],
+    scene,
+  )
 }
 
 test "check describes a sound surface" with scenarios {
@@ -55,5 +67,35 @@ test "a missing file or a wrong command exits with 2" with scenarios {
     expect run_command("check x")
       == CommandResult { exit_code: 2, stderr: "brine: \"x\": no such file or folder\n" }
     expect run_command("drain").exit_code == 2
+  })
+}
+
+test "new makes a surface that check accepts" with scenarios {
+  summary = "4 points, 2 triangles, 4 rim edges, 0 inner bank edges, 300.000 m2\n"
+  with_tool(() => {
+    expect run_command("new outline.csv -o pond.bps")
+      == CommandResult { stderr: "wrote pond.bps: {summary}" }
+    expect run_command("check pond.bps") == CommandResult { stdout: "ok: {summary}" }
+  })
+}
+
+test "new says what's wrong with an outline, and writes nothing" with scenarios {
+  (rows, message) = each(
+    ("0,0,1\n9,0,1", "an outline needs at least 3 corners"),
+    ("0,0,1\n9,9,1\n9,0,1\n0,9,1", "the edges that start on lines 2 and 4 touch or cross"),
+    ("0,0,1\n9,north,1", "line 3: y must be a number of meters, within 10,000 km of 0"),
+  )
+  with_tool(() => {
+    write_file("bad.csv", "x,y,z\n{rows}")
+    expect run_command("new bad.csv -o pond.bps") == refused("bad.csv: {message}")
+    expect read_file_bytes("pond.bps") is none
+  })
+}
+
+test "an input is never overwritten" with scenarios {
+  with_tool(() => {
+    expect run_command("new outline.csv -o ./outline.csv")
+      == refused("./outline.csv: it's an input, so choose another name for --out")
+    expect read_file("outline.csv") == outline_csv
   })
 }

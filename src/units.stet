@@ -1,6 +1,13 @@
 // People read and write meters. The program counts in millimeters.
 import ./geometry { Point }
 
+pub type Meters = Decimal(3)
+
+// Reads a number of meters, and rounds it to the nearest millimeter.
+pub fn read_millimeters(text: Str) -> Int? {
+  Meters.from_float(try text.trim().to_float(), :half_even)?.units
+}
+
 pub fn meters(millimeters: Int) -> Text { thousandths(millimeters) }
 
 // Rounds half up, to three places.
@@ -18,3 +25,5 @@ fn thousandths(count: i128) -> Text {
 
 expect meters(2_300_050) == "2300.050" and meters(-7) == "-0.007" and meters(0) == "0.000"
 expect square_meters(1_499) == "0.001" and square_meters(1_500) == "0.002"
+expect read_millimeters(" 7401234.567") == 7_401_234_567 and read_millimeters("-0.0126") == -13
+expect read_millimeters("nan") is none and read_millimeters("1e99") is none

@@ -1,0 +1,57 @@
+// Measured points, from a CSV file whose header names the columns x, y and z.
+import csv
+import ./geometry { Coordinate, Height, Point }
+import ./units { read_millimeters }
+
+// `lines` has the line of the file that each point is on.
+pub data Survey { points: List<Point>, lines: List<Int> }
+
+pub data SurveyError { line: Int, message: Text }
+
+// Other columns are ignored, so it does no harm if their text isn't UTF-8.
+pub fn parse(file: [u8]) -> Survey {
+  read_rows(file.utf8_lossy()) catch csv.ParseError(e) {
+    fail SurveyError { line: e.line, message: "{e.kind.message()}" }
+  }
+}
+
+fn read_rows(text: Str) -> Survey {
+  var reader = csv.named_reader(text, ',')
+  reader.rename_columns(name => name.trim().lower_ascii())
+  x = column(reader, "x")
+  y = column(reader, "y")
+  z = column(reader, "z")
+
+  var survey = Survey { points: [], lines: [] }
+  while reader.next() {
+    survey.points.push(Point {
+      x: coordinate(reader, x),
+      y: coordinate(reader, y),
+      z: height(reader, z),
+    })
+
+    survey.lines.push(reader.line)
+  }
+
+  survey
+}
+
+fn column(reader: csv.Reader, name: Text) -> Size {
+  reader.names.find(name)
+    else fail SurveyError { line: reader.line, message: "the header has no column named {name}" }
+}
+
+fn coordinate(reader: csv.Reader, column: Size) -> Coordinate {
+  number = read_millimeters(reader.row[column]) else fail bad_number(reader, column, "10,000 km")
+  Coordinate.of(number) else fail bad_number(reader, column, "10,000 km")
+}
+
+fn height(reader: csv.Reader, column: Size) -> Height {
+  number = read_millimeters(reader.row[column]) else fail bad_number(reader, column, "10 km")
+  Height.of(number) else fail bad_number(reader, column, "10 km")
+}
+
+fn bad_number(reader: csv.Reader, column: Size, limit: Str) -> SurveyError {
+  message = "{reader.names[column]} must be a number of meters, within {limit} of 0"
+  SurveyError { line: reader.line, message }
+}

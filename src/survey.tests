@@ -1,0 +1,27 @@
+import ./samples { at }
+
+test "columns are found by name, whatever else a spreadsheet adds" {
+  survey =
+    parse("\u{feff}Name, Z ,X,Y\r\n\"a, b\",2300.25,560000,7400000.0004\r\n\r\nc,-1, 2,3\r\n")
+  expect survey.points == [at(560_000_000, 7_400_000_000, 2_300_250), at(2000, 3000, -1000)]
+  expect survey.lines == [2, 4]
+}
+
+test "a name in Latin-1 does no harm" {
+  expect parse(concat(["x,y,z,name\n1,2,3,se", [0xf1], "al"])).points == [at(1000, 2000, 3000)]
+}
+
+test "a survey may be empty, but needs its header" {
+  expect parse("x,y,z").points.is_empty()
+  expect parse(each("", "1,2,3")) fails SurveyError {
+    line: 1,
+    message: "the header has no column named x",
+  }
+
+  expect parse("x,y,z,Z\n1,2,3,4") fails SurveyError { line: 1, .. }
+}
+
+test "a bad row is refused by its line" {
+  row = each("1,2", "1,2,3,5", "1,2,", "1,2,inf", "1,2,10000.001", "-10000000.001,2,3")
+  expect parse("x,y,z\n10000000,-10000000,10000\n{row}") fails SurveyError { line: 3, .. }
+}
