@@ -46,6 +46,9 @@ pub fn previous(side: SideId) -> SideId {
   if side % 3 == 0 { side + 2 } else { side - 1 }
 }
 
+// The three sides of a side's triangle.
+pub fn sides_of(side: SideId) -> [SideId; 3] { [side, next(side), previous(side)] }
+
 // Checks every corner and link, and fails with all that are wrong.
 pub fn Mesh.new(take points: List<Point>, take sides: List<Side>) -> Mesh {
   require sides.size % 3 == 0

@@ -58,3 +58,7 @@ fn is_in_circle(p: Point, corners: [Point]) -> Bool {
 
   determinant > 0
 }
+
+pub fn holds(corners: [Point], point: Point) -> Bool {
+  [0, 1, 2].all(at => area(corners[at], corners[(at + 1) % 3], point) >= 0)
+}

@@ -1,0 +1,32 @@
+import random
+import ./model
+import ./outline
+import ./samples { at, random_outline, random_point }
+
+test "from any start, a point is found just if some triangle holds it" (seed: u64) {
+  var rng = random.new(seed)
+  width = each(8, 100_000)
+  mesh = outline.triangulate(random_outline(edit rng, width)).mesh
+  triangles = model.triangles(mesh)
+  for _ in 0..30 {
+    point = random_point(edit rng, width)
+    match locate(mesh, point, rng.below(mesh.sides.size)) {
+      :inside(side) => expect model.holds(triangles[side / 3], point)
+      :outside(_) => expect not triangles.any(corners => model.holds(corners, point))
+    }
+  }
+}
+
+test "a walk that could circle a pinwheel of triangles still ends" {
+  points = [at(20, 0), at(0, 20), at(-20, -20), at(-3, -2), at(2, -1), at(1, 3)]
+  mesh = Mesh.of_triangles(points, [
+    [0, 1, 4],
+    [0, 4, 3],
+    [1, 2, 5],
+    [1, 5, 4],
+    [2, 0, 3],
+    [2, 3, 5],
+    [3, 4, 5],
+  ])
+  expect locate(mesh, at(0, 0), each(0..21)) is :inside(side) and side / 3 == 6
+}
