@@ -62,3 +62,26 @@ fn is_in_circle(p: Point, corners: [Point]) -> Bool {
 pub fn holds(corners: [Point], point: Point) -> Bool {
   [0, 1, 2].all(at => area(corners[at], corners[(at + 1) % 3], point) >= 0)
 }
+
+pub fn banks(mesh: Mesh) -> Set<(Int, Int)> {
+  Set.of(mesh.sides.filter(side => side.is_bank).map(side => (Int(side.from), Int(side.to))))
+}
+
+// The banks are as they were, but for any that now run through the one new point, within 2 mm.
+pub fn only_divides_banks(before: Mesh, after: Mesh) -> Bool {
+  (now, added) = (banks(after), Int(before.points.size))
+  var expected = Set<(Int, Int)>()
+  for (from, to) in banks(before) {
+    if now.has((from, to)) {
+      expected.add((from, to))
+      continue
+    }
+
+    (a, b) = (before.points[from], before.points[to])
+    point = after.points.get(added) else return false
+    if area(a, b, point).pow(2) > 4 * ((a.x - b.x).pow(2) + (a.y - b.y).pow(2)) { return false }
+    expected.extend([(from, added), (added, to)])
+  }
+
+  now == expected
+}

@@ -1,0 +1,72 @@
+import random
+import ./model
+import ./outline
+import ./samples { at, random_outline, random_point, square }
+import ./surface { Surface }
+
+fn put(edit mesh: Mesh, point: Point) -> PointId? {
+  var near: SideId = 0
+  insert(edit mesh, point, edit near)
+}
+
+fn banks_at(mesh: Mesh, point: PointId) -> Int {
+  mesh.sides.count(side => side.is_bank and side.from == point)
+}
+
+test "measuring a spot again only changes its height" {
+  var mesh = square()
+  expect put(edit mesh, at(1000, 1000, 35)) == 2
+  expect mesh.points[2].z == 35 and mesh.sides == square().sides
+}
+
+test "a point within 2 mm of the rim divides it, on either side" {
+  var mesh = square()
+  expect put(edit mesh, at(500, each(-2..3))) == 4
+  expect mesh.triangle_count() == 3 and banks_at(mesh, 4) == 1
+}
+
+test "a point 3 mm from the rim is on the floor, or outside" {
+  var mesh = square()
+  expect put(edit mesh, at(500, -3)) is none
+  expect mesh == square()
+  expect put(edit mesh, at(500, 3)) == 4
+  expect mesh.triangle_count() == 4 and banks_at(mesh, 4) == 0
+}
+
+test "a point within 2 mm of an inner bank divides it" {
+  var mesh = square()
+  mesh.mark_bank(2)
+  expect put(edit mesh, at(500, each(498..503))) == 4
+  expect banks_at(mesh, 4) == 2
+}
+
+test "an edge that would be flipped stays if it's a bank" {
+  var mesh = square()
+  is_bank = each(false, true)
+  if is_bank { mesh.mark_bank(2) }
+  expect put(edit mesh, at(500, 490)) == 4
+  expect mesh.sides.any(side => side.from == 0 and side.to == 2) == is_bank
+}
+
+test "after each point, the surface is sound and has its banks" (seed: u64) {
+  var rng = random.new(seed)
+  width = each(10, 60, 100_000)
+  var mesh = copy outline.triangulate(random_outline(edit rng, width)).mesh
+  for _ in 0..20 {
+    mesh.mark_bank(rng.below(mesh.sides.size))
+    before = copy mesh
+    point = random_point(edit rng, width)
+    if put(edit mesh, point) is some(id) {
+      expect mesh.points[id] == point
+    } else {
+      expect mesh == before
+      expect not model.triangles(mesh).any(corners => model.holds(corners, point))
+    }
+
+    expect model.only_divides_banks(before, mesh)
+    _ = Surface(Mesh(mesh.points, mesh.sides))
+  }
+
+  expect not model.has_overlap(mesh)
+  expect model.is_delaunay(mesh)
+}
