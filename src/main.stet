@@ -1,21 +1,28 @@
 import cli
 import io
 import system { unquoted_line }
+import ./editing
 import ./files { Refusal }
-import ./outline
 import ./report
 
 // Keeps the surveyed floors of evaporation ponds, and works out how much brine they hold.
 type Command =
   | new(outline: cli.File, Output)  // make a surface from the corners of a pond's outline
-  | check(surface: cli.File)        // check the links, and that the triangles cover the pond once
-  | dump(surface: cli.File)         // list the points, triangles and links, even if they're wrong
+  | patch(surface: cli.File, survey: cli.File, PatchOptions)  // insert a survey's points
+  | check(surface: cli.File)  // check the links, and that the triangles cover the pond once
+  | dump(surface: cli.File)  // list the points, triangles and links, even if they're wrong
 
 data Output {
   out: cli.File,  // where to write the surface
 }
 
+data PatchOptions {
+  out: cli.File,       // where to write the revised surface
+  skip_outside: Bool,  // leave out points that are outside the pond, instead of stopping
+}
+
 Command is cli.Cli
+PatchOptions is cli.Cli { out as "-o --out" }
 Output is cli.Cli { out as "-o --out" }
 
 const refused_code = 1
@@ -23,25 +30,12 @@ const io_code = 2
 
 fn run(command: Command) {
   match command {
-    :new(file, output) => new_surface(file, output.out)
+    :new(file, output) => editing.new_surface(file, output.out)
+    :patch(file, survey, options) =>
+      editing.patch_surface(file, survey, options.out, options.skip_outside)
     :check(file) => print("ok: {report.summary(files.load_surface(file))}\n")
     :dump(file) => print(report.dump(files.load_unchecked(file)))
   }
-}
-
-fn new_surface(file: cli.File, out: cli.File) {
-  corners = files.load_survey(file)
-  surface = outline.triangulate(corners.points) catch e {
-    reason = match e {
-      :too_few_corners => "an outline needs at least 3 corners"
-      :edges_meet(one, other) => "the edges that start on lines {corners.lines[one]} and {corners.lines[other]} touch or cross"
-    }
-
-    fail Refusal(file, [reason])
-  }
-
-  files.save_surface(out, surface, inputs: [file])
-  io.print_error("wrote {out.text()}: {report.summary(surface)}")
 }
 
 fn print(text: Str) { io.with_stdout(add => add(text)) }

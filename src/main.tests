@@ -1,6 +1,9 @@
 // These tests run the real main on a simulated machine.
 import crc
-import server/scenarios { CommandResult, read_file, read_file_bytes, run_command, write_file }
+import server/scenarios {
+  CommandResult, check_all_or_nothing, check_concurrent, read_file, read_file_bytes, run_command,
+  write_file,
+}
 import ./samples
 import ./surface { Surface }
 import ./surface_file
@@ -23,6 +26,18 @@ fn with_tool(scene: fn()) {
     files: [("square.bps", square_file()), ("outline.csv", outline_csv)],
     scene,
   )
+}
+
+// Two hollows, 1 m and 0.7 m deep, with a sill between them that's 0.4 m below the banks.
+const survey_csv = "x,y,z\n10,5,0\n15,5,0.6\n20,5,0.3\n"
+
+// Starts with the outline as pond.bps, and the survey as survey.csv.
+fn with_pond(scene: fn()) {
+  with_tool(() => {
+    write_file("survey.csv", survey_csv)
+    expect run_command("new outline.csv -o pond.bps").exit_code == 0
+    scene()
+  })
 }
 
 test "check describes a sound surface" with scenarios {
@@ -98,4 +113,53 @@ test "an input is never overwritten" with scenarios {
       == refused("./outline.csv: it's an input, so choose another name for --out")
     expect read_file("outline.csv") == outline_csv
   })
+}
+
+test "patch writes the revised surface, and leaves the old one" with scenarios {
+  summary = "7 points, 8 triangles, 4 rim edges, 0 inner bank edges, 300.000 m2\n"
+  with_pond(() => {
+    before = read_file_bytes("pond.bps")
+    result = run_command("patch pond.bps survey.csv -o may.bps")
+    expect result.exit_code == 0
+    expect result.stderr == "wrote may.bps: {summary}points: 3 added, 0 remeasured, 0 skipped\n"
+    expect run_command("check may.bps") == CommandResult { stdout: "ok: {summary}" }
+    expect run_command("patch pond.bps survey.csv -o pond.bps")
+      == refused("pond.bps: it's an input, so choose another name for --out")
+    expect read_file_bytes("pond.bps") == before
+  })
+}
+
+test "a point outside the pond stops a patch, unless it may be skipped" with scenarios {
+  with_pond(() => {
+    write_file("s.csv", "x,y,z\n5,5,0\n31,5,0\n0,0,1.1\n")
+    expect run_command("patch pond.bps s.csv -o may.bps") == refused(
+      "s.csv: line 3: the point is outside the pond\n"
+        + "brine: s.csv: to leave such points out, add --skip-outside"
+    )
+    expect read_file_bytes("may.bps") is none
+
+    result = run_command("patch pond.bps s.csv -o may.bps --skip-outside")
+    expect result.exit_code == 0
+    expect result.stderr.lines()[1..] == [
+      "skipped s.csv: line 3: the point is outside the pond",
+      "points: 1 added, 1 remeasured, 1 skipped",
+    ]
+  })
+}
+
+test "two heights for one spot stop a patch" with scenarios {
+  with_pond(() => {
+    write_file("s.csv", "x,y,z\n5,5,0\n5,5,0.1\n")
+    expect run_command("patch pond.bps s.csv -o may.bps")
+      == refused("s.csv: lines 2 and 3 give different heights for one spot")
+  })
+}
+
+test "whatever fails, the output is the old file or the new one" with scenarios {
+  with_pond(() => check_all_or_nothing("patch pond.bps survey.csv -o square.bps"))
+}
+
+test "two commands at once act as if one ran after the other" with scenarios {
+  other = each("check square.bps", "new outline.csv -o square.bps")
+  with_pond(() => check_concurrent("patch pond.bps survey.csv -o square.bps", other))
 }

@@ -31,3 +31,9 @@ pub fn random_outline(edit rng: random.Rng, width: Int) -> List<Point> {
 
   ring
 }
+
+// Up to 60 points, no two at the same spot.
+pub fn random_survey(edit rng: random.Rng, width: Int) -> List<Point> {
+  points = List.filled_by(rng.below(60), _ => random_point(edit rng, width))
+  Map.of(points, point => (point.spot(), point)).values()
+}

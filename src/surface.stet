@@ -11,6 +11,11 @@ pub fn Surface.new(take mesh: Mesh) -> Surface {
   Surface { mesh }
 }
 
+// Checks this program's own work, so that a bug can't reach a file.
+pub fn Surface.of_edited(take mesh: Mesh) -> Surface {
+  Surface(mesh) catch e { panic("an edit spoiled the surface: {e.messages[0]}") }
+}
+
 // Twice the pond's area, which is a whole number of square millimeters.
 pub fn Surface.double_area(self) -> i128 {
   var total: i128 = 0

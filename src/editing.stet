@@ -1,0 +1,63 @@
+// The commands that write a surface.
+import cli
+import io
+import ./files { Refusal }
+import ./outline
+import ./patch { Patched, patch }
+import ./report
+import ./surface { Surface }
+import ./survey { Survey }
+
+pub fn new_surface(file: cli.File, out: cli.File) {
+  corners = files.load_survey(file)
+  surface = outline.triangulate(corners.points) catch e {
+    reason = match e {
+      :too_few_corners => "an outline needs at least 3 corners"
+      :edges_meet(one, other) => "the edges that start on lines {corners.lines[one]} and {corners.lines[other]} touch or cross"
+    }
+
+    fail Refusal(file, [reason])
+  }
+
+  save(out, surface, inputs: [file])
+}
+
+pub fn patch_surface(file: cli.File, survey_file: cli.File, out: cli.File, skip_outside: Bool) {
+  before = files.load_surface(file)
+  survey = files.load_survey(survey_file)
+  patched = insert_survey(before, survey, survey_file)
+  outside = outside_messages(survey, patched)
+  if not outside.is_empty() and not skip_outside {
+    fail Refusal(survey_file, outside + ["to leave such points out, add --skip-outside"])
+  }
+
+  save(out, patched.surface, inputs: [file, survey_file])
+  for message in outside { io.print_error("skipped {survey_file.text()}: {message}") }
+
+  added = patched.surface.mesh.points.size - before.mesh.points.size
+  remeasured = survey.points.size - added - outside.size
+  io.print_error("points: {added} added, {remeasured} remeasured, {outside.size} skipped")
+}
+
+fn insert_survey(surface: Surface, survey: Survey, survey_file: cli.File) -> Patched {
+  patch(surface, survey.points) catch conflict {
+    (first, second) = (survey.lines[conflict.first], survey.lines[conflict.second])
+    fail Refusal(survey_file, ["lines {first} and {second} give different heights for one spot"])
+  }
+}
+
+fn outside_messages(survey: Survey, patched: Patched) -> List<Text> {
+  var messages = List<Text>()
+  for at, id in patched.point_ids {
+    if id is none {
+      messages.push("line {survey.lines[at]}: the point is outside the pond")
+    }
+  }
+
+  messages
+}
+
+fn save(out: cli.File, surface: Surface, inputs: [cli.File]) {
+  files.save_surface(out, surface, inputs)
+  io.print_error("wrote {out.text()}: {report.summary(surface)}")
+}

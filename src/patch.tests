@@ -1,0 +1,52 @@
+import ./model
+import ./outline
+import ./samples { at, random_outline, random_survey, square }
+
+test "every point of a survey ends up in the surface, or is outside it" (seed: u64) {
+  var rng = random.new(seed)
+  width = each(12, 100_000)
+  before = outline.triangulate(random_outline(edit rng, width))
+  survey = random_survey(edit rng, width)
+  Patched { surface, point_ids } = patch(before, survey)
+  for index, point in survey {
+    if point_ids[index] is some(id) {
+      expect surface.mesh.points[id] == point
+    } else if width > 12 {
+      // In a tiny pond, the rim may bend past a point before that point's turn comes.
+      expect not model.triangles(before.mesh).any(corners => model.holds(corners, point))
+    }
+  }
+
+  for id, point in before.mesh.points {
+    expect surface.mesh.points[id]
+      == (survey.first_where(new => new.spot() == point.spot()) else point)
+  }
+
+  expect not model.has_overlap(surface.mesh)
+  expect model.is_delaunay(surface.mesh)
+  expect patch(before, survey.reversed()).surface == surface
+}
+
+test "a grid, where every cell's corners share a circle, can be patched in twice" {
+  grid = List.filled_by(121, cell => at(cell % 11 * 100, cell / 11 * 100, cell))
+  once = patch(Surface(square()), grid).surface
+  expect once.mesh.triangle_count() == 200 and once.double_area() == 2_000_000
+  expect patch(once, grid).surface == once
+}
+
+test "points rounded onto a slanted rim all divide it" {
+  pond = outline.triangulate([at(0, 0), at(700_001, 412_347), at(0, 900_000)])
+  crest = List.filled_by(98, step => at((700_001 * step + 48) / 97, (412_347 * step + 48) / 97))
+  mesh = patch(pond, crest).surface.mesh
+  expect mesh.points.size == 99 and mesh.sides.count(side => side.twin is none) == 99
+}
+
+test "a survey may repeat a point, but not with another height" {
+  pond = Surface(square())
+  expect patch(pond, [at(9, 50, 1), at(9, 50, 1)]).point_ids == [4, 4]
+  expect patch(pond, [at(9, 50, 1), at(7, 7), at(9, 50, 2)]) fails Conflict { first: 0, second: 2 }
+}
+
+test "an empty survey changes nothing" {
+  expect patch(Surface(square()), []).surface == Surface(square())
+}
