@@ -1,13 +1,14 @@
 # The surface file
 
-A `.bps` file holds one pond. Numbers are little-endian, there's no padding, and points, triangles
-and sides are counted from 0.
+A `.bps` file holds one pond. Numbers are little-endian, there's no padding, and points, triangles,
+sides and banks are counted from 0.
 
 | Part | Bytes | Contents |
 |-|-|-|
-| Header | 20 | `BRINEPND`, then three u32s: the version (1), the number of points and the number of triangles |
+| Header | 24 | `BRINEPND`, then four u32s: the version (1), and the numbers of points, triangles and banks |
 | Each point | 24 | Three i64s, in millimeters: x (east) and y (north) within ±10,000 km, and z (up) within ±10 km |
-| Each triangle | 27 | Its three sides, counterclockwise from above |
+| Each triangle | 36 | Its three sides, counterclockwise from above |
+| Each bank | 8 | Two u32s: the points at the ends of one straight stretch, as it was first marked |
 | Checksum | 4 | The CRC-32, as in zip, of all that comes before |
 
 A side runs from its own corner to the next side's corner.
@@ -16,10 +17,12 @@ A side runs from its own corner to the next side's corner.
 |-|-|-|
 | Corner | u32 | The point where it starts |
 | Link | u32 | 3 × the neighboring triangle + that triangle's side (0 to 2), or 0xFFFFFFFF on the rim |
-| Mark | u8 | 1 for a bank edge, otherwise 0 |
+| Mark | u32 | The bank that this edge is part of, or 0xFFFFFFFF for none |
 
 A file is sound if:
 - linked sides link to each other, run opposite ways between the same two points, and have the same mark;
 - every triangle is counterclockwise and has some area, and every point is in a triangle;
-- the sides with no link are all banks, and make one loop that never meets itself. An island is
+- each bank's edges run unbroken from one of its ends to the other, within 2 mm of the straight
+  line, measured along x or along y;
+- the sides with no link are all marked, and make one loop that never meets itself. An island is
   high ground, and not a hole.

@@ -5,7 +5,7 @@
   an old point stays until the same spot is measured again. If salt has built up and the new points
   fall between the old ones, the old ones remain as pits, and the volume is overstated.
 - **How near a bank is on it?** Few whole millimeters lie exactly on a slanted line, so a point
-  within 2 mm of a bank edge divides it, and the bank then runs through that point.
+  within 2 mm of a bank's line, as it was first marked, divides the bank, which then runs through it.
 - **Is the outline the crest of the banks, or their foot?** It's taken as the crest, so a table
   ends at the outline's lowest point, where the pond would overflow, unless it's asked to go higher.
 

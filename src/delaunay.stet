@@ -4,7 +4,7 @@ import ./mesh { Mesh, SideId, previous }
 // neighbor's corner, except across a bank. That joins each point to the points nearest to it.
 pub fn relax(edit mesh: Mesh, take pending: List<SideId>) {
   while pending.pop() is some(side) {
-    if mesh.sides[side].is_bank { continue }
+    if mesh.sides[side].is_bank() { continue }
     twin = mesh.sides[side].twin else panic("only a bank is on the rim")
     (a, b, c) = mesh.corners(side)
     if not mesh.apex(twin).is_in_circle(a, b, c) { continue }

@@ -22,7 +22,7 @@ pub fn turn(a: Point, b: Point, c: Point) -> i128 {
 }
 
 // The dot product of the arrows from `corner` to a and to b.
-fn dot(corner: Point, a: Point, b: Point) -> i128 {
+pub fn dot(corner: Point, a: Point, b: Point) -> i128 {
   i128(a.x - corner.x) * (b.x - corner.x) + i128(a.y - corner.y) * (b.y - corner.y)
 }
 
@@ -31,10 +31,10 @@ pub fn Point.is_on(self, a: Point, b: Point) -> Bool {
   turn(a, b, self) == 0 and dot(self, a, b) <= 0
 }
 
-// Whether this is between a and b, and within the tolerance of their line along x or along y.
+// Whether this is on the segment ab, give or take the tolerance along x or along y.
 pub fn Point.is_along(self, a: Point, b: Point) -> Bool {
   extent = max((b.x - a.x).abs(), (b.y - a.y).abs())
-  dot(self, a, b) < 0 and turn(a, b, self).abs() <= bank_tolerance * extent
+  dot(self, a, b) <= 0 and turn(a, b, self).abs() <= bank_tolerance * extent
 }
 
 // Whether this is in the counterclockwise triangle abc, counting its edges.

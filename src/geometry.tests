@@ -15,7 +15,7 @@ test "a segment includes its ends, and nothing beyond them" {
 test "a point is along a bank if it's within 2 mm, and between the ends" {
   expect at(500, each(-2, 0, 2)).is_along(at(0, 0), at(1000, 0))
   expect not at(500, each(-3, 3)).is_along(at(0, 0), at(1000, 0))
-  expect not at(each(-1, 0, 1000, 1001), 0).is_along(at(0, 0), at(1000, 0))
+  expect not at(each(-1, 1001), 0).is_along(at(0, 0), at(1000, 0))
 }
 
 test "a triangle includes its edges" {

@@ -1,10 +1,10 @@
 // Puts one measured point into a mesh.
 import ./delaunay
-import ./geometry { Point, crosses, turn }
+import ./geometry { Point, crosses, dot, turn }
 import ./locate { locate }
-import ./mesh { Mesh, PointId, SideId, sides_of }
+import ./mesh { Mesh, PointId, SideId, next, sides_of }
 
-type Placement = corner(PointId) | edge(SideId) | triangle(SideId) | outside
+type Placement = corner(PointId) | edge(SideId) | triangle(SideId) | beside_rim(SideId) | outside
 
 // Returns the point's number, or none if it's outside the pond. A spot that was measured before
 // takes the new height. The search starts at `near`, which is left ready for a point close by.
@@ -34,6 +34,10 @@ pub fn insert(edit mesh: Mesh, point: Point, edit near: SideId) -> PointId? {
       disturbed.extend(sides_of(side))
       mesh.split_triangle(side, point)
     }
+    :beside_rim(side) => {
+      disturbed.extend(sides_of(side))
+      add_rim_triangle(edit mesh, side, point)
+    }
   }
 
   for side in first_new_side..mesh.sides.size { disturbed.push(side) }
@@ -56,26 +60,40 @@ fn place_inside(mesh: Mesh, point: Point, triangle: SideId) -> Placement {
 }
 
 fn place_outside(mesh: Mesh, point: Point, rim: [SideId]) -> Placement {
+  var candidates = List<(i128, SideId)>()
   for side in rim {
-    if can_bend_bank(mesh, side, point)
-        and not rim.any(other => is_in_way(mesh, other, side, point)) {
-      return :edge(side)
+    (a, b) = mesh.ends(side)
+    if turn(a, b, point) < 0 and is_on_bank(mesh, side, point) {
+      candidates.push((dot(point, a, b), side))
     }
+  }
+
+  // The dot product is least for the side that the point is abreast of.
+  for (_, side) in candidates.sorted() {
+    if not rim.any(other => is_in_way(mesh, other, side, point)) { return :beside_rim(side) }
   }
 
   :outside
 }
 
-// Whether a side is a bank that's close enough to run through the point, and no triangle would
-// fold.
-fn can_bend_bank(mesh: Mesh, side: SideId, point: Point) -> Bool {
-  (a, b) = mesh.ends(side)
-  if not mesh.sides[side].is_bank or not point.is_along(a, b) { return false }
-  if mesh.sides[side].twin is some(twin) and not has_sound_halves(mesh, twin, point) {
-    return false
-  }
+// Dividing the side could fold one half of its triangle. The flip makes that triangle whole again,
+// with a new one between it and the point.
+fn add_rim_triangle(edit mesh: Mesh, side: SideId, point: Point) {
+  mesh.divide_edge(side, point)
+  mesh.flip(next(side))
+}
 
-  has_sound_halves(mesh, side, point)
+// This goes by the bank as it was first marked, or many small bends could move it far.
+fn is_on_bank(mesh: Mesh, side: SideId, point: Point) -> Bool {
+  bank = mesh.banks[mesh.sides[side].bank else return false]
+  point.is_along(mesh.points[bank.start], mesh.points[bank.end])
+}
+
+// Whether a side is a bank edge that can run through the point without folding a triangle.
+fn can_bend_bank(mesh: Mesh, side: SideId, point: Point) -> Bool {
+  is_on_bank(mesh, side, point)
+    and has_sound_halves(mesh, side, point)
+    and (mesh.sides[side].twin.map(twin => has_sound_halves(mesh, twin, point)) else true)
 }
 
 fn has_sound_halves(mesh: Mesh, side: SideId, point: Point) -> Bool {

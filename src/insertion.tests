@@ -10,7 +10,7 @@ fn put(edit mesh: Mesh, point: Point) -> PointId? {
 }
 
 fn banks_at(mesh: Mesh, point: PointId) -> Int {
-  mesh.sides.count(side => side.is_bank and side.from == point)
+  mesh.sides.count(side => side.is_bank() and side.from == point)
 }
 
 test "measuring a spot again only changes its height" {
@@ -40,6 +40,14 @@ test "a point within 2 mm of an inner bank divides it" {
   expect banks_at(mesh, 4) == 2
 }
 
+test "small bends don't add up, and a point on the first outline stays welcome" {
+  var mesh = square()
+  expect put(edit mesh, at(500, 2)) == 4
+  expect put(edit mesh, at(510, 3)) == 5
+  expect put(edit mesh, at(490, -2)) == 6
+  expect [4, 5, 6].map(point => banks_at(mesh, point)) == [1, 0, 1]
+}
+
 test "an edge that would be flipped stays if it's a bank" {
   var mesh = square()
   is_bank = each(false, true)
@@ -64,7 +72,7 @@ test "after each point, the surface is sound and has its banks" (seed: u64) {
     }
 
     expect model.only_divides_banks(before, mesh)
-    _ = Surface(Mesh(mesh.points, mesh.sides))
+    _ = Surface(Mesh(mesh.points, mesh.sides, mesh.banks))
   }
 
   expect not model.has_overlap(mesh)

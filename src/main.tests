@@ -50,7 +50,7 @@ test "check describes a sound surface" with scenarios {
 
 test "check names each broken link, and dump shows it" with scenarios {
   var file = square_file()
-  file[138] = 4
+  file[148] = 4
   file.truncate(file.size - 4)
   file.put_le32(crc.crc32(0, file))
   complaints = """
@@ -66,8 +66,14 @@ test "check names each broken link, and dump shows it" with scenarios {
     3,0.000,1.000,0.000
 
     triangle,a,b,c,ab,bc,ca
-    0,0,1,2,rim bank,rim bank,1:1
-    1,0,2,3,0:2,rim bank,rim bank
+    0,0,1,2,rim bank 0,rim bank 1,1:1
+    1,0,2,3,0:2,rim bank 2,rim bank 3
+
+    bank,start,end
+    0,0,1
+    1,1,2
+    2,2,3
+    3,3,0
 
     """
   with_tool(() => {

@@ -3,13 +3,24 @@ import ./geometry { Height, Point }
 
 pub type PointId = Size
 pub type SideId = Size
+pub type BankId = Size
+
+// A straight stretch of bank, as it was first marked. It may since have been divided into many
+// edges.
+pub data Bank { start: PointId, end: PointId }
 
 // One side of one triangle, which lies to its left. An inner edge is two sides that run opposite
 // ways, each the other's twin. A side with no twin is on the pond's rim.
-pub data Side { from: PointId, to: PointId, twin: SideId?, is_bank: Bool = false }
+pub data Side { from: PointId, to: PointId, twin: SideId?, bank: BankId? = none }
+
+pub fn Side.is_bank(self) -> Bool { @bank is not none }
 
 // Triangle t is made of sides 3t, 3t + 1 and 3t + 2.
-pub type Mesh { pub readonly points: List<Point>, pub readonly sides: List<Side> }
+pub type Mesh {
+  pub readonly points: List<Point>,
+  pub readonly sides: List<Side>,
+  pub readonly banks: List<Bank>,
+}
   claim every side in @sides { side.from < @points.size }
   claim forms_triangles(@sides)
   claim links_are_mutual(@sides)
@@ -23,7 +34,7 @@ pub spec fn forms_triangles(sides: [Side]) -> Bool {
   }
 }
 
-// Each side's twin links back, has the same two ends, and agrees on whether it's a bank.
+// Each side's twin links back, has the same two ends, and is part of the same bank, if any.
 pub spec fn links_are_mutual(sides: [Side]) -> Bool {
   every at, side in sides {
     if side.twin is some(twin) {
@@ -32,7 +43,7 @@ pub spec fn links_are_mutual(sides: [Side]) -> Bool {
         and back == at
         and sides[twin].from == side.to
         and sides[twin].to == side.from
-        and sides[twin].is_bank == side.is_bank
+        and sides[twin].bank == side.bank
     }
   }
 }
@@ -50,7 +61,7 @@ pub fn previous(side: SideId) -> SideId {
 pub fn sides_of(side: SideId) -> [SideId; 3] { [side, next(side), previous(side)] }
 
 // Checks every corner and link, and fails with all that are wrong.
-pub fn Mesh.new(take points: List<Point>, take sides: List<Side>) -> Mesh {
+pub fn Mesh.new(take points: List<Point>, take sides: List<Side>, take banks: List<Bank>) -> Mesh {
   require sides.size % 3 == 0
 
   var messages = List<Text>()
@@ -65,7 +76,7 @@ pub fn Mesh.new(take points: List<Point>, take sides: List<Side>) -> Mesh {
   }
 
   if not messages.is_empty() { fail Defects { messages } }
-  Mesh { points, sides }
+  Mesh { points, sides, banks }
 }
 
 table SideDefect   | message: Str {
@@ -76,7 +87,7 @@ table SideDefect   | message: Str {
   missing_neighbor | "its neighbor doesn't exist"
   one_way_link     | "its neighbor doesn't link back"
   different_edge   | "its neighbor links back from a different edge"
-  one_sided_bank   | "its neighbor disagrees on whether it's a bank"
+  one_sided_bank   | "its neighbor has a different bank mark"
 }
 
 fn side_defect(point_count: Size, sides: [Side], at: SideId) -> SideDefect? {
@@ -85,11 +96,11 @@ fn side_defect(point_count: Size, sides: [Side], at: SideId) -> SideDefect? {
   if side.from == side.to { return :repeated_corner }
   if side.to != sides[next(at)].from { return :gap }
 
-  twin_id = side.twin else return if side.is_bank { none } else { :unmarked_rim }
+  twin_id = side.twin else return if side.is_bank() { none } else { :unmarked_rim }
   twin = sides.get(twin_id) else return :missing_neighbor
   if twin.twin != at { return :one_way_link }
   if twin.from != side.to or twin.to != side.from { return :different_edge }
-  if twin.is_bank != side.is_bank { return :one_sided_bank }
+  if twin.bank != side.bank { return :one_sided_bank }
   none
 }
 
@@ -99,12 +110,17 @@ pub fn Mesh.of_triangles(take points: List<Point>, triangles: [[PointId; 3]]) ->
   var side_ids = Map<(PointId, PointId), SideId>()
   for at, pair in ends { side_ids[pair] = at }
 
-  sides = ends.map(((from, to)) => {
-    twin: SideId? = side_ids.get((to, from))
-    Side { from, to, twin, is_bank: twin is none }
-  })
+  var sides = List<Side>(), banks = List<Bank>()
+  for (from, to) in ends {
+    if side_ids.get((to, from)) is some(twin) {
+      sides.push(Side { from, to, twin })
+    } else {
+      sides.push(Side { from, to, twin: none, bank: banks.size })
+      banks.push(Bank { start: from, end: to })
+    }
+  }
 
-  Mesh(points, sides)
+  Mesh(points, sides, banks)
 }
 
 pub fn Mesh.triangle_count(self) -> Size { @sides.size / 3 }
@@ -137,13 +153,13 @@ pub fn Mesh.rim_from(self, first: SideId) -> List<SideId> {
 
 // Whether a bank edge runs from one point to the other.
 pub spec fn has_bank(sides: [Side], from: Int, to: Int) -> Bool {
-  any side in sides { side.is_bank and side.from == from and side.to == to }
+  any side in sides { side.is_bank() and side.from == from and side.to == to }
 }
 
 // Every bank edge is still there, whole.
 pub spec fn keeps_banks(before: [Side], after: [Side]) -> Bool {
   every side in before {
-    if side.is_bank { has_bank(after, side.from, side.to) }
+    if side.is_bank() { has_bank(after, side.from, side.to) }
   }
 }
 
@@ -152,14 +168,16 @@ pub fn Mesh.set_height(edit self, point: PointId, z: Height) { @points[point].z 
 pub fn Mesh.mark_bank(edit self, side: SideId) {
   claim keeps_banks(old @sides, @sides)
 
-  @sides[side].is_bank = true
-  if @sides[side].twin is some(twin) { @sides[twin].is_bank = true }
+  if @sides[side].is_bank() { return }
+  @sides[side].bank = @banks.size
+  if @sides[side].twin is some(twin) { @sides[twin].bank = @banks.size }
+  @banks.push(Bank { start: @sides[side].from, end: @sides[side].to })
 }
 
 // Turns the triangles abc and bad into adc and bcd. The new edge is next after `ab` and after its
 // twin.
 pub fn Mesh.flip(edit self, ab: SideId) {
-  proved require ab < @sides.size and not @sides[ab].is_bank
+  proved require ab < @sides.size and not @sides[ab].is_bank()
   claim keeps_banks(old @sides, @sides)
 
   ba = @sides[ab].twin else panic("only a bank is on the rim")
@@ -197,10 +215,10 @@ pub fn Mesh.split_triangle(edit self, ab: SideId, point: Point) {
 }
 
 // Adds a point p on the edge ab. It turns the triangle abc into apc and pbc, and any triangle bad
-// into bpd and pad. Both halves of a bank are banks.
+// into bpd and pad. Both halves of a bank edge stay in that bank.
 pub fn Mesh.divide_edge(edit self, ab: SideId, point: Point) {
   claim every at, side in old @sides {
-    if side.is_bank {
+    if side.is_bank() {
       if at == ab or side.twin == ab {
         has_bank(@sides, side.from, old @points.size)
           and has_bank(@sides, old @points.size, side.to)
@@ -210,7 +228,7 @@ pub fn Mesh.divide_edge(edit self, ab: SideId, point: Point) {
     }
   }
 
-  Side { from: a, to: b, twin, is_bank } = @sides[ab]
+  Side { from: a, to: b, twin, bank } = @sides[ab]
   bc = next(ab)
   c = @sides[bc].to
   (p, added) = (@points.size, @sides.size)
@@ -218,7 +236,7 @@ pub fn Mesh.divide_edge(edit self, ab: SideId, point: Point) {
 
   append_side(edit @sides, bc)
   @sides.push(Side { from: c, to: p, twin: bc })
-  @sides.push(Side { from: p, to: b, twin, is_bank })
+  @sides.push(Side { from: p, to: b, twin, bank })
   @sides[bc] = Side { from: p, to: c, twin: added + 1 }
   @sides[ab].to = p
 
@@ -227,9 +245,9 @@ pub fn Mesh.divide_edge(edit self, ab: SideId, point: Point) {
   d = @sides[ad].to
   append_side(edit @sides, ad)
   @sides.push(Side { from: d, to: p, twin: ad })
-  @sides.push(Side { from: p, to: a, twin: ab, is_bank })
+  @sides.push(Side { from: p, to: a, twin: ab, bank })
   @sides[ad] = Side { from: p, to: d, twin: added + 4 }
-  @sides[ba] = Side { from: b, to: p, twin: added + 2, is_bank }
+  @sides[ba] = Side { from: b, to: p, twin: added + 2, bank }
   @sides[ab].twin = added + 5
   prove @sides[added + 2].from == p and @sides[added + 5].from == p
   prove @sides[added].from == b and @sides[added + 3].from == a

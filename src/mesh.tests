@@ -3,7 +3,7 @@ import ./samples { at, square }
 fn defects_after(damage: fn(edit List<Side>)) -> List<Text> {
   var sides = copy square().sides
   damage(edit sides)
-  _ = Mesh(square().points, sides) catch e { return e.messages }
+  _ = Mesh(square().points, sides, square().banks) catch e { return e.messages }
   []
 }
 
@@ -12,7 +12,7 @@ test "triangles that share an edge are linked, and the rest is rim" {
   expect mesh.sides[2] == Side { from: 2, to: 0, twin: 3 }
   expect mesh.sides[3] == Side { from: 0, to: 2, twin: 2 }
   expect mesh.rim_from(0) == [0, 1, 4, 5]
-  expect mesh.rim_from(0).all(side => mesh.sides[side].is_bank)
+  expect mesh.rim_from(0).all(side => mesh.sides[side].is_bank())
 }
 
 test "a link that goes one way is reported from both ends" {
@@ -40,9 +40,9 @@ test "mutual links between different edges are reported" {
 }
 
 test "a bank has to be marked on both sides" {
-  expect defects_after((edit sides) => sides[2].is_bank = true) == [
-    "triangle 0, side 2: its neighbor disagrees on whether it's a bank",
-    "triangle 1, side 0: its neighbor disagrees on whether it's a bank",
+  expect defects_after((edit sides) => sides[2].bank = 0) == [
+    "triangle 0, side 2: its neighbor has a different bank mark",
+    "triangle 1, side 0: its neighbor has a different bank mark",
   ]
 }
 
@@ -60,7 +60,7 @@ fn triangles(mesh: Mesh) -> List<List<Int>> {
 }
 
 fn inner_banks(mesh: Mesh) -> List<(Int, Int)> {
-  banks = mesh.sides.filter(side => side.is_bank and side.twin is not none)
+  banks = mesh.sides.filter(side => side.is_bank() and side.twin is not none)
   banks.map(side => (Int(side.from), Int(side.to))).sorted()
 }
 

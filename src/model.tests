@@ -41,7 +41,7 @@ pub fn total_area(mesh: Mesh) -> Int { triangles(mesh).sum(corners => ring_area(
 pub fn is_delaunay(mesh: Mesh) -> Bool {
   all = triangles(mesh)
   for at, side in mesh.sides {
-    if side.twin is some(twin) and not side.is_bank {
+    if side.twin is some(twin) and side.bank is none {
       if all[twin / 3].any(corner => is_in_circle(corner, all[at / 3])) { return false }
     }
   }
@@ -64,23 +64,27 @@ pub fn holds(corners: [Point], point: Point) -> Bool {
 }
 
 pub fn banks(mesh: Mesh) -> Set<(Int, Int)> {
-  Set.of(mesh.sides.filter(side => side.is_bank).map(side => (Int(side.from), Int(side.to))))
+  Set.of(
+    mesh.sides.filter(side => side.bank is not none).map(side => (Int(side.from), Int(side.to)))
+  )
 }
 
-// The banks are as they were, but for any that now run through the one new point, within 2 mm.
+// The bank edges are as they were, but for any that now run through the one new point, which is
+// within 2 mm of their bank's line.
 pub fn only_divides_banks(before: Mesh, after: Mesh) -> Bool {
   (now, added) = (banks(after), Int(before.points.size))
   var expected = Set<(Int, Int)>()
-  for (from, to) in banks(before) {
-    if now.has((from, to)) {
-      expected.add((from, to))
+  for side in before.sides {
+    bank = before.banks[side.bank else continue]
+    if now.has((side.from, side.to)) {
+      expected.add((side.from, side.to))
       continue
     }
 
-    (a, b) = (before.points[from], before.points[to])
+    (a, b) = (before.points[bank.start], before.points[bank.end])
     point = after.points.get(added) else return false
     if area(a, b, point).pow(2) > 4 * ((a.x - b.x).pow(2) + (a.y - b.y).pow(2)) { return false }
-    expected.extend([(from, added), (added, to)])
+    expected.extend([(side.from, added), (added, side.to)])
   }
 
   now == expected

@@ -2,17 +2,15 @@ import ./model
 import ./outline
 import ./samples { at, random_outline, random_survey, square }
 
-test "every point of a survey ends up in the surface, or is outside it" (seed: u64) {
+fn check_random_survey(seed: u64, width: Int) {
   var rng = random.new(seed)
-  width = each(12, 100_000)
   before = outline.triangulate(random_outline(edit rng, width))
   survey = random_survey(edit rng, width)
   Patched { surface, point_ids } = patch(before, survey)
   for index, point in survey {
     if point_ids[index] is some(id) {
       expect surface.mesh.points[id] == point
-    } else if width > 12 {
-      // In a tiny pond, the rim may bend past a point before that point's turn comes.
+    } else {
       expect not model.triangles(before.mesh).any(corners => model.holds(corners, point))
     }
   }
@@ -25,6 +23,14 @@ test "every point of a survey ends up in the surface, or is outside it" (seed: u
   expect not model.has_overlap(surface.mesh)
   expect model.is_delaunay(surface.mesh)
   expect patch(before, survey.reversed()).surface == surface
+}
+
+test "every point of a survey ends up in the surface, or is outside the pond" (seed: u64) {
+  check_random_survey(seed, each(12, 100_000))
+}
+
+test "a point isn't shut out because the rim has bent past it" {
+  check_random_survey(3_843_325_990_051_611_154, 12)
 }
 
 test "a grid, where every cell's corners share a circle, can be patched in twice" {

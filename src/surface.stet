@@ -1,12 +1,13 @@
-// A mesh that's known to cover its pond exactly once.
+// A mesh that's known to cover its pond exactly once, and to have all of its banks.
 import ./geometry { find_contact, turn }
-import ./mesh { Defects, Mesh }
+import ./mesh { Bank, Defects, Mesh, PointId }
 
 pub type Surface { pub readonly mesh: Mesh }
   claim cover_defects(@mesh).is_empty()
+  claim bank_defects(@mesh).is_empty()
 
 pub fn Surface.new(take mesh: Mesh) -> Surface {
-  messages = cover_defects(mesh)
+  messages = cover_defects(mesh) + bank_defects(mesh)
   if not messages.is_empty() { fail Defects { messages } }
   Surface { mesh }
 }
@@ -69,4 +70,42 @@ fn point_defects(mesh: Mesh) -> List<Text> {
   }
 
   messages
+}
+
+fn bank_defects(mesh: Mesh) -> List<Text> {
+  var edge_ends = List.filled(mesh.banks.size, List<PointId>()), messages = List<Text>()
+  for at, side in mesh.sides {
+    bank = side.bank else continue
+    if side.twin is some(twin) and twin < at { continue }
+    if bank < edge_ends.size {
+      edge_ends[bank].extend([side.from, side.to])
+    } else {
+      messages.push("triangle {at / 3}, side {at % 3}: its bank doesn't exist")
+    }
+  }
+
+  for id, bank in mesh.banks {
+    if not is_unbroken(bank, edge_ends[id]) {
+      messages.push("bank {id} doesn't run unbroken from point {bank.start} to point {bank.end}")
+      continue
+    }
+
+    (start, end) = (mesh.points[bank.start], mesh.points[bank.end])
+    if edge_ends[id].first_where(at => not mesh.points[at].is_along(start, end)) is some(stray) {
+      messages.push("bank {id} strays from its line at point {stray}")
+    }
+  }
+
+  messages
+}
+
+// Some edges lead from one end of a bank to the other if those are the only points at which an odd
+// number of them end.
+fn is_unbroken(bank: Bank, edge_ends: [PointId]) -> Bool {
+  var odd = Set<PointId>()
+  for point in edge_ends {
+    if odd.has(point) { odd.swap_remove(point) } else { odd.add(point) }
+  }
+
+  odd == Set.of([bank.start, bank.end])
 }

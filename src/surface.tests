@@ -10,7 +10,7 @@ const fan: [[Size; 3]] = [[0, 1, 4], [1, 2, 4], [2, 3, 4], [3, 0, 4]]
 
 test "a sound mesh is a surface, and an empty one isn't" {
   expect Surface(square()).mesh.triangle_count() == 2
-  expect Surface(Mesh([], [])) fails Defects { messages: ["there are no triangles"] }
+  expect Surface(Mesh([], [], [])) fails Defects { messages: ["there are no triangles"] }
 }
 
 test "a flat or folded triangle is reported" {
@@ -47,4 +47,18 @@ test "wherever a fan's corners are moved, the check accepts no overlap" {
   }
 
   expect accepted > 10_000
+}
+
+test "a bank whose edge is gone is reported" {
+  mesh = square()
+  expect bank_defects(Mesh(mesh.points, mesh.sides, mesh.banks + [Bank { start: 1, end: 3 }]))
+    == ["bank 4 doesn't run unbroken from point 1 to point 3"]
+}
+
+test "a divided bank has to stay within 2 mm of its line" {
+  var mesh = square()
+  mesh.divide_edge(0, at(500, 2))
+  expect bank_defects(mesh).is_empty()
+  mesh.divide_edge(0, at(400, 3))
+  expect bank_defects(mesh) == ["bank 0 strays from its line at point 5"]
 }

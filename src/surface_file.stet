@@ -2,42 +2,53 @@
 import crc
 import cursor { Cursor }
 import ./geometry { Coordinate, Height, Point }
-import ./mesh { Defects, Mesh, Side, next }
+import ./mesh { Bank, Defects, Mesh, Side, next }
 import ./surface { Surface }
 
 const magic = "BRINEPND"
 const version = 1
-const header_bytes = 20
+const header_bytes = 24
 const point_bytes = 24
-const triangle_bytes = 27
+const triangle_bytes = 36
+const bank_bytes = 8
 const checksum_bytes = 4
-const no_neighbor = 0xffff_ffff
+const absent = 0xffff_ffff
 
 // What a file says, before its links and triangles are checked.
-pub data Contents { points: List<Point>, sides: List<Side> }
+pub data Contents { points: List<Point>, sides: List<Side>, banks: List<Bank> }
 
 pub fn encode(surface: Surface) -> List<u8> {
   var file = copy magic.bytes
   file.put_le32(version)
   file.put_le32(u32(surface.mesh.points.size))
   file.put_le32(u32(surface.mesh.triangle_count()))
+  file.put_le32(u32(surface.mesh.banks.size))
   for point in surface.mesh.points {
     for number in [point.x, point.y, point.z] { file.put_le64(u64.wrap(number)) }
   }
 
   for side in surface.mesh.sides {
     file.put_le32(u32(side.from))
-    file.put_le32(if side.twin is some(twin) { u32(twin) } else { no_neighbor })
-    file.push(if side.is_bank { 1 } else { 0 })
+    put_optional(edit file, side.twin)
+    put_optional(edit file, side.bank)
+  }
+
+  for bank in surface.mesh.banks {
+    file.put_le32(u32(bank.start))
+    file.put_le32(u32(bank.end))
   }
 
   file.put_le32(crc.crc32(0, file))
   file
 }
 
+fn put_optional(edit file: List<u8>, number: Size?) {
+  file.put_le32(if number is some(present) { u32(present) } else { absent })
+}
+
 pub fn decode(file: [u8]) -> Surface {
-  Contents { points, sides } = decode_unchecked(file)
-  Surface(Mesh(points, sides))
+  Contents { points, sides, banks } = decode_unchecked(file)
+  Surface(Mesh(points, sides, banks))
 }
 
 pub fn decode_unchecked(file: [u8]) -> Contents {
@@ -53,7 +64,12 @@ fn read_contents(file: [u8]) -> Contents {
 
   point_count = Int(input.le32())
   triangle_count = Int(input.le32())
-  size = header_bytes + point_count * point_bytes + triangle_count * triangle_bytes + checksum_bytes
+  bank_count = Int(input.le32())
+  size = header_bytes
+    + point_count * point_bytes
+    + triangle_count * triangle_bytes
+    + bank_count * bank_bytes
+    + checksum_bytes
   if file.size != size {
     fail damage("the file has {file.size} bytes, but should have {size}")
   }
@@ -61,11 +77,12 @@ fn read_contents(file: [u8]) -> Contents {
   body = file[..size - checksum_bytes]
   if file.le32(body.size) != crc.crc32(0, body) { fail damage("the checksum doesn't match") }
 
-  var points = List<Point>(), sides = List<Side>()
+  var points = List<Point>(), sides = List<Side>(), banks = List<Bank>()
   for point in 0..point_count { points.push(read_point(edit input, point)) }
-  for side in 0..3 * triangle_count { sides.push(read_side(edit input, side)) }
+  for _ in 0..3 * triangle_count { sides.push(read_side(edit input)) }
   for side in 0..sides.size { sides[side].to = sides[next(side)].from }
-  Contents { points, sides }
+  for _ in 0..bank_count { banks.push(Bank { start: input.le32(), end: input.le32() }) }
+  Contents { points, sides, banks }
 }
 
 fn read_point(edit input: Cursor, number: Int) -> Point {
@@ -76,15 +93,14 @@ fn read_point(edit input: Cursor, number: Int) -> Point {
 }
 
 // The file doesn't say where a side ends, so the caller fills that in from the next one.
-fn read_side(edit input: Cursor, number: Int) -> Side {
+fn read_side(edit input: Cursor) -> Side {
   from = input.le32()
-  link = input.le32()
-  mark = input.u8()
-  if mark > 1 {
-    fail damage("triangle {number / 3}, side {number % 3}: its mark isn't 0 or 1")
-  }
+  Side { from, to: from, twin: read_optional(edit input), bank: read_optional(edit input) }
+}
 
-  Side { from, to: from, twin: if link == no_neighbor { none } else { link }, is_bank: mark == 1 }
+fn read_optional(edit input: Cursor) -> Size? {
+  number = input.le32()
+  if number == absent { none } else { number }
 }
 
 fn damage(message: Str) -> Defects { Defects { messages: [message] } }

@@ -19,12 +19,13 @@ test "the bytes are as FORMAT.md says" {
   surface = Surface(Mesh.of_triangles([at(-1, 0, 7), at(2, 0, 8), at(0, 256, -9)], [[0, 1, 2]]))
   file = encode(surface)
   expected = """
-    4252494e45504e44 01000000 03000000 01000000
+    4252494e45504e44 01000000 03000000 01000000 03000000
     ffffffffffffffff 0000000000000000 0700000000000000
     0200000000000000 0000000000000000 0800000000000000
     0000000000000000 0001000000000000 f7ffffffffffffff
-    00000000 ffffffff 01 01000000 ffffffff 01 02000000 ffffffff 01
-    f896f9c1
+    00000000 ffffffff 00000000 01000000 ffffffff 01000000 02000000 ffffffff 02000000
+    00000000 01000000 01000000 02000000 02000000 00000000
+    2436fc4b
     """
   expect codec.hex(file) == expected.words().list().join("")
   expect decode(file) == surface
@@ -41,16 +42,16 @@ test "a change to any byte is noticed, and so is a cut anywhere" {
 test "a matching checksum doesn't excuse what's in the file" {
   expect complaint(altered(0, "x")) == "this isn't a surface file"
   expect complaint(altered(8, [2])) == "version 2 of the format isn't known"
-  expect complaint(altered(12, [255; 4])) == "the file has 174 bytes, but should have 103079215158"
-  expect complaint(altered(27, [1])) == "point 0: x is out of range"
-  expect complaint(altered(39, [1])) == "point 0: z is out of range"
-  expect complaint(altered(124, [2])) == "triangle 0, side 0: its mark isn't 0 or 1"
-  expect complaint(altered(138, [4])) == "triangle 0, side 2: its neighbor doesn't link back"
-  expect complaint(altered(53, [9])) == "triangle 0 is folded over: its corners run clockwise"
+  expect complaint(altered(12, [255; 4])) == "the file has 228 bytes, but should have 103079215212"
+  expect complaint(altered(31, [1])) == "point 0: x is out of range"
+  expect complaint(altered(43, [1])) == "point 0: z is out of range"
+  expect complaint(altered(128, [4])) == "triangle 0, side 0: its bank doesn't exist"
+  expect complaint(altered(148, [4])) == "triangle 0, side 2: its neighbor doesn't link back"
+  expect complaint(altered(57, [9])) == "triangle 0 is folded over: its corners run clockwise"
 }
 
 test "whatever a file says, it's refused or it reads back the same" (offset: u8, byte: u8) {
-  file = altered(offset % 170, [byte])
+  file = altered(offset % 224, [byte])
   surface = decode(file) catch _ { return }
   expect encode(surface) == file
 }
