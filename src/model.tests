@@ -89,3 +89,30 @@ pub fn only_divides_banks(before: Mesh, after: Mesh) -> Bool {
 
   now == expected
 }
+
+data Vertex { x: F64, y: F64, depth: F64 }
+
+// The wet area and the volume over a triangle, in square and cubic millimeters. It cuts the
+// triangle at the shoreline, and adds up the prisms over what's left.
+pub fn brine_over(corners: [Point], level: Int) -> (F64, F64) {
+  vertices = corners.map(p => Vertex { x: F64(p.x), y: F64(p.y), depth: F64(level - p.z) })
+  var wet = List<Vertex>()
+  for at, a in vertices {
+    b = vertices[(at + 1) % 3]
+    if a.depth > 0 { wet.push(a) }
+    if (a.depth > 0) != (b.depth > 0) {
+      share = a.depth / (a.depth - b.depth)
+      wet.push(Vertex { x: a.x + share * (b.x - a.x), y: a.y + share * (b.y - a.y), depth: 0 })
+    }
+  }
+
+  var wet_area = 0.0, volume = 0.0
+  for at in 2..wet.size {
+    (a, b, c) = (wet[0], wet[at - 1], wet[at])
+    base = ((b.x - a.x) * (c.y - a.y) - (b.y - a.y) * (c.x - a.x)) / 2
+    wet_area += base
+    volume += base * (a.depth + b.depth + c.depth) / 3
+  }
+
+  (wet_area, volume)
+}
