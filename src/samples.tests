@@ -2,6 +2,9 @@
 import random
 import ./geometry { Coordinate, Height, Point, find_contact }
 import ./mesh { Mesh }
+import ./outline
+import ./patch { patch }
+import ./surface { Surface }
 
 pub fn at(x: Coordinate, y: Coordinate, z: Height = 0) -> Point { Point { x, y, z } }
 
@@ -36,4 +39,10 @@ pub fn random_outline(edit rng: random.Rng, width: Int) -> List<Point> {
 pub fn random_survey(edit rng: random.Rng, width: Int) -> List<Point> {
   points = List.filled_by(rng.below(60), _ => random_point(edit rng, width))
   Map.of(points, point => (point.spot(), point)).values()
+}
+
+// A bumpy pond whose heights run from 0 to 20, so that many are equal.
+pub fn random_pond(edit rng: random.Rng, width: Int) -> Surface {
+  empty = outline.triangulate(random_outline(edit rng, width))
+  patch(empty, random_survey(edit rng, width)).surface
 }
