@@ -116,3 +116,22 @@ pub fn brine_over(corners: [Point], level: Int) -> (F64, F64) {
 
   (wet_area, volume)
 }
+
+// The triangles under each pool. Brine passes between two triangles wherever they share a corner
+// that's below the level.
+pub fn pools(mesh: Mesh, level: Int) -> List<List<List<Point>>> {
+  var found = List<List<List<Point>>>()
+  for corners in triangles(mesh) {
+    wet = corners.filter(corner => corner.z < level)
+    if wet.is_empty() { continue }
+    joined = found.filter(pool => touches(pool, wet)).flat_map(pool => pool)
+    found.retain(pool => not touches(pool, wet))
+    found.push(joined + [corners])
+  }
+
+  found
+}
+
+fn touches(pool: [List<Point>], points: [Point]) -> Bool {
+  pool.any(corners => points.any(point => corners.has(point)))
+}

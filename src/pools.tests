@@ -1,0 +1,52 @@
+import random
+import ./model
+import ./outline
+import ./patch { patch }
+import ./samples { at, random_pond, square }
+
+test "two hollows are separate until the level is above their sill" {
+  rim = outline.triangulate([at(0, 0, 9), at(300, 0, 9), at(300, 100, 9), at(0, 100, 9)])
+  (west, sill, east) = (at(100, 50, 0), at(150, 50, 6), at(200, 50, 3))
+  expect changes(patch(rim, [west, sill, east]).surface, [0, 3, 4, 6, 7]) == [
+    PoolChanges { count: 0, formed: [], joins: [] },
+    PoolChanges { count: 1, formed: [west], joins: [] },
+    PoolChanges { count: 2, formed: [east], joins: [] },
+    PoolChanges { count: 2, formed: [], joins: [] },
+    PoolChanges { count: 1, formed: [], joins: [Join { pool: east, deeper: west, sill }] },
+  ]
+}
+
+test "a flat floor is one pool" {
+  expect at_level(Surface(square()), 0).is_empty()
+  expect at_level(Surface(square()), 1).map(pool => pool.deepest) == [at(0, 0)]
+}
+
+fn deepest_of(triangles: [List<Point>]) -> Point {
+  triangles.flat_map(corners => corners).min_by(p => (p.z, p.x, p.y)) else panic("a pool is wet")
+}
+
+test "the pools, their volumes and their changes agree with the model" (seed: u64) {
+  var rng = random.new(seed), before = Set<Point>()
+  pond = random_pond(edit rng, 100_000)
+  var levels: List<Height> = List.filled_by(5, _ => rng.below(22))
+  levels.sort()
+  for row, change in changes(pond, levels) {
+    level = levels[row]
+    volumes = Map.of(model.pools(pond.mesh, level), floor => {
+      (deepest_of(floor), floor.sum(corners => model.brine_over(corners, level).1))
+    })
+
+    pools = at_level(pond, level)
+    now = Set.of(volumes.keys())
+    expect Set.of(pools.map(pool => pool.deepest)) == now
+    for pool in pools {
+      volume = volumes.get(pool.deepest) else panic("the sets are equal")
+      expect (F64(Int(pool.holding.liters)) - volume / 1e6).abs() < 0.5001
+    }
+
+    expect change.count == now.size and pools.size == now.size
+    expect Set.of(change.formed) == now.difference(before)
+    expect Set.of(change.joins.map(join => join.pool)) == before.difference(now)
+    before = now
+  }
+}
