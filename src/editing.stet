@@ -22,7 +22,12 @@ pub fn new_surface(file: cli.File, out: cli.File) {
   save(out, surface, inputs: [file])
 }
 
-pub fn patch_surface(file: cli.File, survey_file: cli.File, out: cli.File, skip_outside: Bool) {
+pub fn patch_surface(
+  file: cli.File,
+  survey_file: cli.File,
+  out: cli.File,
+  skip_outside: Bool,
+) -> Surface {
   before = files.load_surface(file)
   survey = files.load_survey(survey_file)
   patched = insert_survey(before, survey, survey_file)
@@ -37,6 +42,7 @@ pub fn patch_surface(file: cli.File, survey_file: cli.File, out: cli.File, skip_
   added = patched.surface.mesh.points.size - before.mesh.points.size
   remeasured = survey.points.size - added - outside.size
   io.print_error("points: {added} added, {remeasured} remeasured, {outside.size} skipped")
+  patched.surface
 }
 
 fn insert_survey(surface: Surface, survey: Survey, survey_file: cli.File) -> Patched {

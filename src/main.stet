@@ -3,27 +3,56 @@ import io
 import system { unquoted_line }
 import ./editing
 import ./files { Refusal }
+import ./geometry { Height }
+import ./level_table { LevelTable }
+import ./pools
 import ./report
+import ./surface { Surface }
+import ./units { Meters, meters }
 
 // Keeps the surveyed floors of evaporation ponds, and works out how much brine they hold.
 type Command =
-  | new(outline: cli.File, Output)  // make a surface from the corners of a pond's outline
-  | patch(surface: cli.File, survey: cli.File, PatchOptions)  // insert a survey's points
-  | check(surface: cli.File)  // check the links, and that the triangles cover the pond once
-  | dump(surface: cli.File)  // list the points, triangles and links, even if they're wrong
+  // make a surface from the corners of a pond's outline
+  | new(outline: cli.File, Output)
+  // insert a survey's points, and print the new table of volumes
+  | patch(surface: cli.File, survey: cli.File, PatchOptions)
+  // print the table of volume by level
+  | volumes(surface: cli.File, TableOptions)
+  // list the separate pools at one level
+  | pools(surface: cli.File, level: Level)
+  // check the links and banks, and that the triangles cover the pond once
+  | check(surface: cli.File)
+  // list the points, triangles and banks, even if they're wrong
+  | dump(surface: cli.File)
+
+type Level = Meters where -10_000 <= it <= 10_000
+type Spacing = Meters where it > 0
+
+const default_step: Spacing = 0.01
 
 data Output {
   out: cli.File,  // where to write the surface
 }
 
+data TableOptions {
+  step: Spacing = default_step,  // the height between rows
+  to: Level?,                    // the last row's level, instead of the brim
+}
+
 data PatchOptions {
-  out: cli.File,       // where to write the revised surface
-  skip_outside: Bool,  // leave out points that are outside the pond, instead of stopping
+  out: cli.File,                 // where to write the revised surface
+  skip_outside: Bool,            // leave out points that are outside the pond, instead of stopping
+  step: Spacing = default_step,  // the height between rows
+  to: Level?,                    // the last row's level, instead of the brim
 }
 
 Command is cli.Cli
-PatchOptions is cli.Cli { out as "-o --out" }
 Output is cli.Cli { out as "-o --out" }
+TableOptions is cli.Cli { step as "--step METERS", to as "--to LEVEL" }
+
+PatchOptions is cli.Cli {
+  out as "-o --out", step as "--step METERS", to as "--to LEVEL"
+}
 
 const refused_code = 1
 const io_code = 2
@@ -31,11 +60,28 @@ const io_code = 2
 fn run(command: Command) {
   match command {
     :new(file, output) => editing.new_surface(file, output.out)
-    :patch(file, survey, options) =>
-      editing.patch_surface(file, survey, options.out, options.skip_outside)
+    :patch(file, survey, options) => {
+      revised = editing.patch_surface(file, survey, options.out, options.skip_outside)
+      print_volumes(revised, options.step, options.to)
+    }
+    :volumes(file, options) => print_volumes(files.load_surface(file), options.step, options.to)
+    :pools(file, level) => print_pools(files.load_surface(file), level.units)
     :check(file) => print("ok: {report.summary(files.load_surface(file))}\n")
     :dump(file) => print(report.dump(files.load_unchecked(file)))
   }
+}
+
+fn print_volumes(surface: Surface, step: Spacing, top: Level?) {
+  print(report.level_table(LevelTable(surface, step.units, top?.units)))
+}
+
+fn print_pools(surface: Surface, level: Height) {
+  brim = surface.brim()
+  if level > brim.z {
+    io.print_error("note: the pond overflows above {meters(brim.z)}")
+  }
+
+  print(report.pool_list(pools.at_level(surface, level)))
 }
 
 fn print(text: Str) { io.with_stdout(add => add(text)) }

@@ -1,8 +1,14 @@
 // The text that the commands print.
+import ./level_table { LevelTable }
 import ./mesh { Side }
+import ./pools { Pool, PoolChanges }
 import ./surface { Surface }
 import ./surface_file { Contents }
-import ./units { point_cells, square_meters }
+import ./units { cubic_meters, meters, point_cells, spot_text, square_meters }
+import ./volume { Holding }
+
+// A rough floor has thousands of puddles, so a row names only this many new pools and joins.
+const named_per_row = 3
 
 pub fn summary(surface: Surface) -> Text {
   mesh = surface.mesh
@@ -17,6 +23,54 @@ pub fn summary(surface: Surface) -> Text {
   ]
 
   parts.join(", ")
+}
+
+pub fn level_table(table: LevelTable) -> Text {
+  var text = "level_m,volume_m3,area_m2,pools,notes\n"
+  for row, holding in table.holdings {
+    changes = table.pool_changes[row]
+    var notes = pool_notes(changes)
+    if holding.level == table.brim.z { notes.push("brim at {spot_text(table.brim)}") }
+    if holding.level > table.brim.z { notes.push("above the brim") }
+    text.add(
+      "{meters(holding.level)},{holding_cells(holding)},{changes.count},{notes.join("; ")}\n"
+    )
+  }
+
+  text
+}
+
+fn holding_cells(holding: Holding) -> Text {
+  "{cubic_meters(holding.liters)},{square_meters(holding.square_millimeters)}"
+}
+
+// The deepest pools are the ones that get named.
+fn pool_notes(changes: PoolChanges) -> List<Text> {
+  formed = changes.formed.map(pool => "pool forms at {spot_text(pool)} above {meters(pool.z)}")
+  joins = changes.joins.sorted_by(join => join.pool.z).map(join => {
+    "pool at {spot_text(join.pool)} joins {spot_text(join.deeper)} above {meters(join.sill.z)}"
+  })
+
+  shortened(formed, "more pool forms", "more pools form")
+    + shortened(joins, "more join", "more joins")
+}
+
+fn shortened(take notes: List<Text>, singular: Str, plural: Str) -> List<Text> {
+  if notes.size > named_per_row {
+    unnamed = notes.split_off(named_per_row)
+    notes.push(unnamed.size.with_noun(singular, plural))
+  }
+
+  notes
+}
+
+pub fn pool_list(pools: [Pool]) -> Text {
+  var text = "pool,volume_m3,area_m2,deepest_x,deepest_y,deepest_z\n"
+  for index, pool in pools {
+    text.add("{index + 1},{holding_cells(pool.holding)},{point_cells(pool.deepest)}\n")
+  }
+
+  text
 }
 
 // Lists the points, the triangles and the banks. A link such as 7:2 is to side 2 of triangle 7.

@@ -1,5 +1,5 @@
 // A mesh that's known to cover its pond exactly once, and to have all of its banks.
-import ./geometry { find_contact, turn }
+import ./geometry { Point, find_contact, turn }
 import ./mesh { Bank, Defects, Mesh, PointId }
 
 pub type Surface { pub readonly mesh: Mesh }
@@ -15,6 +15,17 @@ pub fn Surface.new(take mesh: Mesh) -> Surface {
 // Checks this program's own work, so that a bug can't reach a file.
 pub fn Surface.of_edited(take mesh: Mesh) -> Surface {
   Surface(mesh) catch e { panic("an edit spoiled the surface: {e.messages[0]}") }
+}
+
+pub fn Surface.deepest(self) -> Point { lowest(@mesh.points) }
+
+// The lowest point of the rim, where the pond overflows.
+pub fn Surface.brim(self) -> Point {
+  lowest(@mesh.sides.filter(side => side.twin is none).map(side => @mesh.points[side.from]))
+}
+
+fn lowest(points: [Point]) -> Point {
+  points.min_by(point => (point.z, point.spot())) else panic("a surface has a rim")
 }
 
 // Twice the pond's area, which is a whole number of square millimeters.

@@ -10,6 +10,8 @@ pub fn read_millimeters(text: Str) -> Int? {
 
 pub fn meters(millimeters: Int) -> Text { thousandths(millimeters) }
 
+pub fn cubic_meters(liters: i128) -> Text { thousandths(liters) }
+
 // Rounds half up, to three places.
 pub fn square_meters(square_millimeters: i128) -> Text {
   thousandths((square_millimeters + 500) / 1000)
@@ -17,6 +19,9 @@ pub fn square_meters(square_millimeters: i128) -> Text {
 
 // A point as the three cells x, y and z of a CSV row.
 pub fn point_cells(point: Point) -> Text { "{meters(point.x)},{meters(point.y)},{meters(point.z)}" }
+
+// Where a point is, with no comma, so that it fits in one cell.
+pub fn spot_text(point: Point) -> Text { "({meters(point.x)} {meters(point.y)})" }
 
 fn thousandths(count: i128) -> Text {
   sign = if count < 0 { "-" } else { "" }
