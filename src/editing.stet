@@ -30,7 +30,7 @@ pub fn patch_surface(
 ) -> Surface {
   before = files.load_surface(file)
   survey = files.load_survey(survey_file)
-  patched = insert_survey(before, survey, survey_file)
+  patched = patch(before, survey.points)
   outside = outside_messages(survey, patched)
   if not outside.is_empty() and not skip_outside {
     fail Refusal(survey_file, outside + ["to leave such points out, add --skip-outside"])
@@ -43,13 +43,6 @@ pub fn patch_surface(
   remeasured = survey.points.size - added - outside.size
   io.print_error("points: {added} added, {remeasured} remeasured, {outside.size} skipped")
   patched.surface
-}
-
-fn insert_survey(surface: Surface, survey: Survey, survey_file: cli.File) -> Patched {
-  patch(surface, survey.points) catch conflict {
-    (first, second) = (survey.lines[conflict.first], survey.lines[conflict.second])
-    fail Refusal(survey_file, ["lines {first} and {second} give different heights for one spot"])
-  }
 }
 
 fn outside_messages(survey: Survey, patched: Patched) -> List<Text> {

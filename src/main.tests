@@ -157,7 +157,7 @@ test "two heights for one spot stop a patch" with scenarios {
   with_pond(() => {
     write_file("s.csv", "x,y,z\n5,5,0\n5,5,0.1\n")
     expect run_command("patch pond.bps s.csv -o may.bps")
-      == refused("s.csv: lines 2 and 3 give different heights for one spot")
+      == refused("s.csv: line 3: line 2 gives another height for the same spot")
   })
 }
 

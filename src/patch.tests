@@ -47,10 +47,8 @@ test "points rounded onto a slanted rim all divide it" {
   expect mesh.points.size == 99 and mesh.sides.count(side => side.twin is none) == 99
 }
 
-test "a survey may repeat a point, but not with another height" {
-  pond = Surface(square())
-  expect patch(pond, [at(9, 50, 1), at(9, 50, 1)]).point_ids == [4, 4]
-  expect patch(pond, [at(9, 50, 1), at(7, 7), at(9, 50, 2)]) fails Conflict { first: 0, second: 2 }
+test "a repeated point is inserted once" {
+  expect patch(Surface(square()), [at(9, 50, 1), at(9, 50, 1)]).point_ids == [4, 4]
 }
 
 test "an empty survey changes nothing" {

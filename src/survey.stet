@@ -33,7 +33,20 @@ fn read_rows(text: Str) -> Survey {
     survey.lines.push(reader.line)
   }
 
+  refuse_conflicts(survey)
   survey
+}
+
+// Two heights for one spot are likely a mistyped coordinate, so neither is chosen.
+fn refuse_conflicts(survey: Survey) {
+  var firsts = Map<(Int, Int), Int>()
+  for at, point in survey.points {
+    first = firsts.get_or_insert(point.spot(), at)
+    if survey.points[first].z != point.z {
+      message = "line {survey.lines[first]} gives another height for the same spot"
+      fail SurveyError { line: survey.lines[at], message }
+    }
+  }
 }
 
 fn column(reader: csv.Reader, name: Text) -> Size {

@@ -25,3 +25,11 @@ test "a bad row is refused by its line" {
   row = each("1,2", "1,2,3,5", "1,2,", "1,2,inf", "1,2,10000.001", "-10000000.001,2,3")
   expect parse("x,y,z\n10000000,-10000000,10000\n{row}") fails SurveyError { line: 3, .. }
 }
+
+test "a survey may repeat a point, but not with another height" {
+  expect parse("x,y,z\n9,5,1\n9,5,1").points.size == 2
+  expect parse("x,y,z\n9,5,1\n7,7,0\n9,5,2") fails SurveyError {
+    line: 4,
+    message: "line 2 gives another height for the same spot",
+  }
+}
