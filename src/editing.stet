@@ -1,6 +1,7 @@
 // The commands that write a surface.
 import cli
 import io
+import ./bank_line
 import ./files { Refusal }
 import ./outline
 import ./patch { Patched, patch }
@@ -20,6 +21,18 @@ pub fn new_surface(file: cli.File, out: cli.File) {
   }
 
   save(out, surface, inputs: [file])
+}
+
+pub fn mark_bank(file: cli.File, line_file: cli.File, out: cli.File) {
+  before = files.load_surface(file)
+  line = files.load_survey(line_file)
+  if Set.of(line.points).size < 2 { fail Refusal(line_file, ["a bank needs at least 2 points"]) }
+
+  marked = bank_line.mark(before, line.points) catch blocked {
+    fail Refusal(line_file, ["line {line.lines[blocked.at]}: {blocked.obstacle.message}"])
+  }
+
+  save(out, marked, inputs: [file, line_file])
 }
 
 pub fn patch_surface(

@@ -14,6 +14,8 @@ import ./units { Meters, meters }
 type Command =
   // make a surface from the corners of a pond's outline
   | new(outline: cli.File, Output)
+  // mark a bank inside the pond, along a line of points
+  | bank(surface: cli.File, line: cli.File, Output)
   // insert a survey's points, and print the new table of volumes
   | patch(surface: cli.File, survey: cli.File, PatchOptions)
   // print the table of volume by level
@@ -60,6 +62,7 @@ const io_code = 2
 fn run(command: Command) {
   match command {
     :new(file, output) => editing.new_surface(file, output.out)
+    :bank(file, line, output) => editing.mark_bank(file, line, output.out)
     :patch(file, survey, options) => {
       revised = editing.patch_surface(file, survey, options.out, options.skip_outside)
       print_volumes(revised, options.step, options.to)

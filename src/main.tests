@@ -228,3 +228,31 @@ test "pools lists each pool at a level" with scenarios {
     expect run_command("pools may.bps 2").stderr == "note: the pond overflows above 1.000\n"
   })
 }
+
+test "a dike keeps two pools apart until a survey finds a notch in it" with scenarios {
+  with_pond(() => {
+    write_file("dike.csv", "x,y,z\n15,0,1\n15,10,1\n")
+    write_file("floor.csv", "x,y,z\n14,5,0\n16,5,0\n")
+    write_file("notch.csv", "x,y,z\n15.001,5,0.5\n")
+    expect run_command("bank pond.bps dike.csv -o a.bps") == CommandResult {
+      stderr: "wrote a.bps: 6 points, 4 triangles, 6 rim edges, 1 inner bank edge, 300.000 m2\n",
+    }
+
+    expect run_command("patch a.bps floor.csv -o b.bps").stdout
+      .ends_with(",2,brim at (0.000 0.000)\n")
+    expect run_command("patch b.bps notch.csv -o c.bps").stdout
+      .contains("pool at (16.000 5.000) joins (14.000 5.000) above 0.500")
+    expect run_command("check c.bps").stdout.contains("2 inner bank edges")
+  })
+}
+
+test "bank says what's wrong with a line" with scenarios {
+  (rows, message) = each(
+    ("5,5,1", "a bank needs at least 2 points"),
+    ("5,5,1\n5,11,1", "line 3: the point is outside the pond"),
+  )
+  with_pond(() => {
+    write_file("bad.csv", "x,y,z\n{rows}")
+    expect run_command("bank pond.bps bad.csv -o a.bps") == refused("bad.csv: {message}")
+  })
+}

@@ -135,3 +135,27 @@ pub fn pools(mesh: Mesh, level: Int) -> List<List<List<Point>>> {
 fn touches(pool: [List<Point>], points: [Point]) -> Bool {
   pool.any(corners => points.any(point => corners.has(point)))
 }
+
+// Whether bank edges join all the points on the segment ab, from one end to the other.
+pub fn is_banked(mesh: Mesh, a: Point, b: Point) -> Bool {
+  ids = List.filled_by(mesh.points.size, id => id).filter(id => {
+    p = mesh.points[id]
+    area(a, b, p) == 0 and (p.x - a.x) * (p.x - b.x) <= 0 and (p.y - a.y) * (p.y - b.y) <= 0
+  })
+
+  (row, edges) = (ids.sorted_by(id => (mesh.points[id].x, mesh.points[id].y)), banks(mesh))
+  for at in 1..row.size {
+    if not edges.has((row[at - 1], row[at])) and not edges.has((row[at], row[at - 1])) {
+      return false
+    }
+  }
+
+  true
+}
+
+pub fn cuts_a_bank(mesh: Mesh, a: Point, b: Point) -> Bool {
+  banks(mesh).any(((from, to)) => {
+    (c, d) = (mesh.points[from], mesh.points[to])
+    i128(area(a, b, c)) * area(a, b, d) < 0 and i128(area(c, d, a)) * area(c, d, b) < 0
+  })
+}

@@ -1,0 +1,54 @@
+import random
+import ./model
+import ./outline
+import ./patch { patch }
+import ./samples { at, random_survey, square }
+
+test "a line is marked unless it cuts a bank, and outlasts later surveys" (seed: u64) {
+  var rng = random.new(seed)
+  width = each(12, 100_000)
+  far = width + 5
+  rim = outline.triangulate([at(-5, -5), at(far, -5), at(far, far), at(-5, far)])
+  var pond = patch(rim, random_survey(edit rng, width)).surface
+  for _ in 0..8 {
+    a = pond.mesh.points[rng.below(pond.mesh.points.size)]
+    b = pond.mesh.points[rng.below(pond.mesh.points.size)]
+    if model.cuts_a_bank(pond.mesh, a, b) {
+      expect mark(pond, [a, b]) fails Blocked { at: 1, obstacle: :crosses_bank }
+    } else {
+      pond = mark(pond, [a, b])
+      expect model.is_banked(pond.mesh, a, b)
+    }
+  }
+
+  expect model.is_delaunay(pond.mesh) and not model.has_overlap(pond.mesh)
+  expect patch(pond, random_survey(edit rng, width)).surface.mesh.banks == pond.mesh.banks
+}
+
+test "banks can cross at a point that's rounded onto the first" {
+  pond = mark(Surface(square()), [at(0, 100), at(1000, 433)])
+  crossed = mark(pond, [at(500, 0), at(500, 267), at(500, 1000)]).mesh
+  expect crossed.sides.count(side => side.is_bank() and crossed.points[side.from] == at(500, 267))
+    == 4
+}
+
+test "a line may follow the rim in either direction" {
+  line: List<Point> = [at(0, 0), at(1000, 0), at(1000, 1000)]
+  expect mark(Surface(square()), each(line, line.reversed())) == Surface(square())
+}
+
+test "a line may not leave the pond" {
+  pond = outline.triangulate([
+    at(0, 0),
+    at(900, 0),
+    at(900, 300),
+    at(300, 300),
+    at(300, 900),
+    at(0, 900),
+  ])
+  expect mark(pond, [at(100, 100), at(800, 800)]) fails Blocked { at: 1, obstacle: :outside }
+  expect mark(pond, [each(at(800, 100), at(900, 300)), at(100, 800)]) fails Blocked {
+    at: 1,
+    obstacle: :leaves_pond,
+  }
+}
