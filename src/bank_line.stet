@@ -2,7 +2,7 @@
 import ./delaunay
 import ./geometry { Point, crosses, dot, turn }
 import ./insertion { insert }
-import ./locate { locate }
+import ./locate { Locator }
 import ./mesh { Mesh, PointId, SideId, next, previous, sides_of }
 import ./surface { Surface }
 
@@ -17,11 +17,11 @@ pub data Blocked { at: Int, obstacle: Obstacle }
 
 // Inserts each point, and joins it to the one before by bank edges.
 pub fn mark(surface: Surface, line: [Point]) -> Surface {
-  var mesh = copy surface.mesh, near: SideId = 0, last: PointId? = none
+  var mesh = copy surface.mesh, locator = Locator(), last: PointId? = none
   for at, point in line {
-    id = insert(edit mesh, point, edit near) else fail Blocked { at, obstacle: :outside }
+    id = insert(edit mesh, point, edit locator) else fail Blocked { at, obstacle: :outside }
     if last is some(start) {
-      join(edit mesh, start, id, near) catch obstacle { fail Blocked { at, obstacle } }
+      join(edit mesh, start, id, edit locator) catch obstacle { fail Blocked { at, obstacle } }
     }
 
     last = id
@@ -34,11 +34,10 @@ pub fn mark(surface: Surface, line: [Point]) -> Surface {
 // line's right to its left.
 type Stretch = along(side: SideId, reached: PointId) | across(sides: List<SideId>)
 
-fn join(edit mesh: Mesh, start: PointId, end: PointId, near_end: SideId) {
-  var from = start, near = near_end, disturbed = List<SideId>()
+fn join(edit mesh: Mesh, start: PointId, end: PointId, edit locator: Locator) {
+  var from = start, disturbed = List<SideId>()
   while from != end {
-    spokes = spokes_of(mesh, from, near)
-    near = spokes[0]
+    spokes = spokes_of(mesh, from, edit locator)
     match next_stretch(mesh, spokes, mesh.points[end]) {
       :along(side, reached) => {
         mesh.mark_bank(side)
@@ -57,8 +56,8 @@ fn join(edit mesh: Mesh, start: PointId, end: PointId, near_end: SideId) {
 }
 
 // The sides that start at a point.
-fn spokes_of(mesh: Mesh, point: PointId, near: SideId) -> List<SideId> {
-  :inside(triangle) = locate(mesh, mesh.points[point], near) else panic("a corner is in the pond")
+fn spokes_of(mesh: Mesh, point: PointId, edit locator: Locator) -> List<SideId> {
+  :inside(triangle) = locator.find(mesh, mesh.points[point]) else panic("a corner is in the pond")
   first = sides_of(triangle).first_where(side => mesh.sides[side].from == point)
     else panic("a triangle that holds a point of the mesh has it as a corner")
 

@@ -1,19 +1,16 @@
 // Puts one measured point into a mesh.
 import ./delaunay
 import ./geometry { Point, crosses, dot, turn }
-import ./locate { locate }
+import ./locate { Locator }
 import ./mesh { Mesh, PointId, SideId, next, sides_of }
 
 type Placement = corner(PointId) | edge(SideId) | triangle(SideId) | beside_rim(SideId) | outside
 
 // Returns the point's number, or none if it's outside the pond. A spot that was measured before
-// takes the new height. The search starts at `near`, which is left ready for a point close by.
-pub fn insert(edit mesh: Mesh, point: Point, edit near: SideId) -> PointId? {
-  placement = match locate(mesh, point, near) {
-    :inside(side) => {
-      near = side
-      place_inside(mesh, point, side)
-    }
+// takes the new height.
+pub fn insert(edit mesh: Mesh, point: Point, edit locator: Locator) -> PointId? {
+  placement = match locator.find(mesh, point) {
+    :inside(side) => place_inside(mesh, point, side)
     :outside(rim) => place_outside(mesh, point, rim)
   }
 

@@ -5,8 +5,8 @@ import ./samples { at, random_outline, random_point, square }
 import ./surface { Surface }
 
 fn put(edit mesh: Mesh, point: Point) -> PointId? {
-  var near: SideId = 0
-  insert(edit mesh, point, edit near)
+  var locator = Locator()
+  insert(edit mesh, point, edit locator)
 }
 
 fn banks_at(mesh: Mesh, point: PointId) -> Int {

@@ -3,6 +3,11 @@ import ./model
 import ./outline
 import ./samples { at, random_outline, random_point }
 
+fn locate(mesh: Mesh, point: Point, start: SideId) -> Location {
+  var locator = Locator(start)
+  locator.find(mesh, point)
+}
+
 test "from any start, a point is found just if some triangle holds it" (seed: u64) {
   var rng = random.new(seed)
   width = each(8, 100_000)

@@ -138,10 +138,9 @@ pub fn Mesh.corners(self, side: SideId) -> (Point, Point, Point) {
   (a, b, @apex(side))
 }
 
-// The sides along the rim, in order, from `first` until they come back to it.
-pub fn Mesh.rim_from(self, first: SideId) -> List<SideId> {
-  require @sides[first].twin is none
-
+// The sides along the rim, in order. If it has several loops, this is just one of them.
+pub fn Mesh.rim(self) -> List<SideId> {
+  first = @sides.find_where(side => side.twin is none) else return []
   var rim = List<SideId>(), side = first
   loop {
     rim.push(side)

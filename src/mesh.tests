@@ -11,8 +11,8 @@ test "triangles that share an edge are linked, and the rest is rim" {
   mesh = square()
   expect mesh.sides[2] == Side { from: 2, to: 0, twin: 3 }
   expect mesh.sides[3] == Side { from: 0, to: 2, twin: 2 }
-  expect mesh.rim_from(0) == [0, 1, 4, 5]
-  expect mesh.rim_from(0).all(side => mesh.sides[side].is_bank())
+  expect mesh.rim() == [0, 1, 4, 5]
+  expect mesh.rim().all(side => mesh.sides[side].is_bank())
 }
 
 test "a link that goes one way is reported from both ends" {
@@ -88,5 +88,5 @@ test "dividing the rim adds one triangle" {
   var mesh = square()
   mesh.divide_edge(0, at(500, 0))
   expect triangles(mesh) == [[0, 4, 2], [0, 2, 3], [1, 2, 4]]
-  expect mesh.rim_from(0).map(side => mesh.sides[side].from) == [0, 4, 1, 2, 3]
+  expect mesh.rim().map(side => mesh.sides[side].from) == [0, 4, 1, 2, 3]
 }

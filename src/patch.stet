@@ -2,7 +2,8 @@
 import random
 import ./geometry { Point }
 import ./insertion { insert }
-import ./mesh { PointId, SideId }
+import ./locate { Locator }
+import ./mesh { PointId }
 import ./surface { Surface }
 
 // `point_ids` has the number that each measured point was given, or none if it's outside the pond.
@@ -10,9 +11,9 @@ pub data Patched { surface: Surface, point_ids: List<PointId?> }
 
 // If each spot has one height, the revised surface is the same whatever order the points come in.
 pub fn patch(surface: Surface, points: [Point]) -> Patched {
-  var mesh = copy surface.mesh, near: SideId = 0
+  var mesh = copy surface.mesh, locator = Locator()
   var point_ids: List<PointId?> = List.filled(points.size, none)
-  for at in insertion_order(points) { point_ids[at] = insert(edit mesh, points[at], edit near) }
+  for at in insertion_order(points) { point_ids[at] = insert(edit mesh, points[at], edit locator) }
 
   Patched { surface: Surface.of_edited(mesh), point_ids }
 }

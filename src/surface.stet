@@ -62,8 +62,8 @@ fn triangle_defects(mesh: Mesh) -> List<Text> {
 }
 
 fn rim_defects(mesh: Mesh) -> List<Text> {
-  first = mesh.sides.find_where(side => side.twin is none) else return ["there is no rim"]
-  rim = mesh.rim_from(first)
+  rim = mesh.rim()
+  if rim.size < 3 { return ["the rim encloses nothing"] }
   if rim.size != mesh.sides.count(side => side.twin is none) {
     return ["the rim isn't one loop: there's a hole, a slit or a separate piece"]
   }

@@ -1,4 +1,5 @@
 import ./geometry { Point }
+import ./mesh { Side }
 import ./model
 import ./samples { at, square }
 
@@ -27,6 +28,16 @@ test "a stray point is reported" {
 test "unlinked triangles that lie on each other are reported" {
   expect defects(square().points, [[0, 1, 2], [0, 1, 3]])
     == ["the rim isn't one loop: there's a hole, a slit or a separate piece"]
+}
+
+test "triangles that fold back into a pocket are reported" {
+  pocket: List<[Size; 3]> = [[0, 1, 2], [0, 2, 1]]
+  var sides = copy Mesh.of_triangles(square().points, pocket).sides
+  if each(false, true) {
+    for side in [0, 5] { sides[side] = Side { ..sides[side], twin: none, bank: 0 } }
+  }
+
+  expect rim_defects(Mesh(square().points, sides, [])) == ["the rim encloses nothing"]
 }
 
 test "a spiral that overlaps itself is reported, though each triangle is sound" {
