@@ -50,12 +50,24 @@ pub fn crosses(a: Point, b: Point, c: Point, d: Point) -> Bool {
 
 // Whether this is strictly inside the circle through the counterclockwise triangle abc.
 pub fn Point.is_in_circle(self, a: Point, b: Point, c: Point) -> Bool {
+  claim result == (circle_determinant(self, a, b, c) > 0)
+
   // The sine of the sum of the two angles that face ab, here and at c, is negative.
   is_product_less(turn(a, b, c), dot(self, a, b), turn(a, b, self), dot(c, a, b))
 }
 
+// The textbook form of that test.
+spec fn circle_determinant(p: Point, a: Point, b: Point, c: Point) -> Int {
+  (ax, ay, bx, by, cx, cy) = (a.x - p.x, a.y - p.y, b.x - p.x, b.y - p.y, c.x - p.x, c.y - p.y)
+  (ax * ax + ay * ay) * (bx * cy - cx * by)
+    + (bx * bx + by * by) * (cx * ay - ax * cy)
+    + (cx * cx + cy * cy) * (ax * by - bx * ay)
+}
+
 // Whether a * b < c * d. Only points that are thousands of kilometers apart need the slow way.
 fn is_product_less(a: i128, b: i128, c: i128, d: i128) -> Bool {
+  claim result == (a * b < c * d)
+
   if a.checked_mul(b) is some(left) and c.checked_mul(d) is some(right) { return left < right }
   wide_product(a, b).compare(wide_product(c, d)) < 0
 }

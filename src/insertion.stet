@@ -9,6 +9,11 @@ type Placement = corner(PointId) | edge(SideId) | triangle(SideId) | beside_rim(
 // Returns the point's number, or none if it's outside the pond. A spot that was measured before
 // takes the new height.
 pub fn insert(edit mesh: Mesh, point: Point, edit locator: Locator) -> PointId? {
+  claim if result is some(id) { mesh.points.get(id) == point } else { mesh == old mesh }
+  claim every id, other in old mesh.points {
+    if other.spot() != point.spot() { mesh.points.get(id) == other }
+  }
+
   placement = match locator.find(mesh, point) {
     :inside(side) => place_inside(mesh, point, side)
     :outside(rim) => place_outside(mesh, point, rim)

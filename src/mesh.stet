@@ -24,6 +24,8 @@ pub type Mesh {
   claim every side in @sides { side.from < @points.size }
   claim forms_triangles(@sides)
   claim links_are_mutual(@sides)
+  claim every method { keeps_or_divides_banks(old self, self) }
+  claim every method { keeps_spots(old self, self) }
 
 // What's wrong with a surface, in words for the user.
 pub data Defects { messages: List<Text> }
@@ -159,6 +161,25 @@ pub spec fn has_bank(sides: [Side], from: Int, to: Int) -> Bool {
 pub spec fn keeps_banks(before: [Side], after: [Side]) -> Bool {
   every side in before {
     if side.is_bank() { has_bank(after, side.from, side.to) }
+  }
+}
+
+// Every bank edge is still there, whole or as two halves that meet at the one new point. The list
+// of banks that a surface is checked against only grows.
+pub spec fn keeps_or_divides_banks(before: Mesh, after: Mesh) -> Bool {
+  added = before.points.size
+  before.banks.is_prefix_of(after.banks) and every side in before.sides {
+    if side.is_bank() {
+      has_bank(after.sides, side.from, side.to)
+        or (has_bank(after.sides, side.from, added) and has_bank(after.sides, added, side.to))
+    }
+  }
+}
+
+// No point is dropped, or moved sideways.
+pub spec fn keeps_spots(before: Mesh, after: Mesh) -> Bool {
+  before.points.size <= after.points.size and every id, point in before.points {
+    after.points[id].x == point.x and after.points[id].y == point.y
   }
 }
 
