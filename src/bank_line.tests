@@ -2,7 +2,7 @@ import random
 import ./model
 import ./outline
 import ./patch { patch }
-import ./samples { at, random_survey, square }
+import ./samples { at, random_point, random_pond, random_survey, square }
 
 test "a line is marked unless it cuts a bank, and outlasts later surveys" (seed: u64) {
   var rng = random.new(seed)
@@ -51,4 +51,17 @@ test "a line may not leave the pond" {
     at: 1,
     obstacle: :leaves_pond,
   }
+}
+
+test "in a pond with bays, any line is refused or leaves a sound surface" (seed: u64) {
+  var rng = random.new(seed)
+  width = each(12, 100, 100_000)
+  var pond = random_pond(edit rng, width)
+  for _ in 0..10 {
+    line = [random_point(edit rng, width), random_point(edit rng, width)]
+    pond = mark(pond, line) catch _ { continue }
+    expect pond.mesh.points.has(line[1]) and model.is_banked(pond.mesh, line[0], line[1])
+  }
+
+  expect model.is_delaunay(pond.mesh) and not model.has_overlap(pond.mesh)
 }

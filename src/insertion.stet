@@ -11,7 +11,7 @@ type Placement = corner(PointId) | edge(SideId) | triangle(SideId) | beside_rim(
 pub fn insert(edit mesh: Mesh, point: Point, edit locator: Locator) -> PointId? {
   claim if result is some(id) { mesh.points.get(id) == point } else { mesh == old mesh }
   claim every id, other in old mesh.points {
-    if other.spot() != point.spot() { mesh.points.get(id) == other }
+    if result == id { other.spot() == point.spot() } else { mesh.points.get(id) == other }
   }
 
   placement = match locator.find(mesh, point) {

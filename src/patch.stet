@@ -9,11 +9,46 @@ import ./surface { Surface }
 // `point_ids` has the number that each measured point was given, or none if it's outside the pond.
 pub data Patched { surface: Surface, point_ids: List<PointId?> }
 
+pub spec fn has_one_height_per_spot(survey: [Point]) -> Bool {
+  every a in survey {
+    every b in survey {
+      if a.x == b.x and a.y == b.y { a.z == b.z }
+    }
+  }
+}
+
+// Each measured point that was given a number is found under it, at its height.
+pub spec fn are_placed(survey: [Point], ids: [PointId?], after: [Point]) -> Bool {
+  every at, point in survey {
+    if at < ids.size and ids[at] is some(id) { after.get(id) == point }
+  }
+}
+
+// An old point is unchanged unless its spot was measured again.
+pub spec fn keeps_unmeasured(survey: [Point], before: [Point], after: [Point]) -> Bool {
+  every id, point in before {
+    after.get(id) == point or any new in survey { new.x == point.x and new.y == point.y }
+  }
+}
+
 // If each spot has one height, the revised surface is the same whatever order the points come in.
 pub fn patch(surface: Surface, points: [Point]) -> Patched {
+  claim result.point_ids.size == points.size
+  claim if has_one_height_per_spot(points) {
+    are_placed(points, result.point_ids, result.surface.mesh.points)
+  }
+
+  claim keeps_unmeasured(points, surface.mesh.points, result.surface.mesh.points)
+
   var mesh = copy surface.mesh, locator = Locator()
   var point_ids: List<PointId?> = List.filled(points.size, none)
-  for at in insertion_order(points) { point_ids[at] = insert(edit mesh, points[at], edit locator) }
+  for at in insertion_order(points) {
+    invariant point_ids.size == points.size
+    invariant if has_one_height_per_spot(points) { are_placed(points, point_ids, mesh.points) }
+    invariant keeps_unmeasured(points, surface.mesh.points, mesh.points)
+
+    point_ids[at] = insert(edit mesh, points[at], edit locator)
+  }
 
   Patched { surface: Surface.of_edited(mesh), point_ids }
 }
