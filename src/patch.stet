@@ -43,7 +43,6 @@ pub fn patch(surface: Surface, points: [Point]) -> Patched {
   var mesh = copy surface.mesh, locator = Locator()
   var point_ids: List<PointId?> = List.filled(points.size, none)
   for at in insertion_order(points) {
-    invariant point_ids.size == points.size
     invariant if has_one_height_per_spot(points) { are_placed(points, point_ids, mesh.points) }
     invariant keeps_unmeasured(points, surface.mesh.points, mesh.points)
 

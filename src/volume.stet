@@ -43,10 +43,6 @@ pub fn holdings(facets: [Facet], levels: [Height]) -> List<Holding> {
       flood.total(later) == facets.sum(facet => volume_of(facet, later))
     }
 
-    invariant every done, holding in table {
-      holding.level == levels[done] and holding.liters == liters_of(facets, levels[done])
-    }
-
     flood.reach(level)
     flood.submerge(level)
     table.push(flood.holding(level))

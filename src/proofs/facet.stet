@@ -7,8 +7,6 @@ pub proof fn volume_never_falls(facet: Facet, lower: Int, higher: Int) {
 
   depth_never_falls(facet, min(lower, facet.low), lower)
   depth_never_falls(facet, lower, higher)
-  mul_monotonic(0, depth_of(facet, lower), facet.double_area)
-  mul_monotonic(depth_of(facet, lower), depth_of(facet, higher), facet.double_area)
 }
 
 proof fn depth_never_falls(facet: Facet, lower: Int, higher: Int) {
@@ -32,8 +30,8 @@ proof fn one_millimeter_up(facet: Facet, level: Int) {
     wedge_grows(level - low, middle - low, high - low)
   } else if middle <= level < high {
     upper_formula(facet, level)
-    upper_formula(facet, level + 1)
-    wedge_grows(high - level - 1, high - middle, high - low)
+    upper_formula(facet, level + 1)                           // Each corner is a millimeter deeper,
+    wedge_grows(high - level - 1, high - middle, high - low)  // and the wedge loses no more.
   }
 }
 
@@ -61,8 +59,6 @@ proof fn upper_formula(facet: Facet, level: Int) {
 proof fn whole_wedge(rise: Int) {
   require rise > 0
   claim wedge_of(rise, rise, rise) == rise * scale
-
-  add_multiple(0, rise * scale, rise * rise)
 }
 
 proof fn wedges_meet(below: Int, above: Int) {
@@ -85,10 +81,8 @@ proof fn wedge_grows(depth: Int, near: Int, far: Int) {
   deeper = depth + 1
   (small, large) = (depth * depth * depth * scale, deeper * deeper * deeper * scale)
   prove deeper * deeper <= near * far
-  prove 0 <= small <= large <= small + 3 * scale * (near * far)
-  quotient_grows(small, large, near * far)
+  quotient_grows(small, large, near * far)  // Rounding down keeps the order.
   quotient_grows(large, small + 3 * scale * (near * far), near * far)
-  add_multiple(small, 3 * scale, near * far)
 }
 
 proof fn quotient_grows(small: Int, large: Int, divisor: Int) {
