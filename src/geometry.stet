@@ -2,6 +2,8 @@
 // play no part.
 import big
 
+part proofs/geometry
+
 // 10,000 km holds any UTM coordinate, and 10 km any height on land.
 pub type Coordinate = Int where -10_000_000_000 <= it <= 10_000_000_000
 pub type Height = Int where -10_000_000 <= it <= 10_000_000
@@ -13,26 +15,89 @@ pub data Point { x: Coordinate, y: Coordinate, z: Height }
 // the point and the bank's ends.
 const bank_tolerance = 2
 
+// The spec functions here are the terms that claims use. They share no code with the tests below
+// them, so a slip in one of those can't change what a claim says.
+
+// Twice the signed area of the triangle abc, by the shoelace formula.
+pub spec fn area_of(a: Point, b: Point, c: Point) -> Int {
+  opaque
+  (a.x * b.y - b.x * a.y) + (b.x * c.y - c.x * b.y) + (c.x * a.y - a.x * c.y)
+}
+
+pub spec fn same_spot(a: Point, b: Point) -> Bool { a.x == b.x and a.y == b.y }
+
+// Whether p is on the segment ab, counting its ends.
+pub spec fn lies_on(p: Point, a: Point, b: Point) -> Bool {
+  area_of(a, b, p) == 0
+    and min(a.x, b.x) <= p.x <= max(a.x, b.x)
+    and min(a.y, b.y) <= p.y <= max(a.y, b.y)
+}
+
+// Whether p is within 2 mm of the line ab, along x or along y, and isn't beyond its ends.
+pub spec fn lies_along(p: Point, a: Point, b: Point) -> Bool {
+  area_of(a, b, p).abs() <= 2 * max((b.x - a.x).abs(), (b.y - a.y).abs()) and power_of(p, a, b) <= 0
+}
+
+// This is negative inside the circle that has ab as its diameter, and 0 on it.
+pub spec fn power_of(p: Point, a: Point, b: Point) -> Int {
+  opaque
+  (p.x - a.x) * (p.x - b.x) + (p.y - a.y) * (p.y - b.y)
+}
+
+// Whether the segments ab and cd each have their ends on opposite sides of the other.
+pub spec fn cut_each_other(a: Point, b: Point, c: Point, d: Point) -> Bool {
+  (area_of(a, b, c) < 0 < area_of(a, b, d) or area_of(a, b, d) < 0 < area_of(a, b, c))
+    and (area_of(c, d, a) < 0 < area_of(c, d, b) or area_of(c, d, b) < 0 < area_of(c, d, a))
+}
+
+// A closed ring never meets itself: no two edges cross, and a corner is only on its own two edges.
+pub spec fn is_simple(ring: [Point]) -> Bool {
+  every one in 0..ring.size {
+    every other in 0..ring.size { one == other or stays_clear(ring, one, other) }
+  }
+}
+
+pub spec fn stays_clear(ring: [Point], edge: Int, other: Int) -> Bool {
+  require 0 <= edge < ring.size, 0 <= other < ring.size
+
+  (a, b) = (ring[edge], ring[following(edge, ring.size)])
+  (c, d) = (ring[other], ring[following(other, ring.size)])
+  not cut_each_other(a, b, c, d) and (edge == following(other, ring.size) or not lies_on(a, c, d))
+}
+
+// The next position in a ring.
+pub spec fn following(at: Int, size: Int) -> Int {
+  if at + 1 == size { 0 } else { at + 1 }
+}
+
 pub fn Point.spot(self) -> (Int, Int) { (@x, @y) }
 
 // Twice the area of the triangle abc. It's positive if c is to the left of the line from a to b,
 // negative if it's to the right, and 0 if it's on that line.
 pub fn turn(a: Point, b: Point, c: Point) -> i128 {
+  claim result == area_of(a, b, c)
+
   i128(b.x - a.x) * (c.y - a.y) - i128(b.y - a.y) * (c.x - a.x)
 }
 
 // The dot product of the arrows from `corner` to a and to b.
 pub fn dot(corner: Point, a: Point, b: Point) -> i128 {
+  claim result == power_of(corner, a, b)
+
   i128(a.x - corner.x) * (b.x - corner.x) + i128(a.y - corner.y) * (b.y - corner.y)
 }
 
 // Whether this is on the segment ab, counting its ends.
 pub fn Point.is_on(self, a: Point, b: Point) -> Bool {
+  claim result == lies_on(self, a, b) by { between_ends(self, a, b) }
+
   turn(a, b, self) == 0 and dot(self, a, b) <= 0
 }
 
 // Whether this is on the segment ab, give or take the tolerance along x or along y.
 pub fn Point.is_along(self, a: Point, b: Point) -> Bool {
+  claim result == lies_along(self, a, b)
+
   extent = max((b.x - a.x).abs(), (b.y - a.y).abs())
   dot(self, a, b) <= 0 and turn(a, b, self).abs() <= bank_tolerance * extent
 }
@@ -44,6 +109,8 @@ pub fn Point.is_within(self, a: Point, b: Point, c: Point) -> Bool {
 
 // Whether the segments ab and cd pass through each other. Touching doesn't count.
 pub fn crosses(a: Point, b: Point, c: Point, d: Point) -> Bool {
+  claim result == cut_each_other(a, b, c, d)
+
   turn(a, b, c).sign() * turn(a, b, d).sign() < 0
     and turn(c, d, a).sign() * turn(c, d, b).sign() < 0
 }
@@ -80,21 +147,26 @@ fn wide_product(a: i128, b: i128) -> big.Integer {
 // starts at corner i.
 pub fn find_contact(ring: [Point]) -> (Int, Int)? {
   require ring.size >= 3
+  claim (result is none) == is_simple(ring)
 
-  var spans = List.filled_by(ring.size, edge => {
-    (a, b) = (ring[edge], ring[(edge + 1) % ring.size])
-    Span {
-      edge,
-      west: min(a.x, b.x),
-      east: max(a.x, b.x),
-      south: min(a.y, b.y),
-      north: max(a.y, b.y),
-    }
-  })
-
-  spans.sort_by_int(span => span.west)
+  spans = spans_from_west(ring)
   for at, span in spans {
-    for other in spans[at + 1..] {
+    invariant every i in 0..at {
+      every j in i + 1..spans.size { are_apart(ring, spans[i].edge, spans[j].edge) }
+    }
+
+    prove every other in spans {
+      if other.west > span.east or other.south > span.north or other.north < span.south {
+        are_apart(ring, span.edge, other.edge)
+      }
+    } by {
+      boxes_apart(ring, span, other)
+    }
+
+    for later in at + 1..spans.size {
+      invariant every j in at + 1..later { are_apart(ring, span.edge, spans[j].edge) }
+
+      other = spans[later]
       if other.west > span.east { break }
       if other.south > span.north or other.north < span.south { continue }
       if runs_into(ring, span.edge, other.edge) or runs_into(ring, other.edge, span.edge) {
@@ -109,8 +181,39 @@ pub fn find_contact(ring: [Point]) -> (Int, Int)? {
 // The box around one edge of a ring.
 data Span { edge: Int, west: Int, east: Int, south: Int, north: Int }
 
+fn spans_from_west(ring: [Point]) -> List<Span> {
+  claim every span in result { is_box(ring, span) }
+  claim every edge in 0..ring.size {
+    any span in result { span.edge == edge }
+  }
+
+  claim every j in 0..result.size {
+    every i in 0..j {
+      result[i].west <= result[j].west and result[i].edge != result[j].edge
+    }
+  }
+
+  var spans = List.filled_by(ring.size, edge => {
+    (a, b) = (ring[edge], ring[(edge + 1) % ring.size])
+    Span {
+      edge,
+      west: min(a.x, b.x),
+      east: max(a.x, b.x),
+      south: min(a.y, b.y),
+      north: max(a.y, b.y),
+    }
+  })
+
+  prove every edge in 0..ring.size { spans[edge].edge == edge }
+  spans.sort_by_int(span => span.west)
+  spans
+}
+
 // Whether an edge crosses another, or starts on one that isn't the edge before it.
 fn runs_into(ring: [Point], edge: Int, other: Int) -> Bool {
+  require 0 <= edge < ring.size, 0 <= other < ring.size
+  claim result == not stays_clear(ring, edge, other)
+
   after_other = (other + 1) % ring.size
   (a, b, c, d) = (ring[edge], ring[(edge + 1) % ring.size], ring[other], ring[after_other])
   crosses(a, b, c, d) or (edge != after_other and a.is_on(c, d))

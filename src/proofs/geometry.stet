@@ -1,0 +1,70 @@
+// Facts about segments and triangles.
+part of geometry
+
+proof fn between_ends(p: Point, a: Point, b: Point) {
+  claim lies_on(p, a, b) == (area_of(a, b, p) == 0 and power_of(p, a, b) <= 0)
+
+  prove area_of(a, b, p) == (a.x - p.x) * (b.y - p.y) - (b.x - p.x) * (a.y - p.y)
+
+  opposite_arrows(a.x - p.x, a.y - p.y, b.x - p.x, b.y - p.y)
+}
+
+proof fn opposite_arrows(ax: Int, ay: Int, bx: Int, by: Int) {
+  claim if ax * by == bx * ay {
+    (ax * bx + ay * by <= 0)
+      == (min(ax, bx) <= 0 <= max(ax, bx) and min(ay, by) <= 0 <= max(ay, by))
+  }
+}
+
+spec fn are_apart(ring: [Point], one: Int, other: Int) -> Bool {
+  opaque
+  0 <= one < ring.size
+    and 0 <= other < ring.size
+    and stays_clear(ring, one, other)
+    and stays_clear(ring, other, one)
+}
+
+spec fn is_box(ring: [Point], span: Span) -> Bool {
+  if not (0 <= span.edge < ring.size) { return false }
+  (a, b) = (ring[span.edge], ring[following(span.edge, ring.size)])
+  span.west == min(a.x, b.x)
+    and span.east == max(a.x, b.x)
+    and span.south == min(a.y, b.y)
+    and span.north == max(a.y, b.y)
+}
+
+proof fn boxes_apart(ring: [Point], one: Span, other: Span) {
+  require is_box(ring, one), is_box(ring, other)
+  require other.west > one.east or other.south > one.north or other.north < one.south
+  claim are_apart(ring, one.edge, other.edge)
+
+  (a, b) = (ring[one.edge], ring[following(one.edge, ring.size)])
+  (c, d) = (ring[other.edge], ring[following(other.edge, ring.size)])
+  crossing_is_in_both(a, b, c, d)
+  crossing_is_in_both(c, d, a, b)
+}
+
+// The spot where two segments cross is a weighted mean of the ends of each.
+proof fn crossing_is_in_both(a: Point, b: Point, c: Point, d: Point) {
+  claim if cut_each_other(a, b, c, d) {
+    min(c.x, d.x) <= max(a.x, b.x) and min(c.y, d.y) <= max(a.y, b.y)
+  }
+
+  (wa, wb, wc, wd) = (area_of(c, d, b), -area_of(c, d, a), -area_of(a, b, d), area_of(a, b, c))
+  prove wa + wb == wc + wd
+  prove wa * a.x + wb * b.x == wc * c.x + wd * d.x
+  prove wa * a.y + wb * b.y == wc * c.y + wd * d.y
+  if cut_each_other(a, b, c, d) {
+    means_meet(wa, wb, wc, wd, a.x, b.x, c.x, d.x)
+    means_meet(wa, wb, wc, wd, a.y, b.y, c.y, d.y)
+  }
+}
+
+proof fn means_meet(wa: Int, wb: Int, wc: Int, wd: Int, a: Int, b: Int, c: Int, d: Int) {
+  require min(min(wa, wb), min(wc, wd)) > 0 or max(max(wa, wb), max(wc, wd)) < 0
+  require wa + wb == wc + wd, wa * a + wb * b == wc * c + wd * d
+  claim min(c, d) <= max(a, b)
+
+  top = max(a, b)
+  prove wa * (a - top) + wb * (b - top) == wc * (c - top) + wd * (d - top)
+}
