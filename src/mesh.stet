@@ -1,5 +1,8 @@
 // Points, triangles and the links between them. Only this module can change a link.
+import ./cover { has_no_repeat, is_rim_loop }
 import ./geometry { Height, Point }
+
+part proofs/mesh
 
 pub type PointId = Size
 pub type SideId = Size
@@ -142,14 +145,30 @@ pub fn Mesh.corners(self, side: SideId) -> (Point, Point, Point) {
 
 // The sides along the rim, in order. If it has several loops, this is just one of them.
 pub fn Mesh.rim(self) -> List<SideId> {
+  claim is_rim_loop(@sides, result)
+
   first = @sides.find_where(side => side.twin is none) else return []
   var rim = List<SideId>(), side = first
   loop {
+    invariant is_rim_walk(self, rim, side, first)
+    invariant rim.is_empty() or side != first
+
     rim.push(side)
-    side = next(side)
-    while @sides[side].twin is some(twin) { side = next(twin) }
-    if side == first { return rim }
+    side = @next_on_rim(side)
+    if side == first {
+      prove has_no_repeat(rim) by { walk_has_no_repeat(self, rim, first) }
+      return rim
+    }
   }
+}
+
+fn Mesh.next_on_rim(self, start: SideId) -> SideId {
+  claim result < @sides.size and @sides[result].twin is none
+  claim if start < @sides.size { @sides[result].from == @sides[start].to }
+
+  var side = next(start)
+  while @sides[side].twin is some(twin) { side = next(twin) }
+  side
 }
 
 // Whether a bank edge runs from one point to the other.

@@ -1,8 +1,18 @@
 // A mesh that's known to cover its pond exactly once, and to have all of its banks.
+import ./cover {
+  covers_pond_once, is_counterclockwise, simple_rim_is_covered_once, start_of, total_area,
+  triangle_area,
+}
 import ./geometry { Point, find_contact, turn }
 import ./mesh { Bank, Defects, Mesh, PointId }
 
 pub type Surface { pub readonly mesh: Mesh }
+  // The triangles cover the pond without overlapping, and each point is a corner of one.
+  claim @mesh.sides.size > 0 and is_counterclockwise(@mesh) and covers_pond_once(@mesh)
+  claim every id in 0..@mesh.points.size {
+    any side in @mesh.sides { side.from == id }
+  }
+  // It passes the checks that a file has to.
   claim cover_defects(@mesh).is_empty()
   claim bank_defects(@mesh).is_empty()
 
@@ -30,8 +40,12 @@ fn lowest(points: [Point]) -> Point {
 
 // Twice the pond's area, which is a whole number of square millimeters.
 pub fn Surface.double_area(self) -> i128 {
+  claim result == total_area(@mesh)
+
   var total: i128 = 0
   for triangle in 0..@mesh.triangle_count() {
+    invariant total == range_list(0, triangle).sum(done => triangle_area(@mesh, done))
+
     (a, b, c) = @mesh.corners(3 * triangle)
     total += turn(a, b, c)
   }
@@ -43,13 +57,26 @@ pub fn Surface.double_area(self) -> i128 {
 // over a spot is the number of times that the rim winds around it. So if the rim is one loop that
 // never meets itself, there's no gap or overlap, and no two triangles need to be compared.
 fn cover_defects(mesh: Mesh) -> List<Text> {
+  claim if result.is_empty() {
+    mesh.sides.size > 0
+      and is_counterclockwise(mesh)
+      and covers_pond_once(mesh)
+      and every id in 0..mesh.points.size {
+        any side in mesh.sides { side.from == id }
+      }
+  }
+
   if mesh.sides.is_empty() { return ["there are no triangles"] }
   triangle_defects(mesh) + rim_defects(mesh) + point_defects(mesh)
 }
 
 fn triangle_defects(mesh: Mesh) -> List<Text> {
+  claim result.is_empty() == is_counterclockwise(mesh)
+
   var messages = List<Text>()
   for triangle in 0..mesh.triangle_count() {
+    invariant messages.is_empty() == every done in 0..triangle { triangle_area(mesh, done) > 0 }
+
     (a, b, c) = mesh.corners(3 * triangle)
     area = turn(a, b, c)
     if area == 0 { messages.push("triangle {triangle} has no area") }
@@ -62,6 +89,8 @@ fn triangle_defects(mesh: Mesh) -> List<Text> {
 }
 
 fn rim_defects(mesh: Mesh) -> List<Text> {
+  claim if result.is_empty() and is_counterclockwise(mesh) { covers_pond_once(mesh) }
+
   rim = mesh.rim()
   if rim.size < 3 { return ["the rim encloses nothing"] }
   if rim.size != mesh.sides.count(side => side.twin is none) {
@@ -69,14 +98,38 @@ fn rim_defects(mesh: Mesh) -> List<Text> {
   }
 
   corners = rim.map(side => mesh.sides[side].from)
-  (one, other) = find_contact(corners.map(corner => mesh.points[corner])) else return []
+  ring = corners.map(corner => mesh.points[corner])
+  (one, other) = find_contact(ring) else {
+    proof simple_rim_is_covered_once(mesh, rim, ring)
+    return []
+  }
+
   ["the rim meets itself, on the edges that start at points {corners[one]} and {corners[other]}"]
 }
 
 fn point_defects(mesh: Mesh) -> List<Text> {
+  claim if result.is_empty() {
+    every id in 0..mesh.points.size {
+      any side in mesh.sides { side.from == id }
+    }
+  }
+
   var is_used = List.filled(mesh.points.size, false), messages = List<Text>()
-  for side in mesh.sides { is_used[side.from] = true }
+  for side in mesh.sides {
+    invariant every id, used in is_used {
+      if used {
+        any each in mesh.sides { each.from == id }
+      }
+    }
+
+    is_used[side.from] = true
+  }
+
   for point in 0..is_used.size {
+    invariant if messages.is_empty() {
+      every done in 0..point { is_used[done] }
+    }
+
     if not is_used[point] { messages.push("point {point} is in no triangle") }
   }
 
