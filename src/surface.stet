@@ -1,4 +1,8 @@
 // A mesh that's known to cover its pond exactly once, and to have all of its banks.
+import ./banks {
+  banks_are_unbroken, banks_follow_lines, both_ends_are_reached, is_by_bank, is_reached,
+  odd_ones_go_together, start_is_reached,
+}
 import ./cover {
   covers_pond_once, is_counterclockwise, simple_rim_is_covered_once, start_of, total_area,
   triangle_area,
@@ -6,12 +10,16 @@ import ./cover {
 import ./geometry { Point, find_contact, turn }
 import ./mesh { Bank, Defects, Mesh, PointId }
 
+part proofs/surface
+
 pub type Surface { pub readonly mesh: Mesh }
   // The triangles cover the pond without overlapping, and each point is a corner of one.
   claim @mesh.sides.size > 0 and is_counterclockwise(@mesh) and covers_pond_once(@mesh)
   claim every id in 0..@mesh.points.size {
     any side in @mesh.sides { side.from == id }
   }
+  // Each bank runs from end to end, within 2 mm of the line that was first marked.
+  claim banks_are_unbroken(@mesh) and banks_follow_lines(@mesh)
   // It passes the checks that a file has to.
   claim cover_defects(@mesh).is_empty()
   claim bank_defects(@mesh).is_empty()
@@ -137,11 +145,18 @@ fn point_defects(mesh: Mesh) -> List<Text> {
 }
 
 fn bank_defects(mesh: Mesh) -> List<Text> {
+  claim if result.is_empty() { banks_are_unbroken(mesh) and banks_follow_lines(mesh) }
+
   var edge_ends = List.filled(mesh.banks.size, List<PointId>()), messages = List<Text>()
   for at, side in mesh.sides {
+    invariant edge_ends.size == mesh.banks.size
+    invariant if messages.is_empty() { lists_ends(mesh, edge_ends, at) }
+    invariant every id, ends in edge_ends { are_in_pairs(mesh, id, ends) }
+
     bank = side.bank else continue
     if side.twin is some(twin) and twin < at { continue }
     if bank < edge_ends.size {
+      proof one_more_pair(mesh, at, bank, edge_ends[bank])
       edge_ends[bank].extend([side.from, side.to])
     } else {
       messages.push("triangle {at / 3}, side {at % 3}: its bank doesn't exist")
@@ -149,11 +164,19 @@ fn bank_defects(mesh: Mesh) -> List<Text> {
   }
 
   for id, bank in mesh.banks {
+    invariant if messages.is_empty() {
+      lists_ends(mesh, edge_ends, mesh.sides.size) and every done in 0..id {
+        is_reached(mesh.sides, done, mesh.banks[done].start, mesh.banks[done].end)
+          and every point in edge_ends[done] { is_by_bank(mesh, done, point) }
+      }
+    }
+
     if not is_unbroken(bank, edge_ends[id]) {
       messages.push("bank {id} doesn't run unbroken from point {bank.start} to point {bank.end}")
       continue
     }
 
+    proof end_is_reached(mesh, id, edge_ends[id])
     (start, end) = (mesh.points[bank.start], mesh.points[bank.end])
     if edge_ends[id].first_where(at => not mesh.points[at].is_along(start, end)) is some(stray) {
       messages.push("bank {id} strays from its line at point {stray}")
@@ -166,8 +189,12 @@ fn bank_defects(mesh: Mesh) -> List<Text> {
 // Some edges lead from one end of a bank to the other if those are the only points at which an odd
 // number of them end.
 fn is_unbroken(bank: Bank, edge_ends: [PointId]) -> Bool {
+  claim if result { only_ends_are_odd(bank, edge_ends) }
+
   var odd = Set<PointId>()
-  for point in edge_ends {
+  for at, point in edge_ends {
+    invariant every each: PointId { odd.has(each) == (edge_ends[..at].count_of(each) % 2 == 1) }
+
     if odd.has(point) { odd.swap_remove(point) } else { odd.add(point) }
   }
 

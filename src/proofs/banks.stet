@@ -1,0 +1,101 @@
+// Lemmas about the paths that banks take.
+part of banks
+
+pub proof fn start_is_reached(sides: [Side], bank: Int, start: Int) {
+  claim is_reached(sides, bank, start, start)
+
+  reached_in(sides, bank, start, start, Steps { count: 0 })
+}
+
+proof fn reached_in(sides: [Side], bank: Int, from: Int, to: Int, steps: Steps) {
+  require leads(sides, bank, from, to, steps.count)
+  claim is_reached(sides, bank, from, to)
+}
+
+pub proof fn both_ends_are_reached(sides: [Side], bank: Int, start: Int, at: Int) {
+  require 0 <= at < sides.size, sides[at].bank is some(id) and id == bank
+  claim is_reached(sides, bank, start, sides[at].from)
+    == is_reached(sides, bank, start, sides[at].to)
+
+  prove every steps: Steps {
+    if leads(sides, bank, start, sides[at].from, steps.count) {
+      is_reached(sides, bank, start, sides[at].to)
+    }
+  } by {
+    one_more_step(sides, bank, start, at, sides[at].from, sides[at].to, steps.count)
+  }
+
+  prove every steps: Steps {
+    if leads(sides, bank, start, sides[at].to, steps.count) {
+      is_reached(sides, bank, start, sides[at].from)
+    }
+  } by {
+    one_more_step(sides, bank, start, at, sides[at].to, sides[at].from, steps.count)
+  }
+}
+
+proof fn one_more_step(
+  sides: [Side],
+  bank: Int,
+  start: Int,
+  at: Int,
+  near: Int,
+  far: Int,
+  steps: Int,
+) {
+  require 0 <= at < sides.size, sides[at].bank is some(id) and id == bank
+  require (sides[at].from == near and sides[at].to == far)
+    or (sides[at].to == near and sides[at].from == far)
+  require leads(sides, bank, start, near, steps)
+  claim is_reached(sides, bank, start, far)
+
+  prove leads(sides, bank, start, near, max(steps, 0))
+
+  reached_in(sides, bank, start, far, Steps { count: max(steps, 0) + 1 })
+}
+
+// If only two points come an odd number of times, any group that comes an even number of times in
+// all has both of them or neither.
+pub proof fn odd_ones_go_together(
+  ends: [Size],
+  one: Size,
+  other: Size,
+  is_in_group: fn(Int) -> Bool,
+) {
+  require every point: Size {
+    (ends.count_of(point) % 2 == 1) == (point == one or point == other)
+  }
+
+  require ends.count(point => is_in_group(point)) % 2 == 0
+  claim is_in_group(one) == is_in_group(other)
+
+  if one != other { count_below(ends, one, other, is_in_group, (1 << 56) + 1) }
+}
+
+proof fn count_below(
+  ends: [Size],
+  one: Size,
+  other: Size,
+  is_in_group: fn(Int) -> Bool,
+  limit: Int,
+) {
+  require every point: Size {
+    (ends.count_of(point) % 2 == 1) == (point == one or point == other)
+  }
+
+  require one != other, 0 <= limit <= (1 << 56) + 1
+  claim ends.count(point => point < limit and is_in_group(point)) % 2
+    == (Int(one < limit and is_in_group(one)) + Int(other < limit and is_in_group(other))) % 2
+  decreases limit
+
+  if limit > 0 {
+    count_below(ends, one, other, is_in_group, limit - 1)
+    count_one_more(ends, is_in_group, limit - 1)
+  }
+}
+
+proof fn count_one_more(ends: [Size], is_in_group: fn(Int) -> Bool, last: Size) {
+  claim ends.count(point => point < last + 1 and is_in_group(point))
+    == ends.count(point => point < last and is_in_group(point))
+      + if is_in_group(last) { ends.count_of(last) } else { 0 }
+}
