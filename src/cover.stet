@@ -1,7 +1,7 @@
 // What it means for triangles to cover a pond. These terms are only for claims, and call none of
 // the code that checks or edits a mesh.
-import ./geometry { Point, area_of, following, is_simple }
-import ./mesh { Mesh, Side, SideId }
+import ./geometry { Point, area_of, following, is_simple, rotates, same_spot }
+import ./mesh { Mesh, Side, keeps_spots }
 import ./winding {
   Spot, corner, covers, crossing, offset, simple_ring_winds_once, triangle_winds_once, winding,
 }
@@ -81,21 +81,68 @@ pub spec fn covers_pond_once(mesh: Mesh) -> Bool {
   every spot: Spot { layers(mesh, spot) == Int(is_in_pond(mesh, spot)) }
 }
 
+// The rim goes around the same spots, and so around the same area.
+pub spec fn has_same_pond(before: Mesh, after: Mesh) -> Bool {
+  every measure: Measure { around_rim(after, measure) == around_rim(before, measure) }
+}
+
+// The rim runs from a to p to b, where it ran straight from a to b.
+pub spec fn has_bent_rim(before: Mesh, after: Mesh, a: Point, p: Point, b: Point) -> Bool {
+  every measure: Measure {
+    around_rim(after, measure)
+      == around_rim(before, measure)
+        + along(measure, a, p)
+        + along(measure, p, b)
+        - along(measure, a, b)
+  }
+}
+
+// The corners of a side's triangle, starting with the side's own ends.
+pub spec fn corners_at(mesh: Mesh, side: Int) -> (Point, Point, Point) {
+  (first, place) = (side - side % 3, side % 3)
+  (
+    start_of(mesh, side),
+    start_of(mesh, if place == 2 { first } else { side + 1 }),
+    start_of(mesh, if place == 0 { first + 2 } else { side - 1 }),
+  )
+}
+
+// Both halves would be counterclockwise, if a triangle were cut from its apex to p.
+pub spec fn halves_are_sound(mesh: Mesh, side: Int, p: Point) -> Bool {
+  (a, b, c) = corners_at(mesh, side)
+  area_of(a, p, c) > 0 and area_of(p, b, c) > 0
+}
+
+pub spec fn is_strictly_inside(mesh: Mesh, side: Int, p: Point) -> Bool {
+  (a, b, c) = corners_at(mesh, side)
+  area_of(a, b, p) > 0 and area_of(b, c, p) > 0 and area_of(c, a, p) > 0
+}
+
+// A side of the rim stands for its own twin here.
+pub spec fn twin_of(mesh: Mesh, side: Int) -> Int {
+  if mesh.sides.get(side)?.twin is some(twin) { twin } else { side }
+}
+
+// The two triangles at an edge make a convex shape, so a flip would fold neither.
+pub spec fn is_convex_at(mesh: Mesh, side: Int) -> Bool {
+  halves_are_sound(mesh, side, corners_at(mesh, twin_of(mesh, side)).2)
+}
+
 // Some sides that have no twin, none of them twice, each starting where the one before it ends.
-pub spec fn is_rim_loop(sides: [Side], rim: [SideId]) -> Bool {
-  (every side in rim { side < sides.size and sides[side].twin is none })
+pub spec fn is_rim_loop(sides: [Side], rim: [Int]) -> Bool {
+  (every side in rim { 0 <= side < sides.size and sides[side].twin is none })
     and (every at, side in rim { sides[rim[following(at, rim.size)]].from == sides[side].to })
     and has_no_repeat(rim)
 }
 
-pub spec fn has_no_repeat(ids: [SideId]) -> Bool {
+pub spec fn has_no_repeat(ids: [Int]) -> Bool {
   every j in 0..ids.size {
     every i in 0..j { ids[i] != ids[j] }
   }
 }
 
 // Such a loop that's the whole of the rim.
-pub spec fn is_rim(sides: [Side], rim: [SideId]) -> Bool {
+pub spec fn is_rim(sides: [Side], rim: [Int]) -> Bool {
   is_rim_loop(sides, rim) and rim.size == sides.count(side => side.twin is none)
 }
 
@@ -125,7 +172,7 @@ pub proof fn triangles_fill_rim(mesh: Mesh, spot: Spot) {
 }
 
 // So no two triangles need to be compared, if the rim is one loop that never meets itself.
-pub proof fn simple_rim_is_covered_once(mesh: Mesh, rim: [SideId], ring: [Point]) {
+pub proof fn simple_rim_is_covered_once(mesh: Mesh, rim: [Int], ring: [Point]) {
   require is_rim(mesh.sides, rim), rim.size >= 3, is_simple(ring), ring.size == rim.size
   require every at, side in rim { ring[at] == start_of(mesh, side) }
   claim if is_counterclockwise(mesh) { covers_pond_once(mesh) }
@@ -138,4 +185,31 @@ pub proof fn simple_rim_is_covered_once(mesh: Mesh, rim: [SideId], ring: [Point]
       prove layers(mesh, spot) >= 0
     }
   }
+}
+
+// An edit that keeps the pond, and folds no triangle, leaves no gap and makes no overlap.
+pub proof fn same_pond_same_cover(before: Mesh, after: Mesh) {
+  require has_same_pond(before, after)
+  claim total_area(after) == total_area(before)
+  claim if is_counterclockwise(before) and covers_pond_once(before) and is_counterclockwise(after) {
+    covers_pond_once(after)
+  }
+
+  triangles_fill_rim(before, Spot { x: 0, y: 0, per: 1 })
+  triangles_fill_rim(after, Spot { x: 0, y: 0, per: 1 })
+  if is_counterclockwise(before) and covers_pond_once(before) and is_counterclockwise(after) {
+    prove every spot: Spot { layers(after, spot) == Int(is_in_pond(after, spot)) } by {
+      triangles_fill_rim(before, spot)
+      triangles_fill_rim(after, spot)
+    }
+  }
+}
+
+pub proof fn bend_adds_sliver(before: Mesh, after: Mesh, a: Point, p: Point, b: Point) {
+  require has_bent_rim(before, after, a, p, b)
+  claim total_area(after) == total_area(before) + area_of(a, p, b)
+
+  triangles_fill_rim(before, Spot { x: 0, y: 0, per: 1 })
+  triangles_fill_rim(after, Spot { x: 0, y: 0, per: 1 })
+  prove along(:area, a, p) + along(:area, p, b) - along(:area, a, b) == area_of(a, p, b)
 }

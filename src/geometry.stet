@@ -124,7 +124,7 @@ pub fn Point.is_in_circle(self, a: Point, b: Point, c: Point) -> Bool {
 }
 
 // The textbook form of that test.
-spec fn circle_determinant(p: Point, a: Point, b: Point, c: Point) -> Int {
+pub spec fn circle_determinant(p: Point, a: Point, b: Point, c: Point) -> Int {
   (ax, ay, bx, by, cx, cy) = (a.x - p.x, a.y - p.y, b.x - p.x, b.y - p.y, c.x - p.x, c.y - p.y)
   (ax * ax + ay * ay) * (bx * cy - cx * by)
     + (bx * bx + by * by) * (cx * ay - ax * cy)

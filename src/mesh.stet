@@ -1,8 +1,13 @@
 // Points, triangles and the links between them. Only this module can change a link.
-import ./cover { has_no_repeat, is_rim_loop }
-import ./geometry { Height, Point }
+import ./cover {
+  Measure, along, along_rim, area_at_side, around_rim, bend_adds_sliver, corners_at,
+  halves_are_sound, has_bent_rim, has_no_repeat, has_same_pond, is_convex_at, is_counterclockwise,
+  is_rim_loop, is_strictly_inside, point_at, same_pond_same_cover, same_spots_same_shapes, start_of,
+  sum_of_chosen, total_area, triangle_area, twin_of,
+}
+import ./geometry { Height, Point, area_of, rotates }
 
-part proofs/mesh
+part proofs/edits, proofs/mesh
 
 pub type PointId = Size
 pub type SideId = Size
@@ -202,10 +207,17 @@ pub spec fn keeps_spots(before: Mesh, after: Mesh) -> Bool {
   }
 }
 
-pub fn Mesh.set_height(edit self, point: PointId, z: Height) { @points[point].z = z }
+pub fn Mesh.set_height(edit self, point: PointId, z: Height) {
+  claim has_same_pond(old self, self) by { same_spots_same_shapes(old self, self) }
+  claim if is_counterclockwise(old self) { is_counterclockwise(self) }
+
+  @points[point].z = z
+}
 
 pub fn Mesh.mark_bank(edit self, side: SideId) {
   claim keeps_banks(old @sides, @sides)
+  claim has_same_pond(old self, self)
+  claim if is_counterclockwise(old self) { is_counterclockwise(self) }
 
   if @sides[side].is_bank() { return }
   @sides[side].bank = @banks.size
@@ -217,7 +229,12 @@ pub fn Mesh.mark_bank(edit self, side: SideId) {
 // twin.
 pub fn Mesh.flip(edit self, ab: SideId) {
   proved require ab < @sides.size and not @sides[ab].is_bank()
+  claim is_flip(old self, self, ab)
   claim keeps_banks(old @sides, @sides)
+  claim has_same_pond(old self, self) and total_area(self) == total_area(old self)
+  claim if is_counterclockwise(old self) and is_convex_at(old self, ab) {
+    is_counterclockwise(self)
+  }
 
   ba = @sides[ab].twin else panic("only a bank is on the rim")
   (bc, ad) = (next(ab), next(ba))
@@ -230,11 +247,17 @@ pub fn Mesh.flip(edit self, ab: SideId) {
   move_side(edit @sides, bc, ba)
   @sides[bc] = Side { from: d, to: c, twin: ad }
   @sides[ad] = Side { from: c, to: d, twin: bc }
+  proof after_flip(old self, self, ab)
 }
 
 // Adds a point p, and turns the triangle abc into abp, bcp and cap.
 pub fn Mesh.split_triangle(edit self, ab: SideId, point: Point) {
+  claim is_split(old self, self, ab, point)
   claim keeps_banks(old @sides, @sides)
+  claim has_same_pond(old self, self) and total_area(self) == total_area(old self)
+  claim if is_counterclockwise(old self) and is_strictly_inside(old self, ab, point) {
+    is_counterclockwise(self)
+  }
 
   (bc, ca) = (next(ab), previous(ab))
   (a, b, c) = (@sides[ab].from, @sides[bc].from, @sides[ca].from)
@@ -251,11 +274,32 @@ pub fn Mesh.split_triangle(edit self, ab: SideId, point: Point) {
 
   @sides[bc] = Side { from: b, to: p, twin: added + 2 }
   @sides[ca] = Side { from: p, to: a, twin: added + 4 }
+  proof after_split(old self, self, ab, point)
+}
+
+// Dividing an inner edge keeps the pond and its area. On the rim, they change by the sliver between
+// the edge and the point, which is nothing if the point is exactly on it.
+pub spec fn divides_pond(before: Mesh, after: Mesh, ab: Int, p: Point) -> Bool {
+  (a, b, _) = corners_at(before, ab)
+  if before.sides.get(ab)?.twin is none {
+    has_bent_rim(before, after, a, p, b)
+      and total_area(after) == total_area(before) + area_of(a, p, b)
+  } else {
+    has_same_pond(before, after) and total_area(after) == total_area(before)
+  }
 }
 
 // Adds a point p on the edge ab. It turns the triangle abc into apc and pbc, and any triangle bad
 // into bpd and pad. Both halves of a bank edge stay in that bank.
 pub fn Mesh.divide_edge(edit self, ab: SideId, point: Point) {
+  claim is_division(old self, self, ab, point)
+  claim divides_pond(old self, self, ab, point)
+  claim if is_counterclockwise(old self)
+      and halves_are_sound(old self, ab, point)
+      and halves_are_sound(old self, twin_of(old self, ab), point) {
+    is_counterclockwise(self)
+  }
+
   claim every at, side in old @sides {
     if side.is_bank() {
       if at == ab or side.twin == ab {
@@ -279,7 +323,11 @@ pub fn Mesh.divide_edge(edit self, ab: SideId, point: Point) {
   @sides[bc] = Side { from: p, to: c, twin: added + 1 }
   @sides[ab].to = p
 
-  ba = twin else return
+  ba = twin else {
+    proof after_division(old self, self, ab, point)
+    return
+  }
+
   ad = next(ba)
   d = @sides[ad].to
   append_side(edit @sides, ad)
@@ -288,8 +336,7 @@ pub fn Mesh.divide_edge(edit self, ab: SideId, point: Point) {
   @sides[ad] = Side { from: p, to: d, twin: added + 4 }
   @sides[ba] = Side { from: b, to: p, twin: added + 2, bank }
   @sides[ab].twin = added + 5
-  prove @sides[added + 2].from == p and @sides[added + 5].from == p
-  prove @sides[added].from == b and @sides[added + 3].from == a
+  proof after_division(old self, self, ab, point)
 }
 
 // Copies a side to another place, and has its twin link to it there.

@@ -91,8 +91,8 @@ proof fn triangles_add_up(mesh: Mesh, measure: Measure) {
 }
 
 // A sum over some positions, none of them twice, is a sum over all that skips the others.
-proof fn sum_of_chosen(chosen: [SideId], size: Int, term: fn(Int) -> Int) {
-  require every at in chosen { at < size }
+pub proof fn sum_of_chosen(chosen: [Int], size: Int, term: fn(Int) -> Int) {
+  require every at in chosen { 0 <= at < size }
   require has_no_repeat(chosen)
   claim chosen.sum(at => term(at))
     == range_list(0, size).sum(at => if any each in chosen { each == at } { term(at) } else { 0 })
@@ -111,7 +111,7 @@ proof fn sum_of_chosen(chosen: [SideId], size: Int, term: fn(Int) -> Int) {
 }
 
 // A list of the rim's sides that's long enough leaves none out.
-pub proof fn rim_has_every_side(sides: [Side], rim: [SideId], side: Int) {
+pub proof fn rim_has_every_side(sides: [Side], rim: [Int], side: Int) {
   require is_rim(sides, rim), 0 <= side < sides.size, sides[side].twin is none
   claim any each in rim { each == side }
 
@@ -124,7 +124,7 @@ pub proof fn rim_has_every_side(sides: [Side], rim: [SideId], side: Int) {
   }
 }
 
-proof fn rim_winds_as_ring(mesh: Mesh, rim: [SideId], ring: [Point], spot: Spot) {
+proof fn rim_winds_as_ring(mesh: Mesh, rim: [Int], ring: [Point], spot: Spot) {
   require is_rim(mesh.sides, rim), ring.size == rim.size
   require every at, side in rim { ring[at] == start_of(mesh, side) }
   claim around_rim(mesh, :turns(spot)) == winding(ring, spot)
@@ -152,5 +152,47 @@ proof fn rim_winds_as_ring(mesh: Mesh, rim: [SideId], ring: [Point], spot: Spot)
   prove every count in 0..=rim.size {
     rim[..count].sum(at => along_side(mesh, measure, at)) == range_list(0, count)
       .sum(edge => crossing(corner(ring, edge), corner(ring, edge + 1), spot))
+  }
+}
+
+// A triangle has the same area from whichever side it's read.
+pub proof fn area_at_side(mesh: Mesh, side: Int) {
+  require side >= 0
+  claim triangle_area(mesh, side / 3)
+    == area_of(corners_at(mesh, side).0, corners_at(mesh, side).1, corners_at(mesh, side).2)
+
+  (a, b, c) = corners_at(mesh, side)
+  rotates(a, b, c)
+}
+
+// Adding a point or changing a height doesn't move what was there.
+pub proof fn same_spots_same_shapes(before: Mesh, after: Mesh) {
+  require keeps_spots(before, after)
+  claim every measure: Measure {
+    before.sides.sum(side => along_rim(measure, after.points, side)) == around_rim(before, measure)
+  }
+
+  prove every measure: Measure {
+    before.sides.sum(side => along_rim(measure, after.points, side)) == around_rim(before, measure)
+  } by {
+    prove every side in before.sides {
+      along_rim(measure, after.points, side) == along_rim(measure, before.points, side)
+    } by {
+      heights_are_ignored(
+        measure,
+        point_at(before.points, side.from),
+        point_at(before.points, side.to),
+        point_at(after.points, side.from),
+        point_at(after.points, side.to),
+      )
+    }
+  }
+}
+
+pub proof fn heights_are_ignored(measure: Measure, a: Point, b: Point, c: Point, d: Point) {
+  claim if same_spot(a, c) and same_spot(b, d) { along(measure, a, b) == along(measure, c, d) }
+
+  if measure is :turns(spot) and same_spot(a, c) and same_spot(b, d) {
+    prove offset(a, b, spot) == offset(c, d, spot)
   }
 }

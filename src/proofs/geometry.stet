@@ -68,3 +68,22 @@ proof fn means_meet(wa: Int, wb: Int, wc: Int, wd: Int, a: Int, b: Int, c: Int, 
   top = max(a, b)
   prove wa * (a - top) + wb * (b - top) == wc * (c - top) + wd * (d - top)
 }
+
+pub proof fn rotates(a: Point, b: Point, c: Point) {
+  claim area_of(b, c, a) == area_of(a, b, c) and area_of(c, a, b) == area_of(a, b, c)
+  claim area_of(b, a, c) == -area_of(a, b, c)
+}
+
+// If the neighbor across ab has its corner d in the circle through abc, the four points are convex.
+pub proof fn circle_allows_flip(a: Point, b: Point, c: Point, d: Point) {
+  require area_of(a, b, c) > 0, area_of(b, a, d) > 0, circle_determinant(d, a, b, c) > 0
+  claim area_of(a, d, c) > 0 and area_of(b, c, d) > 0
+
+  (abc, bad) = (area_of(a, b, c), area_of(b, a, d))
+  prove circle_determinant(d, a, b, c)
+    == area_of(a, d, c) * power_of(a, b, b) - abc * power_of(a, d, d) - bad * power_of(a, c, c)
+  prove circle_determinant(d, a, b, c)
+    == area_of(b, c, d) * power_of(a, b, b) - abc * power_of(b, d, d) - bad * power_of(b, c, c)
+  prove power_of(a, b, b) >= 0 and power_of(a, c, c) >= 0 and power_of(a, d, d) >= 0
+  prove power_of(b, c, c) >= 0 and power_of(b, d, d) >= 0
+}
