@@ -45,3 +45,58 @@ spec fn leads(sides: [Side], bank: Int, from: Int, to: Int, steps: Int) -> Bool 
         and leads(sides, bank, from, if side.to == to { side.from } else { side.to }, steps - 1)
     })
 }
+
+// A side runs between these points, is in the same bank as `like`, and is on the rim if that is.
+pub spec fn runs(side: Side, from: Int, to: Int, like: Side) -> Bool {
+  side.from == from
+    and side.to == to
+    and side.bank == like.bank
+    and (side.twin is none) == (like.twin is none)
+}
+
+pub spec fn is_like(side: Side, like: Side) -> Bool { runs(side, like.from, like.to, like) }
+
+// Whether an edge of the same bank as `like` runs from one point to the other.
+pub spec fn has_bank(sides: [Side], from: Int, to: Int, like: Side) -> Bool {
+  any side in sides { runs(side, from, to, like) }
+}
+
+// Every bank edge is still there, whole and in the same bank.
+pub spec fn keeps_banks(before: [Side], after: [Side]) -> Bool {
+  every side in before {
+    if side.is_bank() { has_bank(after, side.from, side.to, side) }
+  }
+}
+
+// Every bank edge is still in its bank, whole or as two halves that meet at the one new point. The
+// list of banks that a surface is checked against only grows.
+pub spec fn keeps_or_divides_banks(before: Mesh, after: Mesh) -> Bool {
+  added = before.points.size
+  before.banks.is_prefix_of(after.banks) and every side in before.sides {
+    if side.is_bank() {
+      has_bank(after.sides, side.from, side.to, side)
+        or (has_bank(after.sides, side.from, added, side)
+          and has_bank(after.sides, added, side.to, side))
+    }
+  }
+}
+
+// The same after any number of edits: every bank edge is still in its bank, whole or as a row of
+// pieces that meet at new points.
+pub spec fn keeps_bank_edges(before: Mesh, after: Mesh) -> Bool {
+  before.banks.is_prefix_of(after.banks) and every side in before.sides {
+    if side.is_bank() {
+      is_in_pieces(after, side.from, side.to, side, before.points.size)
+    }
+  }
+}
+
+// An edge is there, though the points from number `first` on may each have divided it or a piece.
+spec fn is_in_pieces(mesh: Mesh, from: Int, to: Int, like: Side, first: Int) -> Bool {
+  decreases mesh.points.size - first
+
+  if first >= mesh.points.size { return has_bank(mesh.sides, from, to, like) }
+  is_in_pieces(mesh, from, to, like, first + 1)
+    or (is_in_pieces(mesh, from, first, like, first + 1)
+      and is_in_pieces(mesh, first, to, like, first + 1))
+}

@@ -1,4 +1,5 @@
 // Points, triangles and the links between them. Only this module can change a link.
+import ./banks { has_bank, is_like, keeps_banks, keeps_or_divides_banks, runs }
 import ./cover {
   Measure, along, along_rim, area_at_side, around_rim, bend_adds_sliver, corners_at,
   halves_are_sound, has_bent_rim, has_no_repeat, has_same_pond, is_convex_at, is_counterclockwise,
@@ -32,6 +33,7 @@ pub type Mesh {
   claim every side in @sides { side.from < @points.size }
   claim forms_triangles(@sides)
   claim links_are_mutual(@sides)
+  claim every side in @sides { side.twin is not none or side.bank is not none }
   claim every method { keeps_or_divides_banks(old self, self) }
   claim every method { keeps_spots(old self, self) }
 
@@ -176,30 +178,6 @@ fn Mesh.next_on_rim(self, start: SideId) -> SideId {
   side
 }
 
-// Whether a bank edge runs from one point to the other.
-pub spec fn has_bank(sides: [Side], from: Int, to: Int) -> Bool {
-  any side in sides { side.is_bank() and side.from == from and side.to == to }
-}
-
-// Every bank edge is still there, whole.
-pub spec fn keeps_banks(before: [Side], after: [Side]) -> Bool {
-  every side in before {
-    if side.is_bank() { has_bank(after, side.from, side.to) }
-  }
-}
-
-// Every bank edge is still there, whole or as two halves that meet at the one new point. The list
-// of banks that a surface is checked against only grows.
-pub spec fn keeps_or_divides_banks(before: Mesh, after: Mesh) -> Bool {
-  added = before.points.size
-  before.banks.is_prefix_of(after.banks) and every side in before.sides {
-    if side.is_bank() {
-      has_bank(after.sides, side.from, side.to)
-        or (has_bank(after.sides, side.from, added) and has_bank(after.sides, added, side.to))
-    }
-  }
-}
-
 // No point is dropped, or moved sideways.
 pub spec fn keeps_spots(before: Mesh, after: Mesh) -> Bool {
   before.points.size <= after.points.size and every id, point in before.points {
@@ -230,7 +208,7 @@ pub fn Mesh.mark_bank(edit self, side: SideId) {
 pub fn Mesh.flip(edit self, ab: SideId) {
   proved require ab < @sides.size and not @sides[ab].is_bank()
   claim is_flip(old self, self, ab)
-  claim keeps_banks(old @sides, @sides)
+  claim keeps_banks(old @sides, @sides) and keeps_banks(@sides, old @sides)
   claim has_same_pond(old self, self) and total_area(self) == total_area(old self)
   claim if is_counterclockwise(old self) and is_convex_at(old self, ab) {
     is_counterclockwise(self)
@@ -253,7 +231,7 @@ pub fn Mesh.flip(edit self, ab: SideId) {
 // Adds a point p, and turns the triangle abc into abp, bcp and cap.
 pub fn Mesh.split_triangle(edit self, ab: SideId, point: Point) {
   claim is_split(old self, self, ab, point)
-  claim keeps_banks(old @sides, @sides)
+  claim keeps_banks(old @sides, @sides) and keeps_banks(@sides, old @sides)
   claim has_same_pond(old self, self) and total_area(self) == total_area(old self)
   claim if is_counterclockwise(old self) and is_strictly_inside(old self, ab, point) {
     is_counterclockwise(self)
@@ -303,10 +281,10 @@ pub fn Mesh.divide_edge(edit self, ab: SideId, point: Point) {
   claim every at, side in old @sides {
     if side.is_bank() {
       if at == ab or side.twin == ab {
-        has_bank(@sides, side.from, old @points.size)
-          and has_bank(@sides, old @points.size, side.to)
+        has_bank(@sides, side.from, old @points.size, side)
+          and has_bank(@sides, old @points.size, side.to, side)
       } else {
-        has_bank(@sides, side.from, side.to)
+        has_bank(@sides, side.from, side.to, side)
       }
     }
   }

@@ -99,3 +99,54 @@ proof fn count_one_more(ends: [Size], is_in_group: fn(Int) -> Bool, last: Size) 
     == ends.count(point => point < last and is_in_group(point))
       + if is_in_group(last) { ends.count_of(last) } else { 0 }
 }
+
+pub proof fn one_edit_keeps_bank_edges(before: Mesh, after: Mesh) {
+  require before.banks.is_prefix_of(after.banks)
+  require (after.points.size == before.points.size and keeps_banks(before.sides, after.sides))
+    or (after.points.size == before.points.size + 1 and keeps_or_divides_banks(before, after))
+  claim keeps_bank_edges(before, after)
+}
+
+pub proof fn bank_edges_stay_kept(first: Mesh, second: Mesh, third: Mesh) {
+  require keeps_bank_edges(first, second), keeps_bank_edges(second, third)
+  require first.points.size <= second.points.size <= third.points.size
+  claim keeps_bank_edges(first, third)
+
+  prove every side in first.sides {
+    if side.is_bank() {
+      is_in_pieces(third, side.from, side.to, side, first.points.size)
+    }
+  } by {
+    pieces_stay_kept(second, third, side.from, side.to, side, first.points.size)
+  }
+}
+
+proof fn pieces_stay_kept(before: Mesh, after: Mesh, from: Int, to: Int, like: Side, first: Int) {
+  require keeps_bank_edges(before, after), first <= before.points.size <= after.points.size
+  require like.is_bank()
+  claim if is_in_pieces(before, from, to, like, first) {
+    is_in_pieces(after, from, to, like, first)
+  }
+
+  decreases before.points.size - first
+
+  if first < before.points.size {
+    pieces_stay_kept(before, after, from, to, like, first + 1)
+    pieces_stay_kept(before, after, from, first, like, first + 1)
+    pieces_stay_kept(before, after, first, to, like, first + 1)
+  } else if before.sides.first_where(side => runs(side, from, to, like)) is some(side) {
+    pieces_are_alike(after, from, to, side, like, first)
+  }
+}
+
+proof fn pieces_are_alike(mesh: Mesh, from: Int, to: Int, one: Side, other: Side, first: Int) {
+  require runs(one, one.from, one.to, other)
+  claim is_in_pieces(mesh, from, to, one, first) == is_in_pieces(mesh, from, to, other, first)
+  decreases mesh.points.size - first
+
+  if first < mesh.points.size {
+    pieces_are_alike(mesh, from, to, one, other, first + 1)
+    pieces_are_alike(mesh, from, first, one, other, first + 1)
+    pieces_are_alike(mesh, first, to, one, other, first + 1)
+  }
+}

@@ -9,16 +9,6 @@ spec fn before_side(side: Int) -> Int {
   if side % 3 == 0 { side + 2 } else { side - 1 }
 }
 
-// A side runs between these points, has the same mark as `like`, and is on the rim if that is.
-spec fn runs(side: Side, from: Int, to: Int, like: Side) -> Bool {
-  side.from == from
-    and side.to == to
-    and side.bank == like.bank
-    and (side.twin is none) == (like.twin is none)
-}
-
-spec fn is_like(side: Side, like: Side) -> Bool { runs(side, like.from, like.to, like) }
-
 spec fn is_new_edge(side: Side, from: Int, to: Int) -> Bool {
   side.from == from and side.to == to and side.bank is none and side.twin is not none
 }
@@ -160,7 +150,7 @@ proof fn after_flip(before: Mesh, after: Mesh, ab: Int) {
   require is_flip(before, after, ab)
   claim has_same_pond(before, after) and total_area(after) == total_area(before)
   claim if is_counterclockwise(before) and is_convex_at(before, ab) { is_counterclockwise(after) }
-  claim keeps_banks(before.sides, after.sides)
+  claim keeps_banks(before.sides, after.sides) and keeps_banks(after.sides, before.sides)
 
   ba = twin_of(before, ab)
   prove every measure: Measure { around_rim(after, measure) == around_rim(before, measure) } by {
@@ -234,7 +224,7 @@ proof fn after_split(before: Mesh, after: Mesh, ab: Int, p: Point) {
     is_counterclockwise(after)
   }
 
-  claim keeps_banks(before.sides, after.sides)
+  claim keeps_banks(before.sides, after.sides) and keeps_banks(after.sides, before.sides)
 
   prove every measure: Measure { around_rim(after, measure) == around_rim(before, measure) } by {
     rim_sum_changes(measure, before, after, [after_side(ab), before_side(ab)])
@@ -309,4 +299,21 @@ proof fn half_areas(before: Mesh, after: Mesh, ab: Int, p: Point, added: Int) {
   area_by_ends(after, ab)
   area_by_ends(after, added)
   rotates(p, corners_at(before, ab).1, corners_at(before, ab).2)
+}
+
+// The triangles on the two sides of an edge are abc and bad.
+pub proof fn faces_twin(mesh: Mesh, side: SideId) {
+  require side < mesh.sides.size
+  claim mesh.corners(side) == corners_at(mesh, side)
+  claim {
+    (a, b, c) = corners_at(mesh, side)
+    triangle_area(mesh, side / 3) == area_of(a, b, c)
+      and if mesh.sides[side].twin is some(twin) {
+        corners_at(mesh, twin) == (b, a, mesh.apex(twin))
+          and triangle_area(mesh, twin / 3) == area_of(b, a, mesh.apex(twin))
+      }
+  }
+
+  area_by_ends(mesh, side)
+  area_by_ends(mesh, twin_of(mesh, side))
 }

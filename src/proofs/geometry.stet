@@ -77,13 +77,13 @@ pub proof fn rotates(a: Point, b: Point, c: Point) {
 // If the neighbor across ab has its corner d in the circle through abc, the four points are convex.
 pub proof fn circle_allows_flip(a: Point, b: Point, c: Point, d: Point) {
   require area_of(a, b, c) > 0, area_of(b, a, d) > 0, circle_determinant(d, a, b, c) > 0
-  claim area_of(a, d, c) > 0 and area_of(b, c, d) > 0
+  claim area_of(a, d, c) > 0 and area_of(d, b, c) > 0
 
   (abc, bad) = (area_of(a, b, c), area_of(b, a, d))
   prove circle_determinant(d, a, b, c)
     == area_of(a, d, c) * power_of(a, b, b) - abc * power_of(a, d, d) - bad * power_of(a, c, c)
   prove circle_determinant(d, a, b, c)
-    == area_of(b, c, d) * power_of(a, b, b) - abc * power_of(b, d, d) - bad * power_of(b, c, c)
+    == area_of(d, b, c) * power_of(a, b, b) - abc * power_of(b, d, d) - bad * power_of(b, c, c)
   prove power_of(a, b, b) >= 0 and power_of(a, c, c) >= 0 and power_of(a, d, d) >= 0
   prove power_of(b, c, c) >= 0 and power_of(b, d, d) >= 0
 }
