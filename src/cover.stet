@@ -1,6 +1,6 @@
 // What it means for triangles to cover a pond. These terms are only for claims, and call none of
 // the code that checks or edits a mesh.
-import ./geometry { Point, area_of, following, is_simple, rotates, same_spot }
+import ./geometry { Point, area_of, following, is_simple, lies_on, rotates, same_spot }
 import ./mesh { Mesh, Side, keeps_spots }
 import ./winding {
   Spot, corner, covers, crossing, offset, simple_ring_winds_once, triangle_winds_once, winding,
@@ -76,6 +76,16 @@ pub spec fn around_rim(mesh: Mesh, measure: Measure) -> Int {
 // The pond is all that the rim goes around. This doesn't depend on the triangles inside it.
 pub spec fn is_in_pond(mesh: Mesh, spot: Spot) -> Bool { around_rim(mesh, :turns(spot)) != 0 }
 
+pub spec fn spot_of(point: Point) -> Spot { Spot { x: point.x, y: point.y, per: 1 } }
+
+// A point is neither inside the rim nor on it.
+pub spec fn is_outside(mesh: Mesh, point: Point) -> Bool {
+  not is_in_pond(mesh, spot_of(point)) and every side in mesh.sides {
+    side.twin is not none
+      or not lies_on(point, point_at(mesh.points, side.from), point_at(mesh.points, side.to))
+  }
+}
+
 // One triangle is over each spot of the pond, and none is over any other spot.
 pub spec fn covers_pond_once(mesh: Mesh) -> Bool {
   every spot: Spot { layers(mesh, spot) == Int(is_in_pond(mesh, spot)) }
@@ -113,6 +123,12 @@ pub spec fn halves_are_sound(mesh: Mesh, side: Int, p: Point) -> Bool {
   area_of(a, p, c) > 0 and area_of(p, b, c) > 0
 }
 
+// Whether a point is in a side's triangle, counting its edges.
+pub spec fn holds(mesh: Mesh, side: Int, p: Point) -> Bool {
+  (a, b, c) = corners_at(mesh, side)
+  area_of(a, b, p) >= 0 and area_of(b, c, p) >= 0 and area_of(c, a, p) >= 0
+}
+
 pub spec fn is_strictly_inside(mesh: Mesh, side: Int, p: Point) -> Bool {
   (a, b, c) = corners_at(mesh, side)
   area_of(a, b, p) > 0 and area_of(b, c, p) > 0 and area_of(c, a, p) > 0
@@ -144,6 +160,13 @@ pub spec fn has_no_repeat(ids: [Int]) -> Bool {
 // Such a loop that's the whole of the rim.
 pub spec fn is_rim(sides: [Side], rim: [Int]) -> Bool {
   is_rim_loop(sides, rim) and rim.size == sides.count(side => side.twin is none)
+}
+
+// The same sides, in any order.
+pub spec fn lists_rim(sides: [Side], rim: [Int]) -> Bool {
+  (every side in rim { 0 <= side < sides.size and sides[side].twin is none })
+    and has_no_repeat(rim)
+    and rim.size == sides.count(side => side.twin is none)
 }
 
 // Inner edges cancel out, so the triangles add up to what the rim goes around.

@@ -1,6 +1,14 @@
 // Finds the triangle that a point falls in.
-import ./geometry { Point, turn }
-import ./mesh { Mesh, SideId, next, previous, sides_of }
+import ./cover {
+  corners_at, has_no_repeat, holds, is_counterclockwise, is_in_pond, is_outside, is_unmatched,
+  layers, lists_rim, only_rim_is_left, rim_has_every_side, spot_of, start_of, triangle_area,
+  triangle_covers, triangles_fill_rim,
+}
+import ./geometry { Point, area_of, lies_on, on_edge_is_within, rotates, turn }
+import ./mesh { Mesh, SideId, faces_twin, next, previous, sides_of }
+import ./winding { covers, crossing, offset, triangle_winds_once }
+
+part proofs/locate
 
 // `inside` has a side of a triangle that holds the point, perhaps on an edge or at a corner.
 pub type Location = inside(SideId) | outside(rim: List<SideId>)
@@ -8,10 +16,20 @@ pub type Location = inside(SideId) | outside(rim: List<SideId>)
 // Remembers where the last point was and where the rim is, so that the next search is quick. The
 // mesh may be edited between searches.
 pub type Locator { near: SideId, rim: List<SideId> = [] }
+  claim has_no_repeat(@rim)
 
 pub fn Locator.new(near: SideId = 0) -> Locator { Locator { near } }
 
 pub fn Locator.find(edit self, mesh: Mesh, point: Point) -> Location {
+  claim if is_counterclockwise(mesh) {
+    match result {
+      :inside(side) => side < mesh.sides.size and holds(mesh, side, point)
+      :outside(_) => is_outside(mesh, point)
+    }
+  }
+
+  claim if result is :outside(rim) { lists_rim(mesh.sides, rim) }
+
   found = walk_toward(mesh, point, @near) else @search_from_rim(mesh, point)
   @near = found else return :outside(@rim)
   :inside(@near)
@@ -19,6 +37,8 @@ pub fn Locator.find(edit self, mesh: Mesh, point: Point) -> Location {
 
 // This can be stopped by the rim of a pond that isn't convex, and banks can make it go in circles.
 fn walk_toward(mesh: Mesh, point: Point, start: SideId) -> SideId? {
+  claim if result is some(found) { found < mesh.sides.size and holds(mesh, found, point) }
+
   var side = start
   for _ in 0..mesh.triangle_count() {
     exit = sides_of(side).first_where(each => is_beyond(mesh, each, point)) else return side
@@ -35,18 +55,51 @@ fn is_beyond(mesh: Mesh, side: SideId, point: Point) -> Bool {
 
 // A point of the pond is on the rim, or else can be reached by going due east from it.
 fn Locator.search_from_rim(edit self, mesh: Mesh, point: Point) -> SideId? {
-  if not is_whole_rim(mesh, @rim) { @rim = mesh.rim() }
-  for side in @rim {
+  claim lists_rim(mesh.sides, @rim)
+  claim if is_counterclockwise(mesh) {
+    if result is some(found) {
+      found < mesh.sides.size and holds(mesh, found, point)
+    } else {
+      is_outside(mesh, point)
+    }
+  }
+
+  if not is_whole_rim(mesh, @rim) { @rim = whole_rim(mesh) }
+  for at, side in @rim {
+    invariant every tried in @rim[..at] { is_dead_end(mesh, point, tried) }
+
     (a, b) = mesh.ends(side)
+    proof tests_of_side(mesh, point, side)
     if point.is_on(a, b) { return side }
     is_due_west = b.y <= point.y < a.y and turn(a, b, point) > 0
     if is_due_west and walk_east(mesh, point, side) is some(found) { return found }
   }
 
+  proof all_dead_ends(mesh, point, @rim)
   none
 }
 
+// Following the rim is much quicker than looking at every side, and finds all of a surface's.
+fn whole_rim(mesh: Mesh) -> List<SideId> {
+  claim lists_rim(mesh.sides, result)
+
+  rim = mesh.rim()
+  if rim.size == mesh.rim_size { return rim }
+
+  var all = List<SideId>()
+  for at, side in mesh.sides {
+    invariant lists_rim(mesh.sides[..at], all)
+
+    if side.twin is none { all.push(at) }
+  }
+
+  all
+}
+
 fn is_whole_rim(mesh: Mesh, sides: [SideId]) -> Bool {
+  claim if result and has_no_repeat(sides) { lists_rim(mesh.sides, sides) }
+
+  if sides.size != mesh.rim_size { return false }
   var last = sides.last() else return false
   for side in sides {
     if mesh.sides[side].twin is not none or mesh.sides[side].from != mesh.sides[last].to {
@@ -62,9 +115,18 @@ fn is_whole_rim(mesh: Mesh, sides: [SideId]) -> Bool {
 // Follows a line a hair north of the point, which therefore never hits a corner. Returns none if it
 // leaves the pond before it gets there.
 fn walk_east(mesh: Mesh, point: Point, entry: SideId) -> SideId? {
+  claim if result is some(found) {
+    found < mesh.sides.size and holds(mesh, found, point)
+  } else {
+    not leads_to(mesh, point, entry)
+  }
+
   var side = entry
   loop {
+    invariant if leads_to(mesh, point, entry) { leads_to(mesh, point, side) }
+
     (a, b, c) = mesh.corners(side)
+    proof one_step(mesh, point, side)
     if point.is_within(a, b, c) { return side }
     side = try mesh.sides[if c.y > point.y { next(side) } else { previous(side) }].twin
   }

@@ -35,3 +35,10 @@ test "a walk that could circle a pinwheel of triangles still ends" {
   ])
   expect locate(mesh, at(0, 0), each(0..21)) is :inside(side) and side / 3 == 6
 }
+
+test "a point is found in a piece that the first loop of the rim doesn't go around" {
+  points = [at(0, 0), at(9, 0), at(0, 9), at(20, 0), at(29, 0), at(20, 9)]
+  mesh = Mesh.of_triangles(points, [[0, 1, 2], [3, 4, 5]])
+  expect locate(mesh, at(22, 2), 0) is :inside(side) and side / 3 == 1
+  expect locate(mesh, at(15, 2), 0) == :outside([0, 1, 2, 3, 4, 5])
+}

@@ -29,7 +29,9 @@ pub type Mesh {
   pub readonly points: List<Point>,
   pub readonly sides: List<Side>,
   pub readonly banks: List<Bank>,
+  pub readonly rim_size: Size,
 }
+  claim @rim_size == @sides.count(side => side.twin is none)
   claim every side in @sides { side.from < @points.size }
   claim forms_triangles(@sides)
   claim links_are_mutual(@sides)
@@ -48,16 +50,20 @@ pub spec fn forms_triangles(sides: [Side]) -> Bool {
 
 // Each side's twin links back, has the same two ends, and is part of the same bank, if any.
 pub spec fn links_are_mutual(sides: [Side]) -> Bool {
-  every at, side in sides {
-    if side.twin is some(twin) {
-      twin < sides.size
-        and sides[twin].twin is some(back)
-        and back == at
-        and sides[twin].from == side.to
-        and sides[twin].to == side.from
-        and sides[twin].bank == side.bank
-    }
-  }
+  every at in 0..sides.size { links_back(sides, at) }
+}
+
+spec fn links_back(sides: [Side], at: Int) -> Bool {
+  require 0 <= at < sides.size
+
+  side = sides[at]
+  twin = side.twin else return true
+  twin < sides.size
+    and sides[twin].twin is some(back)
+    and back == at
+    and sides[twin].from == side.to
+    and sides[twin].to == side.from
+    and sides[twin].bank == side.bank
 }
 
 // The next side of the same triangle, counterclockwise.
@@ -88,7 +94,8 @@ pub fn Mesh.new(take points: List<Point>, take sides: List<Side>, take banks: Li
   }
 
   if not messages.is_empty() { fail Defects { messages } }
-  Mesh { points, sides, banks }
+  rim_size = sides.count(side => side.twin is none)
+  Mesh { points, sides, banks, rim_size }
 }
 
 table SideDefect   | message: Str {
@@ -255,6 +262,21 @@ pub fn Mesh.split_triangle(edit self, ab: SideId, point: Point) {
   proof after_split(old self, self, ab, point)
 }
 
+// Both halves of the edge are in its bank, if any, and every other bank edge is whole.
+pub spec fn divides_one_edge(before: Mesh, after: Mesh, ab: Int) -> Bool {
+  added = before.points.size
+  every at, side in before.sides {
+    if side.is_bank() {
+      if at == ab or at == twin_of(before, ab) {
+        has_bank(after.sides, side.from, added, side)
+          and has_bank(after.sides, added, side.to, side)
+      } else {
+        has_bank(after.sides, side.from, side.to, side)
+      }
+    }
+  }
+}
+
 // Dividing an inner edge keeps the pond and its area. On the rim, they change by the sliver between
 // the edge and the point, which is nothing if the point is exactly on it.
 pub spec fn divides_pond(before: Mesh, after: Mesh, ab: Int, p: Point) -> Bool {
@@ -278,16 +300,7 @@ pub fn Mesh.divide_edge(edit self, ab: SideId, point: Point) {
     is_counterclockwise(self)
   }
 
-  claim every at, side in old @sides {
-    if side.is_bank() {
-      if at == ab or side.twin == ab {
-        has_bank(@sides, side.from, old @points.size, side)
-          and has_bank(@sides, old @points.size, side.to, side)
-      } else {
-        has_bank(@sides, side.from, side.to, side)
-      }
-    }
-  }
+  claim divides_one_edge(old self, self, ab)
 
   Side { from: a, to: b, twin, bank } = @sides[ab]
   bc = next(ab)
@@ -302,6 +315,7 @@ pub fn Mesh.divide_edge(edit self, ab: SideId, point: Point) {
   @sides[ab].to = p
 
   ba = twin else {
+    @rim_size += 1
     proof after_division(old self, self, ab, point)
     return
   }
@@ -325,6 +339,12 @@ fn move_side(edit sides: List<Side>, source: SideId, target: SideId) {
 
 // The same, to a new place at the end.
 fn append_side(edit sides: List<Side>, source: SideId) {
+  claim sides.size == old sides.size + 1 and sides[old sides.size] == (old sides)[source]
+  claim every at, side in old sides {
+    sides[at]
+      == if (old sides)[source].twin == at { Side { ..side, twin: old sides.size } } else { side }
+  }
+
   side = sides[source]
   if side.twin is some(twin) { sides[twin].twin = sides.size }
   sides.push(side)

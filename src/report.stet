@@ -12,12 +12,11 @@ const named_per_row = 3
 
 pub fn summary(surface: Surface) -> Text {
   mesh = surface.mesh
-  rim = mesh.sides.count(side => side.twin is none)
   inner_banks = mesh.sides.count(side => side.is_bank() and side.twin is not none) / 2
   parts = [
     mesh.points.size.with_noun("point", "points"),
     mesh.triangle_count().with_noun("triangle", "triangles"),
-    rim.with_noun("rim edge", "rim edges"),
+    mesh.rim_size.with_noun("rim edge", "rim edges"),
     inner_banks.with_noun("inner bank edge", "inner bank edges"),
     "{square_meters(surface.double_area() / 2)} m2",
   ]

@@ -101,7 +101,7 @@ fn rim_defects(mesh: Mesh) -> List<Text> {
 
   rim = mesh.rim()
   if rim.size < 3 { return ["the rim encloses nothing"] }
-  if rim.size != mesh.sides.count(side => side.twin is none) {
+  if rim.size != mesh.rim_size {
     return ["the rim isn't one loop: there's a hole, a slit or a separate piece"]
   }
 

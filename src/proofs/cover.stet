@@ -21,59 +21,69 @@ spec fn around_triangle(mesh: Mesh, measure: Measure, triangle: Int) -> Int {
   along(measure, a, b) + along(measure, b, c) + along(measure, c, a)
 }
 
-// A side counts here until its twin is among the first `count` sides too.
-spec fn unmatched(mesh: Mesh, measure: Measure, side: Int, count: Int) -> Int {
-  found = mesh.sides.get(side) else return 0
-  if found.twin is some(twin) and twin < count { 0 } else { along_side(mesh, measure, side) }
+// Whether a side has no twin among the first `count` sides.
+pub spec fn is_unmatched(sides: [Side], side: Int, count: Int) -> Bool {
+  not (sides.get(side)?.twin is some(twin) and twin < count)
 }
 
-proof fn twins_cancel(mesh: Mesh, measure: Measure, count: Int) {
+// If twins have opposite weights, only the rim is left of a sum over the triangles' sides.
+pub proof fn only_rim_is_left(mesh: Mesh, weight: fn(Int) -> Int) {
+  require every at, side in mesh.sides {
+    if side.twin is some(twin) { weight(twin) == -weight(at) }
+  }
+
+  claim range_list(0, mesh.sides.size / 3)
+      .sum(triangle => weight(3 * triangle) + weight(3 * triangle + 1) + weight(3 * triangle + 2))
+    == range_list(0, mesh.sides.size)
+      .sum(side => if is_unmatched(mesh.sides, side, mesh.sides.size) { weight(side) } else { 0 })
+
+  three_sides_each(weight, mesh.sides.size / 3)
+  twins_cancel(mesh, weight, mesh.sides.size)
+}
+
+proof fn twins_cancel(mesh: Mesh, weight: fn(Int) -> Int, count: Int) {
   require 0 <= count <= mesh.sides.size
-  claim range_list(0, count).sum(side => along_side(mesh, measure, side))
-    == range_list(0, count).sum(side => unmatched(mesh, measure, side, count))
+  require every at, side in mesh.sides {
+    if side.twin is some(twin) { weight(twin) == -weight(at) }
+  }
+
+  claim range_list(0, count).sum(side => weight(side))
+    == range_list(0, count)
+      .sum(side => if is_unmatched(mesh.sides, side, count) { weight(side) } else { 0 })
   decreases count
 
   if count > 0 {
     last = count - 1
-    twins_cancel(mesh, measure, last)
+    twins_cancel(mesh, weight, last)
     if mesh.sides[last].twin is some(twin) and twin < last {
-      reverses(
-        measure,
-        point_at(mesh.points, mesh.sides[last].from),
-        point_at(mesh.points, mesh.sides[last].to),
-      )
       sum_differs_at(
         range_list(0, last),
         twin,
-        side => unmatched(mesh, measure, side, last),
-        side => unmatched(mesh, measure, side, count),
+        side => if is_unmatched(mesh.sides, side, last) { weight(side) } else { 0 },
+        side => if is_unmatched(mesh.sides, side, count) { weight(side) } else { 0 },
       )
     } else {
       sum_same(
         range_list(0, last),
-        side => unmatched(mesh, measure, side, last),
-        side => unmatched(mesh, measure, side, count),
+        side => if is_unmatched(mesh.sides, side, last) { weight(side) } else { 0 },
+        side => if is_unmatched(mesh.sides, side, count) { weight(side) } else { 0 },
       )
     }
   }
 }
 
-proof fn three_sides_each(mesh: Mesh, measure: Measure, count: Int) {
-  require 0 <= 3 * count <= mesh.sides.size
-  claim range_list(0, count).sum(triangle => around_triangle(mesh, measure, triangle))
-    == range_list(0, 3 * count).sum(side => along_side(mesh, measure, side))
+proof fn three_sides_each(weight: fn(Int) -> Int, count: Int) {
+  require count >= 0
+  claim range_list(0, count)
+      .sum(triangle => weight(3 * triangle) + weight(3 * triangle + 1) + weight(3 * triangle + 2))
+    == range_list(0, 3 * count).sum(side => weight(side))
   decreases count
 
   if count > 0 {
-    three_sides_each(mesh, measure, count - 1)
-    prove around_triangle(mesh, measure, count - 1)
-      == along_side(mesh, measure, 3 * count - 3)
-        + along_side(mesh, measure, 3 * count - 2)
-        + along_side(mesh, measure, 3 * count - 1)
+    three_sides_each(weight, count - 1)
     prove every end in 3 * count - 2..=3 * count {
-      range_list(0, end).sum(side => along_side(mesh, measure, side))
-        == range_list(0, end - 1).sum(side => along_side(mesh, measure, side))
-          + along_side(mesh, measure, end - 1)
+      range_list(0, end).sum(side => weight(side))
+        == range_list(0, end - 1).sum(side => weight(side)) + weight(end - 1)
     }
   }
 }
@@ -82,11 +92,28 @@ proof fn triangles_add_up(mesh: Mesh, measure: Measure) {
   claim range_list(0, mesh.sides.size / 3).sum(triangle => around_triangle(mesh, measure, triangle))
     == around_rim(mesh, measure)
 
-  three_sides_each(mesh, measure, mesh.sides.size / 3)
-  twins_cancel(mesh, measure, mesh.sides.size)
+  prove every at, side in mesh.sides {
+    if side.twin is some(twin) {
+      along_side(mesh, measure, twin) == -along_side(mesh, measure, at)
+    }
+  } by {
+    reverses(measure, point_at(mesh.points, side.from), point_at(mesh.points, side.to))
+  }
+
+  only_rim_is_left(mesh, side => along_side(mesh, measure, side))
+  prove every triangle in 0..mesh.sides.size / 3 {
+    around_triangle(mesh, measure, triangle)
+      == along_side(mesh, measure, 3 * triangle)
+        + along_side(mesh, measure, 3 * triangle + 1)
+        + along_side(mesh, measure, 3 * triangle + 2)
+  }
+
   prove every count in 0..=mesh.sides.size {
-    range_list(0, count).sum(side => unmatched(mesh, measure, side, mesh.sides.size))
-      == mesh.sides[..count].sum(side => along_rim(measure, mesh.points, side))
+    range_list(0, count).sum(side => if is_unmatched(mesh.sides, side, mesh.sides.size) {
+      along_side(mesh, measure, side)
+    } else {
+      0
+    }) == mesh.sides[..count].sum(side => along_rim(measure, mesh.points, side))
   }
 }
 
@@ -112,7 +139,7 @@ pub proof fn sum_of_chosen(chosen: [Int], size: Int, term: fn(Int) -> Int) {
 
 // A list of the rim's sides that's long enough leaves none out.
 pub proof fn rim_has_every_side(sides: [Side], rim: [Int], side: Int) {
-  require is_rim(sides, rim), 0 <= side < sides.size, sides[side].twin is none
+  require lists_rim(sides, rim), 0 <= side < sides.size, sides[side].twin is none
   claim any each in rim { each == side }
 
   sum_of_chosen(rim, sides.size, _ => 1)

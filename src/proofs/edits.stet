@@ -252,6 +252,7 @@ proof fn split_areas(before: Mesh, after: Mesh, ab: Int, p: Point) {
 proof fn after_division(before: Mesh, after: Mesh, ab: Int, p: Point) {
   require is_division(before, after, ab, p)
   claim divides_pond(before, after, ab, p)
+  claim divides_one_edge(before, after, ab) and keeps_or_divides_banks(before, after)
   claim if is_counterclockwise(before)
       and halves_are_sound(before, ab, p)
       and halves_are_sound(before, twin_of(before, ab), p) {
@@ -259,6 +260,7 @@ proof fn after_division(before: Mesh, after: Mesh, ab: Int, p: Point) {
   }
 
   (a, b, _) = corners_at(before, ab)
+  halves_stay_in_bank(before, after, ab, p)
   area_by_ends(before, ab)
   if before.sides[ab].twin is some(ba) {
     prove every measure: Measure { around_rim(after, measure) == around_rim(before, measure) } by {
@@ -316,4 +318,9 @@ pub proof fn faces_twin(mesh: Mesh, side: SideId) {
 
   area_by_ends(mesh, side)
   area_by_ends(mesh, twin_of(mesh, side))
+}
+
+proof fn halves_stay_in_bank(before: Mesh, after: Mesh, ab: Int, p: Point) {
+  require is_division(before, after, ab, p)
+  claim divides_one_edge(before, after, ab)
 }

@@ -87,3 +87,25 @@ pub proof fn circle_allows_flip(a: Point, b: Point, c: Point, d: Point) {
   prove power_of(a, b, b) >= 0 and power_of(a, c, c) >= 0 and power_of(a, d, d) >= 0
   prove power_of(b, c, c) >= 0 and power_of(b, d, d) >= 0
 }
+
+pub proof fn on_edge_is_within(p: Point, a: Point, b: Point, c: Point) {
+  require area_of(a, b, c) > 0, area_of(a, b, p) == 0
+  claim lies_on(p, a, b) == (area_of(b, c, p) >= 0 and area_of(c, a, p) >= 0)
+  claim if area_of(b, c, p) == 0 { same_spot(p, b) }
+  claim if area_of(c, a, p) == 0 { same_spot(p, a) }
+
+  (wa, wb) = (area_of(b, c, p), area_of(c, a, p))
+  prove wa + wb == area_of(a, b, c)
+  prove wa * (a.x - p.x) + wb * (b.x - p.x) + area_of(a, b, p) * (c.x - p.x) == 0
+  prove wa * (a.y - p.y) + wb * (b.y - p.y) + area_of(a, b, p) * (c.y - p.y) == 0
+  prove if same_spot(a, b) { area_of(a, b, c) == 0 }
+  balances(wa, wb, a.x - p.x, b.x - p.x)
+  balances(wa, wb, a.y - p.y, b.y - p.y)
+}
+
+proof fn balances(wa: Int, wb: Int, a: Int, b: Int) {
+  require wa + wb > 0, wa * a + wb * b == 0
+  claim if wa >= 0 and wb >= 0 { min(a, b) <= 0 <= max(a, b) }
+  claim if a != b and min(a, b) <= 0 <= max(a, b) { wa >= 0 and wb >= 0 }
+  claim (if wa == 0 { b == 0 }) and (if wb == 0 { a == 0 })
+}
