@@ -2,6 +2,7 @@ import ./banks { keeps_banks }
 import ./cover { corners_at, has_same_pond, is_convex_at, is_counterclockwise, twin_of }
 import ./geometry { circle_allows_flip, circle_determinant, rotates }
 import ./mesh { Mesh, SideId, faces_twin, previous }
+import ./revision { is_revision, whole_banks_revise }
 
 // Flips these edges, and those that each flip disturbs, until no triangle's circle holds its
 // neighbor's corner, except across a bank. That joins each point to the points nearest to it.
@@ -9,6 +10,7 @@ pub fn relax(edit mesh: Mesh, take pending: List<SideId>) {
   claim mesh.points == old mesh.points and mesh.banks == old mesh.banks
   claim keeps_banks(old mesh.sides, mesh.sides) and keeps_banks(mesh.sides, old mesh.sides)
   claim has_same_pond(old mesh, mesh)
+  claim is_revision(old mesh, mesh) by { whole_banks_revise(old mesh, mesh) }
   claim if is_counterclockwise(old mesh) { is_counterclockwise(mesh) }
 
   while pending.pop() is some(side) {

@@ -3,10 +3,11 @@ import ./banks { has_bank, is_like, keeps_banks, keeps_or_divides_banks, runs }
 import ./cover {
   Measure, along, along_rim, area_at_side, around_rim, bend_adds_sliver, corners_at,
   halves_are_sound, has_bent_rim, has_no_repeat, has_same_pond, is_convex_at, is_counterclockwise,
-  is_rim_loop, is_strictly_inside, point_at, same_pond_same_cover, same_spots_same_shapes, start_of,
-  sum_of_chosen, total_area, triangle_area, twin_of,
+  is_rim_loop, is_strictly_inside, point_at, same_pond_same_cover, same_spots_same_shapes, spot_of,
+  start_of, sum_of_chosen, total_area, triangle_area, twin_of,
 }
-import ./geometry { Height, Point, area_of, rotates }
+import ./geometry { Height, Point, area_of, lies_on, rotates }
+import ./revision { division_revises, is_by_mark, is_half, is_revision, whole_banks_revise }
 
 part proofs/edits, proofs/mesh
 
@@ -193,15 +194,18 @@ pub spec fn keeps_spots(before: Mesh, after: Mesh) -> Bool {
 }
 
 pub fn Mesh.set_height(edit self, point: PointId, z: Height) {
-  claim has_same_pond(old self, self) by { same_spots_same_shapes(old self, self) }
+  claim is_revision(old self, self) and has_same_pond(old self, self)
   claim if is_counterclockwise(old self) { is_counterclockwise(self) }
 
   @points[point].z = z
+  proof same_spots_same_shapes(old self, self)
+  proof whole_banks_revise(old self, self)
 }
 
 pub fn Mesh.mark_bank(edit self, side: SideId) {
   claim keeps_banks(old @sides, @sides)
   claim has_same_pond(old self, self)
+  claim is_revision(old self, self) by { whole_banks_revise(old self, self) }
   claim if is_counterclockwise(old self) { is_counterclockwise(self) }
 
   if @sides[side].is_bank() { return }
@@ -214,7 +218,7 @@ pub fn Mesh.mark_bank(edit self, side: SideId) {
 // twin.
 pub fn Mesh.flip(edit self, ab: SideId) {
   proved require ab < @sides.size and not @sides[ab].is_bank()
-  claim is_flip(old self, self, ab)
+  claim is_flip(old self, self, ab) and is_revision(old self, self)
   claim keeps_banks(old @sides, @sides) and keeps_banks(@sides, old @sides)
   claim has_same_pond(old self, self) and total_area(self) == total_area(old self)
   claim if is_counterclockwise(old self) and is_convex_at(old self, ab) {
@@ -237,7 +241,7 @@ pub fn Mesh.flip(edit self, ab: SideId) {
 
 // Adds a point p, and turns the triangle abc into abp, bcp and cap.
 pub fn Mesh.split_triangle(edit self, ab: SideId, point: Point) {
-  claim is_split(old self, self, ab, point)
+  claim is_split(old self, self, ab, point) and is_revision(old self, self)
   claim keeps_banks(old @sides, @sides) and keeps_banks(@sides, old @sides)
   claim has_same_pond(old self, self) and total_area(self) == total_area(old self)
   claim if is_counterclockwise(old self) and is_strictly_inside(old self, ab, point) {
@@ -260,6 +264,13 @@ pub fn Mesh.split_triangle(edit self, ab: SideId, point: Point) {
   @sides[bc] = Side { from: b, to: p, twin: added + 2 }
   @sides[ca] = Side { from: p, to: a, twin: added + 4 }
   proof after_split(old self, self, ab, point)
+}
+
+// A point is exactly on an edge, or within 2 mm of the line of the edge's bank.
+pub spec fn may_divide(mesh: Mesh, ab: Int, p: Point) -> Bool {
+  mesh.sides.get(ab) is some(edge)
+    and (lies_on(p, point_at(mesh.points, edge.from), point_at(mesh.points, edge.to))
+      or is_by_mark(mesh, edge, spot_of(p)))
 }
 
 // Both halves of the edge are in its bank, if any, and every other bank edge is whole.
@@ -301,6 +312,7 @@ pub fn Mesh.divide_edge(edit self, ab: SideId, point: Point) {
   }
 
   claim divides_one_edge(old self, self, ab)
+  claim if may_divide(old self, ab, point) { is_revision(old self, self) }
 
   Side { from: a, to: b, twin, bank } = @sides[ab]
   bc = next(ab)

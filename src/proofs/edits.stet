@@ -151,6 +151,7 @@ proof fn after_flip(before: Mesh, after: Mesh, ab: Int) {
   claim has_same_pond(before, after) and total_area(after) == total_area(before)
   claim if is_counterclockwise(before) and is_convex_at(before, ab) { is_counterclockwise(after) }
   claim keeps_banks(before.sides, after.sides) and keeps_banks(after.sides, before.sides)
+  claim is_revision(before, after) by { whole_banks_revise(before, after) }
 
   ba = twin_of(before, ab)
   prove every measure: Measure { around_rim(after, measure) == around_rim(before, measure) } by {
@@ -225,6 +226,7 @@ proof fn after_split(before: Mesh, after: Mesh, ab: Int, p: Point) {
   }
 
   claim keeps_banks(before.sides, after.sides) and keeps_banks(after.sides, before.sides)
+  claim is_revision(before, after) by { whole_banks_revise(before, after) }
 
   prove every measure: Measure { around_rim(after, measure) == around_rim(before, measure) } by {
     rim_sum_changes(measure, before, after, [after_side(ab), before_side(ab)])
@@ -253,6 +255,10 @@ proof fn after_division(before: Mesh, after: Mesh, ab: Int, p: Point) {
   require is_division(before, after, ab, p)
   claim divides_pond(before, after, ab, p)
   claim divides_one_edge(before, after, ab) and keeps_or_divides_banks(before, after)
+  claim if may_divide(before, ab, p) { is_revision(before, after) } by {
+    division_revises(before, after, before.sides[ab], p)
+  }
+
   claim if is_counterclockwise(before)
       and halves_are_sound(before, ab, p)
       and halves_are_sound(before, twin_of(before, ab), p) {
@@ -323,4 +329,10 @@ pub proof fn faces_twin(mesh: Mesh, side: SideId) {
 proof fn halves_stay_in_bank(before: Mesh, after: Mesh, ab: Int, p: Point) {
   require is_division(before, after, ab, p)
   claim divides_one_edge(before, after, ab)
+  claim every side in after.sides {
+    if side.bank is not none {
+      (any was in before.sides { is_like(was, side) })
+        or is_half(side, before.sides[ab], before.points.size)
+    }
+  }
 }

@@ -1,0 +1,64 @@
+// What any run of edits has to leave alone. These terms are only for claims.
+import ./banks {
+  banks_follow_lines, bank_edges_stay_kept, is_by_bank, is_like, keeps_bank_edges, keeps_banks,
+  keeps_or_divides_banks, one_edit_keeps_bank_edges, runs,
+}
+import ./cover { Measure, along, around_rim, has_bent_rim, has_same_pond, point_at, spot_of }
+import ./geometry { Point, area_of, lies_along, lies_on, power_of, same_spot }
+import ./mesh { Mesh, Side, keeps_spots }
+import ./winding {
+  Spot, covers, crossing, is_north, offset, product_sign, triangle_winds_once, weights_of_spot,
+}
+
+part proofs/revision
+
+// `lies_along`, for any spot.
+pub spec fn is_by_line(spot: Spot, a: Point, b: Point) -> Bool {
+  opaque
+  offset(a, b, spot).abs() <= 2 * max((b.x - a.x).abs(), (b.y - a.y).abs()) * spot.per
+    and spot_power(spot, a, b) <= 0
+}
+
+spec fn spot_power(spot: Spot, a: Point, b: Point) -> Int {
+  opaque
+  Spot { x, y, per } = spot
+  (x - a.x * per) * (x - b.x * per) + (y - a.y * per) * (y - b.y * per)
+}
+
+pub spec fn is_by_mark(mesh: Mesh, side: Side, spot: Spot) -> Bool {
+  side.bank is some(id)
+    and mesh.banks.get(id) is some(bank)
+    and is_by_line(spot, point_at(mesh.points, bank.start), point_at(mesh.points, bank.end))
+}
+
+// Whether a spot is within 2 mm of the outline that was first marked.
+pub spec fn is_by_rim(mesh: Mesh, spot: Spot) -> Bool {
+  any side in mesh.sides { side.twin is none and is_by_mark(mesh, side, spot) }
+}
+
+// The pond only grows or shrinks within 2 mm of its outline, and only if a point was added there.
+pub spec fn keeps_pond(before: Mesh, after: Mesh) -> Bool {
+  (every spot: Spot {
+    is_by_rim(before, spot) or around_rim(after, :turns(spot)) == around_rim(before, :turns(spot))
+  })
+    and (has_same_pond(before, after) or any id in before.points.size..after.points.size {
+      is_by_rim(before, spot_of(after.points[id]))
+    })
+}
+
+// No other bank has become part of the rim.
+pub spec fn keeps_rim_banks(before: Mesh, after: Mesh) -> Bool {
+  every side in after.sides {
+    if side.twin is none {
+      any was in before.sides { was.twin is none and was.bank == side.bank }
+    }
+  }
+}
+
+pub spec fn is_revision(before: Mesh, after: Mesh) -> Bool {
+  opaque
+  keeps_spots(before, after)
+    and keeps_bank_edges(before, after)
+    and keeps_rim_banks(before, after)
+    and if banks_follow_lines(before) { banks_follow_lines(after) and keeps_pond(before, after) }
+}
