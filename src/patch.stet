@@ -1,9 +1,12 @@
 // Patches a whole survey into a surface.
 import random
+import ./banks { keeps_bank_edges }
+import ./cover { is_counterclockwise, is_in_pond, is_outside, spot_of }
 import ./geometry { Point }
 import ./insertion { insert }
 import ./locate { Locator }
-import ./mesh { PointId }
+import ./mesh { Mesh, PointId }
+import ./revision { is_by_rim, is_revision, keeps_pond, no_edit, revisions_chain, was_outside }
 import ./surface { Surface }
 
 // `point_ids` has the number that each measured point was given, or none if it's outside the pond.
@@ -31,6 +34,17 @@ pub spec fn keeps_unmeasured(survey: [Point], before: [Point], after: [Point]) -
   }
 }
 
+// Every point is an old one as it was, or one that was measured.
+pub spec fn adds_only_measured(survey: [Point], before: [Point], after: [Point]) -> Bool {
+  every id, point in after { before.get(id) == point or survey.has(point) }
+}
+
+// A point may only be left out if it's outside the pond, or within 2 mm of its outline, where other
+// points can bend the rim past it.
+pub spec fn may_leave_out(before: Mesh, point: Point) -> Bool {
+  not is_in_pond(before, spot_of(point)) or is_by_rim(before, spot_of(point))
+}
+
 // If each spot has one height, the revised surface is the same whatever order the points come in.
 pub fn patch(surface: Surface, points: [Point]) -> Patched {
   claim result.point_ids.size == points.size
@@ -39,16 +53,37 @@ pub fn patch(surface: Surface, points: [Point]) -> Patched {
   }
 
   claim keeps_unmeasured(points, surface.mesh.points, result.surface.mesh.points)
+  claim adds_only_measured(points, surface.mesh.points, result.surface.mesh.points)
+  claim every at, point in points {
+    if result.point_ids[at] is none { may_leave_out(surface.mesh, point) }
+  }
+
+  claim keeps_bank_edges(surface.mesh, result.surface.mesh)
+  claim result.surface.mesh.banks == surface.mesh.banks
+  claim keeps_pond(surface.mesh, result.surface.mesh)
 
   var mesh = copy surface.mesh, locator = Locator()
   var point_ids: List<PointId?> = List.filled(points.size, none)
-  for at in insertion_order(points) {
+  order = insertion_order(points)
+  proof no_edit(mesh)
+  for done, at in order {
+    invariant is_counterclockwise(mesh) and is_revision(surface.mesh, mesh)
+    invariant mesh.banks == surface.mesh.banks and point_ids.size == points.size
+    invariant adds_only_measured(points, surface.mesh.points, mesh.points)
+    invariant every tried in order[..done] {
+      if point_ids[tried] is none { may_leave_out(surface.mesh, points[tried]) }
+    }
+
     invariant if has_one_height_per_spot(points) { are_placed(points, point_ids, mesh.points) }
     invariant keeps_unmeasured(points, surface.mesh.points, mesh.points)
 
+    spec earlier = mesh
     point_ids[at] = insert(edit mesh, points[at], edit locator)
+    proof revisions_chain(surface.mesh, earlier, mesh)
+    proof was_outside(surface.mesh, earlier, points[at])
   }
 
+  proof unfold is_revision(surface.mesh, mesh)
   Patched { surface: Surface.of_edited(mesh), point_ids }
 }
 
@@ -56,11 +91,19 @@ pub fn patch(surface: Surface, points: [Point]) -> Patched {
 // long walks. So it goes in random batches that double in size, each sorted to keep the walks
 // short.
 fn insertion_order(points: [Point]) -> List<Int> {
-  var order = List.filled_by(points.size, at => at).sorted_by(at => points[at].spot())
+  claim every at in result { 0 <= at < points.size }
+  claim every at in 0..points.size { result.has(at) }
+
+  positions = List.filled_by(points.size, at => at)
+  spec all = positions
+  prove every at in 0..points.size { all[at] == at }
+  var order = positions.sorted_by(at => points[at].spot())
   var rng = random.new(1), end = order.size
   rng.shuffle(edit order)
   keys = points.map(z_order)
   while end > 0 {
+    invariant is_permutation(order, all)
+
     order[end / 2..end].sort_by_int(at => keys[at])
     end /= 2
   }

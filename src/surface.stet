@@ -25,6 +25,8 @@ pub type Surface { pub readonly mesh: Mesh }
   claim bank_defects(@mesh).is_empty()
 
 pub fn Surface.new(take mesh: Mesh) -> Surface {
+  claim if succeeds { result.mesh == mesh }
+
   messages = cover_defects(mesh) + bank_defects(mesh)
   if not messages.is_empty() { fail Defects { messages } }
   Surface { mesh }
@@ -32,6 +34,8 @@ pub fn Surface.new(take mesh: Mesh) -> Surface {
 
 // Checks this program's own work, so that a bug can't reach a file.
 pub fn Surface.of_edited(take mesh: Mesh) -> Surface {
+  claim result.mesh == mesh
+
   Surface(mesh) catch e { panic("an edit spoiled the surface: {e.messages[0]}") }
 }
 

@@ -163,7 +163,7 @@ proof fn after_flip(before: Mesh, after: Mesh, ab: Int) {
 }
 
 // Every triangle of `before` has the area that it had, except perhaps these two.
-pub spec fn keeps_other_triangles(before: Mesh, after: Mesh, one: Int, other: Int) -> Bool {
+spec fn keeps_other_triangles(before: Mesh, after: Mesh, one: Int, other: Int) -> Bool {
   every triangle in 0..before.sides.size / 3 {
     triangle == one
       or triangle == other
@@ -199,7 +199,7 @@ proof fn area_by_ends(mesh: Mesh, side: Int) {
   area_at_side(mesh, side)
 }
 
-pub proof fn flip_areas(before: Mesh, after: Mesh, ab: Int) {
+proof fn flip_areas(before: Mesh, after: Mesh, ab: Int) {
   require is_flip(before, after, ab)
   claim keeps_other_triangles(before, after, ab / 3, twin_of(before, ab) / 3)
   claim {
@@ -335,4 +335,24 @@ proof fn halves_stay_in_bank(before: Mesh, after: Mesh, ab: Int, p: Point) {
         or is_half(side, before.sides[ab], before.points.size)
     }
   }
+}
+
+// Dividing the rim's edge ab at p, and flipping the new edge, adds the triangle apb to the old
+// ones.
+pub proof fn rim_triangle_is_sound(before: Mesh, divided: Mesh, after: Mesh, ab: Int, p: Point) {
+  require is_division(before, divided, ab, p),
+    before.sides[ab].twin is none,
+    is_flip(divided, after, after_side(ab))
+  require is_counterclockwise(before),
+    area_of(before.points[before.sides[ab].from], before.points[before.sides[ab].to], p) < 0
+  claim is_counterclockwise(after)
+
+  (a, b, c) = corners_at(before, ab)
+  area_by_ends(before, ab)
+  other_triangles(before, divided, ab / 3, ab / 3)
+  flip_areas(divided, after, after_side(ab))
+  prove corners_at(divided, after_side(ab)) == (p, c, a)
+  prove corners_at(divided, before.sides.size + 1) == (c, p, b)
+  rotates(a, b, c)
+  rotates(b, p, a)
 }

@@ -363,3 +363,12 @@ proof fn mean_is_below(
   prove u * (wa * xa + wb * xb + wc * xc) == 0 and v * (wa * ya + wb * yb + wc * yc) == 0
   prove limit * (wa + wb + wc) >= 0
 }
+
+pub proof fn was_outside(before: Mesh, after: Mesh, point: Point) {
+  require is_revision(before, after), banks_follow_lines(before)
+  claim if is_outside(after, point) {
+    not is_in_pond(before, spot_of(point)) or is_by_rim(before, spot_of(point))
+  }
+
+  unfold is_revision(before, after)
+}
