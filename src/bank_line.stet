@@ -1,10 +1,19 @@
 // Marks a bank inside the pond, such as a dike or the foot of a slope, along a line of points.
+import ./banks {
+  are_in_one_bank, edge_is_in_bank, is_straight_bank, keeps_bank_edges, keeps_banks, lengthen,
+  no_length, stays_straight_bank,
+}
+import ./cover { corners_at, is_convex_at, is_counterclockwise }
 import ./delaunay
-import ./geometry { Point, crosses, dot, turn }
+import ./geometry { Point, area_of, crosses, crossing_allows_flip, dot, lies_on, same_spot, turn }
 import ./insertion { insert }
 import ./locate { Locator }
-import ./mesh { Mesh, PointId, SideId, next, previous, sides_of }
+import ./mesh { Mesh, PointId, SideId, faces_twin, next, previous, sides_of }
+import ./patch { adds_only_measured, has_one_height_per_spot, keeps_unmeasured, may_leave_out }
+import ./revision { is_revision, keeps_pond, no_edit, revisions_chain, was_outside }
 import ./surface { Surface }
+
+part proofs/bank_line
 
 pub table Obstacle | message: Str {
   outside          | "the point is outside the pond"
@@ -15,18 +24,63 @@ pub table Obstacle | message: Str {
 // The position in the line of the point that couldn't be reached, and why.
 pub data Blocked { at: Int, obstacle: Obstacle }
 
+// The mesh has points at these two spots, and banks run straight from one to the other.
+pub spec fn is_banked(mesh: Mesh, a: Point, b: Point) -> Bool {
+  any start, from in mesh.points {
+    any end, to in mesh.points {
+      same_spot(from, a) and same_spot(to, b) and is_straight_bank(mesh, start, end, end)
+    }
+  }
+}
+
 // Inserts each point, and joins it to the one before by bank edges.
 pub fn mark(surface: Surface, line: [Point]) -> Surface {
+  claim if succeeds {
+    every at in 1..line.size { is_banked(result.mesh, line[at - 1], line[at]) }
+  }
+
+  claim if succeeds and has_one_height_per_spot(line) {
+    every point in line { result.mesh.points.has(point) }
+  }
+
+  claim if succeeds {
+    keeps_unmeasured(line, surface.mesh.points, result.mesh.points)
+      and adds_only_measured(line, surface.mesh.points, result.mesh.points)
+      and keeps_bank_edges(surface.mesh, result.mesh)
+      and keeps_pond(surface.mesh, result.mesh)
+  }
+
+  claim if fails Blocked { at, obstacle } {
+    0 <= at < line.size and if obstacle is :outside { may_leave_out(surface.mesh, line[at]) }
+  }
+
   var mesh = copy surface.mesh, locator = Locator(), last: PointId? = none
+  spec var ids = List<PointId>()
+  proof no_edit(mesh)
   for at, point in line {
+    invariant is_counterclockwise(mesh) and is_revision(surface.mesh, mesh)
+    invariant keeps_unmeasured(line, surface.mesh.points, mesh.points)
+    invariant adds_only_measured(line, surface.mesh.points, mesh.points)
+    invariant ids.size == at and last == ids.last() and are_at_spots(line, ids, mesh.points)
+    invariant are_joined(mesh, ids)
+
+    spec earlier = mesh
+    proof was_outside(surface.mesh, mesh, point)
     id = insert(edit mesh, point, edit locator) else fail Blocked { at, obstacle: :outside }
     if last is some(start) {
+      spec inserted = mesh
       join(edit mesh, start, id, edit locator) catch obstacle { fail Blocked { at, obstacle } }
+      proof revisions_chain(earlier, inserted, mesh)
     }
 
+    proof revisions_chain(surface.mesh, earlier, mesh)
+    proof stay_joined(earlier, mesh, ids)
+    spec ids = ids + [id]
     last = id
   }
 
+  proof unfold is_revision(surface.mesh, mesh)
+  proof line_is_banked(mesh, line, ids)
   Surface.of_edited(mesh)
 }
 
@@ -35,12 +89,33 @@ pub fn mark(surface: Surface, line: [Point]) -> Surface {
 type Stretch = along(side: SideId, reached: PointId) | across(sides: List<SideId>)
 
 fn join(edit mesh: Mesh, start: PointId, end: PointId, edit locator: Locator) {
+  proved require is_counterclockwise(mesh), start < mesh.points.size, end < mesh.points.size
+  claim if succeeds {
+    mesh.points == old mesh.points
+      and is_counterclockwise(mesh)
+      and is_revision(old mesh, mesh)
+      and is_straight_bank(mesh, start, end, end)
+  }
+
+  claim never fails :outside
+
   var from = start, disturbed = List<SideId>()
+  proof no_edit(mesh)
+  proof no_length(mesh, start, end)
   while from != end {
+    invariant mesh.points == old mesh.points
+      and is_counterclockwise(mesh)
+      and is_revision(old mesh, mesh)
+    invariant is_straight_bank(mesh, start, end, from)
+
+    spec earlier = mesh
     spokes = spokes_of(mesh, from, edit locator)
     match next_stretch(mesh, spokes, mesh.points[end]) {
       :along(side, reached) => {
         mesh.mark_bank(side)
+        proof stays_straight(earlier, mesh, start, end, from)
+        proof edge_is_in_bank(mesh, side)
+        proof lengthen(mesh, start, end, from, reached)
         from = reached
       }
       :across(sides) => {
@@ -48,21 +123,32 @@ fn join(edit mesh: Mesh, start: PointId, end: PointId, edit locator: Locator) {
         disturbed.extend(sides_of(side))
         disturbed.extend(sides_of(cross(mesh, side)))
         mesh.flip(side)
+        proof stays_straight(earlier, mesh, start, end, from)
       }
     }
+
+    proof revisions_chain(old mesh, earlier, mesh)
   }
 
+  spec joined = mesh
   delaunay.relax(edit mesh, disturbed)
+  proof stays_straight(joined, mesh, start, end, end)
+  proof revisions_chain(old mesh, joined, mesh)
 }
 
 // The sides that start at a point.
 fn spokes_of(mesh: Mesh, point: PointId, edit locator: Locator) -> List<SideId> {
+  claim every spoke in result { spoke < mesh.sides.size and mesh.sides[spoke].from == point }
+
   :inside(triangle) = locator.find(mesh, mesh.points[point]) else panic("a corner is in the pond")
   first = sides_of(triangle).first_where(side => mesh.sides[side].from == point)
     else panic("a triangle that holds a point of the mesh has it as a corner")
 
   var spokes: List<SideId> = [first], spoke = first
   while mesh.sides[previous(spoke)].twin is some(turned) {
+    invariant spokes.has(spoke)
+      and every each in spokes { each < mesh.sides.size and mesh.sides[each].from == point }
+
     if turned == first { return spokes }
     spoke = turned
     spokes.push(spoke)
@@ -71,6 +157,10 @@ fn spokes_of(mesh: Mesh, point: PointId, edit locator: Locator) -> List<SideId> 
   // That met the rim, so the rest are the other way around.
   spoke = first
   while mesh.sides[spoke].twin is some(twin) {
+    invariant spoke < mesh.sides.size
+      and mesh.sides[spoke].from == point
+      and every each in spokes { each < mesh.sides.size and mesh.sides[each].from == point }
+
     spoke = next(twin)
     spokes.push(spoke)
   }
@@ -79,6 +169,14 @@ fn spokes_of(mesh: Mesh, point: PointId, edit locator: Locator) -> List<SideId> 
 }
 
 fn next_stretch(mesh: Mesh, spokes: [SideId], target: Point) -> Stretch {
+  claim if succeeds and result is :along(side, reached) {
+    side < mesh.sides.size and any spoke in spokes {
+      spoke < mesh.sides.size and leads_toward(mesh, side, mesh.sides[spoke].from, reached, target)
+    }
+  }
+
+  claim never fails :outside
+
   for spoke in spokes {
     (a, b, c) = mesh.corners(spoke)
     if b.is_on(a, target) { return :along(spoke, mesh.sides[spoke].to) }
@@ -116,6 +214,8 @@ fn cross(mesh: Mesh, side: SideId) -> SideId {
 // crossed edges can be flipped. That leaves it with one fewer and brings in no new point, so the
 // way is clear in the end. Flipping any edge that can be flipped might go on forever.
 fn side_to_flip(mesh: Mesh, crossed: [SideId], origin: Point, target: Point) -> SideId {
+  claim if is_counterclockwise(mesh) { is_convex_at(mesh, result) }
+
   farthest = crossed.max_by(side => {
     (_, left) = mesh.ends(side)
     (turn(origin, target, left), dot(origin, target, left))
@@ -127,6 +227,11 @@ fn side_to_flip(mesh: Mesh, crossed: [SideId], origin: Point, target: Point) -> 
 }
 
 fn can_flip(mesh: Mesh, side: SideId) -> Bool {
+  claim if result and is_counterclockwise(mesh) { is_convex_at(mesh, side) }
+
   (a, b, c) = mesh.corners(side)
-  mesh.sides[side].twin is some(twin) and crosses(a, b, c, mesh.apex(twin))
+  twin = mesh.sides[side].twin else return false
+  proof faces_twin(mesh, side)
+  proof crossing_allows_flip(a, b, c, mesh.apex(twin))
+  crosses(a, b, c, mesh.apex(twin))
 }

@@ -1,6 +1,6 @@
 // What it means for a mesh to have its banks. These terms are only for claims.
-import ./geometry { lies_along }
-import ./mesh { Mesh, Side }
+import ./geometry { area_of, lies_along, lies_on, same_spot }
+import ./mesh { Mesh, Side, keeps_spots }
 
 part proofs/banks
 
@@ -99,4 +99,36 @@ spec fn is_in_pieces(mesh: Mesh, from: Int, to: Int, like: Side, first: Int) -> 
   is_in_pieces(mesh, from, to, like, first + 1)
     or (is_in_pieces(mesh, from, first, like, first + 1)
       and is_in_pieces(mesh, first, to, like, first + 1))
+}
+
+// Banks lead from `start` as far as `reached`, by points that are each exactly on the way to `end`.
+pub spec fn is_straight_bank(mesh: Mesh, start: Int, end: Int, reached: Int) -> Bool {
+  opaque
+  any steps: Steps { leads_straight(mesh, start, end, reached, steps.count) }
+}
+
+spec fn leads_straight(mesh: Mesh, start: Int, end: Int, reached: Int, steps: Int) -> Bool {
+  decreases steps
+
+  reached == start
+    or (steps > 0 and any before in 0..mesh.points.size {
+      is_on_way(mesh, before, reached, end) and leads_straight(mesh, start, end, before, steps - 1)
+    })
+}
+
+pub spec fn is_on_way(mesh: Mesh, from: Int, to: Int, end: Int) -> Bool {
+  opaque
+  mesh.points.get(from) is some(here)
+    and mesh.points.get(to) is some(there)
+    and mesh.points.get(end) is some(target)
+    and lies_on(there, here, target)
+    and (are_in_one_bank(mesh, from, to) or are_in_one_bank(mesh, to, from))
+}
+
+// A bank edge runs from one point to the other, or did until it was divided.
+pub spec fn are_in_one_bank(mesh: Mesh, from: Int, to: Int) -> Bool {
+  any like: Side {
+    like.is_bank()
+      and any first in 0..=mesh.points.size { is_in_pieces(mesh, from, to, like, first) }
+  }
 }

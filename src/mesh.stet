@@ -203,6 +203,9 @@ pub fn Mesh.set_height(edit self, point: PointId, z: Height) {
 }
 
 pub fn Mesh.mark_bank(edit self, side: SideId) {
+  claim @sides[side].is_bank()
+    and @sides[side].from == (old @sides)[side].from
+    and @sides[side].to == (old @sides)[side].to
   claim keeps_banks(old @sides, @sides)
   claim has_same_pond(old self, self)
   claim is_revision(old self, self) by { whole_banks_revise(old self, self) }

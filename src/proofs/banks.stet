@@ -150,3 +150,114 @@ proof fn pieces_are_alike(mesh: Mesh, from: Int, to: Int, one: Side, other: Side
     pieces_are_alike(mesh, first, to, one, other, first + 1)
   }
 }
+
+pub proof fn edge_is_in_bank(mesh: Mesh, side: Int) {
+  require 0 <= side < mesh.sides.size, mesh.sides[side].is_bank()
+  claim are_in_one_bank(mesh, mesh.sides[side].from, mesh.sides[side].to)
+
+  edge = mesh.sides[side]
+  prove is_in_pieces(mesh, edge.from, edge.to, edge, mesh.points.size)
+}
+
+proof fn stay_in_one_bank(before: Mesh, after: Mesh, from: Int, to: Int) {
+  require keeps_bank_edges(before, after), keeps_spots(before, after)
+  claim if are_in_one_bank(before, from, to) { are_in_one_bank(after, from, to) }
+
+  prove every like: Side {
+    every first in 0..=before.points.size {
+      if like.is_bank() and is_in_pieces(before, from, to, like, first) {
+        is_in_pieces(after, from, to, like, first)
+      }
+    }
+  } by {
+    pieces_stay_kept(before, after, from, to, like, first)
+  }
+}
+
+proof fn stays_on_way(before: Mesh, after: Mesh, from: Int, to: Int, end: Int) {
+  require keeps_bank_edges(before, after),
+    keeps_spots(before, after),
+    is_on_way(before, from, to, end)
+  claim is_on_way(after, from, to, end)
+
+  unfold is_on_way(before, from, to, end)
+  stay_in_one_bank(before, after, from, to)
+  stay_in_one_bank(before, after, to, from)
+  prove same_spot(after.points[from], before.points[from])
+    and same_spot(after.points[to], before.points[to])
+    and same_spot(after.points[end], before.points[end])
+  prove area_of(after.points[from], after.points[end], after.points[to])
+    == area_of(before.points[from], before.points[end], before.points[to])
+}
+
+proof fn still_leads_straight(
+  before: Mesh,
+  after: Mesh,
+  start: Int,
+  end: Int,
+  reached: Int,
+  steps: Int,
+) {
+  require keeps_bank_edges(before, after), keeps_spots(before, after)
+  claim if leads_straight(before, start, end, reached, steps) {
+    leads_straight(after, start, end, reached, steps)
+  }
+
+  decreases steps
+
+  if steps > 0 {
+    prove every from in 0..before.points.size {
+      if is_on_way(before, from, reached, end)
+          and leads_straight(before, start, end, from, steps - 1) {
+        is_on_way(after, from, reached, end) and leads_straight(after, start, end, from, steps - 1)
+      }
+    } by {
+      stays_on_way(before, after, from, reached, end)
+      still_leads_straight(before, after, start, end, from, steps - 1)
+    }
+  }
+}
+
+pub proof fn stays_straight_bank(before: Mesh, after: Mesh, start: Int, end: Int, reached: Int) {
+  require keeps_bank_edges(before, after),
+    keeps_spots(before, after),
+    is_straight_bank(before, start, end, reached)
+  claim is_straight_bank(after, start, end, reached)
+
+  prove every steps: Steps {
+    if leads_straight(before, start, end, reached, steps.count) {
+      is_straight_bank(after, start, end, reached)
+    }
+  } by {
+    still_leads_straight(before, after, start, end, reached, steps.count)
+    straight_in(after, start, end, reached, steps)
+  }
+}
+
+proof fn straight_in(mesh: Mesh, start: Int, end: Int, reached: Int, steps: Steps) {
+  claim if leads_straight(mesh, start, end, reached, steps.count) {
+    is_straight_bank(mesh, start, end, reached)
+  }
+}
+
+pub proof fn no_length(mesh: Mesh, start: Int, end: Int) {
+  claim is_straight_bank(mesh, start, end, start)
+
+  straight_in(mesh, start, end, start, Steps { count: 0 })
+}
+
+pub proof fn lengthen(mesh: Mesh, start: Int, end: Int, from: Int, to: Int) {
+  require is_straight_bank(mesh, start, end, from),
+    0 <= from < mesh.points.size,
+    is_on_way(mesh, from, to, end)
+  claim is_straight_bank(mesh, start, end, to)
+
+  prove every steps: Steps {
+    if leads_straight(mesh, start, end, from, steps.count) {
+      is_straight_bank(mesh, start, end, to)
+    }
+  } by {
+    prove leads_straight(mesh, start, end, from, max(steps.count, 0))
+    straight_in(mesh, start, end, to, Steps { count: max(steps.count, 0) + 1 })
+  }
+}
