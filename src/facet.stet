@@ -1,4 +1,5 @@
 // The brine that stands over one sloping triangle of the floor.
+import ./brine { depth_over, one_wet, two_wet, volume_over }
 import ./geometry { Height, Point, turn }
 
 part proofs/facet
@@ -17,6 +18,10 @@ pub data Facet { double_area: DoubleArea, low: Height, middle: Height, high: Hei
   where low <= middle <= high
 
 pub fn Facet.new(a: Point, b: Point, c: Point) -> Facet {
+  claim every level: Height { volume_of(result, level) == volume_over(a, b, c, level) } by {
+    same_as_cutting(result, level, level - a.z, level - b.z, level - c.z)
+  }
+
   low = min(a.z, min(b.z, c.z))
   high = max(a.z, max(b.z, c.z))
   Facet { double_area: turn(a, b, c), low, middle: a.z + b.z + c.z - low - high, high }

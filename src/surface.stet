@@ -39,14 +39,31 @@ pub fn Surface.of_edited(take mesh: Mesh) -> Surface {
   Surface(mesh) catch e { panic("an edit spoiled the surface: {e.messages[0]}") }
 }
 
-pub fn Surface.deepest(self) -> Point { lowest(@mesh.points) }
+pub spec fn is_deepest(mesh: Mesh, point: Point) -> Bool {
+  mesh.points.has(point) and every other in mesh.points { point.z <= other.z }
+}
+
+pub spec fn is_brim(mesh: Mesh, point: Point) -> Bool {
+  (any side in mesh.sides { side.twin is none and mesh.points[side.from] == point })
+    and every side in mesh.sides { side.twin is not none or point.z <= mesh.points[side.from].z }
+}
+
+pub fn Surface.deepest(self) -> Point {
+  claim is_deepest(@mesh, result)
+
+  lowest(@mesh.points)
+}
 
 // The lowest point of the rim, where the pond overflows.
 pub fn Surface.brim(self) -> Point {
+  claim is_brim(@mesh, result)
+
   lowest(@mesh.sides.filter(side => side.twin is none).map(side => @mesh.points[side.from]))
 }
 
 fn lowest(points: [Point]) -> Point {
+  claim points.has(result) and every point in points { result.z <= point.z }
+
   points.min_by(point => (point.z, point.spot())) else panic("a surface has a rim")
 }
 

@@ -1,4 +1,5 @@
 // How much brine a floor holds as the level rises.
+import ./brine { volume_at, volume_over_triangle }
 import ./facet {
   Facet, area_per_square_millimeter, scale, volume_never_falls, volume_of, volume_per_liter,
 }
@@ -23,10 +24,26 @@ pub proof fn liters_never_fall(facets: [Facet], lower: Int, higher: Int) {
 
 // One facet for each triangle, in order.
 pub fn facets_of(surface: Surface) -> List<Facet> {
-  List.filled_by(surface.mesh.triangle_count(), triangle => {
-    (a, b, c) = surface.mesh.corners(3 * triangle)
-    Facet(a, b, c)
-  })
+  claim result.size == surface.mesh.sides.size / 3
+  claim every level: Height {
+    result.sum(facet => volume_of(facet, level)) == volume_at(surface.mesh, level)
+  } by {
+    prove every count in 0..=result.size {
+      result[..count].sum(facet => volume_of(facet, level))
+        == range_list(0, count).sum(triangle => volume_over_triangle(surface.mesh, triangle, level))
+    }
+  }
+
+  List.filled_by(surface.mesh.triangle_count(), triangle => facet_of(surface, triangle))
+}
+
+fn facet_of(surface: Surface, triangle: Size) -> Facet {
+  claim every level: Height {
+    volume_of(result, level) == volume_over_triangle(surface.mesh, triangle, level)
+  }
+
+  (a, b, c) = surface.mesh.corners(3 * triangle)
+  Facet(a, b, c)
 }
 
 pub fn holdings(facets: [Facet], levels: [Height]) -> List<Holding> {

@@ -99,3 +99,46 @@ proof fn cancel(factor: Int, number: Int, divisor: Int) {
   require factor > 0, number >= 0, divisor > 0
   claim factor * number / (factor * divisor) == number / divisor
 }
+
+// The formulas give what cutting the triangle at the shoreline does.
+proof fn same_as_cutting(facet: Facet, level: Int, a: Int, b: Int, c: Int) {
+  require level - facet.low == max(a, max(b, c)), level - facet.high == min(a, min(b, c))
+  require 3 * level - facet.low - facet.middle - facet.high == a + b + c
+  claim depth_of(facet, level) == depth_over(a, b, c)
+
+  from_corner(facet, level, a, b, c)
+  from_corner(facet, level, b, c, a)
+  from_corner(facet, level, c, a, b)
+}
+
+proof fn from_corner(facet: Facet, level: Int, a: Int, b: Int, c: Int) {
+  require level - facet.low == max(a, max(b, c)), level - facet.high == min(a, min(b, c))
+  require 3 * level - facet.low - facet.middle - facet.high == a + b + c
+  claim if a > 0 and b <= 0 and c <= 0 { depth_of(facet, level) == one_wet(a, b, c) }
+  claim if a > 0 and b > 0 and c <= 0 { depth_of(facet, level) == two_wet(a, b, c) }
+
+  if a > 0 and b <= 0 and c <= 0 {
+    lower_formula(facet, level)
+    one_wet_is_wedge(a, b, c)
+  } else if a > 0 and b > 0 and c <= 0 {
+    upper_formula(facet, level)
+    two_wet_lacks_wedge(a, b, c)
+  }
+}
+
+proof fn one_wet_is_wedge(a: Int, b: Int, c: Int) {
+  require a > 0, b <= 0, c <= 0
+  claim one_wet(a, b, c) == wedge_of(a, a - b, a - c)
+    and one_wet(a, b, c) == wedge_of(a, a - c, a - b)
+}
+
+proof fn two_wet_lacks_wedge(a: Int, b: Int, c: Int) {
+  require a > 0, b > 0, c <= 0
+  claim two_wet(a, b, c) == (a + b + c) * scale + wedge_of(-c, a - c, b - c)
+  claim two_wet(a, b, c) == (a + b + c) * scale + wedge_of(-c, b - c, a - c)
+
+  prove b * (a - c) * (a + b) - c * a * a == -c * c * c + (a + b + c) * ((a - c) * (b - c))
+  prove b * (a - c) * (a + b) - c * a * a >= 0 and -c * c * c >= 0
+
+  add_multiple(-c * c * c * scale, (a + b + c) * scale, (a - c) * (b - c))
+}
