@@ -2,14 +2,17 @@
 // a triangle is one piece that holds its wet corners, so the pools are the groups of wet points
 // that edges connect.
 import graph { UnionFind }
-import ./facet { Facet }
+import ./brine { liters_at, volume_at }
+import ./facet { Facet, volume_never_falls, volume_of, volume_per_liter }
 import ./geometry { Height, Point }
 import ./mesh { sides_of }
 import ./surface { Surface }
-import ./volume { Holding, facets_of, holdings }
+import ./volume { Holding, facets_of, holdings, liters_never_fall, liters_of }
 
-// A pool is named by its deepest point.
-pub data Pool { deepest: Point, holding: Holding }
+part proofs/pools
+
+// A pool is named by its deepest point. `floor` has the triangles that it stands on.
+pub data Pool { deepest: Point, holding: Holding, floor: ProofOnly<List<Facet>> }
 
 // A pool runs into a deeper one once the level passes the sill.
 pub data Join { pool: Point, deeper: Point, sill: Point }
@@ -26,19 +29,79 @@ pub fn changes(surface: Surface, levels: [Height]) -> List<PoolChanges> {
 
 // The deepest pool comes first.
 pub fn at_level(surface: Surface, level: Height) -> List<Pool> {
-  var basins = Basins(surface), floors = Map<Rank, List<Facet>>()
+  // Each pool holds the brine over its own floor, and each wet triangle is in just one floor.
+  claim every pool in result {
+    pool.holding.level == level
+      and pool.holding.liters == liters_of(pool.floor, level)
+      and pool.holding.liters >= 0
+  }
+
+  claim every facet: Facet {
+    result.sum(pool => pool.floor.count_of(facet))
+      == if facet.low < level { facets_of(surface).count_of(facet) } else { 0 }
+  }
+
+  // So they add up to the table's volume, give or take half a liter for each rounding.
+  claim {
+    excess = result.sum(pool => pool.holding.liters) - liters_at(surface.mesh, level)
+    -(result.size + 1) <= 2 * excess <= result.size + 1
+  }
+
+  var basins = Basins(surface)
   _ = basins.rise_to(level)
-  for triangle, facet in facets_of(surface) {
+  floors = floors_of(surface, facets_of(surface), edit basins, level)
+  pools = floors.map(floor => pool_on(floor.value, basins.points[floor.key], level))
+  proof same_floors(floors, pools, level)
+  proof roundings_add_up(pools, level)
+  pools
+}
+
+// Groups the wet triangles by the rank of their pool's deepest point, lowest first.
+fn floors_of(
+  surface: Surface,
+  facets: [Facet],
+  edit basins: Basins,
+  level: Height,
+) -> List<MapEntry<Rank, List<Facet>>> {
+  claim are_shared_out(facets, result, level)
+
+  var floors = Map<Rank, List<Facet>>()
+  for triangle, facet in facets {
+    invariant are_shared_out(facets[..triangle], floors.entry_list(), level)
+
+    prove volume_in(facets[..triangle + 1], level)
+      == volume_in(facets[..triangle], level) + volume_of(facet, level)
     if facet.low >= level { continue }
     corners = sides_of(3 * triangle).map(side => basins.ranks[surface.mesh.sides[side].from])
     lowest = min(corners[0], min(corners[1], corners[2]))
-    floors.get_or_insert(basins.pools.find(lowest), []).push(facet)
+    add_to_floor(edit floors, basins.pools.find(lowest), facet)
   }
 
-  floors.entry_list().sorted_by(floor => floor.key).map(floor => Pool {
-    deepest: basins.points[floor.key],
-    holding: holdings(floor.value, [level])[0],
-  })
+  floors.entry_list().sorted_by(floor => floor.key)
+}
+
+fn add_to_floor(edit floors: Map<Rank, List<Facet>>, pool: Rank, facet: Facet) {
+  claim every level: Height {
+    floors.entry_list().sum(floor => volume_in(floor.value, level))
+      == (old floors).entry_list().sum(floor => volume_in(floor.value, level))
+        + volume_of(facet, level)
+  }
+
+  claim every each: Facet {
+    floors.entry_list().sum(floor => floor.value.count_of(each))
+      == (old floors).entry_list().sum(floor => floor.value.count_of(each)) + Int(each == facet)
+  }
+
+  floors.get_or_insert(pool, []).push(facet)
+}
+
+fn pool_on(floor: [Facet], deepest: Point, level: Height) -> Pool {
+  claim result.floor == floor and result.holding.level == level
+  claim result.holding.liters == liters_of(floor, level) and result.holding.liters >= 0 by {
+    liters_never_fall(floor, level, level)
+  }
+
+  Pool { deepest, holding: holdings(floor, [level])[0], floor: proof_only(floor) }
 }
 
 // A point's place when they're sorted by height. A set's root is its smallest member, and so is the

@@ -312,7 +312,8 @@ proof fn half_areas(before: Mesh, after: Mesh, ab: Int, p: Point, added: Int) {
 // The triangles on the two sides of an edge are abc and bad.
 pub proof fn faces_twin(mesh: Mesh, side: SideId) {
   require side < mesh.sides.size
-  claim mesh.corners(side) == corners_at(mesh, side)
+  claim corners_at(mesh, side)
+    == (mesh.points[mesh.sides[side].from], mesh.points[mesh.sides[side].to], mesh.apex(side))
   claim {
     (a, b, c) = corners_at(mesh, side)
     triangle_area(mesh, side / 3) == area_of(a, b, c)
