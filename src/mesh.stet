@@ -82,6 +82,13 @@ pub fn sides_of(side: SideId) -> [SideId; 3] { [side, next(side), previous(side)
 // Checks every corner and link, and fails with all that are wrong.
 pub fn Mesh.new(take points: List<Point>, take sides: List<Side>, take banks: List<Bank>) -> Mesh {
   require sides.size % 3 == 0
+  claim if succeeds {
+    result.points == points and result.sides == sides and result.banks == banks
+  }
+
+  claim every mesh: Mesh {
+    if mesh.points == points and mesh.sides == sides { succeeds }
+  }
 
   var messages = List<Text>()
   for at in 0..sides.size {

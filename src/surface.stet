@@ -24,8 +24,13 @@ pub type Surface { pub readonly mesh: Mesh }
   claim cover_defects(@mesh).is_empty()
   claim bank_defects(@mesh).is_empty()
 
+pub spec fn passes_checks(mesh: Mesh) -> Bool {
+  cover_defects(mesh).is_empty() and bank_defects(mesh).is_empty()
+}
+
 pub fn Surface.new(take mesh: Mesh) -> Surface {
   claim if succeeds { result.mesh == mesh }
+  claim succeeds == passes_checks(mesh)
 
   messages = cover_defects(mesh) + bank_defects(mesh)
   if not messages.is_empty() { fail Defects { messages } }

@@ -3,7 +3,9 @@ import crc
 import cursor { Cursor }
 import ./geometry { Coordinate, Height, Point }
 import ./mesh { Bank, Defects, Mesh, Side, next }
-import ./surface { Surface }
+import ./surface { Surface, passes_checks }
+
+part proofs/surface_file
 
 const magic = "BRINEPND"
 const version = 1
@@ -17,54 +19,200 @@ const absent = 0xffff_ffff
 // What a file says, before its links and triangles are checked.
 pub data Contents { points: List<Point>, sides: List<Side>, banks: List<Bank> }
 
+// A saved surface is accepted, and is the same in every point, link and bank.
+// This is only here for its claim.
+pub fn read_back(surface: Surface) -> Surface {
+  claim succeeds and result == surface
+
+  decode(encode(surface))
+}
+
+// The bytes that FORMAT.md gives for a surface.
+pub spec fn file_of(points: [Point], sides: [Side], banks: [Bank]) -> [u8] {
+  opaque
+  body = header_of(points.size, sides.size / 3, banks.size)
+    + points.flat_map(bytes_of_point)
+    + sides.flat_map(bytes_of_side)
+    + banks.flat_map(bytes_of_bank)
+  body + bytes_of_u32(crc.crc32_of(0, body))
+}
+
+spec fn header_of(points: Int, triangles: Int, banks: Int) -> [u8] {
+  "BRINEPND".bytes
+    + bytes_of_u32(1)
+    + bytes_of_u32(points)
+    + bytes_of_u32(triangles)
+    + bytes_of_u32(banks)
+}
+
+spec fn bytes_of_point(point: Point) -> [u8] {
+  bytes_of_i64(point.x) + bytes_of_i64(point.y) + bytes_of_i64(point.z)
+}
+
+spec fn bytes_of_side(side: Side) -> [u8] {
+  bytes_of_u32(side.from)
+    + bytes_of_u32(side.twin else 0xffff_ffff)
+    + bytes_of_u32(side.bank else 0xffff_ffff)
+}
+
+spec fn bytes_of_bank(bank: Bank) -> [u8] { bytes_of_u32(bank.start) + bytes_of_u32(bank.end) }
+
+spec fn bytes_of_u32(number: Int) -> [u8] {
+  opaque
+
+  claim result.size == 4
+
+  word = u32.wrap(number)
+  [u8.wrap(word), u8.wrap(word >> 8), u8.wrap(word >> 16), u8.wrap(word >> 24)]
+}
+
+spec fn bytes_of_i64(number: Int) -> [u8] {
+  opaque
+
+  claim result.size == 8
+
+  word = u64.wrap(number)
+  [
+    u8.wrap(word),
+    u8.wrap(word >> 8),
+    u8.wrap(word >> 16),
+    u8.wrap(word >> 24),
+    u8.wrap(word >> 32),
+    u8.wrap(word >> 40),
+    u8.wrap(word >> 48),
+    u8.wrap(word >> 56),
+  ]
+}
+
+// Every count and number fits in its field.
+pub spec fn fits(mesh: Mesh) -> Bool {
+  max(mesh.points.size, max(mesh.sides.size / 3, mesh.banks.size)) < 1 << 32
+    and mesh.sides.all(side_fits)
+    and mesh.banks.all(bank_fits)
+}
+
+spec fn side_fits(side: Side) -> Bool {
+  side.from < 1 << 32 and max(side.twin else 0, side.bank else 0) < 0xffff_ffff
+}
+
+spec fn bank_fits(bank: Bank) -> Bool { max(bank.start, bank.end) < 1 << 32 }
+
+pub spec fn is_file_of(file: [u8], mesh: Mesh) -> Bool {
+  fits(mesh) and file == file_of(mesh.points, mesh.sides, mesh.banks)
+}
+
 pub fn encode(surface: Surface) -> List<u8> {
+  claim is_file_of(result, surface.mesh)
+
   var file = copy magic.bytes
-  file.put_le32(version)
-  file.put_le32(u32(surface.mesh.points.size))
-  file.put_le32(u32(surface.mesh.triangle_count()))
-  file.put_le32(u32(surface.mesh.banks.size))
-  for point in surface.mesh.points {
-    for number in [point.x, point.y, point.z] { file.put_le64(u64.wrap(number)) }
-  }
-
-  for side in surface.mesh.sides {
-    file.put_le32(u32(side.from))
-    put_optional(edit file, side.twin)
-    put_optional(edit file, side.bank)
-  }
-
-  for bank in surface.mesh.banks {
-    file.put_le32(u32(bank.start))
-    file.put_le32(u32(bank.end))
-  }
-
-  file.put_le32(crc.crc32(0, file))
+  put_number(edit file, version)
+  put_number(edit file, surface.mesh.points.size)
+  put_number(edit file, surface.mesh.triangle_count())
+  put_number(edit file, surface.mesh.banks.size)
+  put_points(edit file, surface.mesh.points)
+  put_sides(edit file, surface.mesh.sides)
+  put_banks(edit file, surface.mesh.banks)
+  put_number(edit file, crc.crc32(0, file))
   file
 }
 
+fn put_points(edit file: List<u8>, points: [Point]) {
+  claim file == old file + points.flat_map(bytes_of_point)
+
+  for at, point in points {
+    invariant file == old file + points[..at].flat_map(bytes_of_point)
+
+    put_signed(edit file, point.x)
+    put_signed(edit file, point.y)
+    put_signed(edit file, point.z)
+  }
+}
+
+fn put_sides(edit file: List<u8>, sides: [Side]) {
+  claim file == old file + sides.flat_map(bytes_of_side) and sides.all(side_fits)
+
+  for at, side in sides {
+    invariant file == old file + sides[..at].flat_map(bytes_of_side) and sides[..at].all(side_fits)
+
+    put_number(edit file, side.from)
+    put_optional(edit file, side.twin)
+    put_optional(edit file, side.bank)
+  }
+}
+
+fn put_banks(edit file: List<u8>, banks: [Bank]) {
+  claim file == old file + banks.flat_map(bytes_of_bank) and banks.all(bank_fits)
+
+  for at, bank in banks {
+    invariant file == old file + banks[..at].flat_map(bytes_of_bank) and banks[..at].all(bank_fits)
+
+    put_number(edit file, bank.start)
+    put_number(edit file, bank.end)
+  }
+}
+
 fn put_optional(edit file: List<u8>, number: Size?) {
-  file.put_le32(if number is some(present) { u32(present) } else { absent })
+  require number != absent
+
+  put_number(edit file, number else absent)
+}
+
+fn put_number(edit file: List<u8>, number: Size) {
+  claim file == old file + bytes_of_u32(number) and number < 1 << 32
+
+  file.put_le32(u32(number))
+}
+
+fn put_signed(edit file: List<u8>, number: Int) {
+  claim file == old file + bytes_of_i64(number)
+
+  file.put_le64(u64.wrap(number))
 }
 
 pub fn decode(file: [u8]) -> Surface {
+  // Nothing is accepted but the exact bytes of a sound surface, and those always are.
+  claim if succeeds {
+    file == file_of(result.mesh.points, result.mesh.sides, result.mesh.banks)
+  }
+
+  claim every mesh: Mesh {
+    if is_file_of(file, mesh) and passes_checks(mesh) { succeeds and result.mesh == mesh }
+  }
+
   Contents { points, sides, banks } = decode_unchecked(file)
   Surface(Mesh(points, sides, banks))
 }
 
 pub fn decode_unchecked(file: [u8]) -> Contents {
+  claim if succeeds { file == file_of(result.points, result.sides, result.banks) }
+  claim every mesh: Mesh {
+    if is_file_of(file, mesh) { succeeds and are_contents(result, mesh) }
+  }
+
   read_contents(file) catch cursor.Error(_) { fail damage("the file is cut short") }
 }
 
 fn read_contents(file: [u8]) -> Contents {
+  claim if succeeds { file == file_of(result.points, result.sides, result.banks) }
+  claim every mesh: Mesh {
+    if is_file_of(file, mesh) { succeeds and are_contents(result, mesh) }
+  }
+
+  prove every mesh: Mesh {
+    if is_file_of(file, mesh) { has_layout(file, mesh) }
+  } by {
+    layout(file, mesh)
+  }
+
   var input = cursor.new(file.strip_prefix(magic) else fail damage("this isn't a surface file"))
-  file_version = input.le32()
+  file_version = read_number(edit input)
   if file_version != version {
     fail damage("version {file_version} of the format isn't known")
   }
 
-  point_count = Int(input.le32())
-  triangle_count = Int(input.le32())
-  bank_count = Int(input.le32())
+  point_count = read_number(edit input)
+  triangle_count = read_number(edit input)
+  bank_count = read_number(edit input)
   size = header_bytes
     + point_count * point_bytes
     + triangle_count * triangle_bytes
@@ -77,30 +225,180 @@ fn read_contents(file: [u8]) -> Contents {
   body = file[..size - checksum_bytes]
   if file.le32(body.size) != crc.crc32(0, body) { fail damage("the checksum doesn't match") }
 
-  var points = List<Point>(), sides = List<Side>(), banks = List<Bank>()
-  for point in 0..point_count { points.push(read_point(edit input, point)) }
-  for _ in 0..3 * triangle_count { sides.push(read_side(edit input)) }
-  for side in 0..sides.size { sides[side].to = sides[next(side)].from }
-  for _ in 0..bank_count { banks.push(Bank { start: input.le32(), end: input.le32() }) }
+  points = read_points(edit input, point_count)
+  var sides = read_sides(edit input, 3 * triangle_count)
+  fill_in_ends(edit sides)
+  banks = read_banks(edit input, bank_count)
+  proof is_whole_file(file, points, sides, banks, input.rest)
   Contents { points, sides, banks }
 }
 
+fn read_points(edit input: Cursor, count: Size) -> List<Point> {
+  claim if succeeds {
+    result.size == count and old input.rest == result.flat_map(bytes_of_point) + input.rest
+  }
+
+  claim every points: List<Point> {
+    if points.size == count and (old input.rest).starts_with(points.flat_map(bytes_of_point)) {
+      succeeds and result == points
+    }
+  }
+
+  var found = List<Point>()
+  for at in 0..count {
+    invariant found.size == at and old input.rest == found.flat_map(bytes_of_point) + input.rest
+    invariant every points: List<Point> {
+      if points.size == count and (old input.rest).starts_with(points.flat_map(bytes_of_point)) {
+        found == points[..at]
+      }
+    }
+
+    found.push(read_point(edit input, at))
+  }
+
+  found
+}
+
 fn read_point(edit input: Cursor, number: Int) -> Point {
-  x = Coordinate.of(Int.wrap(input.le64())) else fail damage("point {number}: x is out of range")
-  y = Coordinate.of(Int.wrap(input.le64())) else fail damage("point {number}: y is out of range")
-  z = Height.of(Int.wrap(input.le64())) else fail damage("point {number}: z is out of range")
+  claim if succeeds { old input.rest == bytes_of_point(result) + input.rest }
+  claim every point: Point {
+    if (old input.rest).starts_with(bytes_of_point(point)) { succeeds and result == point }
+  }
+
+  x = Coordinate.of(read_signed(edit input)) else fail damage("point {number}: x is out of range")
+  y = Coordinate.of(read_signed(edit input)) else fail damage("point {number}: y is out of range")
+  z = Height.of(read_signed(edit input)) else fail damage("point {number}: z is out of range")
   Point { x, y, z }
 }
 
-// The file doesn't say where a side ends, so the caller fills that in from the next one.
+fn read_sides(edit input: Cursor, count: Size) -> List<Side> {
+  claim if succeeds {
+    result.size == count and old input.rest == result.flat_map(bytes_of_side) + input.rest
+  }
+
+  claim every sides: List<Side> {
+    if sides.size == count
+        and sides.all(side_fits)
+        and (old input.rest).starts_with(sides.flat_map(bytes_of_side)) {
+      succeeds and are_same_but_ends(result, sides)
+    }
+  }
+
+  var found = List<Side>()
+  for at in 0..count {
+    invariant found.size == at and old input.rest == found.flat_map(bytes_of_side) + input.rest
+    invariant every sides: List<Side> {
+      if sides.size == count
+          and sides.all(side_fits)
+          and (old input.rest).starts_with(sides.flat_map(bytes_of_side)) {
+        are_same_but_ends(found, sides[..at])
+          and found.flat_map(bytes_of_side) == sides[..at].flat_map(bytes_of_side)
+      }
+    }
+
+    found.push(read_side(edit input))
+  }
+
+  found
+}
+
+// The file doesn't say where a side ends, so `fill_in_ends` takes that from the next one.
 fn read_side(edit input: Cursor) -> Side {
-  from = input.le32()
+  claim if succeeds { old input.rest == bytes_of_side(result) + input.rest }
+  claim every side: Side {
+    if side_fits(side) and (old input.rest).starts_with(bytes_of_side(side)) {
+      succeeds and is_same_but_end(result, side)
+    }
+  }
+
+  from = read_number(edit input)
   Side { from, to: from, twin: read_optional(edit input), bank: read_optional(edit input) }
 }
 
+fn fill_in_ends(edit sides: List<Side>) {
+  require sides.size % 3 == 0
+  claim are_same_but_ends(sides, old sides)
+  claim sides.flat_map(bytes_of_side) == (old sides).flat_map(bytes_of_side) by {
+    ends_are_not_saved(sides, old sides)
+  }
+
+  claim every mesh: Mesh {
+    if are_same_but_ends(old sides, mesh.sides) { sides == mesh.sides }
+  }
+
+  for side in 0..sides.size {
+    invariant are_same_but_ends(sides, old sides)
+    invariant every done in 0..side { sides[done].to == sides[next(done)].from }
+
+    sides[side].to = sides[next(side)].from
+  }
+}
+
+fn read_banks(edit input: Cursor, count: Size) -> List<Bank> {
+  claim if succeeds {
+    result.size == count and old input.rest == result.flat_map(bytes_of_bank) + input.rest
+  }
+
+  claim every banks: List<Bank> {
+    if banks.size == count
+        and banks.all(bank_fits)
+        and (old input.rest).starts_with(banks.flat_map(bytes_of_bank)) {
+      succeeds and result == banks
+    }
+  }
+
+  var found = List<Bank>()
+  for at in 0..count {
+    invariant found.size == at and old input.rest == found.flat_map(bytes_of_bank) + input.rest
+    invariant every banks: List<Bank> {
+      if banks.size == count
+          and banks.all(bank_fits)
+          and (old input.rest).starts_with(banks.flat_map(bytes_of_bank)) {
+        found == banks[..at]
+      }
+    }
+
+    found.push(read_bank(edit input))
+  }
+
+  found
+}
+
+fn read_bank(edit input: Cursor) -> Bank {
+  claim if succeeds { old input.rest == bytes_of_bank(result) + input.rest }
+  claim every bank: Bank {
+    if bank_fits(bank) and (old input.rest).starts_with(bytes_of_bank(bank)) {
+      succeeds and result == bank
+    }
+  }
+
+  Bank { start: read_number(edit input), end: read_number(edit input) }
+}
+
 fn read_optional(edit input: Cursor) -> Size? {
-  number = input.le32()
+  number = read_number(edit input)
   if number == absent { none } else { number }
+}
+
+fn read_number(edit input: Cursor) -> Size {
+  claim if succeeds {
+    result < 1 << 32 and old input.rest == bytes_of_u32(result) + input.rest
+  }
+
+  claim every number in 0..1 << 32 {
+    if (old input.rest).starts_with(bytes_of_u32(number)) { succeeds and result == number }
+  }
+
+  input.le32()
+}
+
+fn read_signed(edit input: Cursor) -> Int {
+  claim if succeeds { old input.rest == bytes_of_i64(result) + input.rest }
+  claim every number: Int {
+    if (old input.rest).starts_with(bytes_of_i64(number)) { succeeds and result == number }
+  }
+
+  Int.wrap(input.le64())
 }
 
 fn damage(message: Str) -> Defects { Defects { messages: [message] } }
