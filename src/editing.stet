@@ -1,15 +1,28 @@
 // The commands that write a surface.
 import cli
 import io
-import ./bank_line
+import ./bank_line { is_banked }
+import ./banks { keeps_bank_edges }
 import ./files { Refusal }
+import ./geometry { Point }
 import ./outline
-import ./patch { Patched, patch }
+import ./patch { Patched, adds_only_measured, keeps_unmeasured, may_leave_out, patch }
 import ./report
+import ./revision { keeps_pond }
 import ./surface { Surface }
 import ./survey { Survey }
 
+// Nothing has changed but the points that were measured.
+spec fn only_measured_changes(before: Surface, points: [Point], after: Surface) -> Bool {
+  keeps_unmeasured(points, before.mesh.points, after.mesh.points)
+    and adds_only_measured(points, before.mesh.points, after.mesh.points)
+    and keeps_bank_edges(before.mesh, after.mesh)
+    and keeps_pond(before.mesh, after.mesh)
+}
+
 pub fn new_surface(file: cli.File, out: cli.File) {
+  claim before files.save_surface(to, _, inputs) { to == out and inputs.has(file) }
+
   corners = files.load_survey(file)
   surface = outline.triangulate(corners.points) catch e {
     reason = match e {
@@ -24,6 +37,19 @@ pub fn new_surface(file: cli.File, out: cli.File) {
 }
 
 pub fn mark_bank(file: cli.File, line_file: cli.File, out: cli.File) {
+  claim before files.save_surface(to, saved, inputs) {
+    to == out
+      and inputs.has(file)
+      and inputs.has(line_file)
+      and last files.load_surface(file) returned before
+      and last files.load_survey(line_file) returned line
+      and only_measured_changes(before, line.points, saved)
+      and (every point in line.points { saved.mesh.points.has(point) })
+      and every at in 1..line.points.size {
+        is_banked(saved.mesh, line.points[at - 1], line.points[at])
+      }
+  }
+
   before = files.load_surface(file)
   line = files.load_survey(line_file)
   if Set.of(line.points).size < 2 { fail Refusal(line_file, ["a bank needs at least 2 points"]) }
@@ -41,6 +67,23 @@ pub fn patch_surface(
   out: cli.File,
   skip_outside: Bool,
 ) -> Surface {
+  // Unless it's told to skip some, every measured point is in the surface that it saves.
+  claim before files.save_surface(to, saved, inputs) {
+    to == out
+      and inputs.has(file)
+      and inputs.has(survey_file)
+      and last files.load_surface(file) returned before
+      and last files.load_survey(survey_file) returned survey
+      and only_measured_changes(before, survey.points, saved)
+      and every point in survey.points {
+        saved.mesh.points.has(point) or (skip_outside and may_leave_out(before.mesh, point))
+      }
+  }
+
+  claim if succeeds {
+    any files.save_surface(_, saved, _) returned _ { saved == result }
+  }
+
   before = files.load_surface(file)
   survey = files.load_survey(survey_file)
   patched = patch(before, survey.points)
@@ -59,6 +102,8 @@ pub fn patch_surface(
 }
 
 fn outside_messages(survey: Survey, patched: Patched) -> List<Text> {
+  claim result.size == patched.point_ids.count(id => id is none)
+
   var messages = List<Text>()
   for at, id in patched.point_ids {
     if id is none {

@@ -56,6 +56,9 @@ PatchOptions is cli.Cli {
   out as "-o --out", step as "--step METERS", to as "--to LEVEL"
 }
 
+// The only way to change a file is to save a whole surface.
+claim never uses files except [files.read, files.save_surface]
+
 const refused_code = 1
 const io_code = 2
 

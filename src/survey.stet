@@ -1,6 +1,7 @@
 // Measured points, from a CSV file whose header names the columns x, y and z.
 import csv
 import ./geometry { Coordinate, Height, Point }
+import ./patch { has_one_height_per_spot }
 import ./units { read_millimeters }
 
 // `lines` has the line of the file that each point is on.
@@ -10,12 +11,16 @@ pub data SurveyError { line: Int, message: Text }
 
 // Other columns are ignored, so it does no harm if their text isn't UTF-8.
 pub fn parse(file: [u8]) -> Survey {
+  claim if succeeds { has_one_height_per_spot(result.points) }
+
   read_rows(file.utf8_lossy()) catch csv.ParseError(e) {
     fail SurveyError { line: e.line, message: "{e.kind.message()}" }
   }
 }
 
 fn read_rows(text: Str) -> Survey {
+  claim if succeeds { has_one_height_per_spot(result.points) }
+
   var reader = csv.named_reader(text, ',')
   reader.rename_columns(name => name.trim().lower_ascii())
   x = column(reader, "x")
@@ -39,8 +44,15 @@ fn read_rows(text: Str) -> Survey {
 
 // Two heights for one spot are likely a mistyped coordinate, so neither is chosen.
 fn refuse_conflicts(survey: Survey) {
+  claim succeeds == has_one_height_per_spot(survey.points)
+
   var firsts = Map<(Int, Int), Int>()
   for at, point in survey.points {
+    invariant every spot, first in firsts { survey.points.get(first)?.spot() == spot }
+    invariant every done in survey.points[..at] {
+      firsts.get(done.spot()) is some(first) and survey.points[first].z == done.z
+    }
+
     first = firsts.get_or_insert(point.spot(), at)
     if survey.points[first].z != point.z {
       message = "line {survey.lines[first]} gives another height for the same spot"
