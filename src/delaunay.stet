@@ -30,6 +30,8 @@ pub fn relax(edit mesh: Mesh, take pending: List<SideId>) {
 }
 
 pub fn relax_all(edit mesh: Mesh) {
+  claim mesh.points == old mesh.points and has_same_pond(old mesh, mesh)
+
   sides: List<SideId> = List.filled_by(mesh.sides.size, side => side)
   relax(edit mesh, sides)
 }

@@ -131,14 +131,31 @@ fn side_defect(point_count: Size, sides: [Side], at: SideId) -> SideDefect? {
   none
 }
 
+pub spec fn has_triangles(sides: [Side], triangles: [[PointId; 3]]) -> Bool {
+  sides.size == 3 * triangles.size and every at, corners in triangles {
+    sides[3 * at].from == corners[0]
+      and sides[3 * at + 1].from == corners[1]
+      and sides[3 * at + 2].from == corners[2]
+  }
+}
+
 // Links the triangles that share an edge, and marks the other edges as banks.
 pub fn Mesh.of_triangles(take points: List<Point>, triangles: [[PointId; 3]]) -> Mesh {
-  ends = triangles.flat_map(([a, b, c]) => [(a, b), (b, c), (c, a)])
+  claim if succeeds {
+    result.points == points and has_triangles(result.sides, triangles)
+  }
+
+  ends = List.filled_by(
+    3 * triangles.size,
+    at => (triangles[at / 3][at % 3], triangles[at / 3][(at + 1) % 3]),
+  )
   var side_ids = Map<(PointId, PointId), SideId>()
   for at, pair in ends { side_ids[pair] = at }
 
   var sides = List<Side>(), banks = List<Bank>()
-  for (from, to) in ends {
+  for at, (from, to) in ends {
+    invariant sides.size == at and every done, side in sides { side.from == ends[done].0 }
+
     if side_ids.get((to, from)) is some(twin) {
       sides.push(Side { from, to, twin })
     } else {

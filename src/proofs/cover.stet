@@ -12,7 +12,7 @@ spec fn along_side(mesh: Mesh, measure: Measure, side: Int) -> Int {
   along(measure, point_at(mesh.points, found.from), point_at(mesh.points, found.to))
 }
 
-spec fn around_triangle(mesh: Mesh, measure: Measure, triangle: Int) -> Int {
+pub spec fn around_triangle(mesh: Mesh, measure: Measure, triangle: Int) -> Int {
   (a, b, c) = (
     start_of(mesh, 3 * triangle),
     start_of(mesh, 3 * triangle + 1),
@@ -88,7 +88,7 @@ proof fn three_sides_each(weight: fn(Int) -> Int, count: Int) {
   }
 }
 
-proof fn triangles_add_up(mesh: Mesh, measure: Measure) {
+pub proof fn triangles_add_up(mesh: Mesh, measure: Measure) {
   claim range_list(0, mesh.sides.size / 3).sum(triangle => around_triangle(mesh, measure, triangle))
     == around_rim(mesh, measure)
 
