@@ -54,3 +54,24 @@ test "a repeated point is inserted once" {
 test "an empty survey changes nothing" {
   expect patch(Surface(square()), []).surface == Surface(square())
 }
+
+// The proof lets a point this near the outline be left out, so only this says that none is.
+test "however the rim has been bent, a point of the first outline's pond is taken" (seed: u64) {
+  var rng = random.new(seed)
+  width = each(10, 100)
+  (start, end) = (at(0, 0), at(width, rng.below(width)))
+  var pond = outline.triangulate([start, end, at(width, 3 * width), at(0, 3 * width)])
+  for _ in 0..4 {
+    survey = List.filled_by(12, _ => {
+      x = rng.below(width + 1)
+      at(x, x * end.y / width + rng.below(6) - 2)
+    })
+
+    Patched { surface, point_ids } = patch(pond, survey)
+    for index, point in survey {
+      if model.ring_area([start, end, point]) >= 0 { expect point_ids[index] is not none }
+    }
+
+    pond = surface
+  }
+}

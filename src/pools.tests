@@ -44,9 +44,40 @@ test "the pools, their volumes and their changes agree with the model" (seed: u6
       expect (F64(Int(pool.holding.liters)) - volume / 1e6).abs() < 0.5001
     }
 
+    expect pools.map(pool => (pool.deepest.z, pool.deepest.x, pool.deepest.y)).is_sorted()
     expect change.count == now.size and pools.size == now.size
     expect Set.of(change.formed) == now.difference(before)
     expect Set.of(change.joins.map(join => join.pool)) == before.difference(now)
     before = now
   }
+}
+
+// The deepest point of the model's pool that's over a wet point.
+fn pool_over(floors: [List<List<Point>>], point: Point) -> Point? {
+  floors
+    .first_where(floor => floor.any(corners => corners.has(point)))
+    .map(floor => deepest_of(floor))
+}
+
+test "two pools are apart at their sill's level, and one just above it" (seed: u64) {
+  var rng = random.new(seed)
+  pond = random_pond(edit rng, 100_000)
+  for change in changes(pond, [3, 6, 9, 15, 21]) {
+    for join in change.joins {
+      at_sill = model.pools(pond.mesh, join.sill.z)
+      above = model.pools(pond.mesh, join.sill.z + 1)
+      expect join.pool != join.deeper and join.deeper.z <= join.pool.z
+      expect pool_over(at_sill, join.pool) == join.pool
+        and pool_over(at_sill, join.deeper) == join.deeper
+      expect pool_over(above, join.deeper) == pool_over(above, join.pool)
+      expect pool_over(above, join.sill) == pool_over(above, join.pool)
+    }
+  }
+}
+
+test "a pool joins its neighbor, which needn't be the deepest in the pond" {
+  rim = outline.triangulate([at(0, 0, 9), at(600, 0, 9), at(600, 900, 9), at(0, 900, 9)])
+  (middle, sill, east) = (at(300, 450, 1), at(350, 450, 4), at(400, 450, 2))
+  pond = patch(rim, [at(200, 450, 0), at(250, 450, 8), middle, sill, east, at(450, 450, 5)]).surface
+  expect changes(pond, [3, 7])[1].joins == [Join { pool: east, deeper: middle, sill }]
 }
