@@ -104,6 +104,7 @@ test "new says what's wrong with an outline, and writes nothing" with scenarios 
   (rows, message) = each(
     ("0,0,1\n9,0,1", "an outline needs at least 3 corners"),
     ("0,0,1\n9,9,1\n9,0,1\n0,9,1", "the edges that start on lines 2 and 4 touch or cross"),
+    ("\n0,0,1\n9,9,1\n\n9,0,1\n0,9,1", "the edges that start on lines 3 and 6 touch or cross"),
     ("0,0,1\n9,north,1", "line 3: y must be a number of meters, within 10,000 km of 0"),
   )
   with_tool(() => {
@@ -183,6 +184,8 @@ test "patch prints the table that volumes does" with scenarios {
   with_pond(() => {
     expect run_command("patch pond.bps survey.csv -o may.bps --step 0.25").stdout == table
     expect run_command("volumes may.bps --step 0.25") == CommandResult { stdout: table }
+    expect run_command("patch pond.bps survey.csv -o may.bps --step 0.25 --to 0.5").stdout.lines()
+      == table.lines()[..4]
   })
 }
 
@@ -225,6 +228,7 @@ test "pools lists each pool at a level" with scenarios {
       stdout: "{header}1,3.819,22.917,10.000,5.000,0.000\n2,0.590,8.844,20.000,5.000,0.300\n",
     }
 
+    expect run_command("pools may.bps 1").stderr == ""
     expect run_command("pools may.bps 2").stderr == "note: the pond overflows above 1.000\n"
   })
 }
@@ -249,10 +253,41 @@ test "a dike keeps two pools apart until a survey finds a notch in it" with scen
 test "bank says what's wrong with a line" with scenarios {
   (rows, message) = each(
     ("5,5,1", "a bank needs at least 2 points"),
+    ("5,5,1\n5,5,1", "a bank needs at least 2 points"),
     ("5,5,1\n5,11,1", "line 3: the point is outside the pond"),
+    ("5,5,1\n\n5,11,1", "line 4: the point is outside the pond"),
   )
   with_pond(() => {
     write_file("bad.csv", "x,y,z\n{rows}")
     expect run_command("bank pond.bps bad.csv -o a.bps") == refused("bad.csv: {message}")
+  })
+}
+
+test "each point that's skipped is named by its own line" with scenarios {
+  with_pond(() => {
+    write_file("s.csv", "x,y,z\n\n31,5,0\n5,5,0\n\n-1,5,0\n")
+    expect run_command("patch pond.bps s.csv -o may.bps --skip-outside").stderr.lines()[1..] == [
+      "skipped s.csv: line 3: the point is outside the pond",
+      "skipped s.csv: line 6: the point is outside the pond",
+      "points: 1 added, 0 remeasured, 2 skipped",
+    ]
+  })
+}
+
+test "every command refuses a damaged surface, and leaves the output alone" with scenarios {
+  command = each(
+    "check bad.bps",
+    "dump bad.bps",
+    "volumes bad.bps",
+    "pools bad.bps 1",
+    "bank bad.bps outline.csv -o square.bps",
+    "patch bad.bps outline.csv -o square.bps --skip-outside",
+  )
+  var file = square_file()
+  file[40] ^= 1
+  with_tool(() => {
+    write_file("bad.bps", file)
+    expect run_command(command) == refused("bad.bps: the checksum doesn't match")
+    expect read_file_bytes("square.bps") == square_file()
   })
 }

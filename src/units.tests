@@ -1,0 +1,13 @@
+import ./geometry { Coordinate }
+
+test "any coordinate is printed in a form that reads back exactly" (millimeters: Coordinate) {
+  expect read_millimeters(meters(millimeters)) == millimeters
+}
+
+test cubic_meters {
+  999                           => "0.999"
+  1_000                         => "1.000"
+  2_666_666_666_666_666_666_666 => "2666666666666666666.666"
+}
+
+expect meters(-1_234_005) == "-1234.005"
