@@ -16,8 +16,12 @@ test "a line is marked unless it cuts a bank, and outlasts later surveys" (seed:
     if model.cuts_a_bank(pond.mesh, a, b) {
       expect mark(pond, [a, b]) fails Blocked { at: 1, obstacle: :crosses_bank }
     } else {
+      had = pond.mesh.banks.size
       pond = mark(pond, [a, b])
       expect model.is_banked(pond.mesh, a, b)
+      for added in pond.mesh.banks[had..] {
+        expect [added.start, added.end].all(id => model.is_on(pond.mesh.points[id], a, b))
+      }
     }
   }
 

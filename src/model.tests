@@ -136,13 +136,13 @@ fn touches(pool: [List<Point>], points: [Point]) -> Bool {
   pool.any(corners => points.any(point => corners.has(point)))
 }
 
+pub fn is_on(p: Point, a: Point, b: Point) -> Bool {
+  area(a, b, p) == 0 and (p.x - a.x) * (p.x - b.x) <= 0 and (p.y - a.y) * (p.y - b.y) <= 0
+}
+
 // Whether bank edges join all the points on the segment ab, from one end to the other.
 pub fn is_banked(mesh: Mesh, a: Point, b: Point) -> Bool {
-  ids = List.filled_by(mesh.points.size, id => id).filter(id => {
-    p = mesh.points[id]
-    area(a, b, p) == 0 and (p.x - a.x) * (p.x - b.x) <= 0 and (p.y - a.y) * (p.y - b.y) <= 0
-  })
-
+  ids = List.filled_by(mesh.points.size, id => id).filter(id => is_on(mesh.points[id], a, b))
   (row, edges) = (ids.sorted_by(id => (mesh.points[id].x, mesh.points[id].y)), banks(mesh))
   for at in 1..row.size {
     if not edges.has((row[at - 1], row[at])) and not edges.has((row[at], row[at - 1])) {
