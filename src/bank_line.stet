@@ -1,16 +1,15 @@
 // Marks a bank inside the pond, such as a dike or the foot of a slope, along a line of points.
 import ./banks {
-  are_in_one_bank, edge_is_in_bank, is_straight_bank, keeps_bank_edges, keeps_banks, lengthen,
-  no_length, stays_straight_bank,
+  edge_is_in_bank, is_straight_bank, keeps_bank_edges, lengthen, stays_straight_bank,
 }
-import ./cover { corners_at, is_convex_at, is_counterclockwise }
+import ./cover { is_convex_at, is_counterclockwise }
 import ./delaunay
-import ./geometry { Point, area_of, crosses, crossing_allows_flip, dot, lies_on, same_spot, turn }
+import ./geometry { Point, crosses, crossing_allows_flip, dot, lies_on, same_spot, turn }
 import ./insertion { insert }
 import ./locate { Locator }
 import ./mesh { Mesh, PointId, SideId, faces_twin, next, previous, sides_of }
 import ./patch { adds_only_measured, has_one_height_per_spot, keeps_unmeasured, may_leave_out }
-import ./revision { is_revision, keeps_pond, no_edit, revisions_chain, was_outside }
+import ./revision { is_revision, keeps_pond, revisions_chain }
 import ./surface { Surface }
 
 part proofs/bank_line
@@ -56,16 +55,12 @@ pub fn mark(surface: Surface, line: [Point]) -> Surface {
 
   var mesh = copy surface.mesh, locator = Locator(), last: PointId? = none
   spec var ids = List<PointId>()
-  proof no_edit(mesh)
   for at, point in line {
     invariant is_counterclockwise(mesh) and is_revision(surface.mesh, mesh)
-    invariant keeps_unmeasured(line, surface.mesh.points, mesh.points)
     invariant adds_only_measured(line, surface.mesh.points, mesh.points)
     invariant ids.size == at and last == ids.last() and are_at_spots(line, ids, mesh.points)
-    invariant are_joined(mesh, ids)
 
     spec earlier = mesh
-    proof was_outside(surface.mesh, mesh, point)
     id = insert(edit mesh, point, edit locator) else fail Blocked { at, obstacle: :outside }
     if last is some(start) {
       spec inserted = mesh
@@ -73,14 +68,11 @@ pub fn mark(surface: Surface, line: [Point]) -> Surface {
       proof revisions_chain(earlier, inserted, mesh)
     }
 
-    proof revisions_chain(surface.mesh, earlier, mesh)
     proof stay_joined(earlier, mesh, ids)
     spec ids = ids + [id]
     last = id
   }
 
-  proof unfold is_revision(surface.mesh, mesh)
-  proof line_is_banked(mesh, line, ids)
   Surface.of_edited(mesh)
 }
 
@@ -100,14 +92,7 @@ fn join(edit mesh: Mesh, start: PointId, end: PointId, edit locator: Locator) {
   claim never fails :outside
 
   var from = start, disturbed = List<SideId>()
-  proof no_edit(mesh)
-  proof no_length(mesh, start, end)
   while from != end {
-    invariant mesh.points == old mesh.points
-      and is_counterclockwise(mesh)
-      and is_revision(old mesh, mesh)
-    invariant is_straight_bank(mesh, start, end, from)
-
     spec earlier = mesh
     spokes = spokes_of(mesh, from, edit locator)
     match next_stretch(mesh, spokes, mesh.points[end]) {
@@ -123,17 +108,13 @@ fn join(edit mesh: Mesh, start: PointId, end: PointId, edit locator: Locator) {
         disturbed.extend(sides_of(side))
         disturbed.extend(sides_of(cross(mesh, side)))
         mesh.flip(side)
-        proof stays_straight(earlier, mesh, start, end, from)
       }
     }
 
     proof revisions_chain(old mesh, earlier, mesh)
   }
 
-  spec joined = mesh
   delaunay.relax(edit mesh, disturbed)
-  proof stays_straight(joined, mesh, start, end, end)
-  proof revisions_chain(old mesh, joined, mesh)
 }
 
 // The sides that start at a point.

@@ -1,5 +1,5 @@
 // What it means for a mesh to have its banks. These terms are only for claims.
-import ./geometry { area_of, lies_along, lies_on, same_spot }
+import ./geometry { lies_along, lies_on }
 import ./mesh { Mesh, Side, keeps_spots }
 
 part proofs/banks

@@ -1,9 +1,9 @@
 // What it means for triangles to cover a pond. These terms are only for claims, and call none of
 // the code that checks or edits a mesh.
-import ./geometry { Point, area_of, following, is_simple, lies_on, rotates, same_spot }
+import ./geometry { Point, area_of, following, is_simple, lies_on }
 import ./mesh { Mesh, Side, keeps_spots }
 import ./winding {
-  Spot, corner, covers, crossing, offset, simple_ring_winds_once, triangle_winds_once, winding,
+  Spot, corner, covers, crossing, simple_ring_winds_once, triangle_winds_once, winding,
 }
 
 part proofs/cover
@@ -205,7 +205,6 @@ pub proof fn simple_rim_is_covered_once(mesh: Mesh, rim: [Int], ring: [Point]) {
       triangles_fill_rim(mesh, spot)
       rim_winds_as_ring(mesh, rim, ring, spot)
       simple_ring_winds_once(ring, spot)
-      prove layers(mesh, spot) >= 0
     }
   }
 }
@@ -234,5 +233,4 @@ pub proof fn bend_adds_sliver(before: Mesh, after: Mesh, a: Point, p: Point, b: 
 
   triangles_fill_rim(before, Spot { x: 0, y: 0, per: 1 })
   triangles_fill_rim(after, Spot { x: 0, y: 0, per: 1 })
-  prove along(:area, a, p) + along(:area, p, b) - along(:area, a, b) == area_of(a, p, b)
 }

@@ -1,6 +1,6 @@
 import ./banks { keeps_banks }
-import ./cover { corners_at, has_same_pond, is_convex_at, is_counterclockwise, twin_of }
-import ./geometry { circle_allows_flip, circle_determinant, rotates }
+import ./cover { has_same_pond, is_convex_at, is_counterclockwise }
+import ./geometry { circle_allows_flip }
 import ./mesh { Mesh, SideId, faces_twin, previous }
 import ./revision { is_revision, whole_banks_revise }
 

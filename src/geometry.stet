@@ -204,7 +204,6 @@ fn spans_from_west(ring: [Point]) -> List<Span> {
     }
   })
 
-  prove every edge in 0..ring.size { spans[edge].edge == edge }
   spans.sort_by_int(span => span.west)
   spans
 }

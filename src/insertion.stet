@@ -1,18 +1,14 @@
 // Puts one measured point into a mesh.
 import ./cover {
-  corners_at, halves_are_sound, holds, is_counterclockwise, is_outside, is_strictly_inside, spot_of,
-  triangle_area, twin_of,
+  corners_at, halves_are_sound, holds, is_counterclockwise, is_outside, is_strictly_inside, twin_of,
 }
 import ./delaunay
-import ./geometry {
-  Point, area_of, crosses, dot, lies_on, on_edge_is_within, rotates, same_spot, turn,
-}
+import ./geometry { Point, area_of, crosses, dot, lies_on, on_edge_is_within, same_spot, turn }
 import ./locate { Locator }
 import ./mesh {
-  Mesh, PointId, SideId, faces_twin, is_division, is_flip, may_divide, next, rim_triangle_is_sound,
-  sides_of,
+  Mesh, PointId, SideId, faces_twin, may_divide, next, rim_triangle_is_sound, sides_of,
 }
-import ./revision { is_by_mark, is_revision, no_edit, point_by_line, revisions_chain }
+import ./revision { is_revision, point_by_line, revisions_chain }
 
 part proofs/insertion
 
@@ -39,7 +35,6 @@ pub fn insert(edit mesh: Mesh, point: Point, edit locator: Locator) -> PointId? 
     :outside(rim) => place_outside(mesh, point, rim)
   }
 
-  proof no_edit(mesh)
   (new_point, first_new_side) = (mesh.points.size, mesh.sides.size)
   var disturbed = List<SideId>()
   match placement {

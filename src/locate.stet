@@ -4,9 +4,9 @@ import ./cover {
   layers, lists_rim, only_rim_is_left, rim_has_every_side, spot_of, start_of, triangle_area,
   triangle_covers, triangles_fill_rim,
 }
-import ./geometry { Point, area_of, lies_on, on_edge_is_within, rotates, turn }
-import ./mesh { Mesh, SideId, faces_twin, next, previous, sides_of }
-import ./winding { covers, crossing, offset, triangle_winds_once }
+import ./geometry { Point, area_of, lies_on, on_edge_is_within, turn }
+import ./mesh { Mesh, SideId, next, previous, sides_of }
+import ./winding { crossing, offset, triangle_winds_once }
 
 part proofs/locate
 
@@ -65,9 +65,7 @@ fn Locator.search_from_rim(edit self, mesh: Mesh, point: Point) -> SideId? {
   }
 
   if not is_whole_rim(mesh, @rim) { @rim = whole_rim(mesh) }
-  for at, side in @rim {
-    invariant every tried in @rim[..at] { is_dead_end(mesh, point, tried) }
-
+  for side in @rim {
     (a, b) = mesh.ends(side)
     proof tests_of_side(mesh, point, side)
     if point.is_on(a, b) { return side }
@@ -88,8 +86,6 @@ fn whole_rim(mesh: Mesh) -> List<SideId> {
 
   var all = List<SideId>()
   for at, side in mesh.sides {
-    invariant lists_rim(mesh.sides[..at], all)
-
     if side.twin is none { all.push(at) }
   }
 

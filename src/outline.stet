@@ -1,6 +1,6 @@
 // Makes a pond's first surface from its outline.
 import ./cover {
-  along, around_rim, around_triangle, has_no_repeat, is_in_pond, point_at, reverses, start_of,
+  along, around_rim, around_triangle, has_no_repeat, is_in_pond, point_at, reverses,
   triangles_add_up,
 }
 import ./delaunay

@@ -1,12 +1,12 @@
 // Patches a whole survey into a surface.
 import random
 import ./banks { keeps_bank_edges }
-import ./cover { is_counterclockwise, is_in_pond, is_outside, spot_of }
+import ./cover { is_in_pond, spot_of }
 import ./geometry { Point }
 import ./insertion { insert }
 import ./locate { Locator }
 import ./mesh { Mesh, PointId }
-import ./revision { is_by_rim, is_revision, keeps_pond, no_edit, revisions_chain, was_outside }
+import ./revision { is_by_rim, keeps_pond, revisions_chain }
 import ./surface { Surface }
 
 // `point_ids` has the number that each measured point was given, or none if it's outside the pond.
@@ -65,25 +65,16 @@ pub fn patch(surface: Surface, points: [Point]) -> Patched {
   var mesh = copy surface.mesh, locator = Locator()
   var point_ids: List<PointId?> = List.filled(points.size, none)
   order = insertion_order(points)
-  proof no_edit(mesh)
   for done, at in order {
-    invariant is_counterclockwise(mesh) and is_revision(surface.mesh, mesh)
-    invariant mesh.banks == surface.mesh.banks and point_ids.size == points.size
-    invariant adds_only_measured(points, surface.mesh.points, mesh.points)
     invariant every tried in order[..done] {
       if point_ids[tried] is none { may_leave_out(surface.mesh, points[tried]) }
     }
 
-    invariant if has_one_height_per_spot(points) { are_placed(points, point_ids, mesh.points) }
-    invariant keeps_unmeasured(points, surface.mesh.points, mesh.points)
-
     spec earlier = mesh
     point_ids[at] = insert(edit mesh, points[at], edit locator)
     proof revisions_chain(surface.mesh, earlier, mesh)
-    proof was_outside(surface.mesh, earlier, points[at])
   }
 
-  proof unfold is_revision(surface.mesh, mesh)
   Patched { surface: Surface.of_edited(mesh), point_ids }
 }
 
@@ -96,7 +87,6 @@ fn insertion_order(points: [Point]) -> List<Int> {
 
   positions = List.filled_by(points.size, at => at)
   spec all = positions
-  prove every at in 0..points.size { all[at] == at }
   var order = positions.sorted_by(at => points[at].spot())
   var rng = random.new(1), end = order.size
   rng.shuffle(edit order)

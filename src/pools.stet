@@ -2,7 +2,7 @@
 // a triangle is one piece that holds its wet corners, so the pools are the groups of wet points
 // that edges connect.
 import graph { UnionFind }
-import ./brine { liters_at, volume_at }
+import ./brine { liters_at }
 import ./facet { Facet, volume_never_falls, volume_of, volume_per_liter }
 import ./geometry { Height, Point }
 import ./mesh { sides_of }

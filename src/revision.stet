@@ -3,15 +3,10 @@ import ./banks {
   banks_follow_lines, bank_edges_stay_kept, is_by_bank, is_like, keeps_bank_edges, keeps_banks,
   keeps_or_divides_banks, one_edit_keeps_bank_edges, runs,
 }
-import ./cover {
-  Measure, along, around_rim, has_bent_rim, has_same_pond, is_in_pond, is_outside, point_at,
-  spot_of,
-}
+import ./cover { along, around_rim, has_bent_rim, has_same_pond, point_at, spot_of }
 import ./geometry { Point, area_of, lies_along, lies_on, power_of, same_spot }
 import ./mesh { Mesh, Side, keeps_spots }
-import ./winding {
-  Spot, covers, crossing, is_north, offset, product_sign, triangle_winds_once, weights_of_spot,
-}
+import ./winding { Spot, covers, crossing, offset, triangle_winds_once }
 
 part proofs/revision
 

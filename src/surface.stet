@@ -4,8 +4,7 @@ import ./banks {
   odd_ones_go_together, start_is_reached,
 }
 import ./cover {
-  covers_pond_once, is_counterclockwise, simple_rim_is_covered_once, start_of, total_area,
-  triangle_area,
+  covers_pond_once, is_counterclockwise, simple_rim_is_covered_once, total_area, triangle_area,
 }
 import ./geometry { Point, find_contact, turn }
 import ./mesh { Bank, Defects, Mesh, PointId }
@@ -160,10 +159,6 @@ fn point_defects(mesh: Mesh) -> List<Text> {
   }
 
   for point in 0..is_used.size {
-    invariant if messages.is_empty() {
-      every done in 0..point { is_used[done] }
-    }
-
     if not is_used[point] { messages.push("point {point} is in no triangle") }
   }
 
@@ -175,7 +170,6 @@ fn bank_defects(mesh: Mesh) -> List<Text> {
 
   var edge_ends = List.filled(mesh.banks.size, List<PointId>()), messages = List<Text>()
   for at, side in mesh.sides {
-    invariant edge_ends.size == mesh.banks.size
     invariant if messages.is_empty() { lists_ends(mesh, edge_ends, at) }
     invariant every id, ends in edge_ends { are_in_pairs(mesh, id, ends) }
 

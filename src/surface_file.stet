@@ -119,9 +119,7 @@ pub fn encode(surface: Surface) -> List<u8> {
 fn put_points(edit file: List<u8>, points: [Point]) {
   claim file == old file + points.flat_map(bytes_of_point)
 
-  for at, point in points {
-    invariant file == old file + points[..at].flat_map(bytes_of_point)
-
+  for point in points {
     put_signed(edit file, point.x)
     put_signed(edit file, point.y)
     put_signed(edit file, point.z)
@@ -131,9 +129,7 @@ fn put_points(edit file: List<u8>, points: [Point]) {
 fn put_sides(edit file: List<u8>, sides: [Side]) {
   claim file == old file + sides.flat_map(bytes_of_side) and sides.all(side_fits)
 
-  for at, side in sides {
-    invariant file == old file + sides[..at].flat_map(bytes_of_side) and sides[..at].all(side_fits)
-
+  for side in sides {
     put_number(edit file, side.from)
     put_optional(edit file, side.twin)
     put_optional(edit file, side.bank)
@@ -143,9 +139,7 @@ fn put_sides(edit file: List<u8>, sides: [Side]) {
 fn put_banks(edit file: List<u8>, banks: [Bank]) {
   claim file == old file + banks.flat_map(bytes_of_bank) and banks.all(bank_fits)
 
-  for at, bank in banks {
-    invariant file == old file + banks[..at].flat_map(bytes_of_bank) and banks[..at].all(bank_fits)
-
+  for bank in banks {
     put_number(edit file, bank.start)
     put_number(edit file, bank.end)
   }
@@ -225,8 +219,24 @@ fn read_contents(file: [u8]) -> Contents {
   body = file[..size - checksum_bytes]
   if file.le32(body.size) != crc.crc32(0, body) { fail damage("the checksum doesn't match") }
 
+  // The counts say where each part starts.
+  prove input.rest == file[24..] and every mesh: Mesh {
+    if is_file_of(file, mesh) {
+      point_count == mesh.points.size
+        and 3 * triangle_count == mesh.sides.size
+        and bank_count == mesh.banks.size
+    }
+  }
+
   points = read_points(edit input, point_count)
+  prove input.rest == file[24 + 24 * point_count..] by { sizes(points, [], []) }  // at the sides
   var sides = read_sides(edit input, 3 * triangle_count)
+
+  // at the banks
+  prove input.rest == file[24 + 24 * point_count + 36 * triangle_count..] by {
+    sizes([], sides, [])
+  }
+
   fill_in_ends(edit sides)
   banks = read_banks(edit input, bank_count)
   proof is_whole_file(file, points, sides, banks, input.rest)
@@ -318,20 +328,13 @@ fn read_side(edit input: Cursor) -> Side {
 fn fill_in_ends(edit sides: List<Side>) {
   require sides.size % 3 == 0
   claim are_same_but_ends(sides, old sides)
-  claim sides.flat_map(bytes_of_side) == (old sides).flat_map(bytes_of_side) by {
-    ends_are_not_saved(sides, old sides)
-  }
+  claim sides.flat_map(bytes_of_side) == (old sides).flat_map(bytes_of_side)
 
   claim every mesh: Mesh {
     if are_same_but_ends(old sides, mesh.sides) { sides == mesh.sides }
   }
 
-  for side in 0..sides.size {
-    invariant are_same_but_ends(sides, old sides)
-    invariant every done in 0..side { sides[done].to == sides[next(done)].from }
-
-    sides[side].to = sides[next(side)].from
-  }
+  for side in 0..sides.size { sides[side].to = sides[next(side)].from }
 }
 
 fn read_banks(edit input: Cursor, count: Size) -> List<Bank> {

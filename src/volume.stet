@@ -27,11 +27,6 @@ pub fn facets_of(surface: Surface) -> List<Facet> {
   claim result.size == surface.mesh.sides.size / 3
   claim every level: Height {
     result.sum(facet => volume_of(facet, level)) == volume_at(surface.mesh, level)
-  } by {
-    prove every count in 0..=result.size {
-      result[..count].sum(facet => volume_of(facet, level))
-        == range_list(0, count).sum(triangle => volume_over_triangle(surface.mesh, triangle, level))
-    }
   }
 
   List.filled_by(surface.mesh.triangle_count(), triangle => facet_of(surface, triangle))

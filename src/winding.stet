@@ -54,15 +54,9 @@ pub proof fn triangle_winds_once(a: Point, b: Point, c: Point, spot: Spot) {
   (ay, by, cy) = (a.y * per - spot.y, b.y * per - spot.y, c.y * per - spot.y)
   prove (a.y < b.y) == (ay < by) and (b.y < c.y) == (by < cy) and (c.y < a.y) == (cy < ay)
   prove (a.y > b.y) == (ay > by) and (b.y > c.y) == (by > cy) and (c.y > a.y) == (cy > ay)
-  level_side(a, b, spot)
-  level_side(b, c, spot)
-  level_side(c, a, spot)
   product_sign(offset(b, c, spot), ay)
   product_sign(offset(c, a, spot), by)
   product_sign(offset(a, b, spot), cy)
-  level_base(a, b, c)
-  level_base(b, c, a)
-  level_base(c, a, b)
 }
 
 // A loop that never meets itself goes around a spot once at most. This is the part of the Jordan
@@ -75,7 +69,6 @@ pub proof fn simple_ring_winds_once(ring: [Point], spot: Spot) {
       is some(some_edge) {
     cut = cut_at(spot.y.floor_div(spot.per))
     finds_outermost(ring, spot, 1, some_edge, ring.size)
-    finds_outermost(ring, spot, -1, some_edge, ring.size)
     nearest = outermost(ring, spot, 1, some_edge, ring.size)
     farthest = outermost(ring, spot, -1, some_edge, ring.size)
     beside_nearest(ring, spot, nearest, cut)

@@ -24,7 +24,6 @@ proof fn stays_straight(before: Mesh, after: Mesh, start: Int, end: Int, reached
   require is_revision(before, after), is_straight_bank(before, start, end, reached)
   claim is_straight_bank(after, start, end, reached)
 
-  unfold is_revision(before, after)
   stays_straight_bank(before, after, start, end, reached)
 }
 
@@ -34,13 +33,5 @@ proof fn stay_joined(before: Mesh, after: Mesh, ids: [PointId]) {
 
   prove every at in 1..ids.size { is_straight_bank(after, ids[at - 1], ids[at], ids[at]) } by {
     stays_straight(before, after, ids[at - 1], ids[at], ids[at])
-  }
-}
-
-proof fn line_is_banked(mesh: Mesh, line: [Point], ids: [PointId]) {
-  require ids.size == line.size, are_at_spots(line, ids, mesh.points), are_joined(mesh, ids)
-  claim every at in 1..line.size { is_banked(mesh, line[at - 1], line[at]) }
-  claim if has_one_height_per_spot(line) {
-    every at, point in line { mesh.points[ids[at]] == point }
   }
 }

@@ -3,8 +3,6 @@ part of banks
 
 pub proof fn start_is_reached(sides: [Side], bank: Int, start: Int) {
   claim is_reached(sides, bank, start, start)
-
-  reached_in(sides, bank, start, start, Steps { count: 0 })
 }
 
 proof fn reached_in(sides: [Side], bank: Int, from: Int, to: Int, steps: Steps) {
@@ -134,29 +132,12 @@ proof fn pieces_stay_kept(before: Mesh, after: Mesh, from: Int, to: Int, like: S
     pieces_stay_kept(before, after, from, to, like, first + 1)
     pieces_stay_kept(before, after, from, first, like, first + 1)
     pieces_stay_kept(before, after, first, to, like, first + 1)
-  } else if before.sides.first_where(side => runs(side, from, to, like)) is some(side) {
-    pieces_are_alike(after, from, to, side, like, first)
-  }
-}
-
-proof fn pieces_are_alike(mesh: Mesh, from: Int, to: Int, one: Side, other: Side, first: Int) {
-  require runs(one, one.from, one.to, other)
-  claim is_in_pieces(mesh, from, to, one, first) == is_in_pieces(mesh, from, to, other, first)
-  decreases mesh.points.size - first
-
-  if first < mesh.points.size {
-    pieces_are_alike(mesh, from, to, one, other, first + 1)
-    pieces_are_alike(mesh, from, first, one, other, first + 1)
-    pieces_are_alike(mesh, first, to, one, other, first + 1)
   }
 }
 
 pub proof fn edge_is_in_bank(mesh: Mesh, side: Int) {
   require 0 <= side < mesh.sides.size, mesh.sides[side].is_bank()
   claim are_in_one_bank(mesh, mesh.sides[side].from, mesh.sides[side].to)
-
-  edge = mesh.sides[side]
-  prove is_in_pieces(mesh, edge.from, edge.to, edge, mesh.points.size)
 }
 
 proof fn stay_in_one_bank(before: Mesh, after: Mesh, from: Int, to: Int) {
@@ -180,14 +161,7 @@ proof fn stays_on_way(before: Mesh, after: Mesh, from: Int, to: Int, end: Int) {
     is_on_way(before, from, to, end)
   claim is_on_way(after, from, to, end)
 
-  unfold is_on_way(before, from, to, end)
   stay_in_one_bank(before, after, from, to)
-  stay_in_one_bank(before, after, to, from)
-  prove same_spot(after.points[from], before.points[from])
-    and same_spot(after.points[to], before.points[to])
-    and same_spot(after.points[end], before.points[end])
-  prove area_of(after.points[from], after.points[end], after.points[to])
-    == area_of(before.points[from], before.points[end], before.points[to])
 }
 
 proof fn still_leads_straight(
@@ -230,7 +204,6 @@ pub proof fn stays_straight_bank(before: Mesh, after: Mesh, start: Int, end: Int
     }
   } by {
     still_leads_straight(before, after, start, end, reached, steps.count)
-    straight_in(after, start, end, reached, steps)
   }
 }
 
@@ -238,12 +211,6 @@ proof fn straight_in(mesh: Mesh, start: Int, end: Int, reached: Int, steps: Step
   claim if leads_straight(mesh, start, end, reached, steps.count) {
     is_straight_bank(mesh, start, end, reached)
   }
-}
-
-pub proof fn no_length(mesh: Mesh, start: Int, end: Int) {
-  claim is_straight_bank(mesh, start, end, start)
-
-  straight_in(mesh, start, end, start, Steps { count: 0 })
 }
 
 pub proof fn lengthen(mesh: Mesh, start: Int, end: Int, from: Int, to: Int) {

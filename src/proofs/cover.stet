@@ -3,8 +3,6 @@ part of cover
 
 pub proof fn reverses(measure: Measure, a: Point, b: Point) {
   claim along(measure, b, a) == -along(measure, a, b)
-
-  if measure is :turns(spot) { prove offset(b, a, spot) == -offset(a, b, spot) }
 }
 
 spec fn along_side(mesh: Mesh, measure: Measure, side: Int) -> Int {
@@ -92,14 +90,6 @@ pub proof fn triangles_add_up(mesh: Mesh, measure: Measure) {
   claim range_list(0, mesh.sides.size / 3).sum(triangle => around_triangle(mesh, measure, triangle))
     == around_rim(mesh, measure)
 
-  prove every at, side in mesh.sides {
-    if side.twin is some(twin) {
-      along_side(mesh, measure, twin) == -along_side(mesh, measure, at)
-    }
-  } by {
-    reverses(measure, point_at(mesh.points, side.from), point_at(mesh.points, side.to))
-  }
-
   only_rim_is_left(mesh, side => along_side(mesh, measure, side))
   prove every triangle in 0..mesh.sides.size / 3 {
     around_triangle(mesh, measure, triangle)
@@ -143,7 +133,6 @@ pub proof fn rim_has_every_side(sides: [Side], rim: [Int], side: Int) {
   claim any each in rim { each == side }
 
   sum_of_chosen(rim, sides.size, _ => 1)
-  prove rim.sum(_ => 1) == rim.size
   prove every count in 0..=sides.size {
     range_list(0, count).sum(at => if any each in rim { each == at } { 1 } else { 0 })
         + Int(side < count and not any each in rim { each == side })
@@ -175,21 +164,6 @@ proof fn rim_winds_as_ring(mesh: Mesh, rim: [Int], ring: [Point], spot: Spot) {
   } by {
     prove corner(ring, at + 1) == ring[following(at, rim.size)]
   }
-
-  prove every count in 0..=rim.size {
-    rim[..count].sum(at => along_side(mesh, measure, at)) == range_list(0, count)
-      .sum(edge => crossing(corner(ring, edge), corner(ring, edge + 1), spot))
-  }
-}
-
-// A triangle has the same area from whichever side it's read.
-pub proof fn area_at_side(mesh: Mesh, side: Int) {
-  require side >= 0
-  claim triangle_area(mesh, side / 3)
-    == area_of(corners_at(mesh, side).0, corners_at(mesh, side).1, corners_at(mesh, side).2)
-
-  (a, b, c) = corners_at(mesh, side)
-  rotates(a, b, c)
 }
 
 // Adding a point or changing a height doesn't move what was there.
@@ -204,22 +178,6 @@ pub proof fn same_spots_same_shapes(before: Mesh, after: Mesh) {
   } by {
     prove every side in before.sides {
       along_rim(measure, after.points, side) == along_rim(measure, before.points, side)
-    } by {
-      heights_are_ignored(
-        measure,
-        point_at(before.points, side.from),
-        point_at(before.points, side.to),
-        point_at(after.points, side.from),
-        point_at(after.points, side.to),
-      )
     }
-  }
-}
-
-pub proof fn heights_are_ignored(measure: Measure, a: Point, b: Point, c: Point, d: Point) {
-  claim if same_spot(a, c) and same_spot(b, d) { along(measure, a, b) == along(measure, c, d) }
-
-  if measure is :turns(spot) and same_spot(a, c) and same_spot(b, d) {
-    prove offset(a, b, spot) == offset(c, d, spot)
   }
 }

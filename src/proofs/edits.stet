@@ -178,10 +178,6 @@ proof fn other_triangles(before: Mesh, after: Mesh, one: Int, other: Int) {
   }
 
   claim keeps_other_triangles(before, after, one, other)
-
-  prove every at in 0..before.sides.size {
-    at / 3 == one or at / 3 == other or start_of(after, at) == start_of(before, at)
-  }
 }
 
 // The area of a side's triangle, from the side's ends and the end of the next.
@@ -195,8 +191,6 @@ proof fn area_by_ends(mesh: Mesh, side: Int) {
     )
   claim triangle_area(mesh, side / 3)
     == area_of(corners_at(mesh, side).0, corners_at(mesh, side).1, corners_at(mesh, side).2)
-
-  area_at_side(mesh, side)
 }
 
 proof fn flip_areas(before: Mesh, after: Mesh, ab: Int) {
@@ -305,7 +299,6 @@ proof fn half_areas(before: Mesh, after: Mesh, ab: Int, p: Point, added: Int) {
 
   area_by_ends(before, ab)
   area_by_ends(after, ab)
-  area_by_ends(after, added)
   rotates(p, corners_at(before, ab).1, corners_at(before, ab).2)
 }
 

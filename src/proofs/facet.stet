@@ -27,7 +27,7 @@ proof fn one_millimeter_up(facet: Facet, level: Int) {
   if low <= level < middle {
     lower_formula(facet, level)
     lower_formula(facet, level + 1)
-    wedge_grows(level - low, middle - low, high - low)
+    wedge_grows(level - low, middle - low, high - low)  // The wet wedge gets deeper.
   } else if middle <= level < high {
     upper_formula(facet, level)
     upper_formula(facet, level + 1)                           // Each corner is a millimeter deeper,
@@ -80,9 +80,7 @@ proof fn wedge_grows(depth: Int, near: Int, far: Int) {
 
   deeper = depth + 1
   (small, large) = (depth * depth * depth * scale, deeper * deeper * deeper * scale)
-  prove deeper * deeper <= near * far
   quotient_grows(small, large, near * far)  // Rounding down keeps the order.
-  quotient_grows(large, small + 3 * scale * (near * far), near * far)
 }
 
 proof fn quotient_grows(small: Int, large: Int, divisor: Int) {
@@ -118,10 +116,8 @@ proof fn from_corner(facet: Facet, level: Int, a: Int, b: Int, c: Int) {
   claim if a > 0 and b > 0 and c <= 0 { depth_of(facet, level) == two_wet(a, b, c) }
 
   if a > 0 and b <= 0 and c <= 0 {
-    lower_formula(facet, level)
     one_wet_is_wedge(a, b, c)
   } else if a > 0 and b > 0 and c <= 0 {
-    upper_formula(facet, level)
     two_wet_lacks_wedge(a, b, c)
   }
 }
@@ -137,8 +133,8 @@ proof fn two_wet_lacks_wedge(a: Int, b: Int, c: Int) {
   claim two_wet(a, b, c) == (a + b + c) * scale + wedge_of(-c, a - c, b - c)
   claim two_wet(a, b, c) == (a + b + c) * scale + wedge_of(-c, b - c, a - c)
 
+  // The two wet triangles are the whole one, with the dry corner's wedge added back.
   prove b * (a - c) * (a + b) - c * a * a == -c * c * c + (a + b + c) * ((a - c) * (b - c))
-  prove b * (a - c) * (a + b) - c * a * a >= 0 and -c * c * c >= 0
 
   add_multiple(-c * c * c * scale, (a + b + c) * scale, (a - c) * (b - c))
 }

@@ -54,19 +54,6 @@ proof fn crossing_is_in_both(a: Point, b: Point, c: Point, d: Point) {
   prove wa + wb == wc + wd
   prove wa * a.x + wb * b.x == wc * c.x + wd * d.x
   prove wa * a.y + wb * b.y == wc * c.y + wd * d.y
-  if cut_each_other(a, b, c, d) {
-    means_meet(wa, wb, wc, wd, a.x, b.x, c.x, d.x)
-    means_meet(wa, wb, wc, wd, a.y, b.y, c.y, d.y)
-  }
-}
-
-proof fn means_meet(wa: Int, wb: Int, wc: Int, wd: Int, a: Int, b: Int, c: Int, d: Int) {
-  require min(min(wa, wb), min(wc, wd)) > 0 or max(max(wa, wb), max(wc, wd)) < 0
-  require wa + wb == wc + wd, wa * a + wb * b == wc * c + wd * d
-  claim min(c, d) <= max(a, b)
-
-  top = max(a, b)
-  prove wa * (a - top) + wb * (b - top) == wc * (c - top) + wd * (d - top)
 }
 
 pub proof fn rotates(a: Point, b: Point, c: Point) {
@@ -95,10 +82,6 @@ pub proof fn on_edge_is_within(p: Point, a: Point, b: Point, c: Point) {
   claim if area_of(c, a, p) == 0 { same_spot(p, a) }
 
   (wa, wb) = (area_of(b, c, p), area_of(c, a, p))
-  prove wa + wb == area_of(a, b, c)
-  prove wa * (a.x - p.x) + wb * (b.x - p.x) + area_of(a, b, p) * (c.x - p.x) == 0
-  prove wa * (a.y - p.y) + wb * (b.y - p.y) + area_of(a, b, p) * (c.y - p.y) == 0
-  prove if same_spot(a, b) { area_of(a, b, c) == 0 }
   balances(wa, wb, a.x - p.x, b.x - p.x)
   balances(wa, wb, a.y - p.y, b.y - p.y)
 }
@@ -114,7 +97,4 @@ pub proof fn crossing_allows_flip(a: Point, b: Point, c: Point, d: Point) {
   claim if area_of(a, b, c) > 0 and cut_each_other(a, b, c, d) {
     area_of(a, d, c) > 0 and area_of(d, b, c) > 0
   }
-
-  prove area_of(a, d, c) == -area_of(c, d, a) and area_of(d, b, c) == area_of(c, d, b)
-  prove area_of(a, d, c) + area_of(d, b, c) == area_of(a, b, c) - area_of(a, b, d)
 }

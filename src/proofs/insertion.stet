@@ -21,7 +21,6 @@ proof fn on_edge_or_inside(mesh: Mesh, point: Point, triangle: SideId) {
 
   (a, b, c) = corners_at(mesh, triangle)
   [ab, bc, ca] = sides_of(triangle)
-  prove corners_at(mesh, bc) == (b, c, a) and corners_at(mesh, ca) == (c, a, b)
   on_side(mesh, point, ab, a, b, c)
   on_side(mesh, point, bc, b, c, a)
   on_side(mesh, point, ca, c, a, b)
@@ -37,10 +36,7 @@ proof fn on_side(mesh: Mesh, p: Point, side: SideId, a: Point, b: Point, c: Poin
   if area_of(a, b, p) == 0 {
     on_edge_is_within(p, a, b, c)
     halves_have_area(p, a, b, c)
-    if mesh.sides[side].twin is some(twin) {
-      rotates(a, b, p)
-      halves_have_area(p, b, a, corners_at(mesh, twin).2)
-    }
+    if mesh.sides[side].twin is some(twin) { halves_have_area(p, b, a, corners_at(mesh, twin).2) }
   }
 }
 
@@ -49,6 +45,4 @@ proof fn halves_have_area(p: Point, a: Point, b: Point, c: Point) {
   claim area_of(a, p, c) > 0 and area_of(p, b, c) > 0
 
   on_edge_is_within(p, a, b, c)
-  rotates(a, p, c)
-  rotates(p, b, c)
 }

@@ -78,9 +78,6 @@ proof fn crossing_of_point(a: Point, b: Point, point: Point) {
     == Int(b.y <= point.y < a.y and area_of(a, b, point) > 0)
       - Int(a.y <= point.y < b.y and area_of(a, b, point) < 0)
   claim crossing(b, a, spot_of(point)) == -crossing(a, b, spot_of(point))
-
-  prove offset(a, b, spot_of(point)) == area_of(a, b, point)
-  prove offset(b, a, spot_of(point)) == -area_of(a, b, point)
 }
 
 proof fn tests_of_side(mesh: Mesh, point: Point, side: SideId) {
@@ -94,8 +91,6 @@ proof fn tests_of_side(mesh: Mesh, point: Point, side: SideId) {
   }
 
   (a, b, c) = corners_at(mesh, side)
-  faces_twin(mesh, side)
-  crossing_of_point(a, b, point)
   if is_counterclockwise(mesh) and lies_on(point, a, b) { on_edge_is_within(point, a, b, c) }
 }
 
@@ -118,9 +113,6 @@ proof fn weighs_enough(mesh: Mesh, point: Point, triangle: Int) {
     start_of(mesh, 3 * triangle + 1),
     start_of(mesh, 3 * triangle + 2),
   )
-  prove corners_at(mesh, 3 * triangle) == (a, b, c)
-  prove corners_at(mesh, 3 * triangle + 1) == (b, c, a)
-  prove corners_at(mesh, 3 * triangle + 2) == (c, a, b)
   triangle_winds_once(a, b, c, spot_of(point))
   weight_of_side(mesh, point, 3 * triangle, a, b, c)
   weight_of_side(mesh, point, 3 * triangle + 1, b, c, a)
@@ -142,7 +134,6 @@ proof fn weight_of_side(mesh: Mesh, point: Point, side: SideId, a: Point, b: Poi
     else => false
   }
 
-  faces_twin(mesh, side)
   crossing_of_point(a, b, point)
 }
 
@@ -157,7 +148,6 @@ proof fn all_dead_ends(mesh: Mesh, point: Point, rim: [Int]) {
     }
   } by {
     rim_has_every_side(mesh.sides, rim, at)
-    tests_of_side(mesh, point, at)
   }
 
   if is_counterclockwise(mesh) { no_way_in(mesh, point) }

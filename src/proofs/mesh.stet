@@ -21,22 +21,8 @@ spec fn is_rim_walk(mesh: Mesh, rim: [SideId], side: SideId, first: SideId) -> B
     }
 }
 
+// From a side that came twice, the walk would have got back to the first one sooner.
 proof fn walk_has_no_repeat(mesh: Mesh, rim: [SideId], first: SideId) {
   require is_rim_walk(mesh, rim, first, first)
   claim has_no_repeat(rim)
-
-  prove every j in 0..rim.size {
-    every i in 0..j { rim[i] != rim[j] }
-  } by {
-    differ(mesh, rim, first, i, j)
-  }
-}
-
-// From a side that came twice, the walk would have got back to the first one sooner.
-proof fn differ(mesh: Mesh, rim: [SideId], first: SideId, i: Int, j: Int) {
-  require is_rim_walk(mesh, rim, first, first), 0 <= i < j < rim.size
-  claim rim[i] != rim[j]
-  decreases rim.size - j
-
-  if j + 1 < rim.size { differ(mesh, rim, first, i + 1, j + 1) }
 }

@@ -57,8 +57,6 @@ proof fn move_on(ring: [Point], left: [Int], before: [PointId], after: [PointId]
   claim every spot: Spot {
     turns_of_rest(ring, rotated(left), after, spot) == turns_of_rest(ring, left, after, spot)
   }
-
-  prove every i in 0..left.size { rotated(left)[i] == left[following(i, left.size)] }
 }
 
 proof fn cut_ear(
@@ -88,11 +86,7 @@ proof fn cut_ear(
       at => step_after(ring, after, at, spot),
       at => step_after(ring, was_after, at, spot),
     )
-    prove left == [left[0]] + middle + [left[left.size - 1]]
   }
-
-  prove was_before[left[0]] == left[left.size - 1] and was_after[left[0]] == left[1]
-  prove every i in 1..left.size - 1 { without_ear(left)[i] == left[i] }
 }
 
 proof fn at_last(ring: [Point], left: [Int], before: [PointId], after: [PointId], spot: Spot) {
@@ -100,7 +94,6 @@ proof fn at_last(ring: [Point], left: [Int], before: [PointId], after: [PointId]
   claim turns_of_rest(ring, left, after, spot) == 0
 
   reverses(:turns(spot), point_at(ring, left[0]), point_at(ring, left[1]))
-  prove left == [left[0], left[1]]
 }
 
 proof fn rim_is_ring(mesh: Mesh, triangles: [[PointId; 3]], spot: Spot) {
@@ -111,11 +104,6 @@ proof fn rim_is_ring(mesh: Mesh, triangles: [[PointId; 3]], spot: Spot) {
   prove every at, corners in triangles {
     around_triangle(mesh, :turns(spot), at) == turns_of_one(mesh.points, corners, spot)
   }
-
-  prove every count in 0..=triangles.size {
-    range_list(0, count).sum(at => around_triangle(mesh, :turns(spot), at))
-      == turns_of_all(mesh.points, triangles[..count], spot)
-  }
 }
 
 spec fn edge_turns(ring: [Point], edge: Int, spot: Spot) -> Int {
@@ -125,13 +113,6 @@ spec fn edge_turns(ring: [Point], edge: Int, spot: Spot) -> Int {
 proof fn closing_adds_nothing(corners: [Point], spot: Spot) {
   require corners.size > 1, corners.first() == corners.last()
   claim winding(corners[..corners.size - 1], spot) == winding(corners, spot)
-
-  ring = corners[..corners.size - 1]
-  prove every edge in 0..ring.size {
-    edge_turns(ring, edge, spot) == edge_turns(corners, edge, spot)
-  }
-
-  prove edge_turns(corners, ring.size, spot) == 0
 }
 
 proof fn reversed_winds_back(ring: [Point], spot: Spot) {

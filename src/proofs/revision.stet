@@ -1,18 +1,10 @@
 // Why each edit is a revision, and so is any run of them.
 part of revision
 
-pub proof fn no_edit(mesh: Mesh) {
-  claim is_revision(mesh, mesh)
-
-  one_edit_keeps_bank_edges(mesh, mesh)
-}
-
 pub proof fn revisions_chain(first: Mesh, second: Mesh, third: Mesh) {
   require is_revision(first, second), is_revision(second, third)
   claim is_revision(first, third)
 
-  unfold is_revision(first, second)
-  unfold is_revision(second, third)
   bank_edges_stay_kept(first, second, third)
   if banks_follow_lines(first) {
     prove every spot: Spot {
@@ -20,12 +12,6 @@ pub proof fn revisions_chain(first: Mesh, second: Mesh, third: Mesh) {
     } by {
       was_by_rim(first, second, spot)
     }
-
-    prove every id in 0..second.points.size {
-      spot_of(third.points[id]) == spot_of(second.points[id])
-    }
-
-    prove keeps_pond(first, third)
   }
 }
 
@@ -33,12 +19,10 @@ pub proof fn was_by_rim(before: Mesh, after: Mesh, spot: Spot) {
   require is_revision(before, after), banks_follow_lines(before)
   claim if is_by_rim(after, spot) { is_by_rim(before, spot) }
 
-  unfold is_revision(before, after)
   if after.sides.first_where(side => side.twin is none and is_by_mark(after, side, spot))
         is some(side)
       and before.sides.first_where(was => was.twin is none and was.bank == side.bank) is some(was)
       and was.bank is some(id) {
-    prove is_by_bank(before, id, was.from)
     bank = before.banks[id]
     same_line(
       spot,
@@ -47,41 +31,21 @@ pub proof fn was_by_rim(before: Mesh, after: Mesh, spot: Spot) {
       after.points[bank.start],
       after.points[bank.end],
     )
-    prove is_by_mark(before, was, spot)
   }
 }
 
 proof fn same_line(spot: Spot, a: Point, b: Point, c: Point, d: Point) {
   require same_spot(a, c), same_spot(b, d)
   claim is_by_line(spot, a, b) == is_by_line(spot, c, d)
-
-  prove offset(a, b, spot) == offset(c, d, spot)
-    and spot_power(spot, a, b) == spot_power(spot, c, d)
 }
 
 pub proof fn point_by_line(p: Point, a: Point, b: Point) {
   claim is_by_line(spot_of(p), a, b) == lies_along(p, a, b)
-
-  prove offset(a, b, spot_of(p)) == area_of(a, b, p)
-    and spot_power(spot_of(p), a, b) == power_of(p, a, b)
 }
 
 proof fn stays_by_bank(before: Mesh, after: Mesh, bank: Int, point: Int) {
   require keeps_spots(before, after), before.banks.is_prefix_of(after.banks)
   claim if is_by_bank(before, bank, point) { is_by_bank(after, bank, point) }
-
-  if is_by_bank(before, bank, point) {
-    (start, end) = (before.banks[bank].start, before.banks[bank].end)
-    point_by_line(before.points[point], before.points[start], before.points[end])
-    point_by_line(after.points[point], after.points[start], after.points[end])
-    same_line(
-      spot_of(before.points[point]),
-      before.points[start],
-      before.points[end],
-      after.points[start],
-      after.points[end],
-    )
-  }
 }
 
 // An edit that divides no bank edge. It may mark an inner edge as a new bank.
@@ -101,8 +65,6 @@ pub proof fn whole_banks_revise(before: Mesh, after: Mesh) {
 
   claim is_revision(before, after)
 
-  one_edit_keeps_bank_edges(before, after)
-  prove keeps_rim_banks(before, after)
   if banks_follow_lines(before) {
     prove every side in after.sides {
       if side.bank is some(id) {
@@ -110,20 +72,8 @@ pub proof fn whole_banks_revise(before: Mesh, after: Mesh) {
       }
     } by {
       stays_by_bank(before, after, side.bank else -1, side.from)
-      stays_by_bank(before, after, side.bank else -1, side.to)
-      ends_lie_along(point_at(after.points, side.from), point_at(after.points, side.to))
-      ends_lie_along(point_at(after.points, side.to), point_at(after.points, side.from))
     }
   }
-}
-
-proof fn ends_lie_along(a: Point, b: Point) {
-  claim lies_along(a, a, b) and lies_along(b, a, b)
-
-  prove area_of(a, b, a) == 0
-    and area_of(a, b, b) == 0
-    and power_of(a, a, b) == 0
-    and power_of(b, a, b) == 0
 }
 
 // An edit that divides an edge at a point that's on it, or within 2 mm of its bank's line.
@@ -151,32 +101,23 @@ pub proof fn division_revises(before: Mesh, after: Mesh, edge: Side, p: Point) {
   if banks_follow_lines(before) {
     (a, b) = (before.points[edge.from], before.points[edge.to])
     if edge.bank is some(id) {
-      prove is_by_bank(before, id, edge.from) and is_by_bank(before, id, edge.to)
       (start, end) = (before.points[before.banks[id].start], before.points[before.banks[id].end])
       point_by_line(p, start, end)
       if lies_on(p, a, b) { segment_lies_along(p, a, b, start, end) }
-      prove is_by_bank(after, id, before.points.size) and is_by_mark(before, edge, spot_of(p))
       if edge.twin is none {
         prove every spot: Spot {
           is_by_rim(before, spot)
             or around_rim(after, :turns(spot)) == around_rim(before, :turns(spot))
         } by {
           sliver_lies_along(spot, a, p, b, start, end)
-          prove is_by_mark(before, edge, spot) == is_by_line(spot, start, end)
         }
-
-        prove is_by_rim(before, spot_of(after.points[before.points.size]))
       }
     }
 
-    prove keeps_pond(before, after)
     prove every side in after.sides {
       if side.bank is some(id) {
         is_by_bank(after, id, side.from) and is_by_bank(after, id, side.to)
       }
-    } by {
-      stays_by_bank(before, after, side.bank else -1, side.from)
-      stays_by_bank(before, after, side.bank else -1, side.to)
     }
   }
 }
@@ -198,10 +139,6 @@ proof fn sliver_lies_along(spot: Spot, a: Point, p: Point, b: Point, start: Poin
   prove offset(b, a, spot) == -offset(a, b, spot)
     and offset(p, a, spot) == -offset(a, p, spot)
     and offset(b, p, spot) == -offset(p, b, spot)
-  prove crossing(b, a, spot) == -crossing(a, b, spot)
-    and crossing(p, a, spot) == -crossing(a, p, spot)
-    and crossing(b, p, spot) == -crossing(p, b, spot)
-  prove area_of(a, b, p) == -area_of(a, p, b)
 
   if area_of(a, p, b) > 0 {
     triangle_lies_along(spot, a, p, b, start, end)
@@ -216,10 +153,8 @@ proof fn flat_triangle_is_empty(a: Point, b: Point, c: Point, spot: Spot) {
   require area_of(a, b, c) == 0
   claim crossing(a, b, spot) + crossing(b, c, spot) + crossing(c, a, spot) == 0
 
-  weights_of_spot(a, b, c, spot)
   (wa, wb, wc) = (offset(b, c, spot), offset(c, a, spot), offset(a, b, spot))
   (ay, by, cy) = (a.y * spot.per - spot.y, b.y * spot.per - spot.y, c.y * spot.per - spot.y)
-  prove wa + wb + wc == 0
   signs_differ(wa, wb, wc, ay, by, cy)
   signs_differ(wb, wc, wa, by, cy, ay)
   signs_differ(wc, wa, wb, cy, ay, by)
@@ -228,11 +163,6 @@ proof fn flat_triangle_is_empty(a: Point, b: Point, c: Point, spot: Spot) {
 proof fn signs_differ(wa: Int, wb: Int, wc: Int, a: Int, b: Int, c: Int) {
   require wa + wb + wc == 0, wa * a + wb * b + wc * c == 0
   claim if a > max(b, c) or a < min(b, c) { (wb > 0) == (wc < 0) and (wb < 0) == (wc > 0) }
-
-  prove wb * (b - a) + wc * (c - a) == 0
-
-  product_sign(wb, b - a)
-  product_sign(wc, c - a)
 }
 
 proof fn triangle_lies_along(spot: Spot, a: Point, b: Point, c: Point, start: Point, end: Point) {
@@ -243,12 +173,7 @@ proof fn triangle_lies_along(spot: Spot, a: Point, b: Point, c: Point, start: Po
 
   triangle_winds_once(a, b, c, spot)
   if covers(a, b, c, spot) {
-    weights_of_spot(a, b, c, spot)
     (wa, wb, wc) = (offset(b, c, spot), offset(c, a, spot), offset(a, b, spot))
-    prove wa * (a.x * spot.per - spot.x)
-        + wb * (b.x * spot.per - spot.x)
-        + wc * (c.x * spot.per - spot.x)
-      == 0
     mean_lies_along(spot, a, b, c, wa, wb, wc, start, end)
   }
 }
@@ -257,14 +182,10 @@ proof fn segment_lies_along(p: Point, a: Point, b: Point, start: Point, end: Poi
   require lies_along(a, start, end), lies_along(b, start, end), lies_on(p, a, b)
   claim is_by_line(spot_of(p), start, end)
 
-  prove (a.x - p.x) * (b.y - p.y) == (b.x - p.x) * (a.y - p.y)
-
   if a.x != b.x {
     mean_lies_along(spot_of(p), a, b, b, (b.x - p.x).abs(), (a.x - p.x).abs(), 0, start, end)
   } else if a.y != b.y {
     mean_lies_along(spot_of(p), a, b, b, (b.y - p.y).abs(), (a.y - p.y).abs(), 0, start, end)
-  } else {
-    mean_lies_along(spot_of(p), a, b, b, 1, 0, 0, start, end)
   }
 }
 
@@ -318,12 +239,6 @@ proof fn seen_from_spot(spot: Spot, p: Point, start: Point, end: Point, width: I
 
   (x, y) = (p.x * spot.per - spot.x, p.y * spot.per - spot.y)
   (mx, my) = (2 * spot.x - (start.x + end.x) * spot.per, 2 * spot.y - (start.y + end.y) * spot.per)
-  prove (end.x - start.x) * y - (end.y - start.y) * x + offset(start, end, spot)
-    == area_of(start, end, p) * spot.per
-  prove mx * x + my * y + spot_power(spot, start, end) + x * x + y * y
-    == power_of(p, start, end) * spot.per * spot.per
-  mul_monotonic(area_of(start, end, p), width, spot.per)
-  mul_monotonic(-width, area_of(start, end, p), spot.per)
   squares_only_add(
     mx * x + my * y + spot_power(spot, start, end),
     x,
@@ -357,18 +272,5 @@ proof fn mean_is_below(
   require u * xa + v * ya <= limit, u * xb + v * yb <= limit, u * xc + v * yc <= limit
   claim limit >= 0
 
-  mul_monotonic(u * xa + v * ya, limit, wa)
-  mul_monotonic(u * xb + v * yb, limit, wb)
   mul_monotonic(u * xc + v * yc, limit, wc)
-  prove u * (wa * xa + wb * xb + wc * xc) == 0 and v * (wa * ya + wb * yb + wc * yc) == 0
-  prove limit * (wa + wb + wc) >= 0
-}
-
-pub proof fn was_outside(before: Mesh, after: Mesh, point: Point) {
-  require is_revision(before, after), banks_follow_lines(before)
-  claim if is_outside(after, point) {
-    not is_in_pond(before, spot_of(point)) or is_by_rim(before, spot_of(point))
-  }
-
-  unfold is_revision(before, after)
 }

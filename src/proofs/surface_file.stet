@@ -13,16 +13,6 @@ spec fn are_same_but_ends(one: [Side], other: [Side]) -> Bool {
   one.size == other.size and every at, side in one { is_same_but_end(side, other[at]) }
 }
 
-proof fn ends_are_not_saved(one: [Side], other: [Side]) {
-  require are_same_but_ends(one, other)
-  claim one.flat_map(bytes_of_side) == other.flat_map(bytes_of_side)
-  decreases one.size
-
-  if one.size > 0 {
-    ends_are_not_saved(one[..one.size - 1], other[..one.size - 1])
-  }
-}
-
 proof fn sizes(points: [Point], sides: [Side], banks: [Bank]) {
   claim points.flat_map(bytes_of_point).size == 24 * points.size
   claim sides.flat_map(bytes_of_side).size == 12 * sides.size
@@ -70,5 +60,4 @@ proof fn is_whole_file(file: [u8], points: [Point], sides: [Side], banks: [Bank]
   claim file == file_of(points, sides, banks)
 
   sizes(points, sides, banks)
-  last_number(file, crc.crc32_of(0, file[..file.size - 4]))
 }

@@ -15,18 +15,6 @@ pub proof fn weights_of_spot(a: Point, b: Point, c: Point, spot: Spot) {
     == 0
 }
 
-proof fn level_side(a: Point, b: Point, spot: Spot) {
-  claim if a.y == b.y {
-    offset(a, b, spot) == (b.x - a.x) * (spot.y - a.y * spot.per)
-  }
-}
-
-proof fn level_base(a: Point, b: Point, c: Point) {
-  claim if a.y == b.y and area_of(a, b, c) > 0 { c.y != a.y and (b.x > a.x) == (c.y > a.y) }
-
-  prove if a.y == b.y { area_of(a, b, c) == (b.x - a.x) * (c.y - a.y) }
-}
-
 // ## A simple ring
 // Cut the ring by a line from west to east. Edges that never cross keep their order along every cut
 // that meets them both. So the winding just to the right of an edge is the same all along it, and
@@ -104,12 +92,6 @@ proof fn order_is_kept(c: Point, d: Point, a: Point, b: Point) {
   claim starts_west(c, d, a, b) != starts_west(a, b, c, d)
 
   (wa, wb, wc, wd) = (area_of(c, d, b), -area_of(c, d, a), -area_of(a, b, d), area_of(a, b, c))
-  prove wa + wb == wc + wd
-  prove wa * rank(a) + wb * rank(b) == wc * rank(c) + wd * rank(d)
-  prove if rank(a) == rank(c) { a.x == c.x and a.y == c.y }
-  prove if rank(b) == rank(d) { b.x == d.x and b.y == d.y }
-  prove if a.x == c.x and a.y == c.y { wb == 0 and wd == 0 }
-  prove if b.x == d.x and b.y == d.y { wa == 0 and wc == 0 }
   weight_signs(wa, wb, wc, wd, rank(a), rank(b), rank(c), rank(d))
   weight_signs(wc, wd, wa, wb, rank(c), rank(d), rank(a), rank(b))
 }
@@ -123,21 +105,11 @@ proof fn weight_signs(wa: Int, wb: Int, wc: Int, wd: Int, a: Int, b: Int, c: Int
   claim if a <= c and ((wd < 0 and (if d <= b { wc } else { wa }) < 0)) {
     wa < 0 and wb < 0 and wc < 0
   }
-
-  prove wb * (b - a) == wc * (c - a) + wd * (d - a)
-  prove wa * (b - a) == wc * (b - c) + wd * (b - d)
 }
 
 proof fn corners_differ(ring: [Point], one: Int, other: Int) {
   require ring.size >= 3, is_simple(ring), 0 <= one < ring.size, 0 <= other < ring.size
   claim one == other or rank(ring[one]) != rank(ring[other])
-
-  if one != other and rank(ring[one]) == rank(ring[other]) {
-    prove ring[one].x == ring[other].x and ring[one].y == ring[other].y
-    prove stays_clear(ring, one, other) and stays_clear(ring, other, one)
-    prove area_of(ring[one], ring[following(one, ring.size)], ring[other]) == 0
-    prove area_of(ring[other], ring[following(other, ring.size)], ring[one]) == 0
-  }
 }
 
 proof fn on_line_between(p: Point, a: Point, b: Point) {
@@ -146,10 +118,7 @@ proof fn on_line_between(p: Point, a: Point, b: Point) {
     lies_on(p, a, b)
   }
 
-  prove area_of(a, b, p) == (a.x - p.x) * (b.y - p.y) - (b.x - p.x) * (a.y - p.y)
-
   product_sign(a.x - p.x, b.y - p.y)
-  product_sign(b.x - p.x, a.y - p.y)
 }
 
 // A corner that's level with part of an edge is to one side of it.
@@ -158,9 +127,6 @@ proof fn corner_is_beside(ring: [Point], at: Int, edge: Int) {
   claim if rank(bottom(ring, edge)) < rank(ring[at]) < rank(top(ring, edge)) {
     area_of(bottom(ring, edge), top(ring, edge), ring[at]) != 0
   }
-
-  prove at == edge or stays_clear(ring, at, edge)
-  prove corner(ring, edge + 1) == ring[following(edge, ring.size)]
 
   on_line_between(ring[at], corner(ring, edge), corner(ring, edge + 1))
 }
@@ -186,14 +152,11 @@ proof fn edges_keep_order(ring: [Point], other: Int, edge: Int, cut: Int) {
     bottom(ring, other),
     top(ring, other),
   )
-  corners_differ(ring, edge, other)
   corners_differ(ring, edge_end, other)
-  corners_differ(ring, edge, other_end)
   corner_is_beside(ring, other, edge)
   corner_is_beside(ring, other_end, edge)
   corner_is_beside(ring, edge, other)
   corner_is_beside(ring, edge_end, other)
-  prove are_side_by_side(bottom(ring, other), top(ring, other), bottom(ring, edge), top(ring, edge))
   order_is_kept(bottom(ring, other), top(ring, other), bottom(ring, edge), top(ring, edge))
 }
 
@@ -252,7 +215,6 @@ proof fn same_at_corner(ring: [Point], edge: Int, arriving: Int, leaving: Int) {
 
   corners_differ(ring, edge, edge + 1)
   corners_differ(ring, edge + 1, following(edge + 1, ring.size))
-  prove descent(ring, edge, arriving) != 0 and descent(ring, edge + 1, leaving) != 0
   prove every other in 0..ring.size {
     if other != edge and other != edge + 1 {
       share(ring, other, edge, arriving) == share(ring, other, edge + 1, leaving)
@@ -281,7 +243,6 @@ proof fn share_turns(ring: [Point], other: Int, edge: Int, arriving: Int, leavin
 
   corners_differ(ring, other, edge + 1)
   corners_differ(ring, following(other, ring.size), edge + 1)
-  prove descent(ring, other, arriving) == descent(ring, other, leaving)
   if descent(ring, other, arriving) != 0 {
     edges_keep_order(ring, other, edge, arriving)
     edges_keep_order(ring, other, edge + 1, leaving)
@@ -298,7 +259,6 @@ proof fn same_all_around(ring: [Point], edge: Int, cut: Int) {
 
   start = cut_by(corner(ring, edge), corner(ring, edge + 1))
   same_along_edge(ring, edge, min(start, cut), max(start, cut))
-  prove right_of(ring, edge, cut) == right_of(ring, edge, start)
   if edge > 0 {
     arriving = cut_by(corner(ring, edge), corner(ring, edge - 1))
     same_at_corner(ring, edge - 1, arriving, start)
@@ -346,9 +306,6 @@ proof fn gap_keeps_sign(c: Point, d: Point, a: Point, b: Point, y: Int, per: Int
   (first, last) = (gap(c, d, a, b, low, 1), gap(c, d, a, b, high, 1))
   prove first >= 0 and last >= 0 and first + last > 0
   gap_is_linear(c, d, a, b, y, per, low, high)
-  product_sign(first, high * per - y)
-  product_sign(last, y - low * per)
-  product_sign(gap(c, d, a, b, y, per), high - low)
 }
 
 proof fn gap_is_linear(
@@ -379,7 +336,6 @@ proof fn crossing_of_edge(ring: [Point], edge: Int, spot: Spot, level: Int) {
   (a, b) = (corner(ring, edge), corner(ring, edge + 1))
   north_of_level(a, spot)
   north_of_level(b, spot)
-  prove offset(b, a, spot) == -offset(a, b, spot)
 }
 
 proof fn north_of_level(point: Point, spot: Spot) {
@@ -404,7 +360,6 @@ proof fn farther_west(ring: [Point], other: Int, edge: Int, spot: Spot) {
   gap_keeps_sign(c, d, a, b, spot.y, spot.per)
   gap_by_offsets(c, d, a, b, spot)
   product_sign(offset(a, b, spot), d.y - c.y)
-  product_sign(offset(c, d, spot), b.y - a.y)
 }
 
 proof fn gap_by_offsets(c: Point, d: Point, a: Point, b: Point, spot: Spot) {
@@ -449,13 +404,13 @@ proof fn finds_outermost(ring: [Point], spot: Spot, way: Int, first: Int, count:
   if count > 0 {
     finds_outermost(ring, spot, way, first, count - 1)
     best = outermost(ring, spot, way, first, count - 1)
-    prove not is_past(ring, count - 1, count - 1, spot, way)
     if passes_west(ring, count - 1, spot) and is_past(ring, count - 1, best, spot, way) {
       prove every edge in 0..count - 1 {
         if passes_west(ring, edge, spot) and is_past(ring, edge, count - 1, spot, way) {
           is_past(ring, edge, best, spot, way)
         }
       } by {
+        // An edge that's past the new best one would be past the old one too.
         if way > 0 {
           gaps_add(ring, best, count - 1, edge, spot)
         } else {
@@ -475,9 +430,6 @@ proof fn gaps_add(ring: [Point], west: Int, middle: Int, east: Int, spot: Spot) 
   }
 
   level = spot.y.floor_div(spot.per)
-  crossing_of_edge(ring, west, spot, level)
-  crossing_of_edge(ring, middle, spot, level)
-  crossing_of_edge(ring, east, spot, level)
   fractions_in_order(
     intercept(bottom(ring, west), top(ring, west), 2 * level + 1, 2),
     top(ring, west).y - bottom(ring, west).y,
@@ -491,9 +443,6 @@ proof fn gaps_add(ring: [Point], west: Int, middle: Int, east: Int, spot: Spot) 
 proof fn fractions_in_order(a: Int, a_per: Int, b: Int, b_per: Int, c: Int, c_per: Int) {
   require a_per > 0, b_per > 0, c_per > 0
   claim if b * a_per - a * b_per > 0 and c * b_per - b * c_per > 0 { c * a_per - a * c_per > 0 }
-
-  prove (c * a_per - a * c_per) * b_per
-    == (b * a_per - a * b_per) * c_per + (c * b_per - b * c_per) * a_per
 }
 
 proof fn beside_nearest(ring: [Point], spot: Spot, edge: Int, cut: Int) {
@@ -511,12 +460,7 @@ proof fn beside_nearest(ring: [Point], spot: Spot, edge: Int, cut: Int) {
     crossing_of_edge(ring, other, spot, spot.y.floor_div(spot.per))
     if descent(ring, other, cut) != 0 {
       edges_keep_order(ring, other, edge, cut)
-      if is_west(ring, other, edge) {
-        farther_west(ring, other, edge, spot)
-      } else if passes_west(ring, other, spot) {
-        farther_west(ring, edge, other, spot)
-        prove is_past(ring, other, edge, spot, 1)
-      }
+      if is_west(ring, other, edge) { farther_west(ring, other, edge, spot) }
     }
   }
 
@@ -537,7 +481,6 @@ proof fn beyond_farthest(ring: [Point], spot: Spot, edge: Int, cut: Int) {
   prove every other in 0..ring.size { share(ring, other, edge, cut) == 0 } by {
     if descent(ring, other, cut) != 0 and is_west(ring, other, edge) {
       farther_west(ring, other, edge, spot)
-      prove is_past(ring, other, edge, spot, -1)
     }
   }
 }
