@@ -3,6 +3,7 @@ import cli
 import io
 import ./bank_line { is_banked }
 import ./banks { keeps_bank_edges }
+import ./cover { is_in_pond }
 import ./files { Refusal }
 import ./geometry { Point }
 import ./outline
@@ -11,6 +12,7 @@ import ./report
 import ./revision { keeps_pond }
 import ./surface { Surface }
 import ./survey { Survey }
+import ./winding { Spot, winding }
 
 // Nothing has changed but the points that were measured.
 spec fn only_measured_changes(before: Surface, points: [Point], after: Surface) -> Bool {
@@ -21,7 +23,15 @@ spec fn only_measured_changes(before: Surface, points: [Point], after: Surface) 
 }
 
 pub fn new_surface(file: cli.File, out: cli.File) {
-  claim before files.save_surface(to, _, inputs) { to == out and inputs.has(file) }
+  claim if succeeds { files.save_surface returned _ }
+  claim before files.save_surface(to, saved, inputs) {
+    to == out
+      and inputs.has(file)
+      and last files.load_survey(file) returned corners
+      and every spot: Spot {
+        is_in_pond(saved.mesh, spot) == (winding(corners.points, spot) != 0)
+      }
+  }
 
   corners = files.load_survey(file)
   surface = outline.triangulate(corners.points) catch e {
@@ -37,6 +47,7 @@ pub fn new_surface(file: cli.File, out: cli.File) {
 }
 
 pub fn mark_bank(file: cli.File, line_file: cli.File, out: cli.File) {
+  claim if succeeds { files.save_surface returned _ }
   claim before files.save_surface(to, saved, inputs) {
     to == out
       and inputs.has(file)
