@@ -48,6 +48,18 @@ test "small bends don't add up, and a point on the first outline stays welcome" 
   expect [4, 5, 6].map(point => banks_at(mesh, point)) == [1, 0, 1]
 }
 
+test "a point in a sliver divides the edge that it's abreast of" {
+  var mesh = square()
+  for point in [at(490, 0), at(510, 0), at(500, -2), at(each(498, 502), -1)] {
+    expect put(edit mesh, point) is not none
+  }
+
+  for side in mesh.rim() {
+    (a, b) = mesh.ends(side)
+    if max(a.y, b.y) <= 0 { expect a.x < b.x }
+  }
+}
+
 test "an edge that would be flipped stays if it's a bank" {
   var mesh = square()
   is_bank = each(false, true)
