@@ -69,6 +69,23 @@ pub fn banks(mesh: Mesh) -> Set<(Int, Int)> {
   )
 }
 
+// The points that a bank runs through, from one of its ends.
+pub fn route(mesh: Mesh, bank: Int, start: Point) -> List<Point> {
+  var edges = mesh.sides.filter(side => side.bank == bank).flat_map(side => {
+    (a, b) = (mesh.points[side.from], mesh.points[side.to])
+    [(a, b), (b, a)]
+  })
+
+  var points: List<Point> = [start], here = start
+  while edges.first_where(((from, _)) => from == here) is some((_, next)) {
+    edges.retain(((from, to)) => from != here and to != here)
+    points.push(next)
+    here = next
+  }
+
+  points
+}
+
 // The bank edges are as they were, but for any that now run through the one new point, which is
 // within 2 mm of their bank's line.
 pub fn only_divides_banks(before: Mesh, after: Mesh) -> Bool {

@@ -1,3 +1,4 @@
+import ./bank_line
 import ./model
 import ./outline
 import ./samples { at, random_outline, random_survey, square }
@@ -45,6 +46,43 @@ test "points rounded onto a slanted rim all divide it" {
   crest = List.filled_by(98, step => at((700_001 * step + 48) / 97, (412_347 * step + 48) / 97))
   mesh = patch(pond, crest).surface.mesh
   expect mesh.points.size == 99 and mesh.sides.count(side => side.twin is none) == 99
+}
+
+test "a bank runs through every point that's measured along it, in order" (seed: u64) {
+  var rng = random.new(seed)
+  (length, spread) = (each(1000, 30_000), each(0, 1, 2))
+  rise = each(0, rng.below(length))
+  (start, end) = (at(0, 0), at(length, rise))
+  (north, south) = ([at(length, 9 * length), at(0, 9 * length)], [at(0, -900), at(length, -900)])
+  var pond = if each(false, true) {
+    outline.triangulate([start, end] + north)
+  } else {
+    bank_line.mark(outline.triangulate(south[..] + north), [start, end])
+  }
+
+  bank = pond.mesh.banks.find_where(
+    line => Set.of([line.start, line.end].map(id => pond.mesh.points[id])) == Set.of([start, end])
+  ) else panic("the line is a bank")
+
+  // The crest's points are at least a centimeter apart, so there's no doubt about their order.
+  var crest = Set.of([start, end])
+  for _ in 0..3 {
+    var survey: List<Point> = [at(rng.below(1000), 1100 + rng.below(length))]
+    for _ in 0..40 {
+      x = 10 * rng.below(100)
+      point = at(x, x * rise / length + rng.below(2 * spread + 1) - spread)
+      is_near = model.ring_area([start, end, point]).abs() <= 2 * length
+      if is_near and not crest.any(had => had.x == x) {
+        crest.add(point)
+        survey.push(point)
+      }
+    }
+
+    pond = patch(pond, survey).surface
+    expect model.route(pond.mesh, bank, start) == crest.keys().sorted_by(point => point.x)
+  }
+
+  expect model.is_delaunay(pond.mesh)
 }
 
 test "a repeated point is inserted once" {
