@@ -23,8 +23,8 @@
 - A CSV file that gives two heights for one spot is refused. An exact repeat counts as remeasured.
 - An outline may run either way and may repeat its first corner at the end, but may not touch itself.
 - `--out` replaces an existing file, but never one of the command's inputs.
-- A point near a bank, but not exactly on it, doesn't divide it if that would fold a triangle or
-  make the rim touch itself.
+- A point near a bank divides the edge that it's abreast of. Unless it's exactly on that edge, it
+  doesn't if another bank, or a point that isn't part of this one, is in the way.
 - A new bank may cross another only at one of its own points. If it runs exactly through an old
   point, that point becomes part of it, and keeps its height.
 - A table has a row for the deepest point, the brim, the last level and each multiple of the step.

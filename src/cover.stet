@@ -39,6 +39,13 @@ pub spec fn is_counterclockwise(mesh: Mesh) -> Bool {
   every triangle in 0..mesh.sides.size / 3 { triangle_area(mesh, triangle) > 0 }
 }
 
+// The same, but perhaps for the triangles of these sides.
+pub spec fn folds_only(mesh: Mesh, sides: [Int]) -> Bool {
+  every triangle in 0..mesh.sides.size / 3 {
+    triangle_area(mesh, triangle) > 0 or any side in sides { side / 3 == triangle }
+  }
+}
+
 // Twice the triangles' total area.
 pub spec fn total_area(mesh: Mesh) -> Int {
   range_list(0, mesh.sides.size / 3).sum(triangle => triangle_area(mesh, triangle))

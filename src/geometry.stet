@@ -13,7 +13,7 @@ pub data Point { x: Coordinate, y: Coordinate, z: Height }
 
 // How far from a bank a point may be, in millimeters, and still be on it. Rounding can move both
 // the point and the bank's ends.
-const bank_tolerance = 2
+pub const bank_tolerance = 2
 
 // The spec functions here are the terms that claims use. They share no code with the tests below
 // them, so a slip in one of those can't change what a claim says.

@@ -1,18 +1,28 @@
 // Puts one measured point into a mesh.
 import ./cover {
-  corners_at, halves_are_sound, holds, is_counterclockwise, is_outside, is_strictly_inside, twin_of,
+  corners_at, folds_only, halves_are_sound, holds, is_counterclockwise, is_outside,
+  is_strictly_inside, twin_of,
 }
 import ./delaunay
-import ./geometry { Point, area_of, crosses, dot, lies_on, on_edge_is_within, same_spot, turn }
+import ./geometry {
+  Point, area_of, bank_tolerance, crosses, dot, lies_on, on_edge_is_within, same_spot, turn,
+}
 import ./locate { Locator }
 import ./mesh {
-  Mesh, PointId, SideId, faces_twin, may_divide, next, rim_triangle_is_sound, sides_of,
+  Mesh, PointId, SideId, division_folds_only, faces_twin, flip_folds_only, may_divide, next,
+  previous, rim_triangle_is_sound, sides_of,
 }
 import ./revision { is_revision, point_by_line, revisions_chain }
 
 part proofs/insertion
 
-type Placement = corner(PointId) | edge(SideId) | triangle(SideId) | beside_rim(SideId) | outside
+type Placement =
+  | corner(PointId)
+  | edge(SideId)
+  | triangle(SideId)
+  | beside_bank(SideId)  // in the pond, by a bank edge that can't just be divided
+  | beside_rim(SideId)   // just outside the pond
+  | outside
 
 // Returns the point's number, or none if it's outside the pond. A spot that was measured before
 // takes the new height.
@@ -52,6 +62,7 @@ pub fn insert(edit mesh: Mesh, point: Point, edit locator: Locator) -> PointId? 
       disturbed.extend(sides_of(side))
       mesh.split_triangle(side, point)
     }
+    :beside_bank(side) => disturbed = pull_bank(edit mesh, side, point)
     :beside_rim(side) => {
       disturbed.extend(sides_of(side))
       add_rim_triangle(edit mesh, side, point)
@@ -65,7 +76,7 @@ pub fn insert(edit mesh: Mesh, point: Point, edit locator: Locator) -> PointId? 
   new_point
 }
 
-// Whether a point can go in there, and fold no triangle and move no bank off its line.
+// Whether a point can go in there, and leave no triangle folded and no bank off its line.
 spec fn is_fitting(mesh: Mesh, point: Point, placement: Placement) -> Bool {
   match placement {
     :corner(_) => true
@@ -73,6 +84,7 @@ spec fn is_fitting(mesh: Mesh, point: Point, placement: Placement) -> Bool {
       and halves_are_sound(mesh, side, point)
       and halves_are_sound(mesh, twin_of(mesh, side), point)
     :triangle(side) => is_strictly_inside(mesh, side, point)
+    :beside_bank(side) => may_divide(mesh, side, point)
     :beside_rim(side) => may_divide(mesh, side, point) and is_beyond_rim(mesh, side, point)
     :outside => is_outside(mesh, point)
   }
@@ -100,12 +112,105 @@ fn place_inside(mesh: Mesh, point: Point, triangle: SideId) -> Placement {
     on_edge_or_inside(mesh, point, triangle)
   }
 
+  var under: SideId? = none
   for side in sides_of(triangle) {
     (a, b) = mesh.ends(side)
-    if point.is_on(a, b) or can_bend_bank(mesh, side, point) { return :edge(side) }
+    if point.is_on(a, b) { under = side }
   }
 
-  :triangle(triangle)
+  if under is some(side) and mesh.sides[side].is_bank() { return :edge(side) }
+  if bank_beside(mesh, point, triangle) is some(side) {
+    return if can_divide(mesh, side, point) { :edge(side) } else { :beside_bank(side) }
+  }
+
+  if under is some(side) { :edge(side) } else { :triangle(triangle) }
+}
+
+// Finds a bank edge that should run through the point. Slivers of triangles may lie in between, so
+// this looks across any edge beyond which the point can see the whole of the next triangle.
+fn bank_beside(mesh: Mesh, point: Point, triangle: SideId) -> SideId? {
+  claim if result is some(side) { may_divide(mesh, side, point) }
+
+  var pending = sides_of(triangle).filter(side => passes_near(mesh, side, point))
+  while pending.pop() is some(side) {
+    if mesh.sides[side].is_bank() {
+      if is_on_bank(mesh, side, point) and is_abreast(mesh, side, point) { return side }
+    } else if mesh.sides[side].twin is some(twin) and has_sound_halves(mesh, twin, point) {
+      pending.extend([next(twin), previous(twin)].filter(far => passes_near(mesh, far, point)))
+    }
+  }
+
+  none
+}
+
+// A point and a bank edge can be off their line on opposite sides, which puts them 4 mm apart, or
+// up to 6 mm along x or y. An edge that lies between them is no farther.
+fn passes_near(mesh: Mesh, side: SideId, point: Point) -> Bool {
+  (a, b) = mesh.ends(side)
+  turn(a, b, point) <= 3 * bank_tolerance * max((b.x - a.x).abs(), (b.y - a.y).abs())
+}
+
+// Whether a point comes between a bank edge's ends, going along the bank. Dividing any other edge
+// would make the bank run back on itself.
+fn is_abreast(mesh: Mesh, side: SideId, point: Point) -> Bool {
+  (start, end) = bank_ends(mesh, side) else panic("the side is a bank edge")
+  (a, b) = mesh.ends(side)
+  (from, to) = (dot(start, end, a), dot(start, end, b))
+  min(from, to) <= dot(start, end, point) <= max(from, to)
+}
+
+// Divides a bank edge at a point that `bank_beside` found it for. That folds the slivers in
+// between, so their edges are flipped until the point has a sound fan of triangles. Returns the
+// sides of all that have changed.
+fn pull_bank(edit mesh: Mesh, side: SideId, point: Point) -> List<SideId> {
+  claim mesh.points == old mesh.points + [point] and mesh.banks == old mesh.banks
+  claim if is_counterclockwise(old mesh) and may_divide(old mesh, side, point) {
+    is_counterclockwise(mesh) and is_revision(old mesh, mesh)
+  }
+
+  (twin, added) = (mesh.sides[side].twin, mesh.sides.size)
+  mesh.divide_edge(side, point)
+  var unchecked: List<SideId> = [previous(side), added], changed = List<SideId>()
+  if twin is some(far) { unchecked.extend([far, added + 3]) }
+  proof division_folds_only(old mesh, mesh, side, point, unchecked)
+  spec divided = mesh
+
+  // As in `add_rim_triangle`, this makes the triangle across the bank whole again.
+  if twin is some(far) { flip_unchecked(edit mesh, next(far), edit unchecked) }
+
+  while unchecked.pop() is some(facing) {
+    invariant mesh.points == divided.points and mesh.banks == divided.banks
+    invariant is_revision(divided, mesh)
+    invariant if is_counterclockwise(old mesh) { folds_only(mesh, unchecked) }
+
+    changed.extend(sides_of(facing))
+    (a, b, c) = mesh.corners(facing)
+    proof faces_twin(mesh, facing)
+    spec earlier = mesh
+    if turn(a, b, c) <= 0 {
+      flip_unchecked(edit mesh, facing, edit unchecked)
+      proof revisions_chain(divided, earlier, mesh)
+    }
+  }
+
+  proof if may_divide(old mesh, side, point) { revisions_chain(old mesh, divided, mesh) }
+  changed
+}
+
+// Flips a side, and lists the side of each new triangle that faces the old one's apex.
+fn flip_unchecked(edit mesh: Mesh, side: SideId, edit unchecked: List<SideId>) {
+  claim mesh.points == old mesh.points and mesh.banks == old mesh.banks
+  claim is_revision(old mesh, mesh)
+  claim if folds_only(old mesh, old unchecked + [side]) { folds_only(mesh, unchecked) }
+
+  if mesh.sides[side].is_bank() {
+    panic("no bank lies between a point and the edge it divides")
+  }
+
+  twin = mesh.sides[side].twin else panic("only a bank is on the rim")
+  mesh.flip(side)
+  unchecked.extend([side, previous(twin)])
+  proof flip_folds_only(old mesh, mesh, side, old unchecked, unchecked)
 }
 
 fn place_outside(mesh: Mesh, point: Point, rim: [SideId]) -> Placement {
@@ -151,18 +256,21 @@ fn add_rim_triangle(edit mesh: Mesh, side: SideId, point: Point) {
 fn is_on_bank(mesh: Mesh, side: SideId, point: Point) -> Bool {
   claim if result { may_divide(mesh, side, point) }
 
-  bank = mesh.banks[mesh.sides[side].bank else return false]
-  (start, end) = (mesh.points[bank.start], mesh.points[bank.end])
+  (start, end) = bank_ends(mesh, side) else return false
   proof point_by_line(point, start, end)
   point.is_along(start, end)
 }
 
-// Whether a side is a bank edge that can run through the point without folding a triangle.
-fn can_bend_bank(mesh: Mesh, side: SideId, point: Point) -> Bool {
-  claim if result { is_fitting(mesh, point, :edge(side)) }
+fn bank_ends(mesh: Mesh, side: SideId) -> (Point, Point)? {
+  bank = mesh.banks[try mesh.sides[side].bank]
+  (mesh.points[bank.start], mesh.points[bank.end])
+}
 
-  is_on_bank(mesh, side, point)
-    and has_sound_halves(mesh, side, point)
+// Whether an edge can run through the point without folding a triangle.
+fn can_divide(mesh: Mesh, side: SideId, point: Point) -> Bool {
+  claim if result and may_divide(mesh, side, point) { is_fitting(mesh, point, :edge(side)) }
+
+  has_sound_halves(mesh, side, point)
     and (mesh.sides[side].twin.map(twin => has_sound_halves(mesh, twin, point)) else true)
 }
 

@@ -306,11 +306,11 @@ test "a notch in the rim lowers the brim, though a sliver lies in between" with 
 test "a notch in a dike joins its pools, though a sliver lies in between" with scenarios {
   with_pond(() => {
     write_file("dike.csv", "x,y,z\n15,0,1\n15,10,1\n")
-    write_file("floor.csv", "x,y,z\n10,5,0\n20,5,0\n15,4.95,1\n15.001,5,1\n15,5.05,1\n")
+    write_file("floor.csv", "x,y,z\n10,5,0\n15.1,5,0\n15,4.95,1\n15.001,5,1\n15,5.05,1\n")
     write_file("notch.csv", "x,y,z\n14.999,4.97,0.5\n")
     expect run_command("bank pond.bps dike.csv -o a.bps").exit_code == 0
     expect run_command("patch a.bps floor.csv -o b.bps").exit_code == 0
     expect run_command("patch b.bps notch.csv -o c.bps").stdout
-      .contains("pool at (20.000 5.000) joins (10.000 5.000) above 0.500")
+      .contains("pool at (15.100 5.000) joins (10.000 5.000) above 0.500")
   })
 }

@@ -1,7 +1,7 @@
 // Points, triangles and the links between them. Only this module can change a link.
 import ./banks { has_bank, is_like, keeps_banks, keeps_or_divides_banks, runs }
 import ./cover {
-  Measure, along, along_rim, around_rim, bend_adds_sliver, corners_at, halves_are_sound,
+  Measure, along, along_rim, around_rim, bend_adds_sliver, corners_at, folds_only, halves_are_sound,
   has_bent_rim, has_no_repeat, has_same_pond, is_convex_at, is_counterclockwise, is_rim_loop,
   is_strictly_inside, point_at, same_pond_same_cover, same_spots_same_shapes, spot_of,
   sum_of_chosen, total_area, triangle_area, twin_of,

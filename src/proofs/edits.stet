@@ -350,3 +350,24 @@ pub proof fn rim_triangle_is_sound(before: Mesh, divided: Mesh, after: Mesh, ab:
   rotates(a, b, c)
   rotates(b, p, a)
 }
+
+// Wherever the point is, a division can only fold the halves that it makes.
+pub proof fn division_folds_only(before: Mesh, after: Mesh, ab: Int, p: Point, halves: [Int]) {
+  require is_division(before, after, ab, p)
+  require halves.has(before_side(ab)), halves.has(before.sides.size)
+  require if before.sides[ab].twin is some(ba) {
+    halves.has(ba) and halves.has(before.sides.size + 3)
+  }
+
+  claim if is_counterclockwise(before) { folds_only(after, halves) }
+
+  other_triangles(before, after, ab / 3, twin_of(before, ab) / 3)
+}
+
+// A flip can only fold its own two triangles.
+pub proof fn flip_folds_only(before: Mesh, after: Mesh, ab: Int, others: [Int], all: [Int]) {
+  require is_flip(before, after, ab), all == others + [ab, before_side(twin_of(before, ab))]
+  claim if folds_only(before, others + [ab]) { folds_only(after, all) }
+
+  flip_areas(before, after, ab)
+}
