@@ -11,6 +11,10 @@ test "a name in Latin-1 does no harm" {
   expect parse(concat(["x,y,z,name\n1,2,3,se", [0xf1], "al"])).points == [at(1000, 2000, 3000)]
 }
 
+test "other columns may share a name" {
+  expect parse("x,sd,y,sd,z,SD\n1,0.01,2,0.01,3,0.02").points == [at(1000, 2000, 3000)]
+}
+
 test "a survey may be empty, but needs its header" {
   expect parse("x,y,z").points.is_empty()
   expect parse(each("", "1,2,3")) fails SurveyError {
