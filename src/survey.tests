@@ -15,6 +15,20 @@ test "other columns may share a name" {
   expect parse("x,sd,y,sd,z,SD\n1,0.01,2,0.01,3,0.02").points == [at(1000, 2000, 3000)]
 }
 
+fn quoted(cell: Str) -> Text { "\"{cell.replace("\"", "\"\"")}\"" }
+
+test "whatever other columns there are, the points are the same" (others: List<(u8, Text, Text)>) {
+  var names: List<Text> = ["x", "y", "z"], cells: List<Text> = ["1", "2", "3"]
+  for (place, name, cell) in others {
+    if name.trim().lower_ascii() is "x" | "y" | "z" { continue }
+    column = Int(place) % (names.size + 1)
+    names.insert(column, quoted(name))
+    cells.insert(column, quoted(cell))
+  }
+
+  expect parse("{names.join(",")}\n{cells.join(",")}").points == [at(1000, 2000, 3000)]
+}
+
 test "a survey may be empty, but needs its header" {
   expect parse("x,y,z").points.is_empty()
   expect parse(each("", "1,2,3")) fails SurveyError {
