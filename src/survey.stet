@@ -21,14 +21,24 @@ pub fn parse(file: [u8]) -> Survey {
 fn read_rows(text: Str) -> Survey {
   claim if succeeds { has_one_height_per_spot(result.points) }
 
-  var reader = csv.named_reader(text, ',')
-  reader.rename_columns(name => name.trim().lower_ascii())
-  x = column(reader, "x")
-  y = column(reader, "y")
-  z = column(reader, "z")
+  // `named_reader` would refuse a name that's repeated among the other columns.
+  var reader = csv.reader(text, ',')
+  names: List<Text> = if reader.next() {
+    reader.row.map(name => name.trim().lower_ascii())
+  } else {
+    []
+  }
+
+  x = column(names, "x", reader.line)
+  y = column(names, "y", reader.line)
+  z = column(names, "z", reader.line)
 
   var survey = Survey { points: [], lines: [] }
   while reader.next() {
+    if reader.row.size != names.size {
+      fail csv.ParseError { line: reader.line, kind: :wrong_cell_count }
+    }
+
     survey.points.push(Point {
       x: coordinate(reader, x),
       y: coordinate(reader, y),
@@ -61,22 +71,29 @@ fn refuse_conflicts(survey: Survey) {
   }
 }
 
-fn column(reader: csv.Reader, name: Text) -> Size {
-  reader.names.find(name)
-    else fail SurveyError { line: reader.line, message: "the header has no column named {name}" }
+data Column { name: Text, at: Size }
+
+fn column(names: [Text], name: Text, line: Int) -> Column {
+  at = names.find(name)
+    else fail SurveyError { line, message: "the header has no column named {name}" }
+  if names[at + 1..].has(name) {
+    fail SurveyError { line, message: "two columns are named {name}" }
+  }
+
+  Column { name, at }
 }
 
-fn coordinate(reader: csv.Reader, column: Size) -> Coordinate {
-  number = read_millimeters(reader.row[column]) else fail bad_number(reader, column, "10,000 km")
+fn coordinate(reader: csv.Reader, column: Column) -> Coordinate {
+  number = read_millimeters(reader.row[column.at]) else fail bad_number(reader, column, "10,000 km")
   Coordinate.of(number) else fail bad_number(reader, column, "10,000 km")
 }
 
-fn height(reader: csv.Reader, column: Size) -> Height {
-  number = read_millimeters(reader.row[column]) else fail bad_number(reader, column, "10 km")
+fn height(reader: csv.Reader, column: Column) -> Height {
+  number = read_millimeters(reader.row[column.at]) else fail bad_number(reader, column, "10 km")
   Height.of(number) else fail bad_number(reader, column, "10 km")
 }
 
-fn bad_number(reader: csv.Reader, column: Size, limit: Str) -> SurveyError {
-  message = "{reader.names[column]} must be a number of meters, within {limit} of 0"
+fn bad_number(reader: csv.Reader, column: Column, limit: Str) -> SurveyError {
+  message = "{column.name} must be a number of meters, within {limit} of 0"
   SurveyError { line: reader.line, message }
 }

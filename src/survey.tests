@@ -36,7 +36,7 @@ test "a survey may be empty, but needs its header" {
     message: "the header has no column named x",
   }
 
-  expect parse("x,y,z,Z\n1,2,3,4") fails SurveyError { line: 1, .. }
+  expect parse("x,y,z,Z\n1,2,3,4") fails SurveyError { line: 1, message: "two columns are named z" }
 }
 
 test "a bad row is refused by its line" {
