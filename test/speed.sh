@@ -1,0 +1,38 @@
+#!/bin/sh
+# Tests that the work doesn't grow much faster than the input. Each command takes a few seconds at
+# most, so the limit leaves room for a far slower machine.
+set -eu
+
+quickly() {
+  if ! (ulimit -t 20 && "$PROGRAM" "$@" > out 2> err); then
+    echo "$*: too slow, or failed: $(tail -1 err)"
+    exit 1
+  fi
+}
+
+# A pond of so many corners, which lie alternately at two distances from the origin.
+outline() {
+  awk -v corners="$1" -v near="$2" -v far="$3" 'BEGIN {
+    print "x,y,z"
+    for (i = 0; i < corners; i++) {
+      angle = 6.283185307 * i / corners
+      radius = i % 2 ? near : far
+      printf "%.3f,%.3f,1\n", radius * cos(angle), radius * sin(angle)
+    }
+  }'
+}
+
+# A level floor, with a point at each whole meter from one corner to the other.
+grid() {
+  awk -v west="$1" -v south="$2" -v east="$3" -v north="$4" 'BEGIN {
+    print "x,y,z"
+    for (x = west; x <= east; x++) for (y = south; y <= north; y++) printf "%d,%d,0\n", x, y
+  }'
+}
+
+# A survey that takes in the ground around the pond as well.
+grid -350 -350 350 350 > wide.csv
+outline 8000 200 200 > outline.csv
+quickly new outline.csv -o new.bps
+quickly patch new.bps wide.csv -o wide.bps --skip-outside
+grep '^points: 125625 added, 4 remeasured, 365772 skipped' err
