@@ -30,9 +30,14 @@ grid() {
   }'
 }
 
-# A survey that takes in the ground around the pond as well.
+# A survey that also takes in the ground around the pond, patched into an empty one and a full one.
 grid -350 -350 350 350 > wide.csv
-outline 8000 200 200 > outline.csv
-quickly new outline.csv -o new.bps
-quickly patch new.bps wide.csv -o wide.bps --skip-outside
-grep '^points: 125625 added, 4 remeasured, 365772 skipped' err
+for shape in "4 300 300" "40 100 300" "1000 295 300" "8000 200 200"; do
+  outline $shape > outline.csv
+  quickly new outline.csv -o new.bps
+  quickly patch new.bps wide.csv -o first.bps --skip-outside
+  counts=$(tail -1 err | awk '{ print "0 added,", $2 + $4, "remeasured,", $6, "skipped" }')
+  quickly patch first.bps wide.csv -o second.bps --skip-outside
+  grep "^points: $counts" err
+done
+grep '^points: 0 added, 125629 remeasured, 365772 skipped' err
