@@ -153,7 +153,7 @@ fn passes_near(mesh: Mesh, side: SideId, point: Point) -> Bool {
 // Whether a point comes between a bank edge's ends, going along the bank. Dividing any other edge
 // would make the bank run back on itself.
 fn is_abreast(mesh: Mesh, side: SideId, point: Point) -> Bool {
-  (start, end) = bank_ends(mesh, side) else panic("the side is a bank edge")
+  (start, end) = mesh.bank_ends(mesh.sides[side]) else panic("the side is a bank edge")
   (a, b) = mesh.ends(side)
   (from, to) = (dot(start, end, a), dot(start, end, b))
   min(from, to) <= dot(start, end, point) <= max(from, to)
@@ -256,14 +256,9 @@ fn add_rim_triangle(edit mesh: Mesh, side: SideId, point: Point) {
 fn is_on_bank(mesh: Mesh, side: SideId, point: Point) -> Bool {
   claim if result { may_divide(mesh, side, point) }
 
-  (start, end) = bank_ends(mesh, side) else return false
+  (start, end) = mesh.bank_ends(mesh.sides[side]) else return false
   proof point_by_line(point, start, end)
   point.is_along(start, end)
-}
-
-fn bank_ends(mesh: Mesh, side: SideId) -> (Point, Point)? {
-  bank = mesh.banks[try mesh.sides[side].bank]
-  (mesh.points[bank.start], mesh.points[bank.end])
 }
 
 // Whether an edge can run through the point without folding a triangle.

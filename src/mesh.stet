@@ -173,6 +173,12 @@ pub fn Mesh.ends(self, side: SideId) -> (Point, Point) {
   (@points[@sides[side].from], @points[@sides[side].to])
 }
 
+// The ends of a side's bank, as it was first marked.
+pub fn Mesh.bank_ends(self, side: Side) -> (Point, Point)? {
+  bank = @banks[try side.bank]
+  (@points[bank.start], @points[bank.end])
+}
+
 // The corner that faces a side.
 pub fn Mesh.apex(self, side: SideId) -> Point { @points[@sides[previous(side)].from] }
 

@@ -6,6 +6,7 @@ import ./geometry { Point }
 import ./insertion { insert }
 import ./locate { Locator }
 import ./mesh { Mesh, PointId }
+import ./outskirts { far_outside }
 import ./revision { is_by_rim, keeps_pond, revisions_chain }
 import ./surface { Surface }
 
@@ -64,12 +65,13 @@ pub fn patch(surface: Surface, points: [Point]) -> Patched {
 
   var mesh = copy surface.mesh, locator = Locator()
   var point_ids: List<PointId?> = List.filled(points.size, none)
-  order = insertion_order(points)
+  (order, is_far) = (insertion_order(points), far_outside(surface, points))
   for done, at in order {
     invariant every tried in order[..done] {
       if point_ids[tried] is none { may_leave_out(surface.mesh, points[tried]) }
     }
 
+    if is_far[at] { continue }
     spec earlier = mesh
     point_ids[at] = insert(edit mesh, points[at], edit locator)
     proof revisions_chain(surface.mesh, earlier, mesh)
