@@ -41,3 +41,12 @@ for shape in "4 300 300" "40 100 300" "1000 295 300" "8000 200 200"; do
   grep "^points: $counts" err
 done
 grep '^points: 0 added, 125629 remeasured, 365772 skipped' err
+
+# A dike along a channel that's been surveyed on a grid, almost in line with its rows.
+printf 'x,y,z\n0,0,1\n3000,0,1\n3000,10,1\n0,10,1\n' > outline.csv
+grid 1 1 2999 9 > floor.csv
+quickly new outline.csv -o new.bps
+quickly patch new.bps floor.csv -o floor.bps
+printf 'x,y,z\n0,5,1\n3000,5.301,1\n' > dike.csv
+quickly bank floor.bps dike.csv -o dike.bps
+grep ' 1 inner bank edge,' err
