@@ -42,11 +42,13 @@ for shape in "4 300 300" "40 100 300" "1000 295 300" "8000 200 200"; do
 done
 grep '^points: 0 added, 125629 remeasured, 365772 skipped' err
 
-# A dike along a channel that's been surveyed on a grid, almost in line with its rows.
+# Dikes along a channel that's been surveyed on a grid: by a row, between two, and across them all.
 printf 'x,y,z\n0,0,1\n3000,0,1\n3000,10,1\n0,10,1\n' > outline.csv
 grid 1 1 2999 9 > floor.csv
 quickly new outline.csv -o new.bps
 quickly patch new.bps floor.csv -o floor.bps
-printf 'x,y,z\n0,5,1\n3000,5.301,1\n' > dike.csv
-quickly bank floor.bps dike.csv -o dike.bps
-grep ' 1 inner bank edge,' err
+for ends in "0,5 3000,5.301" "3000,5 0,5.301" "0,5.5 3000,5.5" "0,0.5 3000,9.301" "3000,9.301 0,0.5"; do
+  printf 'x,y,z\n%s,1\n%s,1\n' $ends > dike.csv
+  quickly bank floor.bps dike.csv -o dike.bps
+  grep ' 1 inner bank edge,' err
+done
