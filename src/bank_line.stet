@@ -91,7 +91,7 @@ fn join(edit mesh: Mesh, start: PointId, end: PointId, edit locator: Locator) {
 
   claim never fails :outside
 
-  var from = start, disturbed = List<SideId>()
+  var from = start, disturbed = Set<Size>()  // triangles
   while from != end {
     spec earlier = mesh
     spokes = spokes_of(mesh, from, edit locator)
@@ -104,17 +104,17 @@ fn join(edit mesh: Mesh, start: PointId, end: PointId, edit locator: Locator) {
         from = reached
       }
       :across(sides) => {
-        side = side_to_flip(mesh, sides, mesh.points[from], mesh.points[end])
-        disturbed.extend(sides_of(side))
-        disturbed.extend(sides_of(cross(mesh, side)))
-        mesh.flip(side)
+        (origin, target) = (mesh.points[from], mesh.points[end])
+        last = last_to_farthest(mesh, sides, origin, target)
+        clear_corner(edit mesh, last, origin, target, edit disturbed)
+        proof stays_straight(earlier, mesh, start, end, from)
       }
     }
 
     proof revisions_chain(old mesh, earlier, mesh)
   }
 
-  delaunay.relax(edit mesh, disturbed)
+  delaunay.relax(edit mesh, disturbed.keys().flat_map(triangle => sides_of(3 * triangle)))
 }
 
 // The sides that start at a point.
@@ -191,20 +191,61 @@ fn cross(mesh: Mesh, side: SideId) -> SideId {
   twin
 }
 
-// The point that's farthest to the left is a convex corner of the crossed triangles, so one of its
-// crossed edges can be flipped. That leaves it with one fewer and brings in no new point, so the
-// way is clear in the end. Flipping any edge that can be flipped might go on forever.
-fn side_to_flip(mesh: Mesh, crossed: [SideId], origin: Point, target: Point) -> SideId {
-  claim if is_counterclockwise(mesh) { is_convex_at(mesh, result) }
-
+// The last crossed side that ends at the point that's farthest to the left.
+fn last_to_farthest(mesh: Mesh, crossed: [SideId], origin: Point, target: Point) -> SideId {
   farthest = crossed.max_by(side => {
     (_, left) = mesh.ends(side)
     (turn(origin, target, left), dot(origin, target, left))
   }) else panic("some side is crossed")
 
-  crossed.last_where(
-    side => mesh.sides[side].to == mesh.sides[farthest].to and can_flip(mesh, side)
-  ) else panic("a convex corner has an edge that can be flipped")
+  crossed.last_where(side => mesh.sides[side].to == mesh.sides[farthest].to)
+    else panic("some side is crossed")
+}
+
+// That point is a convex corner of the crossed triangles, so one of its crossed edges can be
+// flipped. That leaves it with one fewer and brings in no new point, so the way is clear in the
+// end. Flipping any edge that can be flipped might go on forever. This steps from each of the
+// corner's edges to the next, since a corner can have thousands, and adds the flipped triangles to
+// `disturbed`.
+fn clear_corner(
+  edit mesh: Mesh,
+  last: SideId,
+  origin: Point,
+  target: Point,
+  edit disturbed: Set<Size>,
+) {
+  proved require is_counterclockwise(mesh)
+  claim mesh.points == old mesh.points and is_counterclockwise(mesh) and is_revision(old mesh, mesh)
+
+  var side = last
+  loop {
+    invariant mesh.points == old mesh.points
+      and is_counterclockwise(mesh)
+      and is_revision(old mesh, mesh)
+
+    twin = inner_twin(mesh, side)
+
+    // The corner's next crossed edge, on either hand, comes from an apex that's right of the line.
+    has_earlier = turn(origin, target, mesh.apex(side)) < 0
+    has_later = turn(origin, target, mesh.apex(twin)) < 0
+    if not can_flip(mesh, side) {
+      if not has_earlier { panic("a convex corner has an edge that can be flipped") }
+      side = inner_twin(mesh, next(side))
+      continue
+    }
+
+    if mesh.sides[side].is_bank() { panic("no bank is crossed") }
+    spec earlier = mesh
+    mesh.flip(side)
+    proof revisions_chain(old mesh, earlier, mesh)
+    disturbed.extend([side / 3, twin / 3])
+    if not has_earlier and not has_later { return }
+    side = if has_later { previous(twin) } else { inner_twin(mesh, twin) }
+  }
+}
+
+fn inner_twin(mesh: Mesh, side: SideId) -> SideId {
+  mesh.sides[side].twin else panic("the rim isn't crossed")
 }
 
 fn can_flip(mesh: Mesh, side: SideId) -> Bool {

@@ -43,11 +43,11 @@ done
 grep '^points: 0 added, 125629 remeasured, 365772 skipped' err
 
 # Dikes along a channel that's been surveyed on a grid: by a row, between two, and across them all.
-printf 'x,y,z\n0,0,1\n3000,0,1\n3000,10,1\n0,10,1\n' > outline.csv
-grid 1 1 2999 9 > floor.csv
+printf 'x,y,z\n0,0,1\n2000,0,1\n2000,10,1\n0,10,1\n' > outline.csv
+grid 1 1 1999 9 > floor.csv
 quickly new outline.csv -o new.bps
 quickly patch new.bps floor.csv -o floor.bps
-for ends in "0,5 3000,5.301" "3000,5 0,5.301" "0,5.5 3000,5.5" "0,0.5 3000,9.301" "3000,9.301 0,0.5"; do
+for ends in "0,5 2000,5.301" "2000,5 0,5.301" "0,5.5 2000,5.5" "0,0.5 2000,9.301" "2000,9.301 0,0.5"; do
   printf 'x,y,z\n%s,1\n%s,1\n' $ends > dike.csv
   quickly bank floor.bps dike.csv -o dike.bps
   grep ' 1 inner bank edge,' err
