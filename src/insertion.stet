@@ -227,7 +227,8 @@ fn place_outside(mesh: Mesh, point: Point, rim: [SideId]) -> Placement {
     }
   }
 
-  // The dot product is least for the side that the point is abreast of.
+  // The dot product is least for the side that the point is abreast of. The others are tried too,
+  // since at a sharp corner, a point of the first outline's pond may have no other way in.
   for (_, side) in candidates.sorted() {
     if not rim.any(other => is_in_way(mesh, other, side, point)) { return :beside_rim(side) }
   }

@@ -11,3 +11,8 @@ test cubic_meters {
 }
 
 expect meters(-1_234_005) == "-1234.005"
+
+test "half a millimeter is rounded to the even one" {
+  expect ["0.0005", "0.0015", "2300.0025", "-0.0035"].filter_map(text => read_millimeters(text))
+    == [0, 2, 2_300_002, -4]
+}
