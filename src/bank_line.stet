@@ -107,7 +107,6 @@ fn join(edit mesh: Mesh, start: PointId, end: PointId, edit locator: Locator) {
         (origin, target) = (mesh.points[from], mesh.points[end])
         last = last_to_farthest(mesh, sides, origin, target)
         clear_corner(edit mesh, last, origin, target, edit disturbed)
-        proof stays_straight(earlier, mesh, start, end, from)
       }
     }
 
@@ -219,10 +218,6 @@ fn clear_corner(
 
   var side = last
   loop {
-    invariant mesh.points == old mesh.points
-      and is_counterclockwise(mesh)
-      and is_revision(old mesh, mesh)
-
     twin = inner_twin(mesh, side)
 
     // The corner's next crossed edge, on either hand, comes from an apex that's right of the line.

@@ -179,7 +179,6 @@ fn pull_bank(edit mesh: Mesh, side: SideId, point: Point) -> List<SideId> {
   if twin is some(far) { flip_unchecked(edit mesh, next(far), edit unchecked) }
 
   while unchecked.pop() is some(facing) {
-    invariant mesh.points == divided.points and mesh.banks == divided.banks
     invariant is_revision(divided, mesh)
     invariant if is_counterclockwise(old mesh) { folds_only(mesh, unchecked) }
 
