@@ -1,23 +1,7 @@
 # Notes
 
 ## Open questions
-- **Should a new survey retire the old points around it?** The spec only speaks of inserting, so
-  an old point stays until the same spot is measured again. If salt has built up and the new points
-  fall between the old ones, the old ones remain as pits, and the volume is overstated.
-- **How near a bank is on it?** Few whole millimeters lie exactly on a slanted line, so a point
-  within 2 mm of a bank's line, as it was first marked, divides the bank, which then runs through it.
-  That's finer than most surveys. A notch that's measured 3 mm off the line leaves the bank at its
-  old height, so the brim is too high, or two pools are shown apart, and nothing says so. The
-  alternative is a wider tolerance, such as 5 cm, which would change FORMAT.md.
-- **Should a new bank take in the old points within 2 mm of it?** It only takes those exactly on it,
-  since the others may be floor that a dike was built over. So a slanted dike that's marked after its
-  crest was surveyed, or marked a second time, runs past a measured notch at full height, and the
-  pools are shown apart. Until that's decided, mark banks first, or list the notch in the line.
-- **Should a notch in a dike always let brine through?** The triangles are the Delaunay ones. If the
-  crest's points are centimeters apart and the floor's are meters away, an edge can join the notch's
-  two high neighbors, and wall it in. The alternative is to join each point of a bank to the floor.
-- **Is the outline the crest of the banks, or their foot?** It's taken as the crest, so a table
-  ends at the outline's lowest point, where the pond would overflow, unless it's asked to go higher.
+None.
 
 ## Rules that must always hold
 1. If one triangle names another as its neighbor, that one names it back, across the same edge.
@@ -26,6 +10,9 @@
 4. The volume never falls as the level rises.
 5. Every point that I measured is in the revised surface at its height, or I'm told why it isn't.
 6. A damaged surface is refused, and a run that fails never spoils a file that I had.
+7. A point that I measure within 5 cm of a bank becomes part of it, unless something is in its way.
+8. However often a bank is resurveyed, it stays within 5 cm of the line that I first marked.
+9. `bank` never passes over an old point that disagrees with its line without naming or counting it.
 
 ## Other rules
 - A CSV file's numbers are rounded to the millimeter, and a half to the even one. `--step` and a level
@@ -36,11 +23,22 @@
 - `--out` replaces an existing file, but never one of the command's inputs.
 - `patch` saves before it prints. If the table can't be printed, it exits with 2, but the surface is
   saved.
+- The 5 cm are measured along x or along y, from the bank's line as first marked. 50 mm is on the
+  bank, and 51 mm isn't.
+- An old point that's near a bank is never pulled into it. Measuring its spot again only changes its
+  height.
 - A point near a bank divides the edge that it's abreast of. Unless it's exactly on that edge, it
   doesn't if another bank, or a point that isn't part of this one, is in the way. A point just
   outside the rim then divides another of its edges, if it can, so as not to be left out.
 - A new bank may cross another only at one of its own points. If it runs exactly through an old
   point, that point becomes part of it, and keeps its height.
+- An old point disagrees with a new line if its spot isn't listed in the line, it's within the 5 cm of
+  one of the line's stretches, and it's more than 0.100 m above or below that stretch's nearest spot.
+  The stretch's height runs evenly between its listed ends, and is rounded to the millimeter, a half
+  to the even one.
+- `bank` names such points after it has saved, each once, by its greatest difference. The greatest
+  comes first, and ties go by x and then y. A point that's as far above one stretch as it's below
+  another is called below.
 - A table has a row for the deepest point, the brim, the last level and each multiple of the step.
 - Above the brim, volumes are as if a vertical wall stood on the rim, and the output says so.
 - Ground exactly at the level is dry, so two pools join only above their sill.
