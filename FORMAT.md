@@ -22,7 +22,7 @@ A side runs from its own corner to the next side's corner.
 A file is sound if:
 - linked sides link to each other, run opposite ways between the same two points, and have the same mark;
 - every triangle is counterclockwise and has some area, and every point is in a triangle;
-- each bank's edges run unbroken from one of its ends to the other, within 2 mm of the straight
-  line, measured along x or along y;
+- each bank's edges run unbroken from one of its ends to the other, within 50 mm of the straight
+  line, measured along x or along y, and inside or on the circle that has that line as its diameter;
 - the sides with no link are all marked, and make one loop that never meets itself. An island is
   high ground, and not a hole.

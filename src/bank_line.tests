@@ -2,14 +2,14 @@ import random
 import ./model
 import ./outline
 import ./patch { patch }
-import ./samples { at, random_point, random_pond, random_survey, square }
+import ./samples { at, coarse, fine, random_point, random_pond, random_survey, square }
 
 test "a line is marked unless it cuts a bank, and outlasts later surveys" (seed: u64) {
   var rng = random.new(seed)
-  width = each(12, 100_000)
-  far = width + 5
-  rim = outline.triangulate([at(-5, -5), at(far, -5), at(far, far), at(-5, far)])
-  var pond = patch(rim, random_survey(edit rng, width)).surface
+  grid = each(coarse(12), fine(100_000))
+  (near, far) = (-125, grid.width * grid.spacing + 125)
+  rim = outline.triangulate([at(near, near), at(far, near), at(far, far), at(near, far)])
+  var pond = patch(rim, random_survey(edit rng, grid)).surface
   for _ in 0..8 {
     a = pond.mesh.points[rng.below(pond.mesh.points.size)]
     b = pond.mesh.points[rng.below(pond.mesh.points.size)]
@@ -26,7 +26,7 @@ test "a line is marked unless it cuts a bank, and outlasts later surveys" (seed:
   }
 
   expect model.is_delaunay(pond.mesh) and not model.has_overlap(pond.mesh)
-  expect patch(pond, random_survey(edit rng, width)).surface.mesh.banks == pond.mesh.banks
+  expect patch(pond, random_survey(edit rng, grid)).surface.mesh.banks == pond.mesh.banks
 }
 
 test "banks can cross at a point that's rounded onto the first" {
@@ -59,10 +59,10 @@ test "a line may not leave the pond" {
 
 test "in a pond with bays, any line is refused or leaves a sound surface" (seed: u64) {
   var rng = random.new(seed)
-  width = each(12, 100, 100_000)
-  var pond = random_pond(edit rng, width)
+  grid = each(fine(12), fine(100), coarse(12), coarse(100), fine(100_000))
+  var pond = random_pond(edit rng, grid)
   for _ in 0..10 {
-    line = [random_point(edit rng, width), random_point(edit rng, width)]
+    line = [random_point(edit rng, grid), random_point(edit rng, grid)]
     pond = mark(pond, line) catch _ { continue }
     expect pond.mesh.points.has(line[1]) and model.is_banked(pond.mesh, line[0], line[1])
   }

@@ -4,7 +4,7 @@ import ./mesh { Mesh, Side, keeps_spots }
 
 part proofs/banks
 
-// Each marked edge belongs to a bank, and its ends are within 2 mm of that bank's first line.
+// Each marked edge belongs to a bank, and its ends are within 50 mm of that bank's first line.
 pub spec fn banks_follow_lines(mesh: Mesh) -> Bool {
   every side in mesh.sides {
     if side.bank is some(bank) {

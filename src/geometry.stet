@@ -11,9 +11,9 @@ pub type Height = Int where -10_000_000 <= it <= 10_000_000
 // x runs east, y north and z up.
 pub data Point { x: Coordinate, y: Coordinate, z: Height }
 
-// How far from a bank a point may be, in millimeters, and still be on it. Rounding can move both
-// the point and the bank's ends.
-pub const bank_tolerance = 2
+// How far from a bank a point may be, in millimeters, and still be on it. No crew can stand
+// exactly on a line.
+pub const bank_tolerance = 50
 
 // The spec functions here are the terms that claims use. They share no code with the tests below
 // them, so a slip in one of those can't change what a claim says.
@@ -33,9 +33,10 @@ pub spec fn lies_on(p: Point, a: Point, b: Point) -> Bool {
     and min(a.y, b.y) <= p.y <= max(a.y, b.y)
 }
 
-// Whether p is within 2 mm of the line ab, along x or along y, and isn't beyond its ends.
+// Whether p is within 50 mm of the line ab, along x or along y, and isn't beyond its ends.
 pub spec fn lies_along(p: Point, a: Point, b: Point) -> Bool {
-  area_of(a, b, p).abs() <= 2 * max((b.x - a.x).abs(), (b.y - a.y).abs()) and power_of(p, a, b) <= 0
+  area_of(a, b, p).abs() <= 50 * max((b.x - a.x).abs(), (b.y - a.y).abs())
+    and power_of(p, a, b) <= 0
 }
 
 // This is negative inside the circle that has ab as its diameter, and 0 on it.

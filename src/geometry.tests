@@ -12,9 +12,9 @@ test "a segment includes its ends, and nothing beyond them" {
   expect not at(2, 1).is_on(at(0, 0), at(4, 0))
 }
 
-test "a point is along a bank if it's within 2 mm, and between the ends" {
-  expect at(500, each(-2, 0, 2)).is_along(at(0, 0), at(1000, 0))
-  expect not at(500, each(-3, 3)).is_along(at(0, 0), at(1000, 0))
+test "a point is along a bank if it's within 50 mm, and between the ends" {
+  expect at(500, each(-50, 0, 50)).is_along(at(0, 0), at(1000, 0))
+  expect not at(500, each(-51, 51)).is_along(at(0, 0), at(1000, 0))
   expect not at(each(-1, 1001), 0).is_along(at(0, 0), at(1000, 0))
 }
 

@@ -143,8 +143,8 @@ fn bank_beside(mesh: Mesh, point: Point, triangle: SideId) -> SideId? {
   none
 }
 
-// A point and a bank edge can be off their line on opposite sides, which puts them 4 mm apart, or
-// up to 6 mm along x or y. An edge that lies between them is no farther.
+// A point and a bank edge can be off their line on opposite sides, which puts them 100 mm apart,
+// or up to 150 mm along x or y. An edge that lies between them is no farther.
 fn passes_near(mesh: Mesh, side: SideId, point: Point) -> Bool {
   (a, b) = mesh.ends(side)
   turn(a, b, point) <= 3 * bank_tolerance * max((b.x - a.x).abs(), (b.y - a.y).abs())

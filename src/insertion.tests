@@ -1,7 +1,7 @@
 import random
 import ./model
 import ./outline
-import ./samples { at, random_outline, random_point, square }
+import ./samples { at, coarse, fine, random_outline, random_point, square }
 import ./surface { Surface }
 
 fn put(edit mesh: Mesh, point: Point) -> PointId? {
@@ -19,38 +19,47 @@ test "measuring a spot again only changes its height" {
   expect mesh.points[2].z == 35 and mesh.sides == square().sides
 }
 
-test "a point within 2 mm of the rim divides it, on either side" {
+test "a point within 50 mm of the rim divides it, on either side" {
   var mesh = square()
-  expect put(edit mesh, at(500, each(-2..3))) == 4
+  expect put(edit mesh, at(500, each(-50..=50))) == 4
   expect mesh.triangle_count() == 3 and banks_at(mesh, 4) == 1
 }
 
-test "a point 3 mm from the rim is on the floor, or outside" {
+test "a point 51 mm from the rim is on the floor, or outside" {
   var mesh = square()
-  expect put(edit mesh, at(500, -3)) is none
+  expect put(edit mesh, at(500, -51)) is none
   expect mesh == square()
-  expect put(edit mesh, at(500, 3)) == 4
+  expect put(edit mesh, at(500, 51)) == 4
   expect mesh.triangle_count() == 4 and banks_at(mesh, 4) == 0
 }
 
-test "a point within 2 mm of an inner bank divides it" {
+test "a point within 50 mm of an inner bank divides it" {
   var mesh = square()
   mesh.mark_bank(2)
-  expect put(edit mesh, at(500, each(498..503))) == 4
+  expect put(edit mesh, at(500, each(450..=550))) == 4
   expect banks_at(mesh, 4) == 2
 }
 
 test "small bends don't add up, and a point on the first outline stays welcome" {
   var mesh = square()
-  expect put(edit mesh, at(500, 2)) == 4
-  expect put(edit mesh, at(510, 3)) == 5
-  expect put(edit mesh, at(490, -2)) == 6
+  expect put(edit mesh, at(500, 50)) == 4
+  expect put(edit mesh, at(750, 51)) == 5
+  expect put(edit mesh, at(250, -50)) == 6
   expect [4, 5, 6].map(point => banks_at(mesh, point)) == [1, 0, 1]
+}
+
+test "a point that was saved as floor stays floor, however near the rim it is" {
+  var mesh = square()
+  mesh.split_triangle(0, at(500, 3))
+  expect Surface(mesh).mesh == mesh
+  expect put(edit mesh, at(500, 3, 7)) == 4
+  expect put(edit mesh, at(500, each(-50, 40))) == 5
+  expect banks_at(mesh, 4) == 0
 }
 
 test "a point in a sliver divides the edge that it's abreast of" {
   var mesh = square()
-  for point in [at(490, 0), at(510, 0), at(500, -2), at(each(498, 502), -1)] {
+  for point in [at(250, 0), at(750, 0), at(500, -50), at(each(450, 550), -25)] {
     expect put(edit mesh, point) is not none
   }
 
@@ -64,18 +73,18 @@ test "an edge that would be flipped stays if it's a bank" {
   var mesh = square()
   is_bank = each(false, true)
   if is_bank { mesh.mark_bank(2) }
-  expect put(edit mesh, at(500, 490)) == 4
+  expect put(edit mesh, at(500, 449)) == 4
   expect mesh.sides.any(side => side.from == 0 and side.to == 2) == is_bank
 }
 
 test "after each point, the surface is sound and has its banks" (seed: u64) {
   var rng = random.new(seed)
-  width = each(10, 60, 100_000)
-  var mesh = copy outline.triangulate(random_outline(edit rng, width)).mesh
+  grid = each(fine(10), fine(60), coarse(10), coarse(60), fine(100_000))
+  var mesh = copy outline.triangulate(random_outline(edit rng, grid)).mesh
   for _ in 0..20 {
     mesh.mark_bank(rng.below(mesh.sides.size))
     before = copy mesh
-    point = random_point(edit rng, width)
+    point = random_point(edit rng, grid)
     if put(edit mesh, point) is some(id) {
       expect mesh.points[id] == point
     } else {

@@ -1,7 +1,7 @@
 import random
 import ./model
 import ./outline
-import ./samples { at, random_outline, random_point }
+import ./samples { at, fine, random_outline, random_point }
 
 fn locate(mesh: Mesh, point: Point, start: SideId) -> Location {
   var locator = Locator(start)
@@ -10,11 +10,11 @@ fn locate(mesh: Mesh, point: Point, start: SideId) -> Location {
 
 test "from any start, a point is found just if some triangle holds it" (seed: u64) {
   var rng = random.new(seed)
-  width = each(8, 100_000)
-  mesh = outline.triangulate(random_outline(edit rng, width)).mesh
+  grid = fine(each(8, 100_000))
+  mesh = outline.triangulate(random_outline(edit rng, grid)).mesh
   triangles = model.triangles(mesh)
   for _ in 0..30 {
-    point = random_point(edit rng, width)
+    point = random_point(edit rng, grid)
     match locate(mesh, point, rng.below(mesh.sides.size)) {
       :inside(side) => expect model.holds(triangles[side / 3], point)
       :outside(_) => expect not triangles.any(corners => model.holds(corners, point))

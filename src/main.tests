@@ -40,6 +40,34 @@ fn with_pond(scene: fn()) {
   })
 }
 
+// Starts with a hectare whose floor is surveyed as floor.bps, and a line across it as dike.csv. One
+// of the floor's points is 3 cm from that line.
+fn with_floor(scene: fn()) {
+  with_tool(() => {
+    write_file("rim.csv", "x,y,z\n0,0,2\n100,0,2\n100,100,2\n0,100,2\n")
+    write_file("floor.csv", "x,y,z\n25,48,0\n76,53,0.2\n50.03,20,0.1\n")
+    write_file("dike.csv", "x,y,z\n50,0,2\n50,100,2\n")
+    expect run_command("new rim.csv -o empty.bps").exit_code == 0
+    expect run_command("patch empty.bps floor.csv -o floor.bps --step 1").stdout.lines()[1..] == [
+      "0.000,0.000,0.000,0,",
+      "1.000,2283.491,4485.208,1,pool forms at (25.000 48.000) above 0.000",
+      "2.000,9404.048,10000.000,1,brim at (0.000 0.000)",
+    ]
+    scene()
+  })
+}
+
+// The same, with the dike marked as pond.bps.
+fn with_dike(scene: fn()) {
+  with_floor(() => {
+    expect run_command("bank floor.bps dike.csv -o pond.bps").exit_code == 0
+    scene()
+  })
+}
+
+const two_pools =
+  "pool forms at (25.000 48.000) above 0.000; pool forms at (50.030 20.000) above 0.100"
+
 test "check describes a sound surface" with scenarios {
   with_tool(() => {
     expect run_command("check square.bps") == CommandResult {
@@ -289,6 +317,43 @@ test "every command refuses a damaged surface, and leaves the output alone" with
     write_file("bad.bps", file)
     expect run_command(command) == refused("bad.bps: the checksum doesn't match")
     expect read_file_bytes("square.bps") == square_file()
+  })
+}
+
+test "a crest point 50 mm off the rim is on it, and one 51 mm off isn't" with scenarios {
+  with_dike(() => {
+    write_file("crest.csv", "x,y,z\n30,0.05,1.5\n70,0.051,1.2\n")
+    write_file("outer.csv", "x,y,z\n20,100.05,1.2\n")
+    write_file("far.csv", "x,y,z\n20,100.051,1.2\n")
+    expect run_command("patch pond.bps crest.csv -o crest.bps --step 1").stdout.lines()[1..] == [
+      "0.000,0.000,0.000,0,",
+      "1.000,1313.134,3481.565,2,{two_pools}",
+      "1.500,3818.596,6651.812,2,brim at (30.000 0.050)",
+    ]
+    expect run_command("patch pond.bps outer.csv -o outer.bps --step 1").stdout.lines()[1..] == [
+      "0.000,0.000,0.000,0,",
+      "1.000,1350.375,3551.442,2,{two_pools}",
+      "1.200,2177.227,4739.987,2,brim at (20.000 100.050)",
+    ]
+    expect run_command("check outer.bps") == CommandResult {
+      stdout: "ok: 10 points, 11 triangles, 7 rim edges, 1 inner bank edge, 10001.250 m2\n",
+    }
+
+    expect run_command("patch pond.bps far.csv -o far.bps") == refused(
+      "far.csv: line 2: the point is outside the pond\n"
+        + "brine: far.csv: to leave such points out, add --skip-outside"
+    )
+  })
+}
+
+test "a notch that's measured 3 cm off a dike joins its pools" with scenarios {
+  with_dike(() => {
+    write_file("notch.csv", "x,y,z\n49.97,70,0.5\n")
+    expect run_command("patch pond.bps notch.csv -o notch.bps --step 1").stdout.lines()[1..] == [
+      "0.000,0.000,0.000,0,",
+      "1.000,1846.504,4259.286,1,pool forms at (25.000 48.000) above 0.000",
+      "2.000,8881.324,10000.000,1,brim at (0.000 0.000)",
+    ]
   })
 }
 

@@ -299,7 +299,7 @@ pub fn Mesh.split_triangle(edit self, ab: SideId, point: Point) {
   proof after_split(old self, self, ab, point)
 }
 
-// A point is exactly on an edge, or within 2 mm of the line of the edge's bank.
+// A point is exactly on an edge, or within 50 mm of the line of the edge's bank.
 pub spec fn may_divide(mesh: Mesh, ab: Int, p: Point) -> Bool {
   mesh.sides.get(ab) is some(edge)
     and (lies_on(p, point_at(mesh.points, edge.from), point_at(mesh.points, edge.to))

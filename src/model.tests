@@ -87,7 +87,7 @@ pub fn route(mesh: Mesh, bank: Int, start: Point) -> List<Point> {
 }
 
 // The bank edges are as they were, but for any that now run through the one new point, which is
-// within 2 mm of their bank's line.
+// within 50 mm of their bank's line.
 pub fn only_divides_banks(before: Mesh, after: Mesh) -> Bool {
   (now, added) = (banks(after), Int(before.points.size))
   var expected = Set<(Int, Int)>()
@@ -100,7 +100,7 @@ pub fn only_divides_banks(before: Mesh, after: Mesh) -> Bool {
 
     (a, b) = (before.points[bank.start], before.points[bank.end])
     point = after.points.get(added) else return false
-    if area(a, b, point).pow(2) > 4 * ((a.x - b.x).pow(2) + (a.y - b.y).pow(2)) { return false }
+    if area(a, b, point).pow(2) > 2500 * ((a.x - b.x).pow(2) + (a.y - b.y).pow(2)) { return false }
     expected.extend([(side.from, added), (added, side.to)])
   }
 

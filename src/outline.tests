@@ -1,6 +1,6 @@
 import random
 import ./model
-import ./samples { at, random_outline }
+import ./samples { at, fine, random_outline }
 
 test "an outline may run either way, and may be closed" {
   ring: List<Point> = [at(0, 0), at(9, 0), at(9, 3), at(3, 3), at(3, 9), at(0, 9)]
@@ -16,7 +16,7 @@ test "an outline that isn't a simple ring is refused" {
 
 test "any outline is filled exactly, with well-shaped triangles" (seed: u64) {
   var rng = random.new(seed)
-  ring = random_outline(edit rng, each(6, 100_000))
+  ring = random_outline(edit rng, fine(each(6, 100_000)))
   mesh = triangulate(ring).mesh
   expect mesh.triangle_count() == ring.size - 2
   expect model.total_area(mesh) == model.ring_area(ring).abs()

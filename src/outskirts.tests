@@ -1,17 +1,18 @@
 import random
 import ./model
-import ./samples { at, random_pond }
+import ./samples { at, coarse, fine, random_pond }
 
 test "a point is far outside just if it's in no triangle, and along no bank of the rim" (
   seed: u64,
 ) {
   var rng = random.new(seed)
-  width = each(12, 300, 100_000)
-  pond = random_pond(edit rng, width)
+  grid = each(fine(12), fine(300), coarse(12), coarse(300), fine(100_000))
+  width = grid.width * grid.spacing
+  pond = random_pond(edit rng, grid)
   mesh = pond.mesh
   (triangles, rim) = (model.triangles(mesh), mesh.sides.filter(side => side.twin is none))
   points = mesh.points.flat_map(corner => [
-    at(corner.x + rng.below(9) - 4, corner.y + rng.below(9) - 4),
+    at(corner.x + rng.below(201) - 100, corner.y + rng.below(201) - 100),
     at(rng.below(3 * width) - width, corner.y),
   ])
 

@@ -40,8 +40,8 @@ pub spec fn adds_only_measured(survey: [Point], before: [Point], after: [Point])
   every id, point in after { before.get(id) == point or survey.has(point) }
 }
 
-// A point may only be left out if it's outside the pond, or within 2 mm of its outline, where other
-// points can bend the rim past it.
+// A point may only be left out if it's outside the pond, or within 50 mm of its outline, where
+// other points can bend the rim past it.
 pub spec fn may_leave_out(before: Mesh, point: Point) -> Bool {
   not is_in_pond(before, spot_of(point)) or is_by_rim(before, spot_of(point))
 }

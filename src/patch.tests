@@ -1,12 +1,12 @@
 import ./bank_line
 import ./model
 import ./outline
-import ./samples { at, random_outline, random_survey, square }
+import ./samples { Grid, at, coarse, fine, random_outline, random_survey, square }
 
-fn check_random_survey(seed: u64, width: Int) {
+fn check_random_survey(seed: u64, grid: Grid) {
   var rng = random.new(seed)
-  before = outline.triangulate(random_outline(edit rng, width))
-  survey = random_survey(edit rng, width)
+  before = outline.triangulate(random_outline(edit rng, grid))
+  survey = random_survey(edit rng, grid)
   Patched { surface, point_ids } = patch(before, survey)
   for index, point in survey {
     if point_ids[index] is some(id) {
@@ -27,11 +27,11 @@ fn check_random_survey(seed: u64, width: Int) {
 }
 
 test "every point of a survey ends up in the surface, or is outside the pond" (seed: u64) {
-  check_random_survey(seed, each(12, 100_000))
+  check_random_survey(seed, each(fine(12), coarse(12), fine(100_000)))
 }
 
 test "a point isn't shut out because the rim has bent past it" {
-  check_random_survey(3_843_325_990_051_611_154, 12)
+  check_random_survey(each(0, 3_843_325_990_051_611_154), each(fine(12), coarse(12)))
 }
 
 test "a grid, where every cell's corners share a circle, can be patched in twice" {
@@ -50,10 +50,11 @@ test "points rounded onto a slanted rim all divide it" {
 
 test "a bank runs through every point that's measured along it, in order" (seed: u64) {
   var rng = random.new(seed)
-  (length, spread) = (each(1000, 30_000), each(0, 1, 2))
+  (length, spread) = (each(25_000, 750_000), each(0, 1, 25, 50))
   rise = each(0, rng.below(length))
   (start, end) = (at(0, 0), at(length, rise))
-  (north, south) = ([at(length, 9 * length), at(0, 9 * length)], [at(0, -900), at(length, -900)])
+  north = [at(length, 9 * length), at(0, 9 * length)]
+  south = [at(0, -22_500), at(length, -22_500)]
   var pond = if each(false, true) {
     outline.triangulate([start, end] + north)
   } else {
@@ -64,14 +65,14 @@ test "a bank runs through every point that's measured along it, in order" (seed:
     line => Set.of([line.start, line.end].map(id => pond.mesh.points[id])) == Set.of([start, end])
   ) else panic("the line is a bank")
 
-  // The crest's points are at least a centimeter apart, so there's no doubt about their order.
+  // The crest's points are at least 25 cm apart, so there's no doubt about their order.
   var crest = Set.of([start, end])
   for _ in 0..3 {
-    var survey: List<Point> = [at(rng.below(1000), 1100 + rng.below(length))]
+    var survey: List<Point> = [at(rng.below(25_000), 27_500 + rng.below(length))]
     for _ in 0..40 {
-      x = 10 * rng.below(100)
+      x = 250 * rng.below(100)
       point = at(x, x * rise / length + rng.below(2 * spread + 1) - spread)
-      is_near = model.ring_area([start, end, point]).abs() <= 2 * length
+      is_near = model.ring_area([start, end, point]).abs() <= 50 * length
       if is_near and not crest.any(had => had.x == x) {
         crest.add(point)
         survey.push(point)
@@ -86,7 +87,7 @@ test "a bank runs through every point that's measured along it, in order" (seed:
 }
 
 test "a repeated point is inserted once" {
-  expect patch(Surface(square()), [at(9, 50, 1), at(9, 50, 1)]).point_ids == [4, 4]
+  expect patch(Surface(square()), [at(90, 500, 1), at(90, 500, 1)]).point_ids == [4, 4]
 }
 
 test "an empty survey changes nothing" {
@@ -97,12 +98,13 @@ test "an empty survey changes nothing" {
 test "however the rim has been bent, a point of the first outline's pond is taken" (seed: u64) {
   var rng = random.new(seed)
   width = each(10, 100)
-  (start, end) = (at(0, 0), at(width, rng.below(width)))
-  var pond = outline.triangulate([start, end, at(width, 3 * width), at(0, 3 * width)])
+  grid = each(fine(width), coarse(width))
+  (start, end) = (at(0, 0), grid.at(width, rng.below(width)))
+  var pond = outline.triangulate([start, end, grid.at(width, 3 * width), grid.at(0, 3 * width)])
   for _ in 0..4 {
     survey = List.filled_by(12, _ => {
       x = rng.below(width + 1)
-      at(x, x * end.y / width + rng.below(6) - 2)
+      grid.at(x, x * end.y / end.x + rng.below(6) - 2)
     })
 
     Patched { surface, point_ids } = patch(pond, survey)

@@ -2,11 +2,11 @@ import random
 import ./model
 import ./outline
 import ./patch { patch }
-import ./samples { at, random_pond, square }
+import ./samples { at, fine, random_pond, square }
 
 test "two hollows are separate until the level is above their sill" {
-  rim = outline.triangulate([at(0, 0, 9), at(300, 0, 9), at(300, 100, 9), at(0, 100, 9)])
-  (west, sill, east) = (at(100, 50, 0), at(150, 50, 6), at(200, 50, 3))
+  rim = outline.triangulate([at(0, 0, 9), at(3000, 0, 9), at(3000, 1000, 9), at(0, 1000, 9)])
+  (west, sill, east) = (at(1000, 500, 0), at(1500, 500, 6), at(2000, 500, 3))
   expect changes(patch(rim, [west, sill, east]).surface, [0, 3, 4, 6, 7]) == [
     PoolChanges { count: 0, formed: [], joins: [] },
     PoolChanges { count: 1, formed: [west], joins: [] },
@@ -27,7 +27,7 @@ fn deepest_of(triangles: [List<Point>]) -> Point {
 
 test "the pools, their volumes and their changes agree with the model" (seed: u64) {
   var rng = random.new(seed), before = Set<Point>()
-  pond = random_pond(edit rng, 100_000)
+  pond = random_pond(edit rng, fine(100_000))
   var levels: List<Height> = List.filled_by(5, _ => rng.below(22))
   levels.sort()
   for row, change in changes(pond, levels) {
@@ -61,7 +61,7 @@ fn pool_over(floors: [List<List<Point>>], point: Point) -> Point? {
 
 test "two pools are apart at their sill's level, and one just above it" (seed: u64) {
   var rng = random.new(seed)
-  pond = random_pond(edit rng, 100_000)
+  pond = random_pond(edit rng, fine(100_000))
   for change in changes(pond, [3, 6, 9, 15, 21]) {
     for join in change.joins {
       at_sill = model.pools(pond.mesh, join.sill.z)

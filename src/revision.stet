@@ -13,7 +13,7 @@ part proofs/revision
 // `lies_along`, for any spot.
 pub spec fn is_by_line(spot: Spot, a: Point, b: Point) -> Bool {
   opaque
-  offset(a, b, spot).abs() <= 2 * max((b.x - a.x).abs(), (b.y - a.y).abs()) * spot.per
+  offset(a, b, spot).abs() <= 50 * max((b.x - a.x).abs(), (b.y - a.y).abs()) * spot.per
     and spot_power(spot, a, b) <= 0
 }
 
@@ -29,12 +29,12 @@ pub spec fn is_by_mark(mesh: Mesh, side: Side, spot: Spot) -> Bool {
     and is_by_line(spot, point_at(mesh.points, bank.start), point_at(mesh.points, bank.end))
 }
 
-// Whether a spot is within 2 mm of the outline that was first marked.
+// Whether a spot is within 50 mm of the outline that was first marked.
 pub spec fn is_by_rim(mesh: Mesh, spot: Spot) -> Bool {
   any side in mesh.sides { side.twin is none and is_by_mark(mesh, side, spot) }
 }
 
-// The pond only grows or shrinks within 2 mm of its outline, and only if a point was added there.
+// The pond only grows or shrinks within 50 mm of its outline, and only if a point was added there.
 pub spec fn keeps_pond(before: Mesh, after: Mesh) -> Bool {
   (every spot: Spot {
     is_by_rim(before, spot) or around_rim(after, :turns(spot)) == around_rim(before, :turns(spot))

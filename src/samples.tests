@@ -18,17 +18,29 @@ pub fn square() -> Mesh {
   }
 }
 
-// A point in a square of `width` millimeters. In a small one, many points line up or coincide.
-pub fn random_point(edit rng: random.Rng, width: Int) -> Point {
-  at(rng.below(width), rng.below(width), rng.below(20))
+// A square of `width` by `width` spots, which are `spacing` millimeters apart.
+pub data Grid { width: Int, spacing: Int = 1 }
+
+// In a narrow grid, many points line up or coincide. With this spacing, a bank takes in the points
+// up to two spots away, and the rest are floor.
+pub fn coarse(width: Int) -> Grid { Grid { width, spacing: 25 } }
+
+// With this spacing, a narrow grid is all within reach of its banks.
+pub fn fine(width: Int) -> Grid { Grid { width } }
+
+pub fn Grid.at(self, x: Int, y: Int, z: Height = 0) -> Point { at(@spacing * x, @spacing * y, z) }
+
+pub fn random_point(edit rng: random.Rng, grid: Grid) -> Point {
+  grid.at(rng.below(grid.width), rng.below(grid.width), rng.below(20))
 }
 
 // An outline with deep bays, made by adding corners wherever they leave it simple.
-pub fn random_outline(edit rng: random.Rng, width: Int) -> List<Point> {
-  var ring: List<Point> = [at(0, 0, 20), at(width - 1, 1, 20), at(1, width - 1, 20)]
+pub fn random_outline(edit rng: random.Rng, grid: Grid) -> List<Point> {
+  far = grid.width - 1
+  var ring: List<Point> = [grid.at(0, 0, 20), grid.at(far, 1, 20), grid.at(1, far, 20)]
   for _ in 0..rng.below(80) {
     place = rng.below(ring.size)
-    ring.insert(place, random_point(edit rng, width))
+    ring.insert(place, random_point(edit rng, grid))
     if find_contact(ring) is not none { _ = ring.remove(place) }
   }
 
@@ -36,13 +48,13 @@ pub fn random_outline(edit rng: random.Rng, width: Int) -> List<Point> {
 }
 
 // Up to 60 points, no two at the same spot.
-pub fn random_survey(edit rng: random.Rng, width: Int) -> List<Point> {
-  points = List.filled_by(rng.below(60), _ => random_point(edit rng, width))
+pub fn random_survey(edit rng: random.Rng, grid: Grid) -> List<Point> {
+  points = List.filled_by(rng.below(60), _ => random_point(edit rng, grid))
   Map.of(points, point => (point.spot(), point)).values()
 }
 
 // A bumpy pond whose heights run from 0 to 20, so that many are equal.
-pub fn random_pond(edit rng: random.Rng, width: Int) -> Surface {
-  empty = outline.triangulate(random_outline(edit rng, width))
-  patch(empty, random_survey(edit rng, width)).surface
+pub fn random_pond(edit rng: random.Rng, grid: Grid) -> Surface {
+  empty = outline.triangulate(random_outline(edit rng, grid))
+  patch(empty, random_survey(edit rng, grid)).surface
 }

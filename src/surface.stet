@@ -17,7 +17,7 @@ pub type Surface { pub readonly mesh: Mesh }
   claim every id in 0..@mesh.points.size {
     any side in @mesh.sides { side.from == id }
   }
-  // Each bank runs from end to end, within 2 mm of the line that was first marked.
+  // Each bank runs from end to end, within 50 mm of the line that was first marked.
   claim banks_are_unbroken(@mesh) and banks_follow_lines(@mesh)
   // It passes the checks that a file has to.
   claim cover_defects(@mesh).is_empty()

@@ -66,10 +66,10 @@ test "a bank whose edge is gone is reported" {
     == ["bank 4 doesn't run unbroken from point 1 to point 3"]
 }
 
-test "a divided bank has to stay within 2 mm of its line" {
+test "a divided bank has to stay within 50 mm of its line" {
   var mesh = square()
-  mesh.divide_edge(0, at(500, 2))
+  mesh.divide_edge(0, at(500, 50))
   expect bank_defects(mesh).is_empty()
-  mesh.divide_edge(0, at(400, 3))
+  mesh.divide_edge(0, at(400, 51))
   expect bank_defects(mesh) == ["bank 0 strays from its line at point 5"]
 }

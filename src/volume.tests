@@ -2,7 +2,7 @@ import random
 import ./model
 import ./outline
 import ./patch { patch }
-import ./samples { at, random_pond, square }
+import ./samples { at, fine, random_pond, square }
 
 test "a flat square meter is dry at its own level, and then holds a liter per millimeter" {
   expect holdings(facets_of(Surface(square())), [-5, 0, 1, 250]) == [
@@ -22,7 +22,7 @@ test "a pyramid holds a third of its base times its height" {
 
 test "any pond agrees with the model, to the nearest liter" (seed: u64) {
   var rng = random.new(seed)
-  pond = random_pond(edit rng, 100_000)
+  pond = random_pond(edit rng, fine(100_000))
   triangles = model.triangles(pond.mesh)
   levels: List<Height> = List.filled_by(8, _ => rng.below(24) - 1)
   for holding in holdings(facets_of(pond), levels.sorted()) {

@@ -76,7 +76,7 @@ pub proof fn whole_banks_revise(before: Mesh, after: Mesh) {
   }
 }
 
-// An edit that divides an edge at a point that's on it, or within 2 mm of its bank's line.
+// An edit that divides an edge at a point that's on it, or within 50 mm of its bank's line.
 pub proof fn division_revises(before: Mesh, after: Mesh, edge: Side, p: Point) {
   require before.sides.has(edge), after.points == before.points + [p], after.banks == before.banks
   require lies_on(p, before.points[edge.from], before.points[edge.to])
@@ -129,7 +129,7 @@ pub spec fn is_half(side: Side, edge: Side, middle: Int) -> Bool {
     or runs(side, middle, edge.from, edge)
 }
 
-// ## The spots within 2 mm of a line are a convex shape
+// ## The spots within 50 mm of a line are a convex shape
 
 proof fn sliver_lies_along(spot: Spot, a: Point, p: Point, b: Point, start: Point, end: Point) {
   require lies_along(a, start, end), lies_along(p, start, end), lies_along(b, start, end)
@@ -212,7 +212,7 @@ proof fn mean_lies_along(
     == 0
   claim is_by_line(spot, start, end)
 
-  width = 2 * max((end.x - start.x).abs(), (end.y - start.y).abs())
+  width = 50 * max((end.x - start.x).abs(), (end.y - start.y).abs())
   (xa, xb, xc) = (a.x * spot.per - spot.x, b.x * spot.per - spot.x, c.x * spot.per - spot.x)
   (ya, yb, yc) = (a.y * spot.per - spot.y, b.y * spot.per - spot.y, c.y * spot.per - spot.y)
   (dx, dy, here) = (end.x - start.x, end.y - start.y, offset(start, end, spot))
