@@ -216,19 +216,20 @@ fn place_outside(mesh: Mesh, point: Point, rim: [SideId]) -> Placement {
   proved require every side in rim { side < mesh.sides.size and mesh.sides[side].twin is none }
   claim result is :outside or (result is :beside_rim(_) and is_fitting(mesh, point, result))
 
-  var candidates = List<(i128, SideId)>()
+  var candidates = List<(Bool, i128, SideId)>()
   for side in rim {
-    invariant every (_, found) in candidates { is_fitting(mesh, point, :beside_rim(found)) }
+    invariant every (_, _, found) in candidates { is_fitting(mesh, point, :beside_rim(found)) }
 
     (a, b) = mesh.ends(side)
     if turn(a, b, point) < 0 and is_on_bank(mesh, side, point) {
-      candidates.push((dot(point, a, b), side))
+      candidates.push((not is_abreast(mesh, side, point), dot(point, a, b), side))
     }
   }
 
-  // The dot product is least for the side that the point is abreast of. The others are tried too,
-  // since at a sharp corner, a point of the first outline's pond may have no other way in.
-  for (_, side) in candidates.sorted() {
+  // A side that the point is abreast of comes first, though a close neighbor may be nearer. The
+  // others are tried too, since at a sharp corner, a point of the first outline's pond may have no
+  // other way in.
+  for (_, _, side) in candidates.sorted() {
     if not rim.any(other => is_in_way(mesh, other, side, point)) { return :beside_rim(side) }
   }
 

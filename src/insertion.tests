@@ -69,6 +69,15 @@ test "a point in a sliver divides the edge that it's abreast of" {
   }
 }
 
+test "a point outside the rim divides the edge that it's abreast of, though another is nearer" {
+  var mesh = square()
+  for point in [at(480, -35), at(500, 0), at(505, 0), at(501, -40)] {
+    expect put(edit mesh, point) is not none
+  }
+
+  expect model.route(mesh, 0, at(0, 0)).map(point => point.x) == [0, 480, 500, 501, 505, 1000]
+}
+
 test "an edge that would be flipped stays if it's a bank" {
   var mesh = square()
   is_bank = each(false, true)

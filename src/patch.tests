@@ -86,6 +86,24 @@ test "a bank runs through every point that's measured along it, in order" (seed:
   expect model.is_delaunay(pond.mesh)
 }
 
+test "a crest that's surveyed with centimeters of error has its notch as the brim" (seed: u64) {
+  var rng = random.new(seed)
+  rise = rng.below(2) * rng.below(50_000)
+  var pond = outline.triangulate([at(0, 0, 2000), at(50_000, rise, 2000), at(0, 90_000, 2000)])
+  for month in 1..=3 {
+    notch = 1 + rng.below(49)
+    crest = List.filled_by(49, index => {
+      (station, x) = (index + 1, 1000 * (index + 1) + rng.below(61) - 30)
+      z = if station == notch { 1600 - 100 * month } else { 2000 }
+      at(x, x * rise / 50_000 + rng.below(61) - 30, z)
+    })
+
+    Patched { surface, point_ids } = patch(pond, crest)
+    expect point_ids.all(id => id is not none) and surface.brim() == crest[notch - 1]
+    pond = surface
+  }
+}
+
 test "a repeated point is inserted once" {
   expect patch(Surface(square()), [at(90, 500, 1), at(90, 500, 1)]).point_ids == [4, 4]
 }
