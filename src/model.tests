@@ -157,6 +157,13 @@ pub fn is_on(p: Point, a: Point, b: Point) -> Bool {
   area(a, b, p) == 0 and (p.x - a.x) * (p.x - b.x) <= 0 and (p.y - a.y) * (p.y - b.y) <= 0
 }
 
+// Whether a point is within 50 mm of the line ab along x or along y, and in the circle across it.
+pub fn is_near(p: Point, a: Point, b: Point) -> Bool {
+  (dx, dy, offset) = (b.x - a.x, b.y - a.y, area(a, b, p).abs())
+  (offset <= 50 * dx.abs() or offset <= 50 * dy.abs())
+    and (2 * p.x - a.x - b.x).pow(2) + (2 * p.y - a.y - b.y).pow(2) <= dx * dx + dy * dy
+}
+
 // Whether bank edges join all the points on the segment ab, from one end to the other.
 pub fn is_banked(mesh: Mesh, a: Point, b: Point) -> Bool {
   ids = List.filled_by(mesh.points.size, id => id).filter(id => is_on(mesh.points[id], a, b))

@@ -1,0 +1,33 @@
+// Why no point in a box is along a line that the box can't reach.
+part of nearby
+
+proof fn corners_bound_area(bounds: Bounds, p: Point, a: Point, b: Point) {
+  claim if holds(bounds, p) {
+    (any corner in bounds.corners() { area_of(a, b, corner) <= area_of(a, b, p) })
+      and any corner in bounds.corners() { area_of(a, b, corner) >= area_of(a, b, p) }
+  }
+
+  if holds(bounds, p) {
+    corners = bounds.corners()
+    low = Int(b.y > a.y) + 2 * Int(b.x < a.x)
+    prove area_of(a, b, corners[low]) <= area_of(a, b, p) by { cases low }
+    prove area_of(a, b, corners[3 - low]) >= area_of(a, b, p) by { cases low }
+  }
+}
+
+proof fn least_power(bounds: Bounds, p: Point, a: Point, b: Point) {
+  claim if holds(bounds, p) {
+    power_of(bounds.nearest_to_middle(a, b), a, b) <= power_of(p, a, b)
+  }
+
+  if holds(bounds, p) {
+    nearest = bounds.nearest_to_middle(a, b)
+    nearer_the_middle(nearest.x, p.x, a.x, b.x)
+    nearer_the_middle(nearest.y, p.y, a.y, b.y)
+  }
+}
+
+proof fn nearer_the_middle(near: Int, far: Int, a: Int, b: Int) {
+  require (2 * near - a - b).abs() <= (2 * far - a - b).abs()
+  claim (near - a) * (near - b) <= (far - a) * (far - b)
+}
