@@ -164,6 +164,34 @@ pub fn is_near(p: Point, a: Point, b: Point) -> Bool {
     and (2 * p.x - a.x - b.x).pow(2) + (2 * p.y - a.y - b.y).pow(2) <= dx * dx + dy * dy
 }
 
+// The old points that disagree with a new line, each with its height above it, in the order in
+// which they're named.
+pub fn disagreements(points: [Point], line: [Point]) -> List<(Point, Int)> {
+  var found = List<(Point, Int)>()
+  for p in points {
+    if line.any(listed => listed.x == p.x and listed.y == p.y) { continue }
+    var differences = List<Int>()
+    for at in 1..line.size {
+      (a, b) = (line[at - 1], line[at])
+      if is_near(p, a, b) { differences.push(p.z - height_beside(p, a, b)) }
+    }
+
+    greatest = differences.max_by(difference => (difference.abs(), -difference)) else continue
+    if greatest.abs() > 100 { found.push((p, greatest)) }
+  }
+
+  found.sorted_by(((p, difference)) => (-difference.abs(), p.x, p.y))
+}
+
+// Tries every height between the ends' for the nearest.
+fn height_beside(p: Point, a: Point, b: Point) -> Int {
+  (dx, dy) = (b.x - a.x, b.y - a.y)
+  along = (p.x - a.x) * dx + (p.y - a.y) * dy
+  heights = List.filled_by((b.z - a.z).abs() + 1, step => min(a.z, b.z) + step)
+  heights.min_by(z => (((z - a.z) * (dx * dx + dy * dy) - (b.z - a.z) * along).abs(), z.abs() % 2))
+    else panic("there's a height")
+}
+
 // Whether bank edges join all the points on the segment ab, from one end to the other.
 pub fn is_banked(mesh: Mesh, a: Point, b: Point) -> Bool {
   ids = List.filled_by(mesh.points.size, id => id).filter(id => is_on(mesh.points[id], a, b))
