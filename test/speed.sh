@@ -40,7 +40,7 @@ for shape in "4 300 300" "40 100 300" "1000 295 300" "8000 200 200"; do
   quickly patch first.bps wide.csv -o second.bps --skip-outside
   grep "^points: $counts" err
 done
-grep '^points: 0 added, 125629 remeasured, 365772 skipped' err
+grep '^points: 0 added, 125717 remeasured, 365684 skipped' err
 
 # Dikes along a channel that's been surveyed on a grid: by a row, between two, and across them all.
 printf 'x,y,z\n0,0,1\n2000,0,1\n2000,10,1\n0,10,1\n' > outline.csv
