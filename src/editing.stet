@@ -4,6 +4,7 @@ import io
 import ./bank_line { is_banked }
 import ./banks { keeps_bank_edges }
 import ./cover { is_in_pond }
+import ./disagreement { Disagreement, is_ranked, lists_disagreements }
 import ./files { Refusal }
 import ./geometry { Point }
 import ./outline
@@ -61,6 +62,16 @@ pub fn mark_bank(file: cli.File, line_file: cli.File, out: cli.File) {
       }
   }
 
+  // It reports just the old points that disagree with the line, and only once it has saved.
+  claim if succeeds { print_disagreements called }
+  claim before print_disagreements(found) {
+    files.save_surface returned _
+      and last files.load_surface(file) returned before
+      and last files.load_survey(line_file) returned line
+      and lists_disagreements(found, before.mesh.points, line.points)
+      and is_ranked(found)
+  }
+
   before = files.load_surface(file)
   line = files.load_survey(line_file)
   if Set.of(line.points).size < 2 { fail Refusal(line_file, ["a bank needs at least 2 points"]) }
@@ -70,6 +81,11 @@ pub fn mark_bank(file: cli.File, line_file: cli.File, out: cli.File) {
   }
 
   save(out, marked, inputs: [file, line_file])
+  print_disagreements(disagreement.find(before.mesh.points, line.points))
+}
+
+fn print_disagreements(found: [Disagreement]) {
+  for note in report.disagreement_notes(found) { io.print_error("note: {note}") }
 }
 
 pub fn patch_surface(

@@ -357,6 +357,55 @@ test "a notch that's measured 3 cm off a dike joins its pools" with scenarios {
   })
 }
 
+test "bank names an old point that disagrees with its line, and leaves it out" with scenarios {
+  with_floor(() => {
+    expect run_command("bank floor.bps dike.csv -o pond.bps") == CommandResult {
+      stderr: "wrote pond.bps: 9 points, 10 triangles, 6 rim edges, 1 inner bank edge, 10000.000 m2\n"
+        + "note: old point (50.030 20.000) is 1.900 m below the new bank\n",
+    }
+  })
+}
+
+test "bank names an old point that's exactly on its line, and keeps its height" with scenarios {
+  with_pond(() => {
+    write_file("dike.csv", "x,y,z\n10,0,1\n10,10,1\n")
+    expect run_command("patch pond.bps survey.csv -o a.bps").exit_code == 0
+    expect run_command("bank a.bps dike.csv -o b.bps").stderr.lines()[1..]
+      == ["note: old point (10.000 5.000) is 1.000 m below the new bank"]
+    expect run_command("dump b.bps").stdout.contains(",10.000,5.000,0.000\n")
+  })
+}
+
+test "bank names the ten greatest differences, and counts the rest" with scenarios {
+  (count, rest) = each(
+    (10, List<Text>()),
+    (11, ["note: 1 more old point disagrees with the new bank"]),
+    (25, ["note: 15 more old points disagree with the new bank"]),
+  )
+  rows = List.filled_by(count - 1, at => "{2 + at},5.02,0.3")
+  named: List<Text> = ["note: old point (28.000 4.990) is 0.201 m above the new bank"]
+    + List.filled_by(9, at => "note: old point ({2 + at}.000 5.020) is 0.200 m below the new bank")
+
+  with_pond(() => {
+    write_file("s.csv", "x,y,z\n28,4.99,0.701\n{rows.join("\n")}")
+    write_file("toe.csv", "x,y,z\n1,5,0.5\n29,5,0.5\n")
+    expect run_command("patch pond.bps s.csv -o a.bps").exit_code == 0
+    result = run_command("bank a.bps toe.csv -o b.bps")
+    expect result.exit_code == 0
+      and result.stderr.lines()[1..].join("\n") == (named + rest).join("\n")
+  })
+}
+
+test "a bank that's refused names no old points" with scenarios {
+  with_floor(() => {
+    write_file("long.csv", "x,y,z\n50,0,2\n50,100,2\n50,101,2\n")
+    expect run_command("bank floor.bps long.csv -o pond.bps")
+      == refused("long.csv: line 4: the point is outside the pond")
+    expect run_command("bank floor.bps dike.csv -o floor.bps")
+      == refused("floor.bps: it's an input, so choose another name for --out")
+  })
+}
+
 // Three close points that were rounded onto a straight bank can make a sliver of a triangle.
 test "a notch in the rim lowers the brim, though a sliver lies in between" with scenarios {
   with_pond(() => {

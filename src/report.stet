@@ -1,4 +1,5 @@
 // The text that the commands print.
+import ./disagreement { Disagreement }
 import ./level_table { LevelTable }
 import ./mesh { Side }
 import ./pools { Pool, PoolChanges }
@@ -9,6 +10,8 @@ import ./volume { Holding }
 
 // A rough floor has thousands of puddles, so a row names only this many new pools and joins.
 const named_per_row = 3
+
+const named_disagreements = 10
 
 pub fn summary(surface: Surface) -> Text {
   mesh = surface.mesh
@@ -22,6 +25,21 @@ pub fn summary(surface: Surface) -> Text {
   ]
 
   parts.join(", ")
+}
+
+pub fn disagreement_notes(found: [Disagreement]) -> List<Text> {
+  var notes = found.first_items(named_disagreements).map(each => {
+    side = if each.difference < 0 { "below" } else { "above" }
+    "old point {spot_text(each.point)} is {meters(each.difference.abs())} m {side} the new bank"
+  })
+
+  unnamed = found.size - notes.size
+  if unnamed > 0 {
+    more = unnamed.with_noun("more old point disagrees", "more old points disagree")
+    notes.push("{more} with the new bank")
+  }
+
+  notes
 }
 
 pub fn level_table(table: LevelTable) -> Text {

@@ -22,3 +22,12 @@ grep '^2300.500,125000.000,500000.000,1,' may.out
 grep '^2302.000,1500000.000,1000000.000,1,' may.out
 grep '^2302.000,1450000.000,1000000.000,1,' june.out
 "$PROGRAM" check june.bps | grep '^ok: 251,001 points, 500,000 triangles, 2,000 rim edges'
+
+# A line of 1,000 points, 1 m above that floor. It passes 3 cm from each of a row's inner points.
+awk 'BEGIN {
+  print "x,y,z"
+  for (x = 0.5; x < 1000; x++) printf "%.1f,7400500.03,%.3f\n", 560000 + x, 2301.05 + (x - 0.5) / 1000
+}' > dike.csv
+"$PROGRAM" bank june.bps dike.csv -o dike.bps 2> dike.err
+[ "$(grep -c '^note: old point (.* 7400500.000) is 1.000 m below the new bank$' dike.err)" = 10 ]
+grep '^note: 489 more old points disagree with the new bank$' dike.err
