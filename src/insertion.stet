@@ -25,8 +25,13 @@ type Placement =
   | outside
 
 // Returns the point's number, or none if it's outside the pond. A spot that was measured before
-// takes the new height.
-pub fn insert(edit mesh: Mesh, point: Point, edit locator: Locator) -> PointId? {
+// takes the new height. A caller who knows that the point is near no bank can save a search.
+pub fn insert(
+  edit mesh: Mesh,
+  point: Point,
+  edit locator: Locator,
+  may_be_on_bank: Bool = true,
+) -> PointId? {
   claim if result is some(id) { mesh.points.get(id) == point } else { mesh == old mesh }
   claim every id, other in old mesh.points {
     if result == id { other.spot() == point.spot() } else { mesh.points.get(id) == other }
@@ -41,7 +46,7 @@ pub fn insert(edit mesh: Mesh, point: Point, edit locator: Locator) -> PointId? 
   }
 
   placement = match locator.find(mesh, point) {
-    :inside(side) => place_inside(mesh, point, side)
+    :inside(side) => place_inside(mesh, point, side, may_be_on_bank)
     :outside(rim) => place_outside(mesh, point, rim)
   }
 
@@ -96,7 +101,7 @@ spec fn is_beyond_rim(mesh: Mesh, side: SideId, point: Point) -> Bool {
     and area_of(mesh.points[mesh.sides[side].from], mesh.points[mesh.sides[side].to], point) < 0
 }
 
-fn place_inside(mesh: Mesh, point: Point, triangle: SideId) -> Placement {
+fn place_inside(mesh: Mesh, point: Point, triangle: SideId, may_be_on_bank: Bool) -> Placement {
   claim result is not :outside
   claim if result is :corner(id) { id < mesh.points.size and same_spot(mesh.points[id], point) }
   claim if is_counterclockwise(mesh) and holds(mesh, triangle, point) {
@@ -119,7 +124,7 @@ fn place_inside(mesh: Mesh, point: Point, triangle: SideId) -> Placement {
   }
 
   if under is some(side) and mesh.sides[side].is_bank() { return :edge(side) }
-  if bank_beside(mesh, point, triangle) is some(side) {
+  if may_be_on_bank and bank_beside(mesh, point, triangle) is some(side) {
     return if can_divide(mesh, side, point) { :edge(side) } else { :beside_bank(side) }
   }
 

@@ -6,6 +6,7 @@ import ./geometry { Point }
 import ./insertion { insert }
 import ./locate { Locator }
 import ./mesh { Mesh, PointId }
+import ./nearby { Line, pairs_along }
 import ./outskirts { far_outside }
 import ./revision { is_by_rim, keeps_pond, revisions_chain }
 import ./surface { Surface }
@@ -66,6 +67,7 @@ pub fn patch(surface: Surface, points: [Point]) -> Patched {
   var mesh = copy surface.mesh, locator = Locator()
   var point_ids: List<PointId?> = List.filled(points.size, none)
   (order, is_far) = (insertion_order(points), far_outside(surface, points))
+  by_banks = along_banks(surface.mesh, points)
   for done, at in order {
     invariant every tried in order[..done] {
       if point_ids[tried] is none { may_leave_out(surface.mesh, points[tried]) }
@@ -73,11 +75,19 @@ pub fn patch(surface: Surface, points: [Point]) -> Patched {
 
     if is_far[at] { continue }
     spec earlier = mesh
-    point_ids[at] = insert(edit mesh, points[at], edit locator)
+    point_ids[at] = insert(edit mesh, points[at], edit locator, by_banks.has(points[at]))
     proof revisions_chain(surface.mesh, earlier, mesh)
   }
 
   Patched { surface: Surface.of_edited(mesh), point_ids }
+}
+
+// The points that are within the tolerance of some bank's line. In a dense survey, looking around
+// every point for a bank would take longer than inserting it.
+fn along_banks(mesh: Mesh, points: [Point]) -> Set<Point> {
+  lines =
+    mesh.banks.map(bank => Line { start: mesh.points[bank.start], end: mesh.points[bank.end] })
+  Set.of(pairs_along(points, lines).map(((point, _)) => point))
 }
 
 // Inserting a survey line by line takes many flips for each point, and inserting it at random takes
