@@ -131,17 +131,36 @@ fn place_inside(mesh: Mesh, point: Point, triangle: SideId, may_be_on_bank: Bool
   if under is some(side) { :edge(side) } else { :triangle(triangle) }
 }
 
-// Finds a bank edge that should run through the point. Slivers of triangles may lie in between, so
-// this looks across any edge beyond which the point can see the whole of the next triangle.
+// The part of a side that a point can see, between the rays to two corners.
+data View { side: SideId, right: Point, left: Point }
+
+// Finds a bank edge that should run through the point, and that it can see the whole of. Slivers of
+// triangles may lie in between, so this looks across the edges that aren't banks.
 fn bank_beside(mesh: Mesh, point: Point, triangle: SideId) -> SideId? {
   claim if result is some(side) { may_divide(mesh, side, point) }
 
-  var pending = sides_of(triangle).filter(side => passes_near(mesh, side, point))
-  while pending.pop() is some(side) {
+  var pending = sides_of(triangle).map(side => {
+    (right, left) = mesh.ends(side)
+    View { side, right, left }
+  })
+
+  while pending.pop() is some(View { side, right, left }) {
+    if not passes_near(mesh, side, point) { continue }
     if mesh.sides[side].is_bank() {
-      if is_on_bank(mesh, side, point) and is_abreast(mesh, side, point) { return side }
-    } else if mesh.sides[side].twin is some(twin) and has_sound_halves(mesh, twin, point) {
-      pending.extend([next(twin), previous(twin)].filter(far => passes_near(mesh, far, point)))
+      is_whole = mesh.ends(side) == (right, left)
+      if is_whole and is_on_bank(mesh, side, point) and is_abreast(mesh, side, point) {
+        return side
+      }
+    } else if mesh.sides[side].twin is some(twin) {
+      apex = mesh.apex(twin)
+      if turn(point, right, apex) <= 0 {
+        pending.push(View { side: previous(twin), right, left })
+      } else if turn(point, apex, left) <= 0 {
+        pending.push(View { side: next(twin), right, left })
+      } else {
+        pending.push(View { side: next(twin), right, left: apex })
+        pending.push(View { side: previous(twin), right: apex, left })
+      }
     }
   }
 
@@ -174,6 +193,8 @@ fn pull_bank(edit mesh: Mesh, side: SideId, point: Point) -> List<SideId> {
   }
 
   (twin, added) = (mesh.sides[side].twin, mesh.sides.size)
+  (from, to) = mesh.ends(side)
+  pull = Pull { from, to, point }
   mesh.divide_edge(side, point)
   var unchecked: List<SideId> = [previous(side), added], changed = List<SideId>()
   if twin is some(far) { unchecked.extend([far, added + 3]) }
@@ -183,16 +204,18 @@ fn pull_bank(edit mesh: Mesh, side: SideId, point: Point) -> List<SideId> {
   // As in `add_rim_triangle`, this makes the triangle across the bank whole again.
   if twin is some(far) { flip_unchecked(edit mesh, next(far), edit unchecked) }
 
-  while unchecked.pop() is some(facing) {
+  while not unchecked.is_empty() {
     invariant is_revision(divided, mesh)
     invariant if is_counterclockwise(old mesh) { folds_only(mesh, unchecked) }
 
-    changed.extend(sides_of(facing))
-    (a, b, c) = mesh.corners(facing)
-    proof faces_twin(mesh, facing)
+    // Each hand is put right before going on, so that it never has two folds in a row.
+    one = unchecked.remove(unchecked.find_last_where(each => not pull.crosses(mesh, each)) else 0)
+    changed.extend(sides_of(one))
+    (a, b, c) = mesh.corners(one)
+    proof faces_twin(mesh, one)
     spec earlier = mesh
     if turn(a, b, c) <= 0 {
-      flip_unchecked(edit mesh, facing, edit unchecked)
+      flip_unchecked(edit mesh, pull.side_to_flip(mesh, one), edit unchecked)
       proof revisions_chain(divided, earlier, mesh)
     }
   }
@@ -201,7 +224,34 @@ fn pull_bank(edit mesh: Mesh, side: SideId, point: Point) -> List<SideId> {
   changed
 }
 
-// Flips a side, and lists the side of each new triangle that faces the old one's apex.
+// A bank edge, and the point that it's being pulled to.
+data Pull { from: Point, to: Point, point: Point }
+
+// Which side of the line from the point to the edge's middle a corner is on. It's 1 for `to`'s.
+fn Pull.hand(self, corner: Point) -> i128 {
+  (turn(@point, @from, corner) + turn(@point, @to, corner)).sign()
+}
+
+// Whether a side's triangle has a corner on each hand.
+fn Pull.crosses(self, mesh: Mesh, triangle: SideId) -> Bool {
+  hands = sides_of(triangle).map(side => @hand(mesh.apex(side)))
+  hands.has(1) and hands.has(-1)
+}
+
+// A folded triangle usually has an edge across the way, which has to go. If it's all on one hand,
+// then its corner that's next to the bank's end is hidden behind the other, and is cut off from the
+// point.
+fn Pull.side_to_flip(self, mesh: Mesh, folded: SideId) -> SideId {
+  claim result / 3 == folded / 3
+
+  facing = sides_of(folded).first_where(side => mesh.apex(side) == @point)
+    else panic("only the point's own triangles are folded")
+
+  if @crosses(mesh, folded) { return facing }
+  if @hand(mesh.ends(facing).0) > 0 { previous(facing) } else { next(facing) }
+}
+
+// Flips a side, and lists a side of each new triangle.
 fn flip_unchecked(edit mesh: Mesh, side: SideId, edit unchecked: List<SideId>) {
   claim mesh.points == old mesh.points and mesh.banks == old mesh.banks
   claim is_revision(old mesh, mesh)

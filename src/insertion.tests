@@ -108,3 +108,18 @@ test "after each point, the surface is sound and has its banks" (seed: u64) {
   expect not model.has_overlap(mesh)
   expect model.is_delaunay(mesh)
 }
+
+test "a point near a bank becomes part of one, unless something is in its way" (seed: u64) {
+  var rng = random.new(seed)
+  grid = each(fine(60), fine(400), coarse(10))
+  var mesh = copy outline.triangulate(random_outline(edit rng, grid)).mesh
+  for _ in 0..30 {
+    if rng.below(4) == 0 { mesh.mark_bank(rng.below(mesh.sides.size)) }
+    point = random_point(edit rng, grid)
+    has_way = model.has_way_to_bank(mesh, point)
+    placed = put(edit mesh, point)
+    if has_way { expect placed is some(id) and banks_at(mesh, id) > 0 }
+  }
+
+  _ = Surface(mesh)
+}

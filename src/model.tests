@@ -164,6 +164,25 @@ pub fn is_near(p: Point, a: Point, b: Point) -> Bool {
     and (2 * p.x - a.x - b.x).pow(2) + (2 * p.y - a.y - b.y).pow(2) <= dx * dx + dy * dy
 }
 
+// Whether a new point in the pond is near a bank and abreast of one of its edges, with no point or
+// bank in between.
+pub fn has_way_to_bank(mesh: Mesh, p: Point) -> Bool {
+  mesh.sides.any(side => {
+    bank = mesh.banks[side.bank else return false]
+    (start, end) = (mesh.points[bank.start], mesh.points[bank.end])
+    (a, b) = (mesh.points[side.from], mesh.points[side.to])
+    [from, to] = [a, b].map(q => (q.x - p.x) * (end.x - start.x) + (q.y - p.y) * (end.y - start.y))
+      else panic("an edge has two ends")
+
+    is_near(p, start, end)
+      and from.sign() * to.sign() <= 0
+      and area(a, b, p) > 0
+      and not mesh.points.any(q => q != a and q != b and holds([a, b, p], q))
+      and not cuts_a_bank(mesh, a, p)
+      and not cuts_a_bank(mesh, b, p)
+  })
+}
+
 // The old points that disagree with a new line, each with its height above it, in the order in
 // which they're named.
 pub fn disagreements(points: [Point], line: [Point]) -> List<(Point, Int)> {

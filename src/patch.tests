@@ -48,14 +48,13 @@ test "points rounded onto a slanted rim all divide it" {
   expect mesh.points.size == 99 and mesh.sides.count(side => side.twin is none) == 99
 }
 
-test "a bank runs through every point that's measured along it, in order" (seed: u64) {
-  var rng = random.new(seed)
-  (length, spread) = (each(25_000, 750_000), each(0, 1, 25, 50))
-  rise = each(0, rng.below(length))
-  (start, end) = (at(0, 0), at(length, rise))
-  north = [at(length, 9 * length), at(0, 9 * length)]
-  south = [at(0, -22_500), at(length, -22_500)]
-  var pond = if each(false, true) {
+// A pond that has a bank from the origin to `end`, as part of its rim or as a dike, and that bank's
+// number.
+fn pond_with_bank(end: Point, is_rim: Bool) -> (Surface, Int) {
+  start = at(0, 0)
+  north = [at(end.x, 9 * end.x), at(0, 9 * end.x)]
+  south = [at(0, -22_500), at(end.x, -22_500)]
+  pond = if is_rim {
     outline.triangulate([start, end] + north)
   } else {
     bank_line.mark(outline.triangulate(south[..] + north), [start, end])
@@ -64,6 +63,17 @@ test "a bank runs through every point that's measured along it, in order" (seed:
   bank = pond.mesh.banks.find_where(
     line => Set.of([line.start, line.end].map(id => pond.mesh.points[id])) == Set.of([start, end])
   ) else panic("the line is a bank")
+
+  (pond, bank)
+}
+
+test "a bank runs through every point that's measured along it, in order" (seed: u64) {
+  var rng = random.new(seed)
+  (length, spread) = (each(25_000, 750_000), each(0, 1, 25, 50))
+  rise = each(0, rng.below(length))
+  (start, end) = (at(0, 0), at(length, rise))
+  (empty, bank) = pond_with_bank(end, is_rim: each(false, true))
+  var pond = empty
 
   // The crest's points are at least 25 cm apart, so there's no doubt about their order.
   var crest = Set.of([start, end])
@@ -84,6 +94,41 @@ test "a bank runs through every point that's measured along it, in order" (seed:
   }
 
   expect model.is_delaunay(pond.mesh)
+}
+
+// The floor's points are all more than 50 mm off the line, so nothing is in any point's way.
+fn check_close_crest(seed: u64, is_rim: Bool) {
+  var rng = random.new(seed)
+  (start, end) = (at(0, 0), at(25_000, rng.below(2) * rng.below(25_000)))
+  (reach, spacing) = (10 + rng.below(1000), 1 + 24 * rng.below(2))
+  (empty, bank) = pond_with_bank(end, is_rim)
+  var pond = empty, crest = Set.of([start, end])
+  for _ in 0..8 {
+    survey = List.filled_by(5, _ => {
+      x = 9000 + rng.below(reach) / spacing * spacing
+      at(x, (x * end.y / end.x + rng.below(141) - 70) / spacing * spacing)
+    })
+
+    crest.extend(survey.filter(point => model.ring_area([start, end, point]).abs() <= 50 * end.x))
+    pond = patch(pond, survey).surface
+    route = model.route(pond.mesh, bank, start)
+    expect Set.of(route) == crest
+    expect route.map(point => point.x * end.x + point.y * end.y).is_sorted()
+  }
+
+  expect model.is_delaunay(pond.mesh)
+}
+
+test "a crest's points join it in order, though they're closer than they're accurate" (seed: u64) {
+  check_close_crest(seed, is_rim: each(false, true))
+}
+
+test "a point reaches its dike, though a corner in between is hidden behind another" {
+  check_close_crest(17_731_467_287_610_196_344, is_rim: false)
+}
+
+test "a point reaches its dike, though two corners in a row are hidden" {
+  check_close_crest(7_981, is_rim: each(false, true))
 }
 
 test "a crest that's surveyed with centimeters of error has its notch as the brim" (seed: u64) {
