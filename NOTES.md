@@ -1,7 +1,12 @@
 # Notes
 
 ## Open questions
-None.
+- **Should the 5 cm reach right up to a stretch's ends, and around them?** They're measured as the
+  2 mm were, so a point also has to be in the circle that has the stretch as its diameter. That
+  leaves a gap beside each listed point. With a dike listed at (50, 0), (50, 50) and (50, 100), a point
+  at (50.03, 50) doesn't join it, and `bank` doesn't name an old one there, though (50.03, 50.001)
+  counts. At 5 cm off, the gap is 5 mm long between stretches of a meter, and 10 cm between stretches
+  of 10 cm. It also takes in the wedge outside a bend. Closing it would change what makes a file sound.
 
 ## Rules that must always hold
 1. If one triangle names another as its neighbor, that one names it back, across the same edge.
@@ -30,6 +35,7 @@ None.
 - A point near a bank divides the edge that it's abreast of. Unless it's exactly on that edge, it
   doesn't if another bank, or a point that isn't part of this one, is in the way. A point just
   outside the rim then divides another of its edges, if it can, so as not to be left out.
+- A point that's near two banks becomes part of only one.
 - A new bank may cross another only at one of its own points. If it runs exactly through an old
   point, that point becomes part of it, and keeps its height.
 - An old point disagrees with a new line if its spot isn't listed in the line, it's within the 5 cm of

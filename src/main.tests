@@ -406,6 +406,20 @@ test "a bank that's refused names no old points" with scenarios {
   })
 }
 
+test "a line from floor to notch to floor opens a notch that's walled in" with scenarios {
+  with_pond(() => {
+    write_file("dike.csv", "x,y,z\n15,0,1\n15,10,1\n")
+    write_file("s.csv", "x,y,z\n10,5,0\n20,5,0\n15,4.9,1\n14.97,5,0.5\n15,5.1,1\n")
+    write_file("channel.csv", "x,y,z\n10,5,0\n14.97,5,0.5\n20,5,0\n")
+    expect run_command("bank pond.bps dike.csv -o a.bps").exit_code == 0
+    expect run_command("patch a.bps s.csv -o walled.bps").stdout
+      .ends_with(",2,brim at (0.000 0.000)\n")
+    expect run_command("bank walled.bps channel.csv -o open.bps").exit_code == 0
+    expect run_command("volumes open.bps").stdout
+      .contains("pool at (20.000 5.000) joins (10.000 5.000) above 0.500")
+  })
+}
+
 // Three close points that were rounded onto a straight bank can make a sliver of a triangle.
 test "a notch in the rim lowers the brim, though a sliver lies in between" with scenarios {
   with_pond(() => {
