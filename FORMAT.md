@@ -20,7 +20,8 @@ A side runs from its own corner to the next side's corner.
 | Mark | u32 | The bank that this edge is part of, or 0xFFFFFFFF for none |
 
 A file is sound if:
-- linked sides link to each other, run opposite ways between the same two points, and have the same mark;
+- linked sides link to each other, run opposite ways between the same two points, and have the same
+  mark;
 - every triangle is counterclockwise and has some area, and every point is in a triangle;
 - each bank's edges run unbroken from one of its ends to the other, within 50 mm of the straight
   line, measured along x or along y, and inside or on the circle that has that line as its diameter;

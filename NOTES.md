@@ -1,12 +1,13 @@
 # Notes
 
 ## Open questions
-- **Should the 5 cm reach right up to a stretch's ends, and around them?** They're measured as the
-  2 mm were, so a point also has to be in the circle that has the stretch as its diameter. That
-  leaves a gap beside each listed point. With a dike listed at (50, 0), (50, 50) and (50, 100), a point
-  at (50.03, 50) doesn't join it, and `bank` doesn't name an old one there, though (50.03, 50.001)
-  counts. At 5 cm off, the gap is 5 mm long between stretches of a meter, and 10 cm between stretches
-  of 10 cm. It also takes in the wedge outside a bend. Closing it would change what makes a file sound.
+- **Should the 5 cm reach right up to a stretch's ends, and around them?** They're measured as the 2
+  mm were, so a point also has to be in the circle that has the stretch as its diameter. That leaves
+  a gap beside each listed point. With a dike listed at (50, 0), (50, 50) and (50, 100), a point at
+  (50.03, 50) doesn't join it, and `bank` doesn't name an old one there, though (50.03, 50.001)
+  counts. At 5 cm off, the gap is 5 mm long between stretches of a meter, and 10 cm between
+  stretches of 10 cm. It also takes in the wedge outside a bend. Closing it would change what makes
+  a file sound.
 
 ## Rules that must always hold
 1. If one triangle names another as its neighbor, that one names it back, across the same edge.
@@ -20,8 +21,8 @@
 9. `bank` never passes over an old point that disagrees with its line without naming or counting it.
 
 ## Other rules
-- A CSV file's numbers are rounded to the millimeter, and a half to the even one. `--step` and a level
-  take at most 3 decimals.
+- A CSV file's numbers are rounded to the millimeter, and a half to the even one. `--step` and a
+  level take at most 3 decimals.
 - Column names may be in either case and any order, and other columns are ignored.
 - A CSV file that gives two heights for one spot is refused. An exact repeat counts as remeasured.
 - An outline may run either way and may repeat its first corner at the end, but may not touch itself.
@@ -38,10 +39,10 @@
 - A point that's near two banks becomes part of only one.
 - A new bank may cross another only at one of its own points. If it runs exactly through an old
   point, that point becomes part of it, and keeps its height.
-- An old point disagrees with a new line if its spot isn't listed in the line, it's within the 5 cm of
-  one of the line's stretches, and it's more than 0.100 m above or below that stretch's nearest spot.
-  The stretch's height runs evenly between its listed ends, and is rounded to the millimeter, a half
-  to the even one.
+- An old point disagrees with a new line if its spot isn't listed in the line, it's within the 5 cm
+  of one of the line's stretches, and it's more than 0.100 m above or below that stretch's nearest
+  spot. The stretch's height runs evenly between its listed ends, and is rounded to the millimeter,
+  a half to the even one.
 - `bank` names such points after it has saved, each once, by its greatest difference. The greatest
   comes first, and ties go by x and then y. A point that's as far above one stretch as it's below
   another is called below.
