@@ -6,13 +6,6 @@ proof fn corners_bound_area(bounds: Bounds, p: Point, a: Point, b: Point) {
     (any corner in bounds.corners() { area_of(a, b, corner) <= area_of(a, b, p) })
       and any corner in bounds.corners() { area_of(a, b, corner) >= area_of(a, b, p) }
   }
-
-  if holds(bounds, p) {
-    corners = bounds.corners()
-    low = Int(b.y > a.y) + 2 * Int(b.x < a.x)
-    prove area_of(a, b, corners[low]) <= area_of(a, b, p) by { cases low }
-    prove area_of(a, b, corners[3 - low]) >= area_of(a, b, p) by { cases low }
-  }
 }
 
 proof fn least_power(bounds: Bounds, p: Point, a: Point, b: Point) {
@@ -22,6 +15,8 @@ proof fn least_power(bounds: Bounds, p: Point, a: Point, b: Point) {
 
   if holds(bounds, p) {
     nearest = bounds.nearest_to_middle(a, b)
+
+    // The power has a term for x and one for y, and each is least at the middle.
     nearer_the_middle(nearest.x, p.x, a.x, b.x)
     nearer_the_middle(nearest.y, p.y, a.y, b.y)
   }
