@@ -1,24 +1,22 @@
 # Notes
 
-## Open questions
-- **Should the 5 cm reach right up to a stretch's ends, and around them?** They're measured as the 2
-  mm were, so a point also has to be in the circle that has the stretch as its diameter. That leaves
-  a gap beside each listed point. With a dike listed at (50, 0), (50, 50) and (50, 100), a point at
-  (50.03, 50) doesn't join it, and `bank` doesn't name an old one there, though (50.03, 50.001)
-  counts. At 5 cm off, the gap is 5 mm long between stretches of a meter, and 10 cm between
-  stretches of 10 cm. It also takes in the wedge outside a bend. Closing it would change what makes
-  a file sound.
-
 ## Rules that must always hold
 1. If one triangle names another as its neighbor, that one names it back, across the same edge.
 2. The triangles cover the whole pond, and no spot is covered twice.
 3. A marked bank edge may be divided, but it's never flipped away.
 4. The volume never falls as the level rises.
-5. Every point that I measured is in the revised surface at its height, or I'm told why it isn't.
+5. Every point that I measured is in the revised surface at its height, or I'm told why it isn't. An
+   old point that `--replace` retires or raises is counted.
 6. A damaged surface is refused, and a run that fails never spoils a file that I had.
-7. A point that I measure within 5 cm of a bank becomes part of it, unless something is in its way.
+7. A point that I measure within 5 cm of a bank becomes part of it, unless something is in its way,
+   or it's in the gap at a stretch's end, which is described below.
 8. However often a bank is resurveyed, it stays within 5 cm of the line that I first marked.
 9. `bank` never passes over an old point that disagrees with its line without naming or counting it.
+   A point in the gap at a stretch's end doesn't disagree with that stretch.
+10. `--replace` leaves no covered floor point behind, and never removes or changes an old point that
+    isn't covered, or one of the survey's own.
+11. Compared with a plain `patch`, `--replace` never moves a bank on the map, lowers one, or changes
+    the rim.
 
 ## Other rules
 - A CSV file's numbers are rounded to the millimeter, and a half to the even one. `--step` and a
@@ -31,6 +29,10 @@
   saved.
 - The 5 cm are measured along x or along y, from the bank's line as first marked. 50 mm is on the
   bank, and 51 mm isn't.
+- The 5 cm only count inside or on the circle that has the stretch as its diameter. That leaves a gap
+  at each end, which takes in the wedge outside a bend. With a dike listed at (50, 0), (50, 50) and
+  (50, 100), a point at (50.03, 50) doesn't join it, and `bank` doesn't name an old one there, though
+  (50.03, 50.001) counts.
 - An old point that's near a bank is never pulled into it. Measuring its spot again only changes its
   height.
 - A point near a bank divides the edge that it's abreast of. Unless it's exactly on that edge, it
@@ -46,6 +48,17 @@
 - `bank` names such points after it has saved, each once, by its greatest difference. The greatest
   comes first, and ties go by x and then y. A point that's as far above one stretch as it's below
   another is called below.
+- The reach of `--replace` is more than 0, and has at most 3 decimals. The survey goes in as it does
+  without the option, and what it covers is judged on the banks as they then stand, rim included.
+- A floor point is one that isn't part of a bank, and an old point is one whose spot the survey
+  doesn't measure. A floor point of the survey covers an old point that's at most the reach away on
+  the map, if the straight line between them touches no bank edge, except at the old point itself. A
+  line that grazes a dike's end touches it.
+- A covered floor point is retired. A covered point of an inner bank that's lower than every point
+  that covers it is raised to the lowest of them. A point of the rim stays as it is, even where a
+  dike meets it.
+- `--replace` counts the old points after it has saved, and names the raised ones. The greatest rise
+  comes first, and ties go by x and then y. It names ten at most, and counts the rest.
 - A table has a row for the deepest point, the brim, the last level and each multiple of the step.
 - Above the brim, volumes are as if a vertical wall stood on the rim, and the output says so.
 - Ground exactly at the level is dry, so two pools join only above their sill.
