@@ -376,6 +376,60 @@ pub fn Mesh.divide_edge(edit self, ab: SideId, point: Point) {
   proof after_division(old self, self, ab, point)
 }
 
+// Turns the triangles pab, pbc and pca into abc, which takes the place of pab. That leaves p in no
+// triangle. The last two triangles move into the gaps, so pab has to come before the other two.
+pub fn Mesh.merge_triangles(edit self, pa: SideId) {
+  pb = @sides[previous(pa)].twin else panic("the point isn't on the rim")
+  pc = @sides[previous(pb)].twin else panic("the point isn't on the rim")
+  if @sides[previous(pc)].twin != pa or pa / 3 >= min(pb, pc) / 3 {
+    panic("the point has three triangles, and this is the first")
+  }
+
+  if @sides[pa].is_bank() or @sides[pb].is_bank() or @sides[pc].is_bank() {
+    panic("the point isn't part of a bank")
+  }
+
+  move_side(edit @sides, next(pb), previous(pa))
+  move_side(edit @sides, next(pc), pa)
+  drop_triangle(edit @sides, max(pb, pc) / 3)
+  drop_triangle(edit @sides, min(pb, pc) / 3)
+}
+
+// The same mesh without some points that are in no triangle. The others are numbered afresh, in the
+// same order.
+pub fn Mesh.without_points(take self, is_dropped: [Bool]) -> Mesh {
+  var points = List<Point>(), new_ids = List<PointId?>()
+  for id, point in @points {
+    new_ids.push(if is_dropped[id] { none } else { points.size })
+    if not is_dropped[id] { points.push(point) }
+  }
+
+  var sides = take @sides
+  for edit side in sides {
+    side = Side { ..side, from: new_id(new_ids, side.from), to: new_id(new_ids, side.to) }
+  }
+
+  banks =
+    @banks.map(bank => Bank { start: new_id(new_ids, bank.start), end: new_id(new_ids, bank.end) })
+  Mesh { points, sides, banks, rim_size: @rim_size }
+}
+
+fn new_id(new_ids: [PointId?], id: PointId) -> PointId {
+  new_ids[id] else panic("a point that's dropped is in no triangle")
+}
+
+// Puts the last triangle in the place of one that no other links to.
+fn drop_triangle(edit sides: List<Side>, triangle: Size) {
+  (gap, last) = (3 * triangle, sides.size - 3)
+  if gap != last {
+    move_side(edit sides, last, gap)
+    move_side(edit sides, last + 1, gap + 1)
+    move_side(edit sides, last + 2, gap + 2)
+  }
+
+  sides.truncate(last)
+}
+
 // Copies a side to another place, and has its twin link to it there.
 fn move_side(edit sides: List<Side>, source: SideId, target: SideId) {
   sides[target] = sides[source]

@@ -90,3 +90,27 @@ test "dividing the rim adds one triangle" {
   expect triangles(mesh) == [[0, 4, 2], [0, 2, 3], [1, 2, 4]]
   expect mesh.rim().map(side => mesh.sides[side].from) == [0, 4, 1, 2, 3]
 }
+
+test "a merge undoes a split, and fills the gaps with the last triangles" {
+  var mesh = square()
+  mesh.split_triangle(0, at(700, 200))
+  mesh.split_triangle(3, at(200, 700))
+  mesh.merge_triangles(2)
+  expect triangles(mesh) == [[0, 1, 2], [0, 2, 5], [2, 3, 5], [3, 0, 5]]
+  expect Mesh(mesh.points, mesh.sides, mesh.banks) == mesh
+
+  mesh.merge_triangles(5)
+  expect mesh.without_points([false, false, false, false, true, true]) == square()
+}
+
+test "the points after a dropped one are numbered afresh, in triangles and in banks" {
+  var mesh = square()
+  mesh.split_triangle(0, at(700, 200))
+  mesh.split_triangle(3, at(200, 700))
+  mesh.mark_bank(5)
+  mesh.merge_triangles(2)
+  fewer = mesh.without_points([false, false, false, false, true, false])
+  expect fewer.points == square().points + [at(200, 700)]
+  expect triangles(fewer) == [[0, 1, 2], [0, 2, 4], [2, 3, 4], [3, 0, 4]]
+  expect fewer.banks == square().banks + [Bank { start: 4, end: 0 }]
+}
