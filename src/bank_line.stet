@@ -6,7 +6,7 @@ import ./cover { is_convex_at, is_counterclockwise }
 import ./delaunay
 import ./geometry { Point, crosses, crossing_allows_flip, dot, lies_on, same_spot, turn }
 import ./insertion { insert }
-import ./locate { Locator }
+import ./locate { Locator, spokes_of }
 import ./mesh { Mesh, PointId, SideId, faces_twin, next, previous, sides_of }
 import ./patch { adds_only_measured, has_one_height_per_spot, keeps_unmeasured, may_leave_out }
 import ./revision { is_revision, keeps_pond, revisions_chain }
@@ -114,38 +114,6 @@ fn join(edit mesh: Mesh, start: PointId, end: PointId, edit locator: Locator) {
   }
 
   delaunay.relax(edit mesh, disturbed.keys().flat_map(triangle => sides_of(3 * triangle)))
-}
-
-// The sides that start at a point.
-fn spokes_of(mesh: Mesh, point: PointId, edit locator: Locator) -> List<SideId> {
-  claim every spoke in result { spoke < mesh.sides.size and mesh.sides[spoke].from == point }
-
-  :inside(triangle) = locator.find(mesh, mesh.points[point]) else panic("a corner is in the pond")
-  first = sides_of(triangle).first_where(side => mesh.sides[side].from == point)
-    else panic("a triangle that holds a point of the mesh has it as a corner")
-
-  var spokes: List<SideId> = [first], spoke = first
-  while mesh.sides[previous(spoke)].twin is some(turned) {
-    invariant spokes.has(spoke)
-      and every each in spokes { each < mesh.sides.size and mesh.sides[each].from == point }
-
-    if turned == first { return spokes }
-    spoke = turned
-    spokes.push(spoke)
-  }
-
-  // That met the rim, so the rest are the other way around.
-  spoke = first
-  while mesh.sides[spoke].twin is some(twin) {
-    invariant spoke < mesh.sides.size
-      and mesh.sides[spoke].from == point
-      and every each in spokes { each < mesh.sides.size and mesh.sides[each].from == point }
-
-    spoke = next(twin)
-    spokes.push(spoke)
-  }
-
-  spokes
 }
 
 fn next_stretch(mesh: Mesh, spokes: [SideId], target: Point) -> Stretch {

@@ -20,6 +20,9 @@ pub type Locator { near: SideId, rim: List<SideId> = [] }
 
 pub fn Locator.new(near: SideId = 0) -> Locator { Locator { near } }
 
+// An edit that removes triangles has to say where to start the next search.
+pub fn Locator.move_to(edit self, side: SideId) { @near = side }
+
 pub fn Locator.find(edit self, mesh: Mesh, point: Point) -> Location {
   claim if is_counterclockwise(mesh) {
     match result {
@@ -97,7 +100,9 @@ fn is_whole_rim(mesh: Mesh, sides: [SideId]) -> Bool {
 
   if sides.size != mesh.rim_size { return false }
   var last = sides.last() else return false
+  if last >= mesh.sides.size { return false }
   for side in sides {
+    if side >= mesh.sides.size { return false }
     if mesh.sides[side].twin is not none or mesh.sides[side].from != mesh.sides[last].to {
       return false
     }
@@ -126,4 +131,36 @@ fn walk_east(mesh: Mesh, point: Point, entry: SideId) -> SideId? {
     if point.is_within(a, b, c) { return side }
     side = try mesh.sides[if c.y > point.y { next(side) } else { previous(side) }].twin
   }
+}
+
+// The sides that start at a point.
+pub fn spokes_of(mesh: Mesh, point: mesh.PointId, edit locator: Locator) -> List<SideId> {
+  claim every spoke in result { spoke < mesh.sides.size and mesh.sides[spoke].from == point }
+
+  :inside(triangle) = locator.find(mesh, mesh.points[point]) else panic("a corner is in the pond")
+  first = sides_of(triangle).first_where(side => mesh.sides[side].from == point)
+    else panic("a triangle that holds a point of the mesh has it as a corner")
+
+  var spokes: List<SideId> = [first], spoke = first
+  while mesh.sides[previous(spoke)].twin is some(turned) {
+    invariant spokes.has(spoke)
+      and every each in spokes { each < mesh.sides.size and mesh.sides[each].from == point }
+
+    if turned == first { return spokes }
+    spoke = turned
+    spokes.push(spoke)
+  }
+
+  // That met the rim, so the rest are the other way around.
+  spoke = first
+  while mesh.sides[spoke].twin is some(twin) {
+    invariant spoke < mesh.sides.size
+      and mesh.sides[spoke].from == point
+      and every each in spokes { each < mesh.sides.size and mesh.sides[each].from == point }
+
+    spoke = next(twin)
+    spokes.push(spoke)
+  }
+
+  spokes
 }

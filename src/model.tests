@@ -69,6 +69,17 @@ pub fn banks(mesh: Mesh) -> Set<(Int, Int)> {
   )
 }
 
+pub fn is_floor(mesh: Mesh, point: Point) -> Bool {
+  not bank_edges(mesh).any(((a, b, _, _)) => a == point or b == point)
+}
+
+// Each marked side's ends, its bank, and whether it's on the rim.
+pub fn bank_edges(mesh: Mesh) -> List<(Point, Point, Int, Bool)> {
+  mesh.sides.filter_map(side => {
+    (mesh.points[side.from], mesh.points[side.to], Int(try side.bank), side.twin is none)
+  })
+}
+
 // The points that a bank runs through, from one of its ends.
 pub fn route(mesh: Mesh, bank: Int, start: Point) -> List<Point> {
   var edges = mesh.sides.filter(side => side.bank == bank).flat_map(side => {

@@ -93,7 +93,7 @@ fn along_banks(mesh: Mesh, points: [Point]) -> Set<Point> {
 // Inserting a survey line by line takes many flips for each point, and inserting it at random takes
 // long walks. So it goes in random batches that double in size, each sorted to keep the walks
 // short.
-fn insertion_order(points: [Point]) -> List<Int> {
+pub fn insertion_order(points: [Point]) -> List<Int> {
   claim every at in result { 0 <= at < points.size }
   claim every at in 0..points.size { result.has(at) }
 

@@ -1,5 +1,6 @@
 // Ponds that the tests of several modules share.
 import random
+import ./bank_line
 import ./geometry { Coordinate, Height, Point, find_contact }
 import ./mesh { Mesh }
 import ./outline
@@ -24,6 +25,9 @@ pub data Grid { width: Int, spacing: Int = 1 }
 // In a narrow grid, many points line up or coincide. With this spacing, a bank takes in the points
 // up to two spots away, and the rest are floor.
 pub fn coarse(width: Int) -> Grid { Grid { width, spacing: 25 } }
+
+// With this spacing, a bank takes in few points but those that are exactly on it.
+pub fn sparse(width: Int) -> Grid { Grid { width, spacing: 1000 } }
 
 // With this spacing, a narrow grid is all within reach of its banks.
 pub fn fine(width: Int) -> Grid { Grid { width } }
@@ -57,4 +61,19 @@ pub fn random_survey(edit rng: random.Rng, grid: Grid) -> List<Point> {
 pub fn random_pond(edit rng: random.Rng, grid: Grid) -> Surface {
   empty = outline.triangulate(random_outline(edit rng, grid))
   patch(empty, random_survey(edit rng, grid)).surface
+}
+
+// A bumpy pond with a few dikes, which may be open or closed. Every other one is a square, since
+// the bays of the rest leave little floor.
+pub fn random_diked_pond(edit rng: random.Rng, grid: Grid) -> Surface {
+  far = grid.width - 1
+  corners: List<Point> = [grid.at(0, 0), grid.at(far, 0), grid.at(far, far), grid.at(0, far)]
+  var pond =
+    outline.triangulate(if rng.below(2) == 0 { corners } else { random_outline(edit rng, grid) })
+  for _ in 0..rng.below(6) {
+    line = List.filled_by(2 + rng.below(2), _ => random_point(edit rng, grid))
+    pond = bank_line.mark(pond, line) catch _ { continue }
+  }
+
+  patch(pond, random_survey(edit rng, grid)).surface
 }
