@@ -1,5 +1,6 @@
 // Finds the points that are along straight lines, without comparing every point with every line.
-import ./geometry { Coordinate, Point, area_of, bank_tolerance, dot, lies_along, power_of, turn }
+import ./bounds { Bounds, bounds_of, corners_bound_area, holds }
+import ./geometry { Point, area_of, bank_tolerance, dot, lies_along, power_of, turn }
 
 part proofs/nearby
 
@@ -25,13 +26,13 @@ pub fn pairs_along(points: [Point], lines: [Line]) -> List<(Point, Line)> {
   claim are_pairs_along(result, points, lines)
 
   bounds = bounds_of(points) else return []
-  near = lines.filter(line => bounds.may_reach(line))
+  near = lines.filter(line => may_reach(bounds, line))
   if near.size <= few_lines or max(bounds.width(), bounds.length()) <= bank_tolerance {
     return compare_all(points, near)
   }
 
-  pairs_along(points.filter(point => bounds.is_in_first_half(point)), near)
-    + pairs_along(points.filter(point => not bounds.is_in_first_half(point)), near)
+  pairs_along(points.filter(point => is_in_first_half(bounds, point)), near)
+    + pairs_along(points.filter(point => not is_in_first_half(bounds, point)), near)
 }
 
 fn compare_all(points: [Point], lines: [Line]) -> List<(Point, Line)> {
@@ -47,68 +48,32 @@ fn compare_all(points: [Point], lines: [Line]) -> List<(Point, Line)> {
   pairs
 }
 
-data Bounds { west: Coordinate, east: Coordinate, south: Coordinate, north: Coordinate }
-
-spec fn holds(bounds: Bounds, point: Point) -> Bool {
-  bounds.west <= point.x <= bounds.east and bounds.south <= point.y <= bounds.north
-}
-
-fn bounds_of(points: [Point]) -> Bounds? {
-  claim if result is some(bounds) {
-    every point in points { holds(bounds, point) }
+fn is_in_first_half(bounds: Bounds, point: Point) -> Bool {
+  Bounds { west, east, south, north } = bounds
+  if bounds.width() > bounds.length() {
+    2 * point.x < west + east
   } else {
-    points.is_empty()
+    2 * point.y < south + north
   }
-
-  first = try points.first()
-  var bounds = Bounds { west: first.x, east: first.x, south: first.y, north: first.y }
-  for point in points {
-    bounds = Bounds {
-      west: min(bounds.west, point.x),
-      east: max(bounds.east, point.x),
-      south: min(bounds.south, point.y),
-      north: max(bounds.north, point.y),
-    }
-  }
-
-  bounds
-}
-
-fn Bounds.width(self) -> Int { @east - @west }
-fn Bounds.length(self) -> Int { @north - @south }
-
-fn Bounds.is_in_first_half(self, point: Point) -> Bool {
-  if @width() > @length() { 2 * point.x < @west + @east } else { 2 * point.y < @south + @north }
 }
 
 // No spot is along a line if they're all too far to one side of it, or all beyond its ends.
-fn Bounds.may_reach(self, line: Line) -> Bool {
+fn may_reach(bounds: Bounds, line: Line) -> Bool {
   claim every point: Point {
-    if holds(self, point) and lies_along(point, line.start, line.end) { result }
+    if holds(bounds, point) and lies_along(point, line.start, line.end) { result }
   } by {
-    corners_bound_area(self, point, line.start, line.end)
-    least_power(self, point, line.start, line.end)
+    corners_bound_area(bounds, point, line.start, line.end)
+    least_power(bounds, point, line.start, line.end)
   }
 
   Line { start: a, end: b } = line
   limit = bank_tolerance * max((b.x - a.x).abs(), (b.y - a.y).abs())
-  offsets = @corners().map(corner => turn(a, b, corner))
+  offsets = bounds.corners().map(corner => turn(a, b, corner))
   offsets.any(offset => offset <= limit)
     and offsets.any(offset => offset >= -limit)
-    and dot(@nearest_to_middle(a, b), a, b) <= 0
+    and dot(nearest_to_middle(bounds, a, b), a, b) <= 0
 }
 
-fn Bounds.corners(self) -> [Point; 4] {
-  [
-    Point { x: @west, y: @south, z: 0 },
-    Point { x: @east, y: @south, z: 0 },
-    Point { x: @west, y: @north, z: 0 },
-    Point { x: @east, y: @north, z: 0 },
-  ]
-}
-
-fn Bounds.nearest_to_middle(self, a: Point, b: Point) -> Point {
-  x = min(max((a.x + b.x) / 2, @west), @east)
-  y = min(max((a.y + b.y) / 2, @south), @north)
-  Point { x, y, z: 0 }
+fn nearest_to_middle(bounds: Bounds, a: Point, b: Point) -> Point {
+  bounds.nearest_to((a.x + b.x) / 2, (a.y + b.y) / 2)
 }

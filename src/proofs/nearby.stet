@@ -1,20 +1,13 @@
 // Why no point in a box is along a line that the box can't reach.
 part of nearby
 
-proof fn corners_bound_area(bounds: Bounds, p: Point, a: Point, b: Point) {
-  claim if holds(bounds, p) {
-    (any corner in bounds.corners() { area_of(a, b, corner) <= area_of(a, b, p) })
-      and any corner in bounds.corners() { area_of(a, b, corner) >= area_of(a, b, p) }
-  }
-}
-
 proof fn least_power(bounds: Bounds, p: Point, a: Point, b: Point) {
   claim if holds(bounds, p) {
-    power_of(bounds.nearest_to_middle(a, b), a, b) <= power_of(p, a, b)
+    power_of(nearest_to_middle(bounds, a, b), a, b) <= power_of(p, a, b)
   }
 
   if holds(bounds, p) {
-    nearest = bounds.nearest_to_middle(a, b)
+    nearest = nearest_to_middle(bounds, a, b)
 
     // The power has a term for x and one for y, and each is least at the middle.
     nearer_the_middle(nearest.x, p.x, a.x, b.x)

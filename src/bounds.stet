@@ -1,0 +1,52 @@
+// Boxes on the map, which let a search pass over many points at once.
+import ./geometry { Coordinate, Point, area_of }
+
+pub data Bounds { west: Coordinate, east: Coordinate, south: Coordinate, north: Coordinate }
+
+pub spec fn holds(bounds: Bounds, point: Point) -> Bool {
+  bounds.west <= point.x <= bounds.east and bounds.south <= point.y <= bounds.north
+}
+
+pub fn bounds_of(points: [Point]) -> Bounds? {
+  claim if result is some(bounds) {
+    every point in points { holds(bounds, point) }
+  } else {
+    points.is_empty()
+  }
+
+  first = try points.first()
+  var bounds = Bounds { west: first.x, east: first.x, south: first.y, north: first.y }
+  for point in points {
+    bounds = Bounds {
+      west: min(bounds.west, point.x),
+      east: max(bounds.east, point.x),
+      south: min(bounds.south, point.y),
+      north: max(bounds.north, point.y),
+    }
+  }
+
+  bounds
+}
+
+pub fn Bounds.width(self) -> Int { @east - @west }
+pub fn Bounds.length(self) -> Int { @north - @south }
+
+pub fn Bounds.corners(self) -> [Point; 4] {
+  [
+    Point { x: @west, y: @south, z: 0 },
+    Point { x: @east, y: @south, z: 0 },
+    Point { x: @west, y: @north, z: 0 },
+    Point { x: @east, y: @north, z: 0 },
+  ]
+}
+
+pub fn Bounds.nearest_to(self, x: Int, y: Int) -> Point {
+  Point { x: min(max(x, @west), @east), y: min(max(y, @south), @north), z: 0 }
+}
+
+pub proof fn corners_bound_area(bounds: Bounds, p: Point, a: Point, b: Point) {
+  claim if holds(bounds, p) {
+    (any corner in bounds.corners() { area_of(a, b, corner) <= area_of(a, b, p) })
+      and any corner in bounds.corners() { area_of(a, b, corner) >= area_of(a, b, p) }
+  }
+}
