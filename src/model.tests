@@ -241,3 +241,31 @@ pub fn cuts_a_bank(mesh: Mesh, a: Point, b: Point) -> Bool {
     i128(area(a, b, c)) * area(a, b, d) < 0 and i128(area(c, d, a)) * area(c, d, b) < 0
   })
 }
+
+// Whether the line from a shot to an old point touches the edge ab, except at the old point. This
+// works out how far along that line they meet.
+fn is_blocked(shot: Point, point: Point, a: Point, b: Point) -> Bool {
+  (dx, dy) = (shot.x - point.x, shot.y - point.y)
+  (off_a, off_b) = (i128(area(point, shot, a)), i128(area(point, shot, b)))
+  [on_a, on_b] = [a, b].map(q => i128((q.x - point.x) * dx + (q.y - point.y) * dy))
+    else panic("an edge has two ends")
+
+  whole = dx * dx + dy * dy
+  if off_a == 0 and off_b == 0 { return max(on_a, on_b) > 0 and min(on_a, on_b) <= whole }
+  if off_a * off_b > 0 { return false }
+  meeting = on_a * off_b.abs() + on_b * off_a.abs()
+  0 < meeting <= whole * (off_a.abs() + off_b.abs())
+}
+
+// The heights of the shots that cover an old point.
+pub fn cover_heights(
+  point: Point,
+  shots: [Point],
+  edges: [(Point, Point)],
+  reach: Int,
+) -> List<Int> {
+  shots
+    .filter(shot => (shot.x - point.x).pow(2) + (shot.y - point.y).pow(2) <= reach * reach)
+    .filter(shot => not edges.any(((a, b)) => is_blocked(shot, point, a, b)))
+    .map(shot => Int(shot.z))
+}

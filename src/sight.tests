@@ -1,0 +1,54 @@
+import random
+import ./model
+import ./samples { at, fine, random_point }
+
+// There's one wall, which runs a meter north from the origin.
+fn is_covered(point: Point, shot: Point, reach: Reach) -> Bool {
+  wall = Line { start: at(0, 0), end: at(0, 1000) }
+  Sight([shot], [wall], reach).lowest_cover(point, 0) is not none
+}
+
+test "exactly the reach counts, and heights play no part in it" {
+  expect is_covered(at(100, 0), at(3100, 4000, 9000), 5000)
+  expect not is_covered(at(100, 0), at(3100, 4001), 5000)
+}
+
+test "a wall hides what's behind it, even if the line only grazes its end" {
+  expect not is_covered(at(-100, 500), at(100, 500), 5000)
+  expect not is_covered(at(-100, 900), at(100, 1100), 5000)
+  expect is_covered(at(-100, 900), at(100, 1101), 5000)
+}
+
+test "a wall's own end is seen from either side, but not along the wall" {
+  expect is_covered(at(0, 0), each(at(100, 500), at(-100, 500), at(0, -100)), 5000)
+  expect not is_covered(at(0, 0), at(0, 1100), 5000)
+}
+
+test "the reach is exact at the limits of the coordinates" {
+  far = 10_000_000_000
+  (point, shot) = (at(-far, -far), at(far / 2, far))
+  expect is_covered(point, shot, each(25_000_000_000, Int.max_value()))
+  expect not is_covered(point, shot, 24_999_999_999)
+}
+
+test "the lowest cover is the one that comparing everything finds" (seed: u64) {
+  var rng = random.new(seed)
+  grid = each(fine(15), fine(1000))
+  walls = List.filled_by(1 + rng.below(30), _ => {
+    (start, length) = (random_point(edit rng, grid), 1 + rng.below(grid.width / 2))
+    Line { start, end: at(start.x + rng.below(length), start.y + rng.below(2 * length) - length) }
+  })
+
+  shots = List.filled_by(rng.below(100), _ => random_point(edit rng, grid))
+  reach = 1 + rng.below(grid.width)
+  sight = Sight(shots, walls, reach)
+  for _ in 0..10 {
+    point = random_point(edit rng, grid)
+    if shots.any(shot => shot.spot() == point.spot()) { continue }
+    heights = model.cover_heights(point, shots, walls.map(each => (each.start, each.end)), reach)
+    expect sight.lowest_cover(point, -1) == heights.min()
+
+    early = sight.lowest_cover(point, point.z)
+    expect early == heights.min() or (early is some(z) and heights.has(z) and z <= point.z)
+  }
+}
