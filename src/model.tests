@@ -269,3 +269,32 @@ pub fn cover_heights(
     .filter(shot => not edges.any(((a, b)) => is_blocked(shot, point, a, b)))
     .map(shot => Int(shot.z))
 }
+
+// The points that `--replace` should save, the raised ones with their rises in the order in which
+// they're named, and how many old floor points are left.
+pub fn replaced(
+  before: Mesh,
+  patched: Mesh,
+  survey: [Point],
+  reach: Int,
+) -> (List<Point>, List<(Point, Int)>, Int) {
+  edges = bank_edges(patched).map(((a, b, _, _)) => (a, b))
+  shots = survey.filter(point => patched.points.has(point) and is_floor(patched, point))
+  var points = List<Point>(), rises = List<(Point, Int)>(), left = 0
+  for p in patched.points {
+    is_old = before.points.has(p) and not survey.any(new => new.x == p.x and new.y == p.y)
+    is_rim = bank_edges(patched).any(((a, b, _, on_rim)) => on_rim and (a == p or b == p))
+    heights = if is_old and not is_rim { cover_heights(p, shots, edges, reach) } else { [] }
+    if is_floor(patched, p) {
+      if heights.is_empty() { points.push(p) }
+      if heights.is_empty() and is_old { left += 1 }
+    } else if heights.all(z => p.z < z) and heights.min() is some(z) {
+      points.push(Point { ..p, z })
+      rises.push((p, z - p.z))
+    } else {
+      points.push(p)
+    }
+  }
+
+  (points, rises.sorted_by(((p, rise)) => (-rise, p.x, p.y)), left)
+}
