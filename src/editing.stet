@@ -9,8 +9,10 @@ import ./files { Refusal }
 import ./geometry { Point }
 import ./outline
 import ./patch { Patched, adds_only_measured, keeps_unmeasured, may_leave_out, patch }
+import ./replacement { OldPoints, replace_floor }
 import ./report
 import ./revision { keeps_pond }
+import ./sight { Reach }
 import ./surface { Surface }
 import ./survey { Survey }
 import ./winding { Spot, winding }
@@ -93,6 +95,7 @@ pub fn patch_surface(
   survey_file: cli.File,
   out: cli.File,
   skip_outside: Bool,
+  reach: Reach?,
 ) -> Surface {
   // Unless it's told to skip some, every measured point is in the surface that it saves.
   claim before files.save_surface(to, saved, inputs) {
@@ -101,7 +104,7 @@ pub fn patch_surface(
       and inputs.has(survey_file)
       and last files.load_surface(file) returned before
       and last files.load_survey(survey_file) returned survey
-      and only_measured_changes(before, survey.points, saved)
+      and (reach is not none or only_measured_changes(before, survey.points, saved))
       and every point in survey.points {
         saved.mesh.points.has(point) or (skip_outside and may_leave_out(before.mesh, point))
       }
@@ -119,13 +122,26 @@ pub fn patch_surface(
     fail Refusal(survey_file, outside + ["to leave such points out, add --skip-outside"])
   }
 
-  save(out, patched.surface, inputs: [file, survey_file])
-  for message in outside { io.print_error("skipped {survey_file.text()}: {message}") }
-
   added = patched.surface.mesh.points.size - before.mesh.points.size
   remeasured = survey.points.size - added - outside.size
+  var revised = take patched.surface, old_points: OldPoints? = none
+  if reach is some(millimeters) {
+    replaced = replace_floor(revised, survey.points, millimeters)
+    revised = take replaced.surface
+    old_points = take replaced.old_points
+  }
+
+  save(out, revised, inputs: [file, survey_file])
+  for message in outside { io.print_error("skipped {survey_file.text()}: {message}") }
   io.print_error("points: {added} added, {remeasured} remeasured, {outside.size} skipped")
-  patched.surface
+  if old_points is some(found) { print_old_points(found) }
+  revised
+}
+
+fn print_old_points(found: OldPoints) {
+  OldPoints { retired, raised, left } = found
+  io.print_error("old points: {retired} retired, {raised.size} raised, {left} left on the floor")
+  for note in report.raise_notes(raised) { io.print_error("note: {note}") }
 }
 
 fn outside_messages(survey: Survey, patched: Patched) -> List<Text> {

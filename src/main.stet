@@ -44,6 +44,7 @@ data TableOptions {
 data PatchOptions {
   out: cli.File,                 // where to write the revised surface
   skip_outside: Bool,            // leave out points that are outside the pond, instead of stopping
+  reach: Spacing?,               // let the survey replace the old floor that's within this reach
   step: Spacing = default_step,  // the height between rows
   to: Level?,                    // the last row's level, instead of the brim
 }
@@ -53,7 +54,7 @@ Output is cli.Cli { out as "-o --out" }
 TableOptions is cli.Cli { step as "--step METERS", to as "--to LEVEL" }
 
 PatchOptions is cli.Cli {
-  out as "-o --out", step as "--step METERS", to as "--to LEVEL"
+  out as "-o --out", reach as "--replace METERS", step as "--step METERS", to as "--to LEVEL"
 }
 
 // The only way to change a file is to save a whole surface.
@@ -67,7 +68,8 @@ fn run(command: Command) {
     :new(file, output) => editing.new_surface(file, output.out)
     :bank(file, line, output) => editing.mark_bank(file, line, output.out)
     :patch(file, survey, options) => {
-      revised = editing.patch_surface(file, survey, options.out, options.skip_outside)
+      reach = options.reach?.units
+      revised = editing.patch_surface(file, survey, options.out, options.skip_outside, reach)
       print_volumes(revised, options.step, options.to)
     }
     :volumes(file, options) => print_volumes(files.load_surface(file), options.step, options.to)

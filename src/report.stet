@@ -3,6 +3,7 @@ import ./disagreement { Disagreement }
 import ./level_table { LevelTable }
 import ./mesh { Side }
 import ./pools { Pool, PoolChanges }
+import ./replacement { Raise }
 import ./surface { Surface }
 import ./surface_file { Contents }
 import ./units { cubic_meters, meters, point_cells, spot_text, square_meters }
@@ -12,6 +13,7 @@ import ./volume { Holding }
 const named_per_row = 3
 
 const named_disagreements = 10
+const named_raises = 10
 
 pub fn summary(surface: Surface) -> Text {
   mesh = surface.mesh
@@ -37,6 +39,19 @@ pub fn disagreement_notes(found: [Disagreement]) -> List<Text> {
   if unnamed > 0 {
     more = unnamed.with_noun("more old point disagrees", "more old points disagree")
     notes.push("{more} with the new bank")
+  }
+
+  notes
+}
+
+pub fn raise_notes(raised: [Raise]) -> List<Text> {
+  var notes = raised.first_items(named_raises).map(raise => {
+    "bank point {spot_text(raise.point)} is raised by {meters(raise.rise)} m"
+  })
+
+  unnamed = raised.size - notes.size
+  if unnamed > 0 {
+    notes.push(unnamed.with_noun("more bank point is raised", "more bank points are raised"))
   }
 
   notes
