@@ -31,6 +31,11 @@ pub fn bounds_of(points: [Point]) -> Bounds? {
 pub fn Bounds.width(self) -> Int { @east - @west }
 pub fn Bounds.length(self) -> Int { @north - @south }
 
+// A point's x or its y, whichever way the box is longer.
+pub fn Bounds.along_longer(self, point: Point) -> Int {
+  if @width() > @length() { point.x } else { point.y }
+}
+
 pub fn Bounds.corners(self) -> [Point; 4] {
   [
     Point { x: @west, y: @south, z: 0 },

@@ -2,10 +2,10 @@
 import parallel
 import ./geometry { Height, Point }
 import ./mesh { Mesh }
-import ./nearby { Line }
 import ./removal
 import ./sight { Reach, Sight }
 import ./surface { Surface }
+import ./walls { Wall }
 
 // A point of an inner bank as it was, and how many millimeters it was raised by.
 pub data Raise { point: Point, rise: Int }
@@ -75,10 +75,15 @@ fn places_of(mesh: Mesh) -> List<Place> {
 }
 
 // Each bank edge, once.
-fn walls_of(mesh: Mesh) -> List<Line> {
-  mesh.sides
-    .filter(side => side.is_bank() and (side.twin is none or side.from < side.to))
-    .map(side => Line { start: mesh.points[side.from], end: mesh.points[side.to] })
+fn walls_of(mesh: Mesh) -> List<Wall> {
+  var walls = List<Wall>()
+  for side in mesh.sides {
+    if side.bank is some(bank) and (side.twin is none or side.from < side.to) {
+      walls.push(Wall { start: mesh.points[side.from], end: mesh.points[side.to], bank })
+    }
+  }
+
+  walls
 }
 
 fn ranked_raises(points: [Point], fates: [Fate]) -> List<Raise> {

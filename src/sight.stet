@@ -1,25 +1,37 @@
 // Finds the points of a survey that cover an old point: those that are within reach of it, and that
 // no bank hides.
-import ./bounds { Bounds }
-import ./geometry { Height, Point, crosses, dot, turn }
-import ./line_tree { LineTree }
-import ./nearby { Line }
+import ./bounds { Bounds, bounds_of }
+import ./geometry { Height, Point, dot }
+import ./walls { Screen, Wall, Walls }
 
 // In millimeters.
 pub type Reach = Int where it > 0
 
-// A shot is a floor point of the survey, and is kept as a line of no length. A wall is a bank edge.
-pub type Sight { shots: LineTree?, walls: LineTree, reach: Reach }
+// A shot is a floor point of the survey.
+pub type Sight { shots: Shots?, walls: Walls, reach: Reach }
 
-pub fn Sight.new(shots: [Point], take walls: List<Line>, reach: Reach) -> Sight {
-  require not walls.is_empty()
+// Shots, in boxes within boxes. A leaf has points, and any other tree has two halves.
+type Shots { bounds: Bounds, lowest: Height, points: List<Point>, halves: List<Shots> }
 
-  dots = shots.map(shot => Line { start: shot, end: shot })
-  Sight {
-    shots: if dots.is_empty() { none } else { LineTree(dots) },
-    walls: LineTree(walls),
-    reach,
+const leaf_size = 8
+
+fn Shots.new(take points: List<Point>) -> Shots {
+  bounds = bounds_of(points) else panic("there's a shot")
+  lowest = points.map(point => point.z).min() else panic("there's a shot")
+  if points.size <= leaf_size { return Shots { bounds, lowest, points, halves: [] } }
+
+  points.sort_by_int(point => bounds.along_longer(point))
+  middle = points.size / 2
+  Shots {
+    bounds,
+    lowest,
+    points: [],
+    halves: [Shots(copy points[..middle]), Shots(copy points[middle..])],
   }
+}
+
+pub fn Sight.new(take shots: List<Point>, walls: [Wall], reach: Reach) -> Sight {
+  Sight { shots: if shots.is_empty() { none } else { Shots(shots) }, walls: Walls(walls), reach }
 }
 
 // The height of the lowest shot that covers a point, or none if no shot does. The search ends early
@@ -30,23 +42,38 @@ pub fn Sight.lowest_cover(self, point: Point, enough: Height) -> Height? {
   search.lowest
 }
 
-data Search { point: Point, enough: Height, lowest: Height? = none }
+// `screen` is the last one that was in the way.
+data Search { point: Point, enough: Height, lowest: Height? = none, screen: Screen? = none }
 
 fn Search.needs(self, height: Height) -> Bool {
   lowest = @lowest else return true
   height < lowest and @enough < lowest
 }
 
-fn Sight.look_in(self, shots: LineTree, edit search: Search) {
-  point = search.point
-  if not search.needs(shots.low) or square_distance(shots.bounds, point) > i128(@reach) * @reach {
+fn Search.is_screened(self, shot: Point) -> Bool {
+  @screen is some(screen) and screen.hides(shot, @point)
+}
+
+fn Sight.look_in(self, shots: Shots, edit search: Search) {
+  (point, square_reach) = (search.point, i128(@reach) * @reach)
+  if not search.needs(shots.lowest)
+      or square_distance(shots.bounds, point) > square_reach
+      or shots.bounds.corners().all(corner => search.is_screened(corner)) {
     return
   }
 
-  for line in shots.lines {
-    shot = line.start
-    if not search.needs(shot.z) or dot(point, shot, shot) > i128(@reach) * @reach { continue }
-    if wall_between(@walls, shot, point) is none { search.lowest = shot.z }
+  for shot in shots.points {
+    if not search.needs(shot.z)
+        or dot(point, shot, shot) > square_reach
+        or search.is_screened(shot) {
+      continue
+    }
+
+    if @walls.between(shot, point) is some(screen) {
+      search.screen = screen
+    } else {
+      search.lowest = shot.z
+    }
   }
 
   // The nearer shots are the likelier to be in sight.
@@ -59,33 +86,4 @@ fn Sight.look_in(self, shots: LineTree, edit search: Search) {
 fn square_distance(bounds: Bounds, point: Point) -> i128 {
   nearest = bounds.nearest_to(point.x, point.y)
   dot(point, nearest, nearest)
-}
-
-fn wall_between(walls: LineTree, shot: Point, point: Point) -> Line? {
-  if not may_meet(walls.bounds, shot, point) { return none }
-  for wall in walls.lines {
-    if is_between(wall, shot, point) { return wall }
-  }
-
-  for half in walls.halves {
-    if wall_between(half, shot, point) is some(wall) { return wall }
-  }
-
-  none
-}
-
-// A segment misses a box that's beyond its own, or all to one side of it.
-fn may_meet(bounds: Bounds, a: Point, b: Point) -> Bool {
-  if bounds.east < min(a.x, b.x) or max(a.x, b.x) < bounds.west { return false }
-  if bounds.north < min(a.y, b.y) or max(a.y, b.y) < bounds.south { return false }
-  corners = bounds.corners()
-  corners.any(corner => turn(a, b, corner) <= 0) and corners.any(corner => turn(a, b, corner) >= 0)
-}
-
-fn is_between(wall: Line, shot: Point, point: Point) -> Bool {
-  Line { start, end } = wall
-  crosses(start, end, shot, point)
-    or shot.is_on(start, end)
-    or (start.is_on(shot, point) and start.spot() != point.spot())
-    or (end.is_on(shot, point) and end.spot() != point.spot())
 }

@@ -1,10 +1,10 @@
 import random
 import ./model
-import ./samples { at, fine, random_point }
+import ./samples { Grid, at, fine, random_point }
 
 // There's one wall, which runs a meter north from the origin.
 fn is_covered(point: Point, shot: Point, reach: Reach) -> Bool {
-  wall = Line { start: at(0, 0), end: at(0, 1000) }
+  wall = Wall { start: at(0, 0), end: at(0, 1000), bank: 0 }
   Sight([shot], [wall], reach).lowest_cover(point, 0) is not none
 }
 
@@ -31,14 +31,33 @@ test "the reach is exact at the limits of the coordinates" {
   expect not is_covered(point, shot, 24_999_999_999)
 }
 
+// Edges that run on from one another, more or less straight, and that each point either way.
+fn random_run(edit rng: random.Rng, grid: Grid, first_bank: Size) -> List<Wall> {
+  (step, wobble) = (1 + rng.below(grid.width / 4), 1 + rng.below(grid.width / 5))
+  (east, north) = (rng.below(2 * step) - step, rng.below(2 * step) - step)
+  var here = random_point(edit rng, grid), bank = first_bank, run = List<Wall>()
+  for _ in 0..=rng.below(1 + rng.below(20)) {
+    there = at(here.x + east + rng.below(wobble), here.y + north + rng.below(wobble))
+    run.push(
+      if rng.below(2) == 0 {
+        Wall { start: here, end: there, bank }
+      } else {
+        Wall { start: there, end: here, bank }
+      }
+    )
+    here = there
+    bank += rng.below(2)
+  }
+
+  run
+}
+
 test "the lowest cover is the one that comparing everything finds" (seed: u64) {
   var rng = random.new(seed)
   grid = each(fine(15), fine(1000))
-  walls = List.filled_by(1 + rng.below(30), _ => {
-    (start, length) = (random_point(edit rng, grid), 1 + rng.below(grid.width / 2))
-    Line { start, end: at(start.x + rng.below(length), start.y + rng.below(2 * length) - length) }
-  })
-
+  walls = List
+    .filled_by(1 + rng.below(each(3, 30)), run => random_run(edit rng, grid, 20 * run))
+    .flat_map(run => run)
   shots = List.filled_by(rng.below(100), _ => random_point(edit rng, grid))
   reach = 1 + rng.below(grid.width)
   sight = Sight(shots, walls, reach)
