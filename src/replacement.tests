@@ -1,6 +1,8 @@
 import random
 import ./bank_line
+import ./level_table { LevelTable }
 import ./model
+import ./outline
 import ./patch { patch }
 import ./samples { at, coarse, fine, random_diked_pond, random_survey, sparse, square }
 
@@ -76,4 +78,24 @@ test "a bank hides a point by where it stands after the survey" {
   shot = at(520, 900)
   expect resurvey(pond, [shot], 5000).old_points.retired == 1
   expect resurvey(pond, [shot, at(520, 500)], 5000).old_points.retired == 0
+}
+
+test "six monthly surveys of a rising floor leave one pool, and no more brine than there is" {
+  var rng = random.new(6)
+  rim = [(0, 0), (304, 0), (304, 124), (0, 124)].map(((x, y)) => at(1000 * x, 1000 * y, 1000))
+  toe = [(2, 2), (302, 2), (302, 122), (2, 122), (2, 2)].map(((x, y)) => at(1000 * x, 1000 * y))
+  var pond = bank_line.mark(outline.triangulate(rim), toe)
+  for month in 1..=6 {
+    (east, north) = (8000 + rng.below(8000), 8000 + rng.below(8000))
+    survey = List.filled_by(90, cell => {
+      at(east + 20_000 * (cell % 15), north + 20_000 * (cell / 15), 30 * month)
+    })
+
+    pond = resurvey(pond, survey, 20_000).surface
+  }
+
+  // The brine is a frustum, 820 mm deep, from 300 by 120 m up to 304 by 124 m.
+  table = LevelTable(pond, 10, none)
+  expect table.holdings[0].level == 180 and table.pool_changes[1..].all(row => row.count == 1)
+  expect table.holdings.last()?.liters == 30_213_173
 }
