@@ -1,4 +1,5 @@
 // What it means for a mesh to have its banks. These terms are only for claims.
+import ./cover { point_at }
 import ./geometry { lies_along, lies_on }
 import ./mesh { Mesh, Side, keeps_spots }
 
@@ -66,6 +67,32 @@ pub spec fn keeps_banks(before: [Side], after: [Side]) -> Bool {
   every side in before {
     if side.is_bank() { has_bank(after, side.from, side.to, side) }
   }
+}
+
+// Two meshes have the same banks, edge for edge, however their points are numbered.
+pub spec fn has_same_banks(before: Mesh, after: Mesh) -> Bool {
+  (every was in before.sides {
+    if was.is_bank() {
+      any now in after.sides { is_same_edge(before, was, after, now) }
+    }
+  })
+    and (every now in after.sides {
+      if now.is_bank() {
+        any was in before.sides { is_same_edge(before, was, after, now) }
+      }
+    })
+    and after.banks.size == before.banks.size
+    and every id, bank in before.banks {
+      point_at(after.points, after.banks[id].start) == point_at(before.points, bank.start)
+        and point_at(after.points, after.banks[id].end) == point_at(before.points, bank.end)
+    }
+}
+
+spec fn is_same_edge(before: Mesh, was: Side, after: Mesh, now: Side) -> Bool {
+  now.bank == was.bank
+    and (now.twin is none) == (was.twin is none)
+    and point_at(after.points, now.from) == point_at(before.points, was.from)
+    and point_at(after.points, now.to) == point_at(before.points, was.to)
 }
 
 // Every bank edge is still in its bank, whole or as two halves that meet at the one new point. The

@@ -1,5 +1,5 @@
 // Points, triangles and the links between them. Only this module can change a link.
-import ./banks { has_bank, is_like, keeps_banks, keeps_or_divides_banks, runs }
+import ./banks { has_bank, has_same_banks, is_like, keeps_banks, keeps_or_divides_banks, runs }
 import ./cover {
   Measure, along, along_rim, around_rim, bend_adds_sliver, corners_at, folds_only, halves_are_sound,
   has_bent_rim, has_no_repeat, has_same_pond, is_convex_at, is_counterclockwise, is_rim_loop,
@@ -9,7 +9,7 @@ import ./cover {
 import ./geometry { Height, Point, area_of, lies_on, rotates }
 import ./revision { division_revises, is_by_mark, is_half, is_revision, whole_banks_revise }
 
-part proofs/edits, proofs/mesh
+part proofs/edits, proofs/merge, proofs/mesh
 
 pub type PointId = Size
 pub type SideId = Size
@@ -379,6 +379,9 @@ pub fn Mesh.divide_edge(edit self, ab: SideId, point: Point) {
 // Turns the triangles pab, pbc and pca into abc, which takes the place of pab. That leaves p in no
 // triangle. The last two triangles move into the gaps, so pab has to come before the other two.
 pub fn Mesh.merge_triangles(edit self, pa: SideId) {
+  claim @points == old @points and @banks == old @banks
+  claim keeps_banks(old @sides, @sides) and keeps_banks(@sides, old @sides)
+
   pb = @sides[previous(pa)].twin else panic("the point isn't on the rim")
   pc = @sides[previous(pb)].twin else panic("the point isn't on the rim")
   if @sides[previous(pc)].twin != pa or pa / 3 >= min(pb, pc) / 3 {
@@ -389,23 +392,47 @@ pub fn Mesh.merge_triangles(edit self, pa: SideId) {
     panic("the point isn't part of a bank")
   }
 
-  move_side(edit @sides, next(pb), previous(pa))
-  move_side(edit @sides, next(pc), pa)
-  drop_triangle(edit @sides, max(pb, pc) / 3)
-  drop_triangle(edit @sides, min(pb, pc) / 3)
+  (earlier, later) = (min(pb, pc) / 3, max(pb, pc) / 3)
+  link_around(edit @sides, pa, pb, pc)
+  drop_triangle(edit @sides, later, proof_only(earlier))
+  prove has_edges_but(old @sides, @sides, earlier, -1)
+  drop_triangle(edit @sides, earlier, proof_only(-1))
+  proof after_merge(old @sides, @sides, @points.size)
+}
+
+// The points that aren't dropped, and no others.
+pub spec fn has_points_but(before: [Point], is_dropped: [Bool], after: [Point]) -> Bool {
+  (every id, point in before { is_dropped.get(id) == true or after.has(point) })
+    and every point in after {
+      any id, was in before { was == point and is_dropped.get(id) == false }
+    }
 }
 
 // The same mesh without some points that are in no triangle. The others are numbered afresh, in the
 // same order.
 pub fn Mesh.without_points(take self, is_dropped: [Bool]) -> Mesh {
+  claim has_points_but(old @points, is_dropped, result.points)
+  claim has_same_banks(old self, result)
+
   var points = List<Point>(), new_ids = List<PointId?>()
   for id, point in @points {
+    invariant new_ids.size == id and has_points_but(@points[..id], is_dropped, points)
+    invariant every done, new in new_ids {
+      if new is some(at) { at < points.size and points[at] == @points[done] }
+    }
+
+    invariant every j in 0..new_ids.size {
+      every i in 0..j { new_ids[i] is none or new_ids[i] != new_ids[j] }
+    }
+
     new_ids.push(if is_dropped[id] { none } else { points.size })
     if not is_dropped[id] { points.push(point) }
   }
 
   var sides = take @sides
-  for edit side in sides {
+  for at, edit side in sides {
+    invariant are_renumbered((old self).sides, sides, new_ids, at)
+
     side = Side { ..side, from: new_id(new_ids, side.from), to: new_id(new_ids, side.to) }
   }
 
@@ -418,20 +445,60 @@ fn new_id(new_ids: [PointId?], id: PointId) -> PointId {
   new_ids[id] else panic("a point that's dropped is in no triangle")
 }
 
-// Puts the last triangle in the place of one that no other links to.
-fn drop_triangle(edit sides: List<Side>, triangle: Size) {
+// Gives pab the outer sides of pbc and pca, so that no other triangle links to those two.
+fn link_around(edit sides: List<Side>, pa: SideId, pb: SideId, pc: SideId) {
+  proved require is_whole_but(sides, -1, -1) and are_three_spokes(sides, pa, pb, pc)
+  claim sides.size == old sides.size
+  claim is_whole_but(sides, max(pb, pc) / 3, min(pb, pc) / 3)
+  claim has_edges_but(old sides, sides, max(pb, pc) / 3, min(pb, pc) / 3)
+
+  proof star_is_apart(sides, pa, pb, pc)
+  move_side(edit sides, next(pb), previous(pa))
+  move_side(edit sides, next(pc), pa)
+  proof after_linking(old sides, sides, pa, pb, pc)
+  proof links_after_linking(old sides, sides, pa, pb, pc)
+}
+
+// Puts the last triangle in the place of one that no other links to. `other` is an earlier one
+// that's to go next, or -1.
+fn drop_triangle(edit sides: List<Side>, triangle: Size, other: ProofOnly<Int>) {
+  proved require -1 <= other < triangle < sides.size / 3 and is_whole_but(sides, triangle, other)
+  claim sides.size == old sides.size - 3 and is_whole_but(sides, other, -1)
+  claim every whole: List<Side> {
+    if has_edges_but(whole, old sides, triangle, other) { has_edges_but(whole, sides, other, -1) }
+  }
+
   (gap, last) = (3 * triangle, sides.size - 3)
   if gap != last {
+    proof last_is_apart(sides, triangle, other)
     move_side(edit sides, last, gap)
     move_side(edit sides, last + 1, gap + 1)
     move_side(edit sides, last + 2, gap + 2)
+    proof count_after_moving(old sides, sides, triangle)
   }
 
+  proof count_without_last(sides)
   sides.truncate(last)
+  proof links_after_drop(old sides, sides, triangle, other)
+  proof after_drop(old sides, sides, triangle, other)
 }
 
 // Copies a side to another place, and has its twin link to it there.
 fn move_side(edit sides: List<Side>, source: SideId, target: SideId) {
+  claim sides.size == old sides.size
+  claim if (old sides)[source].twin != target {
+    every at, side in old sides {
+      sides[at]
+        == if at == target {
+          (old sides)[source]
+        } else if (old sides)[source].twin == at {
+          Side { ..side, twin: target }
+        } else {
+          side
+        }
+    }
+  }
+
   sides[target] = sides[source]
   if sides[target].twin is some(twin) { sides[twin].twin = target }
 }

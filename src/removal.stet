@@ -1,12 +1,16 @@
 // Takes floor points out of a mesh.
+import ./banks { has_same_banks, keeps_banks }
 import ./delaunay
 import ./geometry { turn }
 import ./locate { Locator, spokes_of }
-import ./mesh { Mesh, PointId, SideId, previous, sides_of }
+import ./mesh { Mesh, PointId, SideId, has_points_but, previous, sides_of }
 import ./patch { insertion_order }
 
 // None of the points may be part of a bank. The rest are numbered afresh, in the same order.
 pub fn without(take mesh: Mesh, is_removed: [Bool]) -> Mesh {
+  claim has_points_but(old mesh.points, is_removed, result.points)
+  claim has_same_banks(old mesh, result)
+
   ids = List.filled_by(mesh.points.size, id => id).filter(id => is_removed[id])
 
   // Undoing a good order of insertion keeps the walks short, and each point's neighbors few.
@@ -19,6 +23,9 @@ pub fn without(take mesh: Mesh, is_removed: [Bool]) -> Mesh {
 
 // Fills a point's place with Delaunay triangles of its neighbors.
 fn cut_out(edit mesh: Mesh, point: PointId, edit locator: Locator) {
+  claim mesh.points == old mesh.points and mesh.banks == old mesh.banks
+  claim keeps_banks(old mesh.sides, mesh.sides) and keeps_banks(mesh.sides, old mesh.sides)
+
   spokes = spokes_of(mesh, point, edit locator)
   var spoke = spokes[0], count = spokes.size
   while count > 3 {
