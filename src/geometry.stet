@@ -51,6 +51,15 @@ pub spec fn cut_each_other(a: Point, b: Point, c: Point, d: Point) -> Bool {
     and (area_of(c, d, a) < 0 < area_of(c, d, b) or area_of(c, d, b) < 0 < area_of(c, d, a))
 }
 
+// Whether the segment from a shot to a point touches the edge ab, except at that point itself.
+pub spec fn blocks(a: Point, b: Point, shot: Point, point: Point) -> Bool {
+  opaque
+  cut_each_other(a, b, shot, point)
+    or lies_on(shot, a, b)
+    or (lies_on(a, shot, point) and not same_spot(a, point))
+    or (lies_on(b, shot, point) and not same_spot(b, point))
+}
+
 // A closed ring never meets itself: no two edges cross, and a corner is only on its own two edges.
 pub spec fn is_simple(ring: [Point]) -> Bool {
   every one in 0..ring.size {

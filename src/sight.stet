@@ -1,8 +1,8 @@
 // Finds the points of a survey that cover an old point: those that are within reach of it, and that
 // no bank hides.
-import ./bounds { Bounds, bounds_of }
-import ./geometry { Height, Point, dot }
-import ./walls { Screen, Wall, Walls }
+import ./bounds { Bounds, bounds_of, holds }
+import ./geometry { Height, Point, dot, power_of }
+import ./walls { Screen, Wall, Walls, is_backed, is_hidden }
 
 // In millimeters.
 pub type Reach = Int where it > 0
@@ -10,15 +10,39 @@ pub type Reach = Int where it > 0
 // A shot is a floor point of the survey.
 pub type Sight { shots: Shots?, walls: Walls, reach: Reach }
 
+// Whether this is one of the shots, at most the reach from a point, and not hidden from it.
+pub spec fn Sight.covers(self, shot: Point, point: Point) -> Bool {
+  @shots is some(shots) and shots.all.has(shot) and sees(@walls.all, @reach, shot, point)
+}
+
+pub spec fn sees(walls: [Wall], reach: Int, shot: Point, point: Point) -> Bool {
+  power_of(point, shot, shot) <= reach * reach and not is_hidden(walls, shot, point)
+}
+
 // Shots, in boxes within boxes. A leaf has points, and any other tree has two halves.
-type Shots { bounds: Bounds, lowest: Height, points: List<Point>, halves: List<Shots> }
+type Shots {
+  bounds: Bounds,
+  lowest: Height,
+  points: List<Point>,
+  halves: List<Shots>,
+  all: ProofOnly<List<Point>>,
+}
+  claim every shot: Point {
+    @all.has(shot) == (@points.has(shot) or any half in @halves { half.all.has(shot) })
+  }
+  claim every shot in @all { holds(@bounds, shot) and @lowest <= shot.z }
+  claim @halves.size == 0 or @halves.size == 2
 
 const leaf_size = 8
 
 fn Shots.new(take points: List<Point>) -> Shots {
+  claim every shot: Point { result.all.has(shot) == (old points).has(shot) }
+
   bounds = bounds_of(points) else panic("there's a shot")
   lowest = points.map(point => point.z).min() else panic("there's a shot")
-  if points.size <= leaf_size { return Shots { bounds, lowest, points, halves: [] } }
+  if points.size <= leaf_size {
+    return Shots { bounds, lowest, points, halves: [], all: proof_only(old points) }
+  }
 
   points.sort_by_int(point => bounds.along_longer(point))
   middle = points.size / 2
@@ -27,16 +51,31 @@ fn Shots.new(take points: List<Point>) -> Shots {
     lowest,
     points: [],
     halves: [Shots(copy points[..middle]), Shots(copy points[middle..])],
+    all: proof_only(points),
   }
 }
 
 pub fn Sight.new(take shots: List<Point>, walls: [Wall], reach: Reach) -> Sight {
+  claim every shot: Point {
+    every point: Point {
+      result.covers(shot, point) == ((old shots).has(shot) and sees(walls, reach, shot, point))
+    }
+  }
+
   Sight { shots: if shots.is_empty() { none } else { Shots(shots) }, walls: Walls(walls), reach }
 }
 
 // The height of the lowest shot that covers a point, or none if no shot does. The search ends early
 // at any such shot that's no higher than `enough`.
 pub fn Sight.lowest_cover(self, point: Point, enough: Height) -> Height? {
+  claim if result is some(z) {
+    any shot: Point { @covers(shot, point) and shot.z == z }
+  }
+
+  claim every shot: Point {
+    if @covers(shot, point) { result is some(z) and z <= max(shot.z, enough) }
+  }
+
   var search = Search { point, enough }
   if @shots is some(shots) { @look_in(shots, edit search) }
   search.lowest
@@ -50,22 +89,42 @@ fn Search.needs(self, height: Height) -> Bool {
   height < lowest and @enough < lowest
 }
 
-fn Search.is_screened(self, shot: Point) -> Bool {
-  @screen is some(screen) and screen.hides(shot, @point)
+// It has only gone on to lower shots that cover the point, and to screens that stand for real
+// walls.
+spec fn Search.follows(self, was: Search, shots: [Point], sight: Sight) -> Bool {
+  @point == was.point
+    and @enough == was.enough
+    and (if @screen is some(screen) { is_backed(screen, sight.walls.all) })
+    and (@lowest == was.lowest
+      or (@lowest is some(z) and was.needs(z) and any shot in shots {
+        shot.z == z and sees(sight.walls.all, sight.reach, shot, @point)
+      }))
+}
+
+spec fn Search.is_done_with(self, shots: [Point], sight: Sight) -> Bool {
+  every shot in shots {
+    not @needs(shot.z) or not sees(sight.walls.all, sight.reach, shot, @point)
+  }
 }
 
 fn Sight.look_in(self, shots: Shots, edit search: Search) {
+  proved require if search.screen is some(screen) { is_backed(screen, @walls.all) }
+  claim search.follows(old search, shots.all, self) and search.is_done_with(shots.all, self)
+
   (point, square_reach) = (search.point, i128(@reach) * @reach)
   if not search.needs(shots.lowest)
       or square_distance(shots.bounds, point) > square_reach
-      or shots.bounds.corners().all(corner => search.is_screened(corner)) {
+      or (search.screen is some(screen) and screen.hides_all(shots.bounds, point)) {
     return
   }
 
-  for shot in shots.points {
+  for at, shot in shots.points {
+    invariant search.follows(old search, shots.all, self)
+      and search.is_done_with(shots.points[..at], self)
+
     if not search.needs(shot.z)
         or dot(point, shot, shot) > square_reach
-        or search.is_screened(shot) {
+        or (search.screen is some(screen) and screen.hides(shot, point)) {
       continue
     }
 
@@ -84,6 +143,10 @@ fn Sight.look_in(self, shots: Shots, edit search: Search) {
 }
 
 fn square_distance(bounds: Bounds, point: Point) -> i128 {
+  claim every shot: Point {
+    if holds(bounds, shot) { result <= power_of(point, shot, shot) }
+  }
+
   nearest = bounds.nearest_to(point.x, point.y)
   dot(point, nearest, nearest)
 }

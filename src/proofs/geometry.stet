@@ -45,7 +45,7 @@ proof fn boxes_apart(ring: [Point], one: Span, other: Span) {
 }
 
 // The spot where two segments cross is a weighted mean of the ends of each.
-proof fn crossing_is_in_both(a: Point, b: Point, c: Point, d: Point) {
+pub proof fn crossing_is_in_both(a: Point, b: Point, c: Point, d: Point) {
   claim if cut_each_other(a, b, c, d) {
     min(c.x, d.x) <= max(a.x, b.x) and min(c.y, d.y) <= max(a.y, b.y)
   }
