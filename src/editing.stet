@@ -4,12 +4,13 @@ import io
 import ./bank_line { is_banked }
 import ./banks { keeps_bank_edges }
 import ./cover { is_in_pond }
+import ./coverage { has_new_floor, only_raises_inner_banks }
 import ./disagreement { Disagreement, is_ranked, lists_disagreements }
 import ./files { Refusal }
 import ./geometry { Point }
 import ./outline
 import ./patch { Patched, adds_only_measured, keeps_unmeasured, may_leave_out, patch }
-import ./replacement { OldPoints, replace_floor }
+import ./replacement { OldPoints, accounts_for, replace_floor }
 import ./report
 import ./revision { keeps_pond }
 import ./sight { Reach }
@@ -104,7 +105,14 @@ pub fn patch_surface(
       and inputs.has(survey_file)
       and last files.load_surface(file) returned before
       and last files.load_survey(survey_file) returned survey
-      and (reach is not none or only_measured_changes(before, survey.points, saved))
+      and (last patch(before, survey.points) returned plain
+        and only_measured_changes(before, survey.points, plain.surface)
+        and if reach is some(millimeters) {
+          has_new_floor(plain.surface.mesh, survey.points, millimeters, saved.mesh.points)
+            and only_raises_inner_banks(plain.surface.mesh, saved.mesh)
+        } else {
+          saved == plain.surface
+        })
       and every point in survey.points {
         saved.mesh.points.has(point) or (skip_outside and may_leave_out(before.mesh, point))
       }
@@ -112,6 +120,15 @@ pub fn patch_surface(
 
   claim if succeeds {
     any files.save_surface(_, saved, _) returned _ { saved == result }
+  }
+
+  // It accounts for the old points if it's given a reach, and only once it has saved.
+  claim if succeeds and reach is not none { print_old_points called }
+  claim before print_old_points(found) {
+    files.save_surface returned _
+      and last patch(_, points) returned plain
+      and reach is some(millimeters)
+      and accounts_for(found, plain.surface.mesh, points, millimeters)
   }
 
   before = files.load_surface(file)
