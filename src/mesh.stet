@@ -395,7 +395,6 @@ pub fn Mesh.merge_triangles(edit self, pa: SideId) {
   (earlier, later) = (min(pb, pc) / 3, max(pb, pc) / 3)
   link_around(edit @sides, pa, pb, pc)
   drop_triangle(edit @sides, later, proof_only(earlier))
-  prove has_edges_but(old @sides, @sides, earlier, -1)
   drop_triangle(edit @sides, earlier, proof_only(-1))
   proof after_merge(old @sides, @sides, @points.size)
 }

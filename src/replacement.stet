@@ -113,13 +113,10 @@ fn fates_of(mesh: Mesh, survey: [Point], reach: Reach) -> List<Fate> {
     if is_new[id] and places[id] is :floor { shots.push(point) }
   }
 
-  prove every shot: Point { shots.has(shot) == is_shot(mesh, survey, shot) }
   sight = Sight(shots, walls_of(mesh), reach)
   prove is_sight_of(sight, mesh, survey, reach)
   prove every id in 0..is_new.size {
     if is_new[id] { is_fate(mesh, survey, reach, id, :kept) }
-  } by {
-    measured_is_kept(mesh, survey, reach, id)
   }
 
   parallel.filled_by(mesh.points.size, id => {
@@ -177,9 +174,7 @@ fn walls_of(mesh: Mesh) -> List<Wall> {
   }
 
   var walls = List<Wall>()
-  for at, side in mesh.sides {
-    invariant lists_walls(mesh, mesh.sides[..at], walls)
-
+  for side in mesh.sides {
     if side.bank is some(bank) and (side.twin is none or side.from < side.to) {
       walls.push(Wall { start: mesh.points[side.from], end: mesh.points[side.to], bank })
     }

@@ -43,11 +43,6 @@ spec fn has_new_heights(before: Mesh, after: Mesh, fates: [Fate], count: Int) ->
     }
 }
 
-proof fn measured_is_kept(mesh: Mesh, survey: [Point], reach: Int, id: Int) {
-  require is_measured(survey, point_at(mesh.points, id))
-  claim is_fate(mesh, survey, reach, id, :kept)
-}
-
 proof fn fates_give_floor(
   mesh: Mesh,
   survey: [Point],
@@ -63,17 +58,6 @@ proof fn fates_give_floor(
   claim has_new_floor(mesh, survey, reach, after)
   claim every point in mesh.points {
     if survey.has(point) { after.has(point) }
-  }
-
-  prove every id in 0..fates.size {
-    is_gone[id] == is_retired(mesh, survey, reach, id)
-      and (is_gone[id] or becomes(mesh, survey, reach, id, raised.points[id]))
-  }
-
-  prove every id, point in mesh.points {
-    if survey.has(point) { not is_gone[id] and raised.points[id] == point }
-  } by {
-    measured_is_kept(mesh, survey, reach, id)
   }
 }
 

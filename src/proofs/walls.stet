@@ -46,7 +46,6 @@ proof fn screen_has_wall(screen: Screen, walls: [Wall], shot: Point, point: Poin
 
   prove area_of(shot, point, screen.start) == area_of(point, screen.start, shot)
   prove area_of(shot, point, screen.end) == area_of(point, screen.end, shot)
-  prove separates(shot, point, screen.start, screen.end)
 
   if walls.first_where(wall => separates(shot, point, wall.start, wall.end)) is some(wall) {
     meets_in_strip(screen.start, screen.end, screen.width, wall.start, wall.end, shot, point)
@@ -74,8 +73,9 @@ proof fn meets_in_strip(
   (wc, wd) = (area_of(shot, point, d), -area_of(shot, point, c))
   (ws, wp) = (-area_of(c, d, point), area_of(c, d, shot))
   (fc, fd, fs, fp) = (area_of(a, b, c), area_of(a, b, d), area_of(a, b, shot), area_of(a, b, point))
-  prove wc + wd == ws + wp
-  prove wc * fc + wd * fd == ws * fs + wp * fp
+
+  // The spot where they meet is a weighted mean of c and d, and also of the shot and the point.
+  prove wc + wd == ws + wp and wc * fc + wd * fd == ws * fs + wp * fp
   if wd > 0 {
     mean_is_between(wc, wd, ws, wp, fc, fd, fs, fp, width)
   } else {
@@ -84,7 +84,6 @@ proof fn meets_in_strip(
 
   if wc == 0 { end_is_on_way(d, c, shot, point) }
   if wd == 0 { end_is_on_way(c, d, shot, point) }
-  prove area_of(d, c, shot) == -wp and area_of(d, c, point) == ws
 }
 
 proof fn mean_is_between(
@@ -101,8 +100,6 @@ proof fn mean_is_between(
   require wc >= 0, wd >= 0, wc + wd == ws + wp, wc + wd > 0, wc * c + wd * d == ws * s + wp * p
   require c.abs() <= width, d.abs() <= width, min(s, p) < -width, max(s, p) > width
   claim ws > 0 and wp > 0
-
-  prove -(wc + wd) * width <= wc * c + wd * d <= (wc + wd) * width
 }
 
 proof fn end_is_on_way(end: Point, other: Point, shot: Point, point: Point) {
