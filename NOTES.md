@@ -1,15 +1,22 @@
 # Notes
 
+## Open questions
+- **What if two shots snap to the same point, with different heights?** The point can't take both,
+  and dropping one unsaid would break rule 5. So the survey is refused, as one that gives two heights
+  for one spot is, and both lines are named. That stops a survey that shoots a stake twice, or a scan
+  that's denser than the distance. The nearest shot could win instead, with the others counted.
+
 ## Rules that must always hold
 1. If one triangle names another as its neighbor, that one names it back, across the same edge.
 2. The triangles cover the whole pond, and no spot is covered twice.
 3. A marked bank edge may be divided, but it's never flipped away.
 4. The volume never falls as the level rises.
 5. Every point that I measured is in the revised surface at its height, or I'm told why it isn't. An
-   old point that `--replace` retires or raises is counted.
+   old point that `--replace` retires or raises is counted, and so is a shot that `--snap` moves.
 6. A damaged surface is refused, and a run that fails never spoils a file that I had.
 7. A point that I measure within 5 cm of a bank becomes part of it, unless something is in its way,
-   or it's in the gap at a stretch's end, which is described below.
+   or it's in the gap at a stretch's end, which is described below. A shot that snaps measures an old
+   point again, which stays a floor point or a bank point as it was.
 8. However often a bank is resurveyed, it stays within 5 cm of the line that I first marked.
 9. `bank` never passes over an old point that disagrees with its line without naming or counting it.
    A point in the gap at a stretch's end doesn't disagree with that stretch.
@@ -17,6 +24,8 @@
     isn't covered, or one of the survey's own.
 11. Compared with a plain `patch`, `--replace` never moves a bank on the map, lowers one, or changes
     the rim.
+12. `--snap` never moves an old point on the map, and by itself never changes the height of one that
+    has no shot within that distance.
 
 ## Other rules
 - A CSV file's numbers are rounded to the millimeter, and a half to the even one. `--step` and a
@@ -59,6 +68,17 @@
   dike meets it.
 - `--replace` counts the old points after it has saved, and names the raised ones. The greatest rise
   comes first, and ties go by x and then y. It names ten at most, and counts the rest.
+- The distance of `--snap` is more than 0 and at most 1 m, and has at most 3 decimals.
+- A shot snaps to the nearest point that was in the surface before the run, if that's at most the
+  distance away on the map. Ties go to the least x and then y. Banks and the rim play no part, and
+  shots never snap to each other.
+- The run then goes on as if the survey had listed that point's spot with the shot's height. So the
+  shot counts as remeasured, and `--replace` takes the point as one of the survey's own, and measures
+  its reach from there.
+- Shots that snap to one point with the same height each count as remeasured. If their heights
+  differ, the survey is refused, even if one is exactly on the point. The first such pair is named.
+- `--snap` counts the shots that weren't exactly on their points, even if there are none. That comes
+  after it has saved, straight after the counts of points.
 - A table has a row for the deepest point, the brim, the last level and each multiple of the step.
 - Above the brim, volumes are as if a vertical wall stood on the rim, and the output says so.
 - Ground exactly at the level is dry, so two pools join only above their sill.
