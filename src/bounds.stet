@@ -1,5 +1,5 @@
 // Boxes on the map, which let a search pass over many points at once.
-import ./geometry { Coordinate, Point, area_of }
+import ./geometry { Coordinate, Point, area_of, dot, power_of }
 
 pub data Bounds { west: Coordinate, east: Coordinate, south: Coordinate, north: Coordinate }
 
@@ -47,6 +47,15 @@ pub fn Bounds.corners(self) -> [Point; 4] {
 
 pub fn Bounds.nearest_to(self, x: Int, y: Int) -> Point {
   Point { x: min(max(x, @west), @east), y: min(max(y, @south), @north), z: 0 }
+}
+
+pub fn square_distance(bounds: Bounds, point: Point) -> i128 {
+  claim every inside: Point {
+    if holds(bounds, inside) { result <= power_of(point, inside, inside) }
+  }
+
+  nearest = bounds.nearest_to(point.x, point.y)
+  dot(point, nearest, nearest)
 }
 
 pub proof fn corners_bound_area(bounds: Bounds, p: Point, a: Point, b: Point) {

@@ -1,14 +1,15 @@
 // Finds the points of a survey that cover an old point: those that are within reach of it, and that
 // no bank hides.
-import ./bounds { Bounds, bounds_of, holds }
+import ./bounds { square_distance }
 import ./geometry { Height, Point, dot, power_of }
+import ./point_tree { PointTree }
 import ./walls { Screen, Wall, Walls, is_backed, is_hidden }
 
 // In millimeters.
 pub type Reach = Int where it > 0
 
 // A shot is a floor point of the survey.
-pub type Sight { shots: Shots?, walls: Walls, reach: Reach }
+pub type Sight { shots: PointTree?, walls: Walls, reach: Reach }
 
 // Whether this is one of the shots, at most the reach from a point, and not hidden from it.
 pub spec fn Sight.covers(self, shot: Point, point: Point) -> Bool {
@@ -19,42 +20,6 @@ pub spec fn sees(walls: [Wall], reach: Int, shot: Point, point: Point) -> Bool {
   power_of(point, shot, shot) <= reach * reach and not is_hidden(walls, shot, point)
 }
 
-// Shots, in boxes within boxes. A leaf has points, and any other tree has two halves.
-type Shots {
-  bounds: Bounds,
-  lowest: Height,
-  points: List<Point>,
-  halves: List<Shots>,
-  all: ProofOnly<List<Point>>,
-}
-  claim every shot: Point {
-    @all.has(shot) == (@points.has(shot) or any half in @halves { half.all.has(shot) })
-  }
-  claim every shot in @all { holds(@bounds, shot) and @lowest <= shot.z }
-  claim @halves.size == 0 or @halves.size == 2
-
-const leaf_size = 8
-
-fn Shots.new(take points: List<Point>) -> Shots {
-  claim every shot: Point { result.all.has(shot) == (old points).has(shot) }
-
-  bounds = bounds_of(points) else panic("there's a shot")
-  lowest = points.map(point => point.z).min() else panic("there's a shot")
-  if points.size <= leaf_size {
-    return Shots { bounds, lowest, points, halves: [], all: proof_only(old points) }
-  }
-
-  points.sort_by_int(point => bounds.along_longer(point))
-  middle = points.size / 2
-  Shots {
-    bounds,
-    lowest,
-    points: [],
-    halves: [Shots(copy points[..middle]), Shots(copy points[middle..])],
-    all: proof_only(points),
-  }
-}
-
 pub fn Sight.new(take shots: List<Point>, walls: [Wall], reach: Reach) -> Sight {
   claim every shot: Point {
     every point: Point {
@@ -62,7 +27,11 @@ pub fn Sight.new(take shots: List<Point>, walls: [Wall], reach: Reach) -> Sight 
     }
   }
 
-  Sight { shots: if shots.is_empty() { none } else { Shots(shots) }, walls: Walls(walls), reach }
+  Sight {
+    shots: if shots.is_empty() { none } else { PointTree(shots) },
+    walls: Walls(walls),
+    reach,
+  }
 }
 
 // The height of the lowest shot that covers a point, or none if no shot does. The search ends early
@@ -107,7 +76,7 @@ spec fn Search.is_done_with(self, shots: [Point], sight: Sight) -> Bool {
   }
 }
 
-fn Sight.look_in(self, shots: Shots, edit search: Search) {
+fn Sight.look_in(self, shots: PointTree, edit search: Search) {
   proved require if search.screen is some(screen) { is_backed(screen, @walls.all) }
   claim search.follows(old search, shots.all, self) and search.is_done_with(shots.all, self)
 
@@ -140,13 +109,4 @@ fn Sight.look_in(self, shots: Shots, edit search: Search) {
   first = Int(square_distance(other.bounds, point) < square_distance(one.bounds, point))
   @look_in(shots.halves[first], edit search)
   @look_in(shots.halves[1 - first], edit search)
-}
-
-fn square_distance(bounds: Bounds, point: Point) -> i128 {
-  claim every shot: Point {
-    if holds(bounds, shot) { result <= power_of(point, shot, shot) }
-  }
-
-  nearest = bounds.nearest_to(point.x, point.y)
-  dot(point, nearest, nearest)
 }
