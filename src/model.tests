@@ -298,3 +298,10 @@ pub fn replaced(
 
   (points, rises.sorted_by(((p, rise)) => (-rise, p.x, p.y)), left)
 }
+
+// Where `--snap` puts a shot.
+pub fn landing(shot: Point, points: [Point], tolerance: Int) -> Point {
+  ranks = points.map(p => ((p.x - shot.x).pow(2) + (p.y - shot.y).pow(2), p.x, p.y))
+  (square, x, y) = ranks.min() else return shot
+  if square <= tolerance * tolerance { Point { x, y, z: shot.z } } else { shot }
+}
