@@ -14,8 +14,10 @@ import ./replacement { OldPoints, accounts_for, replace_floor }
 import ./report
 import ./revision { keeps_pond }
 import ./sight { Reach }
+import ./snap { Tolerance }
 import ./surface { Surface }
-import ./survey { Survey }
+import ./survey { Survey, find_conflict }
+import ./units { spot_text }
 import ./winding { Spot, winding }
 
 // Nothing has changed but the points that were measured.
@@ -96,6 +98,7 @@ pub fn patch_surface(
   survey_file: cli.File,
   out: cli.File,
   skip_outside: Bool,
+  tolerance: Tolerance?,
   reach: Reach?,
 ) -> Surface {
   // Unless it's told to skip some, every measured point is in the surface that it saves.
@@ -132,7 +135,11 @@ pub fn patch_surface(
   }
 
   before = files.load_surface(file)
-  survey = files.load_survey(survey_file)
+  var survey = files.load_survey(survey_file), snapped: Int? = none
+  if tolerance is some(millimeters) {
+    snapped = snap_survey(edit survey, survey_file, before, millimeters)
+  }
+
   patched = patch(before, survey.points)
   outside = outside_messages(survey, patched)
   if not outside.is_empty() and not skip_outside {
@@ -151,9 +158,32 @@ pub fn patch_surface(
   save(out, revised, inputs: [file, survey_file])
   for message in outside { io.print_error("skipped {survey_file.text()}: {message}") }
   io.print_error("points: {added} added, {remeasured} remeasured, {outside.size} skipped")
+  if snapped is some(count) { print_snapped(count) }
   if old_points is some(found) { print_old_points(found) }
   revised
 }
+
+// Returns how many shots have moved. A point can't take two heights, and neither is chosen.
+fn snap_survey(edit survey: Survey, file: cli.File, before: Surface, tolerance: Tolerance) -> Int {
+  landed = snap.land(survey.points, before.mesh.points, tolerance)
+  if find_conflict(landed) is some((first, second)) {
+    spot = spot_text(landed[first])
+    fail Refusal(file, [
+      "line {survey.lines[second]}: line {survey.lines[first]} gives another height for the old point at {spot}",
+      "leave one of them out, or give --snap a shorter distance",
+    ])
+  }
+
+  var moved = 0
+  for at, shot in survey.points {
+    if landed[at] != shot { moved += 1 }
+  }
+
+  survey.points = landed
+  moved
+}
+
+fn print_snapped(count: Int) { io.print_error("shots: {count} snapped") }
 
 fn print_old_points(found: OldPoints) {
   OldPoints { retired, raised, left } = found

@@ -29,6 +29,7 @@ type Command =
 
 type Level = Meters where -10_000 <= it <= 10_000
 type Spacing = Meters where it > 0
+type SnapDistance = Meters where 0 < it <= 1
 
 const default_step: Spacing = 0.01
 
@@ -44,6 +45,7 @@ data TableOptions {
 data PatchOptions {
   out: cli.File,                 // where to write the revised surface
   skip_outside: Bool,            // leave out points that are outside the pond, instead of stopping
+  snap: SnapDistance?,           // let a shot measure an old point again, if it's this near
   reach: Spacing?,               // let the survey replace the old floor that's within this reach
   step: Spacing = default_step,  // the height between rows
   to: Level?,                    // the last row's level, instead of the brim
@@ -54,7 +56,11 @@ Output is cli.Cli { out as "-o --out" }
 TableOptions is cli.Cli { step as "--step METERS", to as "--to LEVEL" }
 
 PatchOptions is cli.Cli {
-  out as "-o --out", reach as "--replace METERS", step as "--step METERS", to as "--to LEVEL"
+  out as "-o --out",
+  snap as "--snap METERS",
+  reach as "--replace METERS",
+  step as "--step METERS",
+  to as "--to LEVEL"
 }
 
 // The only way to change a file is to save a whole surface.
@@ -68,8 +74,9 @@ fn run(command: Command) {
     :new(file, output) => editing.new_surface(file, output.out)
     :bank(file, line, output) => editing.mark_bank(file, line, output.out)
     :patch(file, survey, options) => {
-      reach = options.reach?.units
-      revised = editing.patch_surface(file, survey, options.out, options.skip_outside, reach)
+      (tolerance, reach) = (options.snap?.units, options.reach?.units)
+      revised =
+        editing.patch_surface(file, survey, options.out, options.skip_outside, tolerance, reach)
       print_volumes(revised, options.step, options.to)
     }
     :volumes(file, options) => print_volumes(files.load_surface(file), options.step, options.to)

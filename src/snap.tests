@@ -1,6 +1,7 @@
 import random
 import ./model
-import ./samples { at, coarse, fine, random_point }
+import ./patch { patch }
+import ./samples { at, coarse, fine, random_diked_pond, random_point, sparse }
 
 test "exactly the distance counts, in a straight line, and heights play no part in it" {
   shots = [at(30, 40, 9000), at(-50, 0, 1), at(30, 41, 2), at(0, 51, 3), at(40, 40, 4)]
@@ -35,4 +36,14 @@ test "each shot lands where comparing everything puts it" (seed: u64) {
   shots = List.filled_by(30, _ => random_point(edit rng, grid))
   tolerance = 1 + rng.below(each(5, 1000))
   expect land(shots, points, tolerance) == shots.map(shot => model.landing(shot, points, tolerance))
+}
+
+// The proof lets a point by the rim be skipped, so only this says that a snapped one never is.
+test "reshooting every stake changes only heights, even from outside the pond" (seed: u64) {
+  var rng = random.new(seed)
+  pond = random_diked_pond(edit rng, sparse(each(5, 30)))
+  stakes = pond.mesh.points.map(point => Point { ..point, z: rng.below(100) })
+  shots = stakes.map(p => at(p.x + rng.below(71) - 35, p.y + rng.below(71) - 35, p.z))
+  revised = patch(pond, land(shots, pond.mesh.points, 50)).surface.mesh
+  expect revised.points == stakes and revised.sides == pond.mesh.sides
 }

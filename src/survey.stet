@@ -56,19 +56,28 @@ fn read_rows(text: Str) -> Survey {
 fn refuse_conflicts(survey: Survey) {
   claim succeeds == has_one_height_per_spot(survey.points)
 
+  if find_conflict(survey.points) is some((first, second)) {
+    message = "line {survey.lines[first]} gives another height for the same spot"
+    fail SurveyError { line: survey.lines[second], message }
+  }
+}
+
+// The positions of the first two points that give different heights for one spot.
+pub fn find_conflict(points: [Point]) -> (Int, Int)? {
+  claim (result is none) == has_one_height_per_spot(points)
+
   var firsts = Map<(Int, Int), Int>()
-  for at, point in survey.points {
-    invariant every spot, first in firsts { survey.points.get(first)?.spot() == spot }
-    invariant every done in survey.points[..at] {
-      firsts.get(done.spot()) is some(first) and survey.points[first].z == done.z
+  for at, point in points {
+    invariant every spot, first in firsts { points.get(first)?.spot() == spot }
+    invariant every done in points[..at] {
+      firsts.get(done.spot()) is some(first) and points[first].z == done.z
     }
 
     first = firsts.get_or_insert(point.spot(), at)
-    if survey.points[first].z != point.z {
-      message = "line {survey.lines[first]} gives another height for the same spot"
-      fail SurveyError { line: survey.lines[at], message }
-    }
+    if points[first].z != point.z { return (first, at) }
   }
+
+  none
 }
 
 data Column { name: Text, at: Size }
