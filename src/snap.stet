@@ -1,21 +1,48 @@
 // Lands each shot of a survey on the old point that it was meant for.
 import parallel
 import ./bounds { square_distance }
-import ./geometry { Point, dot }
+import ./geometry { Point, dot, power_of, same_spot }
 import ./point_tree { PointTree }
 
 // In millimeters.
 pub type Tolerance = Int where 0 < it <= 1000
 
+pub spec fn is_near(shot: Point, point: Point, tolerance: Int) -> Bool {
+  power_of(shot, point, point) <= tolerance * tolerance
+}
+
+// The nearer point is preferred, and ties go to the least x and then y.
+spec fn is_preferred(shot: Point, one: Point, other: Point) -> Bool {
+  (square, other_square) = (power_of(shot, one, one), power_of(shot, other, other))
+  square < other_square or (square == other_square and (one.x, one.y) <= (other.x, other.y))
+}
+
+spec fn is_landing(landed: Point, shot: Point, points: [Point], tolerance: Int) -> Bool {
+  if not any point in points { is_near(shot, point, tolerance) } { return landed == shot }
+  landed.z == shot.z and any stake in points {
+    same_spot(landed, stake)
+      and is_near(shot, stake, tolerance)
+      and every other in points { is_preferred(shot, stake, other) }
+  }
+}
+
+pub spec fn are_landings(landed: [Point], shots: [Point], points: [Point], tolerance: Int) -> Bool {
+  landed.size == shots.size
+    and every at, shot in shots { is_landing(landed[at], shot, points, tolerance) }
+}
+
 // Each shot keeps its height. One that's near enough to an old point moves to that point's spot.
 pub fn land(shots: [Point], points: [Point], tolerance: Tolerance) -> List<Point> {
   require not points.is_empty()
+  claim are_landings(result, shots, points, tolerance)
 
   tree = PointTree(copy points)
   parallel.map(shots, shot => landing(shot, tree, tolerance))
 }
 
 fn landing(shot: Point, tree: PointTree, tolerance: Tolerance) -> Point {
+  claim is_landing(result, shot, tree.all, tolerance)
+
   var search = Search { shot, square_limit: tolerance * tolerance }
   search.look_in(tree)
   Point { ..(search.nearest else shot), z: shot.z }
@@ -24,9 +51,37 @@ fn landing(shot: Point, tree: PointTree, tolerance: Tolerance) -> Point {
 // The limit shrinks to the square of the distance to the nearest point so far.
 data Search { shot: Point, square_limit: i128, nearest: Point? = none }
 
+spec fn Search.is_sound(self) -> Bool {
+  if @nearest is some(point) { @square_limit == power_of(@shot, point, point) }
+}
+
+// A point is beyond the limit, or no better than the one that was found.
+spec fn Search.rules_out(self, point: Point) -> Bool {
+  if @nearest is some(found) {
+    is_preferred(@shot, found, point)
+  } else {
+    power_of(@shot, point, point) > @square_limit
+  }
+}
+
+// It has stayed as it was, or gone on to one of these points that it hadn't ruled out.
+spec fn Search.follows(self, was: Search, points: [Point]) -> Bool {
+  @shot == was.shot
+    and @is_sound()
+    and (self == was
+      or (@nearest is some(found) and points.has(found) and not was.rules_out(found)))
+}
+
 fn Search.look_in(edit self, tree: PointTree) {
+  proved require @is_sound()
+  claim @follows(old self, tree.all) and every point in tree.all { @rules_out(point) }
+
   if square_distance(tree.bounds, @shot) > @square_limit { return }
-  for point in tree.points { @consider(point) }
+  for at, point in tree.points {
+    invariant @follows(old self, tree.all) and every done in tree.points[..at] { @rules_out(done) }
+
+    @consider(point)
+  }
 
   // The nearer half is the likelier to shrink the limit.
   [one, other] = tree.halves else return
