@@ -9,12 +9,14 @@ import ./disagreement { Disagreement, is_ranked, lists_disagreements }
 import ./files { Refusal }
 import ./geometry { Point }
 import ./outline
-import ./patch { Patched, adds_only_measured, keeps_unmeasured, may_leave_out, patch }
+import ./patch {
+  Patched, adds_only_measured, has_one_height_per_spot, keeps_unmeasured, may_leave_out, patch,
+}
 import ./replacement { OldPoints, accounts_for, replace_floor }
 import ./report
 import ./revision { keeps_pond }
 import ./sight { Reach }
-import ./snap { Tolerance }
+import ./snap { Tolerance, are_landings, is_snapped, spares_old_points }
 import ./surface { Surface }
 import ./survey { Survey, find_conflict }
 import ./units { spot_text }
@@ -101,28 +103,45 @@ pub fn patch_surface(
   tolerance: Tolerance?,
   reach: Reach?,
 ) -> Surface {
-  // Unless it's told to skip some, every measured point is in the surface that it saves.
+  // Unless it's told to skip some, every measured point is in the surface that it saves, at the
+  // spot where it landed.
   claim before files.save_surface(to, saved, inputs) {
     to == out
       and inputs.has(file)
       and inputs.has(survey_file)
       and last files.load_surface(file) returned before
       and last files.load_survey(survey_file) returned survey
-      and (last patch(before, survey.points) returned plain
-        and only_measured_changes(before, survey.points, plain.surface)
-        and if reach is some(millimeters) {
-          has_new_floor(plain.surface.mesh, survey.points, millimeters, saved.mesh.points)
-            and only_raises_inner_banks(plain.surface.mesh, saved.mesh)
-        } else {
-          saved == plain.surface
-        })
-      and every point in survey.points {
+      and last patch(before, points) returned plain
+      and (if tolerance is some(near) {
+        are_landings(points, survey.points, before.mesh.points, near)
+          and spares_old_points(before.mesh.points, survey.points, near, plain.surface.mesh.points)
+      } else {
+        points == survey.points
+      })
+      and only_measured_changes(before, points, plain.surface)
+      and (if reach is some(millimeters) {
+        has_new_floor(plain.surface.mesh, points, millimeters, saved.mesh.points)
+          and only_raises_inner_banks(plain.surface.mesh, saved.mesh)
+      } else {
+        saved == plain.surface
+      })
+      and every point in points {
         saved.mesh.points.has(point) or (skip_outside and may_leave_out(before.mesh, point))
       }
   }
 
   claim if succeeds {
     any files.save_surface(_, saved, _) returned _ { saved == result }
+  }
+
+  // It counts the snapped shots if it's given a tolerance, and only once it has saved.
+  claim if succeeds and tolerance is not none { print_snapped called }
+  claim before print_snapped(count) {
+    files.save_surface returned _
+      and last files.load_surface(file) returned before
+      and last files.load_survey(survey_file) returned survey
+      and tolerance is some(near)
+      and count == survey.points.count(shot => is_snapped(shot, before.mesh.points, near))
   }
 
   // It accounts for the old points if it's given a reach, and only once it has saved.
@@ -165,6 +184,20 @@ pub fn patch_surface(
 
 // Returns how many shots have moved. A point can't take two heights, and neither is chosen.
 fn snap_survey(edit survey: Survey, file: cli.File, before: Surface, tolerance: Tolerance) -> Int {
+  claim if fails {
+    any spots: List<Point> {
+      are_landings(spots, old survey.points, before.mesh.points, tolerance)
+        and not has_one_height_per_spot(spots)
+    }
+  }
+
+  claim if succeeds {
+    are_landings(survey.points, old survey.points, before.mesh.points, tolerance)
+      and has_one_height_per_spot(survey.points)
+      and result
+        == (old survey.points).count(shot => is_snapped(shot, before.mesh.points, tolerance))
+  }
+
   landed = snap.land(survey.points, before.mesh.points, tolerance)
   if find_conflict(landed) is some((first, second)) {
     spot = spot_text(landed[first])

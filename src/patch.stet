@@ -5,7 +5,7 @@ import ./cover { is_in_pond, spot_of }
 import ./geometry { Point }
 import ./insertion { insert }
 import ./locate { Locator }
-import ./mesh { Mesh, PointId }
+import ./mesh { Mesh, PointId, keeps_spots }
 import ./nearby { Line, pairs_along }
 import ./outskirts { far_outside }
 import ./revision { is_by_rim, keeps_pond, revisions_chain }
@@ -54,6 +54,7 @@ pub fn patch(surface: Surface, points: [Point]) -> Patched {
     are_placed(points, result.point_ids, result.surface.mesh.points)
   }
 
+  claim keeps_spots(surface.mesh, result.surface.mesh)
   claim keeps_unmeasured(points, surface.mesh.points, result.surface.mesh.points)
   claim adds_only_measured(points, surface.mesh.points, result.surface.mesh.points)
   claim every at, point in points {

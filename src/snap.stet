@@ -7,7 +7,7 @@ import ./point_tree { PointTree }
 // In millimeters.
 pub type Tolerance = Int where 0 < it <= 1000
 
-pub spec fn is_near(shot: Point, point: Point, tolerance: Int) -> Bool {
+spec fn is_near(shot: Point, point: Point, tolerance: Int) -> Bool {
   power_of(shot, point, point) <= tolerance * tolerance
 }
 
@@ -31,10 +31,53 @@ pub spec fn are_landings(landed: [Point], shots: [Point], points: [Point], toler
     and every at, shot in shots { is_landing(landed[at], shot, points, tolerance) }
 }
 
+// A shot that's near an old point, but isn't exactly on one.
+pub spec fn is_snapped(shot: Point, points: [Point], tolerance: Int) -> Bool {
+  (any point in points { is_near(shot, point, tolerance) })
+    and not any point in points { same_spot(shot, point) }
+}
+
+// Wherever the shots land, no old point moves on the map, and any new height is a near shot's.
+pub spec fn spares_old_points(
+  before: [Point],
+  shots: [Point],
+  tolerance: Int,
+  after: [Point],
+) -> Bool {
+  every id, was in before {
+    after.get(id) is some(now)
+      and same_spot(now, was)
+      and (now.z == was.z
+        or any shot in shots { is_near(shot, was, tolerance) and shot.z == now.z })
+  }
+}
+
+proof fn exact_shot_stays(landed: Point, shot: Point, points: [Point], tolerance: Int) {
+  require is_landing(landed, shot, points, tolerance)
+  claim (landed != shot) == is_snapped(shot, points, tolerance)
+
+  prove every point: Point {
+    if same_spot(shot, point) {
+      power_of(shot, point, point) == 0
+    } else {
+      power_of(shot, point, point) > 0
+    }
+  }
+}
+
 // Each shot keeps its height. One that's near enough to an old point moves to that point's spot.
 pub fn land(shots: [Point], points: [Point], tolerance: Tolerance) -> List<Point> {
   require not points.is_empty()
   claim are_landings(result, shots, points, tolerance)
+  claim every at, shot in shots { (result[at] != shot) == is_snapped(shot, points, tolerance) } by {
+    exact_shot_stays(result[at], shot, points, tolerance)
+  }
+
+  claim every at, shot in shots {
+    every point in points {
+      if same_spot(result[at], point) { is_near(shot, point, tolerance) }
+    }
+  }
 
   tree = PointTree(copy points)
   parallel.map(shots, shot => landing(shot, tree, tolerance))
