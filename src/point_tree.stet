@@ -1,4 +1,5 @@
 // Points, in boxes within boxes, so that a search can pass over those that are far away.
+import parallel
 import ./bounds { Bounds, bounds_of, holds }
 import ./geometry { Height, Point }
 
@@ -18,6 +19,9 @@ pub type PointTree {
 
 const leaf_size = 8
 
+// A smaller tree isn't worth sharing between cores.
+const shared_size = 50_000
+
 pub fn PointTree.new(take points: List<Point>) -> PointTree {
   claim every point: Point { result.all.has(point) == (old points).has(point) }
 
@@ -29,11 +33,14 @@ pub fn PointTree.new(take points: List<Point>) -> PointTree {
 
   points.sort_by_int(point => bounds.along_longer(point))
   middle = points.size / 2
-  PointTree {
-    bounds,
-    lowest,
-    points: [],
-    halves: [PointTree(copy points[..middle]), PointTree(copy points[middle..])],
-    all: proof_only(points),
+  (one, other) = if points.size < shared_size {
+    (PointTree(copy points[..middle]), PointTree(copy points[middle..]))
+  } else {
+    parallel.both_complete(
+      () => PointTree(copy points[..middle]),
+      () => PointTree(copy points[middle..]),
+    )
   }
+
+  PointTree { bounds, lowest, points: [], halves: [one, other], all: proof_only(points) }
 }
