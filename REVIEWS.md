@@ -65,3 +65,58 @@ wrong pools with no warning.
    for a difference of 1 mm. This is the open question in NOTES.md.
 8. **A dense scan of the rim is slow.** A 1 cm scan of just 20 m of rim, 20 cm wide (42,000 points),
    took 17 s with `--skip-outside`. A second such scan, 5 mm from the first, took 85 s.
+
+## 2027-01-08, of 2be4363
+
+The code is the same as in the review above, so its two bugs are still open. The terms are the same
+too.
+
+### What I tried
+- About 4,000 random ponds, from 30 cm to 18,000 km across, each through seven runs of `bank` and
+  `patch`, some with `--replace`. In most, I rewrote the file between runs as another program might,
+  with its triangles shuffled and no longer Delaunay. None panicked, hung or lost a point of the pond.
+  The tables' notes on where pools form and join matched a model of my own.
+- About 16,000 of those files with a field or two changed and the checksum mended. None made `dump`
+  or `patch` panic or hang.
+- Halves of a millimeter, negative levels, the greatest step and reach, an empty survey, and quotes
+  and stray CRs in a CSV file. Only case 4 below went wrong.
+- A save that runs out of room, two runs saving to one name at once, and a full or closed standard
+  output. None spoiled a file.
+- Up to a million points in a comb-shaped pond, around a winding dike and inside a jagged rim, long
+  bank lines, and transects replacing sparse points and the reverse. Only bug 1 and case 5 were slow.
+
+### Bugs
+**1. `--replace` takes minutes to retire 50 old points beside dense, straight transects.**
+- Input: the outline `0,0,2` `1000,0,2` `1000,500,2` `0,500,2`, patched with a 100 m grid at z = 0,
+  for x from 50 to 950 and y from 50 to 450 (50 points). Then patch in six transects at z = 0.1, along
+  y = 10, 100, 200, 300, 400 and 490, with a point every centimeter from x = 1 to 998.99 (598,800
+  points). Add `--replace 100`, which is about their spacing, as README.md advises.
+- Right answer: a few seconds. The same survey takes 3 s without `--replace`, and 3 s with it if y has
+  2 cm of scatter. README.md gives 8 s for replacing a million points, and only warns of a reach that
+  a dike hides, though this pond has no dike.
+- What it did: it retired the 50 points, after 439 s.
+- Smaller inputs: with points 10, 5 and 2 cm apart, it took 6, 18 and 115 s. With the pond and both
+  surveys turned by 17 degrees, 2 cm took 4 s. So it takes exactly straight rows, such as profiles
+  that are cut from a gridded scan.
+
+### For the owner to decide
+README.md, NOTES.md or the rules of CSV allow each of these, but each could hurt. The first two give a
+wrong brim or wrong pools with no warning.
+1. **A notch in the rim beside a dike's end can miss the brim.** On the floor with the dike,
+   `49.96,0.01,1` is 1 cm from the rim and 4 cm from the dike. It joins only the dike, and the brim
+   stays at 2.000. Its mirror image, `50.04,0.01,1`, joins the rim, and lowers the brim to 1.000. A
+   point near two banks doesn't go to the nearer one.
+2. **Marking a dike again can double it, and hide later notches.** On the floor with the dike, patch
+   in the crest shot `50.03,50,1.95`, and `bank` the dike again. That adds a second bank beside the
+   first, with no note. The notch `50.03,70,0.5` then leaves two pools right up to the brim. Without
+   the second `bank`, there's one pool at level 1.
+3. **With `--replace`, a crest shot that's 6 cm off its dike retires the floor.** On the floor with the
+   dike, `50.06,50,1.9` with `--replace 30` retires (76, 53), which is 1.7 m lower, and leaves 3500.000
+   m3 at the brim. With `50.05,50,1.9`, it's 6418.500. The only sign is "1 retired". README.md warns
+   that a stray shot can raise a foot, but not of this.
+4. **Ditto marks in a column of notes swallow shots.** Under the header `x,y,z,note`, patch the square
+   with `25,48,0,salt` `30,30,0.1,"` `76,53,-0.5,"`. The two marks are read as one quoted cell, so the
+   deepest shot is lost, and it says "2 added, 0 remeasured, 0 skipped". That's correct CSV, and an
+   odd number of marks is refused, but it goes against rule 5 for a file that's typed by hand.
+5. **A dense, straight bank line is slow.** In bug 1's empty pond, a foot 4 m inside the rim took
+   `bank` 2 s with 20,000 points, and 50 s with 80,000.
