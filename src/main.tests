@@ -719,3 +719,32 @@ test "a patch that's refused says nothing of its snapped shots" with scenarios {
       == refused("may.bps: it's an input, so choose another name for --out")
   })
 }
+
+// Starts with a hectare as empty.bps, its floor with these extra shots as floor.bps, and a dike
+// across that as pond.bps.
+fn with_two_pools(extra_rows: Str, scene: fn()) {
+  with_tool(() => {
+    write_file("rim.csv", "x,y,z\n0,0,2\n100,0,2\n100,100,2\n0,100,2\n")
+    write_file("floor.csv", "x,y,z\n25,48,0\n76,53,0.2\n{extra_rows}")
+    write_file("dike.csv", "x,y,z\n50,0,2\n50,100,2\n")
+    expect run_command("new rim.csv -o empty.bps").exit_code == 0
+    expect run_command("patch empty.bps floor.csv -o floor.bps").exit_code == 0
+    expect run_command("bank floor.bps dike.csv -o pond.bps").exit_code == 0
+    scene()
+  })
+}
+
+test "a crest shot joins its dike beside an old point that it was marked through" with scenarios {
+  with_two_pools("50,50,2", () => {
+    write_file("crest.csv", "x,y,z\n50.03,50,1.9\n")
+    result = run_command("patch pond.bps crest.csv -o crest.bps --replace 30 --step 0.5")
+    expect result.stderr.lines()[2..] == ["old points: 0 retired, 0 raised, 2 left on the floor"]
+    expect result.stdout.lines()[1..] == [
+      "0.000,0.000,0.000,0,",
+      "0.500,66.180,453.469,2,pool forms at (25.000 48.000) above 0.000; pool forms at (76.000 53.000) above 0.200",
+      "1.000,683.986,2252.446,2,",
+      "1.500,2553.320,5459.584,2,",
+      "2.000,6375.767,10000.000,2,brim at (0.000 0.000)",
+    ]
+  })
+}
