@@ -2,7 +2,7 @@ import random
 import ./model
 import ./outline
 import ./patch { patch }
-import ./samples { at, coarse, fine, random_point, random_pond, random_survey, square }
+import ./samples { at, coarse, fine, random_point, random_pond, random_survey, sparse, square }
 
 test "a line is marked unless it cuts a bank, and outlasts later surveys" (seed: u64) {
   var rng = random.new(seed)
@@ -68,4 +68,26 @@ test "in a pond with bays, any line is refused or leaves a sound surface" (seed:
   }
 
   expect model.is_delaunay(pond.mesh) and not model.has_overlap(pond.mesh)
+}
+
+// The old points are all exactly on the line or far from it, so nothing is in any shot's way.
+test "old points change nothing about which shots join a line's bank" (seed: u64) {
+  var rng = random.new(seed)
+  grid = sparse(7)
+  rim = outline.triangulate([grid.at(-1, -1), grid.at(7, -1), grid.at(7, 7), grid.at(-1, 7)])
+  floor = patch(rim, random_survey(edit rng, grid)).surface
+  (a, b) = (random_point(edit rng, grid), random_point(edit rng, grid))
+  if a.spot() == b.spot() { return }
+  pond = mark(floor, [a, b])
+  for point in pond.mesh.points {
+    if not model.is_on(point, a, b) { continue }
+
+    // Each shot is square across from a point of the bank, or within a millimeter of that.
+    offset = rng.below(21) - 10
+    shot = at(
+      point.x + offset * (b.y - a.y) / grid.spacing + rng.below(2),
+      point.y - offset * (b.x - a.x) / grid.spacing,
+    )
+    expect model.is_floor(patch(pond, [shot]).surface.mesh, shot) == not model.is_near(shot, a, b)
+  }
 }
