@@ -1,10 +1,10 @@
 # Notes
 
 ## Open questions
-- **What if two shots snap to the same point, with different heights?** The point can't take both,
-  and dropping one unsaid would break rule 5. So the survey is refused, as one that gives two heights
-  for one spot is, and both lines are named. That stops a survey that shoots a stake twice, or a scan
-  that's denser than the distance. The nearest shot could win instead, with the others counted.
+- **Should a line that runs exactly along an older bank, and on past its end, close the gap there?**
+  An edge is in only one stretch, so the older one stays as it was marked, and the new one starts
+  where it ends. After (50, 0) to (50, 50), and then (50, 0) to (50, 100), a shot at (50.03, 50) is
+  in the gap that the first line left. Closing it would mean changing a stretch that's been saved.
 
 ## Rules that must always hold
 1. If one triangle names another as its neighbor, that one names it back, across the same edge.
@@ -49,7 +49,8 @@
   outside the rim then divides another of its edges, if it can, so as not to be left out.
 - A point that's near two banks becomes part of only one.
 - A new bank may cross another only at one of its own points. If it runs exactly through an old
-  point, that point becomes part of it, and keeps its height.
+  point, that point becomes part of it, and keeps its height. That leaves no gap, except in a surface
+  that an earlier version saved, or where the line runs onto an older bank or off one.
 - An old point disagrees with a new line if its spot isn't listed in the line, it's within the 5 cm
   of one of the line's stretches, and it's more than 0.100 m above or below that stretch's nearest
   spot. The stretch's height runs evenly between its listed ends, and is rounded to the millimeter,

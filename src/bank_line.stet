@@ -7,7 +7,7 @@ import ./delaunay
 import ./geometry { Point, crosses, crossing_allows_flip, dot, lies_on, same_spot, turn }
 import ./insertion { insert }
 import ./locate { Locator, spokes_of }
-import ./mesh { Mesh, PointId, SideId, faces_twin, next, previous, sides_of }
+import ./mesh { Bank, Mesh, PointId, SideId, faces_twin, next, previous, sides_of }
 import ./patch { adds_only_measured, has_one_height_per_spot, keeps_unmeasured, may_leave_out }
 import ./revision { is_revision, keeps_pond, revisions_chain }
 import ./surface { Surface }
@@ -78,7 +78,7 @@ pub fn mark(surface: Surface, line: [Point]) -> Surface {
 
 // The way to the next point that's exactly on a line. Each side that it crosses runs from the
 // line's right to its left.
-type Stretch = along(side: SideId, reached: PointId) | across(sides: List<SideId>)
+type Leg = along(side: SideId, reached: PointId) | across(sides: List<SideId>)
 
 fn join(edit mesh: Mesh, start: PointId, end: PointId, edit locator: Locator) {
   proved require is_counterclockwise(mesh), start < mesh.points.size, end < mesh.points.size
@@ -95,14 +95,8 @@ fn join(edit mesh: Mesh, start: PointId, end: PointId, edit locator: Locator) {
   while from != end {
     spec earlier = mesh
     spokes = spokes_of(mesh, from, edit locator)
-    match next_stretch(mesh, spokes, mesh.points[end]) {
-      :along(side, reached) => {
-        mesh.mark_bank(side)
-        proof stays_straight(earlier, mesh, start, end, from)
-        proof edge_is_in_bank(mesh, side)
-        proof lengthen(mesh, start, end, from, reached)
-        from = reached
-      }
+    match next_leg(mesh, spokes, mesh.points[end]) {
+      :along(_, reached) => from = reached
       :across(sides) => {
         (origin, target) = (mesh.points[from], mesh.points[end])
         last = last_to_farthest(mesh, sides, origin, target)
@@ -113,10 +107,33 @@ fn join(edit mesh: Mesh, start: PointId, end: PointId, edit locator: Locator) {
     proof revisions_chain(old mesh, earlier, mesh)
   }
 
+  mark_way(edit mesh, start, end, edit locator)
   delaunay.relax(edit mesh, disturbed.keys().flat_map(triangle => sides_of(3 * triangle)))
 }
 
-fn next_stretch(mesh: Mesh, spokes: [SideId], target: Point) -> Stretch {
+// Marks the edges that run straight from one point to another. A bank's tolerance narrows to
+// nothing at its ends, so they make a single one, unless an edge is in an older bank already.
+fn mark_way(edit mesh: Mesh, start: PointId, end: PointId, edit locator: Locator) {
+  var first = start, from = start, edges = List<SideId>()
+  while from != end {
+    :along(side, reached) = next_leg(mesh, spokes_of(mesh, from, edit locator), mesh.points[end])
+      else panic("the way has been cleared")
+
+    if mesh.sides[side].is_bank() {
+      if first != from { mesh.mark_bank(Bank { start: first, end: from }, edges) }
+      edges.clear()
+      first = reached
+    } else {
+      edges.push(side)
+    }
+
+    from = reached
+  }
+
+  if first != end { mesh.mark_bank(Bank { start: first, end }, edges) }
+}
+
+fn next_leg(mesh: Mesh, spokes: [SideId], target: Point) -> Leg {
   claim if succeeds and result is :along(side, reached) {
     side < mesh.sides.size and any spoke in spokes {
       spoke < mesh.sides.size and leads_toward(mesh, side, mesh.sides[spoke].from, reached, target)

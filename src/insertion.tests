@@ -1,7 +1,7 @@
 import random
 import ./model
 import ./outline
-import ./samples { at, coarse, fine, random_outline, random_point, square }
+import ./samples { at, coarse, fine, mark_edge, random_outline, random_point, square }
 import ./surface { Surface }
 
 fn put(edit mesh: Mesh, point: Point) -> PointId? {
@@ -35,7 +35,7 @@ test "a point 51 mm from the rim is on the floor, or outside" {
 
 test "a point within 50 mm of an inner bank divides it" {
   var mesh = square()
-  mesh.mark_bank(2)
+  mark_edge(edit mesh, 2)
   expect put(edit mesh, at(500, each(450..=550))) == 4
   expect banks_at(mesh, 4) == 2
 }
@@ -81,7 +81,7 @@ test "a point outside the rim divides the edge that it's abreast of, though anot
 test "an edge that would be flipped stays if it's a bank" {
   var mesh = square()
   is_bank = each(false, true)
-  if is_bank { mesh.mark_bank(2) }
+  if is_bank { mark_edge(edit mesh, 2) }
   expect put(edit mesh, at(500, 449)) == 4
   expect mesh.sides.any(side => side.from == 0 and side.to == 2) == is_bank
 }
@@ -91,7 +91,7 @@ test "after each point, the surface is sound and has its banks" (seed: u64) {
   grid = each(fine(10), fine(60), coarse(10), coarse(60), fine(100_000))
   var mesh = copy outline.triangulate(random_outline(edit rng, grid)).mesh
   for _ in 0..20 {
-    mesh.mark_bank(rng.below(mesh.sides.size))
+    mark_edge(edit mesh, rng.below(mesh.sides.size))
     before = copy mesh
     point = random_point(edit rng, grid)
     if put(edit mesh, point) is some(id) {
@@ -114,7 +114,7 @@ test "a point near a bank becomes part of one, unless something is in its way" (
   grid = each(fine(60), fine(400), coarse(10))
   var mesh = copy outline.triangulate(random_outline(edit rng, grid)).mesh
   for _ in 0..30 {
-    if rng.below(4) == 0 { mesh.mark_bank(rng.below(mesh.sides.size)) }
+    if rng.below(4) == 0 { mark_edge(edit mesh, rng.below(mesh.sides.size)) }
     point = random_point(edit rng, grid)
     has_way = model.has_way_to_bank(mesh, point)
     placed = put(edit mesh, point)

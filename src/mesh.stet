@@ -232,19 +232,19 @@ pub fn Mesh.set_height(edit self, point: PointId, z: Height) {
   proof whole_banks_revise(old self, self)
 }
 
-pub fn Mesh.mark_bank(edit self, side: SideId) {
-  claim @sides[side].is_bank()
-    and @sides[side].from == (old @sides)[side].from
-    and @sides[side].to == (old @sides)[side].to
+// Makes one new bank of some unmarked edges, which run straight from its start to its end.
+pub fn Mesh.mark_bank(edit self, bank: Bank, edges: [SideId]) {
   claim keeps_banks(old @sides, @sides)
   claim has_same_pond(old self, self)
   claim is_revision(old self, self) by { whole_banks_revise(old self, self) }
   claim if is_counterclockwise(old self) { is_counterclockwise(self) }
 
-  if @sides[side].is_bank() { return }
-  @sides[side].bank = @banks.size
-  if @sides[side].twin is some(twin) { @sides[twin].bank = @banks.size }
-  @banks.push(Bank { start: @sides[side].from, end: @sides[side].to })
+  for side in edges {
+    @sides[side].bank = @banks.size
+    if @sides[side].twin is some(twin) { @sides[twin].bank = @banks.size }
+  }
+
+  @banks.push(bank)
 }
 
 // Turns the triangles abc and bad into adc and bcd. The new edge is next after `ab` and after its

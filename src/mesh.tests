@@ -1,4 +1,4 @@
-import ./samples { at, square }
+import ./samples { at, mark_edge, square }
 
 fn defects_after(damage: fn(edit List<Side>)) -> List<Text> {
   var sides = copy square().sides
@@ -78,7 +78,7 @@ test "a split makes three triangles of one" {
 
 test "both halves of a divided bank are banks" {
   var mesh = square()
-  mesh.mark_bank(2)
+  mark_edge(edit mesh, 2)
   mesh.divide_edge(each(2, 3), at(500, 500))
   expect mesh.triangle_count() == 4
   expect inner_banks(mesh) == [(0, 4), (2, 4), (4, 0), (4, 2)]
@@ -107,7 +107,7 @@ test "the points after a dropped one are numbered afresh, in triangles and in ba
   var mesh = square()
   mesh.split_triangle(0, at(700, 200))
   mesh.split_triangle(3, at(200, 700))
-  mesh.mark_bank(5)
+  mark_edge(edit mesh, 5)
   mesh.merge_triangles(2)
   fewer = mesh.without_points([false, false, false, false, true, false])
   expect fewer.points == square().points + [at(200, 700)]

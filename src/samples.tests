@@ -2,7 +2,7 @@
 import random
 import ./bank_line
 import ./geometry { Coordinate, Height, Point, find_contact }
-import ./mesh { Mesh }
+import ./mesh { Bank, Mesh, SideId }
 import ./outline
 import ./patch { patch }
 import ./surface { Surface }
@@ -16,6 +16,14 @@ pub fn square() -> Mesh {
     [[0, 1, 2], [0, 2, 3]],
   ) catch _ {
     panic("the square is sound")
+  }
+}
+
+// Makes an edge a bank by itself, unless it's part of one.
+pub fn mark_edge(edit mesh: Mesh, side: SideId) {
+  edge = mesh.sides[side]
+  if not edge.is_bank() {
+    mesh.mark_bank(Bank { start: edge.from, end: edge.to }, [side])
   }
 }
 

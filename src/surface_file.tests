@@ -1,6 +1,6 @@
 import codec
 import random
-import ./samples { at, coarse, fine, random_pond, square }
+import ./samples { at, coarse, fine, mark_edge, random_pond, square }
 
 // The square's file with some bytes replaced, and its checksum made to match.
 fn altered(offset: Size, bytes: [u8]) -> List<u8> {
@@ -60,7 +60,7 @@ test "whatever a file says, it's refused or it reads back the same" (offset: u8,
 test "any pond reads back, with its inner banks and at the limits of the coordinates" (seed: u64) {
   var rng = random.new(seed)
   var mesh = copy random_pond(edit rng, each(coarse(12), fine(10_000_000_000))).mesh
-  for _ in 0..5 { mesh.mark_bank(rng.below(mesh.sides.size)) }
+  for _ in 0..5 { mark_edge(edit mesh, rng.below(mesh.sides.size)) }
   mesh.set_height(0, each(-10_000_000, 10_000_000))
   expect read_back(Surface(mesh)).mesh == mesh
 }
