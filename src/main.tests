@@ -748,3 +748,52 @@ test "a crest shot joins its dike beside an old point that it was marked through
     ]
   })
 }
+
+test "marking a resurveyed dike again adds no bank, and hides no later notch" with scenarios {
+  with_two_pools("", () => {
+    write_file("crest.csv", "x,y,z\n50.03,50,1.95\n")
+    write_file("notch.csv", "x,y,z\n50.03,70,0.5\n")
+    expect run_command("patch pond.bps crest.csv -o crest.bps").exit_code == 0
+    expect run_command("bank crest.bps dike.csv -o again.bps") == CommandResult {
+      stderr: "wrote again.bps: 9 points, 10 triangles, 6 rim edges, 2 inner bank edges, 10000.000 m2\n",
+    }
+
+    expect run_command("patch again.bps notch.csv -o notch.bps --step 1").stdout.lines()[2]
+      == "1.000,1023.459,3037.907,1,pool forms at (25.000 48.000) above 0.000"
+  })
+}
+
+test "a dike with an old point and a crest shot can be marked again" with scenarios {
+  with_two_pools("50,50,2", () => {
+    write_file("crest.csv", "x,y,z\n50.03,50,1.9\n")
+    write_file("notch.csv", "x,y,z\n50.03,70,0.5\n")
+    expect run_command("patch pond.bps crest.csv -o crest.bps --replace 30").exit_code == 0
+    expect run_command("bank crest.bps dike.csv -o again.bps").exit_code == 0
+    expect run_command("check again.bps").stdout
+      == "ok: 10 points, 12 triangles, 6 rim edges, 3 inner bank edges, 10000.000 m2\n"
+    expect run_command("patch again.bps notch.csv -o notch.bps --step 0.5").stdout.lines()[1..] == [
+      "0.000,0.000,0.000,0,",
+      "0.500,108.099,756.903,2,pool forms at (25.000 48.000) above 0.000; pool forms at (76.000 53.000) above 0.200",
+      "1.000,1022.945,3037.852,1,pool at (76.000 53.000) joins (25.000 48.000) above 0.500",
+      "1.500,3281.318,6131.007,1,",
+      "2.000,7288.108,10000.000,1,brim at (0.000 0.000)",
+    ]
+  })
+}
+
+test "a line along a bent rim or dike takes its heights, and names old points" with scenarios {
+  (rows, note) = each(
+    ("0,0,2.5\n40,0.02,2.5", "(30.000 0.030) is 0.600 m below"),
+    ("50,100,2.5\n50.02,10,2.5", "(49.970 50.000) is 0.600 m below"),
+  )
+  with_two_pools("", () => {
+    write_file("crest.csv", "x,y,z\n30,0.03,1.9\n49.97,50,1.9\n50.04,70,2.5\n")
+    write_file("line.csv", "x,y,z\n{rows}")
+    expect run_command("patch pond.bps crest.csv -o crest.bps").exit_code == 0
+    result = run_command("bank crest.bps line.csv -o again.bps")
+    expect result.exit_code == 0
+      and result.stderr.lines()[1..] == ["note: old point {note} the new bank"]
+    expect run_command("patch crest.bps line.csv -o patched.bps").exit_code == 0
+    expect read_file_bytes("again.bps") == read_file_bytes("patched.bps")
+  })
+}
