@@ -2,7 +2,10 @@ import random
 import ./model
 import ./outline
 import ./patch { patch }
-import ./samples { at, coarse, fine, random_point, random_pond, random_survey, sparse, square }
+import ./samples {
+  Grid, at, coarse, fine, random_diked_pond, random_point, random_pond, random_survey, sparse,
+  square,
+}
 
 test "a line is marked unless it cuts a bank, and outlasts later surveys" (seed: u64) {
   var rng = random.new(seed)
@@ -89,5 +92,38 @@ test "old points change nothing about which shots join a line's bank" (seed: u64
       point.y - offset * (b.x - a.x) / grid.spacing,
     )
     expect model.is_floor(patch(pond, [shot]).surface.mesh, shot) == not model.is_near(shot, a, b)
+  }
+}
+
+// The lines run between few spots, so they often overlap, or pass through each other's points.
+test "marking any line again changes nothing, whatever has been measured since" (seed: u64) {
+  var rng = random.new(seed)
+  grid = Grid { width: each(3, 5), spacing: each(60, 1000) }
+  far = grid.width - 1
+  corners: List<Point> = [at(0, 0), grid.at(far, 0), grid.at(far, far), grid.at(0, far)]
+  var pond = outline.triangulate(corners), lines: List<List<Point>> = [corners]
+  for _ in 0..8 {
+    line = List.filled_by(2 + rng.below(2), _ => Point { ..random_point(edit rng, grid), z: 0 })
+    pond = mark(pond, line) catch _ { continue }
+    lines.push(line)
+    shots = List.filled_by(4, _ => {
+      x = grid.spacing * rng.below(2 * far + 1) / 2 + rng.below(61) - 30
+      at(x, grid.spacing * rng.below(2 * far + 1) / 2 + rng.below(61) - 30)
+    })
+
+    pond = patch(pond, shots).surface
+    for marked in lines {
+      expect mark(pond, if rng.below(2) == 0 { copy marked } else { marked.reversed() }) == pond
+    }
+  }
+}
+
+test "a line between any two points of one stretch changes nothing" (seed: u64) {
+  var rng = random.new(seed)
+  pond = random_diked_pond(edit rng, each(fine(100), coarse(12)))
+  for _ in 0..10 {
+    bank = rng.below(pond.mesh.banks.size)
+    points = model.route(pond.mesh, bank, pond.mesh.points[pond.mesh.banks[bank].start])
+    expect mark(pond, List.filled_by(3, _ => points[rng.below(points.size)])) == pond
   }
 }
