@@ -26,6 +26,7 @@
     the rim.
 12. `--snap` never moves an old point on the map, and by itself never changes the height of one that
     has no shot within that distance.
+13. Marking a stretch again never doubles it, however often its crest has been resurveyed.
 
 ## Other rules
 - A CSV file's numbers are rounded to the millimeter, and a half to the even one. `--step` and a
@@ -51,6 +52,13 @@
 - A new bank may cross another only at one of its own points. If it runs exactly through an old
   point, that point becomes part of it, and keeps its height. That leaves no gap, except in a surface
   that an earlier version saved, or where the line runs onto an older bank or off one.
+- If two neighbors in a line, once they're in, are both part of one stretch that was marked before,
+  nothing is marked between them, and its bends are no reason to refuse the line. That goes for the
+  rim, and for an earlier stretch of the same line. They still take their heights, and old points
+  that disagree with the line are still named.
+- The same goes if a row of stretches leads all the way from one neighbor to the other, and they
+  meet exactly on the line. Rule 13 needs that, since it's how a stretch is saved if it ran along an
+  older bank, or if an earlier version marked it through an old point.
 - An old point disagrees with a new line if its spot isn't listed in the line, it's within the 5 cm
   of one of the line's stretches, and it's more than 0.100 m above or below that stretch's nearest
   spot. The stretch's height runs evenly between its listed ends, and is rounded to the millimeter,

@@ -7,7 +7,8 @@ import ./delaunay
 import ./geometry { Point, crosses, crossing_allows_flip, dot, lies_on, same_spot, turn }
 import ./insertion { insert }
 import ./locate { Locator, spokes_of }
-import ./mesh { Bank, Mesh, PointId, SideId, faces_twin, next, previous, sides_of }
+import ./mesh { Bank, BankId, Mesh, PointId, SideId, faces_twin, next, previous, sides_of }
+import ./nearby { Line, pairs_along, stretches_of }
 import ./patch { adds_only_measured, has_one_height_per_spot, keeps_unmeasured, may_leave_out }
 import ./revision { is_revision, keeps_pond, revisions_chain }
 import ./surface { Surface }
@@ -32,7 +33,7 @@ pub spec fn is_banked(mesh: Mesh, a: Point, b: Point) -> Bool {
   }
 }
 
-// Inserts each point, and joins it to the one before by bank edges.
+// Inserts each point, and joins it to the one before by bank edges, unless banks join them already.
 pub fn mark(surface: Surface, line: [Point]) -> Surface {
   claim if succeeds {
     every at in 1..line.size { is_banked(result.mesh, line[at - 1], line[at]) }
@@ -54,6 +55,7 @@ pub fn mark(surface: Surface, line: [Point]) -> Surface {
   }
 
   var mesh = copy surface.mesh, locator = Locator(), last: PointId? = none
+  on_line = bank_points_on(surface.mesh, line)
   spec var ids = List<PointId>()
   for at, point in line {
     invariant is_counterclockwise(mesh) and is_revision(surface.mesh, mesh)
@@ -64,8 +66,11 @@ pub fn mark(surface: Surface, line: [Point]) -> Surface {
     id = insert(edit mesh, point, edit locator) else fail Blocked { at, obstacle: :outside }
     if last is some(start) {
       spec inserted = mesh
-      join(edit mesh, start, id, edit locator) catch obstacle { fail Blocked { at, obstacle } }
-      proof revisions_chain(earlier, inserted, mesh)
+      between = on_line.get(Line { start: line[at - 1], end: point }) else []
+      if not is_joined(mesh, start, between, id, edit locator) {
+        join(edit mesh, start, id, edit locator) catch obstacle { fail Blocked { at, obstacle } }
+        proof revisions_chain(earlier, inserted, mesh)
+      }
     }
 
     proof stay_joined(earlier, mesh, ids)
@@ -74,6 +79,49 @@ pub fn mark(surface: Surface, line: [Point]) -> Surface {
   }
 
   Surface.of_edited(mesh)
+}
+
+// The points of banks that are exactly on each stretch of a line, from its start.
+fn bank_points_on(mesh: Mesh, line: [Point]) -> Map<Line, List<PointId>> {
+  ids = Map.of(
+    mesh.sides.filter(side => side.is_bank()),
+    side => (mesh.points[side.from], side.from),
+  )
+  pairs = pairs_along(ids.keys(), stretches_of(line))
+  var found = Map<Line, List<PointId>>()
+  for (point, stretch) in pairs.sorted_by(((point, stretch)) => dot(stretch.start, point, point)) {
+    if point.is_on(stretch.start, stretch.end) { found.get_or_insert(stretch, []).push(ids[point]) }
+  }
+
+  found
+}
+
+// Whether two points are part of one bank, however it's been bent, or of a row of banks that meet
+// at points between them. A stretch is saved as such a row if it ran along an older bank, or if an
+// earlier version marked it through an old point.
+fn is_joined(
+  mesh: Mesh,
+  start: PointId,
+  between: [PointId],
+  end: PointId,
+  edit locator: Locator,
+) -> Bool {
+  at_end = banks_at(mesh, end, edit locator)
+  if at_end.is_empty() { return false }
+
+  var reached = Set.of(banks_at(mesh, start, edit locator))
+  for point in between {
+    banks = banks_at(mesh, point, edit locator)
+    if banks.any(bank => reached.has(bank)) { reached.extend(banks) }
+  }
+
+  at_end.any(bank => reached.has(bank))
+}
+
+// One edge of the rim only has a side that ends at the point.
+fn banks_at(mesh: Mesh, point: PointId, edit locator: Locator) -> List<BankId> {
+  spokes = spokes_of(mesh, point, edit locator)
+  (spokes + spokes.map(previous)).filter_map(side => mesh.sides[side].bank)
 }
 
 // The way to the next point that's exactly on a line. Each side that it crosses runs from the

@@ -66,8 +66,14 @@ test "in a pond with bays, any line is refused or leaves a sound surface" (seed:
   var pond = random_pond(edit rng, grid)
   for _ in 0..10 {
     line = [random_point(edit rng, grid), random_point(edit rng, grid)]
+    had = pond.mesh.banks.size
     pond = mark(pond, line) catch _ { continue }
-    expect pond.mesh.points.has(line[1]) and model.is_banked(pond.mesh, line[0], line[1])
+    expect pond.mesh.points.has(line[1])
+    if model.is_joined(pond.mesh, had, line[0], line[1]) {
+      expect pond.mesh.banks.size == had
+    } else {
+      expect model.is_banked(pond.mesh, line[0], line[1])
+    }
   }
 
   expect model.is_delaunay(pond.mesh) and not model.has_overlap(pond.mesh)
@@ -126,4 +132,16 @@ test "a line between any two points of one stretch changes nothing" (seed: u64) 
     points = model.route(pond.mesh, bank, pond.mesh.points[pond.mesh.banks[bank].start])
     expect mark(pond, List.filled_by(3, _ => points[rng.below(points.size)])) == pond
   }
+}
+
+// An earlier version saved a dike like this if it was marked through an old point.
+test "a bent dike that's saved as two stretches isn't doubled by a line from end to end" {
+  dike = mark(Surface(square()), [at(500, 0), at(500, 400), at(500, 1000)])
+  bent = patch(dike, [at(530, 200), at(470, 700)]).surface
+  expect mark(bent, [at(500, 0), at(500, 1000)]) == bent
+}
+
+test "any other line beside an old bank makes a second one" {
+  dike = mark(Surface(square()), [at(500, 0), at(each(530, 560), 400), at(500, 1000)])
+  expect mark(dike, [at(500, 0), at(500, 1000)]).mesh.banks.size == dike.mesh.banks.size + 1
 }

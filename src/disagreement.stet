@@ -1,7 +1,7 @@
 // Finds the old points that a new bank's line passes at another height. Each is either a notch that
 // the line missed or floor that a dike was built over, and only the surveyor knows which.
 import ./geometry { Point, dot, lies_along, power_of, same_spot }
-import ./nearby { Line, pairs_along }
+import ./nearby { Line, pairs_along, stretches_of }
 
 // An old point, and how many millimeters it is above the line. That's negative if it's below.
 pub data Disagreement { point: Point, difference: Int }
@@ -101,17 +101,6 @@ fn with_each_stretch(points: [Point], line: [Point]) -> List<Disagreement> {
   }
 
   found
-}
-
-fn stretches_of(line: [Point]) -> List<Line> {
-  claim every at in 1..line.size { result.has(Line { start: line[at - 1], end: line[at] }) }
-  claim every stretch in result {
-    any at in 1..line.size { stretch.start == line[at - 1] and stretch.end == line[at] }
-  }
-
-  var stretches = List<Line>()
-  for at in 1..line.size { stretches.push(Line { start: line[at - 1], end: line[at] }) }
-  stretches
 }
 
 // Keeps each point's greatest difference. Of two equal ones, the one below counts, since that's

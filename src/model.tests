@@ -235,6 +235,22 @@ pub fn is_banked(mesh: Mesh, a: Point, b: Point) -> Bool {
   true
 }
 
+// Whether two points are part of one of the first `count` stretches, or of several that meet
+// exactly between them.
+pub fn is_joined(mesh: Mesh, count: Int, a: Point, b: Point) -> Bool {
+  members = bank_edges(mesh).flat_map(((from, to, bank, _)) => [(from, bank), (to, bank)])
+  var reached: List<Point> = [a]
+  for p in mesh.points
+      .filter(p => is_on(p, a, b))
+      .sorted_by(p => (p.x - a.x).abs() + (p.y - a.y).abs()) {
+    if members.any(((q, bank)) => bank < count and reached.has(q) and members.has((p, bank))) {
+      reached.push(p)
+    }
+  }
+
+  reached.has(b)
+}
+
 pub fn cuts_a_bank(mesh: Mesh, a: Point, b: Point) -> Bool {
   banks(mesh).any(((from, to)) => {
     (c, d) = (mesh.points[from], mesh.points[to])

@@ -6,6 +6,17 @@ part proofs/nearby
 
 pub data Line { start: Point, end: Point }
 
+pub fn stretches_of(line: [Point]) -> List<Line> {
+  claim every at in 1..line.size { result.has(Line { start: line[at - 1], end: line[at] }) }
+  claim every stretch in result {
+    any at in 1..line.size { stretch.start == line[at - 1] and stretch.end == line[at] }
+  }
+
+  var stretches = List<Line>()
+  for at in 1..line.size { stretches.push(Line { start: line[at - 1], end: line[at] }) }
+  stretches
+}
+
 pub spec fn are_pairs_along(pairs: [(Point, Line)], points: [Point], lines: [Line]) -> Bool {
   (every (point, line) in pairs {
     points.has(point) and lines.has(line) and lies_along(point, line.start, line.end)
