@@ -797,3 +797,13 @@ test "a line along a bent rim or dike takes its heights, and names old points" w
     expect read_file_bytes("again.bps") == read_file_bytes("patched.bps")
   })
 }
+
+test "ditto marks in a column of notes stop every command, which names their line" with scenarios {
+  command = each("patch pond.bps", "bank pond.bps", "new")
+  with_two_pools("", () => {
+    write_file("ditto.csv", "x,y,z,note\n25,48,0,salt\n30,30,0.1,\"\n76,53,-0.5,\"\n")
+    expect run_command("{command} ditto.csv -o ditto.bps")
+      == refused("ditto.csv: line 3: a quoted cell runs past the end of its line")
+    expect read_file_bytes("ditto.bps") is none
+  })
+}
