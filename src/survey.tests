@@ -1,3 +1,4 @@
+import random
 import ./samples { at }
 
 test "columns are found by name, whatever else a spreadsheet adds" {
@@ -50,4 +51,31 @@ test "a survey may repeat a point, but not with another height" {
     line: 4,
     message: "line 2 gives another height for the same spot",
   }
+}
+
+// Each line has a shot, between two notes that a person might have typed.
+test "every line's shot is read, or the first line that can't be is named" (seed: u64) {
+  var rng = random.new(seed)
+  ending = each("\n", "\r\n", "\n\n")
+  sound: List<Text> = ["", "salt", "\"\"", "\"a, b\"", "\"5\"\" pipe\""]
+  unsound: List<Text> = ["\"", "\"wet", "dry\"", "\"\"\"", "\"a\rb\""]
+  var text = "", shots = List<Point>(), first_unsound: Int? = none
+  for row in 0..1 + rng.below(6) {
+    (first, last) = (rng.below(30), rng.below(30))
+
+    // A line with two stray quotes could be one long cell, so there's one at most.
+    before = unsound.get(first) else sound[first % sound.size]
+    after = if first >= unsound.size and last < unsound.size { unsound[last] } else { "" }
+    if min(first, last) < unsound.size { first_unsound = first_unsound else text.count("\n") + 1 }
+
+    text.add("{before},{if row == 0 { "x,y,z" } else { "{row},0,0" }},{after}{ending}")
+    if row > 0 { shots.push(at(1000 * row, 0)) }
+  }
+
+  survey = parse(text) catch e {
+    expect e.line == first_unsound
+    return
+  }
+
+  expect survey.points == shots and first_unsound is none
 }
