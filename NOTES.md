@@ -13,6 +13,7 @@
 4. The volume never falls as the level rises.
 5. Every point that I measured is in the revised surface at its height, or I'm told why it isn't. An
    old point that `--replace` retires or raises is counted, and so is a shot that `--snap` moves.
+   That goes for every shot in a CSV file.
 6. A damaged surface is refused, and a run that fails never spoils a file that I had.
 7. A point that I measure within 5 cm of a bank becomes part of it, unless something is in its way,
    or it's in the gap at a stretch's end, which is described below. A shot that snaps measures an old
@@ -32,6 +33,7 @@
 - A CSV file's numbers are rounded to the millimeter, and a half to the even one. `--step` and a
   level take at most 3 decimals.
 - Column names may be in either case and any order, and other columns are ignored.
+- In a quoted cell, a lone CR counts as the end of a line, so the file is refused.
 - A CSV file that gives two heights for one spot is refused. An exact repeat counts as remeasured.
 - An outline may run either way and may repeat its first corner at the end, but may not touch itself.
 - `--out` replaces an existing file, but never one of the command's inputs.

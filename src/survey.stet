@@ -9,6 +9,8 @@ pub data Survey { points: List<Point>, lines: List<Int> }
 
 pub data SurveyError { line: Int, message: Text }
 
+const line_breaks = ascii_set("\r\n")
+
 // Other columns are ignored, so it does no harm if their text isn't UTF-8.
 pub fn parse(file: [u8]) -> Survey {
   claim if succeeds { has_one_height_per_spot(result.points) }
@@ -23,7 +25,7 @@ fn read_rows(text: Str) -> Survey {
 
   // `named_reader` would refuse a name that's repeated among the other columns.
   var reader = csv.reader(text, ',')
-  names: List<Text> = if reader.next() {
+  names: List<Text> = if next_row(edit reader) {
     reader.row.map(name => name.trim().lower_ascii())
   } else {
     []
@@ -34,7 +36,7 @@ fn read_rows(text: Str) -> Survey {
   z = column(names, "z", reader.line)
 
   var survey = Survey { points: [], lines: [] }
-  while reader.next() {
+  while next_row(edit reader) {
     if reader.row.size != names.size {
       fail csv.ParseError { line: reader.line, kind: :wrong_cell_count }
     }
@@ -50,6 +52,25 @@ fn read_rows(text: Str) -> Survey {
 
   refuse_conflicts(survey)
   survey
+}
+
+// CSV lets a quoted cell hold line breaks, but two ditto marks would then swallow the shots between
+// them. The first such cell opens on its row's first line, whatever goes wrong on a later one.
+fn next_row(edit reader: csv.Reader) -> Bool {
+  has_row = reader.next() catch e {
+    if e.line > reader.line { fail runaway_cell(reader) }
+    fail e
+  }
+
+  if has_row and reader.row.any(cell => cell.find_in(line_breaks) is not none) {
+    fail runaway_cell(reader)
+  }
+
+  has_row
+}
+
+fn runaway_cell(reader: csv.Reader) -> SurveyError {
+  SurveyError { line: reader.line, message: "a quoted cell runs past the end of its line" }
 }
 
 // Two heights for one spot are likely a mistyped coordinate, so neither is chosen.

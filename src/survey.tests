@@ -16,9 +16,13 @@ test "other columns may share a name" {
   expect parse("x,sd,y,sd,z,SD\n1,0.01,2,0.01,3,0.02").points == [at(1000, 2000, 3000)]
 }
 
+const runs_past = "a quoted cell runs past the end of its line"
+
 fn quoted(cell: Str) -> Text { "\"{cell.replace("\"", "\"\"")}\"" }
 
-test "whatever other columns there are, the points are the same" (others: List<(u8, Text, Text)>) {
+test "other columns change nothing, unless they hold a line break" (
+  others: List<(u8, Text, Text)>,
+) {
   var names: List<Text> = ["x", "y", "z"], cells: List<Text> = ["1", "2", "3"]
   for (place, name, cell) in others {
     if name.trim().lower_ascii() is "x" | "y" | "z" { continue }
@@ -27,7 +31,12 @@ test "whatever other columns there are, the points are the same" (others: List<(
     cells.insert(column, quoted(cell))
   }
 
-  expect parse("{names.join(",")}\n{cells.join(",")}").points == [at(1000, 2000, 3000)]
+  rows = [names.join(","), cells.join(",")]
+  if rows.find_where(row => row.has('\n') or row.has('\r')) is some(broken) {
+    expect parse(rows.join("\n")) fails SurveyError { line: broken + 1, message: runs_past }
+  } else {
+    expect parse(rows.join("\n")).points == [at(1000, 2000, 3000)]
+  }
 }
 
 test "a survey may be empty, but needs its header" {
