@@ -22,3 +22,29 @@ quickly new outline.csv -o new.bps
 quickly patch new.bps grid.csv -o grid.bps
 quickly bank grid.bps dike.csv -o dike.bps
 grep ' 1 inner bank edge,' err
+
+# Two transects of 50,000 points, in a pond of 1,000 by 500 m. Each is given as an awk formula for
+# its y at x.
+transects() {
+  awk "BEGIN {
+    print \"x,y,z\"
+    for (i = 1; i <= 50000; i++) {
+      x = 10 + i * 0.0196
+      printf \"%.3f,%.3f,0.1\n%.3f,%.3f,0.1\n\", x, $1, x, $2
+    }
+  }"
+}
+
+# Whatever their shape, a dike can run between them either way, level or slanted.
+printf 'x,y,z\n0,0,2\n1000,0,2\n1000,500,2\n0,500,2\n' > outline.csv
+quickly new outline.csv -o new.bps
+for shape in "210 260" "234.9 235.2" "230 300-x/20" "200+x/40 270-x/40" "225+i%2/1000 245+i%7/1000" \
+  "230-int(x/100) 240+int(x/70)" "230 260-(x-500)^2/20000"; do
+  transects $shape > transects.csv
+  quickly patch new.bps transects.csv -o floor.bps
+  for ends in "0,235 1000,235" "1000,235.11 0,234.99"; do
+    printf 'x,y,z\n%s,2\n%s,2\n' $ends > dike.csv
+    quickly bank floor.bps dike.csv -o dike.bps
+    grep ' 1 inner bank edge,' err
+  done
+done
