@@ -4,7 +4,9 @@ import ./banks {
 }
 import ./cover { is_convex_at, is_counterclockwise }
 import ./delaunay
-import ./geometry { Point, crosses, crossing_allows_flip, dot, lies_on, same_spot, turn }
+import ./geometry {
+  Point, crosses, crossing_allows_flip, dot, is_product_less, lies_on, same_spot, turn,
+}
 import ./insertion { insert }
 import ./locate { Locator, spokes_of }
 import ./mesh { Bank, BankId, Mesh, PointId, SideId, faces_twin, next, previous, sides_of }
@@ -124,9 +126,9 @@ fn banks_at(mesh: Mesh, point: PointId, edit locator: Locator) -> List<BankId> {
   (spokes + spokes.map(previous)).filter_map(side => mesh.sides[side].bank)
 }
 
-// The way to the next point that's exactly on a line. Each side that it crosses runs from the
+// The way to the next point that's exactly on a line. The first side that it crosses runs from the
 // line's right to its left.
-type Leg = along(side: SideId, reached: PointId) | across(sides: List<SideId>)
+type Leg = along(side: SideId, reached: PointId) | across(first: SideId)
 
 fn join(edit mesh: Mesh, start: PointId, end: PointId, edit locator: Locator) {
   proved require is_counterclockwise(mesh), start < mesh.points.size, end < mesh.points.size
@@ -145,10 +147,9 @@ fn join(edit mesh: Mesh, start: PointId, end: PointId, edit locator: Locator) {
     spokes = spokes_of(mesh, from, edit locator)
     match next_leg(mesh, spokes, mesh.points[end]) {
       :along(_, reached) => from = reached
-      :across(sides) => {
-        (origin, target) = (mesh.points[from], mesh.points[end])
-        last = last_to_farthest(mesh, sides, origin, target)
-        clear_corner(edit mesh, last, origin, target, edit disturbed)
+      :across(first) => {
+        line = Line { start: mesh.points[from], end: mesh.points[end] }
+        clear_leg(edit mesh, first, line, edit disturbed)
       }
     }
 
@@ -197,23 +198,10 @@ fn next_leg(mesh: Mesh, spokes: [SideId], target: Point) -> Leg {
       return :along(previous(spoke), mesh.sides[previous(spoke)].from)
     }
 
-    if turn(a, target, b) < 0 < turn(a, target, c) {
-      return :across(crossed_sides(mesh, next(spoke), a, target))
-    }
+    if turn(a, target, b) < 0 < turn(a, target, c) { return :across(next(spoke)) }
   }
 
   fail Obstacle.leaves_pond
-}
-
-fn crossed_sides(mesh: Mesh, first: SideId, origin: Point, target: Point) -> List<SideId> {
-  var crossed = List<SideId>(), side = first
-  loop {
-    crossed.push(side)
-    twin = cross(mesh, side)
-    offset = turn(origin, target, mesh.apex(twin))
-    if offset == 0 { return crossed }
-    side = if offset > 0 { next(twin) } else { previous(twin) }
-  }
 }
 
 // Returns the twin of a side that a new bank may pass through.
@@ -223,53 +211,58 @@ fn cross(mesh: Mesh, side: SideId) -> SideId {
   twin
 }
 
-// The last crossed side that ends at the point that's farthest to the left.
-fn last_to_farthest(mesh: Mesh, crossed: [SideId], origin: Point, target: Point) -> SideId {
-  farthest = crossed.max_by(side => {
-    (_, left) = mesh.ends(side)
-    (turn(origin, target, left), dot(origin, target, left))
-  }) else panic("some side is crossed")
-
-  crossed.last_where(side => mesh.sides[side].to == mesh.sides[farthest].to)
-    else panic("some side is crossed")
-}
-
-// That point is a convex corner of the crossed triangles, so one of its crossed edges can be
-// flipped. That leaves it with one fewer and brings in no new point, so the way is clear in the
-// end. Flipping any edge that can be flipped might go on forever. This steps from each of the
-// corner's edges to the next, since a corner can have thousands, and adds the flipped triangles to
-// `disturbed`.
-fn clear_corner(
-  edit mesh: Mesh,
-  last: SideId,
-  origin: Point,
-  target: Point,
-  edit disturbed: Set<Size>,
-) {
+// Flips the edges that a line crosses until one runs along it, and adds the flipped triangles to
+// `disturbed`. Flipping any edge that can be flipped might go on forever. So think of the ground as
+// a valley, which is level on the line's right and rises evenly on its left, and only flip an edge
+// if that lowers the triangles. There's such an edge for as long as any bridges the valley. A flip
+// can only make one of its neighbors, so this never has to go back more than a step.
+fn clear_leg(edit mesh: Mesh, first: SideId, line: Line, edit disturbed: Set<Size>) {
   proved require is_counterclockwise(mesh)
   claim mesh.points == old mesh.points and is_counterclockwise(mesh) and is_revision(old mesh, mesh)
+  claim never fails :outside
 
-  var side = last
+  var side = first
   loop {
-    twin = inner_twin(mesh, side)
-
-    // The corner's next crossed edge, on either hand, comes from an apex that's right of the line.
-    has_earlier = turn(origin, target, mesh.apex(side)) < 0
-    has_later = turn(origin, target, mesh.apex(twin)) < 0
-    if not can_flip(mesh, side) {
-      if not has_earlier { panic("a convex corner has an edge that can be flipped") }
-      side = inner_twin(mesh, next(side))
+    twin = cross(mesh, side)
+    (behind, ahead) = (offset(line, mesh.apex(side)), offset(line, mesh.apex(twin)))
+    if not (can_flip(mesh, side) and flip_lowers(mesh, side, line)) {
+      if ahead == 0 { panic("some edge that bridges the valley can be lowered") }
+      side = if ahead > 0 { next(twin) } else { previous(twin) }
       continue
     }
 
-    if mesh.sides[side].is_bank() { panic("no bank is crossed") }
     spec earlier = mesh
     mesh.flip(side)
     proof revisions_chain(old mesh, earlier, mesh)
     disturbed.extend([side / 3, twin / 3])
-    if not has_earlier and not has_later { return }
-    side = if has_later { previous(twin) } else { inner_twin(mesh, twin) }
+    if behind != 0 {
+      side = inner_twin(mesh, if behind > 0 { previous(side) } else { twin })
+    } else if ahead == 0 {
+      return
+    } else if ahead < 0 {
+      side = previous(twin)
+    }
   }
+}
+
+// This is positive on the line's left.
+fn offset(line: Line, point: Point) -> i128 { turn(line.start, line.end, point) }
+
+// Whether a crossed side that can be flipped passes above the edge that would take its place. It
+// does unless that's crossed too. Then each rises from 0 to its left end, which counts at their
+// meeting by the area of the triangle that it's not in.
+fn flip_lowers(mesh: Mesh, side: SideId, line: Line) -> Bool {
+  (right, left, behind) = mesh.corners(side)
+  ahead = mesh.apex(inner_twin(mesh, side))
+  if offset(line, behind).sign() * offset(line, ahead).sign() >= 0 { return true }
+
+  (high, low) = if offset(line, behind) > 0 { (behind, ahead) } else { (ahead, behind) }
+  is_product_less(
+    offset(line, high),
+    turn(right, left, low).abs(),
+    offset(line, left),
+    turn(right, high, low).abs(),
+  )
 }
 
 fn inner_twin(mesh: Mesh, side: SideId) -> SideId {
