@@ -11,17 +11,19 @@ quickly() {
   fi
 }
 
-# A dike between two rows of a 10 cm grid, along a channel of 2 km.
+# Dikes along a 10 cm grid, in a channel of 2 km: between two rows, from one to the next, and over two.
 printf 'x,y,z\n0,0,2\n2000,0,2\n2000,10,2\n0,10,2\n' > outline.csv
 awk 'BEGIN {
   print "x,y,z"
   for (x = 1; x < 20000; x++) for (y = 30; y <= 70; y++) printf "%.1f,%.1f,0\n", x / 10, y / 10
 }' > grid.csv
-printf 'x,y,z\n0,5.01,2\n2000,5.09,2\n' > dike.csv
 quickly new outline.csv -o new.bps
 quickly patch new.bps grid.csv -o grid.bps
-quickly bank grid.bps dike.csv -o dike.bps
-grep ' 1 inner bank edge,' err
+for ends in "0,5.01 2000,5.09" "0,5 2000,5.1" "2000,4.99 0,5.113"; do
+  printf 'x,y,z\n%s,2\n%s,2\n' $ends > dike.csv
+  quickly bank grid.bps dike.csv -o dike.bps
+  grep ' 1 inner bank edge,' err
+done
 
 # Two transects of 50,000 points, in a pond of 1,000 by 500 m. Each is given as an awk formula for
 # its y at x.
@@ -39,7 +41,7 @@ transects() {
 printf 'x,y,z\n0,0,2\n1000,0,2\n1000,500,2\n0,500,2\n' > outline.csv
 quickly new outline.csv -o new.bps
 for shape in "210 260" "234.9 235.2" "230 300-x/20" "200+x/40 270-x/40" "225+i%2/1000 245+i%7/1000" \
-  "230-int(x/100) 240+int(x/70)" "230 260-(x-500)^2/20000"; do
+  "230-int(x/100) 240+int(x/70)" "230 260-(x-500)^2/20000" "230 240+(x-500)^2/20000"; do
   transects $shape > transects.csv
   quickly patch new.bps transects.csv -o floor.bps
   for ends in "0,235 1000,235" "1000,235.11 0,234.99"; do
