@@ -2,12 +2,10 @@
 import ./banks {
   edge_is_in_bank, is_straight_bank, keeps_bank_edges, lengthen, stays_straight_bank,
 }
-import ./cover { is_convex_at, is_counterclockwise }
+import ./cover { is_counterclockwise }
 import ./delaunay
-import ./geometry {
-  Point, crosses, crossing_allows_flip, dot, is_product_less, lies_on, same_spot, turn,
-}
-import ./insertion { insert }
+import ./geometry { Point, dot, lies_on, same_spot, turn }
+import ./insertion { flip_unchecked, insert }
 import ./locate { Locator, spokes_of }
 import ./mesh { Bank, BankId, Mesh, PointId, SideId, faces_twin, next, previous, sides_of }
 import ./nearby { Line, pairs_along, stretches_of }
@@ -141,23 +139,20 @@ fn join(edit mesh: Mesh, start: PointId, end: PointId, edit locator: Locator) {
 
   claim never fails :outside
 
-  var from = start, disturbed = Set<Size>()  // triangles
+  var from = start, disturbed = List<SideId>()
   while from != end {
     spec earlier = mesh
     spokes = spokes_of(mesh, from, edit locator)
     match next_leg(mesh, spokes, mesh.points[end]) {
       :along(_, reached) => from = reached
-      :across(first) => {
-        line = Line { start: mesh.points[from], end: mesh.points[end] }
-        clear_leg(edit mesh, first, line, edit disturbed)
-      }
+      :across(first) => disturbed.append(clear_leg(edit mesh, first, mesh.points[end]))
     }
 
     proof revisions_chain(old mesh, earlier, mesh)
   }
 
   mark_way(edit mesh, start, end, edit locator)
-  delaunay.relax(edit mesh, disturbed.keys().flat_map(triangle => sides_of(3 * triangle)))
+  delaunay.relax(edit mesh, disturbed.flat_map(side => sides_of(side)))
 }
 
 // Marks the edges that run straight from one point to another. A bank's tolerance narrows to
@@ -204,77 +199,64 @@ fn next_leg(mesh: Mesh, spokes: [SideId], target: Point) -> Leg {
   fail Obstacle.leaves_pond
 }
 
-// Returns the twin of a side that a new bank may pass through.
-fn cross(mesh: Mesh, side: SideId) -> SideId {
-  twin = mesh.sides[side].twin else fail Obstacle.leaves_pond
-  if mesh.sides[side].is_bank() { fail Obstacle.crosses_bank }
-  twin
-}
-
-// Flips the edges that a line crosses until one runs along it, and adds the flipped triangles to
-// `disturbed`. Flipping any edge that can be flipped might go on forever. So think of the ground as
-// a valley, which is level on the line's right and rises evenly on its left, and only flip an edge
-// if that lowers the triangles. There's such an edge for as long as any bridges the valley. A flip
-// can only make one of its neighbors, so this never has to go back more than a step.
-fn clear_leg(edit mesh: Mesh, first: SideId, line: Line, edit disturbed: Set<Size>) {
+// Flips the edges that a line crosses until one runs along it, and returns a side of each triangle
+// that has changed. Some are folded on the way, since between two straight rows of points, flips
+// that fold nothing would take time in the square of their length.
+fn clear_leg(edit mesh: Mesh, first: SideId, target: Point) -> List<SideId> {
   proved require is_counterclockwise(mesh)
-  claim mesh.points == old mesh.points and is_counterclockwise(mesh) and is_revision(old mesh, mesh)
+  claim if succeeds {
+    mesh.points == old mesh.points and is_counterclockwise(mesh) and is_revision(old mesh, mesh)
+  }
+
   claim never fails :outside
 
-  var side = first
+  // Each crossed edge in turn becomes a spoke of the line's origin.
+  origin = mesh.apex(first)
+  var side = first, on_right = 0, on_left = 0, changed = List<SideId>()
   loop {
-    twin = cross(mesh, side)
-    (behind, ahead) = (offset(line, mesh.apex(side)), offset(line, mesh.apex(twin)))
-    if not (can_flip(mesh, side) and flip_lowers(mesh, side, line)) {
-      if ahead == 0 { panic("some edge that bridges the valley can be lowered") }
-      side = if ahead > 0 { next(twin) } else { previous(twin) }
-      continue
-    }
-
-    spec earlier = mesh
-    mesh.flip(side)
-    proof revisions_chain(old mesh, earlier, mesh)
-    disturbed.extend([side / 3, twin / 3])
-    if behind != 0 {
-      side = inner_twin(mesh, if behind > 0 { previous(side) } else { twin })
-    } else if ahead == 0 {
-      return
-    } else if ahead < 0 {
+    twin = mesh.sides[side].twin else fail Obstacle.leaves_pond
+    if mesh.sides[side].is_bank() { fail Obstacle.crosses_bank }
+    offset = turn(origin, target, mesh.apex(twin))
+    flip_unchecked(edit mesh, side, edit changed)
+    if offset == 0 { break }
+    if offset > 0 {
+      on_left += 1
+    } else {
+      on_right += 1
       side = previous(twin)
     }
   }
+
+  last_on_right = cut_corners(edit mesh, previous(first), on_right, edit changed)
+  _ = cut_corners(edit mesh, mesh.next_spoke(last_on_right), on_left, edit changed)
+  for each in changed {
+    (a, b, c) = mesh.corners(each)
+    if turn(a, b, c) <= 0 { panic("no fold is left once the convex corners are cut off") }
+  }
+
+  changed
 }
 
-// This is positive on the line's left.
-fn offset(line: Line, point: Point) -> i128 { turn(line.start, line.end, point) }
+// Cuts off each convex corner among the tips of the `count` spokes after `start`, and returns the
+// last that stays. An edge led from each tip to the line, so such a corner holds no other. What's
+// left bulges toward the origin, which can see all of it.
+fn cut_corners(edit mesh: Mesh, start: SideId, count: Int, edit changed: List<SideId>) -> SideId {
+  var spoke = start, kept = 0
+  for _ in 0..count {
+    spoke = mesh.next_spoke(spoke)
+    kept += 1
 
-// Whether a crossed side that can be flipped passes above the edge that would take its place. It
-// does unless that's crossed too. Then each rises from 0 to its left end, which counts at their
-// meeting by the area of the triangle that it's not in.
-fn flip_lowers(mesh: Mesh, side: SideId, line: Line) -> Bool {
-  (right, left, behind) = mesh.corners(side)
-  ahead = mesh.apex(inner_twin(mesh, side))
-  if offset(line, behind).sign() * offset(line, ahead).sign() >= 0 { return true }
+    // A flip puts the spoke before this one in its place.
+    while kept > 0 and is_convex(mesh, spoke) {
+      flip_unchecked(edit mesh, spoke, edit changed)
+      kept -= 1
+    }
+  }
 
-  (high, low) = if offset(line, behind) > 0 { (behind, ahead) } else { (ahead, behind) }
-  is_product_less(
-    offset(line, high),
-    turn(right, left, low).abs(),
-    offset(line, left),
-    turn(right, high, low).abs(),
-  )
+  spoke
 }
 
-fn inner_twin(mesh: Mesh, side: SideId) -> SideId {
-  mesh.sides[side].twin else panic("the rim isn't crossed")
-}
-
-fn can_flip(mesh: Mesh, side: SideId) -> Bool {
-  claim if result and is_counterclockwise(mesh) { is_convex_at(mesh, side) }
-
-  (a, b, c) = mesh.corners(side)
-  twin = mesh.sides[side].twin else return false
-  proof faces_twin(mesh, side)
-  proof crossing_allows_flip(a, b, c, mesh.apex(twin))
-  crosses(a, b, c, mesh.apex(twin))
+fn is_convex(mesh: Mesh, spoke: SideId) -> Bool {
+  (right, tip, left) = mesh.ear(spoke)
+  turn(right, tip, left) > 0
 }

@@ -145,3 +145,20 @@ test "any other line beside an old bank makes a second one" {
   dike = mark(Surface(square()), [at(500, 0), at(each(530, 560), 400), at(500, 1000)])
   expect mark(dike, [at(500, 0), at(500, 1000)]).mesh.banks.size == dike.mesh.banks.size + 1
 }
+
+test "a line may cross every triangle around a point" {
+  grid = sparse(200)
+  rim = outline.triangulate([
+    grid.at(-99, -99),
+    grid.at(99, -99),
+    grid.at(99, 99),
+    grid.at(-99, 99),
+  ])
+  pond = patch(rim, [grid.at(-10, -1), grid.at(10, -1), grid.at(0, 5), grid.at(0, 1)]).surface
+  expect model.triangles(pond.mesh).count(corners => corners.has(grid.at(0, 1))) == 3
+
+  east = each(-99, 99)
+  (a, b) = (grid.at(east, 0), grid.at(-east, 0))
+  marked = mark(pond, [a, b]).mesh
+  expect model.is_banked(marked, a, b) and model.is_delaunay(marked)
+}

@@ -142,7 +142,7 @@ pub spec fn circle_determinant(p: Point, a: Point, b: Point, c: Point) -> Int {
 }
 
 // Whether a * b < c * d. Only points that are thousands of kilometers apart need the slow way.
-pub fn is_product_less(a: i128, b: i128, c: i128, d: i128) -> Bool {
+fn is_product_less(a: i128, b: i128, c: i128, d: i128) -> Bool {
   claim result == (a * b < c * d)
 
   if a.checked_mul(b) is some(left) and c.checked_mul(d) is some(right) { return left < right }

@@ -251,16 +251,13 @@ fn Pull.side_to_flip(self, mesh: Mesh, folded: SideId) -> SideId {
   if @hand(mesh.ends(facing).0) > 0 { previous(facing) } else { next(facing) }
 }
 
-// Flips a side, and lists a side of each new triangle.
-fn flip_unchecked(edit mesh: Mesh, side: SideId, edit unchecked: List<SideId>) {
+// Flips a side, even if that folds a triangle, and lists a side of each new one.
+pub fn flip_unchecked(edit mesh: Mesh, side: SideId, edit unchecked: List<SideId>) {
   claim mesh.points == old mesh.points and mesh.banks == old mesh.banks
   claim is_revision(old mesh, mesh)
   claim if folds_only(old mesh, old unchecked + [side]) { folds_only(mesh, unchecked) }
 
-  if mesh.sides[side].is_bank() {
-    panic("no bank lies between a point and the edge it divides")
-  }
-
+  if mesh.sides[side].is_bank() { panic("no bank is in the way") }
   twin = mesh.sides[side].twin else panic("only a bank is on the rim")
   mesh.flip(side)
   unchecked.extend([side, previous(twin)])

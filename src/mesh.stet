@@ -188,6 +188,17 @@ pub fn Mesh.corners(self, side: SideId) -> (Point, Point, Point) {
   (a, b, @apex(side))
 }
 
+// The next side that starts at the same point, counterclockwise.
+pub fn Mesh.next_spoke(self, spoke: SideId) -> SideId {
+  @sides[previous(spoke)].twin else panic("the next spoke isn't beyond the rim")
+}
+
+// The triangle that flipping a spoke would cut off, with the spoke's tip in the middle.
+pub fn Mesh.ear(self, spoke: SideId) -> (Point, Point, Point) {
+  (_, tip, left) = @corners(spoke)
+  (@apex(@sides[spoke].twin else panic("the spoke isn't on the rim")), tip, left)
+}
+
 // The sides along the rim, in order. If it has several loops, this is just one of them.
 pub fn Mesh.rim(self) -> List<SideId> {
   claim is_rim_loop(@sides, result)

@@ -3,7 +3,7 @@ import ./banks { has_same_banks, keeps_banks }
 import ./delaunay
 import ./geometry { turn }
 import ./locate { Locator, spokes_of }
-import ./mesh { Mesh, PointId, SideId, has_points_but, previous, sides_of }
+import ./mesh { Mesh, PointId, SideId, has_points_but, sides_of }
 import ./patch { insertion_order }
 
 // None of the points may be part of a bank. The rest are numbered afresh, in the same order.
@@ -35,11 +35,11 @@ fn cut_out(edit mesh: Mesh, point: PointId, edit locator: Locator) {
       count -= 1
     }
 
-    spoke = next_spoke(mesh, spoke)
+    spoke = mesh.next_spoke(spoke)
   }
 
-  second = next_spoke(mesh, spoke)
-  first = min(spoke, min(second, next_spoke(mesh, second)))
+  second = mesh.next_spoke(spoke)
+  first = min(spoke, min(second, mesh.next_spoke(second)))
   mesh.merge_triangles(first)
   locator.move_to(first)
 
@@ -48,16 +48,11 @@ fn cut_out(edit mesh: Mesh, point: PointId, edit locator: Locator) {
   delaunay.relax(edit mesh, places.flat_map(side => sides_of(side)))
 }
 
-// The next side that starts at the same point, counterclockwise.
-fn next_spoke(mesh: Mesh, spoke: SideId) -> SideId {
-  mesh.sides[previous(spoke)].twin else panic("a floor point isn't on the rim")
-}
-
 // Whether flipping a spoke would cut off a sound triangle, and not the point with it. The neighbors
 // always have two such ears, and the point is inside one at most. It may be left on the new edge,
 // as it has to be in a grid, since its own triangles are about to go.
 fn can_cut_ear(mesh: Mesh, spoke: SideId) -> Bool {
-  (point, tip, left) = mesh.corners(spoke)
-  right = mesh.apex(mesh.sides[spoke].twin else panic("a floor point isn't on the rim"))
+  (point, _) = mesh.ends(spoke)
+  (right, tip, left) = mesh.ear(spoke)
   turn(right, tip, left) > 0 and turn(point, right, left) >= 0
 }

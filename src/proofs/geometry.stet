@@ -92,9 +92,3 @@ proof fn balances(wa: Int, wb: Int, a: Int, b: Int) {
   claim if a != b and min(a, b) <= 0 <= max(a, b) { wa >= 0 and wb >= 0 }
   claim (if wa == 0 { b == 0 }) and (if wb == 0 { a == 0 })
 }
-
-pub proof fn crossing_allows_flip(a: Point, b: Point, c: Point, d: Point) {
-  claim if area_of(a, b, c) > 0 and cut_each_other(a, b, c, d) {
-    area_of(a, d, c) > 0 and area_of(d, b, c) > 0
-  }
-}
