@@ -50,3 +50,17 @@ for shape in "210 260" "234.9 235.2" "230 300-x/20" "200+x/40 270-x/40" "225+i%2
     grep ' 1 inner bank edge,' err
   done
 done
+
+# Six transects with a point every centimeter replace a 100 m grid.
+awk 'BEGIN {
+  print "x,y,z"
+  for (x = 50; x < 1000; x += 100) for (y = 50; y < 500; y += 100) printf "%d,%d,0\n", x, y
+}' > sparse.csv
+awk 'BEGIN {
+  print "x,y,z"
+  split("10 100 200 300 400 490", ys)
+  for (row = 1; row <= 6; row++) for (x = 100; x < 99900; x++) printf "%.2f,%d,0.1\n", x / 100, ys[row]
+}' > transects.csv
+quickly patch new.bps sparse.csv -o sparse.bps
+quickly patch sparse.bps transects.csv -o replaced.bps --replace 100
+grep '^old points: 50 retired, 0 raised, 0 left on the floor$' err
