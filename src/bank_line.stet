@@ -1,13 +1,13 @@
 // Marks a bank inside the pond, such as a dike or the foot of a slope, along a line of points.
-import ./banks {
-  edge_is_in_bank, is_straight_bank, keeps_bank_edges, lengthen, stays_straight_bank,
-}
-import ./cover { is_counterclockwise }
+import ./banks { is_in_bank, is_straight_bank, keeps_bank_edges, lengthen, stays_straight_bank }
+import ./cover { folds_only, is_counterclockwise }
 import ./delaunay
-import ./geometry { Point, dot, lies_on, same_spot, turn }
+import ./geometry { Point, dot, lies_on, on_way_in_turn, same_spot, turn }
 import ./insertion { flip_unchecked, insert }
 import ./locate { Locator, spokes_of }
-import ./mesh { Bank, BankId, Mesh, PointId, SideId, faces_twin, next, previous, sides_of }
+import ./mesh {
+  Bank, BankId, Mesh, PointId, SideId, faces_twin, may_mark, next, previous, sides_of,
+}
 import ./nearby { Line, pairs_along, stretches_of }
 import ./patch { adds_only_measured, has_one_height_per_spot, keeps_unmeasured, may_leave_out }
 import ./revision { is_revision, keeps_pond, revisions_chain }
@@ -24,7 +24,8 @@ pub table Obstacle | message: Str {
 // The position in the line of the point that couldn't be reached, and why.
 pub data Blocked { at: Int, obstacle: Obstacle }
 
-// The mesh has points at these two spots, and banks run straight from one to the other.
+// The mesh has points at these two spots, which are part of one bank, or of a row of banks that
+// meet exactly on the line between them.
 pub spec fn is_banked(mesh: Mesh, a: Point, b: Point) -> Bool {
   any start, from in mesh.points {
     any end, to in mesh.points {
@@ -106,20 +107,36 @@ fn is_joined(
   end: PointId,
   edit locator: Locator,
 ) -> Bool {
-  at_end = banks_at(mesh, end, edit locator)
-  if at_end.is_empty() { return false }
+  proved require start < mesh.points.size
+  claim if result { is_straight_bank(mesh, start, end, end) }
 
-  var reached = Set.of(banks_at(mesh, start, edit locator))
-  for point in between {
+  if banks_at(mesh, end, edit locator).is_empty() { return false }
+
+  // A point at which the row has reached each bank.
+  var reached = Map<BankId, PointId>()
+  for bank in banks_at(mesh, start, edit locator) { reached[bank] = start }
+  for point in between + [end] {
+    invariant every bank, from in reached {
+      from < mesh.points.size
+        and is_in_bank(mesh, bank, from)
+        and is_straight_bank(mesh, start, end, from)
+    }
+
     banks = banks_at(mesh, point, edit locator)
-    if banks.any(bank => reached.has(bank)) { reached.extend(banks) }
+    from = banks.filter_map(bank => reached.get(bank)).first() else continue
+    if not mesh.points[point].is_on(mesh.points[from], mesh.points[end]) { continue }
+    proof lengthen(mesh, start, end, from, point)
+    if point == end { return true }
+    for bank in banks { reached[bank] = point }
   }
 
-  at_end.any(bank => reached.has(bank))
+  false
 }
 
 // One edge of the rim only has a side that ends at the point.
 fn banks_at(mesh: Mesh, point: PointId, edit locator: Locator) -> List<BankId> {
+  claim every bank in result { is_in_bank(mesh, bank, point) }
+
   spokes = spokes_of(mesh, point, edit locator)
   (spokes + spokes.map(previous)).filter_map(side => mesh.sides[side].bank)
 }
@@ -151,30 +168,91 @@ fn join(edit mesh: Mesh, start: PointId, end: PointId, edit locator: Locator) {
     proof revisions_chain(old mesh, earlier, mesh)
   }
 
+  spec cleared = mesh
   mark_way(edit mesh, start, end, edit locator)
+  proof revisions_chain(old mesh, cleared, mesh)
+  spec marked = mesh
   delaunay.relax(edit mesh, disturbed.flat_map(side => sides_of(side)))
+  proof revisions_chain(old mesh, marked, mesh)
+  proof stays_straight(marked, mesh, start, end, end)
 }
 
 // Marks the edges that run straight from one point to another. A bank's tolerance narrows to
 // nothing at its ends, so they make a single one, unless an edge is in an older bank already.
 fn mark_way(edit mesh: Mesh, start: PointId, end: PointId, edit locator: Locator) {
-  var first = start, from = start, edges = List<SideId>()
+  proved require is_counterclockwise(mesh), start < mesh.points.size, end < mesh.points.size
+  claim if succeeds {
+    mesh.points == old mesh.points
+      and is_counterclockwise(mesh)
+      and is_revision(old mesh, mesh)
+      and is_straight_bank(mesh, start, end, end)
+  }
+
+  claim never fails :outside
+
+  var from = start
   while from != end {
+    invariant mesh.points == old mesh.points and from < mesh.points.size
+    invariant is_counterclockwise(mesh) and is_revision(old mesh, mesh)
+    invariant is_straight_bank(mesh, start, end, from)
+
+    spec earlier = mesh
+    (edges, reached) = next_edges(mesh, from, end, edit locator)
+    if not mesh.sides[edges[0]].is_bank() {
+      mesh.mark_bank(Bank { start: from, end: reached }, edges)
+    }
+
+    proof revisions_chain(old mesh, earlier, mesh)
+    proof stays_straight(earlier, mesh, start, end, from)
+    prove mesh.sides[edges[0]].bank is some(bank)
+      and is_in_bank(mesh, bank, from)
+      and is_in_bank(mesh, bank, reached)
+    proof lengthen(mesh, start, end, from, reached)
+    from = reached
+  }
+}
+
+// The next edge of a cleared way if it's marked, or else all those up to one that is, and the point
+// that they reach.
+fn next_edges(
+  mesh: Mesh,
+  start: PointId,
+  end: PointId,
+  edit locator: Locator,
+) -> (List<SideId>, PointId) {
+  proved require start < mesh.points.size, end < mesh.points.size, start != end
+  claim if succeeds {
+    (edges, reached) = result
+    runs_toward(mesh, edges, start, reached, end)
+      and ((edges.size == 1 and mesh.sides[edges[0]].is_bank())
+        or every side in edges { may_mark(mesh, side, start, reached) })
+  }
+
+  claim never fails :outside
+
+  var edges = List<SideId>(), from = start
+  while from != end {
+    invariant if edges.is_empty() {
+      from == start
+    } else {
+      runs_toward(mesh, edges, start, from, end)
+    }
+
+    invariant every side in edges { may_mark(mesh, side, start, from) }
+
     :along(side, reached) = next_leg(mesh, spokes_of(mesh, from, edit locator), mesh.points[end])
       else panic("the way has been cleared")
 
     if mesh.sides[side].is_bank() {
-      if first != from { mesh.mark_bank(Bank { start: first, end: from }, edges) }
-      edges.clear()
-      first = reached
-    } else {
-      edges.push(side)
+      return if edges.is_empty() { ([side], reached) } else { (edges, from) }
     }
 
+    proof one_more_edge(mesh, edges, side, start, from, reached, end)
+    edges.push(side)
     from = reached
   }
 
-  if first != end { mesh.mark_bank(Bank { start: first, end }, edges) }
+  (edges, end)
 }
 
 fn next_leg(mesh: Mesh, spokes: [SideId], target: Point) -> Leg {
@@ -214,10 +292,16 @@ fn clear_leg(edit mesh: Mesh, first: SideId, target: Point) -> List<SideId> {
   origin = mesh.apex(first)
   var side = first, on_right = 0, on_left = 0, changed = List<SideId>()
   loop {
+    invariant mesh.points == old mesh.points
+      and is_revision(old mesh, mesh)
+      and folds_only(mesh, changed)
+
     twin = mesh.sides[side].twin else fail Obstacle.leaves_pond
     if mesh.sides[side].is_bank() { fail Obstacle.crosses_bank }
     offset = turn(origin, target, mesh.apex(twin))
+    spec earlier = mesh
     flip_unchecked(edit mesh, side, edit changed)
+    proof revisions_chain(old mesh, earlier, mesh)
     if offset == 0 { break }
     if offset > 0 {
       on_left += 1
@@ -227,10 +311,17 @@ fn clear_leg(edit mesh: Mesh, first: SideId, target: Point) -> List<SideId> {
     }
   }
 
+  spec fanned = mesh
   last_on_right = cut_corners(edit mesh, previous(first), on_right, edit changed)
+  proof revisions_chain(old mesh, fanned, mesh)
+  spec half_cut = mesh
   _ = cut_corners(edit mesh, mesh.next_spoke(last_on_right), on_left, edit changed)
-  for each in changed {
+  proof revisions_chain(old mesh, half_cut, mesh)
+  for at, each in changed {
+    invariant folds_only(mesh, changed[at..])
+
     (a, b, c) = mesh.corners(each)
+    proof faces_twin(mesh, each)
     if turn(a, b, c) <= 0 { panic("no fold is left once the convex corners are cut off") }
   }
 
@@ -241,6 +332,9 @@ fn clear_leg(edit mesh: Mesh, first: SideId, target: Point) -> List<SideId> {
 // last that stays. An edge led from each tip to the line, so such a corner holds no other. What's
 // left bulges toward the origin, which can see all of it.
 fn cut_corners(edit mesh: Mesh, start: SideId, count: Int, edit changed: List<SideId>) -> SideId {
+  claim mesh.points == old mesh.points and is_revision(old mesh, mesh)
+  claim if folds_only(old mesh, old changed) { folds_only(mesh, changed) }
+
   var spoke = start, kept = 0
   for _ in 0..count {
     spoke = mesh.next_spoke(spoke)
@@ -248,7 +342,9 @@ fn cut_corners(edit mesh: Mesh, start: SideId, count: Int, edit changed: List<Si
 
     // A flip puts the spoke before this one in its place.
     while kept > 0 and is_convex(mesh, spoke) {
+      spec earlier = mesh
       flip_unchecked(edit mesh, spoke, edit changed)
+      proof revisions_chain(old mesh, earlier, mesh)
       kept -= 1
     }
   }

@@ -1,7 +1,7 @@
 // What it means for a mesh to have its banks. These terms are only for claims.
 import ./cover { point_at }
 import ./geometry { lies_along, lies_on }
-import ./mesh { Mesh, Side, keeps_spots }
+import ./mesh { BankId, Mesh, Side, keeps_spots }
 
 part proofs/banks
 
@@ -149,13 +149,16 @@ pub spec fn is_on_way(mesh: Mesh, from: Int, to: Int, end: Int) -> Bool {
     and mesh.points.get(to) is some(there)
     and mesh.points.get(end) is some(target)
     and lies_on(there, here, target)
-    and (are_in_one_bank(mesh, from, to) or are_in_one_bank(mesh, to, from))
+    and are_in_one_bank(mesh, from, to)
 }
 
-// A bank edge runs from one point to the other, or did until it was divided.
+// Both points are part of one stretch, however it's been bent between them.
 pub spec fn are_in_one_bank(mesh: Mesh, from: Int, to: Int) -> Bool {
-  any like: Side {
-    like.is_bank()
-      and any first in 0..=mesh.points.size { is_in_pieces(mesh, from, to, like, first) }
+  any bank: BankId { is_in_bank(mesh, bank, from) and is_in_bank(mesh, bank, to) }
+}
+
+pub spec fn is_in_bank(mesh: Mesh, bank: BankId, point: Int) -> Bool {
+  any side in mesh.sides {
+    side.bank == bank and (side.from == point or side.to == point)
   }
 }

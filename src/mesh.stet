@@ -6,7 +6,7 @@ import ./cover {
   is_strictly_inside, point_at, same_pond_same_cover, same_spots_same_shapes, spot_of,
   sum_of_chosen, total_area, triangle_area, twin_of,
 }
-import ./geometry { Height, Point, area_of, lies_on, rotates }
+import ./geometry { Height, Point, area_of, between_ends, lies_along, lies_on, rotates }
 import ./revision { division_revises, is_by_mark, is_half, is_revision, whole_banks_revise }
 
 part proofs/edits, proofs/merge, proofs/mesh
@@ -243,19 +243,37 @@ pub fn Mesh.set_height(edit self, point: PointId, z: Height) {
   proof whole_banks_revise(old self, self)
 }
 
-// Makes one new bank of some unmarked edges, which run straight from its start to its end.
+// An edge isn't marked, and is exactly on the straight line between two points.
+pub spec fn may_mark(mesh: Mesh, side: Int, start: Int, end: Int) -> Bool {
+  (a, b) = (point_at(mesh.points, start), point_at(mesh.points, end))
+  mesh.sides.get(side) is some(edge)
+    and not edge.is_bank()
+    and lies_on(point_at(mesh.points, edge.from), a, b)
+    and lies_on(point_at(mesh.points, edge.to), a, b)
+}
+
+// Makes one new bank of the edges that run from its start to its end.
 pub fn Mesh.mark_bank(edit self, bank: Bank, edges: [SideId]) {
+  proved require bank.start < @points.size, bank.end < @points.size
+  proved require every side in edges { may_mark(self, side, bank.start, bank.end) }
+  claim @points == old @points and only_marks(old @sides, @sides, edges, old @banks.size)
+  claim every side in edges { @sides[side].bank == old @banks.size }
   claim keeps_banks(old @sides, @sides)
   claim has_same_pond(old self, self)
-  claim is_revision(old self, self) by { whole_banks_revise(old self, self) }
+  claim is_revision(old self, self)
   claim if is_counterclockwise(old self) { is_counterclockwise(self) }
 
-  for side in edges {
+  for at, side in edges {
+    invariant only_marks(old @sides, @sides, edges, @banks.size) and links_are_mutual(@sides)
+    invariant every done in edges[..at] { @sides[done].bank == @banks.size }
+    invariant @rim_size == @sides.count(each => each.twin is none)
+
     @sides[side].bank = @banks.size
     if @sides[side].twin is some(twin) { @sides[twin].bank = @banks.size }
   }
 
   @banks.push(bank)
+  proof after_marking(old self, self, bank, edges)
 }
 
 // Turns the triangles abc and bad into adc and bcd. The new edge is next after `ab` and after its

@@ -135,23 +135,30 @@ proof fn pieces_stay_kept(before: Mesh, after: Mesh, from: Int, to: Int, like: S
   }
 }
 
-pub proof fn edge_is_in_bank(mesh: Mesh, side: Int) {
-  require 0 <= side < mesh.sides.size, mesh.sides[side].is_bank()
-  claim are_in_one_bank(mesh, mesh.sides[side].from, mesh.sides[side].to)
+proof fn pieces_keep_ends(mesh: Mesh, from: Int, to: Int, like: Side, first: Int) {
+  claim if like.bank is some(bank) and is_in_pieces(mesh, from, to, like, first) {
+    is_in_bank(mesh, bank, from) and is_in_bank(mesh, bank, to)
+  }
+
+  decreases mesh.points.size - first
+
+  if first < mesh.points.size {
+    pieces_keep_ends(mesh, from, to, like, first + 1)
+    pieces_keep_ends(mesh, from, first, like, first + 1)
+    pieces_keep_ends(mesh, first, to, like, first + 1)
+  }
 }
 
 proof fn stay_in_one_bank(before: Mesh, after: Mesh, from: Int, to: Int) {
   require keeps_bank_edges(before, after), keeps_spots(before, after)
   claim if are_in_one_bank(before, from, to) { are_in_one_bank(after, from, to) }
 
-  prove every like: Side {
-    every first in 0..=before.points.size {
-      if like.is_bank() and is_in_pieces(before, from, to, like, first) {
-        is_in_pieces(after, from, to, like, first)
-      }
+  prove every side in before.sides {
+    if side.bank is some(bank) {
+      is_in_bank(after, bank, side.from) and is_in_bank(after, bank, side.to)
     }
   } by {
-    pieces_stay_kept(before, after, from, to, like, first)
+    pieces_keep_ends(after, side.from, side.to, side, before.points.size)
   }
 }
 

@@ -371,3 +371,35 @@ pub proof fn flip_folds_only(before: Mesh, after: Mesh, ab: Int, others: [Int], 
 
   flip_areas(before, after, ab)
 }
+
+// Nothing has changed, but that some of these edges are now in this bank.
+pub spec fn only_marks(before: [Side], after: [Side], edges: [SideId], bank: BankId) -> Bool {
+  after.size == before.size and every at, side in before {
+    after[at] == side
+      or (after[at] == Side { ..side, bank }
+        and any edge in edges { edge == at or side.twin == edge })
+  }
+}
+
+proof fn after_marking(before: Mesh, after: Mesh, bank: Bank, edges: [SideId]) {
+  require after.points == before.points, after.banks == before.banks + [bank]
+  require bank.start < before.points.size, bank.end < before.points.size
+  require every side in edges { may_mark(before, side, bank.start, bank.end) }
+  require only_marks(before.sides, after.sides, edges, before.banks.size)
+  claim keeps_banks(before.sides, after.sides) and has_same_pond(before, after)
+  claim is_revision(before, after)
+  claim if is_counterclockwise(before) { is_counterclockwise(after) }
+
+  (start, end) = (before.points[bank.start], before.points[bank.end])
+  prove every at, side in after.sides {
+    side == before.sides[at] or may_mark(before, at, bank.start, bank.end)
+  }
+
+  prove every point in before.points {
+    if lies_on(point, start, end) { lies_along(point, start, end) }
+  } by {
+    between_ends(point, start, end)
+  }
+
+  whole_banks_revise(before, after)
+}

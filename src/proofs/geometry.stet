@@ -1,7 +1,7 @@
 // Facts about segments and triangles.
 part of geometry
 
-proof fn between_ends(p: Point, a: Point, b: Point) {
+pub proof fn between_ends(p: Point, a: Point, b: Point) {
   claim lies_on(p, a, b) == (area_of(a, b, p) == 0 and power_of(p, a, b) <= 0)
 
   prove area_of(a, b, p) == (a.x - p.x) * (b.y - p.y) - (b.x - p.x) * (a.y - p.y)
@@ -14,6 +14,21 @@ proof fn opposite_arrows(ax: Int, ay: Int, bx: Int, by: Int) {
     (ax * bx + ay * by <= 0)
       == (min(ax, bx) <= 0 <= max(ax, bx) and min(ay, by) <= 0 <= max(ay, by))
   }
+}
+
+// If q is on the way from a to c, and r on the way from there, they come in that order, and what's
+// on the way to q is on the way to r.
+pub proof fn on_way_in_turn(a: Point, q: Point, r: Point, c: Point, p: Point) {
+  require lies_on(q, a, c), lies_on(r, q, c)
+  claim lies_on(r, a, c) and lies_on(q, a, r)
+  claim if lies_on(p, a, q) { lies_on(p, a, r) }
+
+  parallels(q.x - a.x, q.y - a.y, c.x - q.x, c.y - q.y, r.x - q.x, r.y - q.y)
+  parallels(p.x - a.x, p.y - a.y, q.x - a.x, q.y - a.y, r.x - a.x, r.y - a.y)
+}
+
+proof fn parallels(ax: Int, ay: Int, bx: Int, by: Int, cx: Int, cy: Int) {
+  claim if ax * by == ay * bx and bx * cy == by * cx and (bx != 0 or by != 0) { ax * cy == ay * cx }
 }
 
 spec fn are_apart(ring: [Point], one: Int, other: Int) -> Bool {

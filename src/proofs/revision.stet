@@ -48,7 +48,7 @@ proof fn stays_by_bank(before: Mesh, after: Mesh, bank: Int, point: Int) {
   claim if is_by_bank(before, bank, point) { is_by_bank(after, bank, point) }
 }
 
-// An edit that divides no bank edge. It may mark an inner edge as a new bank.
+// An edit that divides no bank edge. It may mark inner edges as a new bank.
 pub proof fn whole_banks_revise(before: Mesh, after: Mesh) {
   require keeps_spots(before, after), after.points.size <= before.points.size + 1
   require before.banks.is_prefix_of(after.banks), has_same_pond(before, after)
@@ -57,9 +57,8 @@ pub proof fn whole_banks_revise(before: Mesh, after: Mesh) {
     if side.bank is some(id) {
       (any was in before.sides { is_like(was, side) })
         or (side.twin is not none
-          and after.banks.get(id) is some(bank)
-          and ((bank.start == side.from and bank.end == side.to)
-            or (bank.start == side.to and bank.end == side.from)))
+          and is_by_bank(after, id, side.from)
+          and is_by_bank(after, id, side.to))
     }
   }
 
