@@ -168,12 +168,9 @@ fn join(edit mesh: Mesh, start: PointId, end: PointId, edit locator: Locator) {
     proof revisions_chain(old mesh, earlier, mesh)
   }
 
-  spec cleared = mesh
   mark_way(edit mesh, start, end, edit locator)
-  proof revisions_chain(old mesh, cleared, mesh)
   spec marked = mesh
   delaunay.relax(edit mesh, disturbed.flat_map(side => sides_of(side)))
-  proof revisions_chain(old mesh, marked, mesh)
   proof stays_straight(marked, mesh, start, end, end)
 }
 
@@ -192,9 +189,7 @@ fn mark_way(edit mesh: Mesh, start: PointId, end: PointId, edit locator: Locator
 
   var from = start
   while from != end {
-    invariant mesh.points == old mesh.points and from < mesh.points.size
     invariant is_counterclockwise(mesh) and is_revision(old mesh, mesh)
-    invariant is_straight_bank(mesh, start, end, from)
 
     spec earlier = mesh
     (edges, reached) = next_edges(mesh, from, end, edit locator)
@@ -232,14 +227,6 @@ fn next_edges(
 
   var edges = List<SideId>(), from = start
   while from != end {
-    invariant if edges.is_empty() {
-      from == start
-    } else {
-      runs_toward(mesh, edges, start, from, end)
-    }
-
-    invariant every side in edges { may_mark(mesh, side, start, from) }
-
     :along(side, reached) = next_leg(mesh, spokes_of(mesh, from, edit locator), mesh.points[end])
       else panic("the way has been cleared")
 
@@ -311,12 +298,8 @@ fn clear_leg(edit mesh: Mesh, first: SideId, target: Point) -> List<SideId> {
     }
   }
 
-  spec fanned = mesh
   last_on_right = cut_corners(edit mesh, previous(first), on_right, edit changed)
-  proof revisions_chain(old mesh, fanned, mesh)
-  spec half_cut = mesh
   _ = cut_corners(edit mesh, mesh.next_spoke(last_on_right), on_left, edit changed)
-  proof revisions_chain(old mesh, half_cut, mesh)
   for at, each in changed {
     invariant folds_only(mesh, changed[at..])
 

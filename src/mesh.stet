@@ -6,7 +6,7 @@ import ./cover {
   is_strictly_inside, point_at, same_pond_same_cover, same_spots_same_shapes, spot_of,
   sum_of_chosen, total_area, triangle_area, twin_of,
 }
-import ./geometry { Height, Point, area_of, between_ends, lies_along, lies_on, rotates }
+import ./geometry { Height, Point, area_of, lies_along, lies_on, rotates }
 import ./revision { division_revises, is_by_mark, is_half, is_revision, whole_banks_revise }
 
 part proofs/edits, proofs/merge, proofs/mesh
@@ -263,10 +263,8 @@ pub fn Mesh.mark_bank(edit self, bank: Bank, edges: [SideId]) {
   claim is_revision(old self, self)
   claim if is_counterclockwise(old self) { is_counterclockwise(self) }
 
-  for at, side in edges {
+  for side in edges {
     invariant only_marks(old @sides, @sides, edges, @banks.size) and links_are_mutual(@sides)
-    invariant every done in edges[..at] { @sides[done].bank == @banks.size }
-    invariant @rim_size == @sides.count(each => each.twin is none)
 
     @sides[side].bank = @banks.size
     if @sides[side].twin is some(twin) { @sides[twin].bank = @banks.size }

@@ -43,8 +43,6 @@ proof fn one_more_edge(
   claim every each in edges + [side] { may_mark(mesh, each, start, to) }
 
   (a, q, r, c) = (mesh.points[start], mesh.points[from], mesh.points[to], mesh.points[end])
-  prove lies_on(a, a, c) and lies_on(r, a, r)
-  on_way_in_turn(a, q, r, c, a)
   prove every point in mesh.points {
     if lies_on(point, a, q) { lies_on(point, a, r) }
   } by {

@@ -391,14 +391,8 @@ proof fn after_marking(before: Mesh, after: Mesh, bank: Bank, edges: [SideId]) {
   claim if is_counterclockwise(before) { is_counterclockwise(after) }
 
   (start, end) = (before.points[bank.start], before.points[bank.end])
-  prove every at, side in after.sides {
-    side == before.sides[at] or may_mark(before, at, bank.start, bank.end)
-  }
-
   prove every point in before.points {
     if lies_on(point, start, end) { lies_along(point, start, end) }
-  } by {
-    between_ends(point, start, end)
   }
 
   whole_banks_revise(before, after)

@@ -1,7 +1,7 @@
 // Facts about segments and triangles.
 part of geometry
 
-pub proof fn between_ends(p: Point, a: Point, b: Point) {
+proof fn between_ends(p: Point, a: Point, b: Point) {
   claim lies_on(p, a, b) == (area_of(a, b, p) == 0 and power_of(p, a, b) <= 0)
 
   prove area_of(a, b, p) == (a.x - p.x) * (b.y - p.y) - (b.x - p.x) * (a.y - p.y)
