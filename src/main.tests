@@ -807,3 +807,73 @@ test "ditto marks in a column of notes stop every command, which names their lin
     expect read_file_bytes("ditto.bps") is none
   })
 }
+
+test "a three-cornered pond goes from its outline to its pools" with scenarios {
+  listing = """
+    point,x,y,z
+    0,0.000,0.000,1.000
+    1,90.000,0.000,1.002
+    2,30.000,70.000,1.200
+
+    triangle,a,b,c,ab,bc,ca
+    0,2,0,1,rim bank 0,rim bank 1,rim bank 2
+
+    bank,start,end
+    0,2,0
+    1,0,1
+    2,1,2
+
+    """
+  low_table = """
+    level_m,volume_m3,area_m2,pools,notes
+    -0.600,0.000,0.000,0,
+    -0.300,6.176,61.763,1,pool forms at (25.000 20.000) above -0.600
+    0.000,59.705,370.582,2,pool forms at (56.000 17.000) above -0.250
+    0.050,80.609,467.826,2,
+
+    """
+  high_table = """
+    level_m,volume_m3,area_m2,pools,notes
+    -0.600,0.000,0.000,0,
+    -0.500,0.229,6.863,1,pool forms at (25.000 20.000) above -0.600
+    0.000,59.705,370.582,2,pool forms at (56.000 17.000) above -0.250
+    0.500,533.087,1572.214,1,pool at (56.000 17.000) joins (25.000 20.000) above 0.100
+    1.000,1661.918,2972.335,1,brim at (0.000 0.000)
+    1.250,2437.653,3150.000,1,above the brim
+
+    """
+  header = "pool,volume_m3,area_m2,deepest_x,deepest_y,deepest_z\n"
+  with_tool(() => {
+    write_file(
+      "rim.csv",
+      "Name,Z,X,Y\nsouthwest,1,0,0\n\"southeast, by the pump\",1.0015,90,0\n"
+        + "north,1.2,30,70\nsouthwest,1,0,0\n",
+    )
+    write_file("may.csv", "x,y,z\n25,20,-0.6\n80,60,0.4\n41,18,0.1\n56,17,-0.25\n")
+    made = run_command("new rim.csv -o empty.bps")
+    expect made.exit_code == 0 and made.stdout == ""
+    expect run_command("dump empty.bps") == CommandResult { stdout: listing }
+
+    patched = run_command("patch empty.bps may.csv -o may.bps --skip-outside --step 0.3 --to 0.05")
+    expect patched.exit_code == 0 and patched.stdout == low_table
+    expect patched.stderr.lines()[1] == "skipped may.csv: line 3: the point is outside the pond"
+
+    saved = read_file_bytes("may.bps")
+    expect run_command("patch may.bps may.csv -o may.bps --skip-outside")
+      == refused("may.bps: it's an input, so choose another name for --out")
+    expect read_file_bytes("may.bps") == saved
+
+    expect run_command("volumes may.bps --step 0.5 --to 1.25")
+      == CommandResult { stdout: high_table }
+    expect run_command("pools may.bps -0.25")
+      == CommandResult { stdout: "{header}1,9.808,84.067,25.000,20.000,-0.600\n" }
+    expect run_command("pools may.bps 0.1") == CommandResult {
+      stdout: "{header}1,78.462,336.267,25.000,20.000,-0.600\n2,28.247,242.116,56.000,17.000,-0.250\n",
+    }
+
+    expect run_command("pools may.bps 1.1") == CommandResult {
+      stdout: "{header}1,1966.624,3105.887,25.000,20.000,-0.600\n",
+      stderr: "note: the pond overflows above 1.000\n",
+    }
+  })
+}
