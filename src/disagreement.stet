@@ -6,7 +6,8 @@ import ./nearby { Line, pairs_along, stretches_of }
 // An old point, and how many millimeters it is above the line. That's negative if it's below.
 pub data Disagreement { point: Point, difference: Int }
 
-const height_tolerance = 100
+// A point agrees with a line if it's at most this many millimeters above or below it.
+const max_agreeing_difference = 100
 
 // Whether a point disagrees with the stretch of a line that ends at position `at`.
 pub spec fn disagrees(point: Point, line: [Point], at: Int) -> Bool {
@@ -97,7 +98,7 @@ fn with_each_stretch(points: [Point], line: [Point]) -> List<Disagreement> {
 
     if listed.has(point.spot()) { continue }
     difference = height_above(point, stretch)
-    if difference.abs() > height_tolerance { found.push(Disagreement { point, difference }) }
+    if difference.abs() > max_agreeing_difference { found.push(Disagreement { point, difference }) }
   }
 
   found

@@ -16,7 +16,7 @@ import ./replacement { OldPoints, accounts_for, replace_floor }
 import ./report
 import ./revision { keeps_pond }
 import ./sight { Reach }
-import ./snap { Tolerance, are_landings, is_snapped, spares_old_points }
+import ./snap { SnapDistance, are_landings, is_snapped, spares_old_points }
 import ./surface { Surface }
 import ./survey { Survey, find_conflict }
 import ./units { spot_text }
@@ -100,7 +100,7 @@ pub fn patch_surface(
   survey_file: cli.File,
   out: cli.File,
   skip_outside: Bool,
-  tolerance: Tolerance?,
+  snap_distance: SnapDistance?,
   reach: Reach?,
 ) -> Surface {
   // Unless it's told to skip some, every measured point is in the surface that it saves, at the
@@ -112,7 +112,7 @@ pub fn patch_surface(
       and last files.load_surface(file) returned before
       and last files.load_survey(survey_file) returned survey
       and last patch(before, points) returned plain
-      and (if tolerance is some(near) {
+      and (if snap_distance is some(near) {
         are_landings(points, survey.points, before.mesh.points, near)
           and spares_old_points(before.mesh.points, survey.points, near, plain.surface.mesh.points)
       } else {
@@ -134,13 +134,13 @@ pub fn patch_surface(
     any files.save_surface(_, saved, _) returned _ { saved == result }
   }
 
-  // It counts the snapped shots if it's given a tolerance, and only once it has saved.
-  claim if succeeds and tolerance is not none { print_snapped called }
+  // It counts the snapped shots if it's given a snap distance, and only once it has saved.
+  claim if succeeds and snap_distance is not none { print_snapped called }
   claim before print_snapped(count) {
     files.save_surface returned _
       and last files.load_surface(file) returned before
       and last files.load_survey(survey_file) returned survey
-      and tolerance is some(near)
+      and snap_distance is some(near)
       and count == survey.points.count(shot => is_snapped(shot, before.mesh.points, near))
   }
 
@@ -155,7 +155,7 @@ pub fn patch_surface(
 
   before = files.load_surface(file)
   var survey = files.load_survey(survey_file), snapped: Int? = none
-  if tolerance is some(millimeters) {
+  if snap_distance is some(millimeters) {
     snapped = snap_survey(edit survey, survey_file, before, millimeters)
   }
 
@@ -183,22 +183,27 @@ pub fn patch_surface(
 }
 
 // Returns how many shots have moved. A point can't take two heights, and neither is chosen.
-fn snap_survey(edit survey: Survey, file: cli.File, before: Surface, tolerance: Tolerance) -> Int {
+fn snap_survey(
+  edit survey: Survey,
+  file: cli.File,
+  before: Surface,
+  snap_distance: SnapDistance,
+) -> Int {
   claim if fails {
     any spots: List<Point> {
-      are_landings(spots, old survey.points, before.mesh.points, tolerance)
+      are_landings(spots, old survey.points, before.mesh.points, snap_distance)
         and not has_one_height_per_spot(spots)
     }
   }
 
   claim if succeeds {
-    are_landings(survey.points, old survey.points, before.mesh.points, tolerance)
+    are_landings(survey.points, old survey.points, before.mesh.points, snap_distance)
       and has_one_height_per_spot(survey.points)
       and result
-        == (old survey.points).count(shot => is_snapped(shot, before.mesh.points, tolerance))
+        == (old survey.points).count(shot => is_snapped(shot, before.mesh.points, snap_distance))
   }
 
-  landed = snap.land(survey.points, before.mesh.points, tolerance)
+  landed = snap.land(survey.points, before.mesh.points, snap_distance)
   if find_conflict(landed) is some((first, second)) {
     spot = spot_text(landed[first])
     fail Refusal(file, [

@@ -27,28 +27,30 @@ type Command =
   // list the points, triangles and banks, even if they're wrong
   | dump(surface: cli.File)
 
+// The command line's numbers are in meters. The modules that use them count in millimeters.
 type Level = Meters where -10_000 <= it <= 10_000
-type Spacing = Meters where it > 0
+type Step = Meters where it > 0
+type Reach = Meters where it > 0
 type SnapDistance = Meters where 0 < it <= 1
 
-const default_step: Spacing = 0.01
+const default_step: Step = 0.01
 
 data Output {
   out: cli.File,  // where to write the surface
 }
 
 data TableOptions {
-  step: Spacing = default_step,  // the height between rows
-  to: Level?,                    // the last row's level, instead of the brim
+  step: Step = default_step,  // the height between rows
+  to: Level?,                 // the last row's level, instead of the brim
 }
 
 data PatchOptions {
-  out: cli.File,                 // where to write the revised surface
-  skip_outside: Bool,            // leave out points that are outside the pond, instead of stopping
-  snap: SnapDistance?,           // let a shot measure an old point again, if it's this near
-  reach: Spacing?,               // let the survey replace the old floor that's within this reach
-  step: Spacing = default_step,  // the height between rows
-  to: Level?,                    // the last row's level, instead of the brim
+  out: cli.File,              // where to write the revised surface
+  skip_outside: Bool,         // leave out points that are outside the pond, instead of stopping
+  snap: SnapDistance?,        // let a shot measure an old point again, if it's this near
+  reach: Reach?,              // let the survey replace the old floor that's within this reach
+  step: Step = default_step,  // the height between rows
+  to: Level?,                 // the last row's level, instead of the brim
 }
 
 Command is cli.Cli
@@ -74,9 +76,9 @@ fn run(command: Command) {
     :new(file, output) => editing.new_surface(file, output.out)
     :bank(file, line, output) => editing.mark_bank(file, line, output.out)
     :patch(file, survey, options) => {
-      (tolerance, reach) = (options.snap?.units, options.reach?.units)
+      (snap_distance, reach) = (options.snap?.units, options.reach?.units)
       revised =
-        editing.patch_surface(file, survey, options.out, options.skip_outside, tolerance, reach)
+        editing.patch_surface(file, survey, options.out, options.skip_outside, snap_distance, reach)
       print_volumes(revised, options.step, options.to)
     }
     :volumes(file, options) => print_volumes(files.load_surface(file), options.step, options.to)
@@ -86,7 +88,7 @@ fn run(command: Command) {
   }
 }
 
-fn print_volumes(surface: Surface, step: Spacing, top: Level?) {
+fn print_volumes(surface: Surface, step: Step, top: Level?) {
   print(report.level_table(LevelTable(surface, step.units, top?.units)))
 }
 

@@ -316,8 +316,8 @@ pub fn replaced(
 }
 
 // Where `--snap` puts a shot.
-pub fn landing(shot: Point, points: [Point], tolerance: Int) -> Point {
+pub fn landing(shot: Point, points: [Point], distance: Int) -> Point {
   ranks = points.map(p => ((p.x - shot.x).pow(2) + (p.y - shot.y).pow(2), p.x, p.y))
   (square, x, y) = ranks.min() else return shot
-  if square <= tolerance * tolerance { Point { x, y, z: shot.z } } else { shot }
+  if square <= distance * distance { Point { x, y, z: shot.z } } else { shot }
 }

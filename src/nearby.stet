@@ -37,7 +37,7 @@ pub fn pairs_along(points: [Point], lines: [Line]) -> List<(Point, Line)> {
   claim are_pairs_along(result, points, lines)
 
   bounds = bounds_of(points) else return []
-  near = lines.filter(line => may_reach(bounds, line))
+  near = lines.filter(line => may_be_along(bounds, line))
   if near.size <= few_lines or max(bounds.width(), bounds.length()) <= bank_tolerance {
     return compare_all(points, near)
   }
@@ -69,7 +69,7 @@ fn is_in_first_half(bounds: Bounds, point: Point) -> Bool {
 }
 
 // No spot is along a line if they're all too far to one side of it, or all beyond its ends.
-fn may_reach(bounds: Bounds, line: Line) -> Bool {
+fn may_be_along(bounds: Bounds, line: Line) -> Bool {
   claim every point: Point {
     if holds(bounds, point) and lies_along(point, line.start, line.end) { result }
   } by {

@@ -8,7 +8,7 @@ import ./surface { Surface }
 const max_strips = 1024
 
 // A point that's within the tolerance of a bank's line is at most this far from one of its edges.
-const reach = 2 * bank_tolerance
+const strip_margin = 2 * bank_tolerance
 
 // For each point, whether it's outside the pond, and too far from the rim to bend it.
 pub fn far_outside(surface: Surface, points: [Point]) -> List<Bool> {
@@ -29,7 +29,7 @@ pub fn far_outside(surface: Surface, points: [Point]) -> List<Bool> {
 }
 
 // The pond is cut into strips that run east and west, so that a point is only compared with the few
-// sides of the rim that reach into its own.
+// sides of the rim that overlap its own.
 data Strips { south: Int, width: Int, count: Size } where width > 0 and count > 0
 
 fn Strips.new(corners: [Point]) -> Strips {
@@ -54,10 +54,10 @@ fn sides_in(mesh: Mesh, rim: [Side], strips: Strips, strip: Int) -> List<Side> {
     if strips.at(point.y) == strip { turns_of(mesh, result, point) == turns_of(mesh, rim, point) }
   }
 
-  rim.filter(side => reaches_into(mesh, side, strips, strip))
+  rim.filter(side => overlaps_strip(mesh, side, strips, strip))
 }
 
-fn reaches_into(mesh: Mesh, side: Side, strips: Strips, strip: Int) -> Bool {
+fn overlaps_strip(mesh: Mesh, side: Side, strips: Strips, strip: Int) -> Bool {
   claim every point: Point {
     if strips.at(point.y) == strip and not result {
       along_rim(:turns(spot_of(point)), mesh.points, side) == 0
@@ -65,7 +65,7 @@ fn reaches_into(mesh: Mesh, side: Side, strips: Strips, strip: Int) -> Bool {
   }
 
   (a, b) = (mesh.points[side.from], mesh.points[side.to])
-  strips.at(min(a.y, b.y) - reach) <= strip <= strips.at(max(a.y, b.y) + reach)
+  strips.at(min(a.y, b.y) - strip_margin) <= strip <= strips.at(max(a.y, b.y) + strip_margin)
 }
 
 fn is_clear_of(mesh: Mesh, sides: [Side], point: Point) -> Bool {

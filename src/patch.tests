@@ -100,12 +100,12 @@ test "a bank runs through every point that's measured along it, in order" (seed:
 fn check_close_crest(seed: u64, is_rim: Bool) {
   var rng = random.new(seed)
   (start, end) = (at(0, 0), at(25_000, rng.below(2) * rng.below(25_000)))
-  (reach, spacing) = (10 + rng.below(1000), 1 + 24 * rng.below(2))
+  (length, spacing) = (10 + rng.below(1000), 1 + 24 * rng.below(2))
   (empty, bank) = pond_with_bank(end, is_rim)
   var pond = empty, crest = Set.of([start, end])
   for _ in 0..8 {
     survey = List.filled_by(5, _ => {
-      x = 9000 + rng.below(reach) / spacing * spacing
+      x = 9000 + rng.below(length) / spacing * spacing
       at(x, (x * end.y / end.x + rng.below(141) - 70) / spacing * spacing)
     })
 

@@ -37,7 +37,7 @@ pub fn coarse(width: Int) -> Grid { Grid { width, spacing: 25 } }
 // With this spacing, a bank takes in few points but those that are exactly on it.
 pub fn sparse(width: Int) -> Grid { Grid { width, spacing: 1000 } }
 
-// With this spacing, a narrow grid is all within reach of its banks.
+// With this spacing, a narrow grid is all within 50 mm of its banks.
 pub fn fine(width: Int) -> Grid { Grid { width } }
 
 pub fn Grid.at(self, x: Int, y: Int, z: Height = 0) -> Point { at(@spacing * x, @spacing * y, z) }

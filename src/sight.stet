@@ -5,7 +5,7 @@ import ./geometry { Height, Point, dot, power_of }
 import ./point_tree { PointTree }
 import ./walls { Screen, Wall, Walls, is_backed, is_hidden }
 
-// In millimeters.
+// The number of `--replace`, in millimeters.
 pub type Reach = Int where it > 0
 
 // A shot is a floor point of the survey.

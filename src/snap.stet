@@ -4,11 +4,11 @@ import ./bounds { square_distance }
 import ./geometry { Point, dot, power_of, same_spot }
 import ./point_tree { PointTree }
 
-// In millimeters.
-pub type Tolerance = Int where 0 < it <= 1000
+// The number of `--snap`, in millimeters.
+pub type SnapDistance = Int where 0 < it <= 1000
 
-spec fn is_near(shot: Point, point: Point, tolerance: Int) -> Bool {
-  power_of(shot, point, point) <= tolerance * tolerance
+spec fn is_near(shot: Point, point: Point, distance: Int) -> Bool {
+  power_of(shot, point, point) <= distance * distance
 }
 
 // The nearer point is preferred, and ties go to the least x and then y.
@@ -17,23 +17,23 @@ spec fn is_preferred(shot: Point, one: Point, other: Point) -> Bool {
   square < other_square or (square == other_square and (one.x, one.y) <= (other.x, other.y))
 }
 
-spec fn is_landing(landed: Point, shot: Point, points: [Point], tolerance: Int) -> Bool {
-  if not any point in points { is_near(shot, point, tolerance) } { return landed == shot }
+spec fn is_landing(landed: Point, shot: Point, points: [Point], distance: Int) -> Bool {
+  if not any point in points { is_near(shot, point, distance) } { return landed == shot }
   landed.z == shot.z and any stake in points {
     same_spot(landed, stake)
-      and is_near(shot, stake, tolerance)
+      and is_near(shot, stake, distance)
       and every other in points { is_preferred(shot, stake, other) }
   }
 }
 
-pub spec fn are_landings(landed: [Point], shots: [Point], points: [Point], tolerance: Int) -> Bool {
+pub spec fn are_landings(landed: [Point], shots: [Point], points: [Point], distance: Int) -> Bool {
   landed.size == shots.size
-    and every at, shot in shots { is_landing(landed[at], shot, points, tolerance) }
+    and every at, shot in shots { is_landing(landed[at], shot, points, distance) }
 }
 
 // A shot that's near an old point, but isn't exactly on one.
-pub spec fn is_snapped(shot: Point, points: [Point], tolerance: Int) -> Bool {
-  (any point in points { is_near(shot, point, tolerance) })
+pub spec fn is_snapped(shot: Point, points: [Point], distance: Int) -> Bool {
+  (any point in points { is_near(shot, point, distance) })
     and not any point in points { same_spot(shot, point) }
 }
 
@@ -41,20 +41,19 @@ pub spec fn is_snapped(shot: Point, points: [Point], tolerance: Int) -> Bool {
 pub spec fn spares_old_points(
   before: [Point],
   shots: [Point],
-  tolerance: Int,
+  distance: Int,
   after: [Point],
 ) -> Bool {
   every id, was in before {
     after.get(id) is some(now)
       and same_spot(now, was)
-      and (now.z == was.z
-        or any shot in shots { is_near(shot, was, tolerance) and shot.z == now.z })
+      and (now.z == was.z or any shot in shots { is_near(shot, was, distance) and shot.z == now.z })
   }
 }
 
-proof fn exact_shot_stays(landed: Point, shot: Point, points: [Point], tolerance: Int) {
-  require is_landing(landed, shot, points, tolerance)
-  claim (landed != shot) == is_snapped(shot, points, tolerance)
+proof fn exact_shot_stays(landed: Point, shot: Point, points: [Point], distance: Int) {
+  require is_landing(landed, shot, points, distance)
+  claim (landed != shot) == is_snapped(shot, points, distance)
 
   prove every point: Point {
     if same_spot(shot, point) {
@@ -66,27 +65,27 @@ proof fn exact_shot_stays(landed: Point, shot: Point, points: [Point], tolerance
 }
 
 // Each shot keeps its height. One that's near enough to an old point moves to that point's spot.
-pub fn land(shots: [Point], points: [Point], tolerance: Tolerance) -> List<Point> {
+pub fn land(shots: [Point], points: [Point], distance: SnapDistance) -> List<Point> {
   require not points.is_empty()
-  claim are_landings(result, shots, points, tolerance)
-  claim every at, shot in shots { (result[at] != shot) == is_snapped(shot, points, tolerance) } by {
-    exact_shot_stays(result[at], shot, points, tolerance)
+  claim are_landings(result, shots, points, distance)
+  claim every at, shot in shots { (result[at] != shot) == is_snapped(shot, points, distance) } by {
+    exact_shot_stays(result[at], shot, points, distance)
   }
 
   claim every at, shot in shots {
     every point in points {
-      if same_spot(result[at], point) { is_near(shot, point, tolerance) }
+      if same_spot(result[at], point) { is_near(shot, point, distance) }
     }
   }
 
   tree = PointTree(copy points)
-  parallel.map(shots, shot => landing(shot, tree, tolerance))
+  parallel.map(shots, shot => landing(shot, tree, distance))
 }
 
-fn landing(shot: Point, tree: PointTree, tolerance: Tolerance) -> Point {
-  claim is_landing(result, shot, tree.all, tolerance)
+fn landing(shot: Point, tree: PointTree, distance: SnapDistance) -> Point {
+  claim is_landing(result, shot, tree.all, distance)
 
-  var search = Search { shot, square_limit: tolerance * tolerance }
+  var search = Search { shot, square_limit: distance * distance }
   search.look_in(tree)
   Point { ..(search.nearest else shot), z: shot.z }
 }

@@ -34,8 +34,8 @@ test "each shot lands where comparing everything puts it" (seed: u64) {
   grid = each(fine(15), coarse(30), fine(5000))
   points = List.filled_by(1 + rng.below(200), _ => random_point(edit rng, grid))
   shots = List.filled_by(30, _ => random_point(edit rng, grid))
-  tolerance = 1 + rng.below(each(5, 1000))
-  expect land(shots, points, tolerance) == shots.map(shot => model.landing(shot, points, tolerance))
+  distance = 1 + rng.below(each(5, 1000))
+  expect land(shots, points, distance) == shots.map(shot => model.landing(shot, points, distance))
 }
 
 // The proof lets a point by the rim be skipped, so only this says that a snapped one never is.

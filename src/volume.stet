@@ -55,7 +55,7 @@ pub fn holdings(facets: [Facet], levels: [Height]) -> List<Holding> {
       flood.total(later) == facets.sum(facet => volume_of(facet, later))
     }
 
-    flood.reach(level)
+    flood.rise_to(level)
     flood.submerge(level)
     table.push(flood.holding(level))
   }
@@ -92,7 +92,7 @@ fn Flood.new(facets: [Facet]) -> Flood {
 }
 
 // Moves the facets that the level has reached to the shore.
-fn Flood.reach(edit self, level: Height) {
+fn Flood.rise_to(edit self, level: Height) {
   claim every facet in @dry { facet.low >= level }
   claim every other: Height { @total(other) == (old self).total(other) }
 

@@ -1,4 +1,4 @@
-// Why no point in a box is along a line that the box can't reach.
+// Why no point in a box is along a line that misses the box.
 part of nearby
 
 proof fn least_power(bounds: Bounds, p: Point, a: Point, b: Point) {

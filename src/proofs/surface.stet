@@ -10,7 +10,7 @@ spec fn lists_ends(mesh: Mesh, edge_ends: [List<PointId>], count: Int) -> Bool {
   }
 }
 
-// An edge has both of its ends in reach of its bank's start, or neither.
+// A bank leads from its start to both ends of each of its edges, or to neither.
 spec fn are_in_pairs(mesh: Mesh, bank: Int, ends: [PointId]) -> Bool {
   opaque
   mesh.banks.get(bank) is some(line)
