@@ -6,12 +6,12 @@ import ./coverage {
   becomes, covers, has_new_floor, is_bank_point, is_behind_bank, is_left, is_measured,
   is_new_height, is_no_lower, is_raised, is_retired, is_rim_point, is_shot, only_raises_inner_banks,
 }
+import ./edge_tree { BankEdge, is_hidden }
 import ./geometry { Height, Point, blocks, same_spot }
 import ./mesh { Mesh, Side, has_points_but }
 import ./removal
 import ./sight { Reach, Sight }
 import ./surface { Surface }
-import ./walls { Wall, is_hidden }
 
 part proofs/replacement
 
@@ -113,7 +113,7 @@ fn fates_of(mesh: Mesh, survey: [Point], reach: Reach) -> List<Fate> {
     if is_new[id] and places[id] is :floor { shots.push(point) }
   }
 
-  sight = Sight(shots, walls_of(mesh), reach)
+  sight = Sight(shots, bank_edges_of(mesh), reach)
   prove is_sight_of(sight, mesh, survey, reach)
   prove every id in 0..is_new.size {
     if is_new[id] { is_fate(mesh, survey, reach, id, :kept) }
@@ -164,23 +164,23 @@ fn places_of(mesh: Mesh) -> List<Place> {
 }
 
 // Each bank edge, once.
-fn walls_of(mesh: Mesh) -> List<Wall> {
+fn bank_edges_of(mesh: Mesh) -> List<BankEdge> {
   claim every shot: Point {
     every point: Point {
       is_hidden(result, shot, point) == is_behind_bank(mesh, shot, point)
     }
   } by {
-    walls_hide_as_banks(mesh, result, shot, point)
+    edges_hide_as_banks(mesh, result, shot, point)
   }
 
-  var walls = List<Wall>()
+  var edges = List<BankEdge>()
   for side in mesh.sides {
     if side.bank is some(bank) and (side.twin is none or side.from < side.to) {
-      walls.push(Wall { start: mesh.points[side.from], end: mesh.points[side.to], bank })
+      edges.push(BankEdge { start: mesh.points[side.from], end: mesh.points[side.to], bank })
     }
   }
 
-  walls
+  edges
 }
 
 fn ranked_raises(points: [Point], fates: [Fate]) -> List<Raise> {

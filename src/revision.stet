@@ -1,6 +1,6 @@
 // What any run of edits has to leave alone. These terms are only for claims.
 import ./banks {
-  banks_follow_lines, bank_edges_stay_kept, is_by_bank, is_like, keeps_bank_edges, keeps_banks,
+  bank_edges_stay_kept, banks_follow_lines, is_by_bank, is_like, keeps_bank_edges, keeps_banks,
   keeps_or_divides_banks, one_edit_keeps_bank_edges, runs,
 }
 import ./cover { along, around_rim, has_bent_rim, has_same_pond, point_at, spot_of }

@@ -1,35 +1,35 @@
 // Finds the points of a survey that cover an old point: those that are within reach of it, and that
 // no bank hides.
 import ./bounds { square_distance }
+import ./edge_tree { BankEdge, EdgeTree, Screen, is_backed, is_hidden }
 import ./geometry { Height, Point, dot, power_of }
 import ./point_tree { PointTree }
-import ./walls { Screen, Wall, Walls, is_backed, is_hidden }
 
 // The number of `--replace`, in millimeters.
 pub type Reach = Int where it > 0
 
 // A shot is a floor point of the survey.
-pub type Sight { shots: PointTree?, walls: Walls, reach: Reach }
+pub type Sight { shots: PointTree?, edges: EdgeTree, reach: Reach }
 
 // Whether this is one of the shots, at most the reach from a point, and not hidden from it.
 pub spec fn Sight.covers(self, shot: Point, point: Point) -> Bool {
-  @shots is some(shots) and shots.all.has(shot) and sees(@walls.all, @reach, shot, point)
+  @shots is some(shots) and shots.all.has(shot) and sees(@edges.all, @reach, shot, point)
 }
 
-pub spec fn sees(walls: [Wall], reach: Int, shot: Point, point: Point) -> Bool {
-  power_of(point, shot, shot) <= reach * reach and not is_hidden(walls, shot, point)
+pub spec fn sees(edges: [BankEdge], reach: Int, shot: Point, point: Point) -> Bool {
+  power_of(point, shot, shot) <= reach * reach and not is_hidden(edges, shot, point)
 }
 
-pub fn Sight.new(take shots: List<Point>, walls: [Wall], reach: Reach) -> Sight {
+pub fn Sight.new(take shots: List<Point>, edges: [BankEdge], reach: Reach) -> Sight {
   claim every shot: Point {
     every point: Point {
-      result.covers(shot, point) == ((old shots).has(shot) and sees(walls, reach, shot, point))
+      result.covers(shot, point) == ((old shots).has(shot) and sees(edges, reach, shot, point))
     }
   }
 
   Sight {
     shots: if shots.is_empty() { none } else { PointTree(shots) },
-    walls: Walls(walls),
+    edges: EdgeTree(edges),
     reach,
   }
 }
@@ -59,25 +59,25 @@ fn Search.needs(self, height: Height) -> Bool {
 }
 
 // It has only gone on to lower shots that cover the point, and to screens that stand for real
-// walls.
+// bank edges.
 spec fn Search.follows(self, was: Search, shots: [Point], sight: Sight) -> Bool {
   @point == was.point
     and @enough == was.enough
-    and (if @screen is some(screen) { is_backed(screen, sight.walls.all) })
+    and (if @screen is some(screen) { is_backed(screen, sight.edges.all) })
     and (@lowest == was.lowest
       or (@lowest is some(z) and was.needs(z) and any shot in shots {
-        shot.z == z and sees(sight.walls.all, sight.reach, shot, @point)
+        shot.z == z and sees(sight.edges.all, sight.reach, shot, @point)
       }))
 }
 
 spec fn Search.is_done_with(self, shots: [Point], sight: Sight) -> Bool {
   every shot in shots {
-    not @needs(shot.z) or not sees(sight.walls.all, sight.reach, shot, @point)
+    not @needs(shot.z) or not sees(sight.edges.all, sight.reach, shot, @point)
   }
 }
 
 fn Sight.look_in(self, shots: PointTree, edit search: Search) {
-  proved require if search.screen is some(screen) { is_backed(screen, @walls.all) }
+  proved require if search.screen is some(screen) { is_backed(screen, @edges.all) }
   claim search.follows(old search, shots.all, self) and search.is_done_with(shots.all, self)
 
   (point, square_reach) = (search.point, i128(@reach) * @reach)
@@ -97,7 +97,7 @@ fn Sight.look_in(self, shots: PointTree, edit search: Search) {
       continue
     }
 
-    if @walls.between(shot, point) is some(screen) {
+    if @edges.between(shot, point) is some(screen) {
       search.screen = screen
     } else {
       search.lowest = shot.z

@@ -2,10 +2,10 @@ import random
 import ./model
 import ./samples { Grid, at, fine, random_point }
 
-// There's one wall, which runs a meter north from the origin.
+// There's one bank edge, which runs a meter north from the origin.
 fn is_covered(point: Point, shot: Point, reach: Reach) -> Bool {
-  wall = Wall { start: at(0, 0), end: at(0, 1000), bank: 0 }
-  Sight([shot], [wall], reach).lowest_cover(point, 0) is not none
+  edge = BankEdge { start: at(0, 0), end: at(0, 1000), bank: 0 }
+  Sight([shot], [edge], reach).lowest_cover(point, 0) is not none
 }
 
 test "exactly the reach counts, and heights play no part in it" {
@@ -13,13 +13,13 @@ test "exactly the reach counts, and heights play no part in it" {
   expect not is_covered(at(100, 0), at(3100, 4001), 5000)
 }
 
-test "a wall hides what's behind it, even if the line only grazes its end" {
+test "a bank edge hides what's behind it, even if the line only grazes its end" {
   expect not is_covered(at(-100, 500), at(100, 500), 5000)
   expect not is_covered(at(-100, 900), at(100, 1100), 5000)
   expect is_covered(at(-100, 900), at(100, 1101), 5000)
 }
 
-test "a wall's own end is seen from either side, but not along the wall" {
+test "a bank edge's own end is seen from either side, but not along the edge" {
   expect is_covered(at(0, 0), each(at(100, 500), at(-100, 500), at(0, -100)), 5000)
   expect not is_covered(at(0, 0), at(0, 1100), 5000)
 }
@@ -32,17 +32,17 @@ test "the reach is exact at the limits of the coordinates" {
 }
 
 // Edges that run on from one another, more or less straight, and that each point either way.
-fn random_run(edit rng: random.Rng, grid: Grid, first_bank: Size) -> List<Wall> {
+fn random_run(edit rng: random.Rng, grid: Grid, first_bank: Size) -> List<BankEdge> {
   (step, wobble) = (1 + rng.below(grid.width / 4), 1 + rng.below(grid.width / 5))
   (east, north) = (rng.below(2 * step) - step, rng.below(2 * step) - step)
-  var here = random_point(edit rng, grid), bank = first_bank, run = List<Wall>()
+  var here = random_point(edit rng, grid), bank = first_bank, run = List<BankEdge>()
   for _ in 0..=rng.below(1 + rng.below(20)) {
     there = at(here.x + east + rng.below(wobble), here.y + north + rng.below(wobble))
     run.push(
       if rng.below(2) == 0 {
-        Wall { start: here, end: there, bank }
+        BankEdge { start: here, end: there, bank }
       } else {
-        Wall { start: there, end: here, bank }
+        BankEdge { start: there, end: here, bank }
       }
     )
     here = there
@@ -55,16 +55,16 @@ fn random_run(edit rng: random.Rng, grid: Grid, first_bank: Size) -> List<Wall> 
 test "the lowest cover is the one that comparing everything finds" (seed: u64) {
   var rng = random.new(seed)
   grid = each(fine(15), fine(1000))
-  walls = List
+  edges = List
     .filled_by(1 + rng.below(each(3, 30)), run => random_run(edit rng, grid, 20 * run))
     .flat_map(run => run)
   shots = List.filled_by(rng.below(100), _ => random_point(edit rng, grid))
   reach = 1 + rng.below(grid.width)
-  sight = Sight(shots, walls, reach)
+  sight = Sight(shots, edges, reach)
   for _ in 0..10 {
     point = random_point(edit rng, grid)
     if shots.any(shot => shot.spot() == point.spot()) { continue }
-    heights = model.cover_heights(point, shots, walls.map(each => (each.start, each.end)), reach)
+    heights = model.cover_heights(point, shots, edges.map(each => (each.start, each.end)), reach)
     expect sight.lowest_cover(point, -1) == heights.min()
 
     early = sight.lowest_cover(point, point.z)

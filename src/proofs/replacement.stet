@@ -98,27 +98,27 @@ spec fn is_listed(side: Side) -> Bool {
   side.is_bank() and (side.twin is none or side.from < side.to)
 }
 
-spec fn is_wall_of(mesh: Mesh, side: Side, wall: Wall) -> Bool {
+spec fn is_edge_of(mesh: Mesh, side: Side, edge: BankEdge) -> Bool {
   is_listed(side)
-    and wall.start == point_at(mesh.points, side.from)
-    and wall.end == point_at(mesh.points, side.to)
+    and edge.start == point_at(mesh.points, side.from)
+    and edge.end == point_at(mesh.points, side.to)
 }
 
-spec fn lists_walls(mesh: Mesh, sides: [Side], walls: [Wall]) -> Bool {
+spec fn lists_bank_edges(mesh: Mesh, sides: [Side], edges: [BankEdge]) -> Bool {
   (every side in sides {
     if is_listed(side) {
-      any wall in walls { is_wall_of(mesh, side, wall) }
+      any edge in edges { is_edge_of(mesh, side, edge) }
     }
   })
-    and every wall in walls {
-      any side in sides { is_wall_of(mesh, side, wall) }
+    and every edge in edges {
+      any side in sides { is_edge_of(mesh, side, edge) }
     }
 }
 
 // An edge that isn't listed is in the way just when its twin is.
-proof fn walls_hide_as_banks(mesh: Mesh, walls: [Wall], shot: Point, point: Point) {
-  require lists_walls(mesh, mesh.sides, walls)
-  claim is_hidden(walls, shot, point) == is_behind_bank(mesh, shot, point)
+proof fn edges_hide_as_banks(mesh: Mesh, edges: [BankEdge], shot: Point, point: Point) {
+  require lists_bank_edges(mesh, mesh.sides, edges)
+  claim is_hidden(edges, shot, point) == is_behind_bank(mesh, shot, point)
 
   if mesh.sides.find_where(
     side => side.is_bank()

@@ -1,16 +1,16 @@
 // Why a line through a screen touches one of its edges, and one that misses a box touches none.
-part of walls
+part of edge_tree
 
-spec fn is_screen_of(screen: Screen, walls: [Wall]) -> Bool {
-  is_run(walls, screen.start, screen.end) and is_within_width(screen, walls)
+spec fn is_screen_of(screen: Screen, edges: [BankEdge]) -> Bool {
+  is_run(edges, screen.start, screen.end) and is_within_width(screen, edges)
 }
 
-// Any line that has the two points on opposite sides also has the ends of one of the walls so.
-spec fn is_run(walls: [Wall], start: Point, end: Point) -> Bool {
+// Any line that has the two points on opposite sides also has the ends of one of the edges so.
+spec fn is_run(edges: [BankEdge], start: Point, end: Point) -> Bool {
   every p: Point {
     every q: Point {
       if separates(p, q, start, end) {
-        any wall in walls { separates(p, q, wall.start, wall.end) }
+        any edge in edges { separates(p, q, edge.start, edge.end) }
       }
     }
   }
@@ -20,35 +20,35 @@ spec fn separates(p: Point, q: Point, a: Point, b: Point) -> Bool {
   (area_of(p, q, a) < 0) != (area_of(p, q, b) < 0)
 }
 
-spec fn is_within_width(screen: Screen, walls: [Wall]) -> Bool {
-  every wall in walls {
-    area_of(screen.start, screen.end, wall.start).abs() <= screen.width
-      and area_of(screen.start, screen.end, wall.end).abs() <= screen.width
+spec fn is_within_width(screen: Screen, edges: [BankEdge]) -> Bool {
+  every edge in edges {
+    area_of(screen.start, screen.end, edge.start).abs() <= screen.width
+      and area_of(screen.start, screen.end, edge.end).abs() <= screen.width
   }
 }
 
-proof fn screen_is_backed(screen: Screen, walls: [Wall]) {
-  require is_screen_of(screen, walls)
-  claim is_backed(screen, walls)
+proof fn screen_is_backed(screen: Screen, edges: [BankEdge]) {
+  require is_screen_of(screen, edges)
+  claim is_backed(screen, edges)
 
   prove every shot: Point {
     every point: Point {
-      if screen.hides(shot, point) { is_hidden(walls, shot, point) }
+      if screen.hides(shot, point) { is_hidden(edges, shot, point) }
     }
   } by {
-    screen_has_wall(screen, walls, shot, point)
+    screen_has_edge(screen, edges, shot, point)
   }
 }
 
-proof fn screen_has_wall(screen: Screen, walls: [Wall], shot: Point, point: Point) {
-  require is_screen_of(screen, walls), screen.hides(shot, point)
-  claim is_hidden(walls, shot, point)
+proof fn screen_has_edge(screen: Screen, edges: [BankEdge], shot: Point, point: Point) {
+  require is_screen_of(screen, edges), screen.hides(shot, point)
+  claim is_hidden(edges, shot, point)
 
   prove area_of(shot, point, screen.start) == area_of(point, screen.start, shot)
   prove area_of(shot, point, screen.end) == area_of(point, screen.end, shot)
 
-  if walls.first_where(wall => separates(shot, point, wall.start, wall.end)) is some(wall) {
-    meets_in_strip(screen.start, screen.end, screen.width, wall.start, wall.end, shot, point)
+  if edges.first_where(edge => separates(shot, point, edge.start, edge.end)) is some(edge) {
+    meets_in_strip(screen.start, screen.end, screen.width, edge.start, edge.end, shot, point)
   }
 }
 

@@ -3,80 +3,80 @@ import ./bounds { Bounds, bounds_of, corners_bound_area, holds }
 import ./geometry { Point, area_of, blocks, crosses, crossing_is_in_both, lies_on, turn }
 import ./mesh { BankId }
 
-part proofs/walls
+part proofs/edge_tree
 
 // One edge of a bank.
-pub data Wall { start: Point, end: Point, bank: BankId }
+pub data BankEdge { start: Point, end: Point, bank: BankId }
 
 // Bank edges, in boxes within boxes. A leaf has one edge, and any other tree has two halves. It has
 // a screen if its edges make one run.
-pub type Walls {
+pub type EdgeTree {
   bounds: Bounds,
-  wall: Wall?,
-  halves: List<Walls>,
+  edge: BankEdge?,
+  halves: List<EdgeTree>,
   screen: Screen?,
-  pub readonly all: ProofOnly<List<Wall>>,
+  pub readonly all: ProofOnly<List<BankEdge>>,
 }
-  claim every each: Wall {
-    @all.has(each) == (@wall == each or any half in @halves { half.all.has(each) })
+  claim every each: BankEdge {
+    @all.has(each) == (@edge == each or any half in @halves { half.all.has(each) })
   }
   claim every each in @all { holds(@bounds, each.start) and holds(@bounds, each.end) }
-  claim if @screen is some(screen) { is_screen_of(screen, @all) } else { @wall is none }
+  claim if @screen is some(screen) { is_screen_of(screen, @all) } else { @edge is none }
 
-// A run of edges from `start` to `end`, taken as one thick, straight wall. None of its points makes
+// A run of edges from `start` to `end`, taken as one thick, straight edge. None of its points makes
 // a greater turn with those two than `width`. A dike has hundreds of edges within reach of a point,
 // and thousands of shots behind them, which this hides all at once.
 pub data Screen { start: Point, end: Point, width: i128 } where width >= 0
 
-pub spec fn is_hidden(walls: [Wall], shot: Point, point: Point) -> Bool {
-  any wall in walls { blocks(wall.start, wall.end, shot, point) }
+pub spec fn is_hidden(edges: [BankEdge], shot: Point, point: Point) -> Bool {
+  any edge in edges { blocks(edge.start, edge.end, shot, point) }
 }
 
-// A screen hides no shot that the walls don't.
-pub spec fn is_backed(screen: Screen, walls: [Wall]) -> Bool {
+// A screen hides no shot that the edges don't.
+pub spec fn is_backed(screen: Screen, edges: [BankEdge]) -> Bool {
   every shot: Point {
     every point: Point {
-      if screen.hides(shot, point) { is_hidden(walls, shot, point) }
+      if screen.hides(shot, point) { is_hidden(edges, shot, point) }
     }
   }
 }
 
-pub fn Walls.new(walls: [Wall]) -> Walls {
-  claim result.all == walls
+pub fn EdgeTree.new(edges: [BankEdge]) -> EdgeTree {
+  claim result.all == edges
 
-  bounds = bounds_of(ends_of(walls)) else panic("a pond has a rim")
-  if walls is [wall] {
-    screen = Screen(wall.start, wall.end, walls)
-    return Walls { bounds, wall, halves: [], screen, all: proof_only(walls) }
+  bounds = bounds_of(ends_of(edges)) else panic("a pond has a rim")
+  if edges is [edge] {
+    screen = Screen(edge.start, edge.end, edges)
+    return EdgeTree { bounds, edge, halves: [], screen, all: proof_only(edges) }
   }
 
-  (first, second) = halved(walls, bounds)
-  (one, other) = (Walls(first), Walls(second))
-  screen = joined(one.screen, other.screen).map(((start, end)) => Screen(start, end, walls))
-  Walls { bounds, wall: none, halves: [one, other], screen, all: proof_only(walls) }
+  (first, second) = halved(edges, bounds)
+  (one, other) = (EdgeTree(first), EdgeTree(second))
+  screen = joined(one.screen, other.screen).map(((start, end)) => Screen(start, end, edges))
+  EdgeTree { bounds, edge: none, halves: [one, other], screen, all: proof_only(edges) }
 }
 
-fn ends_of(walls: [Wall]) -> List<Point> {
-  claim every wall in walls { result.has(wall.start) and result.has(wall.end) }
+fn ends_of(edges: [BankEdge]) -> List<Point> {
+  claim every edge in edges { result.has(edge.start) and result.has(edge.end) }
 
-  walls.map(wall => wall.start) + walls.map(wall => wall.end)
+  edges.map(edge => edge.start) + edges.map(edge => edge.end)
 }
 
 // A line's banks are numbered in order, so this keeps a dike's edges together, and apart from those
 // of one that runs beside it.
-fn halved(walls: [Wall], bounds: Bounds) -> (List<Wall>, List<Wall>) {
-  claim every wall: Wall {
-    walls.has(wall) == (result.0.has(wall) or result.1.has(wall))
+fn halved(edges: [BankEdge], bounds: Bounds) -> (List<BankEdge>, List<BankEdge>) {
+  claim every edge: BankEdge {
+    edges.has(edge) == (result.0.has(edge) or result.1.has(edge))
   }
 
-  banks = walls.map(wall => wall.bank)
-  (some(first), some(last)) = (banks.min(), banks.max()) else panic("there are walls to halve")
+  banks = edges.map(edge => edge.bank)
+  (some(first), some(last)) = (banks.min(), banks.max()) else panic("there are edges to halve")
   if first < last {
     middle = (first + last) / 2
-    return (walls.filter(wall => wall.bank <= middle), walls.filter(wall => wall.bank > middle))
+    return (edges.filter(edge => edge.bank <= middle), edges.filter(edge => edge.bank > middle))
   }
 
-  row = walls.sorted_by(wall => bounds.along_longer(wall.start) + bounds.along_longer(wall.end))
+  row = edges.sorted_by(edge => bounds.along_longer(edge.start) + bounds.along_longer(edge.end))
   (copy row[..row.size / 2], copy row[row.size / 2..])
 }
 
@@ -90,11 +90,11 @@ fn joined(one: Screen?, other: Screen?) -> (Point, Point)? {
   none
 }
 
-fn Screen.new(start: Point, end: Point, walls: [Wall]) -> Screen {
-  claim result.start == start and result.end == end and is_within_width(result, walls)
+fn Screen.new(start: Point, end: Point, edges: [BankEdge]) -> Screen {
+  claim result.start == start and result.end == end and is_within_width(result, edges)
 
   width =
-    ends_of(walls).map(point => turn(start, end, point).abs()).max() else panic("a run has points")
+    ends_of(edges).map(point => turn(start, end, point).abs()).max() else panic("a run has points")
   Screen { start, end, width }
 }
 
@@ -127,14 +127,14 @@ pub fn Screen.hides_all(self, bounds: Bounds, point: Point) -> Bool {
 }
 
 // None if no edge is in the way. Otherwise it's a screen that's likely to hide the next shot too.
-pub fn Walls.between(self, shot: Point, point: Point) -> Screen? {
+pub fn EdgeTree.between(self, shot: Point, point: Point) -> Screen? {
   claim (result is not none) == is_hidden(@all, shot, point)
   claim if result is some(screen) { is_backed(screen, @all) }
 
   proof if @screen is some(screen) { screen_is_backed(screen, @all) }
   if not may_meet(@bounds, shot, point) { return none }
   if @screen is some(screen) and screen.hides(shot, point) { return screen }
-  if @wall is some(wall) and is_between(wall, shot, point) { return @screen }
+  if @edge is some(edge) and is_between(edge, shot, point) { return @screen }
   for half in @halves {
     if half.between(shot, point) is some(screen) { return screen }
   }
@@ -144,16 +144,16 @@ pub fn Walls.between(self, shot: Point, point: Point) -> Screen? {
 
 // A segment misses a box that's beyond its own, or all to one side of it.
 fn may_meet(bounds: Bounds, a: Point, b: Point) -> Bool {
-  claim every wall: Wall {
-    if holds(bounds, wall.start)
-        and holds(bounds, wall.end)
-        and blocks(wall.start, wall.end, a, b) {
+  claim every edge: BankEdge {
+    if holds(bounds, edge.start)
+        and holds(bounds, edge.end)
+        and blocks(edge.start, edge.end, a, b) {
       result
     }
   } by {
-    meeting_is_in_both(wall.start, wall.end, a, b)
-    corners_bound_area(bounds, wall.start, a, b)
-    corners_bound_area(bounds, wall.end, a, b)
+    meeting_is_in_both(edge.start, edge.end, a, b)
+    corners_bound_area(bounds, edge.start, a, b)
+    corners_bound_area(bounds, edge.end, a, b)
   }
 
   if bounds.east < min(a.x, b.x) or max(a.x, b.x) < bounds.west { return false }
@@ -162,10 +162,10 @@ fn may_meet(bounds: Bounds, a: Point, b: Point) -> Bool {
   corners.any(corner => turn(a, b, corner) <= 0) and corners.any(corner => turn(a, b, corner) >= 0)
 }
 
-fn is_between(wall: Wall, shot: Point, point: Point) -> Bool {
-  claim result == blocks(wall.start, wall.end, shot, point)
+fn is_between(edge: BankEdge, shot: Point, point: Point) -> Bool {
+  claim result == blocks(edge.start, edge.end, shot, point)
 
-  Wall { start, end, .. } = wall
+  BankEdge { start, end, .. } = edge
   crosses(start, end, shot, point)
     or shot.is_on(start, end)
     or (start.is_on(shot, point) and start.spot() != point.spot())
