@@ -16,8 +16,8 @@ README.md explains the words that are used here. There's no open question about 
 8. However often a bank is resurveyed, it stays within 5 cm of the line that was first marked.
 9. `bank` never passes over an old point that disagrees with its line without naming or counting it.
    A point in the gap at a stretch's end doesn't disagree with that stretch.
-10. `--replace` leaves no covered floor point behind, and never removes or changes an old point that
-    isn't covered, or one of the survey's own.
+10. `--replace` leaves no superseded floor point behind, and never removes or changes an old point
+    that isn't superseded, or one of the survey's own.
 11. Compared with a plain `patch`, `--replace` never moves a bank on the map, lowers one, or changes
     the rim, even where a dike meets it.
 12. `--snap` never moves an old point on the map, and by itself never changes the height of one that
@@ -63,7 +63,7 @@ README.md explains the words that are used here. There's no open question about 
   and ties go by x and then y.
 
 ### Replacing and snapping
-- `--replace` judges what's covered on the banks as they stand once the survey is in, rim included.
+- `--replace` judges what's superseded on the banks as they stand once the survey is in, rim included.
 - The reach is measured on the map, and exactly the reach counts. A line of sight that grazes a dike's
   end touches it, but one that touches a bank only at the old point itself is clear.
 - Shots never snap to each other, and those that land on one point with the same height each count as

@@ -4,7 +4,6 @@ import io
 import ./bank_line { is_banked }
 import ./banks { keeps_bank_edges }
 import ./cover { is_in_pond }
-import ./coverage { has_new_floor, only_raises_inner_banks }
 import ./disagreement { Disagreement, is_ranked, lists_disagreements }
 import ./files { Refusal }
 import ./geometry { Point }
@@ -13,6 +12,7 @@ import ./patch {
   Patched, adds_only_measured, has_one_height_per_spot, keeps_unmeasured, may_leave_out, patch,
 }
 import ./replacement { OldPoints, accounts_for, replace_floor }
+import ./replacement_rules { has_new_floor, only_raises_inner_banks }
 import ./report
 import ./revision { keeps_pond }
 import ./sight { Reach }

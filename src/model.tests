@@ -273,8 +273,8 @@ fn is_blocked(shot: Point, point: Point, a: Point, b: Point) -> Bool {
   0 < meeting <= whole * (off_a.abs() + off_b.abs())
 }
 
-// The heights of the shots that cover an old point.
-pub fn cover_heights(
+// The heights of the shots that supersede an old point.
+pub fn superseding_heights(
   point: Point,
   shots: [Point],
   edges: [(Point, Point)],
@@ -300,7 +300,7 @@ pub fn replaced(
   for p in patched.points {
     is_old = before.points.has(p) and not survey.any(new => new.x == p.x and new.y == p.y)
     is_rim = bank_edges(patched).any(((a, b, _, on_rim)) => on_rim and (a == p or b == p))
-    heights = if is_old and not is_rim { cover_heights(p, shots, edges, reach) } else { [] }
+    heights = if is_old and not is_rim { superseding_heights(p, shots, edges, reach) } else { [] }
     if is_floor(patched, p) {
       if heights.is_empty() { points.push(p) }
       if heights.is_empty() and is_old { left += 1 }

@@ -1,15 +1,16 @@
-// Lets a survey that has been patched in replace the old floor that it covers.
+// Lets a survey that has been patched in replace the old floor that it supersedes.
 import parallel
 import ./banks { has_same_banks }
 import ./cover { point_at }
-import ./coverage {
-  becomes, covers, has_new_floor, is_bank_point, is_behind_bank, is_left, is_measured,
-  is_new_height, is_no_lower, is_raised, is_retired, is_rim_point, is_shot, only_raises_inner_banks,
-}
 import ./edge_tree { BankEdge, is_hidden }
 import ./geometry { Height, Point, blocks, same_spot }
 import ./mesh { Mesh, Side, has_points_but }
 import ./removal
+import ./replacement_rules {
+  becomes, has_new_floor, is_bank_point, is_behind_bank, is_floor_shot, is_left, is_measured,
+  is_new_height, is_no_lower, is_raised, is_retired, is_rim_point, only_raises_inner_banks,
+  supersedes,
+}
 import ./sight { Reach, Sight }
 import ./surface { Surface }
 
@@ -18,7 +19,7 @@ part proofs/replacement
 // A point of an inner bank as it was, and how many millimeters it was raised by.
 pub data Raise { point: Point, rise: Int }
 
-// What became of the old points. `left` counts those of the floor that weren't covered.
+// What became of the old points. `left` counts those of the floor that weren't superseded.
 pub data OldPoints { retired: Int, raised: List<Raise>, left: Int }
 
 pub data Replaced { surface: Surface, old_points: OldPoints }
@@ -67,7 +68,7 @@ pub fn replace_floor(surface: Surface, survey: [Point], reach: Reach) -> Replace
   claim has_new_floor(surface.mesh, survey, reach, result.surface.mesh.points)
   claim accounts_for(result.old_points, surface.mesh, survey, reach)
 
-  // Whatever the rules say is covered, no new measurement is lost, and no bank is weakened.
+  // Whatever the rules say is superseded, no new measurement is lost, and no bank is weakened.
   claim every point in surface.mesh.points {
     if survey.has(point) { result.surface.mesh.points.has(point) }
   }
@@ -134,9 +135,13 @@ fn measured_among(points: [Point], survey: [Point]) -> List<Bool> {
 
 fn fate_of(point: Point, place: Place, sight: Sight) -> Fate {
   match place {
-    :floor => if sight.lowest_cover(point, any_height) is none { :left } else { :retired }
+    :floor => if sight.lowest_superseding(point, any_height) is none { :left } else { :retired }
     :inner_bank => {
-      if sight.lowest_cover(point, point.z) is some(z) and z > point.z { :raised(z) } else { :kept }
+      if sight.lowest_superseding(point, point.z) is some(z) and z > point.z {
+        :raised(z)
+      } else {
+        :kept
+      }
     }
     :rim => :kept
   }

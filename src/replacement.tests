@@ -46,7 +46,7 @@ test "a survey on one side of a dike leaves the other side alone" {
   expect surface.mesh.points.has(at(600, 400)) and not surface.mesh.points.has(at(400, 400))
 }
 
-test "a dike is raised to the lowest point that covers it, but not where it meets the rim" {
+test "a dike is raised to the lowest point that supersedes it, but not where it meets the rim" {
   expect resurvey(halved(), [at(300, 500, 40), at(700, 500, 30)], 5000).old_points.raised
     == [Raise { point: at(500, 500), rise: 30 }]
   expect resurvey(halved(), [at(300, 500, 40), at(700, 500, each(0, -1))], 5000).old_points.raised
@@ -58,7 +58,7 @@ test "a bank point that the survey measures isn't raised" {
   expect resurvey(halved(), survey, 5000).surface == patch(halved(), survey).surface
 }
 
-test "a point that's skipped or joins a bank covers nothing, nor does an empty survey" {
+test "a point that's skipped or joins a bank supersedes nothing, nor does an empty survey" {
   pond = patch(halved(), [at(400, 400)]).surface
   survey: List<Point> = each([at(-100, 400, 9)], [at(450, 400, 9)], [at(50, 400, 9)], [])
   expect resurvey(pond, survey, 5000) == Replaced {
@@ -67,7 +67,7 @@ test "a point that's skipped or joins a bank covers nothing, nor does an empty s
   }
 }
 
-test "a point that's measured again covers its neighbors, even at its old height" {
+test "a point that's measured again supersedes its neighbors, even at its old height" {
   pond = patch(Surface(square()), [at(400, 400), at(600, 400)]).surface
   expect resurvey(pond, [at(600, 400)], 200).surface.mesh.points == square().points + [at(600, 400)]
 }

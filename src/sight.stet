@@ -1,5 +1,5 @@
-// Finds the points of a survey that cover an old point: those that are within reach of it, and that
-// no bank hides.
+// Finds the shots that supersede an old point: those on the floor that are within reach of it, and
+// that no bank hides.
 import ./bounds { square_distance }
 import ./edge_tree { BankEdge, EdgeTree, Screen, is_backed, is_hidden }
 import ./geometry { Height, Point, dot, power_of }
@@ -8,11 +8,11 @@ import ./point_tree { PointTree }
 // The number of `--replace`, in millimeters.
 pub type Reach = Int where it > 0
 
-// A shot is a floor point of the survey.
+// `shots` has just those of the survey that are on the floor.
 pub type Sight { shots: PointTree?, edges: EdgeTree, reach: Reach }
 
 // Whether this is one of the shots, at most the reach from a point, and not hidden from it.
-pub spec fn Sight.covers(self, shot: Point, point: Point) -> Bool {
+pub spec fn Sight.supersedes(self, shot: Point, point: Point) -> Bool {
   @shots is some(shots) and shots.all.has(shot) and sees(@edges.all, @reach, shot, point)
 }
 
@@ -23,7 +23,7 @@ pub spec fn sees(edges: [BankEdge], reach: Int, shot: Point, point: Point) -> Bo
 pub fn Sight.new(take shots: List<Point>, edges: [BankEdge], reach: Reach) -> Sight {
   claim every shot: Point {
     every point: Point {
-      result.covers(shot, point) == ((old shots).has(shot) and sees(edges, reach, shot, point))
+      result.supersedes(shot, point) == ((old shots).has(shot) and sees(edges, reach, shot, point))
     }
   }
 
@@ -34,15 +34,15 @@ pub fn Sight.new(take shots: List<Point>, edges: [BankEdge], reach: Reach) -> Si
   }
 }
 
-// The height of the lowest shot that covers a point, or none if no shot does. The search ends early
-// at any such shot that's no higher than `enough`.
-pub fn Sight.lowest_cover(self, point: Point, enough: Height) -> Height? {
+// The height of the lowest shot that supersedes a point, or none if no shot does. The search ends
+// early at any such shot that's no higher than `enough`.
+pub fn Sight.lowest_superseding(self, point: Point, enough: Height) -> Height? {
   claim if result is some(z) {
-    any shot: Point { @covers(shot, point) and shot.z == z }
+    any shot: Point { @supersedes(shot, point) and shot.z == z }
   }
 
   claim every shot: Point {
-    if @covers(shot, point) { result is some(z) and z <= max(shot.z, enough) }
+    if @supersedes(shot, point) { result is some(z) and z <= max(shot.z, enough) }
   }
 
   var search = Search { point, enough }
@@ -58,7 +58,7 @@ fn Search.needs(self, height: Height) -> Bool {
   height < lowest and @enough < lowest
 }
 
-// It has only gone on to lower shots that cover the point, and to screens that stand for real
+// It has only gone on to lower shots that supersede the point, and to screens that stand for real
 // bank edges.
 spec fn Search.follows(self, was: Search, shots: [Point], sight: Sight) -> Bool {
   @point == was.point

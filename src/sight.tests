@@ -3,32 +3,32 @@ import ./model
 import ./samples { Grid, at, fine, random_point }
 
 // There's one bank edge, which runs a meter north from the origin.
-fn is_covered(point: Point, shot: Point, reach: Reach) -> Bool {
+fn is_superseded(point: Point, shot: Point, reach: Reach) -> Bool {
   edge = BankEdge { start: at(0, 0), end: at(0, 1000), bank: 0 }
-  Sight([shot], [edge], reach).lowest_cover(point, 0) is not none
+  Sight([shot], [edge], reach).lowest_superseding(point, 0) is not none
 }
 
 test "exactly the reach counts, and heights play no part in it" {
-  expect is_covered(at(100, 0), at(3100, 4000, 9000), 5000)
-  expect not is_covered(at(100, 0), at(3100, 4001), 5000)
+  expect is_superseded(at(100, 0), at(3100, 4000, 9000), 5000)
+  expect not is_superseded(at(100, 0), at(3100, 4001), 5000)
 }
 
 test "a bank edge hides what's behind it, even if the line only grazes its end" {
-  expect not is_covered(at(-100, 500), at(100, 500), 5000)
-  expect not is_covered(at(-100, 900), at(100, 1100), 5000)
-  expect is_covered(at(-100, 900), at(100, 1101), 5000)
+  expect not is_superseded(at(-100, 500), at(100, 500), 5000)
+  expect not is_superseded(at(-100, 900), at(100, 1100), 5000)
+  expect is_superseded(at(-100, 900), at(100, 1101), 5000)
 }
 
 test "a bank edge's own end is seen from either side, but not along the edge" {
-  expect is_covered(at(0, 0), each(at(100, 500), at(-100, 500), at(0, -100)), 5000)
-  expect not is_covered(at(0, 0), at(0, 1100), 5000)
+  expect is_superseded(at(0, 0), each(at(100, 500), at(-100, 500), at(0, -100)), 5000)
+  expect not is_superseded(at(0, 0), at(0, 1100), 5000)
 }
 
 test "the reach is exact at the limits of the coordinates" {
   far = 10_000_000_000
   (point, shot) = (at(-far, -far), at(far / 2, far))
-  expect is_covered(point, shot, each(25_000_000_000, Int.max_value()))
-  expect not is_covered(point, shot, 24_999_999_999)
+  expect is_superseded(point, shot, each(25_000_000_000, Int.max_value()))
+  expect not is_superseded(point, shot, 24_999_999_999)
 }
 
 // Edges that run on from one another, more or less straight, and that each point either way.
@@ -52,7 +52,7 @@ fn random_run(edit rng: random.Rng, grid: Grid, first_bank: Size) -> List<BankEd
   run
 }
 
-test "the lowest cover is the one that comparing everything finds" (seed: u64) {
+test "the lowest shot in sight is the one that comparing everything finds" (seed: u64) {
   var rng = random.new(seed)
   grid = each(fine(15), fine(1000))
   edges = List
@@ -64,10 +64,11 @@ test "the lowest cover is the one that comparing everything finds" (seed: u64) {
   for _ in 0..10 {
     point = random_point(edit rng, grid)
     if shots.any(shot => shot.spot() == point.spot()) { continue }
-    heights = model.cover_heights(point, shots, edges.map(each => (each.start, each.end)), reach)
-    expect sight.lowest_cover(point, -1) == heights.min()
+    heights =
+      model.superseding_heights(point, shots, edges.map(each => (each.start, each.end)), reach)
+    expect sight.lowest_superseding(point, -1) == heights.min()
 
-    early = sight.lowest_cover(point, point.z)
+    early = sight.lowest_superseding(point, point.z)
     expect early == heights.min() or (early is some(z) and heights.has(z) and z <= point.z)
   }
 }

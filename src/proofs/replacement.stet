@@ -8,8 +8,8 @@ spec fn is_place(mesh: Mesh, id: Int, place: Place) -> Bool {
 spec fn is_sight_of(sight: Sight, mesh: Mesh, survey: [Point], reach: Int) -> Bool {
   every shot: Point {
     every point: Point {
-      covers(mesh, survey, reach, shot, point)
-        == (sight.covers(shot, point) and not is_measured(survey, point))
+      supersedes(mesh, survey, reach, shot, point)
+        == (sight.supersedes(shot, point) and not is_measured(survey, point))
     }
   }
 }

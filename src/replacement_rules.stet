@@ -1,5 +1,5 @@
-// What `--replace` has to do, in the ticket's terms. These are only for claims. The mesh that they
-// call `patched` is the one that a plain `patch` would save.
+// What `--replace` has to do. These terms are only for claims. The mesh that they call `patched` is
+// the one that a plain `patch` would save.
 import ./cover { point_at }
 import ./geometry { Point, blocks, power_of, same_spot }
 import ./mesh { Mesh, Side }
@@ -16,7 +16,7 @@ pub spec fn is_rim_point(mesh: Mesh, id: Int) -> Bool {
   any side in mesh.sides { side.twin is none and (side.from == id or side.to == id) }
 }
 
-pub spec fn is_shot(patched: Mesh, survey: [Point], shot: Point) -> Bool {
+pub spec fn is_floor_shot(patched: Mesh, survey: [Point], shot: Point) -> Bool {
   is_measured(survey, shot)
     and any id, point in patched.points { point == shot and not is_bank_point(patched, id) }
 }
@@ -28,10 +28,16 @@ pub spec fn is_behind_bank(mesh: Mesh, shot: Point, point: Point) -> Bool {
   }
 }
 
-// A floor point of the survey covers an old point that's within reach, with no bank in between.
-pub spec fn covers(patched: Mesh, survey: [Point], reach: Int, shot: Point, point: Point) -> Bool {
+// A shot on the floor supersedes an old point that's within reach, with no bank in between.
+pub spec fn supersedes(
+  patched: Mesh,
+  survey: [Point],
+  reach: Int,
+  shot: Point,
+  point: Point,
+) -> Bool {
   opaque
-  is_shot(patched, survey, shot)
+  is_floor_shot(patched, survey, shot)
     and not is_measured(survey, point)
     and power_of(point, shot, shot) <= reach * reach
     and not is_behind_bank(patched, shot, point)
@@ -39,7 +45,7 @@ pub spec fn covers(patched: Mesh, survey: [Point], reach: Int, shot: Point, poin
 
 pub spec fn is_retired(patched: Mesh, survey: [Point], reach: Int, id: Int) -> Bool {
   not is_bank_point(patched, id) and any shot: Point {
-    covers(patched, survey, reach, shot, point_at(patched.points, id))
+    supersedes(patched, survey, reach, shot, point_at(patched.points, id))
   }
 }
 
@@ -49,24 +55,27 @@ pub spec fn is_left(patched: Mesh, survey: [Point], reach: Int, id: Int) -> Bool
     and not is_retired(patched, survey, reach, id)
 }
 
-// A point of an inner bank is raised if it's covered, and lower than all that cover it.
+// A point of an inner bank is raised if it's superseded, and lower than all that supersede it.
 pub spec fn is_raised(patched: Mesh, survey: [Point], reach: Int, id: Int) -> Bool {
   point = point_at(patched.points, id)
   is_bank_point(patched, id)
     and not is_rim_point(patched, id)
-    and (any shot: Point { covers(patched, survey, reach, shot, point) })
+    and (any shot: Point { supersedes(patched, survey, reach, shot, point) })
     and every shot: Point {
-      if covers(patched, survey, reach, shot, point) { point.z < shot.z }
+      if supersedes(patched, survey, reach, shot, point) { point.z < shot.z }
     }
 }
 
-// The height that a point has afterward is that of its lowest cover, or else its own.
+// The height that a point has afterward is that of the lowest shot that supersedes it, or else
+// its own.
 pub spec fn is_new_height(patched: Mesh, survey: [Point], reach: Int, id: Int, z: Int) -> Bool {
   point = point_at(patched.points, id)
   if not is_raised(patched, survey, reach, id) { return z == point.z }
-  (any shot: Point { covers(patched, survey, reach, shot, point) and shot.z == z })
+  (any shot: Point {
+    supersedes(patched, survey, reach, shot, point) and shot.z == z
+  })
     and every shot: Point {
-      if covers(patched, survey, reach, shot, point) { z <= shot.z }
+      if supersedes(patched, survey, reach, shot, point) { z <= shot.z }
     }
 }
 
@@ -88,7 +97,7 @@ pub spec fn has_new_floor(patched: Mesh, survey: [Point], reach: Int, after: [Po
     }
 }
 
-// Whatever is covered, the banks have the same edges on the map, and the same lines as first
+// Whatever is superseded, the banks have the same edges on the map, and the same lines as first
 // marked. No edge is lower, and the rim's are just as they were.
 pub spec fn only_raises_inner_banks(patched: Mesh, after: Mesh) -> Bool {
   (every was in patched.sides {
