@@ -8,7 +8,7 @@ import ./locate { Locator, spokes_of }
 import ./mesh {
   Bank, BankId, Mesh, PointId, SideId, faces_twin, may_mark, next, previous, sides_of,
 }
-import ./nearby { Line, pairs_along, stretches_of }
+import ./nearby { Stretch, pairs_along, stretches_of }
 import ./patch { adds_only_measured, has_one_height_per_spot, keeps_unmeasured, may_leave_out }
 import ./revision { is_revision, keeps_pond, revisions_chain }
 import ./surface { Surface }
@@ -67,7 +67,7 @@ pub fn mark(surface: Surface, line: [Point]) -> Surface {
     id = insert(edit mesh, point, edit locator) else fail Blocked { at, obstacle: :outside }
     if last is some(start) {
       spec inserted = mesh
-      between = on_line.get(Line { start: line[at - 1], end: point }) else []
+      between = on_line.get(Stretch { start: line[at - 1], end: point }) else []
       if not is_joined(mesh, start, between, id, edit locator) {
         join(edit mesh, start, id, edit locator) catch obstacle { fail Blocked { at, obstacle } }
         proof revisions_chain(earlier, inserted, mesh)
@@ -83,13 +83,13 @@ pub fn mark(surface: Surface, line: [Point]) -> Surface {
 }
 
 // The points of banks that are exactly on each stretch of a line, from its start.
-fn bank_points_on(mesh: Mesh, line: [Point]) -> Map<Line, List<PointId>> {
+fn bank_points_on(mesh: Mesh, line: [Point]) -> Map<Stretch, List<PointId>> {
   ids = Map.of(
     mesh.sides.filter(side => side.is_bank()),
     side => (mesh.points[side.from], side.from),
   )
   pairs = pairs_along(ids.keys(), stretches_of(line))
-  var found = Map<Line, List<PointId>>()
+  var found = Map<Stretch, List<PointId>>()
   for (point, stretch) in pairs.sorted_by(((point, stretch)) => dot(stretch.start, point, point)) {
     if point.is_on(stretch.start, stretch.end) { found.get_or_insert(stretch, []).push(ids[point]) }
   }

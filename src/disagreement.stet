@@ -1,7 +1,7 @@
 // Finds the old points that a new bank's line passes at another height. Each is either a notch that
 // the line missed or floor that a dike was built over, and only the surveyor knows which.
 import ./geometry { Point, dot, lies_along, power_of, same_spot }
-import ./nearby { Line, pairs_along, stretches_of }
+import ./nearby { Stretch, pairs_along, stretches_of }
 
 // An old point, and how many millimeters it is above the line. That's negative if it's below.
 pub data Disagreement { point: Point, difference: Int }
@@ -81,7 +81,7 @@ fn with_each_stretch(points: [Point], line: [Point]) -> List<Disagreement> {
     every at in 1..line.size {
       if disagrees(point, line, at) {
         not listed.has(point.spot())
-          and pairs.has((point, Line { start: line[at - 1], end: line[at] }))
+          and pairs.has((point, Stretch { start: line[at - 1], end: line[at] }))
       }
     }
   }
@@ -134,10 +134,10 @@ fn ranked(all: [Disagreement]) -> List<Disagreement> {
   firsts
 }
 
-fn height_above(point: Point, stretch: Line) -> Int {
+fn height_above(point: Point, stretch: Stretch) -> Int {
   claim result == difference_of(point, stretch.start, stretch.end)
 
-  Line { start, end } = stretch
+  Stretch { start, end } = stretch
   (whole, part) = (dot(start, end, end), dot(start, end, point))
   height = (whole * start.z + part * (end.z - start.z)).div_round(whole, :half_even)
     else panic("the only point along a stretch of no length is its listed end")

@@ -1,44 +1,52 @@
-// Finds the points that are along straight lines, without comparing every point with every line.
+// Finds the points that are along stretches, without comparing every point with every stretch.
 import ./bounds { Bounds, bounds_of, corners_bound_area, holds }
 import ./geometry { Point, area_of, bank_tolerance, dot, lies_along, power_of, turn }
 
 part proofs/nearby
 
-pub data Line { start: Point, end: Point }
+// The straight part of a line, from one of its points to the next.
+pub data Stretch { start: Point, end: Point }
 
-pub fn stretches_of(line: [Point]) -> List<Line> {
-  claim every at in 1..line.size { result.has(Line { start: line[at - 1], end: line[at] }) }
+pub fn stretches_of(line: [Point]) -> List<Stretch> {
+  claim every at in 1..line.size { result.has(Stretch { start: line[at - 1], end: line[at] }) }
   claim every stretch in result {
     any at in 1..line.size { stretch.start == line[at - 1] and stretch.end == line[at] }
   }
 
-  var stretches = List<Line>()
-  for at in 1..line.size { stretches.push(Line { start: line[at - 1], end: line[at] }) }
+  var stretches = List<Stretch>()
+  for at in 1..line.size {
+    stretches.push(Stretch { start: line[at - 1], end: line[at] })
+  }
+
   stretches
 }
 
-pub spec fn are_pairs_along(pairs: [(Point, Line)], points: [Point], lines: [Line]) -> Bool {
-  (every (point, line) in pairs {
-    points.has(point) and lines.has(line) and lies_along(point, line.start, line.end)
+pub spec fn are_pairs_along(
+  pairs: [(Point, Stretch)],
+  points: [Point],
+  stretches: [Stretch],
+) -> Bool {
+  (every (point, stretch) in pairs {
+    points.has(point) and stretches.has(stretch) and lies_along(point, stretch.start, stretch.end)
   })
     and every point in points {
-      every line in lines {
-        if lies_along(point, line.start, line.end) { pairs.has((point, line)) }
+      every stretch in stretches {
+        if lies_along(point, stretch.start, stretch.end) { pairs.has((point, stretch)) }
       }
     }
 }
 
-// With so few lines, it's quicker to try them all than to narrow them down.
-const few_lines = 4
+// With so few stretches, it's quicker to try them all than to narrow them down.
+const few_stretches = 4
 
-// Each point with each line that it's along. This halves the ground that the points cover, again
-// and again, and keeps only the lines that come near each half.
-pub fn pairs_along(points: [Point], lines: [Line]) -> List<(Point, Line)> {
-  claim are_pairs_along(result, points, lines)
+// Each point with each stretch that it's along. This halves the ground that the points are on,
+// again and again, and keeps only the stretches that come near each half.
+pub fn pairs_along(points: [Point], stretches: [Stretch]) -> List<(Point, Stretch)> {
+  claim are_pairs_along(result, points, stretches)
 
   bounds = bounds_of(points) else return []
-  near = lines.filter(line => may_be_along(bounds, line))
-  if near.size <= few_lines or max(bounds.width(), bounds.length()) <= bank_tolerance {
+  near = stretches.filter(stretch => may_be_along(bounds, stretch))
+  if near.size <= few_stretches or max(bounds.width(), bounds.length()) <= bank_tolerance {
     return compare_all(points, near)
   }
 
@@ -46,13 +54,13 @@ pub fn pairs_along(points: [Point], lines: [Line]) -> List<(Point, Line)> {
     + pairs_along(points.filter(point => not is_in_first_half(bounds, point)), near)
 }
 
-fn compare_all(points: [Point], lines: [Line]) -> List<(Point, Line)> {
-  claim are_pairs_along(result, points, lines)
+fn compare_all(points: [Point], stretches: [Stretch]) -> List<(Point, Stretch)> {
+  claim are_pairs_along(result, points, stretches)
 
-  var pairs = List<(Point, Line)>()
-  for line in lines {
+  var pairs = List<(Point, Stretch)>()
+  for stretch in stretches {
     for point in points {
-      if point.is_along(line.start, line.end) { pairs.push((point, line)) }
+      if point.is_along(stretch.start, stretch.end) { pairs.push((point, stretch)) }
     }
   }
 
@@ -68,16 +76,16 @@ fn is_in_first_half(bounds: Bounds, point: Point) -> Bool {
   }
 }
 
-// No spot is along a line if they're all too far to one side of it, or all beyond its ends.
-fn may_be_along(bounds: Bounds, line: Line) -> Bool {
+// No spot is along a stretch if they're all too far to one side of it, or all beyond its ends.
+fn may_be_along(bounds: Bounds, stretch: Stretch) -> Bool {
   claim every point: Point {
-    if holds(bounds, point) and lies_along(point, line.start, line.end) { result }
+    if holds(bounds, point) and lies_along(point, stretch.start, stretch.end) { result }
   } by {
-    corners_bound_area(bounds, point, line.start, line.end)
-    least_power(bounds, point, line.start, line.end)
+    corners_bound_area(bounds, point, stretch.start, stretch.end)
+    least_power(bounds, point, stretch.start, stretch.end)
   }
 
-  Line { start: a, end: b } = line
+  Stretch { start: a, end: b } = stretch
   limit = bank_tolerance * max((b.x - a.x).abs(), (b.y - a.y).abs())
   offsets = bounds.corners().map(corner => turn(a, b, corner))
   offsets.any(offset => offset <= limit)

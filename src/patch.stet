@@ -6,7 +6,7 @@ import ./geometry { Point }
 import ./insertion { insert }
 import ./locate { Locator }
 import ./mesh { Mesh, PointId, keeps_spots }
-import ./nearby { Line, pairs_along }
+import ./nearby { Stretch, pairs_along }
 import ./outskirts { far_outside }
 import ./revision { is_by_rim, keeps_pond, revisions_chain }
 import ./surface { Surface }
@@ -83,12 +83,12 @@ pub fn patch(surface: Surface, points: [Point]) -> Patched {
   Patched { surface: Surface.of_edited(mesh), point_ids }
 }
 
-// The points that are within the tolerance of some bank's line. In a dense survey, looking around
-// every point for a bank would take longer than inserting it.
+// The points that are within the tolerance of some stretch. In a dense survey, looking around every
+// point for a bank would take longer than inserting it.
 fn along_banks(mesh: Mesh, points: [Point]) -> Set<Point> {
-  lines =
-    mesh.banks.map(bank => Line { start: mesh.points[bank.start], end: mesh.points[bank.end] })
-  Set.of(pairs_along(points, lines).map(((point, _)) => point))
+  stretches =
+    mesh.banks.map(bank => Stretch { start: mesh.points[bank.start], end: mesh.points[bank.end] })
+  Set.of(pairs_along(points, stretches).map(((point, _)) => point))
 }
 
 // Inserting a survey line by line takes many flips for each point, and inserting it at random takes

@@ -1,4 +1,4 @@
-// Why no point in a box is along a line that misses the box.
+// Why no point in a box is along a stretch that misses the box.
 part of nearby
 
 proof fn least_power(bounds: Bounds, p: Point, a: Point, b: Point) {
