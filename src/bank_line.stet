@@ -1,12 +1,12 @@
 // Marks a bank inside the pond, such as a dike or the foot of a slope, along a line of points.
-import ./banks { is_in_bank, is_straight_bank, keeps_bank_edges, lengthen, stays_straight_bank }
+import ./banks { is_in_stretch, is_straight_bank, keeps_bank_edges, lengthen, stays_straight_bank }
 import ./cover { folds_only, is_counterclockwise }
 import ./delaunay
 import ./geometry { Point, dot, lies_on, on_way_in_turn, same_spot, turn }
 import ./insertion { flip_unchecked, insert }
 import ./locate { Locator, spokes_of }
 import ./mesh {
-  Bank, BankId, Mesh, PointId, SideId, faces_twin, may_mark, next, previous, sides_of,
+  MarkedStretch, Mesh, PointId, SideId, StretchId, faces_twin, may_mark, next, previous, sides_of,
 }
 import ./nearby { Stretch, pairs_along, stretches_of }
 import ./patch { adds_only_measured, has_one_height_per_spot, keeps_unmeasured, may_leave_out }
@@ -24,8 +24,8 @@ pub table Obstacle | message: Str {
 // The position in the line of the point that couldn't be reached, and why.
 pub data Blocked { at: Int, obstacle: Obstacle }
 
-// The mesh has points at these two spots, which are part of one bank, or of a row of banks that
-// meet exactly on the line between them.
+// The mesh has points at these two spots, which are part of one stretch, or of a row of stretches
+// that meet exactly on the line between them.
 pub spec fn is_banked(mesh: Mesh, a: Point, b: Point) -> Bool {
   any start, from in mesh.points {
     any end, to in mesh.points {
@@ -97,9 +97,9 @@ fn bank_points_on(mesh: Mesh, line: [Point]) -> Map<Stretch, List<PointId>> {
   found
 }
 
-// Whether two points are part of one bank, however it's been bent, or of a row of banks that meet
-// at points between them. A stretch is saved as such a row if it ran along an older bank, or if an
-// earlier version marked it through an old point.
+// Whether two points are part of one stretch, however it's been bent, or of a row of stretches that
+// meet at points between them. A stretch is saved as such a row if it ran along an older bank, or
+// if an earlier version marked it through an old point.
 fn is_joined(
   mesh: Mesh,
   start: PointId,
@@ -110,35 +110,35 @@ fn is_joined(
   proved require start < mesh.points.size
   claim if result { is_straight_bank(mesh, start, end, end) }
 
-  if banks_at(mesh, end, edit locator).is_empty() { return false }
+  if stretches_at(mesh, end, edit locator).is_empty() { return false }
 
-  // A point at which the row has reached each bank.
-  var reached = Map<BankId, PointId>()
-  for bank in banks_at(mesh, start, edit locator) { reached[bank] = start }
+  // A point at which the row has reached each stretch.
+  var reached = Map<StretchId, PointId>()
+  for stretch in stretches_at(mesh, start, edit locator) { reached[stretch] = start }
   for point in between + [end] {
-    invariant every bank, from in reached {
+    invariant every stretch, from in reached {
       from < mesh.points.size
-        and is_in_bank(mesh, bank, from)
+        and is_in_stretch(mesh, stretch, from)
         and is_straight_bank(mesh, start, end, from)
     }
 
-    banks = banks_at(mesh, point, edit locator)
-    from = banks.filter_map(bank => reached.get(bank)).first() else continue
+    stretches = stretches_at(mesh, point, edit locator)
+    from = stretches.filter_map(stretch => reached.get(stretch)).first() else continue
     if not mesh.points[point].is_on(mesh.points[from], mesh.points[end]) { continue }
     proof lengthen(mesh, start, end, from, point)
     if point == end { return true }
-    for bank in banks { reached[bank] = point }
+    for stretch in stretches { reached[stretch] = point }
   }
 
   false
 }
 
 // One edge of the rim only has a side that ends at the point.
-fn banks_at(mesh: Mesh, point: PointId, edit locator: Locator) -> List<BankId> {
-  claim every bank in result { is_in_bank(mesh, bank, point) }
+fn stretches_at(mesh: Mesh, point: PointId, edit locator: Locator) -> List<StretchId> {
+  claim every stretch in result { is_in_stretch(mesh, stretch, point) }
 
   spokes = spokes_of(mesh, point, edit locator)
-  (spokes + spokes.map(previous)).filter_map(side => mesh.sides[side].bank)
+  (spokes + spokes.map(previous)).filter_map(side => mesh.sides[side].stretch)
 }
 
 // The way to the next point that's exactly on a line. The first side that it crosses runs from the
@@ -194,14 +194,14 @@ fn mark_way(edit mesh: Mesh, start: PointId, end: PointId, edit locator: Locator
     spec earlier = mesh
     (edges, reached) = next_edges(mesh, from, end, edit locator)
     if not mesh.sides[edges[0]].is_bank() {
-      mesh.mark_bank(Bank { start: from, end: reached }, edges)
+      mesh.mark_stretch(MarkedStretch { start: from, end: reached }, edges)
     }
 
     proof revisions_chain(old mesh, earlier, mesh)
     proof stays_straight(earlier, mesh, start, end, from)
-    prove mesh.sides[edges[0]].bank is some(bank)
-      and is_in_bank(mesh, bank, from)
-      and is_in_bank(mesh, bank, reached)
+    prove mesh.sides[edges[0]].stretch is some(stretch)
+      and is_in_stretch(mesh, stretch, from)
+      and is_in_stretch(mesh, stretch, reached)
     proof lengthen(mesh, start, end, from, reached)
     from = reached
   }

@@ -19,17 +19,17 @@ test "a line is marked unless it cuts a bank, and outlasts later surveys" (seed:
     if model.cuts_a_bank(pond.mesh, a, b) {
       expect mark(pond, [a, b]) fails Blocked { at: 1, obstacle: :crosses_bank }
     } else {
-      had = pond.mesh.banks.size
+      had = pond.mesh.stretches.size
       pond = mark(pond, [a, b])
       expect model.is_banked(pond.mesh, a, b)
-      for added in pond.mesh.banks[had..] {
+      for added in pond.mesh.stretches[had..] {
         expect [added.start, added.end].all(id => model.is_on(pond.mesh.points[id], a, b))
       }
     }
   }
 
   expect model.is_delaunay(pond.mesh) and not model.has_overlap(pond.mesh)
-  expect patch(pond, random_survey(edit rng, grid)).surface.mesh.banks == pond.mesh.banks
+  expect patch(pond, random_survey(edit rng, grid)).surface.mesh.stretches == pond.mesh.stretches
 }
 
 test "banks can cross at a point that's rounded onto the first" {
@@ -66,11 +66,11 @@ test "in a pond with bays, any line is refused or leaves a sound surface" (seed:
   var pond = random_pond(edit rng, grid)
   for _ in 0..10 {
     line = [random_point(edit rng, grid), random_point(edit rng, grid)]
-    had = pond.mesh.banks.size
+    had = pond.mesh.stretches.size
     pond = mark(pond, line) catch _ { continue }
     expect pond.mesh.points.has(line[1])
     if model.is_joined(pond.mesh, had, line[0], line[1]) {
-      expect pond.mesh.banks.size == had
+      expect pond.mesh.stretches.size == had
     } else {
       expect model.is_banked(pond.mesh, line[0], line[1])
     }
@@ -128,8 +128,8 @@ test "a line between any two points of one stretch changes nothing" (seed: u64) 
   var rng = random.new(seed)
   pond = random_diked_pond(edit rng, each(fine(100), coarse(12)))
   for _ in 0..10 {
-    bank = rng.below(pond.mesh.banks.size)
-    points = model.route(pond.mesh, bank, pond.mesh.points[pond.mesh.banks[bank].start])
+    stretch = rng.below(pond.mesh.stretches.size)
+    points = model.route(pond.mesh, stretch, pond.mesh.points[pond.mesh.stretches[stretch].start])
     expect mark(pond, List.filled_by(3, _ => points[rng.below(points.size)])) == pond
   }
 }
@@ -143,7 +143,7 @@ test "a bent dike that's saved as two stretches isn't doubled by a line from end
 
 test "any other line beside an old bank makes a second one" {
   dike = mark(Surface(square()), [at(500, 0), at(each(530, 560), 400), at(500, 1000)])
-  expect mark(dike, [at(500, 0), at(500, 1000)]).mesh.banks.size == dike.mesh.banks.size + 1
+  expect mark(dike, [at(500, 0), at(500, 1000)]).mesh.stretches.size == dike.mesh.stretches.size + 1
 }
 
 test "a line may cross every triangle around a point" {

@@ -7,7 +7,7 @@ import ./revision { is_revision, whole_banks_revise }
 // Flips these edges, and those that each flip disturbs, until no triangle's circle holds its
 // neighbor's corner, except across a bank. That joins each point to the points nearest to it.
 pub fn relax(edit mesh: Mesh, take pending: List<SideId>) {
-  claim mesh.points == old mesh.points and mesh.banks == old mesh.banks
+  claim mesh.points == old mesh.points and mesh.stretches == old mesh.stretches
   claim keeps_banks(old mesh.sides, mesh.sides) and keeps_banks(mesh.sides, old mesh.sides)
   claim has_same_pond(old mesh, mesh)
   claim is_revision(old mesh, mesh) by { whole_banks_revise(old mesh, mesh) }

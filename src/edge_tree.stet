@@ -1,12 +1,12 @@
 // Finds a bank edge that's between a shot and an old point, without trying them all.
 import ./bounds { Bounds, bounds_of, corners_bound_area, holds }
 import ./geometry { Point, area_of, blocks, crosses, crossing_is_in_both, lies_on, turn }
-import ./mesh { BankId }
+import ./mesh { StretchId }
 
 part proofs/edge_tree
 
 // One edge of a bank.
-pub data BankEdge { start: Point, end: Point, bank: BankId }
+pub data BankEdge { start: Point, end: Point, stretch: StretchId }
 
 // Bank edges, in boxes within boxes. A leaf has one edge, and any other tree has two halves. It has
 // a screen if its edges make one run.
@@ -62,18 +62,22 @@ fn ends_of(edges: [BankEdge]) -> List<Point> {
   edges.map(edge => edge.start) + edges.map(edge => edge.end)
 }
 
-// A line's banks are numbered in order, so this keeps a dike's edges together, and apart from those
-// of one that runs beside it.
+// A line's stretches are numbered in order, so this keeps a dike's edges together, and apart from
+// those of one that runs beside it.
 fn halved(edges: [BankEdge], bounds: Bounds) -> (List<BankEdge>, List<BankEdge>) {
   claim every edge: BankEdge {
     edges.has(edge) == (result.0.has(edge) or result.1.has(edge))
   }
 
-  banks = edges.map(edge => edge.bank)
-  (some(first), some(last)) = (banks.min(), banks.max()) else panic("there are edges to halve")
+  stretches = edges.map(edge => edge.stretch)
+  (some(first), some(last)) =
+    (stretches.min(), stretches.max()) else panic("there are edges to halve")
   if first < last {
     middle = (first + last) / 2
-    return (edges.filter(edge => edge.bank <= middle), edges.filter(edge => edge.bank > middle))
+    return (
+      edges.filter(edge => edge.stretch <= middle),
+      edges.filter(edge => edge.stretch > middle),
+    )
   }
 
   row = edges.sorted_by(edge => bounds.along_longer(edge.start) + bounds.along_longer(edge.end))

@@ -18,7 +18,7 @@ pub fn load_surface(file: cli.File) -> Surface {
   claim if succeeds {
     any io.read(path, _) returned bytes {
       path == file.path()
-        and bytes == file_of(result.mesh.points, result.mesh.sides, result.mesh.banks)
+        and bytes == file_of(result.mesh.points, result.mesh.sides, result.mesh.stretches)
     }
   }
 

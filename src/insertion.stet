@@ -38,7 +38,7 @@ pub fn insert(
   }
 
   claim mesh.points.size == old mesh.points.size + Int(result == old mesh.points.size)
-  claim mesh.banks == old mesh.banks
+  claim mesh.stretches == old mesh.stretches
   claim if is_counterclockwise(old mesh) {
     is_counterclockwise(mesh)
       and is_revision(old mesh, mesh)
@@ -177,7 +177,7 @@ fn passes_near(mesh: Mesh, side: SideId, point: Point) -> Bool {
 // Whether a point comes between a bank edge's ends, going along the bank. Dividing any other edge
 // would make the bank run back on itself.
 fn is_abreast(mesh: Mesh, side: SideId, point: Point) -> Bool {
-  (start, end) = mesh.bank_ends(mesh.sides[side]) else panic("the side is a bank edge")
+  (start, end) = mesh.stretch_ends(mesh.sides[side]) else panic("the side is a bank edge")
   (a, b) = mesh.ends(side)
   (from, to) = (dot(start, end, a), dot(start, end, b))
   min(from, to) <= dot(start, end, point) <= max(from, to)
@@ -187,7 +187,7 @@ fn is_abreast(mesh: Mesh, side: SideId, point: Point) -> Bool {
 // between, so their edges are flipped until the point has a sound fan of triangles. Returns the
 // sides of all that have changed.
 fn pull_bank(edit mesh: Mesh, side: SideId, point: Point) -> List<SideId> {
-  claim mesh.points == old mesh.points + [point] and mesh.banks == old mesh.banks
+  claim mesh.points == old mesh.points + [point] and mesh.stretches == old mesh.stretches
   claim if is_counterclockwise(old mesh) and may_divide(old mesh, side, point) {
     is_counterclockwise(mesh) and is_revision(old mesh, mesh)
   }
@@ -253,7 +253,7 @@ fn Pull.side_to_flip(self, mesh: Mesh, folded: SideId) -> SideId {
 
 // Flips a side, even if that folds a triangle, and lists a side of each new one.
 pub fn flip_unchecked(edit mesh: Mesh, side: SideId, edit unchecked: List<SideId>) {
-  claim mesh.points == old mesh.points and mesh.banks == old mesh.banks
+  claim mesh.points == old mesh.points and mesh.stretches == old mesh.stretches
   claim is_revision(old mesh, mesh)
   claim if folds_only(old mesh, old unchecked + [side]) { folds_only(mesh, unchecked) }
 
@@ -291,7 +291,7 @@ fn place_outside(mesh: Mesh, point: Point, rim: [SideId]) -> Placement {
 // Dividing the side could fold one half of its triangle. The flip makes that triangle whole again,
 // with a new one between it and the point.
 fn add_rim_triangle(edit mesh: Mesh, side: SideId, point: Point) {
-  claim mesh.points == old mesh.points + [point] and mesh.banks == old mesh.banks
+  claim mesh.points == old mesh.points + [point] and mesh.stretches == old mesh.stretches
   claim if is_counterclockwise(old mesh) and is_fitting(old mesh, point, :beside_rim(side)) {
     is_counterclockwise(mesh) and is_revision(old mesh, mesh)
   }
@@ -305,11 +305,11 @@ fn add_rim_triangle(edit mesh: Mesh, side: SideId, point: Point) {
   }
 }
 
-// This goes by the bank as it was first marked, or many small bends could move it far.
+// This goes by the stretch as it was first marked, or many small bends could move it far.
 fn is_on_bank(mesh: Mesh, side: SideId, point: Point) -> Bool {
   claim if result { may_divide(mesh, side, point) }
 
-  (start, end) = mesh.bank_ends(mesh.sides[side]) else return false
+  (start, end) = mesh.stretch_ends(mesh.sides[side]) else return false
   proof point_by_line(point, start, end)
   point.is_along(start, end)
 }

@@ -102,7 +102,7 @@ test "after each point, the surface is sound and has its banks" (seed: u64) {
     }
 
     expect model.only_divides_banks(before, mesh)
-    _ = Surface(Mesh(mesh.points, mesh.sides, mesh.banks))
+    _ = Surface(Mesh(mesh.points, mesh.sides, mesh.stretches))
   }
 
   expect not model.has_overlap(mesh)

@@ -13,30 +13,30 @@ part proofs/edits, proofs/merge, proofs/mesh
 
 pub type PointId = Size
 pub type SideId = Size
-pub type BankId = Size
+pub type StretchId = Size
 
-// A straight stretch of bank, as it was first marked. It may since have been divided into many
-// edges.
-pub data Bank { start: PointId, end: PointId }
+// A straight stretch of bank as it was first marked, by the numbers of its ends. It may since have
+// been divided into many edges. The printed text calls stretch 3 "bank 3".
+pub data MarkedStretch { start: PointId, end: PointId }
 
 // One side of one triangle, which lies to its left. An inner edge is two sides that run opposite
 // ways, each the other's twin. A side with no twin is on the pond's rim.
-pub data Side { from: PointId, to: PointId, twin: SideId?, bank: BankId? = none }
+pub data Side { from: PointId, to: PointId, twin: SideId?, stretch: StretchId? = none }
 
-pub fn Side.is_bank(self) -> Bool { @bank is not none }
+pub fn Side.is_bank(self) -> Bool { @stretch is not none }
 
 // Triangle t is made of sides 3t, 3t + 1 and 3t + 2.
 pub type Mesh {
   pub readonly points: List<Point>,
   pub readonly sides: List<Side>,
-  pub readonly banks: List<Bank>,
+  pub readonly stretches: List<MarkedStretch>,
   pub readonly rim_size: Size,
 }
   claim @rim_size == @sides.count(side => side.twin is none)
   claim every side in @sides { side.from < @points.size }
   claim forms_triangles(@sides)
   claim links_are_mutual(@sides)
-  claim every side in @sides { side.twin is not none or side.bank is not none }
+  claim every side in @sides { side.twin is not none or side.stretch is not none }
   claim every method { keeps_or_divides_banks(old self, self) }
   claim every method { keeps_spots(old self, self) }
 
@@ -49,7 +49,7 @@ pub spec fn forms_triangles(sides: [Side]) -> Bool {
   }
 }
 
-// Each side's twin links back, has the same two ends, and is part of the same bank, if any.
+// Each side's twin links back, has the same two ends, and is part of the same stretch, if any.
 pub spec fn links_are_mutual(sides: [Side]) -> Bool {
   every at in 0..sides.size { links_back(sides, at) }
 }
@@ -64,7 +64,7 @@ spec fn links_back(sides: [Side], at: Int) -> Bool {
     and back == at
     and sides[twin].from == side.to
     and sides[twin].to == side.from
-    and sides[twin].bank == side.bank
+    and sides[twin].stretch == side.stretch
 }
 
 // The next side of the same triangle, counterclockwise.
@@ -80,10 +80,14 @@ pub fn previous(side: SideId) -> SideId {
 pub fn sides_of(side: SideId) -> [SideId; 3] { [side, next(side), previous(side)] }
 
 // Checks every corner and link, and fails with all that are wrong.
-pub fn Mesh.new(take points: List<Point>, take sides: List<Side>, take banks: List<Bank>) -> Mesh {
+pub fn Mesh.new(
+  take points: List<Point>,
+  take sides: List<Side>,
+  take stretches: List<MarkedStretch>,
+) -> Mesh {
   require sides.size % 3 == 0
   claim if succeeds {
-    result.points == points and result.sides == sides and result.banks == banks
+    result.points == points and result.sides == sides and result.stretches == stretches
   }
 
   claim every mesh: Mesh {
@@ -103,7 +107,7 @@ pub fn Mesh.new(take points: List<Point>, take sides: List<Side>, take banks: Li
 
   if not messages.is_empty() { fail Defects { messages } }
   rim_size = sides.count(side => side.twin is none)
-  Mesh { points, sides, banks, rim_size }
+  Mesh { points, sides, stretches, rim_size }
 }
 
 table SideDefect   | message: Str {
@@ -127,7 +131,7 @@ fn side_defect(point_count: Size, sides: [Side], at: SideId) -> SideDefect? {
   twin = sides.get(twin_id) else return :missing_neighbor
   if twin.twin != at { return :one_way_link }
   if twin.from != side.to or twin.to != side.from { return :different_edge }
-  if twin.bank != side.bank { return :one_sided_bank }
+  if twin.stretch != side.stretch { return :one_sided_bank }
   none
 }
 
@@ -139,7 +143,7 @@ pub spec fn has_triangles(sides: [Side], triangles: [[PointId; 3]]) -> Bool {
   }
 }
 
-// Links the triangles that share an edge, and marks the other edges as banks.
+// Links the triangles that share an edge, and marks the other edges as a stretch each.
 pub fn Mesh.of_triangles(take points: List<Point>, triangles: [[PointId; 3]]) -> Mesh {
   claim if succeeds {
     result.points == points and has_triangles(result.sides, triangles)
@@ -152,19 +156,19 @@ pub fn Mesh.of_triangles(take points: List<Point>, triangles: [[PointId; 3]]) ->
   var side_ids = Map<(PointId, PointId), SideId>()
   for at, pair in ends { side_ids[pair] = at }
 
-  var sides = List<Side>(), banks = List<Bank>()
+  var sides = List<Side>(), stretches = List<MarkedStretch>()
   for at, (from, to) in ends {
     invariant sides.size == at and every done, side in sides { side.from == ends[done].0 }
 
     if side_ids.get((to, from)) is some(twin) {
       sides.push(Side { from, to, twin })
     } else {
-      sides.push(Side { from, to, twin: none, bank: banks.size })
-      banks.push(Bank { start: from, end: to })
+      sides.push(Side { from, to, twin: none, stretch: stretches.size })
+      stretches.push(MarkedStretch { start: from, end: to })
     }
   }
 
-  Mesh(points, sides, banks)
+  Mesh(points, sides, stretches)
 }
 
 pub fn Mesh.triangle_count(self) -> Size { @sides.size / 3 }
@@ -173,10 +177,10 @@ pub fn Mesh.ends(self, side: SideId) -> (Point, Point) {
   (@points[@sides[side].from], @points[@sides[side].to])
 }
 
-// The ends of a side's bank, as it was first marked.
-pub fn Mesh.bank_ends(self, side: Side) -> (Point, Point)? {
-  bank = @banks[try side.bank]
-  (@points[bank.start], @points[bank.end])
+// The ends of a side's stretch, as it was first marked.
+pub fn Mesh.stretch_ends(self, side: Side) -> (Point, Point)? {
+  stretch = @stretches[try side.stretch]
+  (@points[stretch.start], @points[stretch.end])
 }
 
 // The corner that faces a side.
@@ -252,26 +256,26 @@ pub spec fn may_mark(mesh: Mesh, side: Int, start: Int, end: Int) -> Bool {
     and lies_on(point_at(mesh.points, edge.to), a, b)
 }
 
-// Makes one new bank of the edges that run from its start to its end.
-pub fn Mesh.mark_bank(edit self, bank: Bank, edges: [SideId]) {
-  proved require bank.start < @points.size, bank.end < @points.size
-  proved require every side in edges { may_mark(self, side, bank.start, bank.end) }
-  claim @points == old @points and only_marks(old @sides, @sides, edges, old @banks.size)
-  claim every side in edges { @sides[side].bank == old @banks.size }
+// Makes one new stretch of the edges that run from its start to its end.
+pub fn Mesh.mark_stretch(edit self, stretch: MarkedStretch, edges: [SideId]) {
+  proved require stretch.start < @points.size, stretch.end < @points.size
+  proved require every side in edges { may_mark(self, side, stretch.start, stretch.end) }
+  claim @points == old @points and only_marks(old @sides, @sides, edges, old @stretches.size)
+  claim every side in edges { @sides[side].stretch == old @stretches.size }
   claim keeps_banks(old @sides, @sides)
   claim has_same_pond(old self, self)
   claim is_revision(old self, self)
   claim if is_counterclockwise(old self) { is_counterclockwise(self) }
 
   for side in edges {
-    invariant only_marks(old @sides, @sides, edges, @banks.size) and links_are_mutual(@sides)
+    invariant only_marks(old @sides, @sides, edges, @stretches.size) and links_are_mutual(@sides)
 
-    @sides[side].bank = @banks.size
-    if @sides[side].twin is some(twin) { @sides[twin].bank = @banks.size }
+    @sides[side].stretch = @stretches.size
+    if @sides[side].twin is some(twin) { @sides[twin].stretch = @stretches.size }
   }
 
-  @banks.push(bank)
-  proof after_marking(old self, self, bank, edges)
+  @stretches.push(stretch)
+  proof after_marking(old self, self, stretch, edges)
 }
 
 // Turns the triangles abc and bad into adc and bcd. The new edge is next after `ab` and after its
@@ -326,14 +330,14 @@ pub fn Mesh.split_triangle(edit self, ab: SideId, point: Point) {
   proof after_split(old self, self, ab, point)
 }
 
-// A point is exactly on an edge, or within 50 mm of the line of the edge's bank.
+// A point is exactly on an edge, or within 50 mm of the line of the edge's stretch.
 pub spec fn may_divide(mesh: Mesh, ab: Int, p: Point) -> Bool {
   mesh.sides.get(ab) is some(edge)
     and (lies_on(p, point_at(mesh.points, edge.from), point_at(mesh.points, edge.to))
       or is_by_mark(mesh, edge, spot_of(p)))
 }
 
-// Both halves of the edge are in its bank, if any, and every other bank edge is whole.
+// Both halves of the edge are in its stretch, if any, and every other bank edge is whole.
 pub spec fn divides_one_edge(before: Mesh, after: Mesh, ab: Int) -> Bool {
   added = before.points.size
   every at, side in before.sides {
@@ -361,7 +365,7 @@ pub spec fn divides_pond(before: Mesh, after: Mesh, ab: Int, p: Point) -> Bool {
 }
 
 // Adds a point p on the edge ab. It turns the triangle abc into apc and pbc, and any triangle bad
-// into bpd and pad. Both halves of a bank edge stay in that bank.
+// into bpd and pad. Both halves of a bank edge stay in its stretch.
 pub fn Mesh.divide_edge(edit self, ab: SideId, point: Point) {
   claim is_division(old self, self, ab, point)
   claim divides_pond(old self, self, ab, point)
@@ -374,7 +378,7 @@ pub fn Mesh.divide_edge(edit self, ab: SideId, point: Point) {
   claim divides_one_edge(old self, self, ab)
   claim if may_divide(old self, ab, point) { is_revision(old self, self) }
 
-  Side { from: a, to: b, twin, bank } = @sides[ab]
+  Side { from: a, to: b, twin, stretch } = @sides[ab]
   bc = next(ab)
   c = @sides[bc].to
   (p, added) = (@points.size, @sides.size)
@@ -382,7 +386,7 @@ pub fn Mesh.divide_edge(edit self, ab: SideId, point: Point) {
 
   append_side(edit @sides, bc)
   @sides.push(Side { from: c, to: p, twin: bc })
-  @sides.push(Side { from: p, to: b, twin, bank })
+  @sides.push(Side { from: p, to: b, twin, stretch })
   @sides[bc] = Side { from: p, to: c, twin: added + 1 }
   @sides[ab].to = p
 
@@ -396,9 +400,9 @@ pub fn Mesh.divide_edge(edit self, ab: SideId, point: Point) {
   d = @sides[ad].to
   append_side(edit @sides, ad)
   @sides.push(Side { from: d, to: p, twin: ad })
-  @sides.push(Side { from: p, to: a, twin: ab, bank })
+  @sides.push(Side { from: p, to: a, twin: ab, stretch })
   @sides[ad] = Side { from: p, to: d, twin: added + 4 }
-  @sides[ba] = Side { from: b, to: p, twin: added + 2, bank }
+  @sides[ba] = Side { from: b, to: p, twin: added + 2, stretch }
   @sides[ab].twin = added + 5
   proof after_division(old self, self, ab, point)
 }
@@ -406,7 +410,7 @@ pub fn Mesh.divide_edge(edit self, ab: SideId, point: Point) {
 // Turns the triangles pab, pbc and pca into abc, which takes the place of pab. That leaves p in no
 // triangle. The last two triangles move into the gaps, so pab has to come before the other two.
 pub fn Mesh.merge_triangles(edit self, pa: SideId) {
-  claim @points == old @points and @banks == old @banks
+  claim @points == old @points and @stretches == old @stretches
   claim keeps_banks(old @sides, @sides) and keeps_banks(@sides, old @sides)
 
   pb = @sides[previous(pa)].twin else panic("the point isn't on the rim")
@@ -462,9 +466,12 @@ pub fn Mesh.without_points(take self, is_dropped: [Bool]) -> Mesh {
     side = Side { ..side, from: new_id(new_ids, side.from), to: new_id(new_ids, side.to) }
   }
 
-  banks =
-    @banks.map(bank => Bank { start: new_id(new_ids, bank.start), end: new_id(new_ids, bank.end) })
-  Mesh { points, sides, banks, rim_size: @rim_size }
+  stretches = @stretches.map(stretch => MarkedStretch {
+    start: new_id(new_ids, stretch.start),
+    end: new_id(new_ids, stretch.end),
+  })
+
+  Mesh { points, sides, stretches, rim_size: @rim_size }
 }
 
 fn new_id(new_ids: [PointId?], id: PointId) -> PointId {

@@ -3,7 +3,7 @@ import ./samples { at, mark_edge, square }
 fn defects_after(damage: fn(edit List<Side>)) -> List<Text> {
   var sides = copy square().sides
   damage(edit sides)
-  _ = Mesh(square().points, sides, square().banks) catch e { return e.messages }
+  _ = Mesh(square().points, sides, square().stretches) catch e { return e.messages }
   []
 }
 
@@ -40,7 +40,7 @@ test "mutual links between different edges are reported" {
 }
 
 test "a bank has to be marked on both sides" {
-  expect defects_after((edit sides) => sides[2].bank = 0) == [
+  expect defects_after((edit sides) => sides[2].stretch = 0) == [
     "triangle 0, side 2: its neighbor has a different bank mark",
     "triangle 1, side 0: its neighbor has a different bank mark",
   ]
@@ -60,8 +60,8 @@ fn triangles(mesh: Mesh) -> List<List<Int>> {
 }
 
 fn inner_banks(mesh: Mesh) -> List<(Int, Int)> {
-  banks = mesh.sides.filter(side => side.is_bank() and side.twin is not none)
-  banks.map(side => (Int(side.from), Int(side.to))).sorted()
+  marked = mesh.sides.filter(side => side.is_bank() and side.twin is not none)
+  marked.map(side => (Int(side.from), Int(side.to))).sorted()
 }
 
 test "a flip swaps the diagonal" {
@@ -97,7 +97,7 @@ test "a merge undoes a split, and fills the gaps with the last triangles" {
   mesh.split_triangle(3, at(200, 700))
   mesh.merge_triangles(2)
   expect triangles(mesh) == [[0, 1, 2], [0, 2, 5], [2, 3, 5], [3, 0, 5]]
-  expect Mesh(mesh.points, mesh.sides, mesh.banks) == mesh
+  expect Mesh(mesh.points, mesh.sides, mesh.stretches) == mesh
 
   mesh.merge_triangles(5)
   expect mesh.without_points([false, false, false, false, true, true]) == square()
@@ -112,5 +112,5 @@ test "the points after a dropped one are numbered afresh, in triangles and in ba
   fewer = mesh.without_points([false, false, false, false, true, false])
   expect fewer.points == square().points + [at(200, 700)]
   expect triangles(fewer) == [[0, 1, 2], [0, 2, 4], [2, 3, 4], [3, 0, 4]]
-  expect fewer.banks == square().banks + [Bank { start: 4, end: 0 }]
+  expect fewer.stretches == square().stretches + [MarkedStretch { start: 4, end: 0 }]
 }

@@ -41,7 +41,7 @@ pub fn total_area(mesh: Mesh) -> Int { triangles(mesh).sum(corners => ring_area(
 pub fn is_delaunay(mesh: Mesh) -> Bool {
   all = triangles(mesh)
   for at, side in mesh.sides {
-    if side.twin is some(twin) and side.bank is none {
+    if side.twin is some(twin) and side.stretch is none {
       if all[twin / 3].any(corner => is_in_circle(corner, all[at / 3])) { return false }
     }
   }
@@ -63,9 +63,9 @@ pub fn holds(corners: [Point], point: Point) -> Bool {
   [0, 1, 2].all(at => area(corners[at], corners[(at + 1) % 3], point) >= 0)
 }
 
-pub fn banks(mesh: Mesh) -> Set<(Int, Int)> {
+pub fn banked_pairs(mesh: Mesh) -> Set<(Int, Int)> {
   Set.of(
-    mesh.sides.filter(side => side.bank is not none).map(side => (Int(side.from), Int(side.to)))
+    mesh.sides.filter(side => side.stretch is not none).map(side => (Int(side.from), Int(side.to)))
   )
 }
 
@@ -73,16 +73,16 @@ pub fn is_floor(mesh: Mesh, point: Point) -> Bool {
   not bank_edges(mesh).any(((a, b, _, _)) => a == point or b == point)
 }
 
-// Each marked side's ends, its bank, and whether it's on the rim.
+// Each marked side's ends, its stretch, and whether it's on the rim.
 pub fn bank_edges(mesh: Mesh) -> List<(Point, Point, Int, Bool)> {
   mesh.sides.filter_map(side => {
-    (mesh.points[side.from], mesh.points[side.to], Int(try side.bank), side.twin is none)
+    (mesh.points[side.from], mesh.points[side.to], Int(try side.stretch), side.twin is none)
   })
 }
 
-// The points that a bank runs through, from one of its ends.
-pub fn route(mesh: Mesh, bank: Int, start: Point) -> List<Point> {
-  var edges = mesh.sides.filter(side => side.bank == bank).flat_map(side => {
+// The points that a stretch runs through, from one of its ends.
+pub fn route(mesh: Mesh, stretch: Int, start: Point) -> List<Point> {
+  var edges = mesh.sides.filter(side => side.stretch == stretch).flat_map(side => {
     (a, b) = (mesh.points[side.from], mesh.points[side.to])
     [(a, b), (b, a)]
   })
@@ -98,18 +98,18 @@ pub fn route(mesh: Mesh, bank: Int, start: Point) -> List<Point> {
 }
 
 // The bank edges are as they were, but for any that now run through the one new point, which is
-// within 50 mm of their bank's line.
+// within 50 mm of their stretch's line.
 pub fn only_divides_banks(before: Mesh, after: Mesh) -> Bool {
-  (now, added) = (banks(after), Int(before.points.size))
+  (now, added) = (banked_pairs(after), Int(before.points.size))
   var expected = Set<(Int, Int)>()
   for side in before.sides {
-    bank = before.banks[side.bank else continue]
+    stretch = before.stretches[side.stretch else continue]
     if now.has((side.from, side.to)) {
       expected.add((side.from, side.to))
       continue
     }
 
-    (a, b) = (before.points[bank.start], before.points[bank.end])
+    (a, b) = (before.points[stretch.start], before.points[stretch.end])
     point = after.points.get(added) else return false
     if area(a, b, point).pow(2) > 2500 * ((a.x - b.x).pow(2) + (a.y - b.y).pow(2)) { return false }
     expected.extend([(side.from, added), (added, side.to)])
@@ -179,8 +179,8 @@ pub fn is_near(p: Point, a: Point, b: Point) -> Bool {
 // bank in between.
 pub fn has_way_to_bank(mesh: Mesh, p: Point) -> Bool {
   mesh.sides.any(side => {
-    bank = mesh.banks[side.bank else return false]
-    (start, end) = (mesh.points[bank.start], mesh.points[bank.end])
+    stretch = mesh.stretches[side.stretch else return false]
+    (start, end) = (mesh.points[stretch.start], mesh.points[stretch.end])
     (a, b) = (mesh.points[side.from], mesh.points[side.to])
     [from, to] = [a, b].map(q => (q.x - p.x) * (end.x - start.x) + (q.y - p.y) * (end.y - start.y))
       else panic("an edge has two ends")
@@ -225,7 +225,7 @@ fn height_beside(p: Point, a: Point, b: Point) -> Int {
 // Whether bank edges join all the points on the segment ab, from one end to the other.
 pub fn is_banked(mesh: Mesh, a: Point, b: Point) -> Bool {
   ids = List.filled_by(mesh.points.size, id => id).filter(id => is_on(mesh.points[id], a, b))
-  (row, edges) = (ids.sorted_by(id => (mesh.points[id].x, mesh.points[id].y)), banks(mesh))
+  (row, edges) = (ids.sorted_by(id => (mesh.points[id].x, mesh.points[id].y)), banked_pairs(mesh))
   for at in 1..row.size {
     if not edges.has((row[at - 1], row[at])) and not edges.has((row[at], row[at - 1])) {
       return false
@@ -238,12 +238,14 @@ pub fn is_banked(mesh: Mesh, a: Point, b: Point) -> Bool {
 // Whether two points are part of one of the first `count` stretches, or of several that meet
 // exactly between them.
 pub fn is_joined(mesh: Mesh, count: Int, a: Point, b: Point) -> Bool {
-  members = bank_edges(mesh).flat_map(((from, to, bank, _)) => [(from, bank), (to, bank)])
+  members = bank_edges(mesh).flat_map(((from, to, stretch, _)) => [(from, stretch), (to, stretch)])
   var reached: List<Point> = [a]
   for p in mesh.points
       .filter(p => is_on(p, a, b))
       .sorted_by(p => (p.x - a.x).abs() + (p.y - a.y).abs()) {
-    if members.any(((q, bank)) => bank < count and reached.has(q) and members.has((p, bank))) {
+    if members.any(
+      ((q, stretch)) => stretch < count and reached.has(q) and members.has((p, stretch))
+    ) {
       reached.push(p)
     }
   }
@@ -252,7 +254,7 @@ pub fn is_joined(mesh: Mesh, count: Int, a: Point, b: Point) -> Bool {
 }
 
 pub fn cuts_a_bank(mesh: Mesh, a: Point, b: Point) -> Bool {
-  banks(mesh).any(((from, to)) => {
+  banked_pairs(mesh).any(((from, to)) => {
     (c, d) = (mesh.points[from], mesh.points[to])
     i128(area(a, b, c)) * area(a, b, d) < 0 and i128(area(c, d, a)) * area(c, d, b) < 0
   })

@@ -73,7 +73,7 @@ fn is_clear_of(mesh: Mesh, sides: [Side], point: Point) -> Bool {
 
   sides.sum(side => crossing_west(mesh, side, point)) == 0
     and not sides.any(
-      side => mesh.bank_ends(side) is some((start, end)) and point.is_along(start, end)
+      side => mesh.stretch_ends(side) is some((start, end)) and point.is_along(start, end)
     )
 }
 

@@ -18,7 +18,7 @@ test "a point is far outside just if it's in no triangle, and along no bank of t
 
   for index, is_far in far_outside(pond, points) {
     point = points[index]
-    is_by_rim = rim.any(side => mesh.bank_ends(side) is some((a, b)) and point.is_along(a, b))
+    is_by_rim = rim.any(side => mesh.stretch_ends(side) is some((a, b)) and point.is_along(a, b))
     expect is_far == (not is_by_rim and not triangles.any(corners => model.holds(corners, point)))
   }
 }

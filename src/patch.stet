@@ -62,7 +62,7 @@ pub fn patch(surface: Surface, points: [Point]) -> Patched {
   }
 
   claim keeps_bank_edges(surface.mesh, result.surface.mesh)
-  claim result.surface.mesh.banks == surface.mesh.banks
+  claim result.surface.mesh.stretches == surface.mesh.stretches
   claim keeps_pond(surface.mesh, result.surface.mesh)
 
   var mesh = copy surface.mesh, locator = Locator()
@@ -86,8 +86,11 @@ pub fn patch(surface: Surface, points: [Point]) -> Patched {
 // The points that are within the tolerance of some stretch. In a dense survey, looking around every
 // point for a bank would take longer than inserting it.
 fn along_banks(mesh: Mesh, points: [Point]) -> Set<Point> {
-  stretches =
-    mesh.banks.map(bank => Stretch { start: mesh.points[bank.start], end: mesh.points[bank.end] })
+  stretches = mesh.stretches.map(stretch => Stretch {
+    start: mesh.points[stretch.start],
+    end: mesh.points[stretch.end],
+  })
+
   Set.of(pairs_along(points, stretches).map(((point, _)) => point))
 }
 

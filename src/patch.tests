@@ -48,8 +48,8 @@ test "points rounded onto a slanted rim all divide it" {
   expect mesh.points.size == 99 and mesh.sides.count(side => side.twin is none) == 99
 }
 
-// A pond that has a bank from the origin to `end`, as part of its rim or as a dike, and that bank's
-// number.
+// A pond that has a bank from the origin to `end`, as part of its rim or as a dike, and its
+// stretch's number.
 fn pond_with_bank(end: Point, is_rim: Bool) -> (Surface, Int) {
   start = at(0, 0)
   north = [at(end.x, 9 * end.x), at(0, 9 * end.x)]
@@ -60,11 +60,11 @@ fn pond_with_bank(end: Point, is_rim: Bool) -> (Surface, Int) {
     bank_line.mark(outline.triangulate(south[..] + north), [start, end])
   }
 
-  bank = pond.mesh.banks.find_where(
+  stretch = pond.mesh.stretches.find_where(
     line => Set.of([line.start, line.end].map(id => pond.mesh.points[id])) == Set.of([start, end])
   ) else panic("the line is a bank")
 
-  (pond, bank)
+  (pond, stretch)
 }
 
 test "a bank runs through every point that's measured along it, in order" (seed: u64) {
@@ -72,7 +72,7 @@ test "a bank runs through every point that's measured along it, in order" (seed:
   (length, spread) = (each(25_000, 750_000), each(0, 1, 25, 50))
   rise = each(0, rng.below(length))
   (start, end) = (at(0, 0), at(length, rise))
-  (empty, bank) = pond_with_bank(end, is_rim: each(false, true))
+  (empty, stretch) = pond_with_bank(end, is_rim: each(false, true))
   var pond = empty
 
   // The crest's points are at least 25 cm apart, so there's no doubt about their order.
@@ -90,7 +90,7 @@ test "a bank runs through every point that's measured along it, in order" (seed:
     }
 
     pond = patch(pond, survey).surface
-    expect model.route(pond.mesh, bank, start) == crest.keys().sorted_by(point => point.x)
+    expect model.route(pond.mesh, stretch, start) == crest.keys().sorted_by(point => point.x)
   }
 
   expect model.is_delaunay(pond.mesh)
@@ -101,7 +101,7 @@ fn check_close_crest(seed: u64, is_rim: Bool) {
   var rng = random.new(seed)
   (start, end) = (at(0, 0), at(25_000, rng.below(2) * rng.below(25_000)))
   (length, spacing) = (10 + rng.below(1000), 1 + 24 * rng.below(2))
-  (empty, bank) = pond_with_bank(end, is_rim)
+  (empty, stretch) = pond_with_bank(end, is_rim)
   var pond = empty, crest = Set.of([start, end])
   for _ in 0..8 {
     survey = List.filled_by(5, _ => {
@@ -111,7 +111,7 @@ fn check_close_crest(seed: u64, is_rim: Bool) {
 
     crest.extend(survey.filter(point => model.ring_area([start, end, point]).abs() <= 50 * end.x))
     pond = patch(pond, survey).surface
-    route = model.route(pond.mesh, bank, start)
+    route = model.route(pond.mesh, stretch, start)
     expect Set.of(route) == crest
     expect route.map(point => point.x * end.x + point.y * end.y).is_sorted()
   }

@@ -26,7 +26,7 @@ pub fn without(take mesh: Mesh, is_removed: [Bool]) -> Mesh {
 
 // Fills a point's place with Delaunay triangles of its neighbors.
 fn cut_out(edit mesh: Mesh, point: PointId, edit locator: Locator) {
-  claim mesh.points == old mesh.points and mesh.banks == old mesh.banks
+  claim mesh.points == old mesh.points and mesh.stretches == old mesh.stretches
   claim keeps_banks(old mesh.sides, mesh.sides) and keeps_banks(mesh.sides, old mesh.sides)
 
   spokes = spokes_of(mesh, point, edit locator)
@@ -56,7 +56,7 @@ fn cut_out(edit mesh: Mesh, point: PointId, edit locator: Locator) {
 // the point least deeply is a Delaunay triangle, as Devillers showed. Any other order could leave
 // as many flips to do as the square of the number of spokes. Rounding only leaves a few.
 fn thin_out(edit mesh: Mesh, spokes: [SideId]) -> SideId {
-  claim mesh.points == old mesh.points and mesh.banks == old mesh.banks
+  claim mesh.points == old mesh.points and mesh.stretches == old mesh.stretches
   claim keeps_banks(old mesh.sides, mesh.sides) and keeps_banks(mesh.sides, old mesh.sides)
 
   point = mesh.sides[spokes[0]].from

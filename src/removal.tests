@@ -15,7 +15,7 @@ fn check_removal(seed: u64, grid: Grid) {
   ids = List.filled_by(before.points.size, id => id)
   expect after.points == ids.filter(id => not is_removed[id]).map(id => before.points[id])
   expect Set.of(model.bank_edges(after)) == Set.of(model.bank_edges(before))
-  expect Surface(Mesh(after.points, after.sides, after.banks)).mesh == after
+  expect Surface(Mesh(after.points, after.sides, after.stretches)).mesh == after
   expect model.is_delaunay(after) and not model.has_overlap(after)
 }
 

@@ -180,8 +180,8 @@ fn bank_edges_of(mesh: Mesh) -> List<BankEdge> {
 
   var edges = List<BankEdge>()
   for side in mesh.sides {
-    if side.bank is some(bank) and (side.twin is none or side.from < side.to) {
-      edges.push(BankEdge { start: mesh.points[side.from], end: mesh.points[side.to], bank })
+    if side.stretch is some(stretch) and (side.twin is none or side.from < side.to) {
+      edges.push(BankEdge { start: mesh.points[side.from], end: mesh.points[side.to], stretch })
     }
   }
 

@@ -36,7 +36,9 @@ test "month after month, the old points fare as the model says" (seed: u64) {
 }
 
 fn bank_map(mesh: Mesh) -> Set<((Int, Int), (Int, Int), Int, Bool)> {
-  Set.of(model.bank_edges(mesh).map(((a, b, bank, is_rim)) => (a.spot(), b.spot(), bank, is_rim)))
+  Set.of(
+    model.bank_edges(mesh).map(((a, b, stretch, is_rim)) => (a.spot(), b.spot(), stretch, is_rim))
+  )
 }
 
 test "a survey on one side of a dike leaves the other side alone" {

@@ -110,19 +110,22 @@ pub spec fn only_raises_inner_banks(patched: Mesh, after: Mesh) -> Bool {
         any was in patched.sides { stands_for(patched, was, after, now) }
       }
     })
-    and after.banks.size == patched.banks.size
-    and every id, bank in patched.banks {
-      same_spot(point_at(after.points, after.banks[id].start), point_at(patched.points, bank.start))
+    and after.stretches.size == patched.stretches.size
+    and every id, stretch in patched.stretches {
+      same_spot(
+        point_at(after.points, after.stretches[id].start),
+        point_at(patched.points, stretch.start),
+      )
         and same_spot(
-          point_at(after.points, after.banks[id].end),
-          point_at(patched.points, bank.end),
+          point_at(after.points, after.stretches[id].end),
+          point_at(patched.points, stretch.end),
         )
     }
 }
 
 spec fn stands_for(patched: Mesh, was: Side, after: Mesh, now: Side) -> Bool {
   is_rim = was.twin is none
-  now.bank == was.bank
+  now.stretch == was.stretch
     and (now.twin is none) == is_rim
     and is_no_lower(point_at(patched.points, was.from), point_at(after.points, now.from), is_rim)
     and is_no_lower(point_at(patched.points, was.to), point_at(after.points, now.to), is_rim)

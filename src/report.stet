@@ -117,12 +117,12 @@ pub fn dump(contents: Contents) -> Text {
   }
 
   text.add("\nbank,start,end\n")
-  for number, bank in contents.banks { text.add("{number},{bank.start},{bank.end}\n") }
+  for number, stretch in contents.stretches { text.add("{number},{stretch.start},{stretch.end}\n") }
 
   text
 }
 
 fn link_cell(side: Side) -> Text {
   link = if side.twin is some(twin) { "{twin / 3}:{twin % 3}" } else { "rim" }
-  if side.bank is some(bank) { "{link} bank {bank}" } else { link }
+  if side.stretch is some(stretch) { "{link} bank {stretch}" } else { link }
 }

@@ -1,7 +1,7 @@
 // What any run of edits has to leave alone. These terms are only for claims.
 import ./banks {
-  bank_edges_stay_kept, banks_follow_lines, is_by_bank, is_like, keeps_bank_edges, keeps_banks,
-  keeps_or_divides_banks, one_edit_keeps_bank_edges, runs,
+  bank_edges_stay_kept, is_by_stretch, is_like, keeps_bank_edges, keeps_banks,
+  keeps_or_divides_banks, one_edit_keeps_bank_edges, runs, stretches_follow_lines,
 }
 import ./cover { along, around_rim, has_bent_rim, has_same_pond, point_at, spot_of }
 import ./geometry { Point, area_of, lies_along, lies_on, power_of, same_spot }
@@ -24,9 +24,9 @@ spec fn spot_power(spot: Spot, a: Point, b: Point) -> Int {
 }
 
 pub spec fn is_by_mark(mesh: Mesh, side: Side, spot: Spot) -> Bool {
-  side.bank is some(id)
-    and mesh.banks.get(id) is some(bank)
-    and is_by_line(spot, point_at(mesh.points, bank.start), point_at(mesh.points, bank.end))
+  side.stretch is some(id)
+    and mesh.stretches.get(id) is some(stretch)
+    and is_by_line(spot, point_at(mesh.points, stretch.start), point_at(mesh.points, stretch.end))
 }
 
 // Whether a spot is within 50 mm of the outline that was first marked.
@@ -44,11 +44,11 @@ pub spec fn keeps_pond(before: Mesh, after: Mesh) -> Bool {
     })
 }
 
-// No other bank has become part of the rim.
-pub spec fn keeps_rim_banks(before: Mesh, after: Mesh) -> Bool {
+// No other stretch has become part of the rim.
+pub spec fn keeps_rim_stretches(before: Mesh, after: Mesh) -> Bool {
   every side in after.sides {
     if side.twin is none {
-      any was in before.sides { was.twin is none and was.bank == side.bank }
+      any was in before.sides { was.twin is none and was.stretch == side.stretch }
     }
   }
 }
@@ -57,6 +57,8 @@ pub spec fn is_revision(before: Mesh, after: Mesh) -> Bool {
   opaque
   keeps_spots(before, after)
     and keeps_bank_edges(before, after)
-    and keeps_rim_banks(before, after)
-    and if banks_follow_lines(before) { banks_follow_lines(after) and keeps_pond(before, after) }
+    and keeps_rim_stretches(before, after)
+    and if stretches_follow_lines(before) {
+      stretches_follow_lines(after) and keeps_pond(before, after)
+    }
 }

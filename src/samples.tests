@@ -2,7 +2,7 @@
 import random
 import ./bank_line
 import ./geometry { Coordinate, Height, Point, find_contact }
-import ./mesh { Bank, Mesh, SideId }
+import ./mesh { MarkedStretch, Mesh, SideId }
 import ./outline
 import ./patch { patch }
 import ./surface { Surface }
@@ -19,11 +19,11 @@ pub fn square() -> Mesh {
   }
 }
 
-// Makes an edge a bank by itself, unless it's part of one.
+// Makes an edge a stretch by itself, unless it's part of one.
 pub fn mark_edge(edit mesh: Mesh, side: SideId) {
   edge = mesh.sides[side]
   if not edge.is_bank() {
-    mesh.mark_bank(Bank { start: edge.from, end: edge.to }, [side])
+    mesh.mark_stretch(MarkedStretch { start: edge.from, end: edge.to }, [side])
   }
 }
 

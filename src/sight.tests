@@ -4,7 +4,7 @@ import ./samples { Grid, at, fine, random_point }
 
 // There's one bank edge, which runs a meter north from the origin.
 fn is_superseded(point: Point, shot: Point, reach: Reach) -> Bool {
-  edge = BankEdge { start: at(0, 0), end: at(0, 1000), bank: 0 }
+  edge = BankEdge { start: at(0, 0), end: at(0, 1000), stretch: 0 }
   Sight([shot], [edge], reach).lowest_superseding(point, 0) is not none
 }
 
@@ -32,21 +32,21 @@ test "the reach is exact at the limits of the coordinates" {
 }
 
 // Edges that run on from one another, more or less straight, and that each point either way.
-fn random_run(edit rng: random.Rng, grid: Grid, first_bank: Size) -> List<BankEdge> {
+fn random_run(edit rng: random.Rng, grid: Grid, first_stretch: Size) -> List<BankEdge> {
   (step, wobble) = (1 + rng.below(grid.width / 4), 1 + rng.below(grid.width / 5))
   (east, north) = (rng.below(2 * step) - step, rng.below(2 * step) - step)
-  var here = random_point(edit rng, grid), bank = first_bank, run = List<BankEdge>()
+  var here = random_point(edit rng, grid), stretch = first_stretch, run = List<BankEdge>()
   for _ in 0..=rng.below(1 + rng.below(20)) {
     there = at(here.x + east + rng.below(wobble), here.y + north + rng.below(wobble))
     run.push(
       if rng.below(2) == 0 {
-        BankEdge { start: here, end: there, bank }
+        BankEdge { start: here, end: there, stretch }
       } else {
-        BankEdge { start: there, end: here, bank }
+        BankEdge { start: there, end: here, stretch }
       }
     )
     here = there
-    bank += rng.below(2)
+    stretch += rng.below(2)
   }
 
   run

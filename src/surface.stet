@@ -1,13 +1,13 @@
 // A mesh that's known to cover its pond exactly once, and to have all of its banks.
 import ./banks {
-  banks_are_unbroken, banks_follow_lines, both_ends_are_reached, is_by_bank, is_reached,
-  odd_ones_go_together, start_is_reached,
+  both_ends_are_reached, is_by_stretch, is_reached, odd_ones_go_together, start_is_reached,
+  stretches_are_unbroken, stretches_follow_lines,
 }
 import ./cover {
   covers_pond_once, is_counterclockwise, simple_rim_is_covered_once, total_area, triangle_area,
 }
 import ./geometry { Point, find_contact, turn }
-import ./mesh { Bank, Defects, Mesh, PointId }
+import ./mesh { Defects, MarkedStretch, Mesh, PointId }
 
 part proofs/surface
 
@@ -17,8 +17,8 @@ pub type Surface { pub readonly mesh: Mesh }
   claim every id in 0..@mesh.points.size {
     any side in @mesh.sides { side.from == id }
   }
-  // Each bank runs from end to end, within 50 mm of the line that was first marked.
-  claim banks_are_unbroken(@mesh) and banks_follow_lines(@mesh)
+  // Each stretch runs from end to end, within 50 mm of the line that was first marked.
+  claim stretches_are_unbroken(@mesh) and stretches_follow_lines(@mesh)
   // It passes the checks that a file has to.
   claim cover_defects(@mesh).is_empty()
   claim bank_defects(@mesh).is_empty()
@@ -166,38 +166,42 @@ fn point_defects(mesh: Mesh) -> List<Text> {
 }
 
 fn bank_defects(mesh: Mesh) -> List<Text> {
-  claim if result.is_empty() { banks_are_unbroken(mesh) and banks_follow_lines(mesh) }
+  claim if result.is_empty() {
+    stretches_are_unbroken(mesh) and stretches_follow_lines(mesh)
+  }
 
-  var edge_ends = List.filled(mesh.banks.size, List<PointId>()), messages = List<Text>()
+  var edge_ends = List.filled(mesh.stretches.size, List<PointId>()), messages = List<Text>()
   for at, side in mesh.sides {
     invariant if messages.is_empty() { lists_ends(mesh, edge_ends, at) }
     invariant every id, ends in edge_ends { are_in_pairs(mesh, id, ends) }
 
-    bank = side.bank else continue
+    stretch = side.stretch else continue
     if side.twin is some(twin) and twin < at { continue }
-    if bank < edge_ends.size {
-      proof one_more_pair(mesh, at, bank, edge_ends[bank])
-      edge_ends[bank].extend([side.from, side.to])
+    if stretch < edge_ends.size {
+      proof one_more_pair(mesh, at, stretch, edge_ends[stretch])
+      edge_ends[stretch].extend([side.from, side.to])
     } else {
       messages.push("triangle {at / 3}, side {at % 3}: its bank doesn't exist")
     }
   }
 
-  for id, bank in mesh.banks {
+  for id, stretch in mesh.stretches {
     invariant if messages.is_empty() {
       lists_ends(mesh, edge_ends, mesh.sides.size) and every done in 0..id {
-        is_reached(mesh.sides, done, mesh.banks[done].start, mesh.banks[done].end)
-          and every point in edge_ends[done] { is_by_bank(mesh, done, point) }
+        is_reached(mesh.sides, done, mesh.stretches[done].start, mesh.stretches[done].end)
+          and every point in edge_ends[done] { is_by_stretch(mesh, done, point) }
       }
     }
 
-    if not is_unbroken(bank, edge_ends[id]) {
-      messages.push("bank {id} doesn't run unbroken from point {bank.start} to point {bank.end}")
+    if not is_unbroken(stretch, edge_ends[id]) {
+      messages.push(
+        "bank {id} doesn't run unbroken from point {stretch.start} to point {stretch.end}"
+      )
       continue
     }
 
     proof end_is_reached(mesh, id, edge_ends[id])
-    (start, end) = (mesh.points[bank.start], mesh.points[bank.end])
+    (start, end) = (mesh.points[stretch.start], mesh.points[stretch.end])
     if edge_ends[id].first_where(at => not mesh.points[at].is_along(start, end)) is some(stray) {
       messages.push("bank {id} strays from its line at point {stray}")
     }
@@ -206,10 +210,10 @@ fn bank_defects(mesh: Mesh) -> List<Text> {
   messages
 }
 
-// Some edges lead from one end of a bank to the other if those are the only points at which an odd
-// number of them end.
-fn is_unbroken(bank: Bank, edge_ends: [PointId]) -> Bool {
-  claim if result { only_ends_are_odd(bank, edge_ends) }
+// Some edges lead from one end of a stretch to the other if those are the only points at which an
+// odd number of them end.
+fn is_unbroken(stretch: MarkedStretch, edge_ends: [PointId]) -> Bool {
+  claim if result { only_ends_are_odd(stretch, edge_ends) }
 
   var odd = Set<PointId>()
   for at, point in edge_ends {
@@ -218,5 +222,5 @@ fn is_unbroken(bank: Bank, edge_ends: [PointId]) -> Bool {
     if odd.has(point) { odd.swap_remove(point) } else { odd.add(point) }
   }
 
-  odd == Set.of([bank.start, bank.end])
+  odd == Set.of([stretch.start, stretch.end])
 }

@@ -34,7 +34,7 @@ test "triangles that fold back into a pocket are reported" {
   pocket: List<[Size; 3]> = [[0, 1, 2], [0, 2, 1]]
   var sides = copy Mesh.of_triangles(square().points, pocket).sides
   if each(false, true) {
-    for side in [0, 5] { sides[side] = Side { ..sides[side], twin: none, bank: 0 } }
+    for side in [0, 5] { sides[side] = Side { ..sides[side], twin: none, stretch: 0 } }
   }
 
   expect rim_defects(Mesh(square().points, sides, [])) == ["the rim encloses nothing"]
@@ -62,8 +62,9 @@ test "wherever a fan's corners are moved, the check accepts no overlap" {
 
 test "a bank whose edge is gone is reported" {
   mesh = square()
-  expect bank_defects(Mesh(mesh.points, mesh.sides, mesh.banks + [Bank { start: 1, end: 3 }]))
-    == ["bank 4 doesn't run unbroken from point 1 to point 3"]
+  expect bank_defects(
+    Mesh(mesh.points, mesh.sides, mesh.stretches + [MarkedStretch { start: 1, end: 3 }])
+  ) == ["bank 4 doesn't run unbroken from point 1 to point 3"]
 }
 
 test "a divided bank has to stay within 50 mm of its line" {

@@ -2,7 +2,7 @@
 import crc
 import cursor { Cursor }
 import ./geometry { Coordinate, Height, Point }
-import ./mesh { Bank, Defects, Mesh, Side, next }
+import ./mesh { Defects, MarkedStretch, Mesh, Side, next }
 import ./surface { Surface, passes_checks }
 
 part proofs/surface_file
@@ -12,14 +12,14 @@ const version = 1
 const header_bytes = 24
 const point_bytes = 24
 const triangle_bytes = 36
-const bank_bytes = 8
+const stretch_bytes = 8
 const checksum_bytes = 4
 const absent = 0xffff_ffff
 
 // What a file says, before its links and triangles are checked.
-pub data Contents { points: List<Point>, sides: List<Side>, banks: List<Bank> }
+pub data Contents { points: List<Point>, sides: List<Side>, stretches: List<MarkedStretch> }
 
-// A saved surface is accepted, and is the same in every point, link and bank.
+// A saved surface is accepted, and is the same in every point, link and stretch.
 // This is only here for its claim.
 pub fn read_back(surface: Surface) -> Surface {
   claim succeeds and result == surface
@@ -28,21 +28,21 @@ pub fn read_back(surface: Surface) -> Surface {
 }
 
 // The bytes that FORMAT.md gives for a surface.
-pub spec fn file_of(points: [Point], sides: [Side], banks: [Bank]) -> [u8] {
+pub spec fn file_of(points: [Point], sides: [Side], stretches: [MarkedStretch]) -> [u8] {
   opaque
-  body = header_of(points.size, sides.size / 3, banks.size)
+  body = header_of(points.size, sides.size / 3, stretches.size)
     + points.flat_map(bytes_of_point)
     + sides.flat_map(bytes_of_side)
-    + banks.flat_map(bytes_of_bank)
+    + stretches.flat_map(bytes_of_stretch)
   body + bytes_of_u32(crc.crc32_of(0, body))
 }
 
-spec fn header_of(points: Int, triangles: Int, banks: Int) -> [u8] {
+spec fn header_of(points: Int, triangles: Int, stretches: Int) -> [u8] {
   "BRINEPND".bytes
     + bytes_of_u32(1)
     + bytes_of_u32(points)
     + bytes_of_u32(triangles)
-    + bytes_of_u32(banks)
+    + bytes_of_u32(stretches)
 }
 
 spec fn bytes_of_point(point: Point) -> [u8] {
@@ -52,10 +52,12 @@ spec fn bytes_of_point(point: Point) -> [u8] {
 spec fn bytes_of_side(side: Side) -> [u8] {
   bytes_of_u32(side.from)
     + bytes_of_u32(side.twin else 0xffff_ffff)
-    + bytes_of_u32(side.bank else 0xffff_ffff)
+    + bytes_of_u32(side.stretch else 0xffff_ffff)
 }
 
-spec fn bytes_of_bank(bank: Bank) -> [u8] { bytes_of_u32(bank.start) + bytes_of_u32(bank.end) }
+spec fn bytes_of_stretch(stretch: MarkedStretch) -> [u8] {
+  bytes_of_u32(stretch.start) + bytes_of_u32(stretch.end)
+}
 
 spec fn bytes_of_u32(number: Int) -> [u8] {
   opaque
@@ -86,19 +88,19 @@ spec fn bytes_of_i64(number: Int) -> [u8] {
 
 // Every count and number fits in its field.
 pub spec fn fits(mesh: Mesh) -> Bool {
-  max(mesh.points.size, max(mesh.sides.size / 3, mesh.banks.size)) < 1 << 32
+  max(mesh.points.size, max(mesh.sides.size / 3, mesh.stretches.size)) < 1 << 32
     and mesh.sides.all(side_fits)
-    and mesh.banks.all(bank_fits)
+    and mesh.stretches.all(stretch_fits)
 }
 
 spec fn side_fits(side: Side) -> Bool {
-  side.from < 1 << 32 and max(side.twin else 0, side.bank else 0) < 0xffff_ffff
+  side.from < 1 << 32 and max(side.twin else 0, side.stretch else 0) < 0xffff_ffff
 }
 
-spec fn bank_fits(bank: Bank) -> Bool { max(bank.start, bank.end) < 1 << 32 }
+spec fn stretch_fits(stretch: MarkedStretch) -> Bool { max(stretch.start, stretch.end) < 1 << 32 }
 
 pub spec fn is_file_of(file: [u8], mesh: Mesh) -> Bool {
-  fits(mesh) and file == file_of(mesh.points, mesh.sides, mesh.banks)
+  fits(mesh) and file == file_of(mesh.points, mesh.sides, mesh.stretches)
 }
 
 pub fn encode(surface: Surface) -> List<u8> {
@@ -108,10 +110,10 @@ pub fn encode(surface: Surface) -> List<u8> {
   put_number(edit file, version)
   put_number(edit file, surface.mesh.points.size)
   put_number(edit file, surface.mesh.triangle_count())
-  put_number(edit file, surface.mesh.banks.size)
+  put_number(edit file, surface.mesh.stretches.size)
   put_points(edit file, surface.mesh.points)
   put_sides(edit file, surface.mesh.sides)
-  put_banks(edit file, surface.mesh.banks)
+  put_stretches(edit file, surface.mesh.stretches)
   put_number(edit file, crc.crc32(0, file))
   file
 }
@@ -132,16 +134,16 @@ fn put_sides(edit file: List<u8>, sides: [Side]) {
   for side in sides {
     put_number(edit file, side.from)
     put_optional(edit file, side.twin)
-    put_optional(edit file, side.bank)
+    put_optional(edit file, side.stretch)
   }
 }
 
-fn put_banks(edit file: List<u8>, banks: [Bank]) {
-  claim file == old file + banks.flat_map(bytes_of_bank) and banks.all(bank_fits)
+fn put_stretches(edit file: List<u8>, stretches: [MarkedStretch]) {
+  claim file == old file + stretches.flat_map(bytes_of_stretch) and stretches.all(stretch_fits)
 
-  for bank in banks {
-    put_number(edit file, bank.start)
-    put_number(edit file, bank.end)
+  for stretch in stretches {
+    put_number(edit file, stretch.start)
+    put_number(edit file, stretch.end)
   }
 }
 
@@ -166,19 +168,22 @@ fn put_signed(edit file: List<u8>, number: Int) {
 pub fn decode(file: [u8]) -> Surface {
   // Nothing is accepted but the exact bytes of a sound surface, and those always are.
   claim if succeeds {
-    file == file_of(result.mesh.points, result.mesh.sides, result.mesh.banks)
+    file == file_of(result.mesh.points, result.mesh.sides, result.mesh.stretches)
   }
 
   claim every mesh: Mesh {
     if is_file_of(file, mesh) and passes_checks(mesh) { succeeds and result.mesh == mesh }
   }
 
-  Contents { points, sides, banks } = decode_unchecked(file)
-  Surface(Mesh(points, sides, banks))
+  Contents { points, sides, stretches } = decode_unchecked(file)
+  Surface(Mesh(points, sides, stretches))
 }
 
 pub fn decode_unchecked(file: [u8]) -> Contents {
-  claim if succeeds { file == file_of(result.points, result.sides, result.banks) }
+  claim if succeeds {
+    file == file_of(result.points, result.sides, result.stretches)
+  }
+
   claim every mesh: Mesh {
     if is_file_of(file, mesh) { succeeds and are_contents(result, mesh) }
   }
@@ -187,7 +192,10 @@ pub fn decode_unchecked(file: [u8]) -> Contents {
 }
 
 fn read_contents(file: [u8]) -> Contents {
-  claim if succeeds { file == file_of(result.points, result.sides, result.banks) }
+  claim if succeeds {
+    file == file_of(result.points, result.sides, result.stretches)
+  }
+
   claim every mesh: Mesh {
     if is_file_of(file, mesh) { succeeds and are_contents(result, mesh) }
   }
@@ -206,11 +214,11 @@ fn read_contents(file: [u8]) -> Contents {
 
   point_count = read_number(edit input)
   triangle_count = read_number(edit input)
-  bank_count = read_number(edit input)
+  stretch_count = read_number(edit input)
   size = header_bytes
     + point_count * point_bytes
     + triangle_count * triangle_bytes
-    + bank_count * bank_bytes
+    + stretch_count * stretch_bytes
     + checksum_bytes
   if file.size != size {
     fail damage("the file has {file.size} bytes, but should have {size}")
@@ -224,7 +232,7 @@ fn read_contents(file: [u8]) -> Contents {
     if is_file_of(file, mesh) {
       point_count == mesh.points.size
         and 3 * triangle_count == mesh.sides.size
-        and bank_count == mesh.banks.size
+        and stretch_count == mesh.stretches.size
     }
   }
 
@@ -232,15 +240,15 @@ fn read_contents(file: [u8]) -> Contents {
   prove input.rest == file[24 + 24 * point_count..] by { sizes(points, [], []) }  // at the sides
   var sides = read_sides(edit input, 3 * triangle_count)
 
-  // at the banks
+  // at the stretches
   prove input.rest == file[24 + 24 * point_count + 36 * triangle_count..] by {
     sizes([], sides, [])
   }
 
   fill_in_ends(edit sides)
-  banks = read_banks(edit input, bank_count)
-  proof is_whole_file(file, points, sides, banks, input.rest)
-  Contents { points, sides, banks }
+  stretches = read_stretches(edit input, stretch_count)
+  proof is_whole_file(file, points, sides, stretches, input.rest)
+  Contents { points, sides, stretches }
 }
 
 fn read_points(edit input: Cursor, count: Size) -> List<Point> {
@@ -322,7 +330,7 @@ fn read_side(edit input: Cursor) -> Side {
   }
 
   from = read_number(edit input)
-  Side { from, to: from, twin: read_optional(edit input), bank: read_optional(edit input) }
+  Side { from, to: from, twin: read_optional(edit input), stretch: read_optional(edit input) }
 }
 
 fn fill_in_ends(edit sides: List<Side>) {
@@ -337,45 +345,45 @@ fn fill_in_ends(edit sides: List<Side>) {
   for side in 0..sides.size { sides[side].to = sides[next(side)].from }
 }
 
-fn read_banks(edit input: Cursor, count: Size) -> List<Bank> {
+fn read_stretches(edit input: Cursor, count: Size) -> List<MarkedStretch> {
   claim if succeeds {
-    result.size == count and old input.rest == result.flat_map(bytes_of_bank) + input.rest
+    result.size == count and old input.rest == result.flat_map(bytes_of_stretch) + input.rest
   }
 
-  claim every banks: List<Bank> {
-    if banks.size == count
-        and banks.all(bank_fits)
-        and (old input.rest).starts_with(banks.flat_map(bytes_of_bank)) {
-      succeeds and result == banks
+  claim every stretches: List<MarkedStretch> {
+    if stretches.size == count
+        and stretches.all(stretch_fits)
+        and (old input.rest).starts_with(stretches.flat_map(bytes_of_stretch)) {
+      succeeds and result == stretches
     }
   }
 
-  var found = List<Bank>()
+  var found = List<MarkedStretch>()
   for at in 0..count {
-    invariant found.size == at and old input.rest == found.flat_map(bytes_of_bank) + input.rest
-    invariant every banks: List<Bank> {
-      if banks.size == count
-          and banks.all(bank_fits)
-          and (old input.rest).starts_with(banks.flat_map(bytes_of_bank)) {
-        found == banks[..at]
+    invariant found.size == at and old input.rest == found.flat_map(bytes_of_stretch) + input.rest
+    invariant every stretches: List<MarkedStretch> {
+      if stretches.size == count
+          and stretches.all(stretch_fits)
+          and (old input.rest).starts_with(stretches.flat_map(bytes_of_stretch)) {
+        found == stretches[..at]
       }
     }
 
-    found.push(read_bank(edit input))
+    found.push(read_stretch(edit input))
   }
 
   found
 }
 
-fn read_bank(edit input: Cursor) -> Bank {
-  claim if succeeds { old input.rest == bytes_of_bank(result) + input.rest }
-  claim every bank: Bank {
-    if bank_fits(bank) and (old input.rest).starts_with(bytes_of_bank(bank)) {
-      succeeds and result == bank
+fn read_stretch(edit input: Cursor) -> MarkedStretch {
+  claim if succeeds { old input.rest == bytes_of_stretch(result) + input.rest }
+  claim every stretch: MarkedStretch {
+    if stretch_fits(stretch) and (old input.rest).starts_with(bytes_of_stretch(stretch)) {
+      succeeds and result == stretch
     }
   }
 
-  Bank { start: read_number(edit input), end: read_number(edit input) }
+  MarkedStretch { start: read_number(edit input), end: read_number(edit input) }
 }
 
 fn read_optional(edit input: Cursor) -> Size? {

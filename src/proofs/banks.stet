@@ -1,55 +1,55 @@
 // Lemmas about the paths that banks take.
 part of banks
 
-pub proof fn start_is_reached(sides: [Side], bank: Int, start: Int) {
-  claim is_reached(sides, bank, start, start)
+pub proof fn start_is_reached(sides: [Side], stretch: Int, start: Int) {
+  claim is_reached(sides, stretch, start, start)
 }
 
-proof fn reached_in(sides: [Side], bank: Int, from: Int, to: Int, steps: Steps) {
-  require leads(sides, bank, from, to, steps.count)
-  claim is_reached(sides, bank, from, to)
+proof fn reached_in(sides: [Side], stretch: Int, from: Int, to: Int, steps: Steps) {
+  require leads(sides, stretch, from, to, steps.count)
+  claim is_reached(sides, stretch, from, to)
 }
 
-pub proof fn both_ends_are_reached(sides: [Side], bank: Int, start: Int, at: Int) {
-  require 0 <= at < sides.size, sides[at].bank is some(id) and id == bank
-  claim is_reached(sides, bank, start, sides[at].from)
-    == is_reached(sides, bank, start, sides[at].to)
+pub proof fn both_ends_are_reached(sides: [Side], stretch: Int, start: Int, at: Int) {
+  require 0 <= at < sides.size, sides[at].stretch is some(id) and id == stretch
+  claim is_reached(sides, stretch, start, sides[at].from)
+    == is_reached(sides, stretch, start, sides[at].to)
 
   prove every steps: Steps {
-    if leads(sides, bank, start, sides[at].from, steps.count) {
-      is_reached(sides, bank, start, sides[at].to)
+    if leads(sides, stretch, start, sides[at].from, steps.count) {
+      is_reached(sides, stretch, start, sides[at].to)
     }
   } by {
-    one_more_step(sides, bank, start, at, sides[at].from, sides[at].to, steps.count)
+    one_more_step(sides, stretch, start, at, sides[at].from, sides[at].to, steps.count)
   }
 
   prove every steps: Steps {
-    if leads(sides, bank, start, sides[at].to, steps.count) {
-      is_reached(sides, bank, start, sides[at].from)
+    if leads(sides, stretch, start, sides[at].to, steps.count) {
+      is_reached(sides, stretch, start, sides[at].from)
     }
   } by {
-    one_more_step(sides, bank, start, at, sides[at].to, sides[at].from, steps.count)
+    one_more_step(sides, stretch, start, at, sides[at].to, sides[at].from, steps.count)
   }
 }
 
 proof fn one_more_step(
   sides: [Side],
-  bank: Int,
+  stretch: Int,
   start: Int,
   at: Int,
   near: Int,
   far: Int,
   steps: Int,
 ) {
-  require 0 <= at < sides.size, sides[at].bank is some(id) and id == bank
+  require 0 <= at < sides.size, sides[at].stretch is some(id) and id == stretch
   require (sides[at].from == near and sides[at].to == far)
     or (sides[at].to == near and sides[at].from == far)
-  require leads(sides, bank, start, near, steps)
-  claim is_reached(sides, bank, start, far)
+  require leads(sides, stretch, start, near, steps)
+  claim is_reached(sides, stretch, start, far)
 
-  prove leads(sides, bank, start, near, max(steps, 0))
+  prove leads(sides, stretch, start, near, max(steps, 0))
 
-  reached_in(sides, bank, start, far, Steps { count: max(steps, 0) + 1 })
+  reached_in(sides, stretch, start, far, Steps { count: max(steps, 0) + 1 })
 }
 
 // If only two points come an odd number of times, any group that comes an even number of times in
@@ -99,7 +99,7 @@ proof fn count_one_more(ends: [Size], is_in_group: fn(Int) -> Bool, last: Size) 
 }
 
 pub proof fn one_edit_keeps_bank_edges(before: Mesh, after: Mesh) {
-  require before.banks.is_prefix_of(after.banks)
+  require before.stretches.is_prefix_of(after.stretches)
   require (after.points.size == before.points.size and keeps_banks(before.sides, after.sides))
     or (after.points.size == before.points.size + 1 and keeps_or_divides_banks(before, after))
   claim keeps_bank_edges(before, after)
@@ -136,8 +136,8 @@ proof fn pieces_stay_kept(before: Mesh, after: Mesh, from: Int, to: Int, like: S
 }
 
 proof fn pieces_keep_ends(mesh: Mesh, from: Int, to: Int, like: Side, first: Int) {
-  claim if like.bank is some(bank) and is_in_pieces(mesh, from, to, like, first) {
-    is_in_bank(mesh, bank, from) and is_in_bank(mesh, bank, to)
+  claim if like.stretch is some(stretch) and is_in_pieces(mesh, from, to, like, first) {
+    is_in_stretch(mesh, stretch, from) and is_in_stretch(mesh, stretch, to)
   }
 
   decreases mesh.points.size - first
@@ -149,13 +149,13 @@ proof fn pieces_keep_ends(mesh: Mesh, from: Int, to: Int, like: Side, first: Int
   }
 }
 
-proof fn stay_in_one_bank(before: Mesh, after: Mesh, from: Int, to: Int) {
+proof fn stay_in_one_stretch(before: Mesh, after: Mesh, from: Int, to: Int) {
   require keeps_bank_edges(before, after), keeps_spots(before, after)
-  claim if are_in_one_bank(before, from, to) { are_in_one_bank(after, from, to) }
+  claim if are_in_one_stretch(before, from, to) { are_in_one_stretch(after, from, to) }
 
   prove every side in before.sides {
-    if side.bank is some(bank) {
-      is_in_bank(after, bank, side.from) and is_in_bank(after, bank, side.to)
+    if side.stretch is some(stretch) {
+      is_in_stretch(after, stretch, side.from) and is_in_stretch(after, stretch, side.to)
     }
   } by {
     pieces_keep_ends(after, side.from, side.to, side, before.points.size)
@@ -168,7 +168,7 @@ proof fn stays_on_way(before: Mesh, after: Mesh, from: Int, to: Int, end: Int) {
     is_on_way(before, from, to, end)
   claim is_on_way(after, from, to, end)
 
-  stay_in_one_bank(before, after, from, to)
+  stay_in_one_stretch(before, after, from, to)
 }
 
 proof fn still_leads_straight(

@@ -10,7 +10,7 @@ spec fn before_side(side: Int) -> Int {
 }
 
 spec fn is_new_edge(side: Side, from: Int, to: Int) -> Bool {
-  side.from == from and side.to == to and side.bank is none and side.twin is not none
+  side.from == from and side.to == to and side.stretch is none and side.twin is not none
 }
 
 pub spec fn is_flip(before: Mesh, after: Mesh, ab: Int) -> Bool {
@@ -20,9 +20,9 @@ pub spec fn is_flip(before: Mesh, after: Mesh, ab: Int) -> Bool {
   (bc, ad) = (after_side(ab), after_side(ba))
   (c, d) = (was[bc].to, was[ad].to)
   after.points == before.points
-    and after.banks == before.banks
+    and after.stretches == before.stretches
     and ab / 3 != ba / 3
-    and was[ab].bank is none
+    and was[ab].stretch is none
     and is_like(now[ab], was[ad])
     and is_like(now[ba], was[bc])
     and is_new_edge(now[bc], d, c)
@@ -38,7 +38,7 @@ pub spec fn is_split(before: Mesh, after: Mesh, ab: Int, point: Point) -> Bool {
   (bc, ca) = (after_side(ab), before_side(ab))
   (a, b, c) = (was[ab].from, was[bc].from, was[ca].from)
   after.points == before.points + [point]
-    and after.banks == before.banks
+    and after.stretches == before.stretches
     and is_new_edge(now[bc], b, p)
     and is_new_edge(now[ca], p, a)
     and is_like(now[added], was[bc])
@@ -70,7 +70,7 @@ pub spec fn is_division(before: Mesh, after: Mesh, ab: Int, point: Point) -> Boo
   if not (0 <= ab < added) { return false }
   ba = twin_of(before, ab)
   after.points == before.points + [point]
-    and after.banks == before.banks
+    and after.stretches == before.stretches
     and is_halved(was, now, ab, p, added)
     and (if was[ab].twin is none {
       now.size == added + 3 and now[after_side(ab)].twin is some(twin) and twin == added + 1
@@ -260,7 +260,7 @@ proof fn after_division(before: Mesh, after: Mesh, ab: Int, p: Point) {
   }
 
   (a, b, _) = corners_at(before, ab)
-  halves_stay_in_bank(before, after, ab, p)
+  halves_stay_in_stretch(before, after, ab, p)
   area_by_ends(before, ab)
   if before.sides[ab].twin is some(ba) {
     prove every measure: Measure { around_rim(after, measure) == around_rim(before, measure) } by {
@@ -320,11 +320,11 @@ pub proof fn faces_twin(mesh: Mesh, side: SideId) {
   area_by_ends(mesh, twin_of(mesh, side))
 }
 
-proof fn halves_stay_in_bank(before: Mesh, after: Mesh, ab: Int, p: Point) {
+proof fn halves_stay_in_stretch(before: Mesh, after: Mesh, ab: Int, p: Point) {
   require is_division(before, after, ab, p)
   claim divides_one_edge(before, after, ab)
   claim every side in after.sides {
-    if side.bank is not none {
+    if side.stretch is not none {
       (any was in before.sides { is_like(was, side) })
         or is_half(side, before.sides[ab], before.points.size)
     }
@@ -372,25 +372,25 @@ pub proof fn flip_folds_only(before: Mesh, after: Mesh, ab: Int, others: [Int], 
   flip_areas(before, after, ab)
 }
 
-// Nothing has changed, but that some of these edges are now in this bank.
-pub spec fn only_marks(before: [Side], after: [Side], edges: [SideId], bank: BankId) -> Bool {
+// Nothing has changed, but that some of these edges are now in this stretch.
+pub spec fn only_marks(before: [Side], after: [Side], edges: [SideId], stretch: StretchId) -> Bool {
   after.size == before.size and every at, side in before {
     after[at] == side
-      or (after[at] == Side { ..side, bank }
+      or (after[at] == Side { ..side, stretch }
         and any edge in edges { edge == at or side.twin == edge })
   }
 }
 
-proof fn after_marking(before: Mesh, after: Mesh, bank: Bank, edges: [SideId]) {
-  require after.points == before.points, after.banks == before.banks + [bank]
-  require bank.start < before.points.size, bank.end < before.points.size
-  require every side in edges { may_mark(before, side, bank.start, bank.end) }
-  require only_marks(before.sides, after.sides, edges, before.banks.size)
+proof fn after_marking(before: Mesh, after: Mesh, stretch: MarkedStretch, edges: [SideId]) {
+  require after.points == before.points, after.stretches == before.stretches + [stretch]
+  require stretch.start < before.points.size, stretch.end < before.points.size
+  require every side in edges { may_mark(before, side, stretch.start, stretch.end) }
+  require only_marks(before.sides, after.sides, edges, before.stretches.size)
   claim keeps_banks(before.sides, after.sides) and has_same_pond(before, after)
   claim is_revision(before, after)
   claim if is_counterclockwise(before) { is_counterclockwise(after) }
 
-  (start, end) = (before.points[bank.start], before.points[bank.end])
+  (start, end) = (before.points[stretch.start], before.points[stretch.end])
   prove every point in before.points {
     if lies_on(point, start, end) { lies_along(point, start, end) }
   }

@@ -12,7 +12,7 @@ spec fn is_whole_but(sides: [Side], one: Int, other: Int) -> Bool {
         and if side.twin is some(twin) {
           twin / 3 != one and twin / 3 != other
         } else {
-          side.bank is not none
+          side.stretch is not none
         })
   }
 }
@@ -53,7 +53,7 @@ spec fn are_three_spokes(sides: [Side], pa: Int, pb: Int, pc: Int) -> Bool {
 
 spec fn turns_to(sides: [Side], spoke: Int, later: Int) -> Bool {
   0 <= spoke < sides.size
-    and sides[spoke].bank is none
+    and sides[spoke].stretch is none
     and sides.get(before_side(spoke))?.twin is some(twin)
     and twin == later
 }
@@ -94,7 +94,7 @@ spec fn are_renumbered(was: [Side], now: [Side], new_ids: [PointId?], count: Int
   now.size == was.size and every at, side in now {
     if at < count {
       side.twin == was[at].twin
-        and side.bank == was[at].bank
+        and side.stretch == was[at].stretch
         and new_ids.get(was[at].from) is some(some(from))
         and from == side.from
         and new_ids.get(was[at].to) is some(some(to))

@@ -34,7 +34,7 @@ spec fn are_fates(mesh: Mesh, survey: [Point], reach: Int, fates: [Fate]) -> Boo
 // The first so many points have their new heights, and nothing else has changed.
 spec fn has_new_heights(before: Mesh, after: Mesh, fates: [Fate], count: Int) -> Bool {
   after.sides == before.sides
-    and after.banks == before.banks
+    and after.stretches == before.stretches
     and after.points.size == before.points.size
     and fates.size == before.points.size
     and every id, point in before.points {

@@ -6,7 +6,7 @@ pub proof fn revisions_chain(first: Mesh, second: Mesh, third: Mesh) {
   claim is_revision(first, third)
 
   bank_edges_stay_kept(first, second, third)
-  if banks_follow_lines(first) {
+  if stretches_follow_lines(first) {
     prove every spot: Spot {
       if is_by_rim(second, spot) { is_by_rim(first, spot) }
     } by {
@@ -16,20 +16,21 @@ pub proof fn revisions_chain(first: Mesh, second: Mesh, third: Mesh) {
 }
 
 pub proof fn was_by_rim(before: Mesh, after: Mesh, spot: Spot) {
-  require is_revision(before, after), banks_follow_lines(before)
+  require is_revision(before, after), stretches_follow_lines(before)
   claim if is_by_rim(after, spot) { is_by_rim(before, spot) }
 
   if after.sides.first_where(side => side.twin is none and is_by_mark(after, side, spot))
         is some(side)
-      and before.sides.first_where(was => was.twin is none and was.bank == side.bank) is some(was)
-      and was.bank is some(id) {
-    bank = before.banks[id]
+      and before.sides.first_where(was => was.twin is none and was.stretch == side.stretch)
+        is some(was)
+      and was.stretch is some(id) {
+    stretch = before.stretches[id]
     same_line(
       spot,
-      before.points[bank.start],
-      before.points[bank.end],
-      after.points[bank.start],
-      after.points[bank.end],
+      before.points[stretch.start],
+      before.points[stretch.end],
+      after.points[stretch.start],
+      after.points[stretch.end],
     )
   }
 }
@@ -43,41 +44,43 @@ pub proof fn point_by_line(p: Point, a: Point, b: Point) {
   claim is_by_line(spot_of(p), a, b) == lies_along(p, a, b)
 }
 
-proof fn stays_by_bank(before: Mesh, after: Mesh, bank: Int, point: Int) {
-  require keeps_spots(before, after), before.banks.is_prefix_of(after.banks)
-  claim if is_by_bank(before, bank, point) { is_by_bank(after, bank, point) }
+proof fn stays_by_stretch(before: Mesh, after: Mesh, stretch: Int, point: Int) {
+  require keeps_spots(before, after), before.stretches.is_prefix_of(after.stretches)
+  claim if is_by_stretch(before, stretch, point) { is_by_stretch(after, stretch, point) }
 }
 
-// An edit that divides no bank edge. It may mark inner edges as a new bank.
+// An edit that divides no bank edge. It may mark inner edges as a new stretch.
 pub proof fn whole_banks_revise(before: Mesh, after: Mesh) {
   require keeps_spots(before, after), after.points.size <= before.points.size + 1
-  require before.banks.is_prefix_of(after.banks), has_same_pond(before, after)
+  require before.stretches.is_prefix_of(after.stretches), has_same_pond(before, after)
   require keeps_banks(before.sides, after.sides)
   require every side in after.sides {
-    if side.bank is some(id) {
+    if side.stretch is some(id) {
       (any was in before.sides { is_like(was, side) })
         or (side.twin is not none
-          and is_by_bank(after, id, side.from)
-          and is_by_bank(after, id, side.to))
+          and is_by_stretch(after, id, side.from)
+          and is_by_stretch(after, id, side.to))
     }
   }
 
   claim is_revision(before, after)
 
-  if banks_follow_lines(before) {
+  if stretches_follow_lines(before) {
     prove every side in after.sides {
-      if side.bank is some(id) {
-        is_by_bank(after, id, side.from) and is_by_bank(after, id, side.to)
+      if side.stretch is some(id) {
+        is_by_stretch(after, id, side.from) and is_by_stretch(after, id, side.to)
       }
     } by {
-      stays_by_bank(before, after, side.bank else -1, side.from)
+      stays_by_stretch(before, after, side.stretch else -1, side.from)
     }
   }
 }
 
-// An edit that divides an edge at a point that's on it, or within 50 mm of its bank's line.
+// An edit that divides an edge at a point that's on it, or within 50 mm of its stretch's line.
 pub proof fn division_revises(before: Mesh, after: Mesh, edge: Side, p: Point) {
-  require before.sides.has(edge), after.points == before.points + [p], after.banks == before.banks
+  require before.sides.has(edge),
+    after.points == before.points + [p],
+    after.stretches == before.stretches
   require lies_on(p, before.points[edge.from], before.points[edge.to])
     or is_by_mark(before, edge, spot_of(p))
   require keeps_or_divides_banks(before, after)
@@ -88,7 +91,7 @@ pub proof fn division_revises(before: Mesh, after: Mesh, edge: Side, p: Point) {
   }
 
   require every side in after.sides {
-    if side.bank is not none {
+    if side.stretch is not none {
       (any was in before.sides { is_like(was, side) }) or is_half(side, edge, before.points.size)
     }
   }
@@ -96,11 +99,12 @@ pub proof fn division_revises(before: Mesh, after: Mesh, edge: Side, p: Point) {
   claim is_revision(before, after)
 
   one_edit_keeps_bank_edges(before, after)
-  prove keeps_rim_banks(before, after)
-  if banks_follow_lines(before) {
+  prove keeps_rim_stretches(before, after)
+  if stretches_follow_lines(before) {
     (a, b) = (before.points[edge.from], before.points[edge.to])
-    if edge.bank is some(id) {
-      (start, end) = (before.points[before.banks[id].start], before.points[before.banks[id].end])
+    if edge.stretch is some(id) {
+      (start, end) =
+        (before.points[before.stretches[id].start], before.points[before.stretches[id].end])
       point_by_line(p, start, end)
       if lies_on(p, a, b) { segment_lies_along(p, a, b, start, end) }
       if edge.twin is none {
@@ -114,8 +118,8 @@ pub proof fn division_revises(before: Mesh, after: Mesh, edge: Side, p: Point) {
     }
 
     prove every side in after.sides {
-      if side.bank is some(id) {
-        is_by_bank(after, id, side.from) and is_by_bank(after, id, side.to)
+      if side.stretch is some(id) {
+        is_by_stretch(after, id, side.from) and is_by_stretch(after, id, side.to)
       }
     }
   }
