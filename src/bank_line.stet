@@ -2,16 +2,19 @@
 import ./banks { is_in_stretch, is_straight_bank, keeps_bank_edges, lengthen, stays_straight_bank }
 import ./cover { folds_only, is_counterclockwise }
 import ./delaunay
+import ./folding { flip_unchecked }
 import ./geometry { Point, dot, lies_on, on_way_in_turn, same_spot, turn }
-import ./insertion { flip_unchecked, insert }
+import ./insertion { insert }
 import ./locate { Locator, spokes_of }
 import ./mesh {
   MarkedStretch, Mesh, PointId, SideId, StretchId, faces_twin, may_mark, next, previous, sides_of,
 }
 import ./nearby { Stretch, pairs_along, stretches_of }
-import ./patch { adds_only_measured, has_one_height_per_spot, keeps_unmeasured, may_leave_out }
-import ./revision { is_revision, keeps_pond, revisions_chain }
+import ./revision {
+  adds_only_measured, is_revision, keeps_pond, keeps_unmeasured, may_leave_out, revisions_chain,
+}
 import ./surface { Surface }
+import ./survey { has_one_height_per_spot }
 
 part proofs/bank_line
 

@@ -8,17 +8,15 @@ import ./disagreement { Disagreement, is_ranked, lists_disagreements }
 import ./files { Refusal }
 import ./geometry { Point }
 import ./outline
-import ./patch {
-  Patched, adds_only_measured, has_one_height_per_spot, keeps_unmeasured, may_leave_out, patch,
-}
+import ./patch { Patched, patch }
 import ./replacement { OldPoints, accounts_for, replace_floor }
 import ./replacement_rules { has_new_floor, only_raises_inner_banks }
 import ./report
-import ./revision { keeps_pond }
+import ./revision { adds_only_measured, keeps_pond, keeps_unmeasured, may_leave_out }
 import ./sight { Reach }
 import ./snap { SnapDistance, are_landings, is_snapped, spares_old_points }
 import ./surface { Surface }
-import ./survey { Survey, find_conflict }
+import ./survey { Survey, find_conflict, has_one_height_per_spot }
 import ./units { spot_text }
 import ./winding { Spot, winding }
 

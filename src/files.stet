@@ -2,10 +2,9 @@
 import cli
 import io
 import ./mesh { Defects }
-import ./patch { has_one_height_per_spot }
 import ./surface { Surface }
 import ./surface_file { Contents, file_of, is_file_of }
-import ./survey { Survey, SurveyError }
+import ./survey { Survey, SurveyError, has_one_height_per_spot }
 
 // Why a file can't be used.
 pub data Refusal { file: Text, reasons: List<Text> }

@@ -4,13 +4,14 @@ import ./cover {
   is_strictly_inside, twin_of,
 }
 import ./delaunay
+import ./folding { flip_unchecked }
 import ./geometry {
   Point, area_of, bank_tolerance, crosses, dot, lies_on, on_edge_is_within, same_spot, turn,
 }
 import ./locate { Locator }
 import ./mesh {
-  Mesh, PointId, SideId, division_folds_only, faces_twin, flip_folds_only, may_divide, next,
-  previous, rim_triangle_is_sound, sides_of,
+  Mesh, PointId, SideId, division_folds_only, faces_twin, may_divide, next, previous,
+  rim_triangle_is_sound, sides_of,
 }
 import ./revision { is_revision, point_by_line, revisions_chain }
 
@@ -249,19 +250,6 @@ fn Pull.side_to_flip(self, mesh: Mesh, folded: SideId) -> SideId {
 
   if @crosses(mesh, folded) { return facing }
   if @hand(mesh.ends(facing).0) > 0 { previous(facing) } else { next(facing) }
-}
-
-// Flips a side, even if that folds a triangle, and lists a side of each new one.
-pub fn flip_unchecked(edit mesh: Mesh, side: SideId, edit unchecked: List<SideId>) {
-  claim mesh.points == old mesh.points and mesh.stretches == old mesh.stretches
-  claim is_revision(old mesh, mesh)
-  claim if folds_only(old mesh, old unchecked + [side]) { folds_only(mesh, unchecked) }
-
-  if mesh.sides[side].is_bank() { panic("no bank is in the way") }
-  twin = mesh.sides[side].twin else panic("only a bank is on the rim")
-  mesh.flip(side)
-  unchecked.extend([side, previous(twin)])
-  proof flip_folds_only(old mesh, mesh, side, old unchecked, unchecked)
 }
 
 fn place_outside(mesh: Mesh, point: Point, rim: [SideId]) -> Placement {

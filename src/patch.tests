@@ -1,3 +1,4 @@
+import random
 import ./bank_line
 import ./model
 import ./outline

@@ -4,7 +4,7 @@ import ./delaunay
 import ./geometry { dot, turn }
 import ./locate { Locator, spokes_of }
 import ./mesh { Mesh, PointId, SideId, has_points_but, sides_of }
-import ./patch { insertion_order }
+import ./point_order { insertion_order }
 
 // With so few neighbors, it's quicker to cut off any ears, and mend the triangles afterward.
 const few_spokes = 16

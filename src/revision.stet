@@ -3,7 +3,7 @@ import ./banks {
   bank_edges_stay_kept, is_by_stretch, is_like, keeps_bank_edges, keeps_banks,
   keeps_or_divides_banks, one_edit_keeps_bank_edges, runs, stretches_follow_lines,
 }
-import ./cover { along, around_rim, has_bent_rim, has_same_pond, point_at, spot_of }
+import ./cover { along, around_rim, has_bent_rim, has_same_pond, is_in_pond, point_at, spot_of }
 import ./geometry { Point, area_of, lies_along, lies_on, power_of, same_spot }
 import ./mesh { Mesh, Side, keeps_spots }
 import ./winding { Spot, covers, crossing, offset, triangle_winds_once }
@@ -61,4 +61,22 @@ pub spec fn is_revision(before: Mesh, after: Mesh) -> Bool {
     and if stretches_follow_lines(before) {
       stretches_follow_lines(after) and keeps_pond(before, after)
     }
+}
+
+// An old point is unchanged unless its spot was measured again.
+pub spec fn keeps_unmeasured(survey: [Point], before: [Point], after: [Point]) -> Bool {
+  every id, point in before {
+    after.get(id) == point or any new in survey { new.x == point.x and new.y == point.y }
+  }
+}
+
+// Every point is an old one as it was, or one that was measured.
+pub spec fn adds_only_measured(survey: [Point], before: [Point], after: [Point]) -> Bool {
+  every id, point in after { before.get(id) == point or survey.has(point) }
+}
+
+// A point may only be left out if it's outside the pond, or within 50 mm of its outline, where
+// other points can bend the rim past it.
+pub spec fn may_leave_out(before: Mesh, point: Point) -> Bool {
+  not is_in_pond(before, spot_of(point)) or is_by_rim(before, spot_of(point))
 }

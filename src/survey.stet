@@ -1,13 +1,20 @@
 // Measured points, from a CSV file whose header names the columns x, y and z.
 import csv
 import ./geometry { Coordinate, Height, Point }
-import ./patch { has_one_height_per_spot }
 import ./units { read_millimeters }
 
 // `lines` has the line of the file that each point is on.
 pub data Survey { points: List<Point>, lines: List<Int> }
 
 pub data SurveyError { line: Int, message: Text }
+
+pub spec fn has_one_height_per_spot(survey: [Point]) -> Bool {
+  every a in survey {
+    every b in survey {
+      if a.x == b.x and a.y == b.y { a.z == b.z }
+    }
+  }
+}
 
 const line_breaks = ascii_set("\r\n")
 
