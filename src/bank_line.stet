@@ -3,13 +3,14 @@ import ./banks { is_in_stretch, is_straight_bank, keeps_bank_edges, lengthen, st
 import ./cover { folds_only, is_counterclockwise }
 import ./delaunay
 import ./folding { flip_unchecked }
-import ./geometry { Point, dot, lies_on, on_way_in_turn, same_spot, turn }
+import ./geometry { Point, lies_on, on_way_in_turn, same_spot, turn }
 import ./insertion { insert }
+import ./joined { bank_points_on, is_joined }
 import ./locate { Locator, spokes_of }
 import ./mesh {
-  MarkedStretch, Mesh, PointId, SideId, StretchId, faces_twin, may_mark, next, previous, sides_of,
+  MarkedStretch, Mesh, PointId, SideId, faces_twin, may_mark, next, previous, sides_of,
 }
-import ./nearby { Stretch, pairs_along, stretches_of }
+import ./nearby { Stretch }
 import ./revision {
   adds_only_measured, is_revision, keeps_pond, keeps_unmeasured, may_leave_out, revisions_chain,
 }
@@ -83,65 +84,6 @@ pub fn mark(surface: Surface, line: [Point]) -> Surface {
   }
 
   Surface.of_edited(mesh)
-}
-
-// The points of banks that are exactly on each stretch of a line, from its start.
-fn bank_points_on(mesh: Mesh, line: [Point]) -> Map<Stretch, List<PointId>> {
-  ids = Map.of(
-    mesh.sides.filter(side => side.is_bank()),
-    side => (mesh.points[side.from], side.from),
-  )
-  pairs = pairs_along(ids.keys(), stretches_of(line))
-  var found = Map<Stretch, List<PointId>>()
-  for (point, stretch) in pairs.sorted_by(((point, stretch)) => dot(stretch.start, point, point)) {
-    if point.is_on(stretch.start, stretch.end) { found.get_or_insert(stretch, []).push(ids[point]) }
-  }
-
-  found
-}
-
-// Whether two points are part of one stretch, however it's been bent, or of a row of stretches that
-// meet at points between them. A stretch is saved as such a row if it ran along an older bank, or
-// if an earlier version marked it through an old point.
-fn is_joined(
-  mesh: Mesh,
-  start: PointId,
-  between: [PointId],
-  end: PointId,
-  edit locator: Locator,
-) -> Bool {
-  proved require start < mesh.points.size
-  claim if result { is_straight_bank(mesh, start, end, end) }
-
-  if stretches_at(mesh, end, edit locator).is_empty() { return false }
-
-  // A point at which the row has reached each stretch.
-  var reached = Map<StretchId, PointId>()
-  for stretch in stretches_at(mesh, start, edit locator) { reached[stretch] = start }
-  for point in between + [end] {
-    invariant every stretch, from in reached {
-      from < mesh.points.size
-        and is_in_stretch(mesh, stretch, from)
-        and is_straight_bank(mesh, start, end, from)
-    }
-
-    stretches = stretches_at(mesh, point, edit locator)
-    from = stretches.filter_map(stretch => reached.get(stretch)).first() else continue
-    if not mesh.points[point].is_on(mesh.points[from], mesh.points[end]) { continue }
-    proof lengthen(mesh, start, end, from, point)
-    if point == end { return true }
-    for stretch in stretches { reached[stretch] = point }
-  }
-
-  false
-}
-
-// One edge of the rim only has a side that ends at the point.
-fn stretches_at(mesh: Mesh, point: PointId, edit locator: Locator) -> List<StretchId> {
-  claim every stretch in result { is_in_stretch(mesh, stretch, point) }
-
-  spokes = spokes_of(mesh, point, edit locator)
-  (spokes + spokes.map(previous)).filter_map(side => mesh.sides[side].stretch)
 }
 
 // The way to the next point that's exactly on a line. The first side that it crosses runs from the
