@@ -1,29 +1,22 @@
 // Marks a bank inside the pond, such as a dike or the foot of a slope, along a line of points.
 import ./banks { is_in_stretch, is_straight_bank, keeps_bank_edges, lengthen, stays_straight_bank }
-import ./cover { folds_only, is_counterclockwise }
+import ./clearing { clear_way }
+import ./cover { is_counterclockwise }
 import ./delaunay
-import ./folding { flip_unchecked }
-import ./geometry { Point, lies_on, on_way_in_turn, same_spot, turn }
+import ./geometry { Point, lies_on, on_way_in_turn, same_spot }
 import ./insertion { insert }
 import ./joined { bank_points_on, is_joined }
 import ./locate { Locator, spokes_of }
-import ./mesh {
-  MarkedStretch, Mesh, PointId, SideId, faces_twin, may_mark, next, previous, sides_of,
-}
+import ./mesh { MarkedStretch, Mesh, PointId, SideId, may_mark, sides_of }
 import ./nearby { Stretch }
 import ./revision {
   adds_only_measured, is_revision, keeps_pond, keeps_unmeasured, may_leave_out, revisions_chain,
 }
 import ./surface { Surface }
 import ./survey { has_one_height_per_spot }
+import ./way { Obstacle, leads_toward, next_leg }
 
 part proofs/bank_line
-
-pub table Obstacle | message: Str {
-  outside          | "the point is outside the pond"
-  leaves_pond      | "the bank would leave the pond on its way to this point"
-  crosses_bank     | "the bank would cross another on its way here, so add a point where they meet"
-}
 
 // The position in the line of the point that couldn't be reached, and why.
 pub data Blocked { at: Int, obstacle: Obstacle }
@@ -86,10 +79,9 @@ pub fn mark(surface: Surface, line: [Point]) -> Surface {
   Surface.of_edited(mesh)
 }
 
-// The way to the next point that's exactly on a line. The first side that it crosses runs from the
-// line's right to its left.
-type Leg = along(side: SideId, reached: PointId) | across(first: SideId)
-
+// Joins two points by a straight bank. That takes two walks along the way, one to clear it and one
+// to mark it. A stretch is marked all at once, from a list of its sides. Flips renumber sides, and
+// clearing a leg makes no claim about unmarked ones, so the list is only made once flips are over.
 fn join(edit mesh: Mesh, start: PointId, end: PointId, edit locator: Locator) {
   proved require is_counterclockwise(mesh), start < mesh.points.size, end < mesh.points.size
   claim if succeeds {
@@ -101,37 +93,10 @@ fn join(edit mesh: Mesh, start: PointId, end: PointId, edit locator: Locator) {
 
   claim never fails :outside
 
-  var from = start, disturbed = List<SideId>()
-  while from != end {
-    spec earlier = mesh
-    spokes = spokes_of(mesh, from, edit locator)
-    match next_leg(mesh, spokes, mesh.points[end]) {
-      :along(_, reached) => from = reached
-      :across(first) => disturbed.append(clear_leg(edit mesh, first, mesh.points[end]))
-    }
+  disturbed = clear_way(edit mesh, start, end, edit locator)
 
-    proof revisions_chain(old mesh, earlier, mesh)
-  }
-
-  mark_way(edit mesh, start, end, edit locator)
-  spec marked = mesh
-  delaunay.relax(edit mesh, disturbed.flat_map(side => sides_of(side)))
-  proof stays_straight(marked, mesh, start, end, end)
-}
-
-// Marks the edges that run straight from one point to another. A bank's tolerance narrows to
-// nothing at its ends, so they make a single one, unless an edge is in an older bank already.
-fn mark_way(edit mesh: Mesh, start: PointId, end: PointId, edit locator: Locator) {
-  proved require is_counterclockwise(mesh), start < mesh.points.size, end < mesh.points.size
-  claim if succeeds {
-    mesh.points == old mesh.points
-      and is_counterclockwise(mesh)
-      and is_revision(old mesh, mesh)
-      and is_straight_bank(mesh, start, end, end)
-  }
-
-  claim never fails :outside
-
+  // A bank's tolerance narrows to nothing at a stretch's ends, so the edges make a single stretch,
+  // unless one of them is in an older stretch already.
   var from = start
   while from != end {
     invariant is_counterclockwise(mesh) and is_revision(old mesh, mesh)
@@ -150,6 +115,12 @@ fn mark_way(edit mesh: Mesh, start: PointId, end: PointId, edit locator: Locator
     proof lengthen(mesh, start, end, from, reached)
     from = reached
   }
+
+  // This has to come last, or it could flip the way's edges back before they're marked.
+  spec marked = mesh
+  delaunay.relax(edit mesh, disturbed.flat_map(side => sides_of(side)))
+  proof stays_straight(marked, mesh, start, end, end)
+  proof revisions_chain(old mesh, marked, mesh)
 }
 
 // The next edge of a cleared way if it's marked, or else all those up to one that is, and the point
@@ -185,102 +156,4 @@ fn next_edges(
   }
 
   (edges, end)
-}
-
-fn next_leg(mesh: Mesh, spokes: [SideId], target: Point) -> Leg {
-  claim if succeeds and result is :along(side, reached) {
-    side < mesh.sides.size and any spoke in spokes {
-      spoke < mesh.sides.size and leads_toward(mesh, side, mesh.sides[spoke].from, reached, target)
-    }
-  }
-
-  claim never fails :outside
-
-  for spoke in spokes {
-    (a, b, c) = mesh.corners(spoke)
-    if b.is_on(a, target) { return :along(spoke, mesh.sides[spoke].to) }
-    if c.is_on(a, target) {
-      return :along(previous(spoke), mesh.sides[previous(spoke)].from)
-    }
-
-    if turn(a, target, b) < 0 < turn(a, target, c) { return :across(next(spoke)) }
-  }
-
-  fail Obstacle.leaves_pond
-}
-
-// Flips the edges that a line crosses until one runs along it, and returns a side of each triangle
-// that has changed. Some are folded on the way, since between two straight rows of points, flips
-// that fold nothing would take time in the square of their length.
-fn clear_leg(edit mesh: Mesh, first: SideId, target: Point) -> List<SideId> {
-  proved require is_counterclockwise(mesh)
-  claim if succeeds {
-    mesh.points == old mesh.points and is_counterclockwise(mesh) and is_revision(old mesh, mesh)
-  }
-
-  claim never fails :outside
-
-  // Each crossed edge in turn becomes a spoke of the line's origin.
-  origin = mesh.apex(first)
-  var side = first, on_right = 0, on_left = 0, changed = List<SideId>()
-  loop {
-    invariant mesh.points == old mesh.points
-      and is_revision(old mesh, mesh)
-      and folds_only(mesh, changed)
-
-    twin = mesh.sides[side].twin else fail Obstacle.leaves_pond
-    if mesh.sides[side].is_bank() { fail Obstacle.crosses_bank }
-    offset = turn(origin, target, mesh.apex(twin))
-    spec earlier = mesh
-    flip_unchecked(edit mesh, side, edit changed)
-    proof revisions_chain(old mesh, earlier, mesh)
-    if offset == 0 { break }
-    if offset > 0 {
-      on_left += 1
-    } else {
-      on_right += 1
-      side = previous(twin)
-    }
-  }
-
-  last_on_right = cut_corners(edit mesh, previous(first), on_right, edit changed)
-  _ = cut_corners(edit mesh, mesh.next_spoke(last_on_right), on_left, edit changed)
-  for at, each in changed {
-    invariant folds_only(mesh, changed[at..])
-
-    (a, b, c) = mesh.corners(each)
-    proof faces_twin(mesh, each)
-    if turn(a, b, c) <= 0 { panic("no fold is left once the convex corners are cut off") }
-  }
-
-  changed
-}
-
-// Cuts off each convex corner among the tips of the `count` spokes after `start`, and returns the
-// last that stays. An edge led from each tip to the line, so such a corner holds no other. What's
-// left bulges toward the origin, which can see all of it.
-fn cut_corners(edit mesh: Mesh, start: SideId, count: Int, edit changed: List<SideId>) -> SideId {
-  claim mesh.points == old mesh.points and is_revision(old mesh, mesh)
-  claim if folds_only(old mesh, old changed) { folds_only(mesh, changed) }
-
-  var spoke = start, kept = 0
-  for _ in 0..count {
-    spoke = mesh.next_spoke(spoke)
-    kept += 1
-
-    // A flip puts the spoke before this one in its place.
-    while kept > 0 and is_convex(mesh, spoke) {
-      spec earlier = mesh
-      flip_unchecked(edit mesh, spoke, edit changed)
-      proof revisions_chain(old mesh, earlier, mesh)
-      kept -= 1
-    }
-  }
-
-  spoke
-}
-
-fn is_convex(mesh: Mesh, spoke: SideId) -> Bool {
-  (right, tip, left) = mesh.ear(spoke)
-  turn(right, tip, left) > 0
 }

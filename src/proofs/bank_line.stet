@@ -1,15 +1,6 @@
 // Why the part of a line that's been marked stays marked.
 part of bank_line
 
-// A side joins two points, and the second is on the way from the first to the target.
-spec fn leads_toward(mesh: Mesh, side: Int, from: Int, to: Int, target: Point) -> Bool {
-  mesh.sides.get(side) is some(edge)
-    and ((edge.from == from and edge.to == to) or (edge.from == to and edge.to == from))
-    and mesh.points.get(from) is some(here)
-    and mesh.points.get(to) is some(there)
-    and lies_on(there, here, target)
-}
-
 // The first edge touches `start`, and the last touches a point that's on the way from there to
 // `end`.
 spec fn runs_toward(mesh: Mesh, edges: [SideId], start: Int, reached: Int, end: Int) -> Bool {
