@@ -29,32 +29,33 @@ pub fn summary(surface: Surface) -> Text {
   parts.join(", ")
 }
 
-pub fn disagreement_notes(found: [Disagreement]) -> List<Text> {
-  var notes = found.first_items(named_disagreements).map(each => {
-    side = if each.difference < 0 { "below" } else { "above" }
-    "old point {spot_text(each.point)} is {meters(each.difference.abs())} m {side} the new bank"
-  })
-
-  unnamed = found.size - notes.size
-  if unnamed > 0 {
-    more = unnamed.with_noun("more old point disagrees", "more old points disagree")
-    notes.push("{more} with the new bank")
-  }
-
+// Names the first few items, and counts the rest, as in "2 more joins".
+fn first_few<T>(
+  items: [T],
+  few: Size,
+  singular: Str,
+  plural: Str,
+  name: fn(T) -> Text,
+) -> List<Text> {
+  var notes = items.first_items(few).map(name)
+  if items.size > few { notes.push((items.size - few).with_noun(singular, plural)) }
   notes
 }
 
+pub fn disagreement_notes(found: [Disagreement]) -> List<Text> {
+  singular = "more old point disagrees with the new bank"
+  plural = "more old points disagree with the new bank"
+  first_few(found, named_disagreements, singular, plural, each => {
+    side = if each.difference < 0 { "below" } else { "above" }
+    "old point {spot_text(each.point)} is {meters(each.difference.abs())} m {side} the new bank"
+  })
+}
+
 pub fn raise_notes(raised: [Raise]) -> List<Text> {
-  var notes = raised.first_items(named_raises).map(raise => {
+  (singular, plural) = ("more bank point is raised", "more bank points are raised")
+  first_few(raised, named_raises, singular, plural, raise => {
     "bank point {spot_text(raise.point)} is raised by {meters(raise.rise)} m"
   })
-
-  unnamed = raised.size - notes.size
-  if unnamed > 0 {
-    notes.push(unnamed.with_noun("more bank point is raised", "more bank points are raised"))
-  }
-
-  notes
 }
 
 pub fn level_table(table: LevelTable) -> Text {
@@ -78,22 +79,14 @@ fn holding_cells(holding: Holding) -> Text {
 
 // The deepest pools are the ones that get named.
 fn pool_notes(changes: PoolChanges) -> List<Text> {
-  formed = changes.formed.map(pool => "pool forms at {spot_text(pool)} above {meters(pool.z)}")
-  joins = changes.joins.sorted_by(join => join.pool.z).map(join => {
-    "pool at {spot_text(join.pool)} joins {spot_text(join.deeper)} above {meters(join.sill.z)}"
+  formed = first_few(changes.formed, named_per_row, "more pool forms", "more pools form", pool => {
+    "pool forms at {spot_text(pool)} above {meters(pool.z)}"
   })
 
-  shortened(formed, "more pool forms", "more pools form")
-    + shortened(joins, "more join", "more joins")
-}
-
-fn shortened(take notes: List<Text>, singular: Str, plural: Str) -> List<Text> {
-  if notes.size > named_per_row {
-    unnamed = notes.split_off(named_per_row)
-    notes.push(unnamed.size.with_noun(singular, plural))
-  }
-
-  notes
+  joins = changes.joins.sorted_by(join => join.pool.z)
+  formed + first_few(joins, named_per_row, "more join", "more joins", join => {
+    "pool at {spot_text(join.pool)} joins {spot_text(join.deeper)} above {meters(join.sill.z)}"
+  })
 }
 
 pub fn pool_list(pools: [Pool]) -> Text {
