@@ -2,31 +2,15 @@
 import cli
 import io
 import ./bank_line { is_banked }
-import ./banks { keeps_bank_edges }
 import ./cover { is_in_pond }
 import ./disagreement { Disagreement, is_ranked, lists_disagreements }
 import ./files { Refusal }
-import ./geometry { Point }
 import ./outline
-import ./patch { Patched, patch }
-import ./replacement { OldPoints, accounts_for, replace_floor }
-import ./replacement_rules { has_new_floor, only_raises_inner_banks }
+import ./patch_steps { Count }
 import ./report
-import ./revision { adds_only_measured, keeps_pond, keeps_unmeasured, may_leave_out }
-import ./sight { Reach }
-import ./snap { SnapDistance, are_landings, is_snapped, spares_old_points }
+import ./revision { only_measured_changes }
 import ./surface { Surface }
-import ./survey { Survey, find_conflict, has_one_height_per_spot }
-import ./units { spot_text }
 import ./winding { Spot, winding }
-
-// Nothing has changed but the points that were measured.
-spec fn only_measured_changes(before: Surface, points: [Point], after: Surface) -> Bool {
-  keeps_unmeasured(points, before.mesh.points, after.mesh.points)
-    and adds_only_measured(points, before.mesh.points, after.mesh.points)
-    and keeps_bank_edges(before.mesh, after.mesh)
-    and keeps_pond(before.mesh, after.mesh)
-}
 
 pub fn new_surface(file: cli.File, out: cli.File) {
   claim if succeeds { files.save_surface returned _ }
@@ -60,7 +44,7 @@ pub fn mark_bank(file: cli.File, line_file: cli.File, out: cli.File) {
       and inputs.has(line_file)
       and last files.load_surface(file) returned before
       and last files.load_survey(line_file) returned line
-      and only_measured_changes(before, line.points, saved)
+      and only_measured_changes(before.mesh, line.points, saved.mesh)
       and (every point in line.points { saved.mesh.points.has(point) })
       and every at in 1..line.points.size {
         is_banked(saved.mesh, line.points[at - 1], line.points[at])
@@ -89,158 +73,59 @@ pub fn mark_bank(file: cli.File, line_file: cli.File, out: cli.File) {
   print_disagreements(disagreement.find(before.mesh.points, line.points))
 }
 
-fn print_disagreements(found: [Disagreement]) {
-  for note in report.disagreement_notes(found) { io.print_error("note: {note}") }
-}
+fn print_disagreements(found: [Disagreement]) { print_messages(report.disagreement_notes(found)) }
 
 pub fn patch_surface(
   file: cli.File,
   survey_file: cli.File,
   out: cli.File,
-  skip_outside: Bool,
-  snap_distance: SnapDistance?,
-  reach: Reach?,
+  options: patch_steps.Options,
 ) -> Surface {
-  // Unless it's told to skip some, every measured point is in the surface that it saves, at the
-  // spot where it landed.
+  // What it saves and counts is what `patch_steps.run` made of the two files.
   claim before files.save_surface(to, saved, inputs) {
     to == out
       and inputs.has(file)
       and inputs.has(survey_file)
       and last files.load_surface(file) returned before
       and last files.load_survey(survey_file) returned survey
-      and last patch(before, points) returned plain
-      and (if snap_distance is some(near) {
-        are_landings(points, survey.points, before.mesh.points, near)
-          and spares_old_points(before.mesh.points, survey.points, near, plain.surface.mesh.points)
-      } else {
-        points == survey.points
-      })
-      and only_measured_changes(before, points, plain.surface)
-      and (if reach is some(millimeters) {
-        has_new_floor(plain.surface.mesh, points, millimeters, saved.mesh.points)
-          and only_raises_inner_banks(plain.surface.mesh, saved.mesh)
-      } else {
-        saved == plain.surface
-      })
-      and every point in points {
-        saved.mesh.points.has(point) or (skip_outside and may_leave_out(before.mesh, point))
-      }
+      and last patch_steps.run(before, survey, options) returned outcome
+      and saved == outcome.surface
   }
 
   claim if succeeds {
-    any files.save_surface(_, saved, _) returned _ { saved == result }
+    print_counts called and any files.save_surface(_, saved, _) returned _ { saved == result }
   }
 
-  // It counts the snapped shots if it's given a snap distance, and only once it has saved.
-  claim if succeeds and snap_distance is not none { print_snapped called }
-  claim before print_snapped(count) {
+  claim before print_counts(counts, _) {
     files.save_surface returned _
       and last files.load_surface(file) returned before
       and last files.load_survey(survey_file) returned survey
-      and snap_distance is some(near)
-      and count == survey.points.count(shot => is_snapped(shot, before.mesh.points, near))
-  }
-
-  // It accounts for the old points if it's given a reach, and only once it has saved.
-  claim if succeeds and reach is not none { print_old_points called }
-  claim before print_old_points(found) {
-    files.save_surface returned _
-      and last patch(_, points) returned plain
-      and reach is some(millimeters)
-      and accounts_for(found, plain.surface.mesh, points, millimeters)
+      and last patch_steps.run(before, survey, options) returned outcome
+      and counts == outcome.counts
   }
 
   before = files.load_surface(file)
-  var survey = files.load_survey(survey_file), snapped: Int? = none
-  if snap_distance is some(millimeters) {
-    snapped = snap_survey(edit survey, survey_file, before, millimeters)
+  survey = files.load_survey(survey_file)
+  outcome = patch_steps.run(before, survey, options) catch fault {
+    fail Refusal(survey_file, report.fault_reasons(fault))
   }
 
-  patched = patch(before, survey.points)
-  outside = outside_messages(survey, patched)
-  if not outside.is_empty() and not skip_outside {
-    fail Refusal(survey_file, outside + ["to leave such points out, add --skip-outside"])
-  }
-
-  added = patched.surface.mesh.points.size - before.mesh.points.size
-  remeasured = survey.points.size - added - outside.size
-  var revised = take patched.surface, old_points: OldPoints? = none
-  if reach is some(millimeters) {
-    replaced = replace_floor(revised, survey.points, millimeters)
-    revised = take replaced.surface
-    old_points = take replaced.old_points
-  }
-
-  save(out, revised, inputs: [file, survey_file])
-  for message in outside { io.print_error("skipped {survey_file.text()}: {message}") }
-  io.print_error("points: {added} added, {remeasured} remeasured, {outside.size} skipped")
-  if snapped is some(count) { print_snapped(count) }
-  if old_points is some(found) { print_old_points(found) }
-  revised
+  save(out, outcome.surface, inputs: [file, survey_file])
+  print_counts(outcome.counts, survey_file)
+  outcome.surface
 }
 
-// Returns how many shots have moved. A point can't take two heights, and neither is chosen.
-fn snap_survey(
-  edit survey: Survey,
-  file: cli.File,
-  before: Surface,
-  snap_distance: SnapDistance,
-) -> Int {
-  claim if fails {
-    any spots: List<Point> {
-      are_landings(spots, old survey.points, before.mesh.points, snap_distance)
-        and not has_one_height_per_spot(spots)
-    }
+fn print_counts(counts: [Count], survey_file: cli.File) {
+  for count in counts {
+    print_messages(report.count_messages(count, survey_file.text()))
   }
-
-  claim if succeeds {
-    are_landings(survey.points, old survey.points, before.mesh.points, snap_distance)
-      and has_one_height_per_spot(survey.points)
-      and result
-        == (old survey.points).count(shot => is_snapped(shot, before.mesh.points, snap_distance))
-  }
-
-  landed = snap.land(survey.points, before.mesh.points, snap_distance)
-  if find_conflict(landed) is some((first, second)) {
-    spot = spot_text(landed[first])
-    fail Refusal(file, [
-      "line {survey.lines[second]}: line {survey.lines[first]} gives another height for the old point at {spot}",
-      "leave one of them out, or give --snap a shorter distance",
-    ])
-  }
-
-  var moved = 0
-  for at, shot in survey.points {
-    if landed[at] != shot { moved += 1 }
-  }
-
-  survey.points = landed
-  moved
 }
 
-fn print_snapped(count: Int) { io.print_error("shots: {count} snapped") }
-
-fn print_old_points(found: OldPoints) {
-  OldPoints { retired, raised, left } = found
-  io.print_error("old points: {retired} retired, {raised.size} raised, {left} left on the floor")
-  for note in report.raise_notes(raised) { io.print_error("note: {note}") }
-}
-
-fn outside_messages(survey: Survey, patched: Patched) -> List<Text> {
-  claim result.size == patched.point_ids.count(id => id is none)
-
-  var messages = List<Text>()
-  for at, id in patched.point_ids {
-    if id is none {
-      messages.push("line {survey.lines[at]}: the point is outside the pond")
-    }
-  }
-
-  messages
+fn print_messages(messages: [Text]) {
+  for message in messages { io.print_error(message) }
 }
 
 fn save(out: cli.File, surface: Surface, inputs: [cli.File]) {
   files.save_surface(out, surface, inputs)
-  io.print_error("wrote {out.text()}: {report.summary(surface)}")
+  io.print_error(report.saved_message(out.text(), surface))
 }

@@ -5,10 +5,11 @@ import ./editing
 import ./files { Refusal }
 import ./geometry { Height }
 import ./level_table { LevelTable }
+import ./patch_steps
 import ./pools
 import ./report
 import ./surface { Surface }
-import ./units { Meters, meters }
+import ./units { Meters }
 
 // Keeps the surveyed floors of evaporation ponds, and works out how much brine they hold.
 type Command =
@@ -65,6 +66,14 @@ PatchOptions is cli.Cli {
   to as "--to LEVEL"
 }
 
+fn PatchOptions.for_steps(self) -> patch_steps.Options {
+  patch_steps.Options {
+    skip_outside: @skip_outside,
+    snap_distance: @snap?.units,
+    reach: @reach?.units,
+  }
+}
+
 // The only way to change a file is to save a whole surface.
 claim never uses files except [files.read, files.save_surface]
 
@@ -76,9 +85,7 @@ fn run(command: Command) {
     :new(file, output) => editing.new_surface(file, output.out)
     :bank(file, line, output) => editing.mark_bank(file, line, output.out)
     :patch(file, survey, options) => {
-      (snap_distance, reach) = (options.snap?.units, options.reach?.units)
-      revised =
-        editing.patch_surface(file, survey, options.out, options.skip_outside, snap_distance, reach)
+      revised = editing.patch_surface(file, survey, options.out, options.for_steps())
       print_volumes(revised, options.step, options.to)
     }
     :volumes(file, options) => print_volumes(files.load_surface(file), options.step, options.to)
@@ -94,10 +101,7 @@ fn print_volumes(surface: Surface, step: Step, top: Level?) {
 
 fn print_pools(surface: Surface, level: Height) {
   brim = surface.brim()
-  if level > brim.z {
-    io.print_error("note: the pond overflows above {meters(brim.z)}")
-  }
-
+  if level > brim.z { io.print_error(report.overflow_note(brim)) }
   print(report.pool_list(pools.at_level(surface, level)))
 }
 

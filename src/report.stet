@@ -1,9 +1,11 @@
-// The text that the commands print.
+// Words the tables, lists, counts and notes that the commands print.
 import ./disagreement { Disagreement }
+import ./geometry { Point }
 import ./level_table { LevelTable }
 import ./mesh { Side }
+import ./patch_steps { Count, Fault }
 import ./pools { Pool, PoolChanges }
-import ./replacement { Raise }
+import ./replacement { OldPoints, Raise }
 import ./surface { Surface }
 import ./surface_file { Contents }
 import ./units { cubic_meters, meters, point_cells, spot_text, square_meters }
@@ -29,6 +31,34 @@ pub fn summary(surface: Surface) -> Text {
   parts.join(", ")
 }
 
+pub fn saved_message(file: Str, surface: Surface) -> Text { "wrote {file}: {summary(surface)}" }
+
+pub fn count_messages(count: Count, survey_file: Str) -> List<Text> {
+  match count {
+    :points(added, remeasured, skipped) => {
+      skipped.map(line => "skipped {survey_file}: {outside_message(line)}")
+        + ["points: {added} added, {remeasured} remeasured, {skipped.size} skipped"]
+    }
+    :snapped(shots) => ["shots: {shots} snapped"]
+    :old_points(OldPoints { retired, raised, left }) => {
+      ["old points: {retired} retired, {raised.size} raised, {left} left on the floor"]
+        + raise_notes(raised)
+    }
+  }
+}
+
+pub fn fault_reasons(fault: Fault) -> List<Text> {
+  match fault {
+    :outside(lines) => lines.map(outside_message) + ["to leave such points out, add --skip-outside"]
+    :two_heights(first, second, old_point) => [
+      "line {second}: line {first} gives another height for the old point at {spot_text(old_point)}",
+      "leave one of them out, or give --snap a shorter distance",
+    ]
+  }
+}
+
+fn outside_message(line: Int) -> Text { "line {line}: the point is outside the pond" }
+
 // Names the first few items, and counts the rest, as in "2 more joins".
 fn first_few<T>(
   items: [T],
@@ -48,15 +78,19 @@ pub fn disagreement_notes(found: [Disagreement]) -> List<Text> {
   first_few(found, named_disagreements, singular, plural, each => {
     side = if each.difference < 0 { "below" } else { "above" }
     "old point {spot_text(each.point)} is {meters(each.difference.abs())} m {side} the new bank"
-  })
+  }).map(as_note)
 }
 
-pub fn raise_notes(raised: [Raise]) -> List<Text> {
+fn raise_notes(raised: [Raise]) -> List<Text> {
   (singular, plural) = ("more bank point is raised", "more bank points are raised")
   first_few(raised, named_raises, singular, plural, raise => {
     "bank point {spot_text(raise.point)} is raised by {meters(raise.rise)} m"
-  })
+  }).map(as_note)
 }
+
+pub fn overflow_note(brim: Point) -> Text { as_note("the pond overflows above {meters(brim.z)}") }
+
+fn as_note(text: Str) -> Text { "note: {text}" }
 
 pub fn level_table(table: LevelTable) -> Text {
   var text = "level_m,volume_m3,area_m2,pools,notes\n"

@@ -80,3 +80,11 @@ pub spec fn adds_only_measured(survey: [Point], before: [Point], after: [Point])
 pub spec fn may_leave_out(before: Mesh, point: Point) -> Bool {
   not is_in_pond(before, spot_of(point)) or is_by_rim(before, spot_of(point))
 }
+
+// Nothing has changed but the points that were measured.
+pub spec fn only_measured_changes(before: Mesh, points: [Point], after: Mesh) -> Bool {
+  keeps_unmeasured(points, before.points, after.points)
+    and adds_only_measured(points, before.points, after.points)
+    and keeps_bank_edges(before, after)
+    and keeps_pond(before, after)
+}
