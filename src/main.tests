@@ -19,6 +19,18 @@ fn refused(message: Str) -> CommandResult {
   CommandResult { exit_code: 1, stderr: "brine: {message}\n" }
 }
 
+fn refused_as_outside(survey: Str, line: Int) -> CommandResult {
+  refused(
+    "{survey}: line {line}: the point is outside the pond\n"
+      + "brine: {survey}: to leave such points out, add --skip-outside"
+  )
+}
+
+fn refused_as_input(out: Str) -> CommandResult {
+  refused("{out}: it's an input, so choose another name for --out")
+}
+
+// Starts with a square meter as square.bps, and the outline as outline.csv.
 fn with_tool(scene: fn()) {
   scenarios.run(
     main,
@@ -40,33 +52,41 @@ fn with_pond(scene: fn()) {
   })
 }
 
-// Starts with a hectare whose floor is surveyed as floor.bps, and a line across it as dike.csv. One
-// of the floor's points is 3 cm from that line.
-fn with_floor(scene: fn()) {
+// Rows that a test can add to the hectare's floor. One is 3 cm from the dike, and one exactly on
+// it.
+const beside_dike = "50.03,20,0.1"
+const on_dike = "50,50,2"
+
+// Starts with a hectare as empty.bps, its floor with any extra rows as floor.bps, and a line across
+// its middle as dike.csv. The floor has a hollow on each side of that line.
+fn with_floor(extra_rows: Str, scene: fn()) {
   with_tool(() => {
     write_file("rim.csv", "x,y,z\n0,0,2\n100,0,2\n100,100,2\n0,100,2\n")
-    write_file("floor.csv", "x,y,z\n25,48,0\n76,53,0.2\n50.03,20,0.1\n")
+    write_file("floor.csv", "x,y,z\n25,48,0\n76,53,0.2\n{extra_rows}")
     write_file("dike.csv", "x,y,z\n50,0,2\n50,100,2\n")
     expect run_command("new rim.csv -o empty.bps").exit_code == 0
-    expect run_command("patch empty.bps floor.csv -o floor.bps --step 1").stdout.lines()[1..] == [
-      "0.000,0.000,0.000,0,",
-      "1.000,2283.491,4485.208,1,pool forms at (25.000 48.000) above 0.000",
-      "2.000,9404.048,10000.000,1,brim at (0.000 0.000)",
-    ]
+    expect run_command("patch empty.bps floor.csv -o floor.bps").exit_code == 0
     scene()
   })
 }
 
 // The same, with the dike marked as pond.bps.
-fn with_dike(scene: fn()) {
-  with_floor(() => {
+fn with_dike(extra_rows: Str, scene: fn()) {
+  with_floor(extra_rows, () => {
     expect run_command("bank floor.bps dike.csv -o pond.bps").exit_code == 0
     scene()
   })
 }
 
-const two_pools =
-  "pool forms at (25.000 48.000) above 0.000; pool forms at (50.030 20.000) above 0.100"
+test "a floor with no dike has one pool" with scenarios {
+  with_floor(beside_dike, () => {
+    expect run_command("patch empty.bps floor.csv -o floor.bps --step 1").stdout.lines()[1..] == [
+      "0.000,0.000,0.000,0,",
+      "1.000,2283.491,4485.208,1,pool forms at (25.000 48.000) above 0.000",
+      "2.000,9404.048,10000.000,1,brim at (0.000 0.000)",
+    ]
+  })
+}
 
 test "check describes a sound surface" with scenarios {
   with_tool(() => {
@@ -144,8 +164,7 @@ test "new says what's wrong with an outline, and writes nothing" with scenarios 
 
 test "an input is never overwritten" with scenarios {
   with_tool(() => {
-    expect run_command("new outline.csv -o ./outline.csv")
-      == refused("./outline.csv: it's an input, so choose another name for --out")
+    expect run_command("new outline.csv -o ./outline.csv") == refused_as_input("./outline.csv")
     expect read_file("outline.csv") == outline_csv
   })
 }
@@ -158,8 +177,7 @@ test "patch writes the revised surface, and leaves the old one" with scenarios {
     expect result.exit_code == 0
     expect result.stderr == "wrote may.bps: {summary}points: 3 added, 0 remeasured, 0 skipped\n"
     expect run_command("check may.bps") == CommandResult { stdout: "ok: {summary}" }
-    expect run_command("patch pond.bps survey.csv -o pond.bps")
-      == refused("pond.bps: it's an input, so choose another name for --out")
+    expect run_command("patch pond.bps survey.csv -o pond.bps") == refused_as_input("pond.bps")
     expect read_file_bytes("pond.bps") == before
   })
 }
@@ -167,10 +185,7 @@ test "patch writes the revised surface, and leaves the old one" with scenarios {
 test "a point outside the pond stops a patch, unless it may be skipped" with scenarios {
   with_pond(() => {
     write_file("s.csv", "x,y,z\n5,5,0\n31,5,0\n0,0,1.1\n")
-    expect run_command("patch pond.bps s.csv -o may.bps") == refused(
-      "s.csv: line 3: the point is outside the pond\n"
-        + "brine: s.csv: to leave such points out, add --skip-outside"
-    )
+    expect run_command("patch pond.bps s.csv -o may.bps") == refused_as_outside("s.csv", line: 3)
     expect read_file_bytes("may.bps") is none
 
     result = run_command("patch pond.bps s.csv -o may.bps --skip-outside")
@@ -323,33 +338,32 @@ test "every command refuses a damaged surface, and leaves the output alone" with
 }
 
 test "a crest point 50 mm off the rim is on it, and one 51 mm off isn't" with scenarios {
-  with_dike(() => {
+  notes = "pool forms at (25.000 48.000) above 0.000; pool forms at (50.030 20.000) above 0.100"
+  with_dike(beside_dike, () => {
     write_file("crest.csv", "x,y,z\n30,0.05,1.5\n70,0.051,1.2\n")
     write_file("outer.csv", "x,y,z\n20,100.05,1.2\n")
     write_file("far.csv", "x,y,z\n20,100.051,1.2\n")
     expect run_command("patch pond.bps crest.csv -o crest.bps --step 1").stdout.lines()[1..] == [
       "0.000,0.000,0.000,0,",
-      "1.000,1313.134,3481.565,2,{two_pools}",
+      "1.000,1313.134,3481.565,2,{notes}",
       "1.500,3818.596,6651.812,2,brim at (30.000 0.050)",
     ]
     expect run_command("patch pond.bps outer.csv -o outer.bps --step 1").stdout.lines()[1..] == [
       "0.000,0.000,0.000,0,",
-      "1.000,1350.375,3551.442,2,{two_pools}",
+      "1.000,1350.375,3551.442,2,{notes}",
       "1.200,2177.227,4739.987,2,brim at (20.000 100.050)",
     ]
     expect run_command("check outer.bps") == CommandResult {
       stdout: "ok: 10 points, 11 triangles, 7 rim edges, 1 inner bank edge, 10001.250 m2\n",
     }
 
-    expect run_command("patch pond.bps far.csv -o far.bps") == refused(
-      "far.csv: line 2: the point is outside the pond\n"
-        + "brine: far.csv: to leave such points out, add --skip-outside"
-    )
+    expect run_command("patch pond.bps far.csv -o far.bps")
+      == refused_as_outside("far.csv", line: 2)
   })
 }
 
 test "a notch that's measured 3 cm off a dike joins its pools" with scenarios {
-  with_dike(() => {
+  with_dike(beside_dike, () => {
     write_file("notch.csv", "x,y,z\n49.97,70,0.5\n")
     expect run_command("patch pond.bps notch.csv -o notch.bps --step 1").stdout.lines()[1..] == [
       "0.000,0.000,0.000,0,",
@@ -360,7 +374,7 @@ test "a notch that's measured 3 cm off a dike joins its pools" with scenarios {
 }
 
 test "bank names an old point that disagrees with its line, and leaves it out" with scenarios {
-  with_floor(() => {
+  with_floor(beside_dike, () => {
     expect run_command("bank floor.bps dike.csv -o pond.bps") == CommandResult {
       stderr: "wrote pond.bps: 9 points, 10 triangles, 6 rim edges, 1 inner bank edge, 10000.000 m2\n"
         + "note: old point (50.030 20.000) is 1.900 m below the new bank\n",
@@ -399,12 +413,11 @@ test "bank names the ten greatest differences, and counts the rest" with scenari
 }
 
 test "a bank that's refused names no old points" with scenarios {
-  with_floor(() => {
+  with_floor(beside_dike, () => {
     write_file("long.csv", "x,y,z\n50,0,2\n50,100,2\n50,101,2\n")
     expect run_command("bank floor.bps long.csv -o pond.bps")
       == refused("long.csv: line 4: the point is outside the pond")
-    expect run_command("bank floor.bps dike.csv -o floor.bps")
-      == refused("floor.bps: it's an input, so choose another name for --out")
+    expect run_command("bank floor.bps dike.csv -o floor.bps") == refused_as_input("floor.bps")
   })
 }
 
@@ -566,12 +579,10 @@ test "patch names the ten greatest rises, and counts the rest" with scenarios {
 test "a patch that's refused says nothing of the old points" with scenarios {
   with_may(() => {
     write_file("s.csv", "x,y,z\n12,18,0.3\n101,5,0\n")
-    expect run_command("patch may.bps s.csv -o a.bps --replace 10") == refused(
-      "s.csv: line 3: the point is outside the pond\n"
-        + "brine: s.csv: to leave such points out, add --skip-outside"
-    )
+    expect run_command("patch may.bps s.csv -o a.bps --replace 10")
+      == refused_as_outside("s.csv", line: 3)
     expect run_command("patch may.bps june.csv -o may.bps --replace 10")
-      == refused("may.bps: it's an input, so choose another name for --out")
+      == refused_as_input("may.bps")
   })
 }
 
@@ -617,10 +628,8 @@ test "shots land on a corner, a repaired notch and the floor, and are counted" w
     expect run_command("patch may.bps june.csv -o june.bps --snap 0.05 --step 0.5")
       == CommandResult { stdout: table, stderr: messages }
     expect run_command("check june.bps") == CommandResult { stdout: "ok: {summary}\n" }
-    expect run_command("patch may.bps june.csv -o plain.bps --step 0.5") == refused(
-      "june.csv: line 2: the point is outside the pond\n"
-        + "brine: june.csv: to leave such points out, add --skip-outside"
-    )
+    expect run_command("patch may.bps june.csv -o plain.bps --step 0.5")
+      == refused_as_outside("june.csv", line: 2)
   })
 }
 
@@ -687,7 +696,7 @@ test "only the shots that moved are counted as snapped, even if there are none" 
 }
 
 test "a shot lands on a floor point across a dike, which stays as it was" with scenarios {
-  with_dike(() => {
+  with_dike(beside_dike, () => {
     write_file("near.csv", "x,y,z\n49.99,20,0.3\n")
     write_file("exact.csv", "x,y,z\n50.03,20,0.3\n")
     expect run_command("patch pond.bps near.csv -o near.bps --snap 0.05").exit_code == 0
@@ -711,31 +720,15 @@ test "two heights for one stake stop a patch, and both lines are named" with sce
 test "a patch that's refused says nothing of its snapped shots" with scenarios {
   with_stakes(() => {
     write_file("s.csv", "x,y,z\n30.01,42,0.2\n101,5,0\n")
-    expect run_command("patch may.bps s.csv -o a.bps --snap 0.05") == refused(
-      "s.csv: line 3: the point is outside the pond\n"
-        + "brine: s.csv: to leave such points out, add --skip-outside"
-    )
+    expect run_command("patch may.bps s.csv -o a.bps --snap 0.05")
+      == refused_as_outside("s.csv", line: 3)
     expect run_command("patch may.bps june.csv -o may.bps --snap 0.05")
-      == refused("may.bps: it's an input, so choose another name for --out")
-  })
-}
-
-// Starts with a hectare as empty.bps, its floor with these extra shots as floor.bps, and a dike
-// across that as pond.bps.
-fn with_two_pools(extra_rows: Str, scene: fn()) {
-  with_tool(() => {
-    write_file("rim.csv", "x,y,z\n0,0,2\n100,0,2\n100,100,2\n0,100,2\n")
-    write_file("floor.csv", "x,y,z\n25,48,0\n76,53,0.2\n{extra_rows}")
-    write_file("dike.csv", "x,y,z\n50,0,2\n50,100,2\n")
-    expect run_command("new rim.csv -o empty.bps").exit_code == 0
-    expect run_command("patch empty.bps floor.csv -o floor.bps").exit_code == 0
-    expect run_command("bank floor.bps dike.csv -o pond.bps").exit_code == 0
-    scene()
+      == refused_as_input("may.bps")
   })
 }
 
 test "a crest shot joins its dike beside an old point that it was marked through" with scenarios {
-  with_two_pools("50,50,2", () => {
+  with_dike(on_dike, () => {
     write_file("crest.csv", "x,y,z\n50.03,50,1.9\n")
     result = run_command("patch pond.bps crest.csv -o crest.bps --replace 30 --step 0.5")
     expect result.stderr.lines()[2..] == ["old points: 0 retired, 0 raised, 2 left on the floor"]
@@ -750,7 +743,7 @@ test "a crest shot joins its dike beside an old point that it was marked through
 }
 
 test "marking a resurveyed dike again adds no bank, and hides no later notch" with scenarios {
-  with_two_pools("", () => {
+  with_dike("", () => {
     write_file("crest.csv", "x,y,z\n50.03,50,1.95\n")
     write_file("notch.csv", "x,y,z\n50.03,70,0.5\n")
     expect run_command("patch pond.bps crest.csv -o crest.bps").exit_code == 0
@@ -764,7 +757,7 @@ test "marking a resurveyed dike again adds no bank, and hides no later notch" wi
 }
 
 test "a dike with an old point and a crest shot can be marked again" with scenarios {
-  with_two_pools("50,50,2", () => {
+  with_dike(on_dike, () => {
     write_file("crest.csv", "x,y,z\n50.03,50,1.9\n")
     write_file("notch.csv", "x,y,z\n50.03,70,0.5\n")
     expect run_command("patch pond.bps crest.csv -o crest.bps --replace 30").exit_code == 0
@@ -786,7 +779,7 @@ test "a line along a bent rim or dike takes its heights, and names old points" w
     ("0,0,2.5\n40,0.02,2.5", "(30.000 0.030) is 0.600 m below"),
     ("50,100,2.5\n50.02,10,2.5", "(49.970 50.000) is 0.600 m below"),
   )
-  with_two_pools("", () => {
+  with_dike("", () => {
     write_file("crest.csv", "x,y,z\n30,0.03,1.9\n49.97,50,1.9\n50.04,70,2.5\n")
     write_file("line.csv", "x,y,z\n{rows}")
     expect run_command("patch pond.bps crest.csv -o crest.bps").exit_code == 0
@@ -800,7 +793,7 @@ test "a line along a bent rim or dike takes its heights, and names old points" w
 
 test "ditto marks in a column of notes stop every command, which names their line" with scenarios {
   command = each("patch pond.bps", "bank pond.bps", "new")
-  with_two_pools("", () => {
+  with_dike("", () => {
     write_file("ditto.csv", "x,y,z,note\n25,48,0,salt\n30,30,0.1,\"\n76,53,-0.5,\"\n")
     expect run_command("{command} ditto.csv -o ditto.bps")
       == refused("ditto.csv: line 3: a quoted cell runs past the end of its line")
@@ -860,7 +853,7 @@ test "a three-cornered pond goes from its outline to its pools" with scenarios {
 
     saved = read_file_bytes("may.bps")
     expect run_command("patch may.bps may.csv -o may.bps --skip-outside")
-      == refused("may.bps: it's an input, so choose another name for --out")
+      == refused_as_input("may.bps")
     expect read_file_bytes("may.bps") == saved
 
     expect run_command("volumes may.bps --step 0.5 --to 1.25")
