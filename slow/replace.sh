@@ -1,6 +1,6 @@
 #!/bin/sh
-# A million points over a million old ones, in a pond of 1,000 by 500 m. The owner allows 30 seconds
-# for each run. Start this from the project's top.
+# A million points over a million old ones, in a pond of 1,000 by 500 m. Each run has to take at most
+# 30 seconds. Start this from the project's top.
 set -eu
 
 stet build -o tmp/brine

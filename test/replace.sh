@@ -3,14 +3,9 @@
 # wide. Scripts get a build that's over twice as slow as the real one, so the pond is only 250 m long
 # here. slow/replace.sh makes it 1,000 m, for a million points over a million.
 set -eu
+. "$(dirname "$0")/helpers.sh"
+cpu_seconds=30
 long=${1:-250}
-
-quickly() {
-  if ! (ulimit -t 30 && "$PROGRAM" "$@" > out 2> err); then
-    echo "$*: too slow, or failed: $(tail -1 err)"
-    exit 1
-  fi
-}
 
 # A thousand rows of points at one height, starting so far from the west. They're in every lane of
 # 25 m, or else in every other one.
@@ -24,10 +19,9 @@ survey() {
   }'
 }
 
-printf 'x,y,z\n0,0,2\n%d,0,2\n%d,500,2\n0,500,2\n' $long $long > outline.csv
 survey 0.25 0 1 > may.csv
 survey 0.75 0.03 1 > june.csv
-quickly new outline.csv -o new.bps
+new_rectangle $long 500 2
 quickly patch new.bps may.csv -o may.bps
 for reach in 2 20; do
   quickly patch may.bps june.csv -o june.bps --replace $reach

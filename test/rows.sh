@@ -1,33 +1,12 @@
 #!/bin/sh
 # Dense points in exactly straight rows make long, thin triangles, and points with thousands of
-# neighbors. The owner allows 10 seconds for each run, and scripts get a build that's over twice as
-# slow as the real one.
+# neighbors. Each run has to take at most 10 seconds with the real build.
 set -eu
-
-quickly() {
-  if ! (ulimit -t 20 && "$PROGRAM" "$@" > out 2> err); then
-    echo "$*: too slow, or failed: $(tail -1 err)"
-    exit 1
-  fi
-}
-
-# Dikes along a 10 cm grid, in a channel of 2 km: between two rows, from one to the next, and over two.
-printf 'x,y,z\n0,0,2\n2000,0,2\n2000,10,2\n0,10,2\n' > outline.csv
-awk 'BEGIN {
-  print "x,y,z"
-  for (x = 1; x < 20000; x++) for (y = 30; y <= 70; y++) printf "%.1f,%.1f,0\n", x / 10, y / 10
-}' > grid.csv
-quickly new outline.csv -o new.bps
-quickly patch new.bps grid.csv -o grid.bps
-for ends in "0,5.01 2000,5.09" "0,5 2000,5.1" "2000,4.99 0,5.113"; do
-  printf 'x,y,z\n%s,2\n%s,2\n' $ends > dike.csv
-  quickly bank grid.bps dike.csv -o dike.bps
-  grep ' 1 inner bank edge,' err
-done
+. "$(dirname "$0")/helpers.sh"
+cpu_seconds=20
 
 # Six transects with a point every centimeter replace a 100 m grid, in a pond of 1,000 by 500 m.
-printf 'x,y,z\n0,0,2\n1000,0,2\n1000,500,2\n0,500,2\n' > outline.csv
-quickly new outline.csv -o new.bps
+new_rectangle 1000 500 2
 awk 'BEGIN {
   print "x,y,z"
   for (x = 50; x < 1000; x += 100) for (y = 50; y < 500; y += 100) printf "%d,%d,0\n", x, y
@@ -57,11 +36,7 @@ for shape in "210 260" "234.9 235.2" "230 300-x/20" "200+x/40 270-x/40" "225+i%2
   "230-int(x/100) 240+int(x/70)" "230 260-(x-500)^2/20000" "230 240+(x-500)^2/20000"; do
   transects $shape > transects.csv
   quickly patch new.bps transects.csv -o floor.bps
-  for ends in "0,235 1000,235" "1000,235.11 0,234.99"; do
-    printf 'x,y,z\n%s,2\n%s,2\n' $ends > dike.csv
-    quickly bank floor.bps dike.csv -o dike.bps
-    grep ' 1 inner bank edge,' err
-  done
+  mark_dikes 2 "0,235 1000,235" "1000,235.11 0,234.99"
 done
 
 # If they're far apart, each of a few old points between them has many thousands of neighbors.

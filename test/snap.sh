@@ -2,6 +2,8 @@
 # Reshoots a million stakes with up to 2 cm of error each way, in no useful order. Snapping has to save
 # the same file as a survey of the exact spots. slow/snap.sh also compares how long the two take.
 set -eu
+. "$(dirname "$0")/helpers.sh"
+cpu_seconds=60
 
 # Stakes every half meter, at one height, with so many millimeters of error.
 survey() {
@@ -16,18 +18,10 @@ survey() {
   }'
 }
 
-quickly() {
-  if ! (ulimit -t 60 && "$PROGRAM" "$@" > out 2> err); then
-    echo "$*: too slow, or failed: $(tail -1 err)"
-    exit 1
-  fi
-}
-
-printf 'x,y,z\n0,0,2\n500,0,2\n500,500,2\n0,500,2\n' > outline.csv
 survey 0 0 > may.csv
 survey 0.03 0 > exact.csv
 survey 0.03 20 > june.csv
-quickly new outline.csv -o new.bps
+new_rectangle 500 500 2
 quickly patch new.bps may.csv -o may.bps
 quickly patch may.bps exact.csv -o exact.bps
 quickly patch may.bps june.csv -o june.bps --snap 1

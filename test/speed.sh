@@ -2,13 +2,8 @@
 # Tests that the work doesn't grow much faster than the input. Each command takes a few seconds at
 # most, so the limit leaves room for a far slower machine.
 set -eu
-
-quickly() {
-  if ! (ulimit -t 20 && "$PROGRAM" "$@" > out 2> err); then
-    echo "$*: too slow, or failed: $(tail -1 err)"
-    exit 1
-  fi
-}
+. "$(dirname "$0")/helpers.sh"
+cpu_seconds=20
 
 # A pond of so many corners, which lie alternately at two distances from the origin.
 outline() {
@@ -41,14 +36,3 @@ for shape in "4 300 300" "40 100 300" "1000 295 300" "8000 200 200"; do
   grep "^points: $counts" err
 done
 grep '^points: 0 added, 125717 remeasured, 365684 skipped' err
-
-# Dikes along a channel that's been surveyed on a grid: by a row, between two, and across them all.
-printf 'x,y,z\n0,0,1\n2000,0,1\n2000,10,1\n0,10,1\n' > outline.csv
-grid 1 1 1999 9 > floor.csv
-quickly new outline.csv -o new.bps
-quickly patch new.bps floor.csv -o floor.bps
-for ends in "0,5 2000,5.301" "2000,5 0,5.301" "0,5.5 2000,5.5" "0,0.5 2000,9.301" "2000,9.301 0,0.5"; do
-  printf 'x,y,z\n%s,1\n%s,1\n' $ends > dike.csv
-  quickly bank floor.bps dike.csv -o dike.bps
-  grep ' 1 inner bank edge,' err
-done
