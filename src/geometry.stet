@@ -104,12 +104,17 @@ pub fn Point.is_on(self, a: Point, b: Point) -> Bool {
   turn(a, b, self) == 0 and dot(self, a, b) <= 0
 }
 
+// How far the band of a bank's tolerance goes on each side of the line ab, in the units of `turn`.
+// A point at the band's edge makes this turn with a and b.
+pub fn band_width(a: Point, b: Point) -> Int {
+  bank_tolerance * max((b.x - a.x).abs(), (b.y - a.y).abs())
+}
+
 // Whether this is on the segment ab, give or take the tolerance along x or along y.
 pub fn Point.is_along(self, a: Point, b: Point) -> Bool {
   claim result == lies_along(self, a, b)
 
-  extent = max((b.x - a.x).abs(), (b.y - a.y).abs())
-  dot(self, a, b) <= 0 and turn(a, b, self).abs() <= bank_tolerance * extent
+  dot(self, a, b) <= 0 and turn(a, b, self).abs() <= band_width(a, b)
 }
 
 // Whether this is in the counterclockwise triangle abc, counting its edges.

@@ -6,7 +6,7 @@ import ./cover {
 import ./delaunay
 import ./folding { flip_unchecked }
 import ./geometry {
-  Point, area_of, bank_tolerance, crosses, dot, lies_on, on_edge_is_within, same_spot, turn,
+  Point, area_of, band_width, crosses, dot, lies_on, on_edge_is_within, same_spot, turn,
 }
 import ./locate { Locator }
 import ./mesh {
@@ -172,7 +172,7 @@ fn bank_beside(mesh: Mesh, point: Point, triangle: SideId) -> SideId? {
 // or up to 150 mm along x or y. An edge that lies between them is no farther.
 fn passes_near(mesh: Mesh, side: SideId, point: Point) -> Bool {
   (a, b) = mesh.ends(side)
-  turn(a, b, point) <= 3 * bank_tolerance * max((b.x - a.x).abs(), (b.y - a.y).abs())
+  turn(a, b, point) <= 3 * band_width(a, b)
 }
 
 // Whether a point comes between a bank edge's ends, going along the bank. Dividing any other edge

@@ -1,6 +1,6 @@
 // Finds the points that are along stretches, without comparing every point with every stretch.
 import ./bounds { Bounds, bounds_of, corners_bound_area, holds }
-import ./geometry { Point, area_of, bank_tolerance, dot, lies_along, power_of, turn }
+import ./geometry { Point, band_width, bank_tolerance, dot, lies_along, power_of, turn }
 
 part proofs/nearby
 
@@ -86,7 +86,7 @@ fn may_be_along(bounds: Bounds, stretch: Stretch) -> Bool {
   }
 
   Stretch { start: a, end: b } = stretch
-  limit = bank_tolerance * max((b.x - a.x).abs(), (b.y - a.y).abs())
+  limit = band_width(a, b)
   offsets = bounds.corners().map(corner => turn(a, b, corner))
   offsets.any(offset => offset <= limit)
     and offsets.any(offset => offset >= -limit)
