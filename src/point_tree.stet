@@ -1,6 +1,6 @@
 // Points, in boxes within boxes, so that a search can pass over those that are far away.
 import parallel
-import ./bounds { Bounds, bounds_of, holds }
+import ./bounds { Bounds, bounds_of, holds, square_distance }
 import ./geometry { Height, Point }
 
 // A leaf has points, and any other tree has two halves.
@@ -43,4 +43,12 @@ pub fn PointTree.new(take points: List<Point>) -> PointTree {
   }
 
   PointTree { bounds, lowest, points: [], halves: [one, other], all: proof_only(points) }
+}
+
+// The two halves, with the one that's nearer to a point first, or none for a leaf. A search that
+// starts with that one can often pass over the other.
+pub fn PointTree.halves_from(self, point: Point) -> (read PointTree, read PointTree)? {
+  [one, other] = @halves else return none
+  is_other_nearer = square_distance(other.bounds, point) < square_distance(one.bounds, point)
+  if is_other_nearer { (other, one) } else { (one, other) }
 }

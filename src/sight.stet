@@ -45,22 +45,32 @@ pub fn Sight.lowest_superseding(self, point: Point, enough: Height) -> Height? {
     if @supersedes(shot, point) { result is some(z) and z <= max(shot.z, enough) }
   }
 
-  var search = Search { point, enough }
+  var search = LowestShotSearch { point, enough }
   if @shots is some(shots) { @look_in(shots, edit search) }
   search.lowest
 }
 
-// `screen` is the last one that was in the way.
-data Search { point: Point, enough: Height, lowest: Height? = none, screen: Screen? = none }
+// Looks for the lowest shot that supersedes a point. `screen` is the last one that was in the way.
+data LowestShotSearch {
+  point: Point,
+  enough: Height,
+  lowest: Height? = none,
+  screen: Screen? = none,
+}
 
-fn Search.needs(self, height: Height) -> Bool {
+fn LowestShotSearch.needs(self, height: Height) -> Bool {
   lowest = @lowest else return true
   height < lowest and @enough < lowest
 }
 
 // It has only gone on to lower shots that supersede the point, and to screens that stand for real
 // bank edges.
-spec fn Search.follows(self, was: Search, shots: [Point], sight: Sight) -> Bool {
+spec fn LowestShotSearch.follows(
+  self,
+  was: LowestShotSearch,
+  shots: [Point],
+  sight: Sight,
+) -> Bool {
   @point == was.point
     and @enough == was.enough
     and (if @screen is some(screen) { is_backed(screen, sight.edges.all) })
@@ -70,13 +80,13 @@ spec fn Search.follows(self, was: Search, shots: [Point], sight: Sight) -> Bool 
       }))
 }
 
-spec fn Search.is_done_with(self, shots: [Point], sight: Sight) -> Bool {
+spec fn LowestShotSearch.is_done_with(self, shots: [Point], sight: Sight) -> Bool {
   every shot in shots {
     not @needs(shot.z) or not sees(sight.edges.all, sight.reach, shot, @point)
   }
 }
 
-fn Sight.look_in(self, shots: PointTree, edit search: Search) {
+fn Sight.look_in(self, shots: PointTree, edit search: LowestShotSearch) {
   proved require if search.screen is some(screen) { is_backed(screen, @edges.all) }
   claim search.follows(old search, shots.all, self) and search.is_done_with(shots.all, self)
 
@@ -104,9 +114,7 @@ fn Sight.look_in(self, shots: PointTree, edit search: Search) {
     }
   }
 
-  // The nearer shots are the likelier to be in sight.
-  [one, other] = shots.halves else return
-  first = Int(square_distance(other.bounds, point) < square_distance(one.bounds, point))
-  @look_in(shots.halves[first], edit search)
-  @look_in(shots.halves[1 - first], edit search)
+  (nearer, farther) = shots.halves_from(point) else return
+  @look_in(nearer, edit search)
+  @look_in(farther, edit search)
 }

@@ -85,20 +85,21 @@ pub fn land(shots: [Point], points: [Point], distance: SnapDistance) -> List<Poi
 fn landing(shot: Point, tree: PointTree, distance: SnapDistance) -> Point {
   claim is_landing(result, shot, tree.all, distance)
 
-  var search = Search { shot, square_limit: distance * distance }
+  var search = NearestPointSearch { shot, square_limit: distance * distance }
   search.look_in(tree)
   Point { ..(search.nearest else shot), z: shot.z }
 }
 
-// The limit shrinks to the square of the distance to the nearest point so far.
-data Search { shot: Point, square_limit: i128, nearest: Point? = none }
+// Looks for the old point that's nearest to a shot. The limit shrinks to the square of the distance
+// to the nearest so far.
+data NearestPointSearch { shot: Point, square_limit: i128, nearest: Point? = none }
 
-spec fn Search.is_sound(self) -> Bool {
+spec fn NearestPointSearch.is_sound(self) -> Bool {
   if @nearest is some(point) { @square_limit == power_of(@shot, point, point) }
 }
 
 // A point is beyond the limit, or no better than the one that was found.
-spec fn Search.rules_out(self, point: Point) -> Bool {
+spec fn NearestPointSearch.rules_out(self, point: Point) -> Bool {
   if @nearest is some(found) {
     is_preferred(@shot, found, point)
   } else {
@@ -107,14 +108,14 @@ spec fn Search.rules_out(self, point: Point) -> Bool {
 }
 
 // It has stayed as it was, or gone on to one of these points that it hadn't ruled out.
-spec fn Search.follows(self, was: Search, points: [Point]) -> Bool {
+spec fn NearestPointSearch.follows(self, was: NearestPointSearch, points: [Point]) -> Bool {
   @shot == was.shot
     and @is_sound()
     and (self == was
       or (@nearest is some(found) and points.has(found) and not was.rules_out(found)))
 }
 
-fn Search.look_in(edit self, tree: PointTree) {
+fn NearestPointSearch.look_in(edit self, tree: PointTree) {
   proved require @is_sound()
   claim @follows(old self, tree.all) and every point in tree.all { @rules_out(point) }
 
@@ -125,14 +126,12 @@ fn Search.look_in(edit self, tree: PointTree) {
     @consider(point)
   }
 
-  // The nearer half is the likelier to shrink the limit.
-  [one, other] = tree.halves else return
-  first = Int(square_distance(other.bounds, @shot) < square_distance(one.bounds, @shot))
-  @look_in(tree.halves[first])
-  @look_in(tree.halves[1 - first])
+  (nearer, farther) = tree.halves_from(@shot) else return
+  @look_in(nearer)
+  @look_in(farther)
 }
 
-fn Search.consider(edit self, point: Point) {
+fn NearestPointSearch.consider(edit self, point: Point) {
   square = dot(@shot, point, point)
   if square > @square_limit { return }
   if square == @square_limit and @nearest is some(rival) and rival.spot() <= point.spot() { return }
