@@ -28,6 +28,15 @@ pub fn bounds_of(points: [Point]) -> Bounds? {
   bounds
 }
 
+pub fn bounds_of_segment(a: Point, b: Point) -> Bounds {
+  Bounds { west: min(a.x, b.x), east: max(a.x, b.x), south: min(a.y, b.y), north: max(a.y, b.y) }
+}
+
+// Whether two boxes have no spot in common.
+pub fn Bounds.misses(self, other: Bounds) -> Bool {
+  other.south > @north or other.north < @south or other.west > @east or other.east < @west
+}
+
 pub fn Bounds.width(self) -> Int { @east - @west }
 pub fn Bounds.length(self) -> Int { @north - @south }
 

@@ -1,5 +1,5 @@
 // Finds a bank edge that's between a shot and an old point, without trying them all.
-import ./bounds { Bounds, bounds_of, corners_bound_area, holds }
+import ./bounds { Bounds, bounds_of, bounds_of_segment, corners_bound_area, holds }
 import ./geometry { Point, area_of, blocks, crosses, crossing_is_in_both, lies_on, turn }
 import ./mesh { StretchId }
 
@@ -160,8 +160,7 @@ fn may_meet(bounds: Bounds, a: Point, b: Point) -> Bool {
     corners_bound_area(bounds, edge.end, a, b)
   }
 
-  if bounds.east < min(a.x, b.x) or max(a.x, b.x) < bounds.west { return false }
-  if bounds.north < min(a.y, b.y) or max(a.y, b.y) < bounds.south { return false }
+  if bounds.misses(bounds_of_segment(a, b)) { return false }
   corners = bounds.corners()
   corners.any(corner => turn(a, b, corner) <= 0) and corners.any(corner => turn(a, b, corner) >= 0)
 }

@@ -157,78 +157,3 @@ fn is_product_less(a: i128, b: i128, c: i128, d: i128) -> Bool {
 fn wide_product(a: i128, b: i128) -> big.Integer {
   big.Integer.from_i128(a).mul(big.Integer.from_i128(b))
 }
-
-// Finds two edges of a closed ring that meet anywhere but at a corner that they share. Edge i
-// starts at corner i.
-pub fn find_contact(ring: [Point]) -> (Int, Int)? {
-  require ring.size >= 3
-  claim (result is none) == is_simple(ring)
-
-  spans = spans_from_west(ring)
-  for at, span in spans {
-    invariant every i in 0..at {
-      every j in i + 1..spans.size { are_apart(ring, spans[i].edge, spans[j].edge) }
-    }
-
-    prove every other in spans {
-      if other.west > span.east or other.south > span.north or other.north < span.south {
-        are_apart(ring, span.edge, other.edge)
-      }
-    } by {
-      boxes_apart(ring, span, other)
-    }
-
-    for later in at + 1..spans.size {
-      invariant every j in at + 1..later { are_apart(ring, span.edge, spans[j].edge) }
-
-      other = spans[later]
-      if other.west > span.east { break }
-      if other.south > span.north or other.north < span.south { continue }
-      if runs_into(ring, span.edge, other.edge) or runs_into(ring, other.edge, span.edge) {
-        return (min(span.edge, other.edge), max(span.edge, other.edge))
-      }
-    }
-  }
-
-  none
-}
-
-// The box around one edge of a ring.
-data Span { edge: Int, west: Int, east: Int, south: Int, north: Int }
-
-fn spans_from_west(ring: [Point]) -> List<Span> {
-  claim every span in result { is_box(ring, span) }
-  claim every edge in 0..ring.size {
-    any span in result { span.edge == edge }
-  }
-
-  claim every j in 0..result.size {
-    every i in 0..j {
-      result[i].west <= result[j].west and result[i].edge != result[j].edge
-    }
-  }
-
-  var spans = List.filled_by(ring.size, edge => {
-    (a, b) = (ring[edge], ring[(edge + 1) % ring.size])
-    Span {
-      edge,
-      west: min(a.x, b.x),
-      east: max(a.x, b.x),
-      south: min(a.y, b.y),
-      north: max(a.y, b.y),
-    }
-  })
-
-  spans.sort_by_int(span => span.west)
-  spans
-}
-
-// Whether an edge crosses another, or starts on one that isn't the edge before it.
-fn runs_into(ring: [Point], edge: Int, other: Int) -> Bool {
-  require 0 <= edge < ring.size, 0 <= other < ring.size
-  claim result == not stays_clear(ring, edge, other)
-
-  after_other = (other + 1) % ring.size
-  (a, b, c, d) = (ring[edge], ring[(edge + 1) % ring.size], ring[other], ring[after_other])
-  crosses(a, b, c, d) or (edge != after_other and a.is_on(c, d))
-}

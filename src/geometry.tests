@@ -41,11 +41,3 @@ test "the circle test agrees with the distance from the center" {
   (x, y) = (each(-6..7), each(-6..7))
   expect at(x, y).is_in_circle(at(3, 4), at(-5, 0), at(4, -3)) == (x * x + y * y < 25)
 }
-
-test "a ring may run straight through a corner, but may not cross, touch or double back" {
-  expect find_contact([at(0, 0), at(2, 0), at(4, 0), at(4, 4)]) is none
-  expect find_contact([at(0, 0), at(4, 4), at(4, 0), at(0, 4)]) == (0, 2)
-  expect find_contact([at(0, 0), at(4, 0), at(4, 4), at(2, 0), at(0, 4)]) == (0, 3)
-  expect find_contact([at(0, 0), at(4, 0), at(2, 0)]) == (0, 2)
-  expect find_contact([at(0, 0), at(4, 0), at(4, 0), at(4, 4)]) is not none
-}

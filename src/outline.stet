@@ -1,10 +1,11 @@
 // Makes a pond's first surface from its outline.
+import ./contact { find_contact }
 import ./cover {
   along, around_rim, around_triangle, has_no_repeat, is_in_pond, point_at, reverses,
   triangles_add_up,
 }
 import ./delaunay
-import ./geometry { Point, find_contact, following, turn }
+import ./geometry { Point, following, turn }
 import ./mesh { Mesh, PointId, has_triangles }
 import ./surface { Surface }
 import ./winding { Spot, corner, crossing, winding }

@@ -1,7 +1,8 @@
 // Ponds that the tests of several modules share.
 import random
 import ./bank_line
-import ./geometry { Coordinate, Height, Point, find_contact }
+import ./contact { find_contact }
+import ./geometry { Coordinate, Height, Point }
 import ./mesh { MarkedStretch, Mesh, SideId }
 import ./outline
 import ./patch { patch }

@@ -3,10 +3,11 @@ import ./banks {
   both_ends_are_reached, is_by_stretch, is_reached, odd_ones_go_together, start_is_reached,
   stretches_are_unbroken, stretches_follow_lines,
 }
+import ./contact { find_contact }
 import ./cover {
   covers_pond_once, is_counterclockwise, simple_rim_is_covered_once, total_area, triangle_area,
 }
-import ./geometry { Point, find_contact, turn }
+import ./geometry { Point, turn }
 import ./mesh { Defects, MarkedStretch, Mesh, PointId }
 
 part proofs/surface

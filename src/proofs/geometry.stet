@@ -31,34 +31,6 @@ proof fn parallels(ax: Int, ay: Int, bx: Int, by: Int, cx: Int, cy: Int) {
   claim if ax * by == ay * bx and bx * cy == by * cx and (bx != 0 or by != 0) { ax * cy == ay * cx }
 }
 
-spec fn are_apart(ring: [Point], one: Int, other: Int) -> Bool {
-  opaque
-  0 <= one < ring.size
-    and 0 <= other < ring.size
-    and stays_clear(ring, one, other)
-    and stays_clear(ring, other, one)
-}
-
-spec fn is_box(ring: [Point], span: Span) -> Bool {
-  if not (0 <= span.edge < ring.size) { return false }
-  (a, b) = (ring[span.edge], ring[following(span.edge, ring.size)])
-  span.west == min(a.x, b.x)
-    and span.east == max(a.x, b.x)
-    and span.south == min(a.y, b.y)
-    and span.north == max(a.y, b.y)
-}
-
-proof fn boxes_apart(ring: [Point], one: Span, other: Span) {
-  require is_box(ring, one), is_box(ring, other)
-  require other.west > one.east or other.south > one.north or other.north < one.south
-  claim are_apart(ring, one.edge, other.edge)
-
-  (a, b) = (ring[one.edge], ring[following(one.edge, ring.size)])
-  (c, d) = (ring[other.edge], ring[following(other.edge, ring.size)])
-  crossing_is_in_both(a, b, c, d)
-  crossing_is_in_both(c, d, a, b)
-}
-
 // The spot where two segments cross is a weighted mean of the ends of each.
 pub proof fn crossing_is_in_both(a: Point, b: Point, c: Point, d: Point) {
   claim if cut_each_other(a, b, c, d) {
