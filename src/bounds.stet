@@ -32,9 +32,13 @@ pub fn bounds_of_segment(a: Point, b: Point) -> Bounds {
   Bounds { west: min(a.x, b.x), east: max(a.x, b.x), south: min(a.y, b.y), north: max(a.y, b.y) }
 }
 
+// Whether all of this box is west of all of the other.
+pub fn Bounds.is_west_of(self, other: Bounds) -> Bool { @east < other.west }
+pub fn Bounds.is_south_of(self, other: Bounds) -> Bool { @north < other.south }
+
 // Whether two boxes have no spot in common.
 pub fn Bounds.misses(self, other: Bounds) -> Bool {
-  other.south > @north or other.north < @south or other.west > @east or other.east < @west
+  @is_west_of(other) or other.is_west_of(self) or @is_south_of(other) or other.is_south_of(self)
 }
 
 pub fn Bounds.width(self) -> Int { @east - @west }

@@ -10,24 +10,24 @@ pub fn find_contact(ring: [Point]) -> (Int, Int)? {
   require ring.size >= 3
   claim (result is none) == is_simple(ring)
 
-  edges = edges_from_west(ring)
-  for at, one in edges {
+  boxes = boxes_from_west(ring)
+  for at, one in boxes {
     invariant every i in 0..at {
-      every j in i + 1..edges.size { are_apart(ring, edges[i].edge, edges[j].edge) }
+      every j in i + 1..boxes.size { are_apart(ring, boxes[i].edge, boxes[j].edge) }
     }
 
-    prove every other in edges {
+    prove every other in boxes {
       if one.bounds.misses(other.bounds) { are_apart(ring, one.edge, other.edge) }
     } by {
       boxes_apart(ring, one, other)
     }
 
-    for later in at + 1..edges.size {
-      invariant every j in at + 1..later { are_apart(ring, one.edge, edges[j].edge) }
+    for later in at + 1..boxes.size {
+      invariant every j in at + 1..later { are_apart(ring, one.edge, boxes[j].edge) }
 
-      other = edges[later]
-      if other.bounds.west > one.bounds.east { break }
-      if one.bounds.misses(other.bounds) { continue }
+      other = boxes[later]
+      if one.bounds.is_west_of(other.bounds) { break }
+      if one.bounds.is_south_of(other.bounds) or other.bounds.is_south_of(one.bounds) { continue }
       if runs_into(ring, one.edge, other.edge) or runs_into(ring, other.edge, one.edge) {
         return (min(one.edge, other.edge), max(one.edge, other.edge))
       }
@@ -39,7 +39,7 @@ pub fn find_contact(ring: [Point]) -> (Int, Int)? {
 
 data BoxedEdge { edge: Int, bounds: Bounds }
 
-fn edges_from_west(ring: [Point]) -> List<BoxedEdge> {
+fn boxes_from_west(ring: [Point]) -> List<BoxedEdge> {
   claim every boxed in result { is_box(ring, boxed) }
   claim every edge in 0..ring.size {
     any boxed in result { boxed.edge == edge }
@@ -51,12 +51,12 @@ fn edges_from_west(ring: [Point]) -> List<BoxedEdge> {
     }
   }
 
-  var edges = List.filled_by(ring.size, edge => {
+  var boxes = List.filled_by(ring.size, edge => {
     BoxedEdge { edge, bounds: bounds_of_segment(ring[edge], ring[(edge + 1) % ring.size]) }
   })
 
-  edges.sort_by_int(boxed => boxed.bounds.west)
-  edges
+  boxes.sort_by_int(boxed => boxed.bounds.west)
+  boxes
 }
 
 // Whether an edge crosses another, or starts on one that isn't the edge before it.
