@@ -60,7 +60,7 @@ spec fn follows_replace(reach: Int?, plain: Surface, landed: [Point], outcome: O
     }
 }
 
-pub fn run(before: Surface, take survey: Survey, options: Options) -> Outcome {
+pub fn run(take before: Surface, take survey: Survey, options: Options) -> Outcome {
   proved require has_one_height_per_spot(survey.points)
 
   // Unless it's told to skip some, every shot is in the surface, at the spot where it landed.
@@ -85,6 +85,7 @@ pub fn run(before: Surface, take survey: Survey, options: Options) -> Outcome {
   snapped = snap_shots(edit survey, before, options.snap_distance)
   patched = patch(before, survey.points)
   points = count_points(before, survey, patched, options.skip_outside)
+  drop(before)  // Replacing takes the most memory, so this makes room for it.
   var surface = take patched.surface
   old_points = replace_old_floor(edit surface, survey.points, options.reach)
   Outcome { surface, counts: [points] + snapped + old_points }
