@@ -1,6 +1,5 @@
 // What the `patch` command does between loading and saving. It snaps the shots, inserts them, and
-// replaces the old floor. Each option belongs to one step, which returns any count that it has
-// made.
+// replaces the old floor. Each option belongs to one step, which returns its own counts.
 import ./geometry { Point }
 import ./mesh { Mesh }
 import ./patch { Patched, patch }
@@ -38,10 +37,11 @@ spec fn follows_snap(
   plain: Mesh,
   counts: [Count],
 ) -> Bool {
-  near = distance else return landed == shots and not counts.any(count => count is :snapped(_))
-  moved = shots.count(shot => is_snapped(shot, before.points, near))
-  are_landings(landed, shots, before.points, near)
-    and spares_old_points(before.points, shots, near, plain.points)
+  millimeters =
+    distance else return landed == shots and not counts.any(count => count is :snapped(_))
+  moved = shots.count(shot => is_snapped(shot, before.points, millimeters))
+  are_landings(landed, shots, before.points, millimeters)
+    and spares_old_points(before.points, shots, millimeters, plain.points)
     and counts.has(:snapped(moved))
     and every count in counts {
       if count is :snapped(number) { number == moved }
@@ -51,12 +51,12 @@ spec fn follows_snap(
 // With a reach, the old floor is replaced by its rules, and the old points are accounted for.
 spec fn follows_replace(reach: Int?, plain: Surface, landed: [Point], outcome: Outcome) -> Bool {
   is_counted = outcome.counts.any(count => count is :old_points(_))
-  far = reach else return outcome.surface == plain and not is_counted
-  has_new_floor(plain.mesh, landed, far, outcome.surface.mesh.points)
+  millimeters = reach else return outcome.surface == plain and not is_counted
+  has_new_floor(plain.mesh, landed, millimeters, outcome.surface.mesh.points)
     and only_raises_inner_banks(plain.mesh, outcome.surface.mesh)
     and is_counted
     and every count in outcome.counts {
-      if count is :old_points(found) { accounts_for(found, plain.mesh, landed, far) }
+      if count is :old_points(found) { accounts_for(found, plain.mesh, landed, millimeters) }
     }
 }
 
@@ -94,21 +94,24 @@ pub fn run(take before: Surface, take survey: Survey, options: Options) -> Outco
 // A point can't take two heights, and neither is chosen.
 fn snap_shots(edit survey: Survey, before: Surface, distance: SnapDistance?) -> List<Count> {
   claim if fails {
-    distance is some(near) and any spots: List<Point> {
-      are_landings(spots, old survey.points, before.mesh.points, near)
+    distance is some(millimeters) and any spots: List<Point> {
+      are_landings(spots, old survey.points, before.mesh.points, millimeters)
         and not has_one_height_per_spot(spots)
     }
   }
 
-  claim if succeeds and distance is some(near) {
-    are_landings(survey.points, old survey.points, before.mesh.points, near)
+  claim if succeeds and distance is some(millimeters) {
+    are_landings(survey.points, old survey.points, before.mesh.points, millimeters)
       and has_one_height_per_spot(survey.points)
-      and result
-        == [:snapped((old survey.points).count(shot => is_snapped(shot, before.mesh.points, near)))]
+      and result == [
+        :snapped(
+          (old survey.points).count(shot => is_snapped(shot, before.mesh.points, millimeters))
+        ),
+      ]
   }
 
-  near = distance else return []
-  landed = snap.land(survey.points, before.mesh.points, near)
+  millimeters = distance else return []
+  landed = snap.land(survey.points, before.mesh.points, millimeters)
   if find_conflict(landed) is some((first, second)) {
     fail Fault.two_heights(survey.lines[first], survey.lines[second], landed[first])
   }
@@ -142,8 +145,8 @@ fn lines_outside(survey: Survey, patched: Patched) -> List<Int> {
 }
 
 fn replace_old_floor(edit surface: Surface, shots: [Point], reach: Reach?) -> List<Count> {
-  far = reach else return []
-  replaced = replace_floor(surface, shots, far)
+  millimeters = reach else return []
+  replaced = replace_floor(surface, shots, millimeters)
   surface = take replaced.surface
   [:old_points(take replaced.old_points)]
 }
