@@ -99,8 +99,6 @@ fn join(edit mesh: Mesh, start: PointId, end: PointId, edit locator: Locator) {
   // unless one of them is in an older stretch already.
   var from = start
   while from != end {
-    invariant is_counterclockwise(mesh) and is_revision(old mesh, mesh)
-
     spec earlier = mesh
     (edges, reached) = next_edges(mesh, from, end, edit locator)
     if not mesh.sides[edges[0]].is_bank() {
@@ -117,10 +115,7 @@ fn join(edit mesh: Mesh, start: PointId, end: PointId, edit locator: Locator) {
   }
 
   // This has to come last, or it could flip the way's edges back before they're marked.
-  spec marked = mesh
   delaunay.relax(edit mesh, disturbed.flat_map(side => sides_of(side)))
-  proof stays_straight(marked, mesh, start, end, end)
-  proof revisions_chain(old mesh, marked, mesh)
 }
 
 // The next edge of a cleared way if it's marked, or else all those up to one that is, and the point

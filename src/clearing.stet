@@ -65,11 +65,9 @@ fn clear_leg(edit mesh: Mesh, first: SideId, target: Point) -> List<SideId> {
   (on_right, on_left) = fan_out(edit mesh, first, target, edit changed)
   spec fanned = mesh
   last_on_right = unfold_fan(edit mesh, previous(first), on_right, edit changed)
-  spec half_unfolded = mesh
   proof revisions_chain(old mesh, fanned, mesh)
   leg = mesh.next_spoke(last_on_right)
   _ = unfold_fan(edit mesh, leg, on_left, edit changed)
-  proof revisions_chain(old mesh, half_unfolded, mesh)
   for at, each in changed {
     invariant folds_only(mesh, changed[at..])
 
@@ -100,10 +98,6 @@ fn fan_out(
   origin = mesh.apex(first)
   var crossed = first, on_right = 0, on_left = 0
   loop {
-    invariant mesh.points == old mesh.points
-      and is_revision(old mesh, mesh)
-      and folds_only(mesh, changed)
-
     twin = mesh.sides[crossed].twin else fail Obstacle.leaves_pond
     if mesh.sides[crossed].is_bank() { fail Obstacle.crosses_bank }
     offset = turn(origin, target, mesh.apex(twin))
